@@ -1,0 +1,47 @@
+// An empty word stands for a setting that isn't there.
+fn value(word: Str) -> Value {
+  if word.is_empty() { none } else { copy word.bytes }
+}
+
+fn churn_of(seeded: Str, first: Str, second: Str, session: Str) -> Churn? {
+  history = History {
+    seeded: value(seeded),
+    first_idle: value(first),
+    second_idle: value(second),
+    session: value(session),
+  }
+
+  history.churn()
+}
+
+test "what the program does by itself is churn" {
+  expect churn_of("10:00", "10:01", "10:02", "10:30") == :unstable
+  expect churn_of("", "id-a", "id-b", "id-c") == :unstable
+  expect churn_of("5", "6", "6", "6") == :automatic
+  expect churn_of("", "light", "light", "light") == :automatic
+  expect churn_of("obsolete", "", "", "") == :automatic
+  expect churn_of("monday", "friday", "friday", "saturday") == :overwritten
+}
+
+test "what somebody chose isn't churn" {
+  expect churn_of("light", "light", "light", "dark") is none
+  expect churn_of("light", "light", "light", "") is none
+  expect churn_of("", "light", "light", "dark") is none
+
+  // Some programs drop a setting for as long as it has its default value.
+  expect churn_of("light", "", "", "dark") is none
+}
+
+test "any other edit to the original is a conflict" {
+  expect standing(value("a"), value("b"), value("a")) == :clean
+  expect standing(value("a"), value("b"), value("b")) == :present
+  expect standing(value("a"), value("b"), value("c")) == :conflict
+  expect standing(value("a"), value("b"), none) == :conflict
+  expect standing(value("a"), none, value("c")) == :conflict
+  expect standing(none, value("b"), value("c")) == :conflict
+}
+
+test "asking for everything takes neither churn nor conflicts" (item: Item, overwrites: Bool) {
+  expect Request { all: true, overwrites }.accepts(item)
+    == (item.churn is none and item.standing is :clean)
+}
