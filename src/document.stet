@@ -1,0 +1,100 @@
+// A file's settings, and where each one is written. Each format has a reader that makes one.
+import ./rules { Value }
+import ./splice { Span }
+
+// The names that lead to a setting, from the top of its file. The top itself has none.
+pub type Key = List<List<u8>>
+
+pub const top: Key = []
+
+// A setting, or a group of them such as a section.
+pub data Entry {
+  value: List<u8>?,  // what is compared, or none for a group
+  lines: Span,       // what goes if it's removed. A group's members aren't included.
+  body: Span,        // from its name to the end of its value
+  written: Span,     // its value, as it's written
+  members: List<Key> = [],
+
+  // Its name occurs more than once, so the name doesn't say which one is meant. The spans are those
+  // of the first.
+  is_ambiguous: Bool = false,
+}
+
+pub fn Entry.is_group(self) -> Bool { @value is none }
+
+pub type Document { pub readonly text: List<u8>, pub readonly entries: Map<Key, Entry> }
+
+pub fn Document.new(take text: List<u8>) -> Document {
+  start = Span.at(0)
+  root = Entry { value: none, lines: start, body: start, written: start }
+  Document { text, entries: Map.of_pairs([(top, root)]) }
+}
+
+pub fn key_below(parent: Key, name: [u8]) -> Key { parent + [copy name] }
+
+pub fn parent_of(key: Key) -> Key { copy key[..key.size - 1] }
+
+pub fn Document.entry(self, key: Key) -> read Entry {
+  @entries.get(key) else panic("the key came from this document")
+}
+
+// Adds an entry to a group that has been added already. If the name is repeated, its values are
+// joined, so that a change to any of them is seen.
+pub fn Document.add(edit self, key: Key, take entry: Entry) {
+  if edit @entries.get(key) is some(first) {
+    first.is_ambiguous = true
+    if first.value is not none or entry.value is not none {
+      first.value = concat([first.value else [], "\n", entry.value else []])
+    }
+
+    return
+  }
+
+  edit parent = @entries.get(parent_of(key)) else panic("a group is added before its members")
+  parent.members.push(key)
+  @entries[key] = entry
+}
+
+// A group's value lists its members by name, so their order makes no difference.
+pub fn Document.value(self, key: Key) -> Value {
+  entry = try @entries.get(key)
+  if entry.value is some(value) { return value }
+
+  members = entry.members.sorted().map(member => {
+    concat([member[member.size - 1], ": ", @value(member) else panic("a member has an entry")])
+  })
+
+  concat(["\{", members.join(", ".bytes), "}"])
+}
+
+pub fn Document.has_group(self, key: Key) -> Bool {
+  @entries.get(key) is some(entry) and entry.is_group()
+}
+
+// Whether the key names one place in this text, where a setting is or could be put.
+pub fn Document.has_place_for(self, key: Key) -> Bool {
+  every depth in 1..=key.size {
+    match @entries.get(key[..depth]) {
+      some(entry) => not entry.is_ambiguous and (depth == key.size or entry.is_group())
+      none => true
+    }
+  }
+}
+
+// The keys of the settings that differ between two versions, in the order of the later one.
+pub fn differences(before: Document, after: Document, key: Key = top) -> List<Key> {
+  members_before = before.entries.get(key)?.members else []
+  members_after = after.entries.get(key)?.members else []
+  members = members_after + members_before.filter(member => not after.entries.has(member))
+
+  // An empty group that comes or goes is a change of its own, and so is a group that takes the
+  // place of a value.
+  is_value = [before.entries.get(key), after.entries.get(key)].any(
+    entry => entry is some(found) and not found.is_group()
+  )
+  if is_value or members.is_empty() {
+    return if before.value(key) == after.value(key) { [] } else { [key] }
+  }
+
+  members.flat_map(member => differences(before, after, member))
+}

@@ -1,0 +1,126 @@
+// Reads files that have a setting to a line: INI and its relatives, such as git's config, and TOML.
+import ./document { Document, Entry, Key, key_below, top }
+import ./splice { Span }
+import ./text_lines { Line, blank }
+
+pub type Dialect =
+  | plain   // name = value, in [sections]
+  | toml    // the same, with arrays and strings that span lines
+  | spaced  // name value, with no sections
+
+// Returns none unless every line is a setting, a section's header, a comment or blank.
+pub fn parse(text: [u8], dialect: Dialect) -> Document? {
+  var parsed = Document.new(copy text), section = top, unread: Size = 0
+  var table_arrays = Set<List<u8>>()
+  for line in text_lines.split(text) {
+    content = line.content.of(text)
+    if line.whole.from < unread or content.is_empty() or content[0] is '#' | ';' { continue }
+
+    if content[0] == '[' and dialect is not :spaced {
+      header = try read_header(text, line)
+      name = header.body.of(text)
+      if name.starts_with("[[") { table_arrays.add(concat([name[1..name.size - 2], "."])) }
+
+      // TOML's [[name]] is one of a list of tables, and so is any [name.part] after it.
+      is_listed = name.starts_with("[[") or table_arrays.any(prefix => name.starts_with(prefix))
+      section = key_below(top, name)
+      parsed.add(section, Entry { ..header, is_ambiguous: is_listed })
+    } else {
+      (name, setting) = try read_setting(text, line, dialect)
+      unread = setting.lines.end
+      parsed.add(key_below(section, name.of(text)), setting)
+    }
+  }
+
+  // Without an =, a repeated word is a command or begins a block, as in `Host example`.
+  if dialect is :spaced and parsed.entries.any((_, entry) => entry.is_ambiguous) { return none }
+
+  parsed
+}
+
+fn read_header(text: [u8], line: Line) -> Entry? {
+  body = text_lines.without_comment(text, line.content, needs_space: false)
+  if not body.of(text).ends_with("]") or body.of(text).size < 3 { return none }
+
+  Entry { value: none, lines: line.whole, body, written: body }
+}
+
+// What a name can't have outside quotes, since a line with one of these is more likely code.
+const code_marks = ascii_set(`(){};&|<>`)
+
+// Returns where the setting's name is, and its entry.
+fn read_setting(text: [u8], line: Line, dialect: Dialect) -> (Span, Entry)? {
+  content = line.content.of(text)
+  separator = line.content.from + try match dialect {
+    :plain | :toml => content.find('=')
+    :spaced => if line.indent() == 0 { content.find_in(blank) } else { none }
+  }
+
+  name = text_lines.trimmed(text, Span { from: line.content.from, end: separator })
+  if name.is_empty() or (content[0] != '"' and name.of(text).find_in(code_marks) is not none) {
+    return none
+  }
+
+  from = text.skip(separator + 1, blank)
+  end = try if dialect is :toml { end_of_toml_value(text, from) } else { end_of_value(text, from) }
+  written = Span { from, end }
+  if dialect is not :toml and written.of(text).ends_with("\{") { return none }
+
+  entry = Entry {
+    value: text_lines.with_plain_endings(written.of(text)),
+    lines: Span { from: line.whole.from, end: text_lines.next_line(text, end) },
+    body: Span { from: name.from, end },
+    written,
+  }
+
+  (name, entry)
+}
+
+// A backslash at the end of a line continues the value on the next.
+fn end_of_value(text: [u8], from: Size) -> Size? {
+  var at = from
+  loop {
+    next = text_lines.next_line(text, at)
+    rest = text_lines.trimmed(text, Span { from: at, end: next })
+    if not rest.of(text).ends_with("\\") {
+      return text_lines.without_comment(text, rest, needs_space: true).end
+    }
+
+    if next == text.size { return none }
+    at = next
+  }
+}
+
+// Returns none if a bracket or a string isn't closed.
+fn end_of_toml_value(text: [u8], from: Size) -> Size? {
+  var at = from, end = from, depth = 0
+  while at < text.size and (depth > 0 or text[at] != '\n') {
+    byte = text[at]
+    if byte == '#' {
+      at += text[at..].find_or_end('\n')
+      continue
+    }
+
+    if byte is '[' | '{' { depth += 1 }
+    if byte is ']' | '}' { depth -= 1 }
+    at = if byte is '"' | '\'' { try end_of_toml_string(text, at) } else { at + 1 }
+    if not byte.is_space() { end = at }
+  }
+
+  if depth == 0 { end } else { none }
+}
+
+fn end_of_toml_string(text: [u8], opening: Size) -> Size? {
+  quote = text[opening]
+  triple = [quote; 3]
+  if not text[opening..].starts_with(triple) { return text_lines.end_of_quotes(text, opening) }
+
+  var at = opening + 3
+  while at < text.size {
+    // The string may end with quotes of its own, just before the three that close it.
+    if text[at..].starts_with(triple) and text.get(at + 3) != quote { return at + 3 }
+    at += if text[at] == '\\' and quote == '"' { 2 } else { 1 }
+  }
+
+  none
+}

@@ -1,0 +1,72 @@
+// Finds the lines of a text, which needn't be UTF-8.
+import ./splice { Span }
+
+pub const blank = ascii_set(" \t")
+
+// `content` leaves out the indentation, and the white space at the end.
+pub data Line { whole: Span, content: Span }
+
+pub fn Line.indent(self) -> Int { @content.from - @whole.from }
+
+const byte_order_mark: [u8] = [0xef, 0xbb, 0xbf]
+
+// Where the first line begins. A byte-order mark belongs to the file, and not to that line.
+pub fn start_of(text: [u8]) -> Size {
+  if text.starts_with(byte_order_mark) { byte_order_mark.size } else { 0 }
+}
+
+pub fn split(text: [u8]) -> List<Line> {
+  var lines = List<Line>(), from = start_of(text)
+  while from < text.size {
+    whole = Span { from, end: next_line(text, from) }
+    lines.push(Line { whole, content: trimmed(text, whole) })
+    from = whole.end
+  }
+
+  lines
+}
+
+// Where the line after the one at `position` begins, or the end of the text.
+pub fn next_line(text: [u8], position: Size) -> Size {
+  if text[position..].find('\n') is some(offset) { position + offset + 1 } else { text.size }
+}
+
+pub fn trimmed(text: [u8], span: Span) -> Span {
+  end = span.from + span.of(text).trim_end().size
+  Span { from: end - text[span.from..end].trim_start().size, end }
+}
+
+// Returns a value without the comment after it, if it has one. That's a # outside quotes with a
+// space before it. Where #ff0000 may be a color, it also needs a space after it.
+pub fn without_comment(text: [u8], value: Span, needs_space: Bool) -> Span {
+  var at = value.from
+  while at < value.end {
+    if text[at] is '"' | '\'' and end_of_quotes(text[..value.end], at) is some(end) {
+      at = end
+      continue
+    }
+
+    is_spaced = at + 1 == value.end or blank.has(text[at + 1])
+    if text[at] == '#' and at > 0 and blank.has(text[at - 1]) and (is_spaced or not needs_space) {
+      return trimmed(text, Span { from: value.from, end: at })
+    }
+
+    at += 1
+  }
+
+  value
+}
+
+// Returns the position after the quote that closes the one at `opening`, if its line has one.
+pub fn end_of_quotes(text: [u8], opening: Size) -> Size? {
+  quote = text[opening]
+  var at = opening + 1
+  while at < text.size and text[at] != '\n' {
+    if text[at] == quote { return at + 1 }
+    at += if text[at] == '\\' and quote == '"' { 2 } else { 1 }
+  }
+
+  none
+}
+
+pub fn with_plain_endings(text: [u8]) -> List<u8> { text.replace("\r\n", "\n") }
