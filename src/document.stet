@@ -7,7 +7,8 @@ pub type Key = List<List<u8>>
 
 pub const top: Key = []
 
-// A setting, or a group of them such as a section.
+// A setting, or a group of them such as a section. A setting with no `lines` isn't in the text, and
+// only marks where it would go.
 pub data Entry {
   value: List<u8>?,  // what is compared, or none for a group
   lines: Span,       // what goes if it's removed. A group's members aren't included.
@@ -15,7 +16,7 @@ pub data Entry {
   written: Span,     // its value, as it's written
   members: List<Key> = [],
 
-  // Its name occurs more than once, so the name doesn't say which one is meant. The spans are those
+  // Its key doesn't say which place is meant, as when a name occurs twice. The spans are then those
   // of the first.
   is_ambiguous: Bool = false,
 }
@@ -58,7 +59,9 @@ pub fn Document.add(edit self, key: Key, take entry: Entry) {
 // A group's value lists its members by name, so their order makes no difference.
 pub fn Document.value(self, key: Key) -> Value {
   entry = try @entries.get(key)
-  if entry.value is some(value) { return value }
+  if entry.value is some(value) {
+    return if entry.lines.is_empty() { none } else { value }
+  }
 
   members = entry.members.sorted().map(member => {
     concat([member[member.size - 1], ": ", @value(member) else panic("a member has an entry")])
