@@ -6,8 +6,8 @@
   repeat whatever else the command does. `--idle-args` gives it some.
 - **Is a setting churn if both idle runs write the same value, and the session writes another?** If
   the idle runs only added a default, or dropped the setting, it's offered: someone chose that
-  value. If they overwrote a value that the user had, it's churn, as a date would be. That also
-  catches a setting that the program merely respells (`12` as `12.0`) and the user then changes.
+  value. If they overwrote a value that the user had, it's churn, as a date would be. New
+  quotes, case, spacing or `12.0` for `12` don't count as overwriting, but `true` for `yes` does.
 
 ## Rules that must always hold
 1. My originals change only for the items that I accepted.

@@ -10,3 +10,5 @@ pub fn settings_of(parsed: Document?) -> List<Text> {
     "{key_text(key)}={value.utf8_lossy()}{if found.has_place_for(key) { "" } else { "?" }}"
   })
 }
+
+pub fn contents(text: Str?) -> List<u8>? { copy (try text).bytes }

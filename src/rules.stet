@@ -8,6 +8,7 @@ pub table Churn | explanation: Str {
   unstable      | "differs between the idle runs"
   automatic     | "the idle runs did the same"
   overwritten   | "the idle runs overwrite it"
+  layout        | "only comments or layout changed"
 }
 
 // What the user had, what each idle run left, and what the real session left.
@@ -32,11 +33,24 @@ pub fn History.churn(self) -> Churn? {
 
   if @first_idle != @second_idle { return :unstable }
   if @session == @first_idle { return :automatic }
-  if @seeded is not none and @first_idle is not none and @first_idle != @seeded {
+  if @seeded is some(before) and @first_idle is some(after) and not is_respelled(before, after) {
     return :overwritten
   }
 
   none
+}
+
+// Many programs write every setting back in a style of their own, as with 'Dark' for "dark".
+fn is_respelled(before: [u8], after: [u8]) -> Bool {
+  before == after
+    or without_style(before) == without_style(after)
+    or (before.to_float() is some(number) and after.to_float() == number)
+}
+
+const style_marks = ascii_set("\"', \t\n")
+
+fn without_style(value: [u8]) -> List<u8> {
+  value.lower_ascii().filter(byte => not style_marks.has(byte))
 }
 
 // How a change stands against the original as it is now. It's `blocked` if the original can't take
@@ -57,8 +71,7 @@ pub fn standing(seeded: Value, session: Value, original: Value) -> Standing {
 pub data Item {
   number: Size,
   path: Text,
-  key: List<List<u8>>,
-  name: Text,  // what the user is shown for the key
+  key: List<List<u8>>,  // empty for a whole file
   seeded: Value,
   session: Value,
   original: Value,

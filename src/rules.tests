@@ -30,6 +30,10 @@ test "what somebody chose isn't churn" {
 
   // Some programs drop a setting for as long as it has its default value.
   expect churn_of("light", "", "", "dark") is none
+
+  // Others write it back in their own style.
+  expect churn_of("'Light'", "light", "light", "dark") is none
+  expect churn_of("12", "12.0", "12.0", "14.0") is none
 }
 
 test "any other edit to the original is a conflict" {

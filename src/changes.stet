@@ -1,0 +1,98 @@
+// Works out what a session changed in one file.
+import codec
+import sha256
+import ./document { Document, Key, top }
+import ./formats { Contents, Format }
+import ./rules { History, Item, Standing, Value }
+
+pub data Versions {
+  seeded: Contents,
+  first_idle: Contents,
+  second_idle: Contents,
+  session: Contents,
+  original: Contents,
+}
+
+// The items are numbered from `first_number`.
+pub fn find(path: Str, versions: Versions, first_number: Size) -> List<Item> {
+  if versions.session == versions.seeded { return [] }
+
+  format = formats.choose(path, versions.seeded, versions.session)
+    else return [whole_file(path, versions, first_number)]
+  items = by_setting(path, versions, format, first_number)
+  if not items.is_empty() { return items }
+
+  // No setting differs, so the file is either new and has none, or has only been laid out anew.
+  item = whole_file(path, versions, first_number)
+  [if versions.seeded is none { item } else { Item { ..item, churn: :layout } }]
+}
+
+fn by_setting(path: Str, versions: Versions, format: Format, first_number: Size) -> List<Item> {
+  seeded = format.parse(versions.seeded, versions.seeded) else panic("the format suits it")
+  session = format.parse(versions.session, versions.seeded) else panic("the format suits it")
+  original = format.parse(versions.original, versions.seeded)
+
+  // An idle run that was stopped in the middle of a write tells us nothing.
+  first = format.parse(versions.first_idle, versions.seeded)
+  second = format.parse(versions.second_idle, versions.seeded)
+  first_idle = first else second else seeded
+  second_idle = second else first_idle
+
+  var items = List<Item>()
+  for key in document.differences(seeded, session) {
+    history = History {
+      seeded: seeded.value(key),
+      first_idle: first_idle.value(key),
+      second_idle: second_idle.value(key),
+      session: session.value(key),
+    }
+
+    var item = new_item(first_number + items.size, path, key, history, original?.value(key))
+    if item.standing is not :present or original is none {
+      if obstacle(versions, original, key) is some(reason) { item.standing = :blocked(reason) }
+    }
+
+    items.push(item)
+  }
+
+  items
+}
+
+// Why the original can't take a change to this setting, whatever its value.
+fn obstacle(versions: Versions, original: Document?, key: Key) -> Str? {
+  parsed = original else return "the original isn't in the same format"
+  if versions.original is none and versions.seeded is not none { return "the original was removed" }
+  if not parsed.has_place_for(key) { return "the original has no single place for it" }
+
+  none
+}
+
+fn whole_file(path: Str, versions: Versions, number: Size) -> Item {
+  history = History {
+    seeded: fingerprint(versions.seeded),
+    first_idle: fingerprint(versions.first_idle),
+    second_idle: fingerprint(versions.second_idle),
+    session: fingerprint(versions.session),
+  }
+
+  new_item(number, path, top, history, fingerprint(versions.original))
+}
+
+// The value of a file that's taken whole, so that an item needn't hold all of it.
+pub fn fingerprint(contents: Contents) -> Value {
+  bytes = try contents
+  concat(["{bytes.size.with_noun("byte", "bytes")}, SHA-256 ", codec.hex(sha256.sha256(bytes))])
+}
+
+fn new_item(number: Size, path: Str, key: Key, history: History, original: Value) -> Item {
+  Item {
+    number,
+    path,
+    key,
+    seeded: history.seeded,
+    session: history.session,
+    original,
+    churn: history.churn(),
+    standing: rules.standing(history.seeded, history.session, original),
+  }
+}

@@ -1,0 +1,65 @@
+// Chooses how a file is compared, and reads its versions that way.
+import ./document { Document }
+import ./ini
+import ./plain_lines
+
+// A file's bytes, or none if there's no such file.
+pub type Contents = List<u8>?
+
+pub type Format = ini(ini.Dialect) | lines
+
+pub fn is_text(contents: Contents) -> Bool { not (contents else []).has(0) }
+
+pub fn file_name(path: Str) -> Str {
+  (folder, name) = path.cut_last('/')
+  name else folder
+}
+
+fn candidates(path: Str) -> List<Format> {
+  name = file_name(path).lower_ascii()
+  match name.cut_last('.').1 else name[..] {
+    "toml" => [:ini(:toml)]
+    "conf" | "cfg" | "config" => [:ini(:plain), :ini(:spaced)]
+    else => [:ini(:plain)]
+  }
+}
+
+// Returns none for a file that can only be taken whole, as it's binary or was removed. The original
+// has no say, so editing it doesn't change how the items are numbered.
+pub fn choose(path: Str, seeded: Contents, session: Contents) -> Format? {
+  if session is none or not is_text(seeded) or not is_text(session) { return none }
+
+  for format in candidates(path) {
+    before = format.parse(seeded, seeded) else continue
+    after = format.parse(session, seeded) else continue
+    changed = document.differences(before, after)
+    if changed.all(key => before.has_place_for(key) and after.has_place_for(key)) { return format }
+  }
+
+  :lines
+}
+
+// Reads one version of a file. A missing file has no settings. Returns none if the contents aren't
+// in this format.
+pub fn Format.parse(self, contents: Contents, seeded: Contents) -> Document? {
+  if not is_text(contents) { return none }
+
+  text = with_last_line_ended(contents else [])
+  match self {
+    :ini(dialect) => ini.parse(text, dialect)
+    :lines => plain_lines.parse(text, with_last_line_ended(seeded else []))
+  }
+}
+
+// How the text's first line ends, which is how we end the lines that we add to it.
+pub fn line_ending(text: [u8]) -> Str {
+  if text.cut('\n').0.ends_with("\r") { "\r\n" } else { "\n" }
+}
+
+fn with_last_line_ended(text: [u8]) -> List<u8> {
+  if text.is_empty() or text.ends_with("\n") {
+    copy text
+  } else {
+    concat([text, line_ending(text)])
+  }
+}
