@@ -1,4 +1,6 @@
+import ./changes
 import ./document { Document, Key }
+import ./merge
 
 pub fn key_text(key: Key) -> Text { key.map(name => name.utf8_lossy()).join("/") }
 
@@ -12,3 +14,29 @@ pub fn settings_of(parsed: Document?) -> List<Text> {
 }
 
 pub fn contents(text: Str?) -> List<u8>? { copy (try text).bytes }
+
+// The versions of a file that the idle runs left alone.
+pub fn versions_of(seeded: Str?, session: Str?, original: Str?) -> changes.Versions {
+  changes.Versions {
+    seeded: contents(seeded),
+    first_idle: contents(seeded),
+    second_idle: contents(seeded),
+    session: contents(session),
+    original: contents(original),
+  }
+}
+
+// Merges the items with these keys, or else all of them, into an original that's as it was seeded
+// unless it's given.
+pub fn merge_text(
+  path: Str,
+  seeded: Str?,
+  session: Str?,
+  only: [Text] = [],
+  original: Str? = none,
+) -> Text? {
+  versions = versions_of(seeded, session, original else seeded)
+  items = changes.find(path, versions, 1)
+  accepted = items.filter(item => only.is_empty() or only.has(key_text(item.key)))
+  merge.merged(path, versions, accepted)?.utf8_lossy()
+}

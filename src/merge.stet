@@ -1,0 +1,76 @@
+// Works out an original's new contents, once some of the changes to it have been accepted.
+import ./changes { Versions }
+import ./document { Document, top }
+import ./formats { Contents, Format }
+import ./line_edits
+import ./rules { Item }
+import ./selection { Selection }
+import ./splice { Splice }
+import ./text_lines
+
+pub table Refusal | explanation: Str {
+  outdated        | "it has been edited since the change was offered"
+  unfaithful      | "the change can't be written without altering other settings"
+}
+
+// Returns none if the file is to be removed. `versions` has the original as it is now, and
+// `accepted` has the items as the user saw them.
+pub fn merged(path: Str, versions: Versions, accepted: [Item]) -> Contents fails Refusal {
+  // With nothing accepted, nothing changes.
+  claim if accepted.is_empty() { succeeds and result == versions.original }
+
+  if accepted.is_empty() { return versions.original }
+
+  offered = changes.find(path, versions, 0)
+  current = Set.of(offered.map(item => terms(item)))
+  if not accepted.all(item => current.has(terms(item))) { fail Refusal.outdated }
+
+  // A new file that's accepted in full comes with its comments.
+  keys = accepted.map(item => item.key)
+  is_all_new = versions.original is none and Set.of(keys).size == offered.size
+  if keys.has(top) or is_all_new { return versions.session }
+
+  format = formats.choose(path, versions.seeded, versions.session) else panic("it has settings")
+  original = format.parse(versions.original, versions.seeded) else panic("no item is blocked")
+  session = format.parse(versions.session, versions.seeded) else panic("the format suits it")
+  selection = Selection(original, session, keys)
+  text = spliced(versions.original else [], selection.original, edits(format, selection))
+
+  // Plain lines have no syntax to get wrong, and a second diff needn't pair them as the first did.
+  if format is not :lines {
+    reread = format.parse(text, versions.seeded) else fail Refusal.unfaithful
+    if not is_faithful(selection, reread) { fail Refusal.unfaithful }
+  }
+
+  text
+}
+
+// What the user agreed to, which has to be so still.
+fn terms(item: Item) -> (document.Key, rules.Value, rules.Value, rules.Standing) {
+  (item.key, item.session, item.original, item.standing)
+}
+
+fn edits(format: Format, selection: Selection) -> List<Splice> {
+  match format {
+    :ini(_) => line_edits.for_group(selection)
+    :lines => line_edits.for_plain_lines(selection)
+  }
+}
+
+// The parsed text is the file's, with its last line ended if it wasn't.
+fn spliced(file: [u8], parsed: Document, take splices: List<Splice>) -> List<u8> {
+  splices.sort_by(each => (each.span.from, each.span.end))
+  ending = formats.line_ending(file)
+  for edit each in splices {
+    each.text = text_lines.with_plain_endings(each.text).replace("\n", ending)
+  }
+
+  reaches_end = splices.any(each => each.span.end == parsed.text.size)
+  splice.apply(if reaches_end { parsed.text[..] } else { file }, splices)
+}
+
+// Whether each accepted setting has the session's value, and every other has the original's.
+fn is_faithful(selection: Selection, reread: Document) -> Bool {
+  selection.accepted.all(key => reread.value(key) == selection.session.value(key))
+    and document.differences(selection.original, reread).all(key => selection.covers(key))
+}

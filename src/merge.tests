@@ -1,0 +1,57 @@
+import ./helpers { merge_text, versions_of }
+
+test "only the accepted values change, however the program laid the file out" {
+  seeded = "# mine\n[ui]\n  theme   = light  # easy\n\n  size = 1\n"
+  expect merge_text("a.ini", seeded, "[ui]\nsize=2\ntheme=dark\n", only: ["[ui]/theme"])
+    == "# mine\n[ui]\n  theme   = dark  # easy\n\n  size = 1\n"
+  expect merge_text("a.ini", "a = # none\n", "a=1\n") == "a = 1 # none\n"
+}
+
+test "a new setting follows its neighbor, and a new section goes last" {
+  session = "first=0\n[new]\nx=1\ny=2\n[ui]\na=1\nb=2\nc=3\n"
+  expect merge_text("a.ini", "[ui]\na=1\nc=3\n", session, only: ["first", "[new]/y", "[ui]/b"])
+    == "first=0\n[ui]\na=1\nb=2\nc=3\n\n[new]\ny=2\n"
+}
+
+test "a section goes with its last setting, and its comments stay" {
+  seeded = "[a]\n# why\nx=1\ny=2\n[b]\nz=3\n"
+  expect merge_text("a.ini", seeded, "[b]\nz=3\n") == "# why\n[b]\nz=3\n"
+  expect merge_text("a.ini", seeded, "[b]\nz=3\n", only: ["[a]/x"]) == "[a]\n# why\ny=2\n[b]\nz=3\n"
+}
+
+test "the original keeps its line endings, its byte-order mark and its unended last line" {
+  expect merge_text("a.ini", "a=1\r\nb=2", "a=1\nc=3\nb=4\n") == "a=1\r\nc=3\r\nb=4"
+  expect merge_text("a.ini", "a=1", "a=1\nb=2") == "a=1\nb=2\n"
+  expect merge_text("a.ini", "\u{feff}a=1\nb=2\n", "b=2\n") == "\u{feff}b=2\n"
+}
+
+test "a new file comes whole only if all of it is accepted" {
+  expect merge_text("a.ini", none, "# hello\n[a]\nx=1\ny=2") == "# hello\n[a]\nx=1\ny=2"
+  expect merge_text("a.ini", none, "# hello\n[a]\nx=1\ny=2", only: ["[a]/y"]) == "[a]\ny=2\n"
+}
+
+test "a whole file is replaced or removed" {
+  expect merge_text("a.db", "\01", "\02") == "\02"
+  expect merge_text("a.ini", "a=1\n", none) is none
+}
+
+test "lines are merged around the user's own edits" {
+  expect merge_text("rc", "a\nb\nc\nd\n", "a\nB\nc\nd\ne\n", original: "new\na\nb\nC\nd\n")
+    == "new\na\nB\nC\nd\ne\n"
+}
+
+test "an edit made after the offer is kept, or else stops the merge" {
+  accepted = changes.find("a.ini", versions_of("a=1\n", "a=2\n", "a=1\n"), 1)
+  expect merged("a.ini", versions_of("a=1\n", "a=2\n", "b=1\na=1\n"), accepted)
+    == "b=1\na=2\n".bytes
+  expect merged(
+    "a.ini",
+    versions_of("a=1\n", "a=2\n", each("a=3\n", "", "[")),
+    accepted,
+  ) fails :outdated
+}
+
+test "a value that wouldn't read back as it was is refused" {
+  // Its open quote would close in the comment, and make part of that the value.
+  expect merge_text("a.ini", "a = 1 # Ann's\n", "a = 'x\n") fails :unfaithful
+}
