@@ -56,6 +56,15 @@ pub fn Document.add(edit self, key: Key, take entry: Entry) {
   @entries[key] = entry
 }
 
+// For a format in which a group's end is only known once its members have been read.
+pub fn Document.end_group(edit self, key: Key, written: Span) {
+  edit group = @entries.get(key) else panic("the group has been added")
+  if group.is_ambiguous { return }
+
+  group.written = written
+  group.body = Span { from: group.body.from, end: written.end }
+}
+
 // A group's value lists its members by name, so their order makes no difference.
 pub fn Document.value(self, key: Key) -> Value {
   entry = try @entries.get(key)

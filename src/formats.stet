@@ -1,12 +1,13 @@
 // Chooses how a file is compared, and reads its versions that way.
 import ./document { Document }
 import ./ini
+import ./jsonc
 import ./plain_lines
 
 // A file's bytes, or none if there's no such file.
 pub type Contents = List<u8>?
 
-pub type Format = ini(ini.Dialect) | lines
+pub type Format = json | ini(ini.Dialect) | lines
 
 pub fn is_text(contents: Contents) -> Bool { not (contents else []).has(0) }
 
@@ -18,9 +19,10 @@ pub fn file_name(path: Str) -> Str {
 fn candidates(path: Str) -> List<Format> {
   name = file_name(path).lower_ascii()
   match name.cut_last('.').1 else name[..] {
+    "json" | "jsonc" => [:json]
     "toml" => [:ini(:toml)]
-    "conf" | "cfg" | "config" => [:ini(:plain), :ini(:spaced)]
-    else => [:ini(:plain)]
+    "conf" | "cfg" | "config" => [:json, :ini(:plain), :ini(:spaced)]
+    else => [:json, :ini(:plain)]
   }
 }
 
@@ -46,6 +48,7 @@ pub fn Format.parse(self, contents: Contents, seeded: Contents) -> Document? {
 
   text = with_last_line_ended(contents else [])
   match self {
+    :json => jsonc.parse(text)
     :ini(dialect) => ini.parse(text, dialect)
     :lines => plain_lines.parse(text, with_last_line_ended(seeded else []))
   }

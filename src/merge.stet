@@ -2,6 +2,7 @@
 import ./changes { Versions }
 import ./document { Document, top }
 import ./formats { Contents, Format }
+import ./json_edits
 import ./line_edits
 import ./rules { Item }
 import ./selection { Selection }
@@ -52,6 +53,7 @@ fn terms(item: Item) -> (document.Key, rules.Value, rules.Value, rules.Standing)
 
 fn edits(format: Format, selection: Selection) -> List<Splice> {
   match format {
+    :json => json_edits.for_file(selection)
     :ini(_) => line_edits.for_group(selection)
     :lines => line_edits.for_plain_lines(selection)
   }

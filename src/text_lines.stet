@@ -70,3 +70,15 @@ pub fn end_of_quotes(text: [u8], opening: Size) -> Size? {
 }
 
 pub fn with_plain_endings(text: [u8]) -> List<u8> { text.replace("\r\n", "\n") }
+
+// The indentation of the line that `position` is on.
+pub fn indent_at(text: [u8], position: Size) -> [u8] {
+  from = if text[..position].find_last('\n') is some(ending) { ending + 1 } else { start_of(text) }
+  text[from..text.skip(from, blank)]
+}
+
+pub fn is_first_on_line(text: [u8], position: Size) -> Bool {
+  var from = position
+  while from > 0 and blank.has(text[from - 1]) { from -= 1 }
+  from == 0 or text[from - 1] == '\n'
+}

@@ -1,0 +1,42 @@
+import ./helpers { merge_text }
+
+const mine = """
+  // Mine.
+  \{
+      "font": \{ "size": 12 },  // small
+      // Why not.
+      "theme": "light",
+      "wrap": true
+  }
+
+  """
+
+test "a value is replaced where it's written" {
+  expect merge_text("a.json", mine, `{"font":{"size":14},"theme":"light","wrap":true}`)
+    == mine.replace("12", "14")
+}
+
+test "a new member goes first, with only the accepted parts" {
+  session = `{"font":{"size":12,"bold":1},"keys":{"a":1,"b":[2]},"theme":"light","wrap":true}`
+  expect merge_text("a.json", mine, session, only: ["font/bold", "keys/b"]) == mine.replace(
+    `    "font": { `,
+    "    \"keys\": \{\n        \"b\": [2]\n    },\n    \"font\": \{ \"bold\": 1, ",
+  )
+}
+
+test "removing the last member takes the comma before it" {
+  expect merge_text("a.json", mine, `{"theme":"light"}`)
+    == "// Mine.\n\{\n    // Why not.\n    \"theme\": \"light\"\n}\n"
+  expect merge_text("a.json", `{"a":1,"b":2,}`, `{"a":1}`) == `{"a":1,}`
+  expect merge_text("a.json", "\{ \"a\": 1\n, \"b\": 2\n}", `{"b":2}`) == "\{ \n \"b\": 2\n}"
+}
+
+test "an empty object or a new file gets lines of its own" {
+  expect merge_text("a.json", `{}`, `{"a":1,"b":2}`) == "\{\n  \"a\": 1,\n  \"b\": 2\n}"
+  expect merge_text("a.json", none, `{"a":1,"b":2}`, only: ["b"]) == "\{\n  \"b\": 2\n}\n"
+}
+
+test "a value that becomes an object is one change" {
+  expect merge_text("a.json", `{"a": 1}`, `{"a": {"b": 1, "c": 2}}`, only: ["a"])
+    == `{"a": {"b": 1, "c": 2}}`
+}

@@ -1,0 +1,133 @@
+// Reads a JSON object, which may have comments and trailing commas. Each object is a group, and an
+// array is one value.
+import ./document { Document, Entry, Key, key_below, top }
+import ./splice { Span }
+import ./text_lines
+
+type Malformed {}
+
+type Reader { text: [u8], at: Size }
+
+// Returns none if the text isn't an object. A blank one has no settings, and no span for its top.
+pub fn parse(text: [u8]) -> Document? {
+  var parsed = Document.new(copy text)
+  if text.trim().is_empty() { return parsed }
+
+  var reader = Reader { text, at: text_lines.start_of(text) }
+  from = reader.skip_space()
+  reader.read_group(edit parsed, top) catch _ { return none }
+  parsed.end_group(top, Span { from, end: reader.at })
+  if reader.skip_space() == text.size { parsed } else { none }
+}
+
+// Where the comma after a member's value is, if it has one.
+pub fn comma_after(text: [u8], value_end: Size) -> Size? {
+  var reader = Reader { text, at: value_end }
+  if reader.eat(',') { reader.at - 1 } else { none }
+}
+
+// Skips white space and comments, and returns the new position.
+fn Reader.skip_space(edit self) -> Size {
+  loop {
+    rest = @text[@at..]
+    if rest.first() is some(byte) and byte.is_space() {
+      @at += 1
+    } else if rest.starts_with("//") {
+      @at = text_lines.next_line(@text, @at)
+    } else if rest.starts_with("/*") and rest[2..].find_bytes("*/") is some(length) {
+      @at += length + 4
+    } else {
+      return @at
+    }
+  }
+}
+
+fn Reader.is_at(edit self, byte: u8) -> Bool {
+  at = @skip_space()
+  @text.get(at) == byte
+}
+
+fn Reader.eat(edit self, byte: u8) -> Bool {
+  is_there = @is_at(byte)
+  if is_there { @at += 1 }
+  is_there
+}
+
+// Ends an item of an array or an object, which takes a comma unless it's the last.
+fn Reader.end_item(edit self, closing: u8) {
+  if not @eat(',') and not @is_at(closing) { fail Malformed {} }
+}
+
+// Reads a member's name and colon, and returns the name's span, with its quotes.
+fn Reader.read_name(edit self) -> Span {
+  if not @is_at('"') { fail Malformed {} }
+  name = @read_token()
+  if not @eat(':') { fail Malformed {} }
+  name
+}
+
+const word_bytes = ascii_set_where(c => c is 'a'..='z' | 'A'..='Z' | '0'..='9' | '+' | '-' | '.')
+
+// Reads a string, a number or a word.
+fn Reader.read_token(edit self) -> Span {
+  from = @skip_space()
+  @at = if @text.get(from) == '"' {
+    text_lines.end_of_quotes(@text, from) else fail Malformed {}
+  } else {
+    @text.skip(from, word_bytes)
+  }
+
+  if @at == from { fail Malformed {} }
+  Span { from, end: @at }
+}
+
+fn Reader.read_group(edit self, edit parsed: Document, group: Key) {
+  max_depth 100  // A file that's deeper is compared by lines.
+
+  if not @eat('{') { fail Malformed {} }
+  while not @eat('}') {
+    name = @read_name()
+    key = key_below(group, @text[name.from + 1..name.end - 1])
+    from = @skip_space()
+    if @is_at('{') {
+      parsed.add(key, Entry { value: none, lines: name, body: name, written: name })
+      @read_group(edit parsed, key)
+      parsed.end_group(key, Span { from, end: @at })
+    } else {
+      value = @read_value()
+      body = Span { from: name.from, end: @at }
+      parsed.add(key, Entry { value, lines: body, body, written: Span { from, end: @at } })
+    }
+
+    @end_item('}')
+  }
+}
+
+// Returns the value in a form that layout, comments and the order of members don't affect.
+fn Reader.read_value(edit self) -> List<u8> {
+  max_depth 100
+
+  var items = List<List<u8>>()
+  if @eat('[') {
+    while not @eat(']') {
+      items.push(@read_value())
+      @end_item(']')
+    }
+
+    return concat(["[", items.join(", ".bytes), "]"])
+  }
+
+  if @eat('{') {
+    while not @eat('}') {
+      name = @read_name()
+      value = @read_value()
+      items.push(concat([name.of(@text), ": ", value]))
+      @end_item('}')
+    }
+
+    return concat(["\{", items.sorted().join(", ".bytes), "}"])
+  }
+
+  token = @read_token()
+  copy token.of(@text)
+}
