@@ -3,11 +3,12 @@ import ./document { Document }
 import ./ini
 import ./jsonc
 import ./plain_lines
+import ./yaml
 
 // A file's bytes, or none if there's no such file.
 pub type Contents = List<u8>?
 
-pub type Format = json | ini(ini.Dialect) | lines
+pub type Format = json | yaml | ini(ini.Dialect) | lines
 
 pub fn is_text(contents: Contents) -> Bool { not (contents else []).has(0) }
 
@@ -20,6 +21,7 @@ fn candidates(path: Str) -> List<Format> {
   name = file_name(path).lower_ascii()
   match name.cut_last('.').1 else name[..] {
     "json" | "jsonc" => [:json]
+    "yaml" | "yml" => [:yaml]
     "toml" => [:ini(:toml)]
     "conf" | "cfg" | "config" => [:json, :ini(:plain), :ini(:spaced)]
     else => [:json, :ini(:plain)]
@@ -49,6 +51,7 @@ pub fn Format.parse(self, contents: Contents, seeded: Contents) -> Document? {
   text = with_last_line_ended(contents else [])
   match self {
     :json => jsonc.parse(text)
+    :yaml => yaml.parse(text)
     :ini(dialect) => ini.parse(text, dialect)
     :lines => plain_lines.parse(text, with_last_line_ended(seeded else []))
   }

@@ -54,7 +54,8 @@ fn terms(item: Item) -> (document.Key, rules.Value, rules.Value, rules.Standing)
 fn edits(format: Format, selection: Selection) -> List<Splice> {
   match format {
     :json => json_edits.for_file(selection)
-    :ini(_) => line_edits.for_group(selection)
+    :yaml => line_edits.for_group(selection, :indentation)
+    :ini(_) => line_edits.for_group(selection, :sections)
     :lines => line_edits.for_plain_lines(selection)
   }
 }

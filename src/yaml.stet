@@ -1,0 +1,113 @@
+// Reads YAML's block mappings. Each mapping is a group, and anything else is one value, even a
+// list.
+import ./document { Document, Entry, Key, key_below, top }
+import ./splice { Span }
+import ./text_lines { Line, blank }
+
+// A mapping whose members are being read. The first of them sets `indent`.
+data Open { key: Key, indent: Int }
+
+const deepest = 100  // A file that's deeper is compared by lines.
+
+// Returns none unless the text is one block mapping.
+pub fn parse(text: [u8]) -> Document? {
+  lines = text_lines.split(text)
+  var parsed = Document.new(copy text), at = next_content(text, lines, 0)
+  if lines.get(at)?.content.of(text) == "---".bytes { at = next_content(text, lines, at + 1) }
+
+  var open: List<Open> = [Open { key: top, indent: lines.get(at)?.indent() else 0 }]
+  while lines.get(at) is some(line) {
+    open.retain(mapping => mapping.indent <= line.indent())
+    parent = try open.last()
+    if parent.indent != line.indent() or open.size > deepest { return none }
+
+    colon = try colon_of(text, line)
+    key = key_below(parent.key, text[line.content.from..colon].trim())
+    rest = text_lines.trimmed(text, Span { from: colon + 1, end: line.content.end })
+    inline = text_lines.without_comment(text, rest, needs_space: false)
+    next = next_content(text, lines, at + 1)
+    has_more = lines.get(next) is some(below) and belongs_to(text, below, line)
+    if inline.is_empty() and (not has_more or colon_of(text, lines[next]) is not none) {
+      body = Span { from: line.content.from, end: colon + 1 }
+      parsed.add(key, Entry { value: none, lines: line.whole, body, written: Span.at(colon + 1) })
+      if has_more { open.push(Open { key, indent: lines[next].indent() }) }
+      at = next
+    } else {
+      last = last_line_of(text, lines, at, is_text_block: inline.of(text).first() is '|' | '>')
+      parsed.add(key, setting(text, lines[at..=last], inline))
+      at = next_content(text, lines, last + 1)
+    }
+  }
+
+  parsed
+}
+
+// The index of the first line from `from` on that isn't blank or a comment.
+fn next_content(text: [u8], lines: [Line], from: Size) -> Size {
+  offset = lines[from..].find_where(line => line.content.of(text).first() is not (none | '#'))
+  if offset is some(found) { from + found } else { lines.size }
+}
+
+fn is_list_item(content: [u8]) -> Bool { content == "-".bytes or content.starts_with("- ") }
+
+// A list needn't be indented further than its name.
+fn belongs_to(text: [u8], line: Line, name_line: Line) -> Bool {
+  line.indent() > name_line.indent()
+    or (line.indent() == name_line.indent() and is_list_item(line.content.of(text)))
+}
+
+// Where the colon after the line's name is, if it begins with one.
+fn colon_of(text: [u8], line: Line) -> Size? {
+  content = line.content.of(text)
+  if is_list_item(content) or content[0] is '[' | '{' | '?' { return none }
+
+  from = if content[0] is '"' | '\'' {
+    try text_lines.end_of_quotes(text, line.content.from)
+  } else {
+    line.content.from
+  }
+
+  for at in from..line.content.end {
+    if text[at] == '#' and blank.has(text[at - 1]) { return none }
+    if text[at] == ':' and (at + 1 == line.content.end or blank.has(text[at + 1])) { return at }
+  }
+
+  none
+}
+
+// The last line of the value that's named at `first`. A comment after it isn't part of it, but in a
+// block of text, a # is text.
+fn last_line_of(text: [u8], lines: [Line], first: Size, is_text_block: Bool) -> Size {
+  var last = first
+  for at in first + 1..lines.size {
+    content = lines[at].content.of(text)
+    is_inside = belongs_to(text, lines[at], lines[first])
+    if content.is_empty() or (content[0] == '#' and not (is_text_block and is_inside)) { continue }
+    if not is_inside { break }
+
+    last = at
+  }
+
+  last
+}
+
+// How far the later lines are indented as a whole makes no difference to the value.
+fn setting(text: [u8], lines: [Line], inline: Span) -> Entry {
+  later = lines[1..]
+  margin = later.filter(line => not line.content.is_empty()).map(line => line.indent()).min() else 0
+  var value = copy inline.of(text)
+  for line in later {
+    value.push('\n')
+    if not line.content.is_empty() {
+      value.extend(text[line.whole.from + margin..line.content.end])
+    }
+  }
+
+  end = later.last()?.content.end else inline.end
+  Entry {
+    value,
+    lines: Span { from: lines[0].whole.from, end: lines[lines.size - 1].whole.end },
+    body: Span { from: lines[0].content.from, end },
+    written: Span { from: inline.from, end },
+  }
+}

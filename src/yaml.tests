@@ -1,0 +1,35 @@
+import ./helpers { merge_text, settings_of }
+
+test "reads nested mappings" {
+  expect settings_of(
+    parse("# top\n---\na:  # group\n  b: 1 # one\n\n  'c: d': \"x # y\"\nurl: http://x\n")
+  ) == ["a/b=1", `a/'c: d'="x # y"`, "url=http://x"]
+}
+
+test "a list or a block of text is one value" {
+  expect settings_of(parse("a:\n- x: 1\n  y: 2\n# next\nb: |\n  c: 1\n\n  # text\nd:\n    - 1\n"))
+    == ["a=\n- x: 1\n  y: 2", "b=|\nc: 1\n\n# text", "d=\n- 1"]
+}
+
+test "refuses what isn't one mapping" {
+  expect parse(each("- a\n", "a: 1\n---\nb: 2\n", "a:\n    b: 1\n  c: 2\n", "words\n", "a: [\n]\n"))
+    is none
+}
+
+test "no text makes it panic" (picks: List<u8>) {
+  alphabet = "a::- #|'\"  \n\n"
+  _ = parse(picks.map(pick => alphabet[Int(pick) % alphabet.size]))
+}
+
+test "merged lines take the original's indentation" {
+  seeded = "ui:\n    size: 1  # small\n    tabs: [a]\nend: 1\n"
+  session = "ui:\n  size: 2\n  font:\n    name: x\n    bold: y\n  tabs:\n  - a\n  - b\nend: 1\n"
+  expect merge_text("a.yml", seeded, session, only: ["ui/size", "ui/font/bold", "ui/tabs"])
+    == "ui:\n    size: 2  # small\n    font:\n      bold: y\n    tabs:\n    - a\n    - b\nend: 1\n"
+}
+
+test "a mapping can lose all its members, or become a value" {
+  expect merge_text("a.yml", "a:\n  b: 1\nc: 2\n", "c: 2\n") == "c: 2\n"
+  expect merge_text("a.yml", "a:\n  b: 1\n", "a:\n c: 2\n") == "a:\n  c: 2\n"
+  expect merge_text("a.yml", "a:\n  # why\n  b: 1\n", "a: off\n") == "a: off\n  # why\n"
+}
