@@ -2,6 +2,7 @@
 import ./document { Document }
 import ./ini
 import ./jsonc
+import ./names
 import ./plain_lines
 import ./yaml
 
@@ -12,13 +13,8 @@ pub type Format = json | yaml | ini(ini.Dialect) | lines
 
 pub fn is_text(contents: Contents) -> Bool { not (contents else []).has(0) }
 
-pub fn file_name(path: Str) -> Str {
-  (folder, name) = path.cut_last('/')
-  name else folder
-}
-
 fn candidates(path: Str) -> List<Format> {
-  name = file_name(path).lower_ascii()
+  name = names.file_name(path).lower_ascii()
   match name.cut_last('.').1 else name[..] {
     "json" | "jsonc" => [:json]
     "yaml" | "yml" => [:yaml]

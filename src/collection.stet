@@ -1,0 +1,84 @@
+// The user's own files, in a folder that's laid out like a home. People link these to a repository
+// on purpose, so links are followed.
+import error
+import file_details
+import io
+import ./names
+
+pub type Collection { folder: Path, pub readonly real_path: Text }
+
+pub fn Collection.open(folder: Path) -> Collection {
+  real_path = io.real_path(folder)
+  if io.stat(folder)?.kind is not :folder { fail io.error(folder, :not_folder) }
+  Collection { folder, real_path }
+}
+
+fn Collection.path_of(self, name: Str) -> Path {
+  if name.is_empty() { return @folder }
+
+  (@folder.inside(name) else panic("a name has no dots or empty parts")).any_links()
+}
+
+// A file or a folder to copy into the throwaway home.
+pub data Seed { name: Text, is_folder: Bool, mode: Mode }
+
+pub type Mode = Int where 0 <= it <= 0o777
+
+// Lists what the user chose, with each folder before its contents.
+pub fn Collection.seeds(self, chosen: [Text]) -> List<Seed> {
+  var seeds = Map<Text, Seed>()
+  for choice in chosen {
+    name = names.below("", choice)
+      else names.below(@real_path, choice)
+      else names.below(@folder.display(), choice)
+      else fail error.other("{choice} isn't inside {@real_path}")
+    if io.stat(@path_of(name)) is none { fail io.error(@path_of(name), :missing) }
+
+    for folder in names.folders_above(name) { _ = @add_seed(edit seeds, folder) }
+    @add_tree(edit seeds, name, [])
+  }
+
+  seeds.values()
+}
+
+// Returns false for what can't be copied, such as a socket or a link to nothing.
+fn Collection.add_seed(self, edit seeds: Map<Text, Seed>, name: Str) -> Bool {
+  details = file_details.metadata(@path_of(name), follow: true)
+  if details is not some(found) or found.kind is not (:file | :folder) { return false }
+
+  seeds[name] = Seed { name, is_folder: found.kind is :folder, mode: found.mode & 0o777 }
+  true
+}
+
+// `above` has the folders that we're in, since a link may lead back to one.
+fn Collection.add_tree(self, edit seeds: Map<Text, Seed>, name: Str, above: [io.Stat]) {
+  stat = io.stat(@path_of(name)) catch io.Error { reason: :invalid, .. } { none }
+  if stat is not some(found) or above.any(folder => folder.is_same_file(found)) {
+    Log.line("tryhome: not seeding {name}, a link that leads nowhere or in a circle")
+    return
+  }
+
+  if not name.is_empty() and not @add_seed(edit seeds, name) {
+    Log.line("tryhome: not seeding {name}, which isn't a file or a folder")
+  }
+
+  if found.kind is not :folder { return }
+
+  for entry in io.list_names(@path_of(name)) {
+    // The collection's own history isn't a setting.
+    if name.is_empty() and entry == ".git" { continue }
+    @add_tree(edit seeds, names.join(name, entry), above + [found])
+  }
+}
+
+// Returns none if there's no such file.
+pub fn Collection.read(self, name: Str) -> List<u8>? {
+  file = file_details.open_regular_file(@path_of(name)) catch io.Error {
+    reason: :missing | :not_folder,
+    ..,
+  } {
+    return none
+  }
+
+  file.read_all()
+}

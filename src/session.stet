@@ -1,0 +1,120 @@
+// A session's folder, which has the throwaway home and all that's needed to review it later.
+import codec
+import error
+import file_details
+import io
+import json { Json }
+import system
+import ./collection { Collection, Seed }
+import ./names
+
+// The copies of the home folder that a session keeps.
+pub table Stage | folder: Str {
+  seeded        | "seeded"
+  home          | "home"
+}
+
+const record_name = "tryhome-session.json"
+
+// `real_home` is the folder that the throwaway one stands in for.
+pub data Record { collection: Text, real_home: Text }
+
+Record is Json { is_saved = true }
+
+// Only one command at a time has a session open.
+pub type Session {
+  pub readonly path: Text,
+  pub readonly record: Record,
+  folder: io.Folder,
+  _lock: io.Lock,
+}
+
+pub fn unused_path() -> Path { "{io.temp_folder()}/tryhome-{codec.hex(Random.bytes(6))}" }
+
+// Fails if there's anything at `path` already. The folder is private, as settings can be secret.
+pub fn Session.create(path: Path, record: Record) -> Session {
+  file_details.make_folder(path, 0o700)
+  io.save("{path}/{record_name}", json.encode(record)) catch e {
+    io.remove(path)
+    fail e
+  }
+
+  Session.open(path)
+}
+
+pub fn Session.open(path: Path) -> Session {
+  folder = io.Folder.open_to_edit(path)
+  real_path = io.real_path(path)
+  lock = folder.lock(wait: 0s) catch io.Error { reason: :busy, .. } {
+    fail error.other("{real_path} is in use by another tryhome")
+  }
+
+  saved = folder.read(record_name) catch io.Error { reason: :missing, .. } {
+    fail error.other("{real_path} isn't a tryhome session")
+  }
+
+  record = json.decode_saved<Record>(saved) catch e {
+    fail error.other("{folder.name_of(record_name)} can't be read: {e}")
+  }
+
+  Session { path: real_path, record, folder, _lock: lock }
+}
+
+pub fn Session.home(self) -> Text { "{@path}/{Stage.home.folder}" }
+
+pub fn Session.collection(self) -> Collection {
+  Collection.open(system.any_path(@record.collection))
+}
+
+// Everything is copied, so that no link or hard link leads back to an original.
+pub fn Session.seed(self, originals: Collection, seeds: [Seed]) {
+  @copy_in(:seeded, seeds, name => {
+    originals.read(name) else fail error.other("{name} was removed while it was being copied")
+  })
+}
+
+// Makes a fresh home from what was seeded, whatever has happened to the originals since.
+pub fn Session.make_home(self, seeds: [Seed]) {
+  @copy_in(:home, seeds, name => @folder.read(names.join(Stage.seeded.folder, name)))
+}
+
+// A copy only gets its name once it's whole and on the disk, or the rest would seem to be removed.
+fn Session.copy_in<E>(self, stage: Stage, seeds: [Seed], read: fn(Str) -> List<u8> fails E) {
+  @folder.make_folders("partial", mode: 0o700)
+  for seed in seeds {
+    path = names.join("partial", seed.name)
+    if seed.is_folder {
+      @folder.make_folders(path, mode: seed.mode | 0o700, durable: false)
+    } else {
+      @folder.save_new(path, read(seed.name), mode: seed.mode | 0o600, durable: false)
+    }
+  }
+
+  @folder.sync_tree("partial")
+  @folder.rename_new("partial", stage.folder)
+}
+
+// The home goes first and all at once, so that a part of it is never reviewed. The record goes
+// last, so that a removal that was cut short can be finished.
+pub fn Session.discard(take self) {
+  @remove_tree("partial")
+  if @folder.exists(Stage.home.folder) { @folder.rename_new(Stage.home.folder, "partial") }
+  for name in @folder.list_names() {
+    if name != record_name { @remove_tree(name) }
+  }
+
+  @folder.remove(record_name)
+  io.remove(system.any_path(@path))
+}
+
+// Some programs leave read-only folders, whose contents can't be removed as they are.
+fn Session.remove_tree(self, path: Str) {
+  @folder.remove_tree(path) catch io.Error { reason: :denied, .. } {
+    if @folder.stat(path)?.kind is :folder {
+      file_details.set_metadata(@folder, path, mode: 0o700)
+      for name in @folder.list_names(path) { @remove_tree(names.join(path, name)) }
+    }
+
+    @folder.remove(path)
+  }
+}
