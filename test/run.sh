@@ -1,5 +1,54 @@
 #!/bin/sh
-# Tries the built program, $PROGRAM. It runs in an empty folder.
+# Tries the built program, $PROGRAM, on real programs and files. It runs in an empty folder.
 set -eu
 
-"$PROGRAM" --help | grep -q usage
+# Runs a command, saves what it prints in the files out and err, and checks its exit code.
+expect_exit() {
+  expected_code=$1
+  shift
+  code=0
+  "$@" > out 2> err || code=$?
+  if [ "$code" != "$expected_code" ]; then
+    echo "$*: expected exit code $expected_code, but got $code: $(cat err)"
+    exit 1
+  fi
+}
+
+expect_text() {
+  grep -qF -- "$2" "$1" || { echo "expected '$2' in $1, but got: $(cat "$1")"; exit 1; }
+}
+
+here=$(pwd -P)
+export HOME="$here/home" TMPDIR="$here/tmp"
+unset XDG_CONFIG_HOME XDG_DATA_HOME XDG_STATE_HOME XDG_CACHE_HOME
+mkdir -p home/.ssh tmp repo
+chmod 700 home/.ssh
+echo 'Port 22' > home/.ssh/config
+chmod 600 home/.ssh/config
+echo 'a = 1' > repo/rc
+ln -s ../repo/rc home/.rc
+
+# The program gets its arguments, its input and a home of copies, and its exit code comes back.
+echo typed > in
+ZDOTDIR="$HOME/zsh" expect_exit 7 "$PROGRAM" run -s .rc -s "$HOME/.ssh" --session s sh -c '
+  cat; echo "$HOME $XDG_CONFIG_HOME $ZDOTDIR $1"
+  stat -c %a ~/.ssh ~/.ssh/config | xargs
+  echo "a = 2" > ~/.rc
+  exit 7' sh -x < in
+expect_text out typed
+expect_text out "$here/s/home $here/s/home/.config $here/s/home/zsh -x"
+expect_text out '700 600'
+expect_text repo/rc 'a = 1'
+
+# Nothing but a session is discarded, and an existing folder doesn't become one.
+expect_exit 2 "$PROGRAM" discard repo
+expect_exit 2 "$PROGRAM" run --session repo true
+expect_exit 0 "$PROGRAM" discard s
+[ ! -e s ]
+[ -e repo/rc ]
+
+# A run that can't start leaves nothing behind.
+expect_exit 127 "$PROGRAM" run no-such-program
+expect_exit 126 "$PROGRAM" run repo/rc
+expect_exit 2 "$PROGRAM" run -s .typo true
+[ -z "$(ls tmp)" ]

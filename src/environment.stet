@@ -1,0 +1,40 @@
+// Decides which variables point into the throwaway home.
+import ./names
+
+// The usual home variables, and where each points below a home unless the user has moved it.
+const usual: List<(Text, Text)> = [
+  ("XDG_CONFIG_HOME", ".config"),
+  ("XDG_DATA_HOME", ".local/share"),
+  ("XDG_STATE_HOME", ".local/state"),
+  ("XDG_CACHE_HOME", ".cache"),
+]
+
+// `real` has the folders that the throwaway home stands in for, with the first to try first.
+pub data Homes { throwaway: Text, real: List<Text>, seeded: Set<Text> }
+
+// Returns the variables to set, given those that we inherited.
+pub fn redirections(inherited: Map<Text, Text>, homes: Homes) -> Map<Text, Text> {
+  var moved = Map<Text, Text>.of_pairs(usual)
+  for variable, value in inherited {
+    if not value.starts_with("/") or value.has(':') or variable is "PWD" | "OLDPWD" | "PATH" {
+      continue
+    }
+
+    name = homes.real.filter_map(folder => names.below(folder, value)).first() else continue
+    if moved.has(variable) or names_settings(variable) or homes.seeded.has(name) {
+      moved[variable] = name
+    }
+  }
+
+  moved["HOME"] = ""
+  Map.of(moved.entry_list(), entry => (entry.key, names.join(homes.throwaway, entry.value)))
+}
+
+// Whether a variable tells some program where its settings are, which would lead it past HOME.
+// Other paths in the real home, such as a toolchain's, have to go on working.
+fn names_settings(variable: Str) -> Bool {
+  (variable.contains("CONFIG") and not variable.starts_with("PKG_CONFIG"))
+    or (variable.ends_with("RC") and not variable.ends_with("SRC"))
+    or variable.ends_with("HISTFILE")
+    or variable is "ZDOTDIR" | "GNUPGHOME"
+}
