@@ -2,6 +2,7 @@
 import exec
 import sockets
 import system
+import tasks
 import ./environment { Homes }
 
 pub type Program { name: Setting, variables: List<exec.Variable> }
@@ -37,6 +38,38 @@ fn Program.start(self, arguments: [Text], options: exec.Start) -> exec.Child {
     :failed(reason) => fail NotStarted { exit_code: 126, message: "{@name}: {reason}" }
     :not_runnable => fail NotStarted { exit_code: 126, message: "{@name} isn't a program" }
   }
+}
+
+// How long a program has to save its files, once it has been asked to stop.
+const grace = 2s
+
+// Runs the program with nobody at it, until it exits or `time` is up. It gets a terminal of its
+// own, since a full-screen program won't start without one. No process of its outlives the run.
+pub fn Program.idle(self, arguments: [Text], time: Duration) {
+  options = exec.Start {
+    input: :terminal,
+    output: :terminal,
+    error: :terminal,
+    rows: 24,
+    columns: 80,
+    group: :tree(time),
+    ends_group: :after(grace),
+  }
+
+  child = @start(arguments, options)
+  screen = Exec.stream(child, :input) else panic("it has a terminal")
+  tasks.cancel_when(
+    () => {
+      ending = tasks.limit_waits(time, () => exec.wait_for_end(child))
+      if ending is :timed_out { _ = exec.stop(child, :term, grace) }
+    },
+    () => {
+      // A program blocks if nobody reads what it draws.
+      var drawn = List<u8>()
+      while Net.read(screen, edit drawn, 1 << 16) is :ok(_) { drawn.clear() }
+      _ = tasks.sleep(forever)
+    },
+  )
 }
 
 // Runs the real session on the user's own terminal, and returns its exit code as a shell would.

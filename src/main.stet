@@ -3,60 +3,21 @@ import cli
 import error
 import io
 import system
-import ./collection { Collection }
-import ./environment { Homes }
-import ./launch { NotStarted, Program }
-import ./session { Record, Session }
+import ./launch { NotStarted }
+import ./session { Session }
+import ./trial
 
 // Runs a program in a throwaway home folder, and offers the settings that it changed.
 type Action =
-  | run(program: cli.Setting, arguments: cli.Rest, Run)  // try a program
-  | discard(session: cli.File)                           // remove a session that was kept
-
-data Run {
-  from: cli.File?,     // the collection of originals, if it isn't your home folder
-  seeds: List<Text>,   // a file or folder of the collection to copy in
-  session: cli.File?,  // make the session here, and not in the temporary folder
-}
+  | run(program: cli.Setting, arguments: cli.Rest, trial.Options)  // try a program
+  | discard(session: cli.File)                                     // remove a session that was kept
 
 Action is cli.Cli
 
-Run is cli.Cli {
-  from as "-f --from FOLDER", seeds as "-s --seed PATH", session as "--session FOLDER"
-}
-
-fn run(name: Setting, arguments: [Text], options: Run) -> u8 {
-  real_home = Env.get("HOME")
-  home_path: Path? = if real_home is some(home) and not home.is_empty() { "{home}" } else { none }
-  folder =
-    options.from?.path() else home_path else fail error.other("HOME isn't set, so pass --from")
-  originals = Collection.open(folder)
-  seeds = originals.seeds(options.seeds)
-
-  record = Record {
-    collection: originals.real_path,
-    real_home: home_path?.display() else originals.real_path,
-  }
-
-  opened = Session.create(options.session?.path() else session.unused_path(), record)
-  homes = Homes {
-    throwaway: opened.home(),
-    real: [originals.real_path, folder.display(), record.real_home],
-    seeded: Set.of(seeds.map(seed => seed.name)),
-  }
-
-  program = Program(name, homes)
-  code = {
-    opened.seed(originals, seeds)
-    opened.make_home(seeds)
-    program.run(arguments)
-  } catch e {
-    opened.discard()
-    fail e
-  }
-
+fn run(program: Setting, arguments: [Text], options: trial.Options) -> u8 {
+  (opened, exit_code) = trial.run(program, arguments, options)
   say("the session is kept in {opened.path}")
-  code
+  exit_code
 }
 
 fn say(message: Str) { io.print_error("tryhome: {message}") }

@@ -5,12 +5,15 @@ import file_details
 import io
 import json { Json }
 import system
+import tasks
 import ./collection { Collection, Seed }
 import ./names
 
 // The copies of the home folder that a session keeps.
 pub table Stage | folder: Str {
   seeded        | "seeded"
+  first_idle    | "idle-1"
+  second_idle   | "idle-2"
   home          | "home"
 }
 
@@ -78,10 +81,17 @@ pub fn Session.make_home(self, seeds: [Seed]) {
   @copy_in(:home, seeds, name => @folder.read(names.join(Stage.seeded.folder, name)))
 }
 
+// Keeps what an idle run left. Every run has its home at the same path, which programs often save.
+pub fn Session.set_home_aside(self, stage: Stage) {
+  @folder.rename_new(Stage.home.folder, stage.folder)
+}
+
 // A copy only gets its name once it's whole and on the disk, or the rest would seem to be removed.
 fn Session.copy_in<E>(self, stage: Stage, seeds: [Seed], read: fn(Str) -> List<u8> fails E) {
   @folder.make_folders("partial", mode: 0o700)
   for seed in seeds {
+    if not tasks.yield_now() { fail @folder.error(stage.folder, :canceled) }
+
     path = names.join("partial", seed.name)
     if seed.is_folder {
       @folder.make_folders(path, mode: seed.mode | 0o700, durable: false)

@@ -52,3 +52,33 @@ expect_exit 127 "$PROGRAM" run no-such-program
 expect_exit 126 "$PROGRAM" run repo/rc
 expect_exit 2 "$PROGRAM" run -s .typo true
 [ -z "$(ls tmp)" ]
+
+# An idle run has a terminal and only its own arguments, and is asked to stop when its time is up.
+# It can draw without limit, and what it leaves running is stopped too.
+cat > tool <<'END'
+#!/bin/sh
+[ "$1" = real ] && exit
+[ -t 0 ] && [ -t 1 ] && echo "$*" > ~/arguments
+setsid sleep 60 &
+echo $! > ~/daemon
+trap 'echo saved > ~/on-exit; exit' TERM
+head -c 1000000 /dev/zero
+echo drawn > ~/drawn
+while :; do sleep 0.1; done
+END
+chmod +x tool
+expect_exit 0 "$PROGRAM" run --session s --idle-time 3s --idle-args "-a 'b c'" ./tool real
+for run in s/idle-1 s/idle-2; do
+  expect_text $run/arguments '-a b c'
+  expect_text $run/drawn drawn
+  expect_text $run/on-exit saved
+  if kill -0 "$(cat $run/daemon)" 2> /dev/null; then echo "$run left a process"; exit 1; fi
+done
+[ -z "$(ls s/home)" ]
+
+# A signal during the idle runs leaves nothing behind.
+"$PROGRAM" run --idle-time 1m --idle-args idle ./tool real 2> err &
+until [ -e tmp/*/home/drawn ]; do sleep 0.1; done
+kill $!
+expect_exit 143 wait $!
+[ -z "$(ls tmp)" ]

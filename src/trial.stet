@@ -1,0 +1,89 @@
+// The `run` command, up to the end of the real session.
+import cli
+import error
+import shlex
+import sockets
+import system
+import tasks
+import ./collection { Collection, Seed }
+import ./environment { Homes }
+import ./launch { Program }
+import ./session { Record, Session }
+
+pub data Options {
+  from: cli.File?,           // the collection of originals, if it isn't your home folder
+  seeds: List<Text>,         // a file or folder of the collection to copy in
+  idle_time: IdleTime = 2s,  // how long an idle run lasts, unless it exits sooner
+  idle_args: cli.AnyText?,   // arguments for the idle runs, which otherwise get none
+  session: cli.File?,        // make the session here, and not in the temporary folder
+}
+
+type IdleTime = Duration where it > 0s, "has to be more than 0s"
+
+pub Options is cli.Cli {
+  from as "-f --from FOLDER",
+  seeds as "-s --seed PATH",
+  idle_args as "--idle-args WORDS",
+  session as "--session FOLDER"
+}
+
+// Returns the session, and the program's exit code. If the program never gets to its real session,
+// nothing is left behind.
+pub fn run(name: Setting, arguments: [Text], options: Options) -> (Session, u8) {
+  idle_arguments = shlex.split(options.idle_args?.text() else "")
+    else fail error.other("--idle-args has a quote that isn't closed")
+  real_home = home_folder()
+  folder =
+    options.from?.path() else real_home else fail error.other("HOME isn't set, so pass --from")
+  originals = Collection.open(folder)
+  seeds = originals.seeds(options.seeds)
+
+  record = Record {
+    collection: originals.real_path,
+    real_home: real_home?.display() else originals.real_path,
+  }
+
+  opened = Session.create(options.session?.path() else session.unused_path(), record)
+  program = Program(name, Homes {
+    throwaway: opened.home(),
+    real: [originals.real_path, folder.display(), record.real_home],
+    seeded: Set.of(seeds.map(seed => seed.name)),
+  })
+
+  exit_code = {
+    (_, signal) = sockets.until_signal([:int, :term, :hup], 10s, () => {
+      opened.seed(originals, seeds)
+      run_idle(opened, seeds, program, idle_arguments, options.idle_time)
+      opened.make_home(seeds)
+    })
+
+    if signal is not none { fail error.other("interrupted") }
+
+    Log.line("tryhome: starting {name} in {opened.home()}")
+    program.run(arguments)
+  } catch e {
+    opened.discard()
+    fail e
+  }
+
+  (opened, exit_code)
+}
+
+fn home_folder() -> Path? {
+  home = try Env.get("HOME")
+  if home.is_empty() { none } else { "{home}" }
+}
+
+// Each run starts from the same files, so an id that the program makes up differs between them.
+fn run_idle(opened: Session, seeds: [Seed], program: Program, arguments: [Text], time: Duration) {
+  Log.line("tryhome: two idle runs, to see what changes by itself")
+  opened.make_home(seeds)
+  program.idle(arguments, time)
+  opened.set_home_aside(:first_idle)
+
+  _ = tasks.sleep(1s)  // So does a time that it saves in whole seconds.
+
+  opened.make_home(seeds)
+  program.idle(arguments, time)
+  opened.set_home_aside(:second_idle)
+}
