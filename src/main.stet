@@ -4,13 +4,16 @@ import error
 import io
 import system
 import ./launch { NotStarted }
+import ./report
 import ./session { Session }
+import ./survey
 import ./trial
 
 // Runs a program in a throwaway home folder, and offers the settings that it changed.
 type Action =
   | run(program: cli.Setting, arguments: cli.Rest, trial.Options)  // try a program
-  | discard(session: cli.File)                                     // remove a session that was kept
+  | list(session: cli.File)  // list the changes in a session that was kept
+  | discard(session: cli.File)  // remove a session that was kept
 
 Action is cli.Cli
 
@@ -25,6 +28,10 @@ fn say(message: Str) { io.print_error("tryhome: {message}") }
 fn perform(action: Action) -> u8 {
   match action {
     :run(program, arguments, options) => run(program.setting(), arguments.texts(), options)
+    :list(path) => {
+      io.write_stdout(report.listing(survey.of(Session.open(path.path()))))
+      0
+    }
     :discard(path) => {
       Session.open(path.path()).discard()
       0

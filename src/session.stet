@@ -19,8 +19,9 @@ pub table Stage | folder: Str {
 
 const record_name = "tryhome-session.json"
 
-// `real_home` is the folder that the throwaway one stands in for.
-pub data Record { collection: Text, real_home: Text }
+// `real_home` is the folder that the throwaway one stood in for. `throwaway_home` is where the
+// program saw that, even if the session has been moved since.
+pub data Record { collection: Text, real_home: Text, throwaway_home: Text }
 
 Record is Json { is_saved = true }
 
@@ -35,8 +36,10 @@ pub type Session {
 pub fn unused_path() -> Path { "{io.temp_folder()}/tryhome-{codec.hex(Random.bytes(6))}" }
 
 // Fails if there's anything at `path` already. The folder is private, as settings can be secret.
-pub fn Session.create(path: Path, record: Record) -> Session {
+pub fn Session.create(path: Path, originals: Collection, real_home: Str) -> Session {
   file_details.make_folder(path, 0o700)
+  throwaway_home = "{io.real_path(path)}/{Stage.home.folder}"
+  record = Record { collection: originals.real_path, real_home, throwaway_home }
   io.save("{path}/{record_name}", json.encode(record)) catch e {
     io.remove(path)
     fail e
@@ -62,8 +65,6 @@ pub fn Session.open(path: Path) -> Session {
 
   Session { path: real_path, record, folder, _lock: lock }
 }
-
-pub fn Session.home(self) -> Text { "{@path}/{Stage.home.folder}" }
 
 pub fn Session.collection(self) -> Collection {
   Collection.open(system.any_path(@record.collection))
@@ -102,6 +103,44 @@ fn Session.copy_in<E>(self, stage: Stage, seeds: [Seed], read: fn(Str) -> List<u
 
   @folder.sync_tree("partial")
   @folder.rename_new("partial", stage.folder)
+}
+
+// `skipped` has what isn't a plain file or folder, or can't be listed, with the reason.
+pub data Listing { files: Set<Text> = Set(), skipped: Map<Text, Text> = Map() }
+
+// Links aren't followed, since the program chose where they lead.
+pub fn Session.list(self, stage: Stage) -> Listing {
+  // Until the second idle run is set aside, the home is one of theirs.
+  if not Stage.all.all(each => @folder.exists(each.folder)) {
+    fail error.other("{@path} is incomplete, and can only be discarded")
+  }
+
+  var listing = Listing {}
+  entries = @folder.walk(stage.folder, enter: _ => true, on_failure: (name, e) => {
+    listing.skipped[name] = "it can't be read: {e.reason}"
+  })
+
+  for entry in entries {
+    match entry.stat.kind {
+      :file => listing.files.add(entry.name)
+      :folder => {}
+      :link => listing.skipped[entry.name] = "it's a link"
+      else => listing.skipped[entry.name] = "it isn't a plain file"
+    }
+  }
+
+  listing
+}
+
+pub fn Session.damaged(self, name: Str) -> error.Error {
+  error.other("{@path} is damaged: its copy of {name} has been changed")
+}
+
+// Returns none unless there's a plain file by that name.
+pub fn Session.read(self, stage: Stage, name: Str) -> List<u8>? {
+  path = names.join(stage.folder, name)
+  stat = @folder.stat(path) catch io.Error { reason: :link, .. } { none }
+  if stat?.kind is :file { @folder.read(path) } else { none }
 }
 
 // The home goes first and all at once, so that a part of it is never reviewed. The record goes

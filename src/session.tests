@@ -14,7 +14,7 @@ with Fs, Disk, FileInfo, FileControl = disk_with_originals()
 fn seeded_session(chosen: [Text]) -> Session {
   originals = Collection.open("/mine")
   seeds = originals.seeds(chosen)
-  session = Session.create("/trial", Record { collection: "/mine", real_home: "/mine" })
+  session = Session.create("/trial", originals, "/mine")
   session.seed(originals, seeds)
   session.make_home(seeds)
   session

@@ -8,7 +8,7 @@ import tasks
 import ./collection { Collection, Seed }
 import ./environment { Homes }
 import ./launch { Program }
-import ./session { Record, Session }
+import ./session { Session }
 
 pub data Options {
   from: cli.File?,           // the collection of originals, if it isn't your home folder
@@ -38,15 +38,11 @@ pub fn run(name: Setting, arguments: [Text], options: Options) -> (Session, u8) 
   originals = Collection.open(folder)
   seeds = originals.seeds(options.seeds)
 
-  record = Record {
-    collection: originals.real_path,
-    real_home: real_home?.display() else originals.real_path,
-  }
-
-  opened = Session.create(options.session?.path() else session.unused_path(), record)
+  path = options.session?.path() else session.unused_path()
+  opened = Session.create(path, originals, real_home?.display() else originals.real_path)
   program = Program(name, Homes {
-    throwaway: opened.home(),
-    real: [originals.real_path, folder.display(), record.real_home],
+    throwaway: opened.record.throwaway_home,
+    real: [originals.real_path, folder.display(), opened.record.real_home],
     seeded: Set.of(seeds.map(seed => seed.name)),
   })
 
@@ -59,7 +55,7 @@ pub fn run(name: Setting, arguments: [Text], options: Options) -> (Session, u8) 
 
     if signal is not none { fail error.other("interrupted") }
 
-    Log.line("tryhome: starting {name} in {opened.home()}")
+    Log.line("tryhome: starting {name} in {opened.record.throwaway_home}")
     program.run(arguments)
   } catch e {
     opened.discard()

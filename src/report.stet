@@ -1,0 +1,99 @@
+// Words a survey for the user. Names and values come from the program, so they're made safe to
+// show.
+import printf
+import ./rules { Item, Value }
+import ./survey { Survey }
+
+pub table Section | heading: Str {
+  changes         | "Changes"
+  conflicts       | "Conflicts"
+  present         | "Already in the originals"
+  churn           | "Churn, which is only merged if you ask for it by number"
+}
+
+pub fn section_of(item: Item) -> Section {
+  match item.standing {
+    :present => :present
+    _ if item.churn is not none => :churn
+    :clean => :changes
+    :conflict | :blocked(_) => :conflicts
+  }
+}
+
+pub fn listing(found: Survey) -> Text {
+  if found.is_empty() { return "Nothing changed.\n" }
+
+  var parts = List<Text>()
+  for section in Section.all {
+    items = found.items.filter(item => section_of(item) == section)
+    if items.is_empty() { continue }
+    parts.push("{section.heading}:\n{items.map(item => describe(item)).join("")}")
+  }
+
+  if not found.skipped.is_empty() {
+    lines = found.skipped.map((name, reason) => "      {safe(name)}: {reason}\n")
+    parts.push("Not compared:\n{lines.join("")}")
+  }
+
+  parts.join("\n")
+}
+
+// Values that are short enough go on the item's own line.
+const longest_inline = 60
+
+pub fn describe(item: Item) -> Text {
+  title = "{"{item.number}".pad_start(4)}  {safe(item.path)}"
+  churn = if item.churn is some(cause) { " ({cause.explanation})" } else { "" }
+  if item.key.is_empty() {
+    return "{title}: {file_change(item)}{objection(item, "the original differs")}{churn}\n"
+  }
+
+  setting = "{title}: {setting_name(item.key)}"
+  if [item.seeded, item.session, item.original].all(value => is_inline(value)) {
+    yours = "the original has {inline(item.original)}"
+    return "{setting}: {inline(item.seeded)} -> {inline(item.session)}{objection(item, yours)}{churn}\n"
+  }
+
+  yours = if item.standing is :conflict { block("yours", item.original) } else { "" }
+  "{setting}{objection(item, "the original differs")}{churn}\n"
+    + block("was", item.seeded)
+    + block("now", item.session)
+    + yours
+}
+
+fn objection(item: Item, conflict: Str) -> Text {
+  match item.standing {
+    :clean | :present => ""
+    :conflict => ", but {conflict}"
+    :blocked(reason) => ", but {reason}"
+  }
+}
+
+fn file_change(item: Item) -> Text {
+  fingerprint = item.session else return "file removed"
+  size = fingerprint.cut_last(',').0.utf8_lossy()
+  if item.seeded is none { "new file of {size}" } else { "file changed, now {size}" }
+}
+
+// As in `[user] name` or `editor.font.size`.
+fn setting_name(key: [List<u8>]) -> Text {
+  separator = if key[0].starts_with("[") { " " } else { "." }
+  safe(key.join(separator.bytes).utf8_lossy())
+}
+
+fn is_inline(value: Value) -> Bool {
+  value is not some(text) or (text.size <= longest_inline and not text.has('\n'))
+}
+
+fn inline(value: Value) -> Text {
+  text = value else return "(nothing)"
+  if text.is_empty() { "(blank)" } else { safe(text.utf8_lossy()) }
+}
+
+fn block(label: Str, value: Value) -> Text {
+  margin = "{label.pad_start(11)} | "
+  text = value else return "{margin}(nothing)\n"
+  text.split('\n').map(line => "{margin}{safe(line.utf8_lossy())}\n").join("")
+}
+
+pub fn safe(text: Str) -> Text { printf.replace_control_chars(text.replace("\t", "    ")) }

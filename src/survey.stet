@@ -1,0 +1,74 @@
+// Compares a session's home with what was seeded, a file at a time.
+import io
+import system
+import ./changes { Versions }
+import ./collection { Collection }
+import ./formats { Contents }
+import ./names
+import ./rules { Item }
+import ./session { Session, Stage }
+
+// `skipped` says why each name in it wasn't compared.
+pub data Survey { items: List<Item> = [], skipped: Map<Text, Text> = Map() }
+
+pub fn Survey.is_empty(self) -> Bool { @items.is_empty() and @skipped.is_empty() }
+
+// The items are numbered by the session's files alone, so a number means the same in every command.
+pub fn of(opened: Session) -> Survey {
+  originals = opened.collection()
+  seeded = opened.list(:seeded)
+  home = opened.list(:home)
+  if seeded.skipped.entry_list().first() is some(entry) { fail opened.damaged(entry.key) }
+
+  var found = Survey { skipped: home.skipped }
+  for name in seeded.files.union(home.files).keys().sorted() {
+    // What we can't see hasn't been removed.
+    if (names.folders_above(name) + [name]).any(path => home.skipped.has(path)) { continue }
+
+    versions = session_versions(opened, name) catch io.Error { reason: :denied, .. } {
+      found.skipped[name] = "it can't be read"
+      continue
+    }
+
+    if versions.session == versions.seeded { continue }
+
+    found.items += items_in(originals, name, versions, found.items.size + 1)
+  }
+
+  found
+}
+
+fn items_in(
+  originals: Collection,
+  name: Str,
+  take versions: Versions,
+  first_number: Size,
+) -> List<Item> {
+  versions.original = originals.read(name) catch e {
+    return changes.find(name, versions, first_number)
+      .map(item => Item { ..item, standing: :blocked("the original can't be read: {e.reason}") })
+  }
+
+  changes.find(name, versions, first_number)
+}
+
+// The versions of a file that the session has. The caller adds the original.
+pub fn session_versions(opened: Session, name: Str) -> Versions {
+  seeded = opened.read(:seeded, name)
+  Versions {
+    first_idle: as_left(opened, :first_idle, name, seeded),
+    second_idle: as_left(opened, :second_idle, name, seeded),
+    session: as_left(opened, :home, name, seeded),
+    seeded,
+    original: none,
+  }
+}
+
+// A path into the throwaway home would soon lead nowhere, so it's read as a path into the real one.
+fn as_left(opened: Session, stage: Stage, name: Str, seeded: Contents) -> Contents {
+  contents = opened.read(stage, name)
+  throwaway = system.raw_name_bytes(opened.record.throwaway_home)
+  if not formats.is_text(contents) or (seeded else []).contains(throwaway) { return contents }
+
+  (try contents).replace(throwaway, system.raw_name_bytes(opened.record.real_home))
+}
