@@ -1,8 +1,10 @@
 // The user's own files, in a folder that's laid out like a home. People link these to a repository
 // on purpose, so links are followed.
 import error
+import file_changes { Snapshot }
 import file_details
 import io
+import system
 import ./names
 
 pub type Collection { folder: Path, pub readonly real_path: Text }
@@ -81,4 +83,36 @@ pub fn Collection.read(self, name: Str) -> List<u8>? {
   }
 
   file.read_all()
+}
+
+// Saves a file whole, unless it no longer has what was `seen`. `new_mode` is for a file that's new.
+pub fn Collection.replace(self, name: Str, seen: List<u8>?, contents: [u8], new_mode: Mode) {
+  Snapshot { bytes: seen }.replace_if_unchanged(@path_of(name), contents, new_mode | 0o600)
+}
+
+// Removes a file, unless it no longer has what was `seen`. If it's a link, only the link goes.
+pub fn Collection.remove(self, name: Str, seen: List<u8>?) {
+  path = @path_of(name)
+  if io.stat_no_follow(path)?.kind is not :link {
+    return Snapshot { bytes: seen }.remove_if_unchanged(path)
+  }
+
+  if @read(name) != seen { fail io.error(path, :changed) }
+  io.remove(path)
+}
+
+pub fn Collection.make_folder(self, name: Str, mode: Mode) {
+  if not io.exists(@path_of(name)) { file_details.make_folder(@path_of(name), mode | 0o700) }
+}
+
+// Puts a file, or its removal, on the disk. An earlier merge that failed may have left it only in
+// memory.
+pub fn Collection.sync(self, name: Str) {
+  for step in names.folders_above(name) + [Text(name)] {
+    path = @path_of(step)
+    if io.stat(path) is none { return io.sync_parent(path) }
+
+    io.sync(path)
+    io.sync_parent(system.any_path(io.real_path(path)))
+  }
 }

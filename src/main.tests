@@ -1,6 +1,6 @@
 // These tests run the real main on a simulated machine, with a program to try that's called paint.
 import file_details
-import server/scenarios { CommandResult, run_command }
+import server/scenarios { CommandResult, check_all_or_nothing, check_concurrent, run_command }
 
 const settings_name = ".config/paint/paint.ini"
 
@@ -111,5 +111,67 @@ test "a link that the program left isn't followed, or taken for a removal" with 
     try_paint("link")
     expect run_command("list /s")
       == CommandResult { stdout: "Not compared:\n      .config: it's a link\n" }
+  })
+}
+
+test "merging everything leaves out the churn, and can be repeated" with scenarios {
+  with_machine(() => {
+    try_paint("dark brushes clean")
+    expect run_command("merge /s --all") == CommandResult { stdout: "Merged 3 changes.\n" }
+    expect original() == mine.replace("light", "dark")
+    expect scenarios.read_file("/ann/.brushes.json") == `{"folder": "/ann/brushes"}`
+    expect scenarios.read_file("/ann/.paintrc") is none
+
+    expect run_command("merge /s --all") == CommandResult { stdout: "Merged 0 changes.\n" }
+    expect listed()[0] == "Already in the originals:"
+  })
+}
+
+test "a number merges just that item, even if it's churn" with scenarios {
+  with_machine(() => {
+    try_paint("dark big")
+    expect run_command("merge /s 2 3").exit_code == 0
+    expect original() == mine.replace("runs = 4", "runs = 5").replace("10", "12")
+  })
+}
+
+test "a conflict is only overwritten by its number, and on purpose" with scenarios {
+  with_machine(() => {
+    try_paint("dark")
+    edited = mine.replace("light", "sepia")
+    scenarios.write_file("/ann/{settings_name}", edited)
+    for request in ["--all", "3", "--all --overwrite"] {
+      result = run_command("merge /s {request}")
+      expect result.exit_code == 1 and result.stdout.contains("but the original has sepia")
+      expect original() == edited
+    }
+
+    expect run_command("merge /s 3 --overwrite").exit_code == 0
+    expect original() == mine.replace("light", "dark")
+  })
+}
+
+test "a request that makes no sense merges nothing" with scenarios {
+  with_machine(() => {
+    try_paint("dark")
+    for request in ["", "3 4", "3 0"] { expect run_command("merge /s {request}").exit_code == 2 }
+    expect original() == mine
+  })
+}
+
+test "an original is never half merged, whatever fails" with scenarios {
+  with_machine(() => {
+    try_paint(each("dark big", "brushes", "clean"))
+    check_all_or_nothing("merge /s --all")
+  })
+}
+
+test "two sessions that merge into one file at once lose nothing" with scenarios {
+  with_machine(() => {
+    try_paint("dark")
+    expect run_command("run -s .config --session /t paint big").exit_code == 0
+    check_concurrent("merge /s --all", each("merge /t --all", "merge /s 2"), busy: [
+      "in use", "changed",
+    ])
   })
 }

@@ -1,6 +1,7 @@
 // Words a survey for the user. Names and values come from the program, so they're made safe to
 // show.
 import printf
+import ./merge_back { Outcome }
 import ./rules { Item, Value }
 import ./survey { Survey }
 
@@ -36,6 +37,11 @@ pub fn listing(found: Survey) -> Text {
   }
 
   parts.join("\n")
+}
+
+pub fn summary(outcome: Outcome) -> Text {
+  setbacks = outcome.setbacks.map(each => "Couldn't merge into {safe(each.name)}: {each.reason}.\n")
+  "{setbacks.join("")}Merged {outcome.merged.with_noun("change", "changes")}.\n"
 }
 
 // Values that are short enough go on the item's own line.

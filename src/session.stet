@@ -6,7 +6,7 @@ import io
 import json { Json }
 import system
 import tasks
-import ./collection { Collection, Seed }
+import ./collection { Collection, Mode, Seed }
 import ./names
 
 // The copies of the home folder that a session keeps.
@@ -117,7 +117,8 @@ pub fn Session.list(self, stage: Stage) -> Listing {
 
   var listing = Listing {}
   entries = @folder.walk(stage.folder, enter: _ => true, on_failure: (name, e) => {
-    listing.skipped[name] = "it can't be read: {e.reason}"
+    if e.reason is not :denied { fail e }
+    listing.skipped[name] = "it can't be read"
   })
 
   for entry in entries {
@@ -141,6 +142,13 @@ pub fn Session.read(self, stage: Stage, name: Str) -> List<u8>? {
   path = names.join(stage.folder, name)
   stat = @folder.stat(path) catch io.Error { reason: :link, .. } { none }
   if stat?.kind is :file { @folder.read(path) } else { none }
+}
+
+// The permissions of a file or a folder in the home.
+pub fn Session.mode_of(self, name: Str) -> Mode {
+  path = names.join(Stage.home.folder, name)
+  details = file_details.metadata_in(@folder, path) else fail @folder.error(path, :missing)
+  details.mode & 0o777
 }
 
 // The home goes first and all at once, so that a part of it is never reviewed. The record goes

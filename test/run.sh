@@ -30,7 +30,7 @@ ln -s ../repo/rc home/.rc
 
 # The program gets its arguments, its input and a home of copies, and its exit code comes back.
 echo typed > in
-ZDOTDIR="$HOME/zsh" expect_exit 7 "$PROGRAM" run -s .rc -s "$HOME/.ssh" --session s sh -c '
+ZDOTDIR="$HOME/zsh" expect_exit 7 "$PROGRAM" run -s .rc -s "$HOME/.ssh" --session s --idle-args '-c :' sh -c '
   cat; echo "$HOME $XDG_CONFIG_HOME $ZDOTDIR $1"
   stat -c %a ~/.ssh ~/.ssh/config | xargs
   echo "a = 2" > ~/.rc
@@ -82,3 +82,22 @@ until [ -e tmp/*/home/drawn ]; do sleep 0.1; done
 kill $!
 expect_exit 143 wait $!
 [ -z "$(ls tmp)" ]
+"$PROGRAM" discard s
+
+# A merge goes through a link and keeps modes, and what's new is as private as the program made it.
+chmod 640 repo/rc
+expect_exit 0 "$PROGRAM" run -s .rc --session s --idle-args '-c :' sh -c '
+  echo "a=2" > ~/.rc
+  umask 077; mkdir ~/.keys; echo secret > ~/.keys/key; mkfifo ~/pipe'
+expect_exit 0 "$PROGRAM" merge s --all
+[ -L home/.rc ]
+expect_text repo/rc 'a = 2'
+[ "$(stat -c %a repo/rc home/.keys home/.keys/key | xargs)" = '640 700 600' ]
+"$PROGRAM" discard s
+
+# Removing an original that's a link leaves the file that it led to.
+expect_exit 0 "$PROGRAM" run -s .rc --session s --idle-args '-c :' sh -c 'rm ~/.rc'
+expect_exit 0 "$PROGRAM" merge s --all
+[ ! -L home/.rc ]
+[ -e repo/rc ]
+"$PROGRAM" discard s
