@@ -3,9 +3,11 @@ import cli
 import error
 import io
 import system
+import unix { Terminal }
 import ./launch { NotStarted }
 import ./merge_back
 import ./report
+import ./review
 import ./rules { Request }
 import ./session { Session }
 import ./survey
@@ -13,11 +15,20 @@ import ./trial
 
 // Runs a program in a throwaway home folder, and offers the settings that it changed.
 type Action =
-  | run(program: cli.Setting, arguments: cli.Rest, trial.Options)  // try a program
-  | list(session: cli.File)  // list the changes in a session that was kept
-  // merge the items with these numbers
+  // try a program, and then review its changes
+  | run(program: cli.Setting, arguments: cli.Rest, trial.Options)
+  // go through the changes in a session that was kept
+  | review(session: cli.File, ReviewOptions)
+  // list them
+  | list(session: cli.File)
+  // merge some of them, with no questions
   | merge(session: cli.File, numbers: List<Int>, MergeOptions)
-  | discard(session: cli.File)  // remove a session that was kept
+  // remove a session
+  | discard(session: cli.File)
+
+data ReviewOptions {
+  keep: Bool,  // keep the session, even if nothing is left to decide
+}
 
 data MergeOptions {
   all: Bool,        // merge every change that's neither churn nor a conflict
@@ -26,13 +37,55 @@ data MergeOptions {
 
 Action is cli.Cli
 
+const not_merged: u8 = 1
+const trouble: u8 = 2
+
 fn run(program: Setting, arguments: [Text], options: trial.Options) -> u8 {
-  (opened, exit_code) = trial.run(program, arguments, options)
-  say("the session is kept in {opened.path}")
+  (opened, program_code) = trial.run(program, arguments, options)
+
+  // Input that isn't a terminal was meant for the program, and mustn't be taken for answers.
+  can_ask = Terminal.is_terminal(:input) and Terminal.is_terminal(:error)
+  review_code = conclude(opened, can_ask, options.keep)
+  if program_code != 0 { program_code } else { review_code }
+}
+
+// Reviews a session, and removes it if nothing is left to decide.
+fn conclude(take opened: Session, can_ask: Bool, keeps: Bool) -> u8 {
+  (is_settled, exit_code) = settle(opened, can_ask) catch e {
+    say("the session is kept in {opened.path}")
+    fail e
+  }
+
+  if is_settled and not keeps {
+    opened.discard()
+  } else {
+    say("the session is kept in {opened.path}, to review, list, merge or discard")
+  }
+
   exit_code
 }
 
-// Returns 1 if anything that was asked for is still not in the originals.
+// Returns whether every change has been dealt with, and the exit code.
+fn settle(opened: Session, can_ask: Bool) -> (Bool, u8) {
+  found = survey.of(opened)
+  review.show(report.listing(found))
+  if found.items.is_empty() or not can_ask { return (found.items.is_empty(), 0) }
+
+  decision = review.ask(found.items)
+  outcome = merge_back.save(
+    opened,
+    accepted: found.items.filter(item => decision.request.accepts(item)),
+    present: found.items.filter(item => item.standing is :present),
+  )
+
+  review.show(report.summary(outcome))
+  if not outcome.setbacks.is_empty() { return (false, not_merged) }
+
+  // A change that's blocked couldn't be offered, so the user may want to copy it by hand.
+  is_blocked = found.items.any(item => item.standing is :blocked(_) and item.churn is none)
+  (decision.is_complete and not is_blocked, 0)
+}
+
 fn merge(opened: Session, request: Request) -> u8 {
   if not request.all and request.numbers.is_empty() {
     fail error.other("name the items to merge by their numbers, or pass --all")
@@ -52,7 +105,8 @@ fn merge(opened: Session, request: Request) -> u8 {
   io.write_stdout(
     heading + refused.map(item => report.describe(item)).join("") + report.summary(outcome)
   )
-  if refused.is_empty() and outcome.setbacks.is_empty() { 0 } else { 1 }
+
+  if refused.is_empty() and outcome.setbacks.is_empty() { 0 } else { not_merged }
 }
 
 fn say(message: Str) { io.print_error("tryhome: {message}") }
@@ -60,6 +114,8 @@ fn say(message: Str) { io.print_error("tryhome: {message}") }
 fn perform(action: Action) -> u8 {
   match action {
     :run(program, arguments, options) => run(program.setting(), arguments.texts(), options)
+    :review(path, options) =>
+      conclude(Session.open(path.path()), can_ask: true, keeps: options.keep)
     :list(path) => {
       io.write_stdout(report.listing(survey.of(Session.open(path.path()))))
       0
@@ -85,8 +141,8 @@ fn main() -> u8 {
   perform(action) catch e {
     (code, message): (u8, Text) = match e {
       NotStarted(problem) => (problem.exit_code, problem.message)
-      io.Error(problem) => (2, problem.unquoted())
-      error.Error(problem) => (2, "{problem}")
+      io.Error(problem) => (trouble, problem.unquoted())
+      error.Error(problem) => (trouble, "{problem}")
     }
 
     say(message)

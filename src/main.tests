@@ -1,6 +1,8 @@
 // These tests run the real main on a simulated machine, with a program to try that's called paint.
 import file_details
-import server/scenarios { CommandResult, check_all_or_nothing, check_concurrent, run_command }
+import server/scenarios {
+  becomes_true, start_command, CommandResult, check_all_or_nothing, check_concurrent, run_command,
+}
 
 const settings_name = ".config/paint/paint.ini"
 
@@ -60,7 +62,7 @@ fn with_machine(scene: fn()) {
 
 // Leaves a session in /s.
 fn try_paint(steps: Str) {
-  result = run_command("run -s .config/paint -s .paintrc --session /s paint {steps}")
+  result = run_command("run -s .config/paint -s .paintrc --keep --session /s paint {steps}")
   expect result.exit_code == 0
 }
 
@@ -173,5 +175,73 @@ test "two sessions that merge into one file at once lose nothing" with scenarios
     check_concurrent("merge /s --all", each("merge /t --all", "merge /s 2"), busy: [
       "in use", "changed",
     ])
+  })
+}
+
+fn has_session() -> Bool { scenarios.read_file("/s/tryhome-session.json") is not none }
+
+test "a review merges what's accepted, and then throws the home away" with scenarios {
+  with_machine(() => {
+    try_paint("dark big")
+
+    // A stray Enter and a word that isn't an answer are both asked again.
+    expect run_command("review /s", input: "\nwhat\nn\nY\n\n").exit_code == 0
+    expect original() == mine.replace("light", "dark")
+    expect not has_session()
+  })
+}
+
+test "yes to all leaves conflicts and churn to be asked about" with scenarios {
+  with_machine(() => {
+    try_paint("dark big clean")
+    edited = mine.replace("light", "sepia").replace("runs = 4", "runs = 9")
+    scenarios.write_file("/ann/{settings_name}", edited)
+    expect run_command("review /s --keep", input: "a\nn\n2\nn\n").exit_code == 0
+    expect original() == edited.replace("10", "12")
+    expect scenarios.read_file("/ann/.paintrc") is none
+
+    // Only churn can be chosen at the last question.
+    expect run_command("review /s", input: "y\n3\n2\ny\n").exit_code == 0
+    expect original() == mine.replace("light", "dark").replace("10", "12").replace("= 4", "= 5")
+  })
+}
+
+test "quitting merges what has been accepted so far, and keeps the session" with scenarios {
+  with_machine(() => {
+    try_paint("dark big")
+    expect run_command("review /s", input: each("y\nq\n", "y\n")).exit_code == 0
+    expect original() == mine.replace("10", "12")
+    expect has_session()
+  })
+}
+
+test "input that was meant for the program accepts nothing" with scenarios {
+  with_machine(() => {
+    result = run_command("run -s .config --session /s paint dark", input: "y\ny\n\n")
+    expect result.stdout == "" and result.stderr.contains("theme: light -> dark")
+    expect original() == mine and has_session()
+  })
+}
+
+test "an edit made while the question is open isn't overwritten" with scenarios {
+  with_machine(() => {
+    process = start_command("run -s .config --session /s paint dark", has_terminal: true)
+    expect becomes_true(1m, () => process.terminal_output().contains("Merge it?"))
+    scenarios.write_file("/ann/{settings_name}", mine.replace("light", "sepia"))
+    process.type_text("y\n\n")
+    expect process.wait_for_exit(1m) == 1
+    expect original() == mine.replace("light", "sepia") and has_session()
+  })
+}
+
+test "whatever fails in a review, a change is either merged or still in the session"
+    with scenarios {
+  with_machine(() => {
+    try_paint("dark")
+    simulate(() => _ = run_command("review /s", input: "y\n\n"))
+    if original() != mine.replace("light", "dark") {
+      expect original() == mine
+      expect run_command("list /s").stdout.contains("theme: light -> dark")
+    }
   })
 }

@@ -16,6 +16,7 @@ pub data Options {
   idle_time: IdleTime = 2s,  // how long an idle run lasts, unless it exits sooner
   idle_args: cli.AnyText?,   // arguments for the idle runs, which otherwise get none
   session: cli.File?,        // make the session here, and not in the temporary folder
+  keep: Bool,                // keep the session, even if nothing is left to decide
 }
 
 type IdleTime = Duration where it > 0s, "has to be more than 0s"

@@ -67,7 +67,7 @@ echo drawn > ~/drawn
 while :; do sleep 0.1; done
 END
 chmod +x tool
-expect_exit 0 "$PROGRAM" run --session s --idle-time 3s --idle-args "-a 'b c'" ./tool real
+expect_exit 0 "$PROGRAM" run --keep --session s --idle-time 3s --idle-args "-a 'b c'" ./tool real
 for run in s/idle-1 s/idle-2; do
   expect_text $run/arguments '-a b c'
   expect_text $run/drawn drawn
