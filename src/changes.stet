@@ -67,7 +67,8 @@ fn obstacle(versions: Versions, original: Document?, key: Key) -> Str? {
   none
 }
 
-fn whole_file(path: Str, versions: Versions, number: Size) -> Item {
+// The file as one item. It has to have changed.
+pub fn whole_file(path: Str, versions: Versions, number: Size) -> Item {
   history = History {
     seeded: fingerprint(versions.seeded),
     first_idle: fingerprint(versions.first_idle),

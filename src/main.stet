@@ -20,7 +20,7 @@ type Action =
   // go through the changes in a session that was kept
   | review(session: cli.File, ReviewOptions)
   // list them
-  | list(session: cli.File)
+  | list(session: cli.File, ListOptions)
   // merge some of them, with no questions
   | merge(session: cli.File, numbers: List<Int>, MergeOptions)
   // remove a session
@@ -28,6 +28,10 @@ type Action =
 
 data ReviewOptions {
   keep: Bool,  // keep the session, even if nothing is left to decide
+}
+
+data ListOptions {
+  verbose: Bool,  // name every file in a cache folder
 }
 
 data MergeOptions {
@@ -116,8 +120,8 @@ fn perform(action: Action) -> u8 {
     :run(program, arguments, options) => run(program.setting(), arguments.texts(), options)
     :review(path, options) =>
       conclude(Session.open(path.path()), can_ask: true, keeps: options.keep)
-    :list(path) => {
-      io.write_stdout(report.listing(survey.of(Session.open(path.path()))))
+    :list(path, options) => {
+      io.write_stdout(report.listing(survey.of(Session.open(path.path())), options.verbose))
       0
     }
     :merge(path, numbers, options) => {

@@ -32,6 +32,11 @@ fn paint(_name: Str) -> u8 {
     }
 
     if steps.has("clean") { io.remove("{home}/.paintrc") }
+    if steps.has("browse") {
+      io.make_folders("{home}/.cache/paint")
+      for number in 0..5 { io.save("{home}/.cache/paint/{number}.ini", "a=1\nb=2\n") }
+    }
+
     if steps.has("link") {
       io.remove_tree("{home}/.config")
       file_details.make_symlink("/ann/.config", "{home}/.config")
@@ -243,5 +248,16 @@ test "whatever fails in a review, a change is either merged or still in the sess
       expect original() == mine
       expect run_command("list /s").stdout.contains("theme: light -> dark")
     }
+  })
+}
+
+test "a cache that only the real session filled is churn" with scenarios {
+  with_machine(() => {
+    try_paint("browse")
+    expect listed()[1] == " 1-5  .cache/: 5 files (list --verbose names them)"
+    expect run_command("list /s --verbose").stdout.count(".cache/paint/") == 5
+    expect run_command("merge /s --all 2").stdout == "Merged 1 change.\n"
+    expect scenarios.read_file("/ann/.cache/paint/0.ini") is none
+    expect scenarios.read_file("/ann/.cache/paint/1.ini") == "a=1\nb=2\n"
   })
 }

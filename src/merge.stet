@@ -22,14 +22,20 @@ pub fn merged(path: Str, versions: Versions, accepted: [Item]) -> Contents fails
 
   if accepted.is_empty() { return versions.original }
 
-  offered = changes.find(path, versions, 0)
+  keys = accepted.map(item => item.key)
+  is_whole = keys.has(top) and versions.session != versions.seeded
+  offered = if is_whole {
+    [changes.whole_file(path, versions, 0)]
+  } else {
+    changes.find(path, versions, 0)
+  }
+
   current = Set.of(offered.map(item => terms(item)))
   if not accepted.all(item => current.has(terms(item))) { fail Refusal.outdated }
 
   // A new file that's accepted in full comes with its comments.
-  keys = accepted.map(item => item.key)
   is_all_new = versions.original is none and Set.of(keys).size == offered.size
-  if keys.has(top) or is_all_new { return versions.session }
+  if is_whole or is_all_new { return versions.session }
 
   format = formats.choose(path, versions.seeded, versions.session) else panic("it has settings")
   original = format.parse(versions.original, versions.seeded) else panic("no item is blocked")

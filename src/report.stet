@@ -1,6 +1,7 @@
 // Words a survey for the user. Names and values come from the program, so they're made safe to
 // show.
 import printf
+import ./caches
 import ./merge_back { Outcome }
 import ./rules { Item, Value }
 import ./survey { Survey }
@@ -21,14 +22,18 @@ pub fn section_of(item: Item) -> Section {
   }
 }
 
-pub fn listing(found: Survey) -> Text {
+// Unless it `is_verbose`, a cache folder with many files gets one line.
+pub fn listing(found: Survey, is_verbose: Bool = false) -> Text {
   if found.is_empty() { return "Nothing changed.\n" }
 
   var parts = List<Text>()
   for section in Section.all {
     items = found.items.filter(item => section_of(item) == section)
     if items.is_empty() { continue }
-    parts.push("{section.heading}:\n{items.map(item => describe(item)).join("")}")
+
+    lines =
+      items.chunks_by(item => caches.folder_of(item.path)).map(run => describe_run(run, is_verbose))
+    parts.push("{section.heading}:\n{lines.join("")}")
   }
 
   if not found.skipped.is_empty() {
@@ -37,6 +42,19 @@ pub fn listing(found: Survey) -> Text {
   }
 
   parts.join("\n")
+}
+
+const longest_unfolded = 3
+
+fn describe_run(items: [Item], is_verbose: Bool) -> Text {
+  if not is_verbose
+      and items.size > longest_unfolded
+      and caches.folder_of(items[0].path) is some(folder) {
+    numbers = "{items[0].number}-{items[items.size - 1].number}"
+    return "{numbers.pad_start(4)}  {safe(folder)}/: {items.size} files (list --verbose names them)\n"
+  }
+
+  items.map(item => describe(item)).join("")
 }
 
 pub fn summary(outcome: Outcome) -> Text {

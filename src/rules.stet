@@ -9,6 +9,8 @@ pub table Churn | explanation: Str {
   automatic     | "the idle runs did the same"
   overwritten   | "the idle runs overwrite it"
   layout        | "only comments or layout changed"
+  cache         | "a cache, a log or a history"
+  made_up       | "the idle runs made up names like it"
 }
 
 // What the user had, what each idle run left, and what the real session left.

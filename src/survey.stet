@@ -1,11 +1,12 @@
 // Compares a session's home with what was seeded, a file at a time.
 import io
 import system
+import ./caches { Classifier }
 import ./changes { Versions }
 import ./collection { Collection }
 import ./formats { Contents }
 import ./names
-import ./rules { Item }
+import ./rules { Churn, Item }
 import ./session { Session, Stage }
 
 // `skipped` says why each name in it wasn't compared.
@@ -20,6 +21,7 @@ pub fn of(opened: Session) -> Survey {
   home = opened.list(:home)
   if seeded.skipped.entry_list().first() is some(entry) { fail opened.damaged(entry.key) }
 
+  classifier = Classifier(opened.list(:first_idle).files, opened.list(:second_idle).files)
   var found = Survey { skipped: home.skipped }
   for name in seeded.files.union(home.files).keys().sorted() {
     // What we can't see hasn't been removed.
@@ -32,24 +34,35 @@ pub fn of(opened: Session) -> Survey {
 
     if versions.session == versions.seeded { continue }
 
-    found.items += items_in(originals, name, versions, found.items.size + 1)
+    churn = classifier.churn(name, is_seeded: seeded.files.has(name))
+    found.items += items_in(originals, name, versions, churn, found.items.size + 1)
   }
 
   found
 }
 
+// A file that's churn by its name is one item, whatever is in it.
 fn items_in(
   originals: Collection,
   name: Str,
   take versions: Versions,
+  churn: Churn?,
   first_number: Size,
 ) -> List<Item> {
+  var obstacle: Text? = none
   versions.original = originals.read(name) catch e {
-    return changes.find(name, versions, first_number)
-      .map(item => Item { ..item, standing: :blocked("the original can't be read: {e.reason}") })
+    obstacle = "the original can't be read: {e.reason}"
+    none
   }
 
-  changes.find(name, versions, first_number)
+  items: List<Item> = if churn is none {
+    changes.find(name, versions, first_number)
+  } else {
+    [Item { ..changes.whole_file(name, versions, first_number), churn }]
+  }
+
+  reason = obstacle else return items
+  items.map(item => Item { ..item, standing: :blocked(reason) })
 }
 
 // The versions of a file that the session has. The caller adds the original.
