@@ -1,6 +1,6 @@
 // Runs the program that's being tried.
 import exec
-import sockets
+import sockets { SignalQueue }
 import system
 import tasks
 import ./environment { Homes }
@@ -72,8 +72,16 @@ pub fn Program.idle(self, arguments: [Text], time: Duration) {
   )
 }
 
-// Runs the real session on the user's own terminal, and returns its exit code as a shell would.
-pub fn Program.run(self, arguments: [Text]) -> u8 {
+// `exit_code` is as a shell would give it. `is_terminated` means that we've been told to exit too.
+pub data Ending { exit_code: u8, is_terminated: Bool }
+
+// How often to look for processes that have ended, when there's no way to wait for them.
+const poll_time = 100ms
+
+// Runs the real session on the user's own terminal. Nothing of it is still running afterward, so
+// the home no longer changes. What it leaves in the background is waited for if it `waits`, since a
+// program with a window often returns at once.
+pub fn Program.run(self, arguments: [Text], waits: Bool) -> Ending {
   options = exec.Start {
     input: :inherit,
     output: :inherit,
@@ -82,17 +90,73 @@ pub fn Program.run(self, arguments: [Text]) -> u8 {
     passes_inherited_fds: true,
   }
 
-  // Ctrl-C is for the program, which gets it from the terminal.
-  sockets.ignore_signals(
-    [:int, :quit],
-    () => exit_code(exec.wait_for_end(@start(arguments, options))),
-  )
+  is_adopting = Exec.adopt_orphans() is :done
+  if not is_adopting {
+    Log.line("tryhome: background processes can't be followed on this system")
+  }
+
+  sockets.receive_signals([:int, :quit, :term, :hup], signals => {
+    var ending = supervise(@start(arguments, options), signals)
+    if not is_adopting { return ending }
+
+    if waits and not ending.is_terminated { ending.is_terminated = wait_for_orphans(signals) }
+    exec.stop_adopted(:term, grace) catch e {
+      Log.line("tryhome: a process couldn't be stopped: {e}")
+    }
+
+    ending
+  })
+}
+
+// Ctrl-C is for the program, which gets it from the terminal. A request to exit is passed on.
+fn supervise(child: exec.Child, signals: SignalQueue) -> Ending {
+  var is_terminated = false
+  loop {
+    ending = tasks.limit_waits(poll_time, () => exec.wait_for_end(child))
+    while signals.next(wait: 0s) is some(signal) {
+      if signal is :int | :quit { continue }
+
+      is_terminated = true
+      _ = Exec.signal(child, signal, group: false)  // It fails if the program has just exited.
+    }
+
+    if ending is not :timed_out {
+      return Ending { exit_code: exit_code(ending), is_terminated }
+    }
+
+    reap_orphans()
+  }
+}
+
+// Waits until they've all ended, or any signal comes. Returns whether that's a request to exit.
+fn wait_for_orphans(signals: SignalQueue) -> Bool {
+  var has_said = false
+  while has_orphans() {
+    if signals.next(wait: poll_time) is some(signal) { return signal is :term | :hup }
+
+    reap_orphans()
+    if not has_said and has_orphans() {
+      Log.line("tryhome: waiting for what it left in the background. Ctrl-C stops that and goes on")
+      has_said = true
+    }
+  }
+
+  false
+}
+
+fn has_orphans() -> Bool {
+  Exec.adopted() is :ok(processes) and not processes.is_empty()
+}
+
+// Until one is reaped, it seems to the program to be running still.
+fn reap_orphans() {
+  while Exec.reap() is :exited(_, _) | :killed(_, _) {}
 }
 
 fn exit_code(ending: exec.StopResult) -> u8 {
   match ending {
     :exited(code) => u8(code)
     :killed(signal) => u8(128 + signal)
-    :gone | :timed_out => panic("it's waited for once, with no time limit")
+    :gone | :timed_out => panic("it has ended, and is waited for once")
   }
 }

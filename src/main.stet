@@ -45,12 +45,13 @@ const not_merged: u8 = 1
 const trouble: u8 = 2
 
 fn run(program: Setting, arguments: [Text], options: trial.Options) -> u8 {
-  (opened, program_code) = trial.run(program, arguments, options)
+  (opened, ending) = trial.run(program, arguments, options)
 
   // Input that isn't a terminal was meant for the program, and mustn't be taken for answers.
-  can_ask = Terminal.is_terminal(:input) and Terminal.is_terminal(:error)
+  has_terminal = Terminal.is_terminal(:input) and Terminal.is_terminal(:error)
+  can_ask = has_terminal and not ending.is_terminated
   review_code = conclude(opened, can_ask, options.keep)
-  if program_code != 0 { program_code } else { review_code }
+  if ending.exit_code != 0 { ending.exit_code } else { review_code }
 }
 
 // Reviews a session, and removes it if nothing is left to decide.

@@ -7,16 +7,17 @@ import system
 import tasks
 import ./collection { Collection, Seed }
 import ./environment { Homes }
-import ./launch { Program }
+import ./launch { Ending, Program }
 import ./session { Session }
 
 pub data Options {
-  from: cli.File?,           // the collection of originals, if it isn't your home folder
-  seeds: List<Text>,         // a file or folder of the collection to copy in
+  from: cli.File?,  // the collection of originals, if it isn't your home folder
+  seeds: List<Text>,  // a file or folder of the collection to copy in
   idle_time: IdleTime = 2s,  // how long an idle run lasts, unless it exits sooner
-  idle_args: cli.AnyText?,   // arguments for the idle runs, which otherwise get none
-  session: cli.File?,        // make the session here, and not in the temporary folder
-  keep: Bool,                // keep the session, even if nothing is left to decide
+  idle_args: cli.AnyText?,  // arguments for the idle runs, which otherwise get none
+  session: cli.File?,  // make the session here, and not in the temporary folder
+  no_wait: Bool,  // stop what the program leaves in the background, and don't wait for it
+  keep: Bool,  // keep the session, even if nothing is left to decide
 }
 
 type IdleTime = Duration where it > 0s, "has to be more than 0s"
@@ -28,9 +29,9 @@ pub Options is cli.Cli {
   session as "--session FOLDER"
 }
 
-// Returns the session, and the program's exit code. If the program never gets to its real session,
+// Returns the session, and how the program ended. If the program never gets to its real session,
 // nothing is left behind.
-pub fn run(name: Setting, arguments: [Text], options: Options) -> (Session, u8) {
+pub fn run(name: Setting, arguments: [Text], options: Options) -> (Session, Ending) {
   idle_arguments = shlex.split(options.idle_args?.text() else "")
     else fail error.other("--idle-args has a quote that isn't closed")
   real_home = home_folder()
@@ -47,7 +48,7 @@ pub fn run(name: Setting, arguments: [Text], options: Options) -> (Session, u8) 
     seeded: Set.of(seeds.map(seed => seed.name)),
   })
 
-  exit_code = {
+  ending = {
     (_, signal) = sockets.until_signal([:int, :term, :hup], 10s, () => {
       opened.seed(originals, seeds)
       run_idle(opened, seeds, program, idle_arguments, options.idle_time)
@@ -57,13 +58,13 @@ pub fn run(name: Setting, arguments: [Text], options: Options) -> (Session, u8) 
     if signal is not none { fail error.other("interrupted") }
 
     Log.line("tryhome: starting {name} in {opened.record.throwaway_home}")
-    program.run(arguments)
+    program.run(arguments, waits: not options.no_wait)
   } catch e {
     opened.discard()
     fail e
   }
 
-  (opened, exit_code)
+  (opened, ending)
 }
 
 fn home_folder() -> Path? {
