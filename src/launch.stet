@@ -90,20 +90,12 @@ pub fn Program.run(self, arguments: [Text], waits: Bool) -> Ending {
     passes_inherited_fds: true,
   }
 
-  is_adopting = Exec.adopt_orphans() is :done
-  if not is_adopting {
-    Log.line("tryhome: background processes can't be followed on this system")
-  }
-
+  orphans = Orphans.adopt()
   sockets.receive_signals([:int, :quit, :term, :hup], signals => {
     var ending = supervise(@start(arguments, options), signals)
-    if not is_adopting { return ending }
-
-    if waits and not ending.is_terminated { ending.is_terminated = wait_for_orphans(signals) }
-    exec.stop_adopted(:term, grace) catch e {
-      Log.line("tryhome: a process couldn't be stopped: {e}")
-    }
-
+    background = orphans else return ending
+    if waits and not ending.is_terminated { ending.is_terminated = background.wait(signals) }
+    background.stop()
     ending
   })
 }
@@ -128,24 +120,67 @@ fn supervise(child: exec.Child, signals: SignalQueue) -> Ending {
   }
 }
 
+// The processes that outlive their parents, and so become our children. `bystanders` were that
+// before the session began, as tee is after a shell's `2> >(tee log)`.
+type Orphans { bystanders: List<Int> }
+
+fn Orphans.adopt() -> Orphans? {
+  if Exec.adopt_orphans() is :done and Exec.adopted() is :ok(bystanders) {
+    return Orphans { bystanders }
+  }
+
+  Log.line("tryhome: background processes can't be followed on this system")
+  none
+}
+
+fn Orphans.running(self) -> List<Int> {
+  reap_orphans()
+  match Exec.adopted() {
+    :ok(processes) => processes.filter(process => not @bystanders.has(process))
+    :failed(reason) => {
+      Log.line("tryhome: background processes can't be listed: {reason}")
+      []
+    }
+  }
+}
+
 // Waits until they've all ended, or any signal comes. Returns whether that's a request to exit.
-fn wait_for_orphans(signals: SignalQueue) -> Bool {
-  var has_said = false
-  while has_orphans() {
+fn Orphans.wait(self, signals: SignalQueue) -> Bool {
+  var polls = 0
+  while not @running().is_empty() {
+    if polls == 1 {
+      Log.line("tryhome: waiting for what it left in the background. Ctrl-C stops that and goes on")
+    }
+
     if signals.next(wait: poll_time) is some(signal) { return signal is :term | :hup }
 
-    reap_orphans()
-    if not has_said and has_orphans() {
-      Log.line("tryhome: waiting for what it left in the background. Ctrl-C stops that and goes on")
-      has_said = true
-    }
+    polls += 1
   }
 
   false
 }
 
-fn has_orphans() -> Bool {
-  Exec.adopted() is :ok(processes) and not processes.is_empty()
+// One that ends may leave orphans in turn. One that has become another user's can't be stopped.
+fn Orphans.stop(self) {
+  started = Clock.monotonic()
+  var asked = Set<Int>()
+  while @running() is [first, ..] {
+    waited = Clock.monotonic() - started
+    if waited > grace * 2 {
+      return Log.line("tryhome: process {first} couldn't be stopped")
+    }
+
+    for process in @running() {
+      if waited > grace {
+        _ = Exec.signal_adopted(process, :kill)
+      } else if not asked.has(process) {
+        asked.add(process)
+        _ = Exec.signal_adopted(process, :term)
+      }
+    }
+
+    _ = tasks.sleep(poll_time)
+  }
 }
 
 // Until one is reaped, it seems to the program to be running still.

@@ -101,3 +101,8 @@ expect_exit 0 "$PROGRAM" merge s --all
 [ ! -L home/.rc ]
 [ -e repo/rc ]
 "$PROGRAM" discard s
+
+# A child that it only inherited from the shell is neither waited for nor stopped.
+(sleep 60 & echo $! > bystander; exec "$PROGRAM" run true 2> err)
+expect_text err 'Nothing changed'
+kill "$(cat bystander)"
