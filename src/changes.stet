@@ -30,7 +30,7 @@ pub fn find(path: Str, versions: Versions, first_number: Size) -> List<Item> {
 fn by_setting(path: Str, versions: Versions, format: Format, first_number: Size) -> List<Item> {
   seeded = format.parse(versions.seeded, versions.seeded) else panic("the format suits it")
   session = format.parse(versions.session, versions.seeded) else panic("the format suits it")
-  original = format.parse(versions.original, versions.seeded)
+  original = format.parse(versions.original, versions.seeded, versions.session)
 
   // An idle run that was stopped in the middle of a write tells us nothing.
   first = format.parse(versions.first_idle, versions.seeded)

@@ -40,8 +40,13 @@ pub fn choose(path: Str, seeded: Contents, session: Contents) -> Format? {
 }
 
 // Reads one version of a file. A missing file has no settings. Returns none if the contents aren't
-// in this format.
-pub fn Format.parse(self, contents: Contents, seeded: Contents) -> Document? {
+// in this format. `session` is for reading the original.
+pub fn Format.parse(
+  self,
+  contents: Contents,
+  seeded: Contents,
+  session: Contents = none,
+) -> Document? {
   if not is_text(contents) { return none }
 
   text = with_last_line_ended(contents else [])
@@ -49,7 +54,7 @@ pub fn Format.parse(self, contents: Contents, seeded: Contents) -> Document? {
     :json => jsonc.parse(text)
     :yaml => yaml.parse(text)
     :ini(dialect) => ini.parse(text, dialect)
-    :lines => plain_lines.parse(text, with_last_line_ended(seeded else []))
+    :lines => plain_lines.parse(text, with_last_line_ended(seeded else []), session)
   }
 }
 

@@ -38,7 +38,8 @@ pub fn merged(path: Str, versions: Versions, accepted: [Item]) -> Contents fails
   if is_whole or is_all_new { return versions.session }
 
   format = formats.choose(path, versions.seeded, versions.session) else panic("it has settings")
-  original = format.parse(versions.original, versions.seeded) else panic("no item is blocked")
+  original = format.parse(versions.original, versions.seeded, versions.session)
+    else panic("no item is blocked")
   session = format.parse(versions.session, versions.seeded) else panic("the format suits it")
   selection = Selection(original, session, keys)
   text = spliced(versions.original else [], selection.original, edits(format, selection))

@@ -160,3 +160,25 @@ test "accepting everything in any script gives the session's" (
   session = after.map(word => "{word}\n").join("")
   expect helpers.merge_text("script", seeded, session) == session
 }
+
+// Merges the items that `picks` marks, and then all that are still offered.
+fn merged_in_two_goes(seeded: Str, session: Str, picks: [Bool]) -> Text {
+  versions = versions_of(seeded, session, seeded)
+  first = changes.find("script", versions, 0).filter(item => picks.get(item.number) == true)
+  partly = versions_of(seeded, session, merge.merged("script", versions, first)?.utf8_lossy())
+  rest = changes.find("script", partly, 0).filter(item => item.standing is :clean)
+  (merge.merged("script", partly, rest) else panic("it stays")).utf8_lossy()
+}
+
+test "merging in two goes gives the session's too, with no line twice" (
+  before: List<Word>,
+  after: List<Word>,
+  picks: List<Bool>,
+) {
+  session = after.map(word => "{word}\n").join("")
+  expect merged_in_two_goes(before.map(word => "{word}\n").join(""), session, picks) == session
+}
+
+test "one of two equal lines can be changed first" {
+  expect merged_in_two_goes("a\nend\nend\nb\n", "a\nx\ny\nb\n", [true]) == "a\nx\ny\nb\n"
+}

@@ -13,28 +13,72 @@ data Hunk { removed: Span, added: Span }
 // it's gone.
 data Fate { at: Size, is_gone: Bool = false }
 
-pub fn parse(text: [u8], seeded: [u8]) -> Document {
-  lines = text_lines.split(text)
-  starts = lines.map(line => line.whole.from) + [text.size]
-  fates = fates_of(contents(seeded), contents(text))
+// The gaps and the lines take turns, as *cells*. This has the index of the line at which each cell
+// begins in some version, and then the number of lines.
+type Bounds = List<Size>
 
-  var parsed = Document.new(copy text), next: Size = 0
-  for index in 0..=fates.size {
-    gap_end = fates.get(index)?.at else lines.size
-    gap = Span { from: starts[next], end: starts[gap_end] }
+// For an original, pass the `session` too, since some of its changes may have been merged already.
+pub fn parse(text: [u8], seeded: [u8], session: [u8]? = none) -> Document {
+  (before, after) = (contents(seeded), contents(text))
+  mixed = if session is some(other) { bounds_of_mix(before, contents(other), after) } else { none }
+  bounds = mixed else bounds_by_diff(before, after)
+  starts = text_lines.split(text).map(line => line.whole.from) + [text.size]
+  cells = List.filled_by(bounds.size - 1, at => Span {
+    from: starts[bounds[at]],
+    end: starts[bounds[at + 1]],
+  })
 
+  var parsed = Document.new(copy text)
+  for at, cell in cells {
     // Lines that were added inside a block would mean something else once the block is gone.
-    is_ambiguous = 0 < index < fates.size and fates[index - 1].is_gone and fates[index].is_gone
-    gap_name = if index == 0 { "at the start" } else { "after line {index}" }
-    parsed.add(key_below(top, gap_name), Entry { ..entry_at(text, gap), is_ambiguous })
-
-    fate = fates.get(index) else break
-    next = if fate.is_gone { fate.at } else { fate.at + 1 }
-    line = Span { from: starts[fate.at], end: starts[next] }
-    parsed.add(key_below(top, "line {index + 1}"), entry_at(text, line))
+    is_inner_gap = at % 2 == 0 and 0 < at < cells.size - 1
+    is_ambiguous = is_inner_gap and cells[at - 1].is_empty() and cells[at + 1].is_empty()
+    parsed.add(key_below(top, cell_name(at)), Entry { ..entry_at(text, cell), is_ambiguous })
   }
 
   parsed
+}
+
+fn cell_name(cell: Size) -> Text {
+  if cell == 0 { return "at the start" }
+
+  if cell % 2 == 0 { "after line {cell / 2}" } else { "line {cell / 2 + 1}" }
+}
+
+fn bounds_by_diff(before: [List<u8>], after: [List<u8>]) -> Bounds {
+  var bounds: Bounds = [0]
+  for fate in fates_of(before, after) {
+    bounds.push(fate.at)
+    bounds.push(if fate.is_gone { fate.at } else { fate.at + 1 })
+  }
+
+  bounds + [after.size]
+}
+
+// Reads a text as the seeded version with some of the session's changes, if that's what it is.
+// Among repeated lines a diff could read those as other changes, and they'd be offered a second
+// time.
+fn bounds_of_mix(seeded: [List<u8>], session: [List<u8>], text: [List<u8>]) -> Bounds? {
+  if text == seeded or text == session { return none }
+
+  // For each bound, the lines at which it could be, each with where the bound before it is then.
+  theirs = bounds_by_diff(seeded, session)
+  var reached: List<Map<Size, Size>> = [Map.of_pairs([(0, 0)])]
+  for cell in 0..theirs.size - 1 {
+    versions = [seeded[cell / 2..(cell + 1) / 2], session[theirs[cell]..theirs[cell + 1]]]
+    var ends = Map<Size, Size>()
+    for from, _ in reached[cell] {
+      for lines in versions {
+        if text[from..].first_items(lines.size) == lines { ends[from + lines.size] = from }
+      }
+    }
+
+    reached.push(ends)
+  }
+
+  var bounds: Bounds = [text.size]
+  for ends in reverse reached[1..] { bounds.push(try ends.get(bounds[bounds.size - 1])) }
+  bounds.reversed()
 }
 
 fn entry_at(text: [u8], span: Span) -> Entry {
