@@ -4,6 +4,7 @@ import error
 import io
 import system
 import unix { Terminal }
+import ./collection { Collection }
 import ./launch { NotStarted }
 import ./merge_back
 import ./report
@@ -41,6 +42,12 @@ data MergeOptions {
 
 Action is cli.Cli
 
+// Every write to an original is part of a merge of accepted items.
+claim never uses merge_back.save_file except [merge_back.save]
+claim never uses Collection.replace except [merge_back.save_file]
+claim never uses Collection.remove except [merge_back.save_file]
+claim never uses Collection.make_folder except [merge_back.save_file]
+
 const not_merged: u8 = 1
 const trouble: u8 = 2
 
@@ -56,6 +63,8 @@ fn run(program: Setting, arguments: [Text], options: trial.Options) -> u8 {
 
 // Reviews a session, and removes it if nothing is left to decide.
 fn conclude(take opened: Session, can_ask: Bool, keeps: Bool) -> u8 {
+  claim before Session.discard(_) { not keeps and settle returned (true, _) }
+
   (is_settled, exit_code) = settle(opened, can_ask) catch e {
     say("the session is kept in {opened.path}")
     fail e
@@ -72,17 +81,23 @@ fn conclude(take opened: Session, can_ask: Bool, keeps: Bool) -> u8 {
 
 // Returns whether every change has been dealt with, and the exit code.
 fn settle(opened: Session, can_ask: Bool) -> (Bool, u8) {
+  // With nobody to ask, nothing is merged.
+  claim if not can_ask { merge_back.save never called }
+
+  // A session with changes is only settled once every question is answered and every merge is
+  // saved.
+  claim if succeeds and result.0 {
+    (any survey.of(_) returned surveyed { surveyed.items.is_empty() })
+      or ((any review.ask(_) returned decided { decided.is_complete })
+        and any merge_back.save(_, _, _) returned saved { saved.setbacks.is_empty() })
+  }
+
   found = survey.of(opened)
   review.show(report.listing(found))
   if found.items.is_empty() or not can_ask { return (found.items.is_empty(), 0) }
 
   decision = review.ask(found.items)
-  outcome = merge_back.save(
-    opened,
-    accepted: found.items.filter(item => decision.request.accepts(item)),
-    present: found.items.filter(item => item.standing is :present),
-  )
-
+  outcome = merge_back.save(opened, found.items, decision.request)
   review.show(report.summary(outcome))
   if not outcome.setbacks.is_empty() { return (false, not_merged) }
 
@@ -101,10 +116,10 @@ fn merge(opened: Session, request: Request) -> u8 {
     if not (1 <= number <= items.size) { fail error.other("there's no item {number}") }
   }
 
-  wanted = items.filter(item => request.asks_for(item))
-  present = wanted.filter(item => item.standing is :present)
-  refused = wanted.filter(item => item.standing is not :present and not request.accepts(item))
-  outcome = merge_back.save(opened, items.filter(item => request.accepts(item)), present)
+  outcome = merge_back.save(opened, items, request)
+  refused = items.filter(item => {
+    request.asks_for(item) and not request.accepts(item) and item.standing is not :present
+  })
 
   heading = if refused.is_empty() { "" } else { "Not merged:\n" }
   io.write_stdout(

@@ -4,7 +4,7 @@ import ./changes { Versions }
 import ./collection { Collection }
 import ./merge { Refusal }
 import ./names
-import ./rules { Item }
+import ./rules { Item, Request }
 import ./session { Session }
 import ./survey
 
@@ -13,15 +13,23 @@ pub data Setback { name: Text, reason: Text }
 
 pub data Outcome { merged: Int = 0, setbacks: List<Setback> = [] }
 
-// Each file takes all of its accepted changes or none, whatever happens to the others. Those with
-// a change that's `present` already are only synced.
-pub fn save(opened: Session, accepted: [Item], present: [Item]) -> Outcome {
-  var outcome = Outcome {}, by_file = Map<Text, List<Item>>()
-  for item in present { by_file[item.path] = [] }
-  for item in accepted { by_file.get_or_insert(item.path, []).push(item) }
+// Each file takes all of its accepted changes or none, whatever happens to the others. One that has
+// a change already is only synced.
+pub fn save(opened: Session, offered: [Item], request: Request) -> Outcome {
+  // A file is only saved for items that were offered and accepted, and that belong to it.
+  claim before save_file(_, _, name, items) {
+    not items.is_empty() and every item in items {
+      item.path == name and request.accepts(item) and offered.has(item)
+    }
+  }
 
   originals = opened.collection()
-  for name, items in by_file {
+  var outcome = Outcome {}
+  for file_items in offered.chunks_by(item => item.path) {
+    name = file_items[0].path
+    items = file_items.filter(item => item.path == name and request.accepts(item))
+    if items.is_empty() and not file_items.any(item => item.standing is :present) { continue }
+
     {
       if not items.is_empty() { save_file(opened, originals, name, items) }
       originals.sync(name)
@@ -41,6 +49,19 @@ pub fn save(opened: Session, accepted: [Item], present: [Item]) -> Outcome {
 
 // The original is read afresh, since it may have been edited while the user was deciding.
 fn save_file(opened: Session, originals: Collection, name: Str, accepted: [Item]) {
+  // What's written is the merge of those items into what the original was last seen to hold.
+  claim before Collection.replace(_, path, seen, contents, _) {
+    path == name and any merge.merged(of, versions, items) returned some(merged) {
+      of == name and items == accepted and versions.original == seen and merged == contents
+    }
+  }
+
+  claim before Collection.remove(_, path, seen) {
+    path == name and any merge.merged(of, versions, items) returned none {
+      of == name and items == accepted and versions.original == seen
+    }
+  }
+
   original = originals.read(name)
   versions = Versions { ..survey.session_versions(opened, name), original }
   contents = merge.merged(name, versions, accepted) else return originals.remove(name, original)
