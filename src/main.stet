@@ -122,12 +122,13 @@ fn merge(opened: Session, request: Request) -> u8 {
   })
 
   heading = if refused.is_empty() { "" } else { "Not merged:\n" }
-  io.write_stdout(
-    heading + refused.map(item => report.describe(item)).join("") + report.summary(outcome)
-  )
+  print(heading + refused.map(item => report.describe(item)).join("") + report.summary(outcome))
 
   if refused.is_empty() and outcome.setbacks.is_empty() { 0 } else { not_merged }
 }
+
+// A reader that goes away, as head does, ends the program quietly.
+fn print(text: Str) { io.with_stdout(add => add(text)) }
 
 fn say(message: Str) { io.print_error("tryhome: {message}") }
 
@@ -137,7 +138,7 @@ fn perform(action: Action) -> u8 {
     :review(path, options) =>
       conclude(Session.open(path.path()), can_ask: true, keeps: options.keep)
     :list(path, options) => {
-      io.write_stdout(report.listing(survey.of(Session.open(path.path())), options.verbose))
+      print(report.listing(survey.of(Session.open(path.path())), options.verbose))
       0
     }
     :merge(path, numbers, options) => {

@@ -60,3 +60,10 @@ test "a session is opened by one command at a time, until it's discarded" {
 }
 
 test "no other folder passes for a session" { expect Session.open("/mine") fails _ }
+
+test "a folder that the program made read-only is discarded too" {
+  session = seeded_session([".config"])
+  file_details.chmod("/trial/home/.config/tool", 0o500)
+  session.discard()
+  expect not io.exists("/trial")
+}
