@@ -32,7 +32,7 @@ data ReviewOptions {
 }
 
 data ListOptions {
-  verbose: Bool,  // name every file in a cache folder
+  verbose: Bool,  // show all of the churn
 }
 
 data MergeOptions {

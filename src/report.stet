@@ -22,7 +22,8 @@ pub fn section_of(item: Item) -> Section {
   }
 }
 
-// Unless it `is_verbose`, a cache folder with many files gets one line.
+// Unless it `is_verbose`, a cache folder with many files gets one line, and long churn is cut
+// short.
 pub fn listing(found: Survey, is_verbose: Bool = false) -> Text {
   if found.is_empty() { return "Nothing changed.\n" }
 
@@ -54,7 +55,21 @@ fn describe_run(items: [Item], is_verbose: Bool) -> Text {
     return "{numbers.pad_start(4)}  {safe(folder)}/: {items.size} files (list --verbose names them)\n"
   }
 
-  items.map(item => describe(item)).join("")
+  items
+    .map(item => if is_verbose or item.churn is none { describe(item) } else { briefly(item) })
+    .join("")
+}
+
+const brief_lines = 8
+
+// A state file that's rewritten on every run would otherwise fill the screen.
+fn briefly(item: Item) -> Text {
+  whole = describe(item)
+  lines = whole.lines()
+  if lines.size <= brief_lines + 1 { return whole }
+
+  left = lines.size - brief_lines
+  "{lines[..brief_lines].join("\n")}\n{" ".repeat(14)}({left} more lines, which list --verbose shows)\n"
 }
 
 pub fn summary(outcome: Outcome) -> Text {

@@ -23,3 +23,12 @@ test "a whole file is shown by its size" {
 test "a program can't send its own control characters to the terminal" {
   expect not described("a\u{1b}", "", "b\u{1b} = \u{1b}[2J\n", "").has(0x1b)
 }
+
+test "only churn is cut short" {
+  [item] =
+    changes.find("rc", versions_of("", "line\n".repeat(50), ""), 1) else panic("it's one block")
+  churn = Survey { items: [Item { ..item, churn: :unstable }] }
+  expect listing(churn).ends_with("(44 more lines, which list --verbose shows)\n")
+  expect listing(churn, is_verbose: true).count("| line") == 50
+  expect listing(Survey { items: [item] }).count("| line") == 50
+}
