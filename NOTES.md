@@ -15,6 +15,49 @@
 3. An edit that I made to an original meanwhile is never overwritten, unless I choose that for that
    conflict.
 4. Churn is always listed, and is merged only if I ask for that item.
-5. Nothing in the throwaway home leads back to my originals, and the home variables point at it.
+5. The throwaway home has copies, never links to my originals, and the home variables point at it.
 6. A crash or a full disk never leaves an original half written, and never loses a session whose
    changes I haven't decided on.
+
+## Other rules
+
+### Running
+- Seeding follows links, and leaves out sockets, pipes, circles and the collection's own .git. A
+  chosen path that's missing is an error. Copies keep their modes, but are always writable.
+- A variable that holds a path in the real home or the collection is moved if that path was seeded,
+  or if its name has CONFIG in it, ends in RC or HISTFILE, or is ZDOTDIR or GNUPGHOME. PKG_CONFIG
+  variables, PATH and XDG_RUNTIME_DIR stay, and XAUTHORITY is set to the real one if it's needed.
+- Each idle run starts from a fresh copy, in the user's working folder, on a hidden terminal. It gets
+  SIGTERM when its time is up, and SIGKILL 2 seconds later. The second starts a second after the first.
+- In the real session, Ctrl-C is the program's. SIGTERM and SIGHUP are passed on, and then no
+  questions are asked. Processes left in the background are waited for, until Ctrl-C or `--no-wait`
+  stops them.
+- A session is a private folder in $TMPDIR, which one command at a time can use.
+
+### Comparing
+- A list is one setting. A change to a name or a section that occurs twice, or to a TOML `[[table]]`,
+  has that file compared by lines. So does syntax that we can't read.
+- Changes to comments and layout aren't offered in a file that's compared by name. If they're all that
+  changed, the whole file is one item of churn. Changes of mode and empty folders aren't offered.
+- A block of added lines is one item, so it's churn as a whole if the idle runs disagree about it.
+  That includes a new file that's compared by lines.
+- Whatever the idle runs do, a file is churn if it's in .cache, .local/state or another folder that's
+  named as a cache or logs, or if it's named as a log, a history or a temporary file
+  (src/caches.stet). So is a new file with a name like those that both idle runs made up.
+- Links and special files in the throwaway home are listed, and never followed or merged.
+- In text, the throwaway home's path is offered as the real home's.
+- An original that wasn't seeded is compared too, so a different value there is a conflict.
+- If the original has been removed, can't be read, or has no single place for a setting, that
+  conflict can't be overwritten. The session is then kept, to copy from by hand.
+
+### Merging
+- A file takes all of its accepted changes or none. It's replaced, so it keeps its mode but not its
+  other hard links. A linked original is changed through its link, but removing it removes the link.
+- A new setting follows the one before it in the session, a new section goes last, and a new JSON
+  member goes first. Removing an object's last member also removes the comma before it, the one
+  exception to rule 2.
+- A section or an object that the session removed goes with its last setting. Its comments stay,
+  except in JSON.
+- A new file comes with its comments if all of it is accepted, and otherwise with just those settings.
+- Quitting a review, or the end of its input, merges what has been accepted so far. Ctrl-C merges
+  nothing. Both keep the session, and so does `merge`.
