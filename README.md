@@ -54,12 +54,14 @@ Proved:
 - An item is only accepted if you asked for it. Churn has to be named by its number, and so does a
   conflict, along with the choice to overwrite. Reading your answers is only tested.
 - The code that replaces or removes an original is only called for accepted items of that file, with
-  the result of merging just those. With nobody to ask, `run` merges nothing.
+  the result of merging just those. When it has nobody to ask, `run` merges nothing. Telling whether
+  there's a terminal is only tested.
 - A setting is a conflict when the original's value is neither the seeded one nor the session's. It's
   churn if the idle runs disagree on it or reached the session's value, and it isn't on their account
   if they left it alone. Reading those values from the files is only tested.
 - Editing a text keeps every byte outside the edited parts. Choosing those parts is only tested.
 - A review only removes a session with changes once it has run to its end, and no merge has failed.
+  That quitting doesn't count as its end is only tested.
 
 Checked on every merge: each accepted setting still has the value in the original that you were
 shown, or that `merge` found. A file that's compared by name is also read back before it's saved, and

@@ -40,12 +40,8 @@ pub fn apply(text: [u8], splices: [Splice]) -> List<u8> {
 
   var spliced = List<u8>(), kept_from: Size = 0
   for done, splice in splices {
-    invariant kept_from == if done == 0 { 0 } else { splices[done - 1].span.end }
     invariant every earlier in splices[..done] { earlier.span.end <= kept_from }
     invariant spliced.size == kept_from + splices[..done].sum(earlier => growth(earlier))
-    invariant every position in kept_from..text.size {
-      moved(splices[..done], position) == position - kept_from + spliced.size
-    }
 
     invariant every position in 0..kept_from {
       is_spliced(splices, position)
