@@ -167,6 +167,7 @@ test "a request that makes no sense merges nothing" with scenarios {
 }
 
 test "an original is never half merged, whatever fails" with scenarios {
+  set_time_limit(120s)
   with_machine(() => {
     try_paint(each("dark big", "brushes", "clean"))
     check_all_or_nothing("merge /s --all")
