@@ -1,14 +1,5 @@
 # Notes
 
-## Open questions
-- **What does an idle run run?** SPEC.md doesn't say. It's the program with no arguments, since
-  repeating `git config user.name Ann` would make the change itself look like churn, and would
-  repeat whatever else the command does. `--idle-args` gives it some.
-- **Is a setting churn if both idle runs write the same value, and the session writes another?** If
-  the idle runs only added a default, or dropped the setting, it's offered: someone chose that
-  value. If they overwrote a value that the user had, it's churn, as a date would be. New
-  quotes, case, spacing or `12.0` for `12` don't count as overwriting, but `true` for `yes` does.
-
 ## Rules that must always hold
 1. My originals change only for the items that I accepted.
 2. A line that I accepted no change to keeps its exact text.
@@ -27,6 +18,8 @@
 - A variable that holds a path in the real home or the collection is moved if that path was seeded,
   or if its name has CONFIG in it, ends in RC or HISTFILE, or is ZDOTDIR or GNUPGHOME. PKG_CONFIG
   variables, PATH and XDG_RUNTIME_DIR stay, and XAUTHORITY is set to the real one if it's needed.
+- An idle run is the program with no arguments, unless `--idle-args` gives it some. Repeating
+  `git config user.name Ann` would make the change itself look like churn.
 - Each idle run starts from a fresh copy, in the user's working folder, on a hidden terminal. It gets
   SIGTERM when its time is up, and SIGKILL 2 seconds later. The second starts a second after the first.
 - In the real session, Ctrl-C is the program's. SIGTERM and SIGHUP are passed on, and then no
@@ -39,6 +32,10 @@
   has that file compared by lines. So does syntax that we can't read.
 - Changes to comments and layout aren't offered in a file that's compared by name. If they're all that
   changed, the whole file is one item of churn. Changes of mode and empty folders aren't offered.
+- If both idle runs write one value and the session writes another, it's offered if they only added
+  a default or dropped the setting. If they overwrote a value that the user had, it's churn, as a
+  date would be. New quotes, case, spacing or `12.0` for `12` don't count as overwriting, but `true`
+  for `yes` does.
 - A block of added lines is one item, so it's churn as a whole if the idle runs disagree about it.
   That includes a new file that's compared by lines.
 - Whatever the idle runs do, a file is churn if it's in .cache, .local/state or another folder that's
