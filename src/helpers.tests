@@ -1,6 +1,7 @@
 import ./changes
 import ./document { Document, Key }
 import ./merge
+import ./report
 
 pub fn key_text(key: Key) -> Text { key.map(name => name.utf8_lossy()).join("/") }
 
@@ -39,4 +40,24 @@ pub fn merge_text(
   items = changes.find(path, versions, 1)
   accepted = items.filter(item => only.is_empty() or only.has(key_text(item.key)))
   merge.merged(path, versions, accepted)?.utf8_lossy()
+}
+
+// Each item as it's listed, without its number and its file. Unless they're given, the original and
+// the idle runs have what was seeded.
+pub fn offered(
+  path: Str,
+  seeded: Str?,
+  session: Str?,
+  original: Str? = none,
+  idle: Str? = none,
+) -> List<Text> {
+  versions = changes.Versions {
+    ..versions_of(seeded, session, original else seeded),
+    first_idle: contents(idle else seeded),
+    second_idle: contents(idle else seeded),
+  }
+
+  changes.find(path, versions, 1).map(item => {
+    Text((report.describe(item).cut_text(": ").1 else panic("it names its file")).trim_end())
+  })
 }
