@@ -41,13 +41,24 @@ fn by_setting(path: Str, versions: Versions, format: Format, first_number: Size)
   var items = List<Item>()
   for key in document.differences(seeded, session) {
     history = History {
-      seeded: seeded.value(key),
-      first_idle: first_idle.value(key),
-      second_idle: second_idle.value(key),
-      session: session.value(key),
+      seeded: seeded.meaning(key),
+      first_idle: first_idle.meaning(key),
+      second_idle: second_idle.meaning(key),
+      session: session.meaning(key),
     }
 
-    var item = new_item(first_number + items.size, path, key, history, original?.value(key))
+    var item = Item {
+      number: first_number + items.size,
+      path,
+      key,
+      name: if seeded.entries.has(key) { seeded.spelling(key) } else { session.spelling(key) },
+      seeded: seeded.value(key),
+      session: session.value(key),
+      original: original?.value(key),
+      churn: history.churn(),
+      standing: rules.standing(history.seeded, history.session, original?.meaning(key)),
+    }
+
     if item.standing is not :present or original is none {
       if obstacle(versions, original, key) is some(reason) { item.standing = :blocked(reason) }
     }
@@ -76,24 +87,22 @@ pub fn whole_file(path: Str, versions: Versions, number: Size) -> Item {
     session: fingerprint(versions.session),
   }
 
-  new_item(number, path, top, history, fingerprint(versions.original))
-}
-
-// The value of a file that's taken whole, so that an item needn't hold all of it.
-pub fn fingerprint(contents: Contents) -> Value {
-  bytes = try contents
-  concat(["{bytes.size.with_noun("byte", "bytes")}, SHA-256 ", codec.hex(sha256.sha256(bytes))])
-}
-
-fn new_item(number: Size, path: Str, key: Key, history: History, original: Value) -> Item {
+  original = fingerprint(versions.original)
   Item {
     number,
     path,
-    key,
+    key: top,
+    name: top,
     seeded: history.seeded,
     session: history.session,
     original,
     churn: history.churn(),
     standing: rules.standing(history.seeded, history.session, original),
   }
+}
+
+// The value of a file that's taken whole, so that an item needn't hold all of it.
+pub fn fingerprint(contents: Contents) -> Value {
+  bytes = try contents
+  concat(["{bytes.size.with_noun("byte", "bytes")}, SHA-256 ", codec.hex(sha256.sha256(bytes))])
 }

@@ -1,8 +1,10 @@
 // A file's settings, and where each one is written. Each format has a reader that makes one.
+import ./meanings
 import ./rules { Value }
 import ./splice { Span }
 
-// The names that lead to a setting, from the top of its file. The top itself has none.
+// The names that lead to a setting, from the top of its file. The top itself has none. A setting
+// has the same key in every version, however they spell it.
 pub type Key = List<List<u8>>
 
 pub const top: Key = []
@@ -10,10 +12,11 @@ pub const top: Key = []
 // A setting, or a group of them such as a section. A setting with no `lines` isn't in the text, and
 // only marks where it would go.
 pub data Entry {
-  value: List<u8>?,  // what is compared, or none for a group
-  lines: Span,       // what goes if it's removed. A group's members aren't included.
-  body: Span,        // from its name to the end of its value
-  written: Span,     // its value, as it's written
+  value: List<u8>?,    // what is shown, or none for a group
+  lines: Span,         // what goes if it's removed. A group's members aren't included.
+  body: Span,          // from its name to the end of its value
+  written: Span,       // its value, as it's written
+  name: Span? = none,  // its own name, if its key doesn't have that as it's written
   members: List<Key> = [],
 
   // Its key doesn't say which place is meant, as when a name occurs twice. The spans are then those
@@ -65,7 +68,27 @@ pub fn Document.end_group(edit self, key: Key, written: Span) {
   group.body = Span { from: group.body.from, end: written.end }
 }
 
-// A group's value lists its members by name, so their order makes no difference.
+// The last name of a key, as this text spells it.
+pub fn Document.name(self, key: Key) -> List<u8> {
+  if @entry(key).name is some(name) { copy name.of(@text) } else { copy key[key.size - 1] }
+}
+
+// All the names of a key, as this text spells them.
+pub fn Document.spelling(self, key: Key) -> Key {
+  if key == top { top } else { @spelling(parent_of(key)) + [@name(key)] }
+}
+
+// What's compared, where `value` is what's shown.
+pub fn Document.meaning(self, key: Key) -> Value {
+  entry = try @entries.get(key)
+  if not entry.is_group() { return @value(key) }
+
+  meanings.mapping(entry.members.map(member => {
+    (copy member[member.size - 1], @meaning(member) else panic("a member has an entry"))
+  }))
+}
+
+// A group's value lists its members by name.
 pub fn Document.value(self, key: Key) -> Value {
   entry = try @entries.get(key)
   if entry.value is some(value) {
@@ -73,7 +96,7 @@ pub fn Document.value(self, key: Key) -> Value {
   }
 
   members = entry.members.sorted().map(member => {
-    concat([member[member.size - 1], ": ", @value(member) else panic("a member has an entry")])
+    concat([@name(member), ": ", @value(member) else panic("a member has an entry")])
   })
 
   concat(["\{", members.join(", ".bytes), "}"])
@@ -105,7 +128,7 @@ pub fn differences(before: Document, after: Document, key: Key = top) -> List<Ke
     entry => entry is some(found) and not found.is_group()
   )
   if is_value or members.is_empty() {
-    return if before.value(key) == after.value(key) { [] } else { [key] }
+    return if before.meaning(key) == after.meaning(key) { [] } else { [key] }
   }
 
   members.flat_map(member => differences(before, after, member))

@@ -10,7 +10,7 @@ pub fn settings_of(parsed: Document?) -> List<Text> {
   found = parsed else return ["unreadable"]
   found.entries.filter_map((key, entry) => {
     value = try entry.value
-    "{key_text(key)}={value.utf8_lossy()}{if found.has_place_for(key) { "" } else { "?" }}"
+    "{key_text(found.spelling(key))}={value.utf8_lossy()}{if found.has_place_for(key) { "" } else { "?" }}"
   })
 }
 
@@ -38,7 +38,7 @@ pub fn merge_text(
 ) -> Text? {
   versions = versions_of(seeded, session, original else seeded)
   items = changes.find(path, versions, 1)
-  accepted = items.filter(item => only.is_empty() or only.has(key_text(item.key)))
+  accepted = items.filter(item => only.is_empty() or only.has(key_text(item.name)))
   merge.merged(path, versions, accepted)?.utf8_lossy()
 }
 

@@ -81,6 +81,6 @@ fn spliced(file: [u8], parsed: Document, take splices: List<Splice>) -> List<u8>
 
 // Whether each accepted setting has the session's value, and every other has the original's.
 fn is_faithful(selection: Selection, reread: Document) -> Bool {
-  selection.accepted.all(key => reread.value(key) == selection.session.value(key))
+  selection.accepted.all(key => reread.meaning(key) == selection.session.meaning(key))
     and document.differences(selection.original, reread).all(key => selection.covers(key))
 }

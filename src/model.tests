@@ -83,10 +83,10 @@ test "a merge takes the accepted settings, and leaves every other line" (
   versions = versions_of(seeded, session, original)
   items = changes.find(syntax.path, versions, 1).filter(item => item.churn is not :layout)
 
-  expect items.map(item => index_of(item.key)).sorted()
+  expect items.map(item => index_of(item.name)).sorted()
     == [0, 1, 2, 3, 4, 5].filter(index => settings[index].is_changed())
   for item in items {
-    setting = settings[index_of(item.key)]
+    setting = settings[index_of(item.name)]
     expect item.standing
       == if setting.original() == setting.seeded {
         :clean
@@ -99,7 +99,7 @@ test "a merge takes the accepted settings, and leaves every other line" (
 
   // Conflicts are among these, as when the user chooses to overwrite one.
   accepted = items.filter(item => {
-    settings[index_of(item.key)].is_accepted and item.standing is not :present
+    settings[index_of(item.name)].is_accepted and item.standing is not :present
   })
 
   text = (merge.merged(syntax.path, versions, accepted) else panic("it stays")).utf8_lossy()

@@ -87,7 +87,7 @@ pub fn describe(item: Item) -> Text {
     return "{title}: {file_change(item)}{objection(item, "the original differs")}{churn}\n"
   }
 
-  setting = "{title}: {setting_name(item.key)}"
+  setting = "{title}: {setting_name(item.name)}"
   if [item.seeded, item.session, item.original].all(value => is_inline(value)) {
     yours = "the original has {inline(item.original)}"
     return "{setting}: {inline(item.seeded)} -> {inline(item.session)}{objection(item, yours)}{churn}\n"

@@ -13,7 +13,7 @@ pub table Churn | explanation: Str {
   made_up       | "the idle runs made up names like it"
 }
 
-// What the user had, what each idle run left, and what the real session left.
+// The meanings of what the user had, what each idle run left, and what the real session left.
 pub data History { seeded: Value, first_idle: Value, second_idle: Value, session: Value }
 
 // Returns none if the session's change seems to be somebody's choice.
@@ -74,9 +74,13 @@ pub data Item {
   number: Size,
   path: Text,
   key: List<List<u8>>,  // empty for a whole file
+
+  // The key and the values, as the files spell them.
+  name: List<List<u8>>,
   seeded: Value,
   session: Value,
   original: Value,
+
   churn: Churn?,
   standing: Standing,
 }

@@ -1,0 +1,19 @@
+// What a name or a value means, as bytes that are compared and never shown. Two meanings are only
+// equal if they were put together here from equal parts.
+
+// A string, once its quotes and escapes have been undone.
+pub fn string(content: [u8]) -> List<u8> { enclosed(content, "\"") }
+
+pub fn list(items: [List<u8>]) -> List<u8> { concat(["[", items.join(", ".bytes), "]"]) }
+
+// The order of the members makes no difference, except among those that have the same name.
+pub fn mapping(take members: List<(List<u8>, List<u8>)>) -> List<u8> {
+  members.sort_by(member => member.0[..])
+  concat(["\{", members.map(((name, value)) => concat([name, ": ", value])).join(", ".bytes), "}"])
+}
+
+fn enclosed(content: [u8], quote: Str) -> List<u8> {
+  concat([quote, content.replace(quote, quote.repeat(2)), quote])
+}
+
+expect list([string(`a", "b`)]) != list([string("a"), string("b")])
