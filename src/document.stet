@@ -2,12 +2,22 @@
 import ./meanings
 import ./rules { Value }
 import ./splice { Span }
+import ./text_lines
 
 // The names that lead to a setting, from the top of its file. The top itself has none. A setting
 // has the same key in every version, however they spell it.
 pub type Key = List<List<u8>>
 
 pub const top: Key = []
+
+// How TOML writes a table. Every other entry is `plain`.
+pub type Form =
+  | plain
+  | header   // [a]
+  | implied  // only by the header of a table inside it, as in [a.b]
+  | dotted   // a.b = 1
+  | inline   // a = { b = 1 }
+  | listed   // [[a]], whose members are the tables in the list
 
 // A setting, or a group of them such as a section. A setting with no `lines` isn't in the text, and
 // only marks where it would go.
@@ -18,6 +28,7 @@ pub data Entry {
   written: Span,       // its value, as it's written
   name: Span? = none,  // its own name, if its key doesn't have that as it's written
   members: List<Key> = [],
+  form: Form = :plain,
 
   // Its key doesn't say which place is meant, as when a name occurs twice. The spans are then those
   // of the first.
@@ -68,14 +79,27 @@ pub fn Document.end_group(edit self, key: Key, written: Span) {
   group.body = Span { from: group.body.from, end: written.end }
 }
 
+// For a table that's only written once some of its members have been.
+pub fn Document.redefine(edit self, key: Key, take entry: Entry) {
+  edit group = @entries.get(key) else panic("the group has been added")
+  if not group.is_ambiguous { group = Entry { ..entry, members: group.members } }
+}
+
 // The last name of a key, as this text spells it.
 pub fn Document.name(self, key: Key) -> List<u8> {
   if @entry(key).name is some(name) { copy name.of(@text) } else { copy key[key.size - 1] }
 }
 
-// All the names of a key, as this text spells them.
+// All the names of a key, as this text spells them. In TOML, that's a header and a dotted name.
 pub fn Document.spelling(self, key: Key) -> Key {
-  if key == top { top } else { @spelling(parent_of(key)) + [@name(key)] }
+  if key == top { return top }
+  if @entry(key).form is :header { return [copy @entry(key).body.of(@text)] }
+
+  var names = @spelling(parent_of(key))
+  if @entry(parent_of(key)).form is :plain | :header { return names + [@name(key)] }
+
+  names[names.size - 1] += concat([".", @name(key)])
+  names
 }
 
 // What's compared, where `value` is what's shown.
@@ -94,6 +118,8 @@ pub fn Document.value(self, key: Key) -> Value {
   if entry.value is some(value) {
     return if entry.lines.is_empty() { none } else { value }
   }
+
+  if entry.form is :inline { return text_lines.with_plain_endings(entry.written.of(@text)) }
 
   members = entry.members.sorted().map(member => {
     concat([@name(member), ": ", @value(member) else panic("a member has an entry")])
