@@ -30,6 +30,8 @@
 ### Comparing
 - A list is one setting. A change to a name or a section that occurs twice, or to a TOML `[[table]]`,
   has that file compared by lines. So does syntax that we can't read.
+- A TOML setting is the same whether it's reached through a header, a dotted name or an inline table.
+  It's named as the seeded file writes it, or else as the session does.
 - Changes to comments and layout aren't offered in a file that's compared by name. If they're all that
   changed, the whole file is one item of churn. Changes of mode and empty folders aren't offered.
 - If both idle runs write one value and the session writes another, it's offered if they only added
@@ -53,6 +55,9 @@
 - A new setting follows the one before it in the session, a new section goes last, and a new JSON
   member goes first. Removing an object's last member also removes the comma before it, the one
   exception to rule 2.
+- A new TOML setting takes the form that the original has for its table. A table that's only implied
+  there, as `a` is by `[a.b]`, gets a header. A new table has the session's form, but inside an inline
+  table it has no header. In an inline table with a pair to a line, a new one goes above its neighbor.
 - A section or an object that the session removed goes with its last setting. Its comments stay,
   except in JSON.
 - A new file comes with its comments if all of it is accepted, and otherwise with just those settings.

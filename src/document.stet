@@ -45,7 +45,7 @@ pub fn Document.new(take text: List<u8>) -> Document {
   Document { text, entries: Map.of_pairs([(top, root)]) }
 }
 
-pub fn key_below(parent: Key, name: [u8]) -> Key { parent + [copy name] }
+pub fn key_below(parent: Key, name: [u8]) -> Key { (copy parent) + [copy name] }
 
 pub fn parent_of(key: Key) -> Key { copy key[..key.size - 1] }
 
@@ -119,7 +119,9 @@ pub fn Document.value(self, key: Key) -> Value {
     return if entry.lines.is_empty() { none } else { value }
   }
 
-  if entry.form is :inline { return text_lines.with_plain_endings(entry.written.of(@text)) }
+  if entry.form is :inline {
+    return text_lines.with_plain_endings(entry.written.of(@text))
+  }
 
   members = entry.members.sorted().map(member => {
     concat([@name(member), ": ", @value(member) else panic("a member has an entry")])

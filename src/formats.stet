@@ -4,12 +4,13 @@ import ./ini
 import ./jsonc
 import ./names
 import ./plain_lines
+import ./toml
 import ./yaml
 
 // A file's bytes, or none if there's no such file.
 pub type Contents = List<u8>?
 
-pub type Format = json | yaml | ini(ini.Dialect) | lines
+pub type Format = json | yaml | toml | ini(ini.Dialect) | lines
 
 pub fn is_text(contents: Contents) -> Bool { not (contents else []).has(0) }
 
@@ -18,7 +19,7 @@ fn candidates(path: Str) -> List<Format> {
   match name.cut_last('.').1 else name[..] {
     "json" | "jsonc" => [:json]
     "yaml" | "yml" => [:yaml]
-    "toml" => [:ini(:toml)]
+    "toml" => [:toml]
     "conf" | "cfg" | "config" => [:json, :ini(:plain), :ini(:spaced)]
     else => [:json, :ini(:plain)]
   }
@@ -53,6 +54,7 @@ pub fn Format.parse(
   match self {
     :json => jsonc.parse(text)
     :yaml => yaml.parse(text)
+    :toml => toml.parse(text)
     :ini(dialect) => ini.parse(text, dialect)
     :lines => plain_lines.parse(text, with_last_line_ended(seeded else []), session)
   }

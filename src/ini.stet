@@ -1,30 +1,23 @@
-// Reads files that have a setting to a line: INI and its relatives, such as git's config, and TOML.
+// Reads files that have a setting to a line: INI and its relatives, such as git's config.
 import ./document { Document, Entry, Key, key_below, top }
 import ./splice { Span }
 import ./text_lines { Line, blank }
 
 pub type Dialect =
   | plain   // name = value, in [sections]
-  | toml    // the same, with arrays and strings that span lines
   | spaced  // name value, with no sections
 
 // Returns none unless every line is a setting, a section's header, a comment or blank.
 pub fn parse(text: [u8], dialect: Dialect) -> Document? {
   var parsed = Document.new(copy text), section = top, unread: Size = 0
-  var table_arrays = Set<List<u8>>()
   for line in text_lines.split(text) {
     content = line.content.of(text)
     if line.whole.from < unread or content.is_empty() or content[0] is '#' | ';' { continue }
 
     if content[0] == '[' and dialect is not :spaced {
       header = try read_header(text, line)
-      name = header.body.of(text)
-      if name.starts_with("[[") { table_arrays.add(concat([name[1..name.size - 2], "."])) }
-
-      // TOML's [[name]] is one of a list of tables, and so is any [name.part] after it.
-      is_listed = name.starts_with("[[") or table_arrays.any(prefix => name.starts_with(prefix))
-      section = key_below(top, name)
-      parsed.add(section, Entry { ..header, is_ambiguous: is_listed })
+      section = key_below(top, header.body.of(text))
+      parsed.add(section, header)
     } else {
       (name, setting) = try read_setting(text, line, dialect)
       unread = setting.lines.end
@@ -52,7 +45,7 @@ const code_marks = ascii_set(`(){};&|<>`)
 fn read_setting(text: [u8], line: Line, dialect: Dialect) -> (Span, Entry)? {
   content = line.content.of(text)
   separator = line.content.from + try match dialect {
-    :plain | :toml => content.find('=')
+    :plain => content.find('=')
     :spaced => if line.indent() == 0 { content.find_in(blank) } else { none }
   }
 
@@ -62,9 +55,9 @@ fn read_setting(text: [u8], line: Line, dialect: Dialect) -> (Span, Entry)? {
   }
 
   from = text.skip(separator + 1, blank)
-  end = try if dialect is :toml { end_of_toml_value(text, from) } else { end_of_value(text, from) }
+  end = try end_of_value(text, from)
   written = Span { from, end }
-  if dialect is not :toml and written.of(text).ends_with("\{") { return none }
+  if written.of(text).ends_with("\{") { return none }
 
   entry = Entry {
     value: text_lines.with_plain_endings(written.of(text)),
@@ -89,38 +82,4 @@ fn end_of_value(text: [u8], from: Size) -> Size? {
     if next == text.size { return none }
     at = next
   }
-}
-
-// Returns none if a bracket or a string isn't closed.
-fn end_of_toml_value(text: [u8], from: Size) -> Size? {
-  var at = from, end = from, depth = 0
-  while at < text.size and (depth > 0 or text[at] != '\n') {
-    byte = text[at]
-    if byte == '#' {
-      at += text[at..].find_or_end('\n')
-      continue
-    }
-
-    if byte is '[' | '{' { depth += 1 }
-    if byte is ']' | '}' { depth -= 1 }
-    at = if byte is '"' | '\'' { try end_of_toml_string(text, at) } else { at + 1 }
-    if not byte.is_space() { end = at }
-  }
-
-  if depth == 0 { end } else { none }
-}
-
-fn end_of_toml_string(text: [u8], opening: Size) -> Size? {
-  quote = text[opening]
-  triple = [quote; 3]
-  if not text[opening..].starts_with(triple) { return text_lines.end_of_quotes(text, opening) }
-
-  var at = opening + 3
-  while at < text.size {
-    // The string may end with quotes of its own, just before the three that close it.
-    if text[at..].starts_with(triple) and text.get(at + 3) != quote { return at + 3 }
-    at += if text[at] == '\\' and quote == '"' { 2 } else { 1 }
-  }
-
-  none
 }

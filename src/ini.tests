@@ -18,14 +18,6 @@ test "tells a comment from a color and from quoted text" {
 test "a repeated name or section is ambiguous" {
   expect settings("a=1\na=2\nb=3\n") == ["a=1\n2?", "b=3"]
   expect settings("[peer]\na=1\n[peer]\nb=2\n") == ["[peer]/a=1?", "[peer]/b=2?"]
-  expect settings("[[bin]]\na=1\n[bin.x]\nb=2\n[binary]\nc=3\n", :toml)
-    == ["[[bin]]/a=1?", "[bin.x]/b=2?", "[binary]/c=3"]
-}
-
-test "a TOML value can span lines" {
-  expect settings("a = [\n  \"]\", # ]\n  2,\n] #end\nb = '''\n[x]\n''''\nc = 1\n", :toml)
-    == ["a=[\n  \"]\", # ]\n  2,\n]", "b='''\n[x]\n''''", "c=1"]
-  expect settings("a = [1,\n", :toml) == ["unreadable"]
 }
 
 test "names and values can be apart by a space" {

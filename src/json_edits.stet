@@ -1,9 +1,10 @@
 // Turns accepted changes into splices, for JSON.
-import ./document { Document, Entry, Key, top }
+import ./comma_lists
+import ./document { Document, Key, top }
 import ./jsonc
 import ./selection { Selection }
 import ./splice { Span, Splice }
-import ./text_lines { blank, indent_at }
+import ./text_lines { indent_at }
 
 pub fn for_file(selection: Selection) -> List<Splice> {
   original = selection.original
@@ -27,7 +28,8 @@ fn for_object(selection: Selection, object: Key) -> List<Splice> {
     if action is not :remove { last_kept = member }
     match action {
       :keep => {}
-      :remove => splices += removal(original.text, entry)
+      :remove =>
+        splices += comma_lists.removal(original.text, entry.body, comma_of(original, member), "//")
       :replace => {
         text = value_text(selection, member, indent_at(original.text, entry.body.from))
         splices.push(Splice { span: entry.written, text })
@@ -52,32 +54,6 @@ fn comma_of(original: Document, member: Key) -> Size? {
   jsonc.comma_after(original.text, original.entry(member).body.end)
 }
 
-// A member that has its lines to itself takes them with it.
-fn removal(text: [u8], entry: Entry) -> List<Splice> {
-  var end = text.skip(entry.body.end, blank), splices = List<Splice>()
-  if jsonc.comma_after(text, end) is some(comma) {
-    if comma == end {
-      end = text.skip(comma + 1, blank)
-    } else {
-      splices.push(Splice { span: Span { from: comma, end: comma + 1 } })
-    }
-  }
-
-  from = entry.body.from
-  span = if text_lines.is_first_on_line(text, from) and is_line_over(text, end) {
-    Span { from: from - indent_at(text, from).size, end: text_lines.next_line(text, end) }
-  } else {
-    Span { from, end }
-  }
-
-  splices + [Splice { span }]
-}
-
-fn is_line_over(text: [u8], position: Size) -> Bool {
-  rest = text[text.skip(position, blank)..]
-  rest.starts_with("\n") or rest.starts_with("\r\n") or rest.starts_with("//")
-}
-
 // New members go first, where they add no comma to another member's line.
 fn insertion(selection: Selection, object: Key, needs_comma: Bool) -> Splice {
   original = selection.original
@@ -93,7 +69,7 @@ fn insertion(selection: Selection, object: Key, needs_comma: Bool) -> Splice {
   members = selection.additions(object).map(member => member_text(selection, member, indent))
   comma = if needs_comma { "," } else { "" }
   lines = concat([indent, members.join(concat([",\n", indent])), comma, "\n"])
-  if is_line_over(original.text, opening + 1) {
+  if comma_lists.is_line_over(original.text, opening + 1, "//") {
     Splice { span: Span.at(text_lines.next_line(original.text, opening)), text: lines }
   } else if first is some(from) {
     text = concat([members.join(", ".bytes), if needs_comma { ", " } else { "" }])

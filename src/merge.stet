@@ -8,6 +8,7 @@ import ./rules { Item }
 import ./selection { Selection }
 import ./splice { Splice }
 import ./text_lines
+import ./toml_edits
 
 pub table Refusal | explanation: Str {
   outdated        | "it has been edited since the change was offered"
@@ -62,6 +63,7 @@ fn edits(format: Format, selection: Selection) -> List<Splice> {
   match format {
     :json => json_edits.for_file(selection)
     :yaml => line_edits.for_group(selection, :indentation)
+    :toml => toml_edits.for_file(selection)
     :ini(_) => line_edits.for_group(selection, :sections)
     :lines => line_edits.for_plain_lines(selection)
   }

@@ -34,3 +34,37 @@ test "a new setting takes the form that the original has for its table" {
   expect merge_text("a.toml", "[t]\na = 1\n", each("t.a = 1\nt.b = 2\n", "t = \{a=1, b=2}\n"))
     == session
 }
+
+test "a table that's only implied gets a header, and a new one has the session's form" {
+  expect merge_text("a.toml", "[t.u]\na = 1\n", "t = \{ u.a = 1, b = 2 }\n")
+    == "[t.u]\na = 1\n\n[t]\nb = 2\n"
+  expect merge_text("a.toml", "[t]\na = 1\n", "x.y=1 # new\n[t]\na = 1\n[t.u]\nb = 2\n")
+    == "x.y=1 # new\n[t]\na = 1\n\n[t.u]\nb = 2\n"
+  expect merge_text("a.toml", "t = \{ a = 1 }\n", "[t]\na = 1\n[t.u]\nb = 2\nc = 3\n", ["[t.u]/c"])
+    == "t = \{ a = 1, u = \{ c = 3 } }\n"
+}
+
+test "a pair leaves an inline table with its comma" {
+  mine = "t = \{ a = 1, b.c = 2, d = 3 }  # mine\n"
+  expect merge_text("a.toml", mine, "[t]\nd = 3\n") == "t = \{ d = 3 }  # mine\n"
+  expect merge_text("a.toml", mine, "[t]\na = 1\ne = 4\n") == "t = \{ a = 1, e = 4 }  # mine\n"
+  expect merge_text("a.toml", mine, "[t]\n") == "t = \{}  # mine\n"
+  expect merge_text("a.toml", mine, "") == ""
+}
+
+test "an inline table with a pair to a line keeps its other lines" {
+  expect merge_text("a.toml", "t = \{\n  a = 1,  # one\n  b = 2\n}\n", "[t]\nc = 3\na = 1\n")
+    == "t = \{\n  c = 3,\n  a = 1,  # one\n}\n"
+}
+
+test "a header goes with its last pair, and a table that's left empty stays" {
+  expect merge_text("a.toml", "[t]\n# why\na = 1\n[t.u]\nb = 2\n", "[t.u]\nb = 2\n")
+    == "# why\n[t.u]\nb = 2\n"
+  expect merge_text("a.toml", "t.a = 1\nb = 2\n", "b = 2\n[t]\n") == "b = 2\n\n[t]\n"
+}
+
+test "a value can become a table, and a table a value" {
+  expect merge_text("a.toml", "t = 1\nb = 2\n", "b = 2\n[t]\na = 1\n") == "b = 2\n\n[t]\na = 1\n"
+  expect merge_text("a.toml", "b = 2\n[t]\na = 1\n[t.u]\n", "b = 2\nt = 1\n") == "b = 2\nt = 1\n"
+  expect merge_text("a.toml", "t = \{ u = 1 }\n", "[t.u]\na = 1\n") == "t = \{ u = \{ a = 1 } }\n"
+}
