@@ -1,4 +1,4 @@
-import ./helpers { merge_text }
+import ./helpers { merge_text, offered }
 
 const mine = """
   // Mine.
@@ -39,4 +39,24 @@ test "an empty object or a new file gets lines of its own" {
 test "a value that becomes an object is one change" {
   expect merge_text("a.json", `{"a": 1}`, `{"a": {"b": 1, "c": 2}}`, only: ["a"])
     == `{"a": {"b": 1, "c": 2}}`
+}
+
+test "a file that's a list is one item, and what's around the list stays" {
+  keys = "[\n  \{\"key\": \"a\"}\n]"
+  more = "[\n  \{\"key\": \"a\"},\n  \{\"key\": \"b\"}\n]"
+  path = each("keys.json", "keys")
+  expect offered(path, keys, more) == [
+    """
+      the list
+              was | [
+              was |   \{"key": "a"}
+              was | ]
+              now | [
+              now |   \{"key": "a"},
+              now |   \{"key": "b"}
+              now | ]
+      """,
+  ]
+  expect merge_text(path, keys, "// theirs\n{more}", original: "// mine\n{keys} // end\n")
+    == "// mine\n{more} // end\n"
 }
