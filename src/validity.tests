@@ -1,4 +1,7 @@
-import ./helpers { merge_text }
+import json
+import ./changes
+import ./helpers { merge_text, versions_of }
+import ./merge
 
 test "JSON that's compared by lines can't take half of a change" {
   // The repeated name has it compared by lines.
@@ -14,4 +17,40 @@ test "nor can TOML" {
   session = "[[bin]]\nargs = [\n1]\n"
   expect merge_text("a.toml", seeded, session) == session
   expect merge_text("a.toml", seeded, session, only: ["line 2"]) fails _
+}
+
+// With only two names, objects often repeat one, and are then compared by lines.
+type Shape = number(Bool) | list(List<Shape>) | object(List<(Bool, Shape)>)
+
+fn Shape.text(self) -> Text {
+  match self {
+    :number(is_one) => if is_one { "1" } else { "0" }
+    :list(items) => "[\n{items.map(item => item.text()).join(",\n")}\n]"
+    :object(members) =>
+      "\{\n{members.map(((name, value)) => "\"{name}\": {value.text()}").join(",\n")}\n}"
+  }
+}
+
+test "whichever items are accepted, JSON stays JSON" (
+  seeded: Shape,
+  session: Shape,
+  edited: Shape?,
+  picks: List<Bool>,
+) {
+  versions = versions_of(seeded.text(), session.text(), (edited else seeded).text())
+  items = changes.find("a.json", versions, 0)
+  if seeded is :list(_) and session is :list(_) { expect items.size <= 1 }
+
+  accepted = items.filter(item => {
+    item.standing is :clean | :conflict and picks.get(item.number) != false
+  })
+
+  text = merge.merged("a.json", versions, accepted) catch _ {
+    // A refusal has to have a cause.
+    expect edited is not none or accepted.size < items.size
+    return
+  }
+
+  options = json.Options { allow_duplicates: true }
+  expect json.parse_with(text else panic("it stays"), options) succeeds
 }

@@ -1,0 +1,84 @@
+#!/usr/bin/env python3
+# Has Python's TOML reader judge what the built program, $PROGRAM, merges. Takes a seed and a number
+# of files, to search further by hand.
+import os, random, re, subprocess, sys
+from pathlib import Path
+
+def loads(text):
+    try:
+        tomllib.loads(text)
+        return True
+    except ValueError:
+        return False
+
+try:
+    import tomllib
+    assert not loads("a = {b = 1,}")
+except (ImportError, AssertionError):
+    Path(os.environ["SKIP_FILE"]).write_text("this Python has no reader for TOML 1.0")
+    sys.exit()
+
+seed, count = map(int, sys.argv[1:] or (1, 600))
+rng = random.Random(seed)
+
+VALUES = [
+    "1", "-0", "+1_000", "0xA_f", "0o17", "0b10", "1.5e-3", "6E0_2", "-inf", "nan", "true", "false",
+    "2024-02-29", "07:32:00.5", "1979-05-27T07:32:00Z", "1979-05-27 23:59:00-07:30", "''", "'\\'",
+    '"\\t\\u00e9\\U0001F600"', '"""\na\\\n  b"""""', "'''a\n''b'''", "[]", "[\n1,  # one\n[2],\n]",
+    "{}", "{a = 1, b.c = 2}", "[{a = 1, b = {}}]",
+]
+DAMAGE = list("\"'\\#=,.[]{}_+-:019aeTx \t\r\n\x01\x7fé") + [""] * 9
+
+def line():
+    name = ".".join(rng.choice(["a", "b", "c", "'a'"]) for _ in range(rng.choice([1, 1, 2, 3])))
+    return rng.choice([f"[{name}]", f"[[{name}]]"] + [f"{name} = {rng.choice(VALUES)}"] * 3) + "\n"
+
+def edited(text, edits):
+    """Adds or removes lines, keeping the text valid."""
+    for _ in range(edits):
+        lines = text.splitlines(keepends=True)
+        at = rng.randrange(len(lines) + 1)
+        lines[at:at + rng.choice([0, 0, 1])] = rng.choice([[], [line()], [line()]])
+        text = "".join(lines) if loads("".join(lines)) else text
+    return text
+
+def damaged(text):
+    if rng.random() < 0.3:
+        return text + line() + line()
+    at = rng.randrange(len(text) + 1)
+    return text[:at] + rng.choice(DAMAGE) + text[at + rng.randrange(2):]
+
+# The seeded text, the session's and the original's. A file in .cache is taken whole.
+files = {}
+for number in range(count):
+    seeded = edited("", 10)
+    files[f".cache/{number}.toml"] = ("z = 0\n", damaged(edited("", 4)), "z = 0\n")
+    files[f"c/{number}.toml"] = (seeded, edited(seeded, 6), edited(seeded, rng.choice([0, 3])))
+
+def write(folder, version):
+    for name, texts in files.items():
+        Path(folder, name).parent.mkdir(parents=True, exist_ok=True)
+        Path(folder, name).write_bytes(texts[version].encode())
+
+def tryhome(*arguments):
+    done = subprocess.run(
+        [os.environ["PROGRAM"], *arguments], stdin=subprocess.DEVNULL, capture_output=True, text=True
+    )
+    assert done.returncode in (0, 1), done.stderr
+    return done.stdout
+
+write("mine", 0)
+write("theirs", 1)
+Path("tool").write_text('cp -r theirs/. "$HOME"\n')
+tryhome("run", "--from", "mine", "-s", "c", "-s", ".cache", "--session", "s", "sh", "tool")
+write("mine", 2)
+items = re.findall(r"^ *(\d+)  (\S+\.toml): ", tryhome("list", "s", "--verbose"), re.M)
+assert len(items) > count
+accepted = [number for number, name in items if name.startswith(".cache") or rng.random() < 0.7]
+tryhome("merge", "s", "--overwrite", *accepted)
+
+for name, (seeded, session, original) in files.items():
+    merged = Path("mine", name).read_bytes().decode()
+    assert loads(merged), (name, seeded, session, original, merged)
+    if name.startswith(".cache"):
+        assert merged == (session if loads(session) else original), (name, session)
