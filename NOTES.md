@@ -28,7 +28,7 @@
 - A session is a private folder in $TMPDIR, which one command at a time can use.
 
 ### Comparing
-- A list is one setting. A change to a name or a section that occurs twice, or to a TOML `[[table]]`,
+- A list is one setting, even if it's all of a JSON file. A change to a name or a section that occurs twice, or to a TOML `[[table]]`,
   has that file compared by lines. So does syntax that we can't read.
 - A TOML setting is the same whether it's reached through a header, a dotted name or an inline table.
   It's named as the seeded file writes it, or else as the session does.

@@ -22,11 +22,12 @@ pub type Form =
 // A setting, or a group of them such as a section. A setting with no `lines` isn't in the text, and
 // only marks where it would go.
 pub data Entry {
-  value: List<u8>?,    // what is shown, or none for a group
-  lines: Span,         // what goes if it's removed. A group's members aren't included.
-  body: Span,          // from its name to the end of its value
-  written: Span,       // its value, as it's written
-  name: Span? = none,  // its own name, if its key doesn't have that as it's written
+  value: List<u8>?,           // what is shown, or none for a group
+  meaning: List<u8>? = none,  // what is compared, if that isn't the value
+  lines: Span,                // what goes if it's removed. A group's members aren't included.
+  body: Span,                 // from its name to the end of its value
+  written: Span,              // its value, as it's written
+  name: Span? = none,         // its own name, if its key doesn't have that as it's written
   members: List<Key> = [],
   form: Form = :plain,
 
@@ -105,6 +106,7 @@ pub fn Document.spelling(self, key: Key) -> Key {
 // What's compared, where `value` is what's shown.
 pub fn Document.meaning(self, key: Key) -> Value {
   entry = try @entries.get(key)
+  if entry.meaning is some(meaning) { return meaning }
   if not entry.is_group() { return @value(key) }
 
   meanings.mapping(entry.members.map(member => {

@@ -10,18 +10,19 @@ import ./yaml
 // A file's bytes, or none if there's no such file.
 pub type Contents = List<u8>?
 
-pub type Format = json | yaml | toml | ini(ini.Dialect) | lines
+pub type Format = json | json_list | yaml | toml | ini(ini.Dialect) | lines
 
 pub fn is_text(contents: Contents) -> Bool { not (contents else []).has(0) }
 
 fn candidates(path: Str) -> List<Format> {
   name = names.file_name(path).lower_ascii()
   match name.cut_last('.').1 else name[..] {
-    "json" | "jsonc" => [:json]
+    "json" | "jsonc" => [:json, :json_list]
     "yaml" | "yml" => [:yaml]
     "toml" => [:toml]
-    "conf" | "cfg" | "config" => [:json, :ini(:plain), :ini(:spaced)]
-    else => [:json, :ini(:plain)]
+    "ini" => [:json, :ini(:plain)]
+    "conf" | "cfg" | "config" => [:json, :json_list, :ini(:plain), :ini(:spaced)]
+    else => [:json, :json_list, :ini(:plain)]
   }
 }
 
@@ -53,6 +54,7 @@ pub fn Format.parse(
   text = with_last_line_ended(contents else [])
   match self {
     :json => jsonc.parse(text)
+    :json_list => jsonc.parse_list(text)
     :yaml => yaml.parse(text)
     :toml => toml.parse(text)
     :ini(dialect) => ini.parse(text, dialect)

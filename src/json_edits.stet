@@ -18,6 +18,15 @@ pub fn for_file(selection: Selection) -> List<Splice> {
   ]
 }
 
+pub fn for_list(selection: Selection) -> List<Splice> {
+  list = selection.session.value(jsonc.list_key) else []
+  original = selection.original
+  match original.entries.get(jsonc.list_key) {
+    some(entry) => [Splice { span: entry.written, text: list }]
+    none => [Splice { span: Span.at(original.text.size), text: concat([list, "\n"]) }]
+  }
+}
+
 fn for_object(selection: Selection, object: Key) -> List<Splice> {
   original = selection.original
   members = original.entry(object).members

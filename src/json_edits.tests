@@ -60,3 +60,16 @@ test "a file that's a list is one item, and what's around the list stays" {
   expect merge_text(path, keys, "// theirs\n{more}", original: "// mine\n{keys} // end\n")
     == "// mine\n{more} // end\n"
 }
+
+test "a list in a file has one value, whatever its layout" {
+  expect offered("a.json", "[1,2]", "[\n1,\n2\n]")[0].ends_with("(only comments or layout changed)")
+  expect offered("a.json", "[1]", "[2]", original: "[ 3 ]")
+    == ["the list: [1] -> [2], but the original has [ 3 ]"]
+  expect merge_text("a.json", "", "// theirs\n[1]") == "[1]\n"
+}
+
+test "a section's header isn't a list" {
+  expect offered("rc", "[user]\n", "[core]\n")
+    == ["[core]: (nothing) -> \{}", "[user]: \{} -> (nothing)"]
+  expect offered("a.ini", "[1]\n", "[2]\n").size == 2
+}

@@ -1,5 +1,6 @@
-// Reads a JSON object, which may have comments and trailing commas. Each object is a group, and an
-// array is one value.
+// Reads JSON, which may have comments and trailing commas. Each object is a group, and an array is
+// one value.
+import json
 import ./document { Document, Entry, Key, key_below, top }
 import ./splice { Span }
 import ./text_lines
@@ -18,6 +19,35 @@ pub fn parse(text: [u8]) -> Document? {
   reader.read_group(edit parsed, top) catch _ { return none }
   parsed.end_group(top, Span { from, end: reader.at })
   if reader.skip_space() == text.size { parsed } else { none }
+}
+
+// The one setting of a file that's a list.
+pub const list_key: Key = key_below(top, "the list")
+
+// Returns none if the text isn't a list. A blank one has no settings.
+pub fn parse_list(text: [u8]) -> Document? {
+  var parsed = Document.new(copy text)
+  if text.trim().is_empty() { return parsed }
+
+  // Our reader takes any word for a value, and [user] is more likely a section's header.
+  var reader = Reader { text, at: text_lines.start_of(text) }
+  if not reader.is_at('[') or not is_loosely_json(text) { return none }
+
+  from = reader.at
+  meaning = reader.read_value() catch _ { return none }
+  written = Span { from, end: reader.at }
+  value = text_lines.with_plain_endings(written.of(text))
+  parsed.add(list_key, Entry { value, meaning, lines: written, body: written, written })
+  parsed
+}
+
+// Whether it's JSON to a reader that also takes comments, trailing commas, NaN and any encoding.
+pub fn is_loosely_json(text: [u8]) -> Bool { is_json(json.make_strict(text.utf8_lossy(), :null)) }
+
+pub fn is_json(text: [u8], allow_comments: Bool = false) -> Bool {
+  options = json.Options { allow_comments, allow_duplicates: true, keep_deeper_raw: true }
+  _ = json.parse_with(text, options) catch _ { return false }
+  true
 }
 
 // Where the comma after a member's value is, if it has one.

@@ -62,6 +62,7 @@ fn terms(item: Item) -> (document.Key, rules.Value, rules.Value, rules.Standing)
 fn edits(format: Format, selection: Selection) -> List<Splice> {
   match format {
     :json => json_edits.for_file(selection)
+    :json_list => json_edits.for_list(selection)
     :yaml => line_edits.for_group(selection, :indentation)
     :toml => toml_edits.for_file(selection)
     :ini(_) => line_edits.for_group(selection, :sections)
