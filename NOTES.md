@@ -9,6 +9,7 @@
 5. The throwaway home has copies, never links to my originals, and the home variables point at it.
 6. A crash or a full disk never leaves an original half written, and never loses a session whose
    changes I haven't decided on.
+7. A merge never turns a valid JSON or TOML original into an invalid one. It refuses the file instead.
 
 ## Other rules
 
@@ -52,6 +53,11 @@
 ### Merging
 - A file takes all of its accepted changes or none. It's replaced, so it keeps its mode but not its
   other hard links. A linked original is changed through its link, but removing it removes the link.
+- Rule 7 goes for a file that's compared by lines or taken whole too, but not for removing one. An
+  original is JSON if it's named .json or .jsonc, or if it's a JSON object or list that isn't named as
+  YAML, TOML, .jsonl or .ndjson and isn't compared as INI.
+- JSON can't gain comments, trailing commas or NaN unless the original has them. A .jsonc file counts
+  as having comments, and one with comments can gain the session's trailing commas.
 - A new setting follows the one before it in the session, a new section goes last, and a new JSON
   member goes first. Removing an object's last member also removes the comma before it, the one
   exception to rule 2.

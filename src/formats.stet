@@ -14,9 +14,14 @@ pub type Format = json | json_list | yaml | toml | ini(ini.Dialect) | lines
 
 pub fn is_text(contents: Contents) -> Bool { not (contents else []).has(0) }
 
-fn candidates(path: Str) -> List<Format> {
+// In lower case. A name with no dot, such as config, is its own extension.
+pub fn extension(path: Str) -> Text {
   name = names.file_name(path).lower_ascii()
-  match name.cut_last('.').1 else name[..] {
+  name.cut_last('.').1 else name[..]
+}
+
+fn candidates(path: Str) -> List<Format> {
+  match extension(path)[..] {
     "json" | "jsonc" => [:json, :json_list]
     "yaml" | "yml" => [:yaml]
     "toml" => [:toml]

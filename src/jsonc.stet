@@ -50,6 +50,28 @@ pub fn is_json(text: [u8], allow_comments: Bool = false) -> Bool {
   true
 }
 
+// Whether it begins as an object or a list does.
+pub fn begins_with_bracket(text: [u8]) -> Bool {
+  var reader = Reader { text, at: text_lines.start_of(text) }
+  reader.is_at('{') or reader.is_at('[')
+}
+
+pub fn has_trailing_comma(text: [u8]) -> Bool {
+  var reader = Reader { text, at: 0 }
+  while reader.skip_space() < text.size {
+    byte = text[reader.at]
+    reader.at = if byte == '"' {
+      text_lines.end_of_quotes(text, reader.at) else text.size
+    } else {
+      reader.at + 1
+    }
+
+    if byte == ',' and (reader.is_at(']') or reader.is_at('}')) { return true }
+  }
+
+  false
+}
+
 // Where the comma after a member's value is, if it has one.
 pub fn comma_after(text: [u8], value_end: Size) -> Size? {
   var reader = Reader { text, at: value_end }

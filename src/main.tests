@@ -262,3 +262,15 @@ test "a cache that only the real session filled is churn" with scenarios {
     expect scenarios.read_file("/ann/.cache/paint/1.ini") == "a=1\nb=2\n"
   })
 }
+
+test "a merge that would break an original says so, and keeps the session" with scenarios {
+  with_machine(() => {
+    scenarios.write_file("/ann/.brushes.json", "[]")
+    expect run_command("run -s .config -s .brushes.json --session /s paint").exit_code == 0
+    scenarios.write_file("/s/home/.brushes.json", "[")
+    result = run_command("review /s", input: "y\n\n")
+    expect result.exit_code == 1
+    expect result.stderr.contains("into .brushes.json: it would no longer be valid JSON.")
+    expect scenarios.read_file("/ann/.brushes.json") == "[]" and has_session()
+  })
+}

@@ -9,10 +9,12 @@ import ./selection { Selection }
 import ./splice { Splice }
 import ./text_lines
 import ./toml_edits
+import ./validity
 
 pub table Refusal | explanation: Str {
   outdated        | "it has been edited since the change was offered"
   unfaithful      | "the change can't be written without altering other settings"
+  invalid_json    | "it would no longer be valid JSON"
 }
 
 // Returns none if the file is to be removed. `versions` has the original as it is now, and
@@ -21,8 +23,21 @@ pub fn merged(path: Str, versions: Versions, accepted: [Item]) -> Contents fails
   // With nothing accepted, nothing changes.
   claim if accepted.is_empty() { succeeds and result == versions.original }
 
+  // No way of merging gets past the test that the original still loads.
+  claim if not accepted.is_empty() and succeeds and result is some(text) {
+    validity.broken_by(path, versions, text) is none
+  }
+
   if accepted.is_empty() { return versions.original }
 
+  text = try with_changes(path, versions, accepted)
+  match validity.broken_by(path, versions, text) {
+    none => text
+    some(:json) => fail Refusal.invalid_json
+  }
+}
+
+fn with_changes(path: Str, versions: Versions, accepted: [Item]) -> Contents fails Refusal {
   keys = accepted.map(item => item.key)
   is_whole = keys.has(top) and versions.session != versions.seeded
   offered = if is_whole {

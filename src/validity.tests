@@ -9,7 +9,9 @@ test "JSON that's compared by lines can't take half of a change" {
   session = "\{\n  \"a\": 1,\n  \"a\": 2,\n  \"a\": 3\n}\n"
   path = each("a.json", "a.jsonc", ".toolrc")
   expect merge_text(path, seeded, session) == session
-  expect merge_text(path, seeded, session, only: [each("line 3", "after line 3")]) fails _
+  expect merge_text(path, seeded, session, only: [
+    each("line 3", "after line 3"),
+  ]) fails :invalid_json
 }
 
 test "nor can TOML" {
@@ -17,6 +19,31 @@ test "nor can TOML" {
   session = "[[bin]]\nargs = [\n1]\n"
   expect merge_text("a.toml", seeded, session) == session
   expect merge_text("a.toml", seeded, session, only: ["line 2"]) fails _
+}
+
+test "nor is JSON replaced by what the program broke" {
+  expect merge_text(
+    "a.json",
+    "[1]",
+    each("", "[1", "[1]\0", "[tru]", "[1] [2]"),
+  ) fails :invalid_json
+  expect merge_text("a.json", `{"a": 1}`, `{"a": oops}`) fails :invalid_json
+  expect merge_text("a.json", "[1]", none) is none
+}
+
+test "JSON only gains comments, trailing commas or NaN if its reader takes them" {
+  expect merge_text("a.json", "[1]", each("[2 /**/]", "[2,]", "[NaN]")) fails :invalid_json
+  expect merge_text("a.jsonc", "[1]", each("[2 /**/]", "[2,]")) succeeds
+  expect merge_text("a.json", "[1] // mine", each("[2 /**/]", "[2,]")) succeeds
+  expect merge_text("a.json", "[NaN]", "[2, NaN]") succeeds
+  expect merge_text("a.json", each("[1] // mine", "[1,]", "[NaN]"), "[2") fails :invalid_json
+}
+
+test "a file that wasn't JSON can become anything" {
+  expect merge_text("a.json", "[1\n", "[2\n") == "[2\n"
+  expect merge_text("count", "1\n", "one\n") == "one\n"
+  expect merge_text("rc", "[1]\n", "[1]\na=1\n") == "[1]\na=1\n"
+  expect merge_text(each("a.jsonl", "a.yml"), "\{}\n", "\{}\n\{}\n") == "\{}\n\{}\n"
 }
 
 // With only two names, objects often repeat one, and are then compared by lines.
@@ -45,7 +72,7 @@ test "whichever items are accepted, JSON stays JSON" (
     item.standing is :clean | :conflict and picks.get(item.number) != false
   })
 
-  text = merge.merged("a.json", versions, accepted) catch _ {
+  text = merge.merged("a.json", versions, accepted) catch :invalid_json {
     // A refusal has to have a cause.
     expect edited is not none or accepted.size < items.size
     return

@@ -1,0 +1,53 @@
+// Tells whether a merge would leave an original that no longer loads. It only looks at the texts,
+// so it holds however the file was compared.
+import ./changes { Versions }
+import ./formats
+import ./jsonc
+
+pub type Language = json
+
+// Returns the language that the original is valid in, if `merged` isn't.
+pub fn broken_by(path: Str, versions: Versions, merged: [u8]) -> Language? {
+  original = try versions.original
+  extension = formats.extension(path)
+  is_valid = match extension[..] {
+    "json" | "jsonc" => stays_json(original, versions.session else [], merged, extension == "jsonc")
+    "yaml" | "yml" | "toml" | "jsonl" | "ndjson" => true
+    else => not jsonc.begins_with_bracket(original)
+      or stays_json(original, versions.session else [], merged, has_comments: false)
+      or formats.choose(path, versions.seeded, versions.session) is some(:ini(_))
+  }
+
+  if is_valid { none } else { :json }
+}
+
+// The least that a reader has to put up with, to load a text as JSON. Each includes the last.
+type Leniency = strict | comments | trailing_commas | loose | not_json
+
+fn leniency_for(text: [u8]) -> Leniency {
+  if jsonc.is_json(text) { return :strict }
+  if jsonc.is_json(text, allow_comments: true) {
+    return if jsonc.has_trailing_comma(text) { :trailing_commas } else { :comments }
+  }
+
+  if jsonc.is_loosely_json(text) { :loose } else { :not_json }
+}
+
+// We don't know what reads the file, so the merge may need no more leniency than the original did.
+// One that has comments can also take trailing commas, if the session has them.
+fn stays_json(original: [u8], session: [u8], merged: [u8], has_comments: Bool) -> Bool {
+  needed = leniency_for(merged)
+  if needed is :strict { return true }
+
+  allowed = match leniency_for(original) {
+    :strict if not has_comments => Leniency.strict
+    :strict | :comments => if leniency_for(session) is :trailing_commas {
+      :trailing_commas
+    } else {
+      :comments
+    }
+    other => other
+  }
+
+  Int(needed) <= Int(allowed)
+}
