@@ -58,6 +58,8 @@
   YAML, TOML, .jsonl or .ndjson and isn't compared as INI.
 - JSON can't gain comments, trailing commas or NaN unless the original has them. A .jsonc file counts
   as having comments, and one with comments can gain the session's trailing commas.
+- An original is TOML if it's named .toml. One that's valid as TOML 1.0 can't gain 1.1's syntax. One
+  that's nested more than 100 deep can't be checked, so it's refused unless the merge ends that.
 - A new setting follows the one before it in the session, a new section goes last, and a new JSON
   member goes first. Removing an object's last member also removes the comma before it, the one
   exception to rule 2.

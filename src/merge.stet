@@ -15,6 +15,7 @@ pub table Refusal | explanation: Str {
   outdated        | "it has been edited since the change was offered"
   unfaithful      | "the change can't be written without altering other settings"
   invalid_json    | "it would no longer be valid JSON"
+  invalid_toml    | "it would no longer be valid TOML"
 }
 
 // Returns none if the file is to be removed. `versions` has the original as it is now, and
@@ -34,6 +35,7 @@ pub fn merged(path: Str, versions: Versions, accepted: [Item]) -> Contents fails
   match validity.broken_by(path, versions, text) {
     none => text
     some(:json) => fail Refusal.invalid_json
+    some(:toml) => fail Refusal.invalid_toml
   }
 }
 

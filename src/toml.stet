@@ -4,6 +4,7 @@ import ./document { Document, Entry, Form, Key, key_below, top }
 import ./splice { Span }
 import ./text_lines
 import ./toml_tokens { Malformed, Name, Scanner }
+import ./toml_words { Standard }
 
 const deepest = 100  // A file that's deeper is compared by lines.
 
@@ -13,6 +14,27 @@ pub fn parse(text: [u8]) -> Document? {
   var parsed = Document.new(copy text), input = Scanner { text, at: text_lines.start_of(text) }
   read_lines(edit input, edit parsed) catch _ { return none }
   parsed
+}
+
+// Says whether the text is valid, which `parse` doesn't. Returns none if it's too deep to tell.
+pub fn standard_of(text: [u8]) -> Standard? {
+  plain = text_lines.with_plain_endings(text)
+  if plain.utf8() is none or plain.any(byte => byte is 0..=8 | 11..=31 | 127) { return :invalid }
+
+  var parsed = Document.new([]), input = Scanner { text, at: text_lines.start_of(text) }
+  read_lines(edit input, edit parsed) catch e {
+    return match e {
+      Malformed(_) => :invalid
+      TooDeep(_) => none
+    }
+  }
+
+  input.standard
+}
+
+fn define(edit input: Scanner, edit parsed: Document, key: Key, take entry: Entry) {
+  if parsed.entries.has(key) { input.needs(:invalid) }
+  parsed.add(key, entry)
 }
 
 fn read_lines(edit input: Scanner, edit parsed: Document) {
@@ -46,13 +68,16 @@ fn read_header(edit input: Scanner, edit parsed: Document, line_start: Size) -> 
   lines = finish_lines(edit input, line_start)
 
   name = names[names.size - 1]
-  key = key_along(edit parsed, top, names, :implied)
+  key = key_along(edit input, edit parsed, top, names, :implied)
   header = Entry { ..unwritten_table(name, :header), lines, body }
   form = parsed.entries.get(key)?.form
   if is_listed {
     // Its tables are numbered. Those numbers don't say which is meant in another version.
     if form is not :listed {
-      parsed.add(key, Entry { ..unwritten_table(name, :listed), is_ambiguous: true })
+      define(edit input, edit parsed, key, Entry {
+        ..unwritten_table(name, :listed),
+        is_ambiguous: true,
+      })
     }
 
     listed = key_below(key, "{parsed.entry(key).members.size}")
@@ -60,7 +85,12 @@ fn read_header(edit input: Scanner, edit parsed: Document, line_start: Size) -> 
     return listed
   }
 
-  if form is :implied { parsed.redefine(key, header) } else { parsed.add(key, header) }
+  if form is :implied {
+    parsed.redefine(key, header)
+  } else {
+    define(edit input, edit parsed, key, header)
+  }
+
   key
 }
 
@@ -72,7 +102,13 @@ fn unwritten_table(name: Name, form: Form) -> Entry {
 
 // Returns the key of a dotted name, having added the tables on the way to it. Those are `:implied`
 // by a header, or `:dotted` by a pair.
-fn key_along(edit parsed: Document, start: Key, names: [Name], form: Form) -> Key {
+fn key_along(
+  edit input: Scanner,
+  edit parsed: Document,
+  start: Key,
+  names: [Name],
+  form: Form,
+) -> Key {
   if start.size + names.size > deepest { fail TooDeep {} }
 
   var key = start
@@ -82,7 +118,7 @@ fn key_along(edit parsed: Document, start: Key, names: [Name], form: Form) -> Ke
       (_, some(:dotted)) | (:implied, some(:implied | :header)) => {}
       (:implied, some(:listed)) => key = parsed.entry(key).members.last() else panic("it has one")
       (:dotted, some(:implied)) => parsed.redefine(key, unwritten_table(name, form))
-      else => parsed.add(key, unwritten_table(name, form))
+      else => define(edit input, edit parsed, key, unwritten_table(name, form))
     }
   }
 
@@ -95,12 +131,12 @@ fn read_pair(edit input: Scanner, edit parsed: Document, parent: Key, line_start
 
   names = input.read_dotted_name()
   name = names[names.size - 1]
-  key = key_along(edit parsed, parent, names, :dotted)
+  key = key_along(edit input, edit parsed, parent, names, :dotted)
   input.demand("=")
   from = input.skip_blanks()
   is_table = input.is_at("\{")
   if is_table {
-    parsed.add(key, unwritten_table(name, :inline))
+    define(edit input, edit parsed, key, unwritten_table(name, :inline))
     read_inline_table(edit input, edit parsed, key)
   } else {
     read_value(edit input)
@@ -113,17 +149,30 @@ fn read_pair(edit input: Scanner, edit parsed: Document, parent: Key, line_start
   if is_table {
     parsed.redefine(key, Entry { ..entry, form: :inline })
   } else {
-    parsed.add(key, Entry { ..entry, value: text_lines.with_plain_endings(written.of(input.text)) })
+    define(edit input, edit parsed, key, Entry {
+      ..entry,
+      value: text_lines.with_plain_endings(written.of(input.text)),
+    })
   }
 }
 
 fn read_inline_table(edit input: Scanner, edit parsed: Document, key: Key) {
   input.demand("\{")
-  input.skip_lines()
+  skip_inline_space(edit input)
   while not input.eat("}") {
     read_pair(edit input, edit parsed, key, none)
-    end_item(edit input, "}")
+    skip_inline_space(edit input)
+    if input.is_at("}") { continue }
+
+    input.demand(",")
+    skip_inline_space(edit input)
+    if input.is_at("}") { input.needs(:v1_1) }
   }
+}
+
+fn skip_inline_space(edit input: Scanner) {
+  if input.eat_line_end() { input.needs(:v1_1) }
+  input.skip_lines()
 }
 
 fn read_value(edit input: Scanner) {
@@ -138,16 +187,11 @@ fn read_value(edit input: Scanner) {
     input.skip_lines()
     while not input.eat("]") {
       read_value(edit input)
-      end_item(edit input, "]")
+      input.skip_lines()
+      if not input.is_at("]") { input.demand(",") }
+      input.skip_lines()
     }
   } else {
     _ = input.read_bare()
   }
-}
-
-// An item of an array or an inline table takes a comma, unless it's the last.
-fn end_item(edit input: Scanner, closing: Str) {
-  input.skip_lines()
-  if not input.is_at(closing) { input.demand(",") }
-  input.skip_lines()
 }

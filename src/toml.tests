@@ -45,6 +45,20 @@ test "refuses what isn't TOML" {
   expect parse("a.".repeat(100_000) + "a = 1") is none
 }
 
+test standard_of {
+  "a.b = 1\r\n[a.c]\n[[d]]\n[d.e]\n[[d]]\n[d.e]" => :v1_0
+  "a = \{ b = [\n1,\n] }"                        => :v1_0
+  "a = \{ b = 1\n}"                              => :v1_1
+  `a = "\e"`                                     => :v1_1
+  "a.b = 1\n[a]"                                 => :invalid
+  "a = \{}\n[a.b]"                               => :invalid
+  "[a.b]\n[a]\nb.c = 1"                          => :invalid
+  "[[a]]\n[a]"                                   => :invalid
+  "a = []\n[[a]]"                                => :invalid
+  "a = [\{b = 1, b = 1}]"                        => :invalid
+  "a = 1 # \u{1}"                                => :invalid
+}
+
 test "no text makes it panic" (picks: List<u8>) {
   alphabet = "aa.==[]\{},\"'\\# \t\r\n\n"
   _ = parse(picks.map(pick => alphabet[Int(pick) % alphabet.size]))

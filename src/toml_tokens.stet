@@ -3,10 +3,16 @@ import ./escapes
 import ./meanings
 import ./splice { Span }
 import ./text_lines { blank }
+import ./toml_words { Standard }
 
 pub data Malformed {}
 
-pub data Scanner { text: [u8], at: Size }
+// `standard` is what it takes to read the text so far.
+pub data Scanner { text: [u8], at: Size, standard: Standard = :v1_0 }
+
+pub fn Scanner.needs(edit self, standard: Standard) {
+  if Int(standard) > Int(@standard) { @standard = standard }
+}
 
 // One part of a dotted name.
 pub data Name { span: Span, meaning: List<u8> }
@@ -79,6 +85,7 @@ pub fn Scanner.read_bare(edit self) -> Span {
   from = @skip_blanks()
   rest = @text[from..]
   @at += rest[..rest.find_in(bare_ends) else rest.size].trim_end().size
+  @needs(toml_words.standard_of(@text[from..@at]))
   Span { from, end: @at }
 }
 
@@ -101,7 +108,8 @@ fn Scanner.read_quoted(edit self, quotes: Size) -> List<u8> {
   loop {
     byte = @text.get(@at) else fail Malformed {}
 
-    // A long string may end with quotes of its own, just before the three that close it.
+    // A long string may end with two quotes of its own, just before the three that close it.
+    if is_long and @text[@at..].starts_with([quote; 6]) { @needs(:invalid) }
     if @text[@at..].starts_with(closing) and not (is_long and @text.get(@at + 3) == quote) {
       @at += quotes
       return content
@@ -138,6 +146,7 @@ fn Scanner.read_escape(edit self, is_long: Bool) -> List<u8> {
   }
 
   (char, size) = escapes.read(@text[@at..], `btnfr"\uUex`) else fail Malformed {}
+  if @text[@at] is 'e' | 'x' { @needs(:v1_1) }
   @at += size
   char
 }

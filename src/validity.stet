@@ -3,22 +3,35 @@
 import ./changes { Versions }
 import ./formats
 import ./jsonc
+import ./toml
 
-pub type Language = json
+pub type Language = json | toml
 
 // Returns the language that the original is valid in, if `merged` isn't.
 pub fn broken_by(path: Str, versions: Versions, merged: [u8]) -> Language? {
   original = try versions.original
   extension = formats.extension(path)
-  is_valid = match extension[..] {
-    "json" | "jsonc" => stays_json(original, versions.session else [], merged, extension == "jsonc")
-    "yaml" | "yml" | "toml" | "jsonl" | "ndjson" => true
-    else => not jsonc.begins_with_bracket(original)
-      or stays_json(original, versions.session else [], merged, has_comments: false)
-      or formats.choose(path, versions.seeded, versions.session) is some(:ini(_))
+  is_json = match extension[..] {
+    "toml" => return if stays_toml(original, merged) { none } else { :toml }
+    "json" | "jsonc" => true
+    "yaml" | "yml" | "jsonl" | "ndjson" => false
+    else => jsonc.begins_with_bracket(original)
+      and jsonc.is_loosely_json(original)
+      and formats.choose(path, versions.seeded, versions.session) is not some(:ini(_))
   }
 
-  if is_valid { none } else { :json }
+  session = versions.session else []
+  if is_json and not stays_json(original, session, merged, extension == "jsonc") {
+    :json
+  } else {
+    none
+  }
+}
+
+// The merge may need no later version than the original did. What's too deep to check is refused.
+fn stays_toml(original: [u8], merged: [u8]) -> Bool {
+  needed = toml.standard_of(merged) else :invalid
+  needed is :v1_0 or Int(needed) <= Int(toml.standard_of(original) else :v1_0)
 }
 
 // The least that a reader has to put up with, to load a text as JSON. Each includes the last.

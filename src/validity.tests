@@ -18,7 +18,20 @@ test "nor can TOML" {
   seeded = "[[bin]]\nargs = [1]\n"
   session = "[[bin]]\nargs = [\n1]\n"
   expect merge_text("a.toml", seeded, session) == session
-  expect merge_text("a.toml", seeded, session, only: ["line 2"]) fails _
+  expect merge_text("a.toml", seeded, session, only: ["line 2"]) fails :invalid_toml
+}
+
+test "TOML takes no value that its reader may not know" {
+  expect merge_text(
+    "a.toml",
+    "a = 1\n",
+    each("a = oops", "a = 07:32", "a = \{b = 1,}"),
+  ) fails :invalid_toml
+  expect merge_text("a.toml", "a = 07:00\n", "a = 07:32") == "a = 07:32\n"
+  expect merge_text("a.toml", "a = oops\nb = 1\n", "b = 2\na = oops") == "a = oops\nb = 2\n"
+
+  deep = "a = {"[".repeat(200)}{"]".repeat(200)}\n"
+  expect merge_text("a.toml", deep, deep + "[") fails :invalid_toml
 }
 
 test "nor is JSON replaced by what the program broke" {
