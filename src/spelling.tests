@@ -1,0 +1,29 @@
+// A value is the same in any spelling, and no spelling hides a change.
+import ./helpers { merge_text, offered }
+
+fn is_only_layout(path: Str, seeded: Str, session: Str) -> Bool {
+  items = offered(path, seeded, session)
+  items.size == 1 and items[0].ends_with("(only comments or layout changed)")
+}
+
+test "JSON's escapes aren't changes" {
+  (mine, session) = (`{"p": "a/é", "n": 1}`, `{"p": "a\/\u00e9", "n": 2}`)
+  expect offered("a.json", mine, session) == ["n: 1 -> 2"]
+  expect merge_text("a.json", mine, session) == mine.replace("1", "2")
+}
+
+test "nor are TOML's quotes, or the layout of its lists" {
+  (mine, session) = ("a = 'x'\nb = [1,2]\nn = 1\n", "a = \"x\"\nb = [\n  1,\n  2,\n]\nn = 2\n")
+  expect offered("a.toml", mine, session) == ["n: 1 -> 2"]
+  expect merge_text("a.toml", mine, session) == mine.replace("n = 1", "n = 2")
+}
+
+test "nor YAML's, even if the original has been edited" {
+  seeded = "theme: \"dark\"\nkeys: [a, b]\nport: \"10\"\nsize: 10\n"
+  session = "keys:\n- a\n- b\nport: 10\nsize: 12\ntheme: dark\n"
+  mine = seeded.replace("dark", "light")
+  expect offered("a.yml", seeded, session, mine) == [`port: "10" -> 10`, "size: 10 -> 12"]
+  expect merge_text("a.yml", seeded, session, original: mine)
+    == "theme: \"light\"\nkeys: [a, b]\nport: 10\nsize: 12\n"
+  expect is_only_layout("a.yml", seeded, seeded.replace(`"dark"`, "dark"))
+}
