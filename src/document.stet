@@ -38,6 +38,8 @@ pub data Entry {
 
 pub fn Entry.is_group(self) -> Bool { @value is none }
 
+fn Entry.own_meaning(self) -> Value { @meaning else @value }
+
 pub type Document { pub readonly text: List<u8>, pub readonly entries: Map<Key, Entry> }
 
 pub fn Document.new(take text: List<u8>) -> Document {
@@ -60,6 +62,7 @@ pub fn Document.add(edit self, key: Key, take entry: Entry) {
   if edit @entries.get(key) is some(first) {
     first.is_ambiguous = true
     if first.value is not none or entry.value is not none {
+      first.meaning = concat([first.own_meaning() else [], "\n", entry.own_meaning() else []])
       first.value = concat([first.value else [], "\n", entry.value else []])
     }
 
@@ -106,12 +109,15 @@ pub fn Document.spelling(self, key: Key) -> Key {
 // What's compared, where `value` is what's shown.
 pub fn Document.meaning(self, key: Key) -> Value {
   entry = try @entries.get(key)
-  if entry.meaning is some(meaning) { return meaning }
-  if not entry.is_group() { return @value(key) }
+  if entry.meaning is none and not entry.is_group() { return @value(key) }
+  if entry.meaning is some(meaning) and entry.members.is_empty() { return meaning }
 
-  meanings.mapping(entry.members.map(member => {
+  members = entry.members.map(member => {
     (copy member[member.size - 1], @meaning(member) else panic("a member has an entry"))
-  }))
+  })
+
+  // A name that's repeated can have both a value and members.
+  (entry.meaning else []) + meanings.mapping(members)
 }
 
 // A group's value lists its members by name.

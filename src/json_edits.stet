@@ -99,7 +99,7 @@ fn first_indent(parsed: Document) -> [u8]? {
 }
 
 fn member_text(selection: Selection, key: Key, indent: [u8]) -> List<u8> {
-  concat(["\"", key[key.size - 1], "\": ", value_text(selection, key, indent)])
+  concat(["\"", selection.session.name(key), "\": ", value_text(selection, key, indent)])
 }
 
 // The session's value, with only the members that were accepted, for a line with this indentation.

@@ -2,6 +2,7 @@
 // one value.
 import json
 import ./document { Document, Entry, Key, key_below, top }
+import ./meanings
 import ./splice { Span }
 import ./text_lines
 
@@ -34,10 +35,17 @@ pub fn parse_list(text: [u8]) -> Document? {
   if not reader.is_at('[') or not is_loosely_json(text) { return none }
 
   from = reader.at
-  meaning = reader.read_value() catch _ { return none }
+  list = reader.read_value() catch _ { return none }
   written = Span { from, end: reader.at }
   value = text_lines.with_plain_endings(written.of(text))
-  parsed.add(list_key, Entry { value, meaning, lines: written, body: written, written })
+  parsed.add(list_key, Entry {
+    value,
+    meaning: list.meaning,
+    lines: written,
+    body: written,
+    written,
+  })
+
   parsed
 }
 
@@ -138,48 +146,77 @@ fn Reader.read_group(edit self, edit parsed: Document, group: Key) {
 
   if not @eat('{') { fail Malformed {} }
   while not @eat('}') {
-    name = @read_name()
-    key = key_below(group, @text[name.from + 1..name.end - 1])
+    quoted = @read_name()
+    name = Span { from: quoted.from + 1, end: quoted.end - 1 }
+    key = key_below(group, meaning_of(quoted.of(@text)))
     from = @skip_space()
     if @is_at('{') {
-      parsed.add(key, Entry { value: none, lines: name, body: name, written: name })
+      parsed.add(key, Entry { value: none, lines: quoted, body: quoted, written: quoted, name })
       @read_group(edit parsed, key)
       parsed.end_group(key, Span { from, end: @at })
     } else {
-      value = @read_value()
-      body = Span { from: name.from, end: @at }
-      parsed.add(key, Entry { value, lines: body, body, written: Span { from, end: @at } })
+      Reading { shown, meaning } = @read_value()
+      written = Span { from, end: @at }
+      body = Span { from: quoted.from, end: @at }
+      parsed.add(key, Entry { value: shown, meaning, lines: body, body, written, name })
     }
 
     @end_item('}')
   }
 }
 
-// Returns the value in a form that layout, comments and the order of members don't affect.
-fn Reader.read_value(edit self) -> List<u8> {
+// A value is shown on one line, without its comments.
+data Reading { shown: List<u8>, meaning: List<u8> }
+
+fn Reader.read_value(edit self) -> Reading {
   max_depth 100
 
-  var items = List<List<u8>>()
+  var shown = List<List<u8>>()
   if @eat('[') {
+    var items = List<List<u8>>()
     while not @eat(']') {
-      items.push(@read_value())
+      item = @read_value()
+      shown.push(item.shown)
+      items.push(item.meaning)
       @end_item(']')
     }
 
-    return concat(["[", items.join(", ".bytes), "]"])
+    return Reading {
+      shown: concat(["[", shown.join(", ".bytes), "]"]),
+      meaning: meanings.list(items),
+    }
   }
 
   if @eat('{') {
+    var members = List<(List<u8>, List<u8>)>()
     while not @eat('}') {
       name = @read_name()
       value = @read_value()
-      items.push(concat([name.of(@text), ": ", value]))
+      shown.push(concat([name.of(@text), ": ", value.shown]))
+      members.push((meaning_of(name.of(@text)), value.meaning))
       @end_item('}')
     }
 
-    return concat(["\{", items.sorted().join(", ".bytes), "}"])
+    return Reading {
+      shown: concat(["\{", shown.sorted().join(", ".bytes), "}"]),
+      meaning: meanings.mapping(members),
+    }
   }
 
   token = @read_token()
-  copy token.of(@text)
+  Reading { shown: copy token.of(@text), meaning: meaning_of(token.of(@text)) }
+}
+
+fn meaning_of(token: [u8]) -> List<u8> {
+  if token[0] != '"' { return meanings.as_written(token) }
+  if not token.has('\\') { return meanings.string(token[1..token.size - 1]) }
+
+  // Unquoting would make all the halves of surrogate pairs alike.
+  if token.utf8() is some(quoted)
+      and not json.has_lone_surrogate(token)
+      and json.unquote(quoted) is some(content) {
+    return meanings.string(content)
+  }
+
+  meanings.as_written(token)
 }

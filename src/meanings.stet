@@ -4,6 +4,15 @@
 // A string, once its quotes and escapes have been undone.
 pub fn string(content: [u8]) -> List<u8> { enclosed(content, "\"") }
 
+const word_bytes =
+  ascii_set_where(c => c is 'a'..='z' | 'A'..='Z' | '0'..='9' | '+' | '-' | '.' | '_')
+
+// A number, a boolean, or anything that we can't be sure of. It only equals the same text.
+pub fn as_written(text: [u8]) -> List<u8> {
+  is_word = not text.is_empty() and text.skip(0, word_bytes) == text.size
+  if is_word { copy text } else { enclosed(text, "'") }
+}
+
 pub fn list(items: [List<u8>]) -> List<u8> { concat(["[", items.join(", ".bytes), "]"]) }
 
 // The order of the members makes no difference, except among those that have the same name.
@@ -17,3 +26,5 @@ fn enclosed(content: [u8], quote: Str) -> List<u8> {
 }
 
 expect list([string(`a", "b`)]) != list([string("a"), string("b")])
+expect list([as_written("1, 2")]) != list([as_written("1"), as_written("2")])
+expect as_written(each("a", `"a"`)) != string("a")

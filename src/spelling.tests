@@ -12,6 +12,18 @@ test "JSON's escapes aren't changes" {
   expect merge_text("a.json", mine, session) == mine.replace("1", "2")
 }
 
+test "in JSON, a name has spellings too, and only equal strings are the same" {
+  expect merge_text("a.json", `{"a/b": 1}`, `{"a\/b": 2, "c\/d": 3}`) == `{"c\/d": 3, "a/b": 2}`
+  (before, after) = each(
+    (`"\ud800"`, `"\ud801"`),
+    (`"\\n"`, `"\n"`),
+    ("1", `"1"`),
+    (`[{"b": 1, "b": 2}]`, `[{"b": 2, "b": 1}]`),
+    (`1, "a": {"b": 1}`, `1, "a": {"b": 2}`),
+  )
+  expect not is_only_layout("a.json", "\{\"a\": {before}}", "\{\"a\": {after}}")
+}
+
 test "nor are TOML's quotes, or the layout of its lists" {
   (mine, session) = ("a = 'x'\nb = [1,2]\nn = 1\n", "a = \"x\"\nb = [\n  1,\n  2,\n]\nn = 2\n")
   expect offered("a.toml", mine, session) == ["n: 1 -> 2"]
