@@ -116,6 +116,8 @@ pub fn Document.meaning(self, key: Key) -> Value {
     (copy member[member.size - 1], @meaning(member) else panic("a member has an entry"))
   })
 
+  if entry.form is :listed { return meanings.list(members.map(member => member.1)) }
+
   // A name that's repeated can have both a value and members.
   (entry.meaning else []) + meanings.mapping(members)
 }
@@ -129,6 +131,11 @@ pub fn Document.value(self, key: Key) -> Value {
 
   if entry.form is :inline {
     return text_lines.with_plain_endings(entry.written.of(@text))
+  }
+
+  if entry.form is :listed {
+    tables = entry.members.map(member => @value(member) else panic("a member has an entry"))
+    return concat(["[", tables.join(", ".bytes), "]"])
   }
 
   members = entry.members.sorted().map(member => {

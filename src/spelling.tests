@@ -30,6 +30,25 @@ test "nor are TOML's quotes, or the layout of its lists" {
   expect merge_text("a.toml", mine, session) == mine.replace("n = 1", "n = 2")
 }
 
+test "in TOML, long strings and listed tables are spellings too" {
+  expect is_only_layout(
+    "a.toml",
+    `a = "x\ny\\"`,
+    each("a = '''\r\nx\r\ny\\'''", "a = \"\"\"x\n\\\n  y\\\\\"\"\""),
+  )
+  expect is_only_layout(
+    "a.toml",
+    "a = [\{ b = 1, c.d = 'x' }, \{}]",
+    "[[a]]\nb = 1\n[a.c]\nd = \"x\"\n[[a]]",
+  )
+  expect merge_text("a.toml", "t = \{ u = 1 }\n", "[[t.u.v]]\na = 1\n[[t.u.v]]\n")
+    == "t = \{ u = \{ v = [\{ a = 1 }, \{}] } }\n"
+
+  (before, after) =
+    each((`'\n'`, `"\n"`), ("'1'", "1"), ("[1, 2]", "[2, 1]"), ("[[1], 2]", "[[1, 2]]"))
+  expect not is_only_layout("a.toml", "a = {before}", "a = {after}")
+}
+
 test "nor YAML's, even if the original has been edited" {
   seeded = "theme: \"dark\"\nkeys: [a, b]\nport: \"10\"\nsize: 10\n"
   session = "keys:\n- a\n- b\nport: 10\nsize: 12\ntheme: dark\n"

@@ -1,6 +1,7 @@
 // Reads TOML. Each table is a group, whether it's written with a header, in dotted names or inline,
 // and an array is one value.
 import ./document { Document, Entry, Form, Key, key_below, top }
+import ./meanings
 import ./splice { Span }
 import ./text_lines
 import ./toml_tokens { Malformed, Name, Scanner }
@@ -135,9 +136,10 @@ fn read_pair(edit input: Scanner, edit parsed: Document, parent: Key, line_start
   input.demand("=")
   from = input.skip_blanks()
   is_table = input.is_at("\{")
-  if is_table {
+  meaning: List<u8>? = if is_table {
     define(edit input, edit parsed, key, unwritten_table(name, :inline))
     read_inline_table(edit input, edit parsed, key)
+    none
   } else {
     read_value(edit input)
   }
@@ -145,15 +147,13 @@ fn read_pair(edit input: Scanner, edit parsed: Document, parent: Key, line_start
   written = Span { from, end: input.at }
   body = Span { from: names[0].span.from, end: input.at }
   lines = if line_start is some(start) { finish_lines(edit input, start) } else { body }
-  entry = Entry { value: none, lines, body, written, name: name.span }
+  entry = Entry { value: none, meaning, lines, body, written, name: name.span }
   if is_table {
-    parsed.redefine(key, Entry { ..entry, form: :inline })
-  } else {
-    define(edit input, edit parsed, key, Entry {
-      ..entry,
-      value: text_lines.with_plain_endings(written.of(input.text)),
-    })
+    return parsed.redefine(key, Entry { ..entry, form: :inline })
   }
+
+  value = text_lines.with_plain_endings(written.of(input.text))
+  define(edit input, edit parsed, key, Entry { ..entry, value })
 }
 
 fn read_inline_table(edit input: Scanner, edit parsed: Document, key: Key) {
@@ -175,23 +175,30 @@ fn skip_inline_space(edit input: Scanner) {
   input.skip_lines()
 }
 
-fn read_value(edit input: Scanner) {
+// Returns its meaning.
+fn read_value(edit input: Scanner) -> List<u8> {
   max_depth 100
 
-  if input.is_at_string() {
-    _ = input.read_string()
-  } else if input.is_at("\{") {
+  if input.is_at_string() { return meanings.string(input.read_string()) }
+  if input.is_at("\{") {
     var inner = Document.new([])
     read_inline_table(edit input, edit inner, top)
-  } else if input.eat("[") {
-    input.skip_lines()
-    while not input.eat("]") {
-      read_value(edit input)
-      input.skip_lines()
-      if not input.is_at("]") { input.demand(",") }
-      input.skip_lines()
-    }
-  } else {
-    _ = input.read_bare()
+    return inner.meaning(top) else panic("it has a top")
   }
+
+  if not input.eat("[") {
+    word = input.read_bare()
+    return meanings.as_written(word.of(input.text))
+  }
+
+  var items = List<List<u8>>()
+  input.skip_lines()
+  while not input.eat("]") {
+    items.push(read_value(edit input))
+    input.skip_lines()
+    if not input.is_at("]") { input.demand(",") }
+    input.skip_lines()
+  }
+
+  meanings.list(items)
 }

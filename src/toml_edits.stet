@@ -308,6 +308,10 @@ fn value_text(selection: Selection, key: Key) -> List<u8> {
   if is_pair(session, key) and selection.covers(key) { return copy entry.written.of(session.text) }
 
   members = brought(selection, key)
+  if entry.form is :listed {
+    return concat(["[", members.map(member => value_text(selection, member)).join(", ".bytes), "]"])
+  }
+
   braced(members.map(member => pair_text(selection, session.name(member), member)))
 }
 

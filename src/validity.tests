@@ -16,7 +16,7 @@ test "JSON that's compared by lines can't take half of a change" {
 
 test "nor can TOML" {
   seeded = "[[bin]]\nargs = [1]\n"
-  session = "[[bin]]\nargs = [\n1]\n"
+  session = "[[bin]]\nargs = [\n2]\n"
   expect merge_text("a.toml", seeded, session) == session
   expect merge_text("a.toml", seeded, session, only: ["line 2"]) fails :invalid_toml
 }
