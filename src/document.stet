@@ -129,6 +129,7 @@ pub fn Document.value(self, key: Key) -> Value {
     return if entry.lines.is_empty() { none } else { value }
   }
 
+  if entry.meaning is not none and entry.members.is_empty() { return List<u8>() }  // YAML's null
   if entry.form is :inline {
     return text_lines.with_plain_endings(entry.written.of(@text))
   }

@@ -97,7 +97,10 @@ fn new_lines(selection: Selection, nesting: Nesting, key: Key) -> List<u8> {
   to = indent_in_original(selection, key)
   text_lines.split(lines).flat_map(line => {
     whole = line.whole.of(lines)
-    if line.content.is_empty() or line.indent() < from { return copy whole }
+
+    // In a block of text, a line's spaces count even if it has nothing else.
+    spaces = if line.content.is_empty() { whole.skip(0, " ") } else { line.indent() }
+    if spaces < from or (spaces == 0 and line.content.is_empty()) { return copy whole }
 
     concat([" ".repeat(to), whole[from..]])
   })

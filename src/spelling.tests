@@ -58,3 +58,39 @@ test "nor YAML's, even if the original has been edited" {
     == "theme: \"light\"\nkeys: [a, b]\nport: 10\nsize: 12\n"
   expect is_only_layout("a.yml", seeded, seeded.replace(`"dark"`, "dark"))
 }
+
+test "in YAML, names have spellings too, and a list can end below its name" {
+  expect is_only_layout("a.yml", "'a':\n  \"b\": [\n    c,\n  ]\n", "a:\n  b:\n  - c\n")
+  expect offered("a.yml", "10: a\n", "'10': a\n").size == 2
+}
+
+test "what looks like YAML's layout can be part of a value" {
+  (before, after) = each(
+    ("|\n  b", "|\n  b "),
+    ("|+\n  b", "|+\n  b\n"),
+    ("|1\n  b", "|1\n   b"),
+    ("\n- |\n  b\n  # c", "\n- |\n  b\n  # d"),
+    ("\"b # c\n  d\"", "\"b # e\n  d\""),
+    ("\"b\n  # c\"", "\"b\n  # d\""),
+    ("\n- ? b\n  : |\n    # c", "\n- ? b\n  : |\n    # d"),
+    ("", "\{}"),
+  )
+  (seeded, session) = ("a: {before}\nz: 1\n", "a: {after}\nz: 1\n")
+  expect not is_only_layout("a.yml", seeded, session)
+  expect merge_text("a.yml", seeded, session)?.replace("a:\n", "a: \n") == session
+}
+
+test "a value that's the same in the original is already there, and is shown as each spells it" {
+  expect offered("a.yml", "a: 'x'\n", "a: \"z\"\n", "a: w\n")
+    == [`a: 'x' -> "z", but the original has w`]
+  expect merge_text("a.yml", "a: 'x'\n", "a: \"z\"\n", original: "a: x\n") == "a: \"z\"\n"
+  expect offered("a.yml", "a: 'x'\n", "a: \"z\"\n", "a: z\n") == [`a: 'x' -> "z"`]
+}
+
+test "an idle run that only respells a list doesn't make its change churn" {
+  expect offered("a.yml", "a: [b]\n", "a: [c]\n", idle: "a:\n- b\n") == ["a: [b] -> [c]"]
+}
+
+test "other formats are still compared as they're written" {
+  expect offered("a.ini", "a = 'x'\n", "a = \"x\"\n") == [`a: 'x' -> "x"`]
+}

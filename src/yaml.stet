@@ -1,8 +1,11 @@
 // Reads YAML's block mappings. Each mapping is a group, and anything else is one value, even a
 // list.
 import ./document { Document, Entry, Key, key_below, top }
+import ./meanings
 import ./splice { Span }
 import ./text_lines { Line, blank }
+import ./yaml_scalars
+import ./yaml_values
 
 // A mapping whose members are being read. The first of them sets `indent`.
 data Open { key: Key, indent: Int }
@@ -22,19 +25,31 @@ pub fn parse(text: [u8]) -> Document? {
     if parent.indent != line.indent() or open.size > deepest { return none }
 
     colon = try colon_of(text, line)
-    key = key_below(parent.key, text[line.content.from..colon].trim())
+    name = text_lines.trimmed(text, Span { from: line.content.from, end: colon })
+    key = key_below(parent.key, yaml_values.meaning_of_name(name.of(text)))
     rest = text_lines.trimmed(text, Span { from: colon + 1, end: line.content.end })
     inline = text_lines.without_comment(text, rest, needs_space: false)
     next = next_content(text, lines, at + 1)
     has_more = lines.get(next) is some(below) and belongs_to(text, below, line)
     if inline.is_empty() and (not has_more or colon_of(text, lines[next]) is not none) {
       body = Span { from: line.content.from, end: colon + 1 }
-      parsed.add(key, Entry { value: none, lines: line.whole, body, written: Span.at(colon + 1) })
+
+      // A name with nothing after it is null, which isn't the same as {}.
+      meaning = if has_more { none } else { yaml_scalars.plain("") }
+      parsed.add(key, Entry {
+        value: none,
+        meaning,
+        lines: line.whole,
+        body,
+        written: Span.at(colon + 1),
+        name,
+      })
+
       if has_more { open.push(Open { key, indent: lines[next].indent() }) }
       at = next
     } else {
-      last = last_line_of(text, lines, at, is_text_block: inline.of(text).first() is '|' | '>')
-      parsed.add(key, setting(text, lines[at..=last], inline))
+      (meaning, last) = read_value(text, lines, at, inline)
+      parsed.add(key, Entry { ..setting(text, lines[at..=last], inline), meaning, name })
       at = next_content(text, lines, last + 1)
     }
   }
@@ -50,10 +65,12 @@ fn next_content(text: [u8], lines: [Line], from: Size) -> Size {
 
 fn is_list_item(content: [u8]) -> Bool { content == "-".bytes or content.starts_with("- ") }
 
-// A list needn't be indented further than its name.
+// A list needn't be indented further than its name, and nor need a closing bracket.
 fn belongs_to(text: [u8], line: Line, name_line: Line) -> Bool {
+  content = line.content.of(text)
   line.indent() > name_line.indent()
-    or (line.indent() == name_line.indent() and is_list_item(line.content.of(text)))
+    or (line.indent() == name_line.indent()
+      and (is_list_item(content) or content.first() is ']' | '}'))
 }
 
 // Where the colon after the line's name is, if it begins with one.
@@ -75,14 +92,34 @@ fn colon_of(text: [u8], line: Line) -> Size? {
   none
 }
 
-// The last line of the value that's named at `first`. A comment after it isn't part of it, but in a
-// block of text, a # is text.
-fn last_line_of(text: [u8], lines: [Line], first: Size, is_text_block: Bool) -> Size {
+// Returns the meaning of the value that's named at `first`, and its last line.
+fn read_value(text: [u8], lines: [Line], first: Size, inline: Span) -> (List<u8>, Size) {
+  indent = lines[first].indent()
+  var last = last_line_of(text, lines, first, with_comments: false)
+  limit = lines.get(next_content(text, lines, last + 1))?.whole.from else text.size
+  if yaml_values.read(text[..limit], inline.from, indent) is some(reading) {
+    while lines[last].whole.end < reading.string_end { last += 1 }
+    return (reading.meaning, last)
+  }
+
+  if last == first and inline.of(text).first() is not ('"' | '\'' | '|' | '>') {
+    return (meanings.as_written(inline.of(text)), last)
+  }
+
+  // What looks like a comment or spare space here may be part of a string.
+  last = last_line_of(text, lines, first, with_comments: true)
+  written = text_lines.with_plain_endings(text[inline.from..lines[last].whole.end])
+  (meanings.as_written(written.replace("\n" + " ".repeat(indent), "\n")), last)
+}
+
+// The last line of the value that's named at `first`. `with_comments` takes in the comments after
+// it that are indented as a part of it would be.
+fn last_line_of(text: [u8], lines: [Line], first: Size, with_comments: Bool) -> Size {
   var last = first
   for at in first + 1..lines.size {
     content = lines[at].content.of(text)
     is_inside = belongs_to(text, lines[at], lines[first])
-    if content.is_empty() or (content[0] == '#' and not (is_text_block and is_inside)) { continue }
+    if content.is_empty() or (content[0] == '#' and not (with_comments and is_inside)) { continue }
     if not is_inside { break }
 
     last = at
@@ -91,7 +128,7 @@ fn last_line_of(text: [u8], lines: [Line], first: Size, is_text_block: Bool) -> 
   last
 }
 
-// How far the later lines are indented as a whole makes no difference to the value.
+// The later lines are shown without the indentation that they share.
 fn setting(text: [u8], lines: [Line], inline: Span) -> Entry {
   later = lines[1..]
   margin = later.filter(line => not line.content.is_empty()).map(line => line.indent()).min() else 0

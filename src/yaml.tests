@@ -12,8 +12,9 @@ test "a list or a block of text is one value" {
 }
 
 test "refuses what isn't one mapping" {
-  expect parse(each("- a\n", "a: 1\n---\nb: 2\n", "a:\n    b: 1\n  c: 2\n", "words\n", "a: [\n]\n"))
-    is none
+  expect parse(
+    each("- a\n", "a: 1\n---\nb: 2\n", "a:\n    b: 1\n  c: 2\n", "words\n", "a: [\nb\n]\n")
+  ) is none
 }
 
 test "no text makes it panic" (picks: List<u8>) {

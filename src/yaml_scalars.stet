@@ -85,7 +85,8 @@ pub fn text_block(text: [u8], opening: Size, outer: Int) -> (List<u8>, Size)? {
   marks = header[1..]
   if marks.size > 2 or marks.any(mark => mark is not ('+' | '-' | '1'..='9')) { return none }
 
-  var margin: Int? = marks.first_where(mark => mark.is_digit()).map(digit => outer + Int(digit - '0'))
+  var margin: Int? =
+    marks.first_where(mark => mark.is_digit()).map(digit => outer + Int(digit - '0'))
   var lines = List<List<u8>>(), at = start, end = start, size: Size = 0
   while at < text.size {
     next = text_lines.next_line(text, at)
@@ -102,7 +103,12 @@ pub fn text_block(text: [u8], opening: Size, outer: Int) -> (List<u8>, Size)? {
   }
 
   lines.truncate(size)
-  var content = if header[0] == '>' { folded_lines(lines) } else { lines.flat_map(line => concat([line, "\n"])) }
+  var content = if header[0] == '>' {
+    folded_lines(lines)
+  } else {
+    lines.flat_map(line => concat([line, "\n"]))
+  }
+
   if marks.has('-') { _ = content.pop() }
   (content, end)
 }
