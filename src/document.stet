@@ -126,7 +126,7 @@ pub fn Document.meaning(self, key: Key) -> Value {
 pub fn Document.value(self, key: Key) -> Value {
   entry = try @entries.get(key)
   if entry.value is some(value) {
-    return if entry.lines.is_empty() { none } else { value }
+    return if entry.lines.is_empty() and entry.form is :plain { none } else { value }
   }
 
   if entry.meaning is not none and entry.members.is_empty() { return List<u8>() }  // YAML's null

@@ -60,9 +60,10 @@ fn for_table(selection: Selection, parent: Key) -> List<Splice> {
     return edits + [Splice { span: original.entry(parent).lines }]
   }
 
+  first = first_position(original, parent)
   edits + additions(selection, parent).map(added => Splice {
     span: Span.at(match added.place {
-      :first => first_position(original, parent)
+      :first => first
       :before(pair) => original.entry(pair).lines.from
       :after(pair) => original.entry(pair).lines.end
     }),

@@ -1,4 +1,6 @@
-import ./helpers { merge_text, offered }
+import ./changes
+import ./helpers { merge_text, offered, versions_of }
+import ./merge
 
 test "an inline table that comes back under a header has one change" {
   mine = "[font]\nnormal = \{ family = \"Hack\", style = \"Bold\" }  # mine\nsize = 10\n"
@@ -67,4 +69,21 @@ test "a value can become a table, and a table a value" {
   expect merge_text("a.toml", "t = 1\nb = 2\n", "b = 2\n[t]\na = 1\n") == "b = 2\n\n[t]\na = 1\n"
   expect merge_text("a.toml", "b = 2\n[t]\na = 1\n[t.u]\n", "b = 2\nt = 1\n") == "b = 2\nt = 1\n"
   expect merge_text("a.toml", "t = \{ u = 1 }\n", "[t.u]\na = 1\n") == "t = \{ u = \{ a = 1 } }\n"
+}
+
+test "a table that's also given a value can still be shown" {
+  expect offered("a.toml", "t = 1\n", "t.a.b = 1\nt.a = 2\n").size == 1
+}
+
+// Most of these files define something twice.
+test "no mix of definitions makes a merge panic" (picks: [List<u8>; 3]) {
+  lines = ["[a]", "[a.b]", "[[a.b]]", "a = 1", "b = 2", "a.b = 3", "b.a = 4", "a = \{ b.a = 5 }"]
+  texts = picks.map(
+    some_picks => some_picks.first_items(5)
+      .map(pick => "{lines[Int(pick) % lines.size]}\n")
+      .join("")
+  )
+  versions = versions_of(texts[0], texts[1], texts[2])
+  accepted = changes.find("a.toml", versions, 1).filter(item => item.standing is :clean | :conflict)
+  _ = merge.merged("a.toml", versions, accepted) catch :unfaithful | :invalid_toml { none }
 }

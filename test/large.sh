@@ -11,6 +11,9 @@ cat > tool <<'END'
 [ $# = 1 ] || exit 0
 mkdir -p ~/big && cd ~/big
 seq 20000 | sed "s/.*/[s&]\nk = $1/" > a.ini
+seq 20000 | sed "s/.*/[s&]\nk = '$1'/" > a.toml
+{ [ "$1" = 1 ] || seq 20000 | sed "s/.*/new.k& = 0/"; echo "t = { $(seq -s, -f "k%g = $1" 20000) }"; } > b.toml
+{ echo '['; seq 20000 | sed "s/.*/  {\"key\": $1},/"; echo '  0 ]'; } > list.json
 seq 20000 | sed "s/.*/k&:\n  - $1/" > a.yml
 seq 20000 | sed "s/.*/call f(&, $1)/" > a.vim
 { echo '{'; seq 20000 | sed "s/.*/  \"k&\": [$1],/"; echo '  "end": 0 }'; } > a.json
@@ -24,6 +27,6 @@ chmod +x tool
 grep -qF '.cache/: 5000 files' err
 "$PROGRAM" list s 2> err | head -n 1 > out
 [ "$(cat out err)" = Changes: ]
-[ "$("$PROGRAM" merge s --all)" = 'Merged 80,001 changes.' ]
+[ "$("$PROGRAM" merge s --all)" = 'Merged 140,002 changes.' ]
 diff -r home/big s/home/big
 [ ! -e home/.cache ]
