@@ -27,7 +27,7 @@ pub data Entry {
   lines: Span,                // what goes if it's removed. A group's members aren't included.
   body: Span,                 // from its name to the end of its value
   written: Span,              // its value, as it's written
-  name: Span? = none,         // its own name, if its key doesn't have that as it's written
+  name: Span? = none,         // its own name, in a format whose keys are meanings
   members: List<Key> = [],
   form: Form = :plain,
 
@@ -37,6 +37,10 @@ pub data Entry {
 }
 
 pub fn Entry.is_group(self) -> Bool { @value is none }
+
+fn Entry.own_value(self) -> Value {
+  if @lines.is_empty() and @form is :plain { none } else { @value }
+}
 
 fn Entry.own_meaning(self) -> Value { @meaning else @value }
 
@@ -96,8 +100,9 @@ pub fn Document.name(self, key: Key) -> List<u8> {
 
 // All the names of a key, as this text spells them. In TOML, that's a header and a dotted name.
 pub fn Document.spelling(self, key: Key) -> Key {
-  if key == top { return top }
-  if @entry(key).form is :header { return [copy @entry(key).body.of(@text)] }
+  entry = @entry(key)
+  if entry.name is none { return key }
+  if entry.form is :header { return [copy entry.body.of(@text)] }
 
   var names = @spelling(parent_of(key))
   if @entry(parent_of(key)).form is :plain | :header { return names + [@name(key)] }
@@ -109,7 +114,7 @@ pub fn Document.spelling(self, key: Key) -> Key {
 // What's compared, where `value` is what's shown.
 pub fn Document.meaning(self, key: Key) -> Value {
   entry = try @entries.get(key)
-  if entry.meaning is none and not entry.is_group() { return @value(key) }
+  if entry.meaning is none and not entry.is_group() { return entry.own_value() }
   if entry.meaning is some(meaning) and entry.members.is_empty() { return meaning }
 
   members = entry.members.map(member => {
@@ -125,10 +130,7 @@ pub fn Document.meaning(self, key: Key) -> Value {
 // A group's value lists its members by name.
 pub fn Document.value(self, key: Key) -> Value {
   entry = try @entries.get(key)
-  if entry.value is some(value) {
-    return if entry.lines.is_empty() and entry.form is :plain { none } else { value }
-  }
-
+  if not entry.is_group() { return entry.own_value() }
   if entry.meaning is not none and entry.members.is_empty() { return List<u8>() }  // YAML's null
   if entry.form is :inline {
     return text_lines.with_plain_endings(entry.written.of(@text))

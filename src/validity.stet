@@ -1,5 +1,5 @@
-// Tells whether a merge would leave an original that no longer loads. It only looks at the texts,
-// so it holds however the file was compared.
+// Tells whether a merge would leave an original that no longer loads. It reads the finished text,
+// so it holds however that was made.
 import ./changes { Versions }
 import ./formats
 import ./jsonc
