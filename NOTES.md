@@ -1,5 +1,10 @@
 # Notes
 
+## Open questions
+- **Is JSON with comments or trailing commas valid?** We can't tell what reads the file, so it's only
+  taken for valid if the original has them already (see Merging). A session that puts a comment inside
+  a list is therefore refused for an original that's strict JSON.
+
 ## Rules that must always hold
 1. My originals change only for the items that I accepted.
 2. A line that I accepted no change to keeps its exact text.
@@ -10,6 +15,7 @@
 6. A crash or a full disk never leaves an original half written, and never loses a session whose
    changes I haven't decided on.
 7. A merge never turns a valid JSON or TOML original into an invalid one. It refuses the file instead.
+8. A change of meaning is never hidden as a change of spelling.
 
 ## Other rules
 
@@ -31,8 +37,10 @@
 ### Comparing
 - A list is one setting, even if it's all of a JSON file. A change to a name or a section that occurs twice, or to a TOML `[[table]]`,
   has that file compared by lines. So does syntax that we can't read.
-- A TOML setting is the same whether it's reached through a header, a dotted name or an inline table.
-  It's named as the seeded file writes it, or else as the session does.
+- A setting is named as the seeded file writes it, or else as the session does. In JSON, YAML and TOML,
+  a name's quotes and escapes make no difference, like a value's. Nor does the order of a mapping's
+  members, YAML's `|` or `>` for the same string, or `[[table]]` for a list of inline tables.
+- A list inside a JSON object is shown on one line.
 - Changes to comments and layout aren't offered in a file that's compared by name. If they're all that
   changed, the whole file is one item of churn. Changes of mode and empty folders aren't offered.
 - If both idle runs write one value and the session writes another, it's offered if they only added

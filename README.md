@@ -41,8 +41,24 @@ passes on the program's own code if that isn't 0, or 126 or 127 if it can't be s
 ## What counts as a setting
 
 JSON (with comments), YAML, TOML, INI, git's config and `name value` files are compared by name, so it
-doesn't matter if the program reorders or reformats them. In other text, a setting is a line, or a
-block of added lines. A binary file is taken whole. NOTES.md has the details.
+doesn't matter if the program reorders them or spaces them differently. A list is one setting, even if
+it's all of a JSON file. In other text, a setting is a line, or a block of added lines. A binary file
+is taken whole. NOTES.md has the details.
+
+In JSON, YAML and TOML, quotes, escapes and the layout of a list make no difference either, and nor
+does whether a TOML table has a header, dotted names or braces. Values are shown and merged as the
+file spells them. Where two spellings may not mean the same, the change is offered:
+- Numbers, booleans, dates and nulls are compared as written, so `1.0` to `1` is a change.
+- In YAML, so are the quotes around a word that some reader takes for other than a string, such as
+  `10`, `true`, `no`, `y`, `~`, `1:30`, `2027-01-07` or `:name`.
+- A YAML value is compared as written if it has a `?` key, an unusual line break, or, inside brackets,
+  an anchor, a tag, `[a: b]` or `{a}`. An alias isn't looked up, and a mapping in braces is one setting.
+- A string with half a surrogate pair is compared as written.
+- Every spelling counts in a file that's compared by lines. That's one whose syntax we can't read, or
+  in which a repeated name or a TOML `[[table]]` has changed.
+
+If a merge would turn a valid JSON or TOML original into an invalid one, tryhome leaves that file as it
+is, says so, and keeps the session. Accept more of its items together, or copy them by hand.
 
 **This isn't a sandbox.** It sets HOME, the XDG folders, and variables such as ZDOTDIR that would lead
 past them. A program can still reach your files by their full paths, through the working folder, or
@@ -65,8 +81,11 @@ Proved:
 
 Checked on every merge: each accepted setting still has the value in the original that you were
 shown, or that `merge` found. A file that's compared by name is also read back before it's saved, and
-must have the accepted values and no other change.
+must have the accepted values and no other change. An original that was valid JSON or TOML must still
+be valid. It's proved that no merge skips that check, but telling what's valid is only tested, against
+std's JSON reader and Python's TOML reader.
 
-Only tested: that untouched lines keep their text, against a model of each format; that an original
+Only tested: that untouched lines keep their text, against a model of each format; that a TOML setting
+is the same in every form, and that spellings are told from changes of meaning, against models too; that an original
 is whole after a kill, a power cut or a failing disk; two merges at once; churn that's told by a file's
 name; seeding, variables, signals and background processes.
