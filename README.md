@@ -86,6 +86,6 @@ be valid. It's proved that no merge skips that check, but telling what's valid i
 std's JSON reader and Python's TOML reader.
 
 Only tested: that untouched lines keep their text, against a model of each format; that a TOML setting
-is the same in every form, and that spellings are told from changes of meaning, against models too; that an original
-is whole after a kill, a power cut or a failing disk; two merges at once; churn that's told by a file's
-name; seeding, variables, signals and background processes.
+is the same in every form, and that spellings are told from changes of meaning, against models too;
+that an original is whole after a kill, a power cut or a failing disk; two merges at once; churn that's
+told by a file's name; seeding, variables, signals and background processes.

@@ -14,6 +14,8 @@ pub data Reading { meaning: List<u8>, string_end: Size }
 
 // Reads all of the text after `from` as the value of a name that's indented by `indent`.
 pub fn read(text: [u8], from: Size, indent: Int) -> Reading? {
+  require from <= text.size
+
   // These end a line in one version of YAML, and not in the next.
   rest = text_lines.with_plain_endings(text[from..])
   if ["\r", "\u{85}", "\u{2028}", "\u{2029}"].any(mark => rest.contains(mark)) { return none }
