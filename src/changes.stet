@@ -47,6 +47,7 @@ fn by_setting(path: Str, versions: Versions, format: Format, first_number: Size)
       session: session.meaning(key),
     }
 
+    original_meaning = original?.meaning(key)
     var item = Item {
       number: first_number + items.size,
       path,
@@ -55,8 +56,9 @@ fn by_setting(path: Str, versions: Versions, format: Format, first_number: Size)
       seeded: seeded.value(key),
       session: session.value(key),
       original: original?.value(key),
+      original_meaning,
       churn: history.churn(),
-      standing: rules.standing(history.seeded, history.session, original?.meaning(key)),
+      standing: rules.standing(history.seeded, history.session, original_meaning),
     }
 
     if item.standing is not :present or original is none {
@@ -96,6 +98,7 @@ pub fn whole_file(path: Str, versions: Versions, number: Size) -> Item {
     seeded: history.seeded,
     session: history.session,
     original,
+    original_meaning: original,
     churn: history.churn(),
     standing: rules.standing(history.seeded, history.session, original),
   }

@@ -1,10 +1,10 @@
 // Works out an original's new contents, once some of the changes to it have been accepted.
 import ./changes { Versions }
-import ./document { Document, top }
+import ./document { Document, Key, top }
 import ./formats { Contents, Format }
 import ./json_edits
 import ./line_edits
-import ./rules { Item }
+import ./rules { Item, Standing, Value }
 import ./selection { Selection }
 import ./splice { Splice }
 import ./text_lines
@@ -72,8 +72,8 @@ fn with_changes(path: Str, versions: Versions, accepted: [Item]) -> Contents fai
 }
 
 // What the user agreed to, which has to be so still.
-fn terms(item: Item) -> (document.Key, rules.Value, rules.Value, rules.Standing) {
-  (item.key, item.session, item.original, item.standing)
+fn terms(item: Item) -> (Key, Value, Value, Value, Standing) {
+  (item.key, item.session, item.original, item.original_meaning, item.standing)
 }
 
 fn edits(format: Format, selection: Selection) -> List<Splice> {

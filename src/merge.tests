@@ -51,6 +51,20 @@ test "an edit made after the offer is kept, or else stops the merge" {
   ) fails :outdated
 }
 
+test "so does an edit to a conflict, even one that would be shown the same" {
+  (path, seeded, session, shown, edited) = each(
+    ("a.yml", "a: x\n", "a: y\n", "a: |\n  z\n", "a: |\n  z \n"),
+    ("a.yml", "a: x\n", "a: y\n", "a: |1\n  z\n", "a: |1\n    z\n"),
+    ("a.json", `{"a":1}`, `{"a":2}`, `{"a":[{"b":1,"b":2}]}`, `{"a":[{"b":2,"b":1}]}`),
+    ("rc", "go 1\n", "go 2\n", "go 3\n", "go 4\n"),
+    ("a.db", "\01", "\02", "\03", "\04"),
+  )
+  accepted = changes.find(path, versions_of(seeded, session, shown), 1)
+  expect accepted.map(item => item.standing) == [:conflict]
+  expect merged(path, versions_of(seeded, session, shown), accepted) == session.bytes
+  expect merged(path, versions_of(seeded, session, edited), accepted) fails :outdated
+}
+
 test "a value that wouldn't read back as it was is refused" {
   // Its open quote would close in the comment, and make part of that the value.
   expect merge_text("a.ini", "a = 1 # Ann's\n", "a = 'x\n") fails :unfaithful

@@ -81,6 +81,9 @@ pub data Item {
   session: Value,
   original: Value,
 
+  // What the original's value means. Two values that differ can be shown alike.
+  original_meaning: Value,
+
   churn: Churn?,
   standing: Standing,
 }
