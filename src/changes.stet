@@ -13,8 +13,32 @@ pub data Versions {
   original: Contents,
 }
 
+// What the original has for a setting, or for `top`, as a whole. This and the next are for claims.
+pub fn Versions.original_has(self, path: Str, key: Key) -> Value {
+  if key == top { return fingerprint(@original) }
+
+  format = try formats.choose(path, @seeded, @session)
+  format.parse(@original, @seeded, @session)?.meaning(key)
+}
+
+pub fn Versions.seeded_has(self, path: Str, key: Key) -> Value {
+  if key == top { return fingerprint(@seeded) }
+
+  format = try formats.choose(path, @seeded, @session)
+  format.parse(@seeded, @seeded)?.meaning(key)
+}
+
 // The items are numbered from `first_number`.
 pub fn find(path: Str, versions: Versions, first_number: Size) -> List<Item> {
+  // A setting that has been edited in the original is never offered as an ordinary change.
+  claim every item in result {
+    item.key == top
+      or (item.original_meaning == versions.original_has(path, item.key)
+        and if item.standing is :clean {
+          item.original_meaning == versions.seeded_has(path, item.key)
+        })
+  }
+
   if versions.session == versions.seeded { return [] }
 
   format = formats.choose(path, versions.seeded, versions.session)

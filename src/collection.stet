@@ -87,11 +87,24 @@ pub fn Collection.read(self, name: Str) -> List<u8>? {
 
 // Saves a file whole, unless it no longer has what was `seen`. `new_mode` is for a file that's new.
 pub fn Collection.replace(self, name: Str, seen: List<u8>?, contents: [u8], new_mode: Mode) {
+  claim never uses files except [Snapshot.replace_if_unchanged]
+  claim before Snapshot.replace_if_unchanged(snapshot, _, bytes, _) {
+    snapshot.bytes == seen and bytes == contents
+  }
+
+  claim if succeeds { Snapshot.replace_if_unchanged returned _ }
+
   Snapshot { bytes: seen }.replace_if_unchanged(@path_of(name), contents, new_mode | 0o600)
 }
 
 // Removes a file, unless it no longer has what was `seen`. If it's a link, only the link goes.
 pub fn Collection.remove(self, name: Str, seen: List<u8>?) {
+  claim never uses files except [files.read, Snapshot.remove_if_unchanged, io.remove]
+  claim before Snapshot.remove_if_unchanged(snapshot, _) { snapshot.bytes == seen }
+  claim before io.remove(_, _) {
+    any Collection.read(_, of) returned found { of == name and found == seen }
+  }
+
   path = @path_of(name)
   if io.stat_no_follow(path)?.kind is not :link {
     return Snapshot { bytes: seen }.remove_if_unchanged(path)

@@ -84,6 +84,13 @@ fn settle(opened: Session, can_ask: Bool) -> (Bool, u8) {
   // With nobody to ask, nothing is merged.
   claim if not can_ask { merge_back.save never called }
 
+  // What's merged is what was asked about, and answered.
+  claim before merge_back.save(_, items, request) {
+    any review.ask(asked) returned decided {
+      asked == items and identical(decided.request, request)
+    }
+  }
+
   // A session with changes is only settled once every question is answered and every merge is
   // saved.
   claim if succeeds and result.0 {

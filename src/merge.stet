@@ -24,6 +24,22 @@ pub fn merged(path: Str, versions: Versions, accepted: [Item]) -> Contents fails
   // With nothing accepted, nothing changes.
   claim if accepted.is_empty() { succeeds and result == versions.original }
 
+  // It's refused if the original no longer has what it had when an accepted item was offered.
+  claim if succeeds {
+    every item in accepted {
+      versions.original_has(path, item.key) == item.original_meaning
+    }
+  }
+
+  // What an ordinary change replaces is still as it was seeded, whatever the item says of that.
+  claim if succeeds {
+    every item in accepted {
+      if item.standing is :clean {
+        versions.original_has(path, item.key) == versions.seeded_has(path, item.key)
+      }
+    }
+  }
+
   // No way of merging gets past the test that the original still loads.
   claim if not accepted.is_empty() and succeeds and result is some(text) {
     validity.broken_by(path, versions, text) is none

@@ -12,7 +12,11 @@ pub data Decision { request: Request, is_complete: Bool }
 type Quit {}
 
 pub fn ask(items: [Item]) -> Decision {
-  // Each conflict whose number is added has been shown as one, and agreed to.
+  // A number is only requested for an item that's clean, or that the user agreed to overwrite for.
+  claim if succeeds {
+    not result.request.all and every number in result.request.numbers { is_allowed(items, number) }
+  }
+
   var request = Request { overwrites: true }
   ask_all(items, edit request.numbers) catch Quit(_) {
     return Decision { request, is_complete: false }
@@ -21,7 +25,17 @@ pub fn ask(items: [Item]) -> Decision {
   Decision { request, is_complete: true }
 }
 
+spec fn is_allowed(items: [Item], number: Int) -> Bool {
+  any item in items {
+    item.number == number and (item.standing is :clean or agrees_to_overwrite(item) returned true)
+  }
+}
+
 fn ask_all(items: [Item], edit accepted: Set<Int>) {
+  claim if (old accepted).is_empty() {
+    every number in accepted { is_allowed(items, number) }
+  }
+
   var takes_rest = false
   for item in items.filter(each => report.section_of(each) is :changes) {
     answer = if takes_rest { :yes } else { ask_about(item, "Merge it?", [:yes, :no, :all]) }
@@ -62,6 +76,10 @@ fn ask_about(item: Item, question: Str, answers: [Answer]) -> Answer {
 }
 
 fn choose_churn(churn: [Item]) -> List<Item> {
+  claim if succeeds {
+    every item in result { churn.has(item) }
+  }
+
   if churn.is_empty() { return [] }
 
   known = Set.of(churn.map(item => "{item.number}"))
