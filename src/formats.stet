@@ -72,7 +72,7 @@ pub fn line_ending(text: [u8]) -> Str {
   if text.cut('\n').0.ends_with("\r") { "\r\n" } else { "\n" }
 }
 
-fn with_last_line_ended(text: [u8]) -> List<u8> {
+pub fn with_last_line_ended(text: [u8]) -> List<u8> {
   if text.is_empty() or text.ends_with("\n") {
     copy text
   } else {

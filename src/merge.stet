@@ -40,6 +40,13 @@ pub fn merged(path: Str, versions: Versions, accepted: [Item]) -> Contents fails
     }
   }
 
+  // A merge by lines gives the original with just the accepted lines changed, endings apart.
+  claim if succeeds and is_in_parts(versions, accepted) {
+    result is some(text)
+      and selected(path, versions, accepted) is some((format, selection))
+      and if format is :lines { plain_text(text) == plain_text(chosen_lines(selection)) }
+  }
+
   // No way of merging gets past the test that the original still loads.
   claim if not accepted.is_empty() and succeeds and result is some(text) {
     validity.broken_by(path, versions, text) is none
@@ -53,6 +60,13 @@ pub fn merged(path: Str, versions: Versions, accepted: [Item]) -> Contents fails
     some(:json) => fail Refusal.invalid_json
     some(:toml) => fail Refusal.invalid_toml
   }
+}
+
+// Whether some settings or lines of an original were accepted, and not the file as a whole.
+spec fn is_in_parts(versions: Versions, accepted: [Item]) -> Bool {
+  versions.original is not none
+    and not accepted.is_empty()
+    and every item in accepted { item.key != top }
 }
 
 fn with_changes(path: Str, versions: Versions, accepted: [Item]) -> Contents fails Refusal {
@@ -71,20 +85,20 @@ fn with_changes(path: Str, versions: Versions, accepted: [Item]) -> Contents fai
   is_all_new = versions.original is none and Set.of(keys).size == offered.size
   if is_whole or is_all_new { return versions.session }
 
-  format = formats.choose(path, versions.seeded, versions.session) else panic("it has settings")
-  original = format.parse(versions.original, versions.seeded, versions.session)
-    else panic("no item is blocked")
-  session = format.parse(versions.session, versions.seeded) else panic("the format suits it")
-  selection = Selection(original, session, keys)
+  (format, selection) =
+    selected(path, versions, accepted) else panic("it has settings, and none of these is blocked")
   text = spliced(versions.original else [], selection.original, edits(format, selection))
-
-  // Plain lines have no syntax to get wrong, and a second diff needn't pair them as the first did.
-  if format is not :lines {
-    reread = format.parse(text, versions.seeded) else fail Refusal.unfaithful
-    if not is_faithful(selection, reread) { fail Refusal.unfaithful }
-  }
+  if not reads_back(format, selection, text) { fail Refusal.unfaithful }
 
   text
+}
+
+// Returns none if the file can only be taken whole, or the original isn't in its format.
+fn selected(path: Str, versions: Versions, accepted: [Item]) -> (Format, Selection)? {
+  format = try formats.choose(path, versions.seeded, versions.session)
+  original = try format.parse(versions.original, versions.seeded, versions.session)
+  session = try format.parse(versions.session, versions.seeded)
+  (format, Selection(original, session, accepted.map(item => item.key)))
 }
 
 // What the user agreed to, which has to be so still.
@@ -116,7 +130,26 @@ fn spliced(file: [u8], parsed: Document, take splices: List<Splice>) -> List<u8>
 }
 
 // Whether each accepted setting has the session's value, and every other has the original's.
-fn is_faithful(selection: Selection, reread: Document) -> Bool {
+fn reads_back(format: Format, selection: Selection, text: [u8]) -> Bool {
+  // A second diff needn't pair the lines as the first did, so they're compared in order.
+  if format is :lines {
+    return plain_text(text) == plain_text(chosen_lines(selection))
+  }
+
+  reread = format.parse(copy text, none) else return false
   selection.accepted.all(key => reread.meaning(key) == selection.session.meaning(key))
     and document.differences(selection.original, reread).all(key => selection.covers(key))
+}
+
+// The original, with the session's text for each line or gap that was accepted.
+fn chosen_lines(selection: Selection) -> List<u8> {
+  selection.original.entry(top).members.flat_map(key => {
+    source = if selection.accepted.has(key) { selection.session } else { selection.original }
+    copy source.entry(key).lines.of(source.text)
+  })
+}
+
+// Without a byte-order mark, and with every line ended alike.
+fn plain_text(text: [u8]) -> List<u8> {
+  text_lines.with_plain_endings(formats.with_last_line_ended(text[text_lines.start_of(text)..]))
 }

@@ -69,3 +69,21 @@ test "a value that wouldn't read back as it was is refused" {
   // Its open quote would close in the comment, and make part of that the value.
   expect merge_text("a.ini", "a = 1 # Ann's\n", "a = 'x\n") fails :unfaithful
 }
+
+test "so is a line that wouldn't" {
+  // The carriage return that the line has of its own would become part of its ending.
+  expect merge_text("rc", "map a\n", "map a\nmap b\r\r\n") fails :unfaithful
+  expect merge_text("rc", "map a\r\n", "map a\nmap b\r\r\n") == "map a\r\nmap b\r\r\n"
+}
+
+test "a merge by lines is only read back if it has the accepted lines and no other change" {
+  versions = versions_of("a\nb\nc\n", "A\nb\nC\n", "a\nb\nc\nmine\n")
+  (format, selection) =
+    selected("rc", versions, changes.find("rc", versions, 1)[..1]) else panic("it's text")
+  expect reads_back(format, selection, each("A\nb\nc\nmine\n", "\u{feff}A\r\nb\nc\nmine"))
+  expect not reads_back(
+    format,
+    selection,
+    each("a\nb\nc\nmine\n", "A\nb\nC\nmine\n", "A\nb\nc\n", "b\nA\nc\nmine\n", "A\nb\nc\nmine\n\n"),
+  )
+}
