@@ -78,8 +78,11 @@ fn insertion(selection: Selection, object: Key, needs_comma: Bool) -> Splice {
   members = selection.additions(object).map(member => member_text(selection, member, indent))
   comma = if needs_comma { "," } else { "" }
   lines = concat([indent, members.join(concat([",\n", indent])), comma, "\n"])
+  next = first else (original.entry(object).written.end - 1)
   if comma_lists.is_line_over(original.text, opening + 1, "//") {
     Splice { span: Span.at(text_lines.next_line(original.text, opening)), text: lines }
+  } else if text_lines.is_first_on_line(original.text, next) {
+    Splice { span: Span.at(next - indent_at(original.text, next).size), text: lines }
   } else if first is some(from) {
     text = concat([members.join(", ".bytes), if needs_comma { ", " } else { "" }])
     Splice { span: Span.at(from), text }

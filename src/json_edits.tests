@@ -36,6 +36,12 @@ test "an empty object or a new file gets lines of its own" {
   expect merge_text("a.json", none, `{"a":1,"b":2}`, only: ["b"]) == "\{\n  \"b\": 2\n}\n"
 }
 
+test "a new member joins no line that it needn't" {
+  expect merge_text("a.json", "\{ /* mine */\n  \"a\": 1\n}", `{"a":1,"b":2}`)
+    == "\{ /* mine */\n  \"b\": 2,\n  \"a\": 1\n}"
+  expect merge_text("a.json", "\{ /* mine */\n}", `{"b":2}`) == "\{ /* mine */\n  \"b\": 2\n}"
+}
+
 test "a value that becomes an object is one change" {
   expect merge_text("a.json", `{"a": 1}`, `{"a": {"b": 1, "c": 2}}`, only: ["a"])
     == `{"a": {"b": 1, "c": 2}}`

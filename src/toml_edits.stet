@@ -231,10 +231,11 @@ fn for_inline_table(selection: Selection, parent: Key) -> List<Splice> {
   original = selection.original
   kept = kept_pairs(selection, parent).sorted_by(pair => original.entry(pair).body.from)
   added = additions(selection, parent, is_inline: true)
-  first = kept.first() else {
-    text = braced(added.map(each => pair_text(selection, each.name, each.key)))
-    return [Splice { span: original.entry(parent).written, text }]
-  }
+  first = kept.first() else return refilled(
+    original,
+    parent,
+    added.map(each => pair_text(selection, each.name, each.key)),
+  )
 
   kept.flat_map(pair => for_pair(selection, pair))
     + inline_removals(original, parent, kept)
@@ -248,6 +249,31 @@ fn for_inline_table(selection: Selection, parent: Key) -> List<Splice> {
     })
 }
 
+// For an inline table that keeps none of its pairs. One that's spread over lines keeps the others.
+fn refilled(original: Document, parent: Key, pairs: [List<u8>]) -> List<Splice> {
+  written = original.entry(parent).written
+  closing = written.end - 1
+  bodies = pairs_in(original, parent).map(pair => original.entry(pair).body)
+  if not is_spread(original.text, written, bodies) {
+    return [Splice { span: written, text: braced(pairs) }]
+  }
+
+  indent = text_lines.indent_at(original.text, closing)
+  text = pairs.flat_map(pair => if text_lines.is_first_on_line(original.text, closing) {
+    concat(["  ", pair, ",\n", indent])
+  } else {
+    concat([pair, ", "])
+  })
+
+  pair_removals(original.text, bodies) + [Splice { span: Span.at(closing), text }]
+}
+
+// Whether a part of an inline table has a line break that isn't inside one of its pairs.
+fn is_spread(text: [u8], part: Span, bodies: [Span]) -> Bool {
+  part.of(text).count(byte => byte == '\n')
+    > bodies.sum(body => body.of(text).count(byte => byte == '\n'))
+}
+
 // `kept` is in the order of the text, and isn't empty.
 fn inline_removals(original: Document, parent: Key, kept: [Key]) -> List<Splice> {
   staying = Set.of(kept)
@@ -257,14 +283,19 @@ fn inline_removals(original: Document, parent: Key, kept: [Key]) -> List<Splice>
   // On one line, the last pair can't be left with a comma.
   last_kept = original.entry(kept[kept.size - 1]).body.end
   tail = bodies.filter(body => body.from > last_kept).sorted_by(body => body.from)
-  if tail.first() is some(next) and not original.text[last_kept..next.from].has('\n') {
-    splices.push(Splice { span: Span { from: last_kept, end: tail[tail.size - 1].end } })
+  span = Span { from: last_kept, end: tail.last()?.end else last_kept }
+  if not tail.is_empty() and not is_spread(original.text, span, tail) {
+    splices.push(Splice { span })
     bodies.retain(body => body.from < last_kept)
   }
 
-  splices + bodies.flat_map(body => {
-    comma_lists.removal(original.text, body, toml_tokens.comma_after(original.text, body.end), "#")
-  })
+  splices + pair_removals(original.text, bodies)
+}
+
+fn pair_removals(text: [u8], bodies: [Span]) -> List<Splice> {
+  bodies.flat_map(
+    body => comma_lists.removal(text, body, toml_tokens.comma_after(text, body.end), "#")
+  )
 }
 
 // If its neighbor begins a line, a new pair gets a line above that, which adds no comma to it.

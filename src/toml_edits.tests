@@ -59,6 +59,15 @@ test "an inline table with a pair to a line keeps its other lines" {
     == "t = \{\n  c = 3,\n  a = 1,  # one\n}\n"
 }
 
+test "it keeps its braces and its comments too, whichever pairs go" {
+  mine = "t = \{\n  # why\n  a = 1,\n}\n"
+  expect merge_text("a.toml", mine, "[t]\n") == "t = \{\n  # why\n}\n"
+  expect merge_text("a.toml", mine, "[t]\nb = 2\nc = 3\n")
+    == "t = \{\n  # why\n  b = 2,\n  c = 3,\n}\n"
+  expect merge_text("a.toml", "t = \{ a = 1, b = 2,\n  # why\n  c = 3\n}\n", "t.a = 1\n")
+    == "t = \{ a = 1, \n  # why\n}\n"
+}
+
 test "a header goes with its last pair, and a table that's left empty stays" {
   expect merge_text("a.toml", "[t]\n# why\na = 1\n[t.u]\nb = 2\n", "[t.u]\nb = 2\n")
     == "# why\n[t.u]\nb = 2\n"
