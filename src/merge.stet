@@ -3,7 +3,9 @@ import ./changes { Versions }
 import ./document { Document, Key, top }
 import ./formats { Contents, Format }
 import ./json_edits
+import ./kept_lines
 import ./line_edits
+import ./reach
 import ./rules { Item, Standing, Value }
 import ./selection { Selection }
 import ./splice { Splice }
@@ -14,6 +16,7 @@ import ./validity
 pub table Refusal | explanation: Str {
   outdated        | "it has been edited since the change was offered"
   unfaithful      | "the change can't be written without altering other settings"
+  intrusive       | "the change can't be written without altering other lines"
   invalid_json    | "it would no longer be valid JSON"
   invalid_toml    | "it would no longer be valid TOML"
 }
@@ -38,6 +41,16 @@ pub fn merged(path: Str, versions: Versions, accepted: [Item]) -> Contents fails
         versions.original_has(path, item.key) == versions.seeded_has(path, item.key)
       }
     }
+  }
+
+  // Each line that's out of the accepted changes' reach is still there, exactly and in its order.
+  claim if succeeds and is_in_parts(versions, accepted) {
+    result is some(text)
+      and selected(path, versions, accepted) is some((format, selection))
+      and kept_lines.are_among(
+        kept_lines.untouched(versions.original else [], reach.of(format, selection)),
+        kept_lines.lines_of(text),
+      )
   }
 
   // A merge by lines gives the original with just the accepted lines changed, endings apart.
@@ -78,8 +91,17 @@ fn with_changes(path: Str, versions: Versions, accepted: [Item]) -> Contents fai
     changes.find(path, versions, 0)
   }
 
+  prove every item in offered { (item.key == top) == is_whole or not keys.has(item.key) }
+
   current = Set.of(offered.map(item => terms(item)))
   if not accepted.all(item => current.has(terms(item))) { fail Refusal.outdated }
+
+  // So what's true of the items that are offered now is true of the accepted ones.
+  prove every item in accepted {
+    versions.original_has(path, item.key) == item.original_meaning
+      and (item.standing is not :clean
+        or versions.seeded_has(path, item.key) == item.original_meaning)
+  }
 
   // A new file that's accepted in full comes with its comments.
   is_all_new = versions.original is none and Set.of(keys).size == offered.size
@@ -87,8 +109,10 @@ fn with_changes(path: Str, versions: Versions, accepted: [Item]) -> Contents fai
 
   (format, selection) =
     selected(path, versions, accepted) else panic("it has settings, and none of these is blocked")
-  text = spliced(versions.original else [], selection.original, edits(format, selection))
+  file = versions.original else []
+  text = spliced(file, selection.original, edits(format, selection))
   if not reads_back(format, selection, text) { fail Refusal.unfaithful }
+  if not kept_lines.are_kept(file, reach.of(format, selection), text) { fail Refusal.intrusive }
 
   text
 }
