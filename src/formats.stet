@@ -16,6 +16,9 @@ pub fn is_text(contents: Contents) -> Bool { not (contents else []).has(0) }
 
 // In lower case. A name with no dot, such as config, is its own extension.
 pub fn extension(path: Str) -> Text {
+  claim if path.ends_with(".json") { result == "json" }
+  claim if path.ends_with(".toml") { result == "toml" }
+
   name = names.file_name(path).lower_ascii()
   name.cut_last('.').1 else name[..]
 }

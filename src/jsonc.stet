@@ -52,7 +52,14 @@ pub fn parse_list(text: [u8]) -> Document? {
 // Whether it's JSON to a reader that also takes comments, trailing commas, NaN and any encoding.
 pub fn is_loosely_json(text: [u8]) -> Bool { is_json(json.make_strict(text.utf8_lossy(), :null)) }
 
+// Whether it's JSON by std's specification, with no comments. It may repeat a name.
+pub spec fn is_strict(text: [u8]) -> Bool {
+  json.is_valid_json_at_any_depth(json.without_bom(text), json.max_size, 100, duplicates: true)
+}
+
 pub fn is_json(text: [u8], allow_comments: Bool = false) -> Bool {
+  claim if not allow_comments { result == is_strict(text) }
+
   options = json.Options { allow_comments, allow_duplicates: true, keep_deeper_raw: true }
   _ = json.parse_with(text, options) catch _ { return false }
   true

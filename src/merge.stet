@@ -3,6 +3,7 @@ import ./changes { Versions }
 import ./document { Document, Key, top }
 import ./formats { Contents, Format }
 import ./json_edits
+import ./jsonc
 import ./kept_lines
 import ./line_edits
 import ./reach
@@ -10,6 +11,7 @@ import ./rules { Item, Standing, Value }
 import ./selection { Selection }
 import ./splice { Splice }
 import ./text_lines
+import ./toml
 import ./toml_edits
 import ./validity
 
@@ -63,6 +65,26 @@ pub fn merged(path: Str, versions: Versions, accepted: [Item]) -> Contents fails
   // No way of merging gets past the test that the original still loads.
   claim if not accepted.is_empty() and succeeds and result is some(text) {
     validity.broken_by(path, versions, text) is none
+  }
+
+  // A .json file that's strict JSON stays so, unless it's removed.
+  claim if succeeds
+      and path.ends_with(".json")
+      and versions.original is some(before)
+      and result is some(after) {
+    not jsonc.is_strict(before) or jsonc.is_strict(after)
+  }
+
+  // A .toml file that our reader finds valid stays so, and needs no later version of TOML.
+  claim if succeeds
+      and path.ends_with(".toml")
+      and versions.original is some(before)
+      and result is some(after) {
+    match toml.standard_of(before) {
+      some(:v1_0) => toml.standard_of(after) is some(:v1_0)
+      some(:v1_1) => toml.standard_of(after) is some(:v1_0 | :v1_1)
+      some(:invalid) | none => true
+    }
   }
 
   if accepted.is_empty() { return versions.original }

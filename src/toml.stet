@@ -19,6 +19,11 @@ pub fn parse(text: [u8]) -> Document? {
 
 // Says whether the text is valid, which `parse` doesn't. Returns none if it's too deep to tell.
 pub fn standard_of(text: [u8]) -> Standard? {
+  // What's called valid is UTF-8, and has been read with no fault of syntax.
+  claim if result is some(:v1_0 | :v1_1) {
+    is_utf8(text.replace("\r\n", "\n")) and read_lines returned _
+  }
+
   plain = text_lines.with_plain_endings(text)
   if plain.utf8() is none or plain.any(byte => byte is 0..=8 | 11..=31 | 127) { return :invalid }
 

@@ -9,6 +9,10 @@ pub type Language = json | toml
 
 // Returns the language that the original is valid in, if `merged` isn't.
 pub fn broken_by(path: Str, versions: Versions, merged: [u8]) -> Language? {
+  // Strict JSON is never refused as JSON, and nor is TOML 1.0 as TOML.
+  claim if jsonc.is_strict(merged) { result is not some(:json) }
+  claim if toml.standard_of(merged) is some(:v1_0) { result is not some(:toml) }
+
   original = try versions.original
   extension = formats.extension(path)
   is_json = match extension[..] {
