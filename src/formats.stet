@@ -46,6 +46,10 @@ pub fn choose(path: Str, seeded: Contents, session: Contents) -> Format? {
     if changed.all(key => before.has_place_for(key) and after.has_place_for(key)) { return format }
   }
 
+  // Lines are compared and merged without their endings, and here the last one's is in a value.
+  is_yaml = candidates(path) is [:yaml]
+  if is_yaml and [seeded, session].any(text => yaml.ends_in_block(text else [])) { return none }
+
   :lines
 }
 
@@ -63,7 +67,7 @@ pub fn Format.parse(
   match self {
     :json => jsonc.parse(text)
     :json_list => jsonc.parse_list(text)
-    :yaml => yaml.parse(text)
+    :yaml => yaml.parse(text, added: text.size - (contents else []).size)
     :toml => toml.parse(text)
     :ini(dialect) => ini.parse(text, dialect)
     :lines => plain_lines.parse(text, with_last_line_ended(seeded else []), session)

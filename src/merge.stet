@@ -132,7 +132,15 @@ fn with_changes(path: Str, versions: Versions, accepted: [Item]) -> Contents fai
   (format, selection) =
     selected(path, versions, accepted) else panic("it has settings, and none of these is blocked")
   file = versions.original else []
-  text = spliced(file, selection.original, edits(format, selection))
+  var text = spliced(file, selection.original, edits(format, selection))
+
+  // A block of text that ends the session's file without a line break has to end this one so too.
+  if format is :yaml
+      and versions.session?.last() != '\n'
+      and not reads_back(format, selection, text) {
+    text.truncate((text.strip_suffix(formats.line_ending(text)) else text[..]).size)
+  }
+
   if not reads_back(format, selection, text) { fail Refusal.unfaithful }
   if not kept_lines.are_kept(file, reach.of(format, selection), text) { fail Refusal.intrusive }
 

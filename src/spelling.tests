@@ -80,6 +80,23 @@ test "what looks like YAML's layout can be part of a value" {
   expect merge_text("a.yml", seeded, session)?.replace("a:\n", "a: \n") == session
 }
 
+test "so can the line break at the end of the file" {
+  (seeded, session) = each(("a: |\n  b\n", "a: |\n  b"), ("a: >\n  b", "a: >\n  b\n"))
+  expect not is_only_layout("a.yml", seeded, session)
+  expect merge_text("a.yml", seeded, session) == session
+  expect is_only_layout("a.yml", "a: b\n", each("a: b", "a: |\n  b", "a: |-\n  b"))
+
+  // A file that we can't read by name is then taken whole.
+  expect offered("a.yml", "- |\n  b\n", "- |\n  b") == ["file changed, now 7 bytes"]
+  expect merge_text("a.yml", "- a: > # x\n    b\n\n    c", "- a: > # x\n    b")
+    == "- a: > # x\n    b"
+  expect offered("a.yml", "- |\n  b\n- c:\n  - d", "- |\n  b\n- c:\n  - e")
+    == ["line 4:   - d ->   - e"]
+
+  // A line below it would add a break to its value.
+  expect merge_text("a.yml", "a: |\n  b", "a: b\nc: 1\n") fails :unfaithful
+}
+
 test "a value that's the same in the original is already there, and is shown as each spells it" {
   expect offered("a.yml", "a: 'x'\n", "a: \"z\"\n", "a: w\n")
     == [`a: 'x' -> "z", but the original has w`]

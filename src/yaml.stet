@@ -12,8 +12,9 @@ data Open { key: Key, indent: Int }
 
 const deepest = 100  // A file that's deeper is compared by lines.
 
-// Returns none unless the text is one block mapping.
-pub fn parse(text: [u8]) -> Document? {
+// Returns none unless the text is one block mapping. `added` is the size of the ending that its
+// last line was given for reading, which isn't part of a block of text.
+pub fn parse(text: [u8], added: Size = 0) -> Document? {
   lines = text_lines.split(text)
   var parsed = Document.new(copy text), at = next_content(text, lines, 0)
   if lines.get(at)?.content.of(text) == "---".bytes { at = next_content(text, lines, at + 1) }
@@ -48,13 +49,30 @@ pub fn parse(text: [u8]) -> Document? {
       if has_more { open.push(Open { key, indent: lines[next].indent() }) }
       at = next
     } else {
-      (meaning, last) = read_value(text, lines, at, inline)
+      (meaning, last) = read_value(text, lines, at, inline, text.size - added)
       parsed.add(key, Entry { ..setting(text, lines[at..=last], inline), meaning, name })
       at = next_content(text, lines, last + 1)
     }
   }
 
   parsed
+}
+
+// Whether the text may end inside a block of text, with no line break. Adding one would change that
+// value. This goes by indentation alone, so it's for what `parse` can't read.
+pub fn ends_in_block(text: [u8]) -> Bool {
+  if text.ends_with("\n") { return false }
+
+  var indent: Int? = none
+  for line in reverse text_lines.split(text) {
+    content = text_lines.without_comment(text, line.content, needs_space: false).of(text)
+    if indent is some(inner) and (content.is_empty() or line.indent() >= inner) { continue }
+    if indent is not none and content.words().last()?.first() is '|' | '>' { return true }
+
+    indent = line.whole.of(text).skip(0, " ")
+  }
+
+  false
 }
 
 // The index of the first line from `from` on that isn't blank or a comment.
@@ -93,10 +111,16 @@ fn colon_of(text: [u8], line: Line) -> Size? {
 }
 
 // Returns the meaning of the value that's named at `first`, and its last line.
-fn read_value(text: [u8], lines: [Line], first: Size, inline: Span) -> (List<u8>, Size) {
+fn read_value(
+  text: [u8],
+  lines: [Line],
+  first: Size,
+  inline: Span,
+  file_size: Size,
+) -> (List<u8>, Size) {
   indent = lines[first].indent()
   var last = last_line_of(text, lines, first, with_comments: false)
-  limit = lines.get(next_content(text, lines, last + 1))?.whole.from else text.size
+  limit = lines.get(next_content(text, lines, last + 1))?.whole.from else file_size
   if yaml_values.read(text[..limit], inline.from, indent) is some(reading) {
     while lines[last].whole.end < reading.string_end { last += 1 }
     return (reading.meaning, last)
@@ -108,7 +132,7 @@ fn read_value(text: [u8], lines: [Line], first: Size, inline: Span) -> (List<u8>
 
   // What looks like a comment or spare space here may be part of a string.
   last = last_line_of(text, lines, first, with_comments: true)
-  written = text_lines.with_plain_endings(text[inline.from..lines[last].whole.end])
+  written = text_lines.with_plain_endings(text[inline.from..min(lines[last].whole.end, file_size)])
   (meanings.as_written(written.replace("\n" + " ".repeat(indent), "\n")), last)
 }
 

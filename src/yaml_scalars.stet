@@ -109,7 +109,7 @@ pub fn text_block(text: [u8], opening: Size, outer: Int) -> (List<u8>, Size)? {
     lines.flat_map(line => concat([line, "\n"]))
   }
 
-  if marks.has('-') { _ = content.pop() }
+  if marks.has('-') or text[end - 1] != '\n' { _ = content.pop() }
   (content, end)
 }
 
