@@ -49,7 +49,7 @@ pub fn parse(text: [u8], added: Size = 0) -> Document? {
       if has_more { open.push(Open { key, indent: lines[next].indent() }) }
       at = next
     } else {
-      (meaning, last) = read_value(text, lines, at, inline, text.size - added)
+      (meaning, last) = try read_value(text, lines, at, inline, text.size - added)
       parsed.add(key, Entry { ..setting(text, lines[at..=last], inline), meaning, name })
       at = next_content(text, lines, last + 1)
     }
@@ -110,14 +110,15 @@ fn colon_of(text: [u8], line: Line) -> Size? {
   none
 }
 
-// Returns the meaning of the value that's named at `first`, and its last line.
+// Returns the meaning of the value that's named at `first`, and its last line. Returns none if it
+// runs on into lines that aren't indented, which would be mistaken for settings.
 fn read_value(
   text: [u8],
   lines: [Line],
   first: Size,
   inline: Span,
   file_size: Size,
-) -> (List<u8>, Size) {
+) -> (List<u8>, Size)? {
   indent = lines[first].indent()
   var last = last_line_of(text, lines, first, with_comments: false)
   limit = lines.get(next_content(text, lines, last + 1))?.whole.from else file_size
@@ -125,6 +126,8 @@ fn read_value(
     while lines[last].whole.end < reading.string_end { last += 1 }
     return (reading.meaning, last)
   }
+
+  if yaml_values.is_left_open(text[..limit], inline.from, indent) { return none }
 
   if last == first and inline.of(text).first() is not ('"' | '\'' | '|' | '>') {
     return (meanings.as_written(inline.of(text)), last)

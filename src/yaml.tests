@@ -17,6 +17,13 @@ test "refuses what isn't one mapping" {
   ) is none
 }
 
+test "a line inside quotes or brackets isn't a setting, however it's indented" {
+  expect parse(
+    each("a: 'x\nb: y'\n", "a: \{\nb: 1\n}\n", "a:\n- [x,\nb: y]\n", "a: \"x\\\nb: y\"\n")
+  ) is none
+  expect merge_text("a.yml", "a: 'x\n\n  y'\n", "a: 'x\n\nb: y'\n") == "a: 'x\n\nb: y'\n"
+}
+
 test "no text makes it panic" (picks: List<u8>) {
   alphabet = "a::- #|'\"  \n\n"
   _ = parse(picks.map(pick => alphabet[Int(pick) % alphabet.size]))

@@ -43,12 +43,14 @@ pub fn folded(space: [u8]) -> List<u8> {
   }
 }
 
+pub data Unclosed {}
+
 // Returns what the string at `opening` holds, and where it ends.
 pub fn quoted(text: [u8], opening: Size) -> (List<u8>, Size)? {
   quote = text[opening]
   var content = List<u8>(), at = opening + 1
   loop {
-    byte = try text.get(at)
+    byte = text.get(at) else fail Unclosed {}
     if white_space.has(byte) {
       end = text.skip(at, white_space)
       content += folded(text[at..end])

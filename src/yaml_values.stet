@@ -2,7 +2,7 @@
 // up on rare syntax, which is then compared as it's written.
 import ./meanings
 import ./text_lines { blank }
-import ./yaml_scalars { white_space }
+import ./yaml_scalars { Unclosed, white_space }
 
 type Unsure {}
 
@@ -23,6 +23,16 @@ pub fn read(text: [u8], from: Size, indent: Int) -> Reading? {
   var reader = Reader { text, at: from }
   meaning = reader.read_block(indent, is_item: false) catch _ { return none }
   if reader.next() is none { Reading { meaning, string_end: reader.string_end } } else { none }
+}
+
+// Whether the value has a quote or a bracket that's still open at the end of the text.
+pub fn is_left_open(text: [u8], from: Size, indent: Int) -> Bool {
+  var reader = Reader { text, at: from }
+  _ = reader.read_block(indent, is_item: false) catch e {
+    return e is Unclosed(_) or reader.next() is none
+  }
+
+  false
 }
 
 pub fn meaning_of_name(name: [u8]) -> List<u8> {
