@@ -49,8 +49,8 @@ pub fn parse(text: [u8], added: Size = 0) -> Document? {
       if has_more { open.push(Open { key, indent: lines[next].indent() }) }
       at = next
     } else {
-      (meaning, last) = try read_value(text, lines, at, inline, text.size - added)
-      parsed.add(key, Entry { ..setting(text, lines[at..=last], inline), meaning, name })
+      (meaning, last, written) = try read_value(text, lines, at, inline, text.size - added)
+      parsed.add(key, Entry { ..setting(text, lines[at..=last], written), meaning, name })
       at = next_content(text, lines, last + 1)
     }
   }
@@ -110,33 +110,43 @@ fn colon_of(text: [u8], line: Line) -> Size? {
   none
 }
 
-// Returns the meaning of the value that's named at `first`, and its last line. Returns none if it
-// runs on into lines that aren't indented, which would be mistaken for settings.
+// Returns the meaning of the value that's named at `first`, its last line, and its part of the
+// first. Returns none if it runs on into lines that aren't indented, which would be mistaken for
+// settings.
 fn read_value(
   text: [u8],
   lines: [Line],
   first: Size,
   inline: Span,
   file_size: Size,
-) -> (List<u8>, Size)? {
+) -> (List<u8>, Size, Span)? {
   indent = lines[first].indent()
   var last = last_line_of(text, lines, first, with_comments: false)
   limit = lines.get(next_content(text, lines, last + 1))?.whole.from else file_size
   if yaml_values.read(text[..limit], inline.from, indent) is some(reading) {
     while lines[last].whole.end < reading.string_end { last += 1 }
-    return (reading.meaning, last)
+
+    // `inline` is only a guess, since a quote inside a word opens no string.
+    is_one_line = reading.end <= lines[first].content.end
+    return (
+      reading.meaning,
+      last,
+      if is_one_line { Span { ..inline, end: reading.end } } else { inline },
+    )
   }
 
   if yaml_values.is_left_open(text[..limit], inline.from, indent) { return none }
 
-  if last == first and inline.of(text).first() is not ('"' | '\'' | '|' | '>') {
-    return (meanings.as_written(inline.of(text)), last)
+  may_have_string =
+    inline.of(text).first() is '|' | '>' or inline.of(text).any(byte => byte is '"' | '\'')
+  if last == first and not may_have_string {
+    return (meanings.as_written(inline.of(text)), last, inline)
   }
 
   // What looks like a comment or spare space here may be part of a string.
   last = last_line_of(text, lines, first, with_comments: true)
   written = text_lines.with_plain_endings(text[inline.from..min(lines[last].whole.end, file_size)])
-  (meanings.as_written(written.replace("\n" + " ".repeat(indent), "\n")), last)
+  (meanings.as_written(written.replace("\n" + " ".repeat(indent), "\n")), last, inline)
 }
 
 // The last line of the value that's named at `first`. `with_comments` takes in the comments after

@@ -24,6 +24,12 @@ test "a line inside quotes or brackets isn't a setting, however it's indented" {
   expect merge_text("a.yml", "a: 'x\n\n  y'\n", "a: 'x\n\nb: y'\n") == "a: 'x\n\nb: y'\n"
 }
 
+test "a quote inside a word doesn't move the end of the value" {
+  expect merge_text("a.yml", "a: [b]\n", `a: [b"c, "d #e"]`) == "a: [b\"c, \"d #e\"]\n"
+  expect merge_text("a.yml", "a: it's  # Ann's\n", "a: b\n") == "a: b  # Ann's\n"
+  expect parse(`a: [b": c, "d #e"]`)?.meaning(top) != parse(`a: [b": c, "d #f"]`)?.meaning(top)
+}
+
 test "no text makes it panic" (picks: List<u8>) {
   alphabet = "a::- #|'\"  \n\n"
   _ = parse(picks.map(pick => alphabet[Int(pick) % alphabet.size]))

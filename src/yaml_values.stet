@@ -9,8 +9,9 @@ type Unsure {}
 // `string_end` is where the last string in quotes, or block of text, ended.
 type Reader { text: [u8], at: Size, string_end: Size = 0 }
 
-// A string can have lines that look blank or like comments, up to `string_end`.
-pub data Reading { meaning: List<u8>, string_end: Size }
+// A string can have lines that look blank or like comments, up to `string_end`. `end` is where a
+// value on one line ends, and may be past the comments after any other.
+pub data Reading { meaning: List<u8>, string_end: Size, end: Size }
 
 // Reads all of the text after `from` as the value of a name that's indented by `indent`.
 pub fn read(text: [u8], from: Size, indent: Int) -> Reading? {
@@ -22,7 +23,8 @@ pub fn read(text: [u8], from: Size, indent: Int) -> Reading? {
 
   var reader = Reader { text, at: from }
   meaning = reader.read_block(indent, is_item: false) catch _ { return none }
-  if reader.next() is none { Reading { meaning, string_end: reader.string_end } } else { none }
+  reading = Reading { meaning, string_end: reader.string_end, end: reader.at }
+  if reader.next() is none { reading } else { none }
 }
 
 // Whether the value has a quote or a bracket that's still open at the end of the text.
