@@ -44,7 +44,13 @@ fn Entry.own_value(self) -> Value {
 
 fn Entry.own_meaning(self) -> Value { @meaning else @value }
 
-pub type Document { pub readonly text: List<u8>, pub readonly entries: Map<Key, Entry> }
+pub type Document {
+  pub readonly text: List<u8>,
+  pub readonly entries: Map<Key, Entry>,
+
+  // For a name that's repeated, the names of the members that it has each time after the first.
+  repeats: Map<Key, List<List<List<u8>>>> = Map(),
+}
 
 pub fn Document.new(take text: List<u8>) -> Document {
   start = Span.at(0)
@@ -63,7 +69,12 @@ pub fn Document.entry(self, key: Key) -> read Entry {
 // Adds an entry to a group that has been added already. If the name is repeated, its values are
 // joined, so that a change to any of them is seen.
 pub fn Document.add(edit self, key: Key, take entry: Entry) {
+  if not @repeats.is_empty() and edit @repeats.get(parent_of(key)) is some(times) {
+    times[times.size - 1].push(key[key.size - 1])
+  }
+
   if edit @entries.get(key) is some(first) {
+    @repeats.get_or_insert(key, []).push([])
     first.is_ambiguous = true
     if first.value is not none or entry.value is not none {
       first.meaning = concat([first.own_meaning() else [], "\n", entry.own_meaning() else []])
@@ -113,6 +124,12 @@ pub fn Document.spelling(self, key: Key) -> Key {
 
 // What's compared, where `value` is what's shown.
 pub fn Document.meaning(self, key: Key) -> Value {
+  joined = try @joined_meaning(key)
+  times = @repeats.get(key) else return joined
+  joined + meanings.list(times.map(names => meanings.list(names.sorted())))
+}
+
+fn Document.joined_meaning(self, key: Key) -> Value {
   entry = try @entries.get(key)
   if entry.meaning is none and not entry.is_group() { return entry.own_value() }
   if entry.meaning is some(meaning) and entry.members.is_empty() { return meaning }
@@ -162,6 +179,11 @@ pub fn Document.has_place_for(self, key: Key) -> Bool {
   }
 }
 
+// Whether it's a value, or a repeated group, whose members can't be told apart by their keys.
+fn Document.is_compared_whole(self, key: Key) -> Bool {
+  @entries.get(key) is some(entry) and (not entry.is_group() or @repeats.has(key))
+}
+
 // The keys of the settings that differ between two versions, in the order of the later one.
 pub fn differences(before: Document, after: Document, key: Key = top) -> List<Key> {
   members_before = before.entries.get(key)?.members else []
@@ -170,10 +192,7 @@ pub fn differences(before: Document, after: Document, key: Key = top) -> List<Ke
 
   // An empty group that comes or goes is a change of its own, and so is a group that takes the
   // place of a value.
-  is_value = [before.entries.get(key), after.entries.get(key)].any(
-    entry => entry is some(found) and not found.is_group()
-  )
-  if is_value or members.is_empty() {
+  if before.is_compared_whole(key) or after.is_compared_whole(key) or members.is_empty() {
     return if before.meaning(key) == after.meaning(key) { [] } else { [key] }
   }
 

@@ -108,6 +108,21 @@ test "an idle run that only respells a list doesn't make its change churn" {
   expect offered("a.yml", "a: [b]\n", "a: [c]\n", idle: "a:\n- b\n") == ["a: [b] -> [c]"]
 }
 
+test "it matters which of two groups with one name a setting is in" {
+  (path, seeded, session) = each(
+    ("wg.conf", "[Peer]\nKey=a\nIP=1\n[Peer]\nKey=b\n", "[Peer]\nKey=a\n[Peer]\nKey=b\nIP=1\n"),
+    ("a.ini", "[s]\na=1\na=2\n[s]\n", "[s]\na=1\n[s]\na=2\n"),
+    ("a.json", "\{\"a\": \{\"b\": 1, \"c\": 2}}\n", "\{\"a\": \{\"b\": 1}, \"a\": \{\"c\": 2}}\n"),
+    ("a.json", "\{\"a\": \{}, \"a\": \{\"b\": 1}}\n", "\{\"a\": \{\"b\": 1}, \"a\": \{}}\n"),
+    ("a.yml", "a:\n  b: 1\n", "a:\n  b: 1\na:\n"),
+  )
+  expect not is_only_layout(path, seeded, session)
+  expect merge_text(path, seeded, session) == session
+
+  // Their spacing and the order in each still don't.
+  expect is_only_layout("a.ini", "[s]\na=1\n[s]\nb=2\nc=3\n", "[s]\na = 1\n\n[s]\nc=3\nb=2\n")
+}
+
 test "other formats are still compared as they're written" {
   expect offered("a.ini", "a = 'x'\n", "a = \"x\"\n") == [`a: 'x' -> "x"`]
 }
