@@ -86,6 +86,8 @@ test "so can the line break at the end of the file" {
   expect merge_text("a.yml", seeded, session) == session
   expect is_only_layout("a.yml", "a: b\n", each("a: b", "a: |\n  b", "a: |-\n  b"))
 
+  expect is_only_layout("a.yml", "a: [b: 'c']\n", "a: [b: 'c'] ")
+
   // A file that we can't read by name is then taken whole.
   expect offered("a.yml", "- |\n  b\n", "- |\n  b") == ["file changed, now 7 bytes"]
   expect merge_text("a.yml", "- a: > # x\n    b\n\n    c", "- a: > # x\n    b")

@@ -128,11 +128,8 @@ fn read_value(
 
     // `inline` is only a guess, since a quote inside a word opens no string.
     is_one_line = reading.end <= lines[first].content.end
-    return (
-      reading.meaning,
-      last,
-      if is_one_line { Span { ..inline, end: reading.end } } else { inline },
-    )
+    end = if is_one_line { reading.end } else { inline.end }
+    return (reading.meaning, last, Span { ..inline, end })
   }
 
   if yaml_values.is_left_open(text[..limit], inline.from, indent) { return none }
@@ -145,7 +142,9 @@ fn read_value(
 
   // What looks like a comment or spare space here may be part of a string.
   last = last_line_of(text, lines, first, with_comments: true)
-  written = text_lines.with_plain_endings(text[inline.from..min(lines[last].whole.end, file_size)])
+  whole = text[inline.from..min(lines[last].whole.end, file_size)]
+  may_have_block = whole.has('|') or whole.has('>')
+  written = text_lines.with_plain_endings(if may_have_block { whole } else { whole.trim_end() })
   (meanings.as_written(written.replace("\n" + " ".repeat(indent), "\n")), last, inline)
 }
 
