@@ -1,22 +1,23 @@
 #!/usr/bin/env python3
 # Has Python's TOML reader judge what the built program, $PROGRAM, merges. Takes a seed and a number
 # of files, to search further by hand.
-import os, random, re, subprocess, sys
-from pathlib import Path
+import random, sys
+import merging
+
+def load(text):
+    try:
+        return merging.meaning(tomllib.loads(text))
+    except ValueError:
+        return None
 
 def loads(text):
-    try:
-        tomllib.loads(text)
-        return True
-    except ValueError:
-        return False
+    return load(text) is not None
 
 try:
     import tomllib
     assert not loads("a = {b = 1,}")
 except (ImportError, AssertionError):
-    Path(os.environ["SKIP_FILE"]).write_text("this Python has no reader for TOML 1.0")
-    sys.exit()
+    merging.skip("this Python has no reader for TOML 1.0")
 
 seed, count = map(int, sys.argv[1:] or (1, 600))
 rng = random.Random(seed)
@@ -54,31 +55,20 @@ for number in range(count):
     seeded = edited("", 10)
     files[f".cache/{number}.toml"] = ("z = 0\n", damaged(edited("", 4)), "z = 0\n")
     files[f"c/{number}.toml"] = (seeded, edited(seeded, 6), edited(seeded, rng.choice([0, 3])))
+    files[f"slips/{number}.toml"] = (seeded, merging.slipped(rng, seeded, DAMAGE, load), seeded)
 
-def write(folder, version):
-    for name, texts in files.items():
-        Path(folder, name).parent.mkdir(parents=True, exist_ok=True)
-        Path(folder, name).write_bytes(texts[version].encode())
-
-def tryhome(*arguments):
-    done = subprocess.run(
-        [os.environ["PROGRAM"], *arguments], stdin=subprocess.DEVNULL, capture_output=True, text=True
-    )
-    assert done.returncode in (0, 1), done.stderr
-    return done.stdout
-
-write("mine", 0)
-write("theirs", 1)
-Path("tool").write_text('cp -r theirs/. "$HOME"\n')
-tryhome("run", "--from", "mine", "-s", "c", "-s", ".cache", "--session", "s", "sh", "tool")
-write("mine", 2)
-items = re.findall(r"^ *(\d+)  (\S+\.toml): ", tryhome("list", "s", "--verbose"), re.M)
+items = merging.offered(files)
 assert len(items) > count
-accepted = [number for number, name in items if name.startswith(".cache") or rng.random() < 0.7]
-tryhome("merge", "s", "--overwrite", *accepted)
+accepted = [number for number, name, _ in items if name.startswith(".cache")]
+accepted += [number for number, name, _ in items if name.startswith("c/") and rng.random() < 0.7]
+accepted += [number for number, name, _ in merging.without_layout(items) if name.startswith("slips/")]
+refusals = merging.merge(accepted)
+for name, reason in refusals.items():
+    assert "other lines" not in reason and not name.startswith("slips/"), (name, files[name], reason)
+merging.check_slips(files, refusals, load)
 
 for name, (seeded, session, original) in files.items():
-    merged = Path("mine", name).read_bytes().decode()
+    merged = merging.original(name)
     assert loads(merged), (name, seeded, session, original, merged)
     if name.startswith(".cache"):
         assert merged == (session if loads(session) else original), (name, session)

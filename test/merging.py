@@ -1,0 +1,63 @@
+# Takes many files through one session of the built program, $PROGRAM, for the scripts that have
+# another reader judge the results.
+import os, re, subprocess, sys
+from pathlib import Path
+
+def skip(reason):
+    Path(os.environ["SKIP_FILE"]).write_text(reason)
+    sys.exit()
+
+def tryhome(*arguments):
+    done = subprocess.run(
+        [os.environ["PROGRAM"], *arguments], stdin=subprocess.DEVNULL, capture_output=True, text=True
+    )
+    assert done.returncode in (0, 1), done.stderr
+    return done.stdout
+
+def offered(files):
+    """Takes each file's seeded text, the session's and the original's. Returns each item's number,
+    its file, and the rest of its first line."""
+    def write(folder, version):
+        for name, texts in files.items():
+            Path(folder, name).parent.mkdir(parents=True, exist_ok=True)
+            Path(folder, name).write_bytes(texts[version].encode())
+
+    write("mine", 0)
+    write("theirs", 1)
+    Path("tool").write_text('cp -r theirs/. "$HOME"\n')
+    tryhome("run", "--from", "mine", "-s", ".", "--session", "s", "sh", "tool")
+    write("mine", 2)
+    return re.findall(r"^ *(\d+)  (\S+): (.*)", tryhome("list", "s", "--verbose"), re.M)
+
+def merge(numbers):
+    """Returns the reason for each file that was refused."""
+    report = tryhome("merge", "s", "--overwrite", *numbers)
+    return dict(re.findall(r"^Couldn't merge into (\S+): (.*)\.$", report, re.M))
+
+def original(name):
+    return Path("mine", name).read_bytes().decode()
+
+def meaning(data):
+    """Unlike ==, this tells 1 from 1.0 and from true."""
+    if isinstance(data, dict):
+        return sorted((repr(name), repr(meaning(member))) for name, member in data.items())
+    return tuple(map(meaning, data)) if isinstance(data, list) else repr(data)
+
+def slipped(rng, text, marks, load):
+    """Makes a small edit that leaves a text valid, and may or may not change what it means."""
+    while True:
+        at = rng.randrange(len(text) + 1)
+        changed = text[:at] + rng.choice(marks) + text[at + rng.randrange(2):]
+        if load(changed) is not None:
+            return changed
+
+def without_layout(items):
+    return [item for item in items if "only comments or layout" not in item[2]]
+
+def check_slips(files, refusals, load):
+    """Once all but layout is merged, a file in slips/ has to mean what the session's does."""
+    for name, (_, session, before) in files.items():
+        if name in refusals:
+            assert original(name) == before, name
+        elif name.startswith("slips/"):
+            assert load(original(name)) == load(session), (name, before, session, original(name))
