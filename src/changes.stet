@@ -13,7 +13,8 @@ pub data Versions {
   original: Contents,
 }
 
-// What the original has for a setting, or for `top`, as a whole. This and the next are for claims.
+// What the original has for a setting, or for `top`, as a whole. This and the next two are for
+// claims.
 pub fn Versions.original_has(self, path: Str, key: Key) -> Value {
   if key == top { return fingerprint(@original) }
 
@@ -28,6 +29,12 @@ pub fn Versions.seeded_has(self, path: Str, key: Key) -> Value {
   format.parse(@seeded, @seeded)?.meaning(key)
 }
 
+// Returns none for a file that's taken whole.
+fn Versions.changed_settings(self, path: Str) -> List<Key>? {
+  format = try formats.choose(path, @seeded, @session)
+  document.differences(try format.parse(@seeded, @seeded), try format.parse(@session, @seeded))
+}
+
 // The items are numbered from `first_number`.
 pub fn find(path: Str, versions: Versions, first_number: Size) -> List<Item> {
   // A setting that has been edited in the original is never offered as an ordinary change.
@@ -37,6 +44,20 @@ pub fn find(path: Str, versions: Versions, first_number: Size) -> List<Item> {
         and if item.standing is :clean {
           item.original_meaning == versions.seeded_has(path, item.key)
         })
+  }
+
+  // A file that has changed is always listed, if only as churn.
+  claim result.is_empty() == (versions.session == versions.seeded)
+
+  // Each difference between the settings is an item, and it's only called layout if there's none.
+  claim if versions.session != versions.seeded
+      and versions.changed_settings(path) is some(keys)
+      and not keys.is_empty() {
+    result.map(item => item.key) == keys
+  }
+
+  claim every item in result {
+    item.churn is not :layout or (versions.changed_settings(path) is some(keys) and keys.is_empty())
   }
 
   if versions.session == versions.seeded { return [] }
@@ -63,7 +84,10 @@ fn by_setting(path: Str, versions: Versions, format: Format, first_number: Size)
   second_idle = second else first_idle
 
   var items = List<Item>()
-  for key in document.differences(seeded, session) {
+  keys = document.differences(seeded, session)
+  for at, key in keys {
+    invariant items.map(item => item.key) == keys[..at]
+
     history = History {
       seeded: seeded.meaning(key),
       first_idle: first_idle.meaning(key),

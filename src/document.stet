@@ -51,6 +51,11 @@ pub type Document {
   // For a name that's repeated, the names of the members that it has each time after the first.
   repeats: Map<Key, List<List<List<u8>>>> = Map(),
 }
+  // Every entry can be reached from the top.
+  claim every key, _ in @entries {
+    key.is_empty()
+      or (@entries.get(key[..key.size - 1]) is some(parent) and parent.members.has(key))
+  }
 
 pub fn Document.new(take text: List<u8>) -> Document {
   start = Span.at(0)
@@ -184,11 +189,42 @@ fn Document.is_compared_whole(self, key: Key) -> Bool {
   @entries.get(key) is some(entry) and (not entry.is_group() or @repeats.has(key))
 }
 
+// Whether `setting` is a value at or below `key` that means something else in the later version. It
+// isn't one if it's only part of a value, in either.
+pub spec fn is_change(before: Document, after: Document, key: Key, setting: Key) -> Bool {
+  key.is_prefix_of(setting)
+    and (before.is_compared_whole(setting) or after.is_compared_whole(setting))
+    and before.meaning(setting) != after.meaning(setting)
+    and every depth in key.size..setting.size {
+      not before.is_compared_whole(setting[..depth])
+        and not after.is_compared_whole(setting[..depth])
+    }
+}
+
 // The keys of the settings that differ between two versions, in the order of the later one.
 pub fn differences(before: Document, after: Document, key: Key = top) -> List<Key> {
+  // Nothing is listed that means the same, and no value that means something else is missed.
+  claim every listed in result { before.meaning(listed) != after.meaning(listed) }
+  claim every setting: Key {
+    if is_change(before, after, key, setting) { result.has(setting) }
+  }
+
   members_before = before.entries.get(key)?.members else []
   members_after = after.entries.get(key)?.members else []
   members = members_after + members_before.filter(member => not after.entries.has(member))
+
+  // A change further down is below one of the members.
+  prove every setting: Key {
+    if is_change(before, after, key, setting) and setting != key {
+      members.has(setting[..key.size + 1])
+        and is_change(before, after, setting[..key.size + 1], setting)
+    }
+  } by {
+    is_listed(before, setting, key.size)
+    is_listed(after, setting, key.size)
+    prove setting[..key.size] == key
+    prove setting[..key.size + 1][..key.size] == key
+  }
 
   // An empty group that comes or goes is a change of its own, and so is a group that takes the
   // place of a value.
@@ -196,5 +232,31 @@ pub fn differences(before: Document, after: Document, key: Key = top) -> List<Ke
     return if before.meaning(key) == after.meaning(key) { [] } else { [key] }
   }
 
-  members.flat_map(member => differences(before, after, member))
+  var found = List<Key>()
+  for at, member in members {
+    invariant every listed in found { before.meaning(listed) != after.meaning(listed) }
+    invariant every done in members[..at] {
+      every setting: Key {
+        if is_change(before, after, done, setting) { found.has(setting) }
+      }
+    }
+
+    found += differences(before, after, member)
+  }
+
+  found
+}
+
+// Each group above an entry lists the next one down.
+proof fn is_listed(parsed: Document, key: Key, depth: Int) {
+  require 0 <= depth < key.size
+  decreases key.size - depth
+
+  claim if parsed.entries.has(key) {
+    parsed.entries.get(key[..depth]) is some(group) and group.members.has(key[..depth + 1])
+  }
+
+  if depth + 1 < key.size { is_listed(parsed, key, depth + 1) }
+  prove key[..depth + 1][..depth] == key[..depth]
+  prove key[..key.size] == key
 }

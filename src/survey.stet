@@ -49,6 +49,12 @@ fn items_in(
   churn: Churn?,
   first_number: Size,
 ) -> List<Item> {
+  // A file that has changed is listed, even if it's churn or its original can't be read.
+  claim if (old versions).session != (old versions).seeded { not result.is_empty() }
+  claim if churn is not none {
+    every item in result { item.churn == churn }
+  }
+
   var obstacle: Text? = none
   versions.original = originals.read(name) catch e {
     obstacle = "the original can't be read: {e.reason}"
