@@ -1,8 +1,9 @@
 // What a name or a value means, as bytes that are compared and never shown. Two meanings are only
 // equal if they were put together here from equal parts.
+part proofs/meanings
 
 // A string, once its quotes and escapes have been undone.
-pub fn string(content: [u8]) -> List<u8> { enclosed(content, "\"") }
+pub fn string(content: [u8]) -> List<u8> { enclosed(content, '"') }
 
 const word_bytes =
   ascii_set_where(c => c is 'a'..='z' | 'A'..='Z' | '0'..='9' | '+' | '-' | '.' | '_')
@@ -10,7 +11,7 @@ const word_bytes =
 // A number, a boolean, or anything that we can't be sure of. It only equals the same text.
 pub fn as_written(text: [u8]) -> List<u8> {
   is_word = not text.is_empty() and text.skip(0, word_bytes) == text.size
-  if is_word { copy text } else { enclosed(text, "'") }
+  if is_word { copy text } else { enclosed(text, '\'') }
 }
 
 pub fn list(items: [List<u8>]) -> List<u8> { concat(["[", items.join(", ".bytes), "]"]) }
@@ -21,8 +22,21 @@ pub fn mapping(take members: List<(List<u8>, List<u8>)>) -> List<u8> {
   concat(["\{", members.map(((name, value)) => concat([name, ": ", value])).join(", ".bytes), "}"])
 }
 
-fn enclosed(content: [u8], quote: Str) -> List<u8> {
-  concat([quote, content.replace(quote, quote.repeat(2)), quote])
+fn enclosed(content: [u8], quote: u8) -> List<u8> {
+  claim result == [quote] + doubled(content, quote) + [quote]
+
+  proof replace_doubles(content, quote)
+  concat([[quote], content.replace([quote], [quote, quote]), [quote]])
+}
+
+// Strings and words only have equal meanings if they're of one kind, and have the same bytes.
+pub proof fn scalars_are_distinct(a: [u8], b: [u8]) {
+  claim (string(a) == string(b)) == (a == b)
+  claim (as_written(a) == as_written(b)) == (a == b)
+  claim string(a) != as_written(b)
+
+  doubling_is_reversible(a, b, '"')
+  doubling_is_reversible(a, b, '\'')
 }
 
 expect list([string(`a", "b`)]) != list([string("a"), string("b")])
