@@ -29,6 +29,27 @@ fn enclosed(content: [u8], quote: u8) -> List<u8> {
   concat([[quote], content.replace([quote], [quote, quote]), [quote]])
 }
 
+// Lists only have equal meanings if their items do, in order. This is for lists of strings, words
+// and such lists, which the next claims show to be whole. Mappings are only tested.
+pub proof fn lists_are_distinct(a: [List<u8>], b: [List<u8>]) {
+  require every item in a { is_whole(item) }, every item in b { is_whole(item) }
+
+  claim if list(a) == list(b) { a == b }
+  claim is_whole(list(a))
+
+  joining_is_reversible(a, b)
+  joined_is_level(a)
+  brackets_are_whole('[', a.join(", ".bytes), ']')
+}
+
+pub proof fn scalars_are_whole(text: [u8]) {
+  claim is_whole(string(text)) and is_whole(as_written(text))
+
+  quoted_is_whole(text, '"')
+  quoted_is_whole(text, '\'')
+  word_is_whole(text)
+}
+
 // Strings and words only have equal meanings if they're of one kind, and have the same bytes.
 pub proof fn scalars_are_distinct(a: [u8], b: [u8]) {
   claim (string(a) == string(b)) == (a == b)
