@@ -99,18 +99,27 @@ fn settle(opened: Session, can_ask: Bool) -> (Bool, u8) {
         and any merge_back.save(_, _, _) returned saved { saved.setbacks.is_empty() })
   }
 
+  // Nor while it has a file that can't be read, or a change that the original can't take.
+  claim if succeeds and result.0 {
+    any survey.of(_) returned surveyed {
+      (every _, skip in surveyed.skipped { skip is not :unreadable })
+        and every item in surveyed.items {
+          item.standing is not :blocked(_) or item.churn is not none
+        }
+    }
+  }
+
   found = survey.of(opened)
   review.show(report.listing(found))
-  if found.items.is_empty() or not can_ask { return (found.items.is_empty(), 0) }
+  if found.items.is_empty() { return (not found.has_obstacle(), 0) }
+  if not can_ask { return (false, 0) }
 
   decision = review.ask(found.items)
   outcome = merge_back.save(opened, found.items, decision.request)
   review.show(report.summary(outcome))
   if not outcome.setbacks.is_empty() { return (false, not_merged) }
 
-  // A change that's blocked couldn't be offered, so the user may want to copy it by hand.
-  is_blocked = found.items.any(item => item.standing is :blocked(_) and item.churn is none)
-  (decision.is_complete and not is_blocked, 0)
+  (decision.is_complete and not found.has_obstacle(), 0)
 }
 
 fn merge(opened: Session, request: Request) -> u8 {

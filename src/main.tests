@@ -32,6 +32,7 @@ fn paint(_name: Str) -> u8 {
     }
 
     if steps.has("clean") { io.remove("{home}/.paintrc") }
+    if steps.has("hide") { file_details.chmod("{home}/.paintrc", 0) }
     if steps.has("browse") {
       io.make_folders("{home}/.cache/paint")
       for number in 0..5 { io.save("{home}/.cache/paint/{number}.ini", "a=1\nb=2\n") }
@@ -249,6 +250,16 @@ test "whatever fails in a review, a change is either merged or still in the sess
       expect original() == mine
       expect run_command("list /s").stdout.contains("theme: light -> dark")
     }
+  })
+}
+
+test "a session isn't removed while a file in it can't be read" with scenarios {
+  with_machine(() => {
+    (steps, input) = each(("hide", "\n"), ("hide dark", "y\n\n"))
+    try_paint(steps)
+    result = run_command("review /s", input: input)
+    expect result.stderr.contains(".paintrc: it can't be read") and result.stderr.contains("Merged")
+    expect has_session()
   })
 }
 

@@ -38,7 +38,7 @@ pub fn listing(found: Survey, is_verbose: Bool = false) -> Text {
   }
 
   if not found.skipped.is_empty() {
-    lines = found.skipped.map((name, reason) => "      {safe(name)}: {reason}\n")
+    lines = found.skipped.map((name, skip) => "      {safe(name)}: {skip.explanation}\n")
     parts.push("Not compared:\n{lines.join("")}")
   }
 

@@ -105,8 +105,14 @@ fn Session.copy_in<E>(self, stage: Stage, seeds: [Seed], read: fn(Str) -> List<u
   @folder.rename_new("partial", stage.folder)
 }
 
-// `skipped` has what isn't a plain file or folder, or can't be listed, with the reason.
-pub data Listing { files: Set<Text> = Set(), skipped: Map<Text, Text> = Map() }
+// Why something in a home isn't compared.
+pub table Skip | explanation: Str {
+  link         | "it's a link"
+  special      | "it isn't a plain file"
+  unreadable   | "it can't be read"
+}
+
+pub data Listing { files: Set<Text> = Set(), skipped: Map<Text, Skip> = Map() }
 
 // Links aren't followed, since the program chose where they lead.
 pub fn Session.list(self, stage: Stage) -> Listing {
@@ -118,15 +124,15 @@ pub fn Session.list(self, stage: Stage) -> Listing {
   var listing = Listing {}
   entries = @folder.walk(stage.folder, enter: _ => true, on_failure: (name, e) => {
     if e.reason is not :denied { fail e }
-    listing.skipped[name] = "it can't be read"
+    listing.skipped[name] = :unreadable
   })
 
   for entry in entries {
     match entry.stat.kind {
       :file => listing.files.add(entry.name)
       :folder => {}
-      :link => listing.skipped[entry.name] = "it's a link"
-      else => listing.skipped[entry.name] = "it isn't a plain file"
+      :link => listing.skipped[entry.name] = :link
+      else => listing.skipped[entry.name] = :special
     }
   }
 

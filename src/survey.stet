@@ -7,12 +7,18 @@ import ./collection { Collection }
 import ./formats { Contents }
 import ./names
 import ./rules { Churn, Item }
-import ./session { Session, Stage }
+import ./session { Session, Skip, Stage }
 
 // `skipped` says why each name in it wasn't compared.
-pub data Survey { items: List<Item> = [], skipped: Map<Text, Text> = Map() }
+pub data Survey { items: List<Item> = [], skipped: Map<Text, Skip> = Map() }
 
 pub fn Survey.is_empty(self) -> Bool { @items.is_empty() and @skipped.is_empty() }
+
+// Whether there may be a change that can't be offered, which the user may want to copy by hand.
+pub fn Survey.has_obstacle(self) -> Bool {
+  @items.any(item => item.standing is :blocked(_) and item.churn is none)
+    or @skipped.any((_, skip) => skip is :unreadable)
+}
 
 // The items are numbered by the session's files alone, so a number means the same in every command.
 pub fn of(opened: Session) -> Survey {
@@ -28,7 +34,7 @@ pub fn of(opened: Session) -> Survey {
     if (names.folders_above(name) + [name]).any(path => home.skipped.has(path)) { continue }
 
     versions = session_versions(opened, name) catch io.Error { reason: :denied, .. } {
-      found.skipped[name] = "it can't be read"
+      found.skipped[name] = :unreadable
       continue
     }
 
