@@ -26,7 +26,7 @@ fn paint(_name: Str) -> u8 {
   size = if steps.has("big") { 12 } else { 10 }
   {
     text = "[state]\nid={Clock.now().seconds()}\nruns=5\n[ui]\nsize={size}\ntheme={theme}\n"
-    io.save("{home}/.config/paint/paint.ini", text)
+    io.save("{home}/.config/paint/paint.ini", text, durable: false)
     if steps.has("brushes") {
       io.save("{home}/.brushes.json", "\{\"folder\": \"{home}/brushes\"}")
     }
@@ -250,6 +250,30 @@ test "whatever fails in a review, a change is either merged or still in the sess
       expect original() == mine
       expect run_command("list /s").stdout.contains("theme: light -> dark")
     }
+  })
+}
+
+test "a session that's kept survives a power cut, though the program synced nothing"
+    with scenarios {
+  with_machine(() => {
+    try_paint("dark big")
+    before = run_command("list /s")
+    expect before.stdout.contains("theme: light -> dark")
+    scenarios.power_loss()
+    expect run_command("list /s") == before
+  })
+}
+
+test "a full disk leaves the original whole, and the session there to merge later" with scenarios {
+  with_machine(() => {
+    try_paint("dark")
+    scenarios.set_disk_fault(:full)
+    expect run_command("review /s", input: "y\n\n").exit_code == 1
+    expect original() == mine
+
+    scenarios.set_disk_fault(:ok)
+    expect run_command("merge /s --all").exit_code == 0
+    expect original() == mine.replace("light", "dark")
   })
 }
 

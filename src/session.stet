@@ -87,6 +87,9 @@ pub fn Session.set_home_aside(self, stage: Stage) {
   @folder.rename_new(Stage.home.folder, stage.folder)
 }
 
+// Puts what the program wrote on the disk, which few programs see to themselves.
+pub fn Session.sync(self) { @folder.sync_tree() }
+
 // A copy only gets its name once it's whole and on the disk, or the rest would seem to be removed.
 fn Session.copy_in<E>(self, stage: Stage, seeds: [Seed], read: fn(Str) -> List<u8> fails E) {
   @folder.make_folders("partial", mode: 0o700)

@@ -64,6 +64,11 @@ pub fn run(name: Setting, arguments: [Text], options: Options) -> (Session, Endi
     fail e
   }
 
+  // The changes can still be reviewed if this fails.
+  opened.sync() catch e {
+    Log.line("tryhome: the session may not survive a power cut: {e}")
+  }
+
   (opened, ending)
 }
 
