@@ -115,12 +115,16 @@ pub fn Collection.remove(self, name: Str, seen: List<u8>?) {
 }
 
 pub fn Collection.make_folder(self, name: Str, mode: Mode) {
+  claim never uses files except [files.read, file_details.make_folder]
+
   if not io.exists(@path_of(name)) { file_details.make_folder(@path_of(name), mode | 0o700) }
 }
 
 // Puts a file, or its removal, on the disk. An earlier merge that failed may have left it only in
 // memory.
 pub fn Collection.sync(self, name: Str) {
+  claim never uses files except [files.read, io.sync, io.sync_parent]
+
   for step in names.folders_above(name) + [Text(name)] {
     path = @path_of(step)
     if io.stat(path) is none { return io.sync_parent(path) }

@@ -82,6 +82,9 @@ const poll_time = 100ms
 // the home no longer changes. What it leaves in the background is waited for if it `waits`, since a
 // program with a window often returns at once.
 pub fn Program.run(self, arguments: [Text], waits: Bool) -> Ending {
+  // It only fails if the program didn't start, and so changed nothing.
+  claim if fails { Program.start never returned _ }
+
   options = exec.Start {
     input: :inherit,
     output: :inherit,

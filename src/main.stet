@@ -1,6 +1,7 @@
 // tryhome runs a program in a throwaway home folder, and offers the settings that it changed.
 import cli
 import error
+import exec
 import io
 import system
 import unix { Terminal }
@@ -47,6 +48,26 @@ claim never uses merge_back.save_file except [merge_back.save]
 claim never uses Collection.replace except [merge_back.save_file]
 claim never uses Collection.remove except [merge_back.save_file]
 claim never uses Collection.make_folder except [merge_back.save_file]
+
+// Apart from the program that's tried, only these change files. Each lists the calls that it makes,
+// and none of those makes a link.
+claim never uses files except [
+  files.read,
+  exec.start,
+  Collection.replace,
+  Collection.remove,
+  Collection.make_folder,
+  Collection.sync,
+  Session.create,
+  Session.open,
+  Session.copy_in,
+  Session.set_home_aside,
+  Session.sync,
+  Session.discard,
+]
+
+// A session is only removed by a review, by a run that never began, or on request.
+claim never uses Session.discard except [conclude, trial.run, discard]
 
 const not_merged: u8 = 1
 const trouble: u8 = 2
@@ -143,12 +164,16 @@ fn merge(opened: Session, request: Request) -> u8 {
   if refused.is_empty() and outcome.setbacks.is_empty() { 0 } else { not_merged }
 }
 
+fn discard(path: Path) { Session.open(path).discard() }
+
 // A reader that goes away, as head does, ends the program quietly.
 fn print(text: Str) { io.with_stdout(add => add(text)) }
 
 fn say(message: Str) { io.print_error("tryhome: {message}") }
 
 fn perform(action: Action) -> u8 {
+  claim before discard(_) { action is :discard(_) }
+
   match action {
     :run(program, arguments, options) => run(program.setting(), arguments.texts(), options)
     :review(path, options) =>
@@ -167,7 +192,7 @@ fn perform(action: Action) -> u8 {
       merge(Session.open(path.path()), request)
     }
     :discard(path) => {
-      Session.open(path.path()).discard()
+      discard(path.path())
       0
     }
   }

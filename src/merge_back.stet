@@ -23,9 +23,21 @@ pub fn save(opened: Session, offered: [Item], request: Request) -> Outcome {
     }
   }
 
+  // Unless there's a setback, every accepted item has been saved, and its file synced.
+  claim if succeeds and result.setbacks.is_empty() {
+    every item in offered { not request.accepts(item) or is_saved(item) }
+  }
+
   originals = opened.collection()
   var outcome = Outcome {}
-  for file_items in offered.chunks_by(item => item.path) {
+  files = offered.chunks_by(item => item.path)
+  for at, file_items in files {
+    invariant if outcome.setbacks.is_empty() {
+      every done in files[..at] {
+        every item in done { not request.accepts(item) or is_saved(item) }
+      }
+    }
+
     name = file_items[0].path
     items = file_items.filter(item => item.path == name and request.accepts(item))
     if items.is_empty() and not file_items.any(item => item.standing is :present) { continue }
@@ -47,6 +59,11 @@ pub fn save(opened: Session, offered: [Item], request: Request) -> Outcome {
   outcome
 }
 
+spec fn is_saved(item: Item) -> Bool {
+  (any save_file(_, _, name, items) returned _ { name == item.path and items.has(item) })
+    and any Collection.sync(_, name) returned _ { name == item.path }
+}
+
 // The original is read afresh, since it may have been edited while the user was deciding.
 fn save_file(opened: Session, originals: Collection, name: Str, accepted: [Item]) {
   // What's written is the merge of those items into what the original was last seen to hold.
@@ -60,6 +77,10 @@ fn save_file(opened: Session, originals: Collection, name: Str, accepted: [Item]
     path == name and any merge.merged(of, versions, items) returned none {
       of == name and items == accepted and versions.original == seen
     }
+  }
+
+  claim if succeeds {
+    Collection.replace returned _ or Collection.remove returned _
   }
 
   original = originals.read(name)

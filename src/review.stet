@@ -17,6 +17,9 @@ pub fn ask(items: [Item]) -> Decision {
     not result.request.all and every number in result.request.numbers { is_allowed(items, number) }
   }
 
+  // It isn't complete if the user quit, or the input ended.
+  claim if succeeds and result.is_complete { read_answer never failed }
+
   var request = Request { overwrites: true }
   ask_all(items, edit request.numbers) catch Quit(_) {
     return Decision { request, is_complete: false }

@@ -37,6 +37,19 @@ pub fn unused_path() -> Path { "{io.temp_folder()}/tryhome-{codec.hex(Random.byt
 
 // Fails if there's anything at `path` already. The folder is private, as settings can be secret.
 pub fn Session.create(path: Path, originals: Collection, real_home: Str) -> Session {
+  claim never uses files except [
+    files.read,
+    file_details.make_folder,
+    io.save,
+    io.remove,
+    Session.open,
+  ]
+
+  // It only removes a folder that it has just made.
+  claim before io.remove(removed, _) {
+    removed == path and file_details.make_folder(path, _) returned _
+  }
+
   file_details.make_folder(path, 0o700)
   throwaway_home = "{io.real_path(path)}/{Stage.home.folder}"
   record = Record { collection: originals.real_path, real_home, throwaway_home }
@@ -49,6 +62,8 @@ pub fn Session.create(path: Path, originals: Collection, real_home: Str) -> Sess
 }
 
 pub fn Session.open(path: Path) -> Session {
+  claim never uses files except [files.read, io.Folder.open_to_edit, io.Folder.lock]
+
   folder = io.Folder.open_to_edit(path)
   real_path = io.real_path(path)
   lock = folder.lock(wait: 0s) catch io.Error { reason: :busy, .. } {
@@ -84,14 +99,31 @@ pub fn Session.make_home(self, seeds: [Seed]) {
 
 // Keeps what an idle run left. Every run has its home at the same path, which programs often save.
 pub fn Session.set_home_aside(self, stage: Stage) {
+  claim never uses files except [io.Folder.rename_new]
+
   @folder.rename_new(Stage.home.folder, stage.folder)
 }
 
 // Puts what the program wrote on the disk, which few programs see to themselves.
-pub fn Session.sync(self) { @folder.sync_tree() }
+pub fn Session.sync(self) {
+  claim never uses files except [io.Folder.sync_tree]
+
+  @folder.sync_tree()
+}
 
 // A copy only gets its name once it's whole and on the disk, or the rest would seem to be removed.
 fn Session.copy_in<E>(self, stage: Stage, seeds: [Seed], read: fn(Str) -> List<u8> fails E) {
+  // Each file is written anew, and none is linked.
+  claim never uses files except [
+    read,
+    io.Folder.make_folders,
+    io.Folder.save_new,
+    io.Folder.sync_tree,
+    io.Folder.rename_new,
+  ]
+
+  claim before io.Folder.rename_new(_, _, _, _) { io.Folder.sync_tree returned _ }
+
   @folder.make_folders("partial", mode: 0o700)
   for seed in seeds {
     if not tasks.yield_now() { fail @folder.error(stage.folder, :canceled) }
@@ -163,6 +195,15 @@ pub fn Session.mode_of(self, name: Str) -> Mode {
 // The home goes first and all at once, so that a part of it is never reviewed. The record goes
 // last, so that a removal that was cut short can be finished.
 pub fn Session.discard(take self) {
+  claim never uses files except [
+    files.read,
+    io.Folder.rename_new,
+    io.Folder.remove,
+    io.Folder.remove_tree,
+    file_details.set_metadata,
+    io.remove,
+  ]
+
   @remove_tree("partial")
   if @folder.exists(Stage.home.folder) { @folder.rename_new(Stage.home.folder, "partial") }
   for name in @folder.list_names() {

@@ -32,6 +32,10 @@ pub Options is cli.Cli {
 // Returns the session, and how the program ended. If the program never gets to its real session,
 // nothing is left behind.
 pub fn run(name: Setting, arguments: [Text], options: Options) -> (Session, Ending) {
+  // Once the real session has run, nothing here removes it, and it's synced.
+  claim before Session.discard(_) { Program.run never returned _ }
+  claim after Program.run(_, _, _) returned _ { Session.sync called }
+
   idle_arguments = shlex.split(options.idle_args?.text() else "")
     else fail error.other("--idle-args has a quote that isn't closed")
   real_home = home_folder()
