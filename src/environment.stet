@@ -14,6 +14,16 @@ pub data Homes { throwaway: Text, real: List<Text>, seeded: Set<Text> }
 
 // Returns the variables to set, given those that we inherited.
 pub fn redirections(inherited: Map<Text, Text>, homes: Homes) -> Map<Text, Text> {
+  // HOME and the XDG folders are always set, whatever was inherited.
+  claim result.get("HOME") == homes.throwaway
+  claim result.has("XDG_CONFIG_HOME")
+    and result.has("XDG_DATA_HOME")
+    and result.has("XDG_STATE_HOME")
+    and result.has("XDG_CACHE_HOME")
+
+  // All that's set is the throwaway home, or begins with it.
+  claim every _, path in result { is_in(homes.throwaway, path) }
+
   var moved = Map<Text, Text>.of_pairs(usual)
   for variable, value in inherited {
     if not value.starts_with("/") or value.has(':') or variable is "PWD" | "OLDPWD" | "PATH" {
@@ -28,6 +38,10 @@ pub fn redirections(inherited: Map<Text, Text>, homes: Homes) -> Map<Text, Text>
 
   moved["HOME"] = ""
   Map.of(moved.entry_list(), entry => (entry.key, names.join(homes.throwaway, entry.value)))
+}
+
+spec fn is_in(folder: [u8], path: [u8]) -> Bool {
+  folder.is_empty() or path == folder or (folder + "/").is_prefix_of(path)
 }
 
 // Whether a variable tells some program where its settings are, which would lead it past HOME.

@@ -11,6 +11,12 @@ pub type Program { name: Setting, variables: List<exec.Variable> }
 pub data NotStarted { exit_code: u8, message: Text }
 
 pub fn Program.new(name: Setting, homes: Homes) -> Program {
+  // It has each of the redirections.
+  claim any environment.redirections(_, given) returned moved {
+    identical(given, homes)
+      and every variable, path in moved { variable == "XAUTHORITY" or result.sets(variable, path) }
+  }
+
   inherited =
     Map.of_pairs(Env.names().filter_map(variable => { (variable, "{try Env.get_any(variable)}") }))
 
@@ -28,7 +34,15 @@ pub fn Program.new(name: Setting, homes: Homes) -> Program {
   Program { name, variables }
 }
 
+spec fn Program.sets(self, variable: Str, path: Str) -> Bool {
+  any set in @variables {
+    set.name == system.any_setting(variable) and set.value == path
+  }
+}
+
 fn Program.start(self, arguments: [Text], options: exec.Start) -> exec.Child {
+  claim before exec.start(_, start) { identical(start.env, @variables) }
+
   match take exec.start(exec.any_program(@name, arguments), exec.Start {
     ..options,
     env: @variables,

@@ -66,6 +66,9 @@ claim never uses files except [
   Session.discard,
 ]
 
+// No program is started without the variables that lead to the throwaway home.
+claim never uses exec.start except [launch.Program.start]
+
 // A session is only removed by a review, by a run that never began, or on request.
 claim never uses Session.discard except [conclude, trial.run, discard]
 

@@ -18,6 +18,9 @@ pub fn join(folder: Str, name: Str) -> Text {
 // Returns a path's name below `folder`, which is empty for the folder itself, or none if it's
 // elsewhere. This goes by spelling, and follows no link.
 pub fn below(folder: Str, path: Str) -> Text? {
+  // No path that climbs is taken for one that's below.
+  claim if path.parts('/').has("..") { result is none }
+
   if folder.starts_with("/") != path.starts_with("/") { return none }
 
   (top, parts) = (parts_of(folder), parts_of(path))

@@ -36,6 +36,11 @@ pub fn run(name: Setting, arguments: [Text], options: Options) -> (Session, Endi
   claim before Session.discard(_) { Program.run never returned _ }
   claim after Program.run(_, _, _) returned _ { Session.sync called }
 
+  // The home that the program is given is this session's.
+  claim before Program.new(_, homes) {
+    any Session.create(_, _, _) returned made { homes.throwaway == made.record.throwaway_home }
+  }
+
   idle_arguments = shlex.split(options.idle_args?.text() else "")
     else fail error.other("--idle-args has a quote that isn't closed")
   real_home = home_folder()

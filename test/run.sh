@@ -40,6 +40,15 @@ expect_text out "$here/s/home $here/s/home/.config $here/s/home/zsh -x"
 expect_text out '700 600'
 expect_text repo/rc 'a = 1'
 
+# Every run has all the home variables in the throwaway home, wherever they led before.
+cat > variables <<'END'
+printf '%s\n' "$HOME" "$XDG_CONFIG_HOME" "$XDG_DATA_HOME" "$XDG_STATE_HOME" "$XDG_CACHE_HOME" > ~/seen
+END
+XDG_CONFIG_HOME="$HOME/../repo" XDG_DATA_HOME="$HOME/data" XDG_STATE_HOME=relative XDG_CACHE_HOME= \
+  expect_exit 0 "$PROGRAM" run --session v --idle-args variables sh variables
+printf "$here/v/home%s\n" '' /.config /data /.local/state /.cache > expected
+for run in idle-1 idle-2 home; do diff expected v/$run/seen; done
+
 # Nothing but a session is discarded, and an existing folder doesn't become one.
 expect_exit 2 "$PROGRAM" discard repo
 expect_exit 2 "$PROGRAM" run --session repo true
