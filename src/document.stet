@@ -51,7 +51,10 @@ pub type Document {
   // For a name that's repeated, the names of the members that it has each time after the first.
   repeats: Map<Key, List<List<List<u8>>>> = Map(),
 }
-  // Every entry can be reached from the top.
+  // A group's members are below it, and every entry can be reached from the top.
+  claim every key, entry in @entries {
+    every member in entry.members { key.is_prefix_of(member) }
+  }
   claim every key, _ in @entries {
     key.is_empty()
       or (@entries.get(key[..key.size - 1]) is some(parent) and parent.members.has(key))
@@ -74,6 +77,8 @@ pub fn Document.entry(self, key: Key) -> read Entry {
 // Adds an entry to a group that has been added already. If the name is repeated, its values are
 // joined, so that a change to any of them is seen.
 pub fn Document.add(edit self, key: Key, take entry: Entry) {
+  require entry.members.is_empty()
+
   if not @repeats.is_empty() and edit @repeats.get(parent_of(key)) is some(times) {
     times[times.size - 1].push(key[key.size - 1])
   }

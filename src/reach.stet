@@ -9,10 +9,16 @@ import ./text_lines
 import ./toml_tokens
 
 pub fn of(format: Format, selection: Selection, group: Key = top) -> List<Span> {
+  // Apart from punctuation, it's only the text of what's accepted, and of the groups that go with
+  // it.
+  claim if format is not (:json | :toml) {
+    every span in result { is_accepted_text(selection, span) }
+  }
+
   original = selection.original
   inner = original.entry(group).members.flat_map(member => match selection.action(member) {
     :keep => []
-    :remove | :replace => text_of(original, member)
+    :remove | :replace => text_of(selection, member)
     :edit_members => of(format, selection, member)
   })
 
@@ -24,9 +30,25 @@ pub fn of(format: Format, selection: Selection, group: Key = top) -> List<Span> 
 }
 
 // A setting, or a group's header with all of its members.
-fn text_of(original: Document, key: Key) -> List<Span> {
-  entry = original.entry(key)
-  [entry.lines, entry.body] + entry.members.flat_map(member => text_of(original, member))
+fn text_of(selection: Selection, key: Key) -> List<Span> {
+  proved require selection.loses(key)
+  claim every span in result { is_accepted_text(selection, span) }
+
+  entry = selection.original.entry(key)
+  var spans: List<Span> = [entry.lines, entry.body]
+  for member in entry.members {
+    invariant every span in spans { is_accepted_text(selection, span) }
+
+    spans += text_of(selection, member)
+  }
+
+  spans
+}
+
+spec fn is_accepted_text(selection: Selection, span: Span) -> Bool {
+  any key, entry in selection.original.entries {
+    selection.loses(key) and (span == entry.lines or span == entry.body)
+  }
 }
 
 // A member that's removed takes a comma with it. A new one goes before the first, or else the

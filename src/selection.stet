@@ -21,11 +21,26 @@ pub fn Selection.covers(self, key: Key) -> Bool {
 // Whether any part of the session's entry goes into the original.
 pub fn Selection.brings(self, key: Key) -> Bool { @groups_above.has(key) or @covers(key) }
 
+// Whether an entry of the original was accepted, or is a group that has nothing else in it.
+pub spec fn Selection.loses(self, key: Key) -> Bool {
+  (any accepted in @accepted { accepted.is_prefix_of(key) })
+    or (@groups_above.has(key)
+      and @original.entries.get(key) is some(group)
+      and every member in group.members { @known_action(member) is some(:remove) })
+}
+
+// A proof takes this for none if `action` doesn't return.
+fn Selection.known_action(self, key: Key) -> Action? { @action(key) }
+
 pub type Action = keep | remove | replace | edit_members
 
 // What happens to an entry of the original. A group that the session doesn't have goes with its
 // last member.
 pub fn Selection.action(self, key: Key) -> Action {
+  // Only what's accepted is replaced or removed, and a group only with all of its members.
+  claim if result is :replace { @accepted.has(key) }
+  claim if result is :remove { @loses(key) }
+
   is_in_session = @session.entries.has(key)
   if @accepted.has(key) {
     return if is_in_session { :replace } else { :remove }

@@ -16,14 +16,28 @@ pub fn start_of(text: [u8]) -> Size {
 }
 
 pub fn split(text: [u8]) -> List<Line> {
+  // The lines follow each other from the start of the text to its end, and each is one whole line.
+  claim are_lines(text, result, text.size)
+
   var lines = List<Line>(), from = start_of(text)
   while from < text.size {
+    invariant from <= text.size and are_lines(text, lines, from)
+
     whole = Span { from, end: next_line(text, from) }
     lines.push(Line { whole, content: trimmed(text, whole) })
     from = whole.end
   }
 
   lines
+}
+
+spec fn are_lines(text: [u8], lines: [Line], end: Int) -> Bool {
+  (lines.last()?.whole.end else start_of(text)) == end and every at, line in lines {
+    line.whole.from == (if at == 0 { start_of(text) } else { lines[at - 1].whole.end })
+      and line.whole.from < line.whole.end <= text.size
+      and (line.whole.end == text.size or text[line.whole.end - 1] == '\n')
+      and every inside in line.whole.from..line.whole.end - 1 { text[inside] != '\n' }
+  }
 }
 
 // Where the line after the one at `position` begins, or the end of the text.
