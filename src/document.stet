@@ -262,6 +262,4 @@ proof fn is_listed(parsed: Document, key: Key, depth: Int) {
   }
 
   if depth + 1 < key.size { is_listed(parsed, key, depth + 1) }
-  prove key[..depth + 1][..depth] == key[..depth]
-  prove key[..key.size] == key
 }

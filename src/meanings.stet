@@ -45,6 +45,7 @@ pub proof fn lists_are_distinct(a: [List<u8>], b: [List<u8>]) {
 pub proof fn scalars_are_whole(text: [u8]) {
   claim is_whole(string(text)) and is_whole(as_written(text))
 
+  // One step for each form that a scalar can take.
   quoted_is_whole(text, '"')
   quoted_is_whole(text, '\'')
   word_is_whole(text)

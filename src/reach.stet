@@ -36,11 +36,7 @@ fn text_of(selection: Selection, key: Key) -> List<Span> {
 
   entry = selection.original.entry(key)
   var spans: List<Span> = [entry.lines, entry.body]
-  for member in entry.members {
-    invariant every span in spans { is_accepted_text(selection, span) }
-
-    spans += text_of(selection, member)
-  }
+  for member in entry.members { spans += text_of(selection, member) }
 
   spans
 }

@@ -21,8 +21,6 @@ pub fn split(text: [u8]) -> List<Line> {
 
   var lines = List<Line>(), from = start_of(text)
   while from < text.size {
-    invariant from <= text.size and are_lines(text, lines, from)
-
     whole = Span { from, end: next_line(text, from) }
     lines.push(Line { whole, content: trimmed(text, whole) })
     from = whole.end

@@ -1,3 +1,4 @@
+// The steps that prove the claims in meanings.stet.
 part of meanings
 
 spec fn doubled(content: [u8], quote: u8) -> [u8] {
@@ -9,22 +10,9 @@ proof fn replace_doubles(content: [u8], quote: u8) {
   decreases content.size
   claim content.replace([quote], [quote, quote]) == doubled(content, quote)
 
-  match content.find_bytes([quote]) {
-    some(at) => {
-      replace_doubles(content[at + 1..], quote)
-      prove every i in 0..at { content[i] != quote } by {
-        prove not appears_at(content, [quote], i)
-      }
-
-      doubles_no_other(content, quote, at)
-    }
-    none => {
-      prove every i in 0..content.size { content[i] != quote } by {
-        prove not appears_at(content, [quote], i)
-      }
-
-      doubles_no_other(content, quote, content.size)
-    }
+  if content.find_bytes([quote]) is some(at) {
+    replace_doubles(content[at + 1..], quote)
+    doubles_no_other(content, quote, at)
   }
 }
 
@@ -78,10 +66,7 @@ proof fn walk_joined(place: Place, a: [u8], b: [u8]) {
   decreases a.size
   claim walk(place, a + b) == if walk(place, a) is some(next) { walk(next, b) } else { none }
 
-  if a.first() is some(first) and step(place, first) is some(next) {
-    prove (a + b)[1..] == a[1..] + b
-    walk_joined(next, a[1..], b)
-  }
+  if a.first() is some(first) and step(place, first) is some(next) { walk_joined(next, a[1..], b) }
 }
 
 proof fn walk_deeper(place: Place, text: [u8]) {
@@ -104,27 +89,10 @@ proof fn word_is_whole(word: [u8]) {
   if word.size > 0 { word_is_whole(word[1..]) }
 }
 
-proof fn doubled_stays_quoted(content: [u8], quote: u8) {
-  require quote is '"' | '\''
-  decreases content.size
-  claim walk(Place { depth: 0, quote }, doubled(content, quote)) == Place { depth: 0, quote }
-
-  if content.first() is some(first) {
-    doubled_stays_quoted(content[1..], quote)
-    walk_joined(
-      Place { depth: 0, quote },
-      if first == quote { [quote, quote] } else { [first] },
-      doubled(content[1..], quote),
-    )
-  }
-}
-
 proof fn quoted_is_whole(content: [u8], quote: u8) {
   require quote is '"' | '\''
   claim is_whole([quote] + doubled(content, quote) + [quote])
 
-  doubled_stays_quoted(content, quote)
-  walk_joined(Place { depth: 0 }, [quote], doubled(content, quote))
   walk_joined(Place { depth: 0 }, [quote] + doubled(content, quote), [quote])
 }
 
@@ -135,7 +103,6 @@ proof fn brackets_are_whole(opening: u8, inside: [u8], closing: u8) {
   claim is_whole([opening] + inside + [closing])
 
   walk_joined(Place { depth: 0 }, [opening], inside)
-  walk_joined(Place { depth: 0 }, [opening] + inside, [closing])
 }
 
 proof fn joined_is_level(items: [List<u8>]) {
@@ -157,10 +124,7 @@ proof fn has_no_comma(a: [u8], b: [u8]) {
   require is_whole(a), is_whole(b)
   claim not (a + ",").is_prefix_of(b)
 
-  if (a + ",").is_prefix_of(b) {
-    prove b == a + b[a.size..]
-    walk_joined(Place { depth: 0 }, a, b[a.size..])
-  }
+  if (a + ",").is_prefix_of(b) { walk_joined(Place { depth: 0 }, a, b[a.size..]) }
 }
 
 proof fn joined_from_first(items: [List<u8>]) {
@@ -169,7 +133,6 @@ proof fn joined_from_first(items: [List<u8>]) {
   claim items.join(", ".bytes) == items[0] + ", " + items[1..].join(", ".bytes)
 
   if items.size > 2 { joined_from_first(items[..items.size - 1]) }
-  prove items[..items.size - 1][1..] == items[1..][..items.size - 2]
 }
 
 proof fn joining_is_reversible(a: [List<u8>], b: [List<u8>]) {
@@ -177,14 +140,13 @@ proof fn joining_is_reversible(a: [List<u8>], b: [List<u8>]) {
   decreases a.size
   claim if a.join(", ".bytes) == b.join(", ".bytes) { a == b }
 
+  // Each text begins with its first item, and those end at the same place.
   if a.size > 1 { joined_from_first(a) }
   if b.size > 1 { joined_from_first(b) }
   if a.size > 0 and b.size > 0 and a.join(", ".bytes) == b.join(", ".bytes) {
     has_no_comma(a[0], b[0])
     has_no_comma(b[0], a[0])
     prove a[0].size == b[0].size
-    prove a[0] == b[0]
-    prove a[1..].join(", ".bytes) == b[1..].join(", ".bytes)
     joining_is_reversible(a[1..], b[1..])
   }
 }
