@@ -34,6 +34,8 @@ fn candidates(path: Str) -> List<Format> {
   }
 }
 
+pub fn is_yaml(path: Str) -> Bool { candidates(path) is [:yaml] }
+
 // Returns none for a file that can only be taken whole, as it's binary or was removed. The original
 // has no say, so editing it doesn't change how the items are numbered.
 pub fn choose(path: Str, seeded: Contents, session: Contents) -> Format? {
@@ -47,8 +49,9 @@ pub fn choose(path: Str, seeded: Contents, session: Contents) -> Format? {
   }
 
   // Lines are compared and merged without their endings, and here the last one's is in a value.
-  is_yaml = candidates(path) is [:yaml]
-  if is_yaml and [seeded, session].any(text => yaml.ends_in_block(text else [])) { return none }
+  if is_yaml(path) and [seeded, session].any(text => yaml.ends_in_block(text else [])) {
+    return none
+  }
 
   :lines
 }

@@ -14,11 +14,13 @@ import ./text_lines
 import ./toml
 import ./toml_edits
 import ./validity
+import ./yaml
 
 pub table Refusal | explanation: Str {
   outdated        | "it has been edited since the change was offered"
   unfaithful      | "the change can't be written without altering other settings"
   intrusive       | "the change can't be written without altering other lines"
+  loose_alias     | "it would have a YAML alias with no anchor before it"
   invalid_json    | "it would no longer be valid JSON"
   invalid_toml    | "it would no longer be valid TOML"
 }
@@ -143,6 +145,7 @@ fn with_changes(path: Str, versions: Versions, accepted: [Item]) -> Contents fai
 
   if not reads_back(format, selection, text) { fail Refusal.unfaithful }
   if not kept_lines.are_kept(file, reach.of(format, selection), text) { fail Refusal.intrusive }
+  if formats.is_yaml(path) and strands_alias(versions, text) { fail Refusal.loose_alias }
 
   text
 }
@@ -153,6 +156,12 @@ fn selected(path: Str, versions: Versions, accepted: [Item]) -> (Format, Selecti
   original = try format.parse(versions.original, versions.seeded, versions.session)
   session = try format.parse(versions.session, versions.seeded)
   (format, Selection(original, session, accepted.map(item => item.key)))
+}
+
+// An alias and its anchor can be in different settings, and reading back doesn't look one up.
+fn strands_alias(versions: Versions, text: [u8]) -> Bool {
+  before = [versions.original, versions.session].map(version => yaml.loose_aliases(version else []))
+  yaml.loose_aliases(text).any(name => not before.any(names => names.has(name)))
 }
 
 // What the user agreed to, which has to be so still.

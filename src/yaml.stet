@@ -75,6 +75,22 @@ pub fn ends_in_block(text: [u8]) -> Bool {
   false
 }
 
+const word_ends = ascii_set(" \t\r\n,[]\{}")
+
+// The names of the aliases that have no anchor before them. This goes by words alone, so it also
+// has any word of a string or a comment that looks like one.
+pub fn loose_aliases(text: [u8]) -> Set<List<u8>> {
+  var anchors = Set<List<u8>>(), loose = Set<List<u8>>()
+  if not text.has('*') { return loose }
+
+  for word in text.split_where(byte => word_ends.has(byte)) {
+    if word.strip_prefix("&") is some(name) { anchors.add(name) }
+    if word.strip_prefix("*") is some(name) and not anchors.has(name) { loose.add(name) }
+  }
+
+  loose
+}
+
 // The index of the first line from `from` on that isn't blank or a comment.
 fn next_content(text: [u8], lines: [Line], from: Size) -> Size {
   offset = lines[from..].find_where(line => line.content.of(text).first() is not (none | '#'))

@@ -47,3 +47,15 @@ test "a mapping can lose all its members, or become a value" {
   expect merge_text("a.yml", "a:\n  b: 1\n", "a:\n c: 2\n") == "a:\n  c: 2\n"
   expect merge_text("a.yml", "a:\n  # why\n  b: 1\n", "a: off\n") == "a: off\n  # why\n"
 }
+
+test "an alias isn't merged without its anchor, or left without it" {
+  (plain, aliased) = ("a: 1\n", "a: &x 1\nb: [*x]\n")
+  expect merge_text("a.yml", plain, aliased, only: ["b"]) fails :loose_alias
+  expect merge_text("a.yml", aliased, plain, only: ["a"]) fails :loose_alias
+  expect merge_text("a.yml", "- go on\n", "- &x go on\n- *x\n", only: [
+    "after line 1",
+  ]) fails :loose_alias
+  expect merge_text("a.yml", plain, aliased) == aliased
+  expect merge_text("a.yml", aliased, plain) == plain
+  expect merge_text("a.yml", plain, "a: 1\nb: so *bold*\n") == "a: 1\nb: so *bold*\n"
+}
