@@ -4,6 +4,12 @@
 - **Is JSON with comments or trailing commas valid?** We can't tell what reads the file, so it's only
   taken for valid if the original has them already (see Merging). A session that puts a comment inside
   a list is therefore refused for an original that's strict JSON.
+- **Is a comment that I add to an original meanwhile an edit, for rule 3?** Only values make conflicts.
+  So a comment inside a list that the session changed, or on a line that it removed, goes with that
+  setting if I accept it, even if it's new. Comments anywhere else stay.
+- **Is a line's ending part of its meaning, for rule 8?** We take it not to be. A file that only differs
+  in those is listed as layout, and merged lines end as the original's first line does. So a vim mapping
+  that ends in a literal ^M loses it.
 
 ## Rules that must always hold
 1. My originals change only for the items that I accepted.
@@ -32,11 +38,13 @@
 - In the real session, Ctrl-C is the program's. SIGTERM and SIGHUP are passed on, and then no
   questions are asked. Processes left in the background are waited for, until Ctrl-C or `--no-wait`
   stops them.
-- A session is a private folder in $TMPDIR, which one command at a time can use.
+- A session is a private folder in $TMPDIR, which one command at a time can use. It's synced when the
+  program has ended. If that fails, there's a warning, and the review goes on.
 
 ### Comparing
 - A list is one setting, even if it's all of a JSON file. A change to a name or a section that occurs twice, or to a TOML `[[table]]`,
-  has that file compared by lines. So does syntax that we can't read.
+  has that file compared by lines. So does moving a setting between two such sections, or joining them,
+  and so does syntax that we can't read.
 - A setting is named as the seeded file writes it, or else as the session does. In JSON, YAML and TOML,
   a name's quotes and escapes make no difference, like a value's. Nor does the order of a mapping's
   members, YAML's `|` or `>` for the same string, or `[[table]]` for a list of inline tables.
@@ -53,6 +61,9 @@
   named as a cache or logs, or if it's named as a log, a history or a temporary file
   (src/caches.stet). So is a new file with a name like those that both idle runs made up.
 - Links and special files in the throwaway home are listed, and never followed or merged.
+- A file or a folder that the program left unreadable is listed, and the session is kept for it.
+- In YAML, a block of text at the end of a file has no last line break if the file has none. If that
+  file would be compared by lines, it's taken whole.
 - In text, the throwaway home's path is offered as the real home's.
 - An original that wasn't seeded is compared too, so a different value there is a conflict.
 - If the original has been removed, can't be read, or has no single place for a setting, that
@@ -61,6 +72,8 @@
 ### Merging
 - A file takes all of its accepted changes or none. It's replaced, so it keeps its mode but not its
   other hard links. A linked original is changed through its link, but removing it removes the link.
+- A read-only original isn't replaced, and nothing in a read-only folder is changed. A read-only file
+  in another folder can be removed, as by rm.
 - Rule 7 goes for a file that's compared by lines or taken whole too, but not for removing one. An
   original is JSON if it's named .json or .jsonc, or if it's a JSON object or list that isn't named as
   YAML, TOML, .jsonl or .ndjson and isn't compared as INI.
@@ -69,8 +82,10 @@
 - An original is TOML if it's named .toml. One that's valid as TOML 1.0 can't gain 1.1's syntax. One
   that's nested more than 100 deep can't be checked, so it's refused unless the merge ends that.
 - A new setting follows the one before it in the session, a new section goes last, and a new JSON
-  member goes first. Removing an object's last member also removes the comma before it, the one
-  exception to rule 2.
+  member goes first.
+- Rule 2 gives way only to punctuation. A removed member takes one comma with it, which may be on its
+  neighbor's line, as it is for an object's last member. A new one may join a line on which its braces
+  have several parts. A last line with no ending gets one if a line is added below it.
 - A new TOML setting takes the form that the original has for its table. A table that's only implied
   there, as `a` is by `[a.b]`, gets a header. A new table has the session's form, but inside an inline
   table it has no header. In an inline table with a pair to a line, a new one goes above its neighbor.

@@ -58,7 +58,8 @@ file spells them. Where two spellings may not mean the same, the change is offer
   in which a repeated name or a TOML `[[table]]` has changed.
 
 If a merge would turn a valid JSON or TOML original into an invalid one, tryhome leaves that file as it
-is, says so, and keeps the session. Accept more of its items together, or copy them by hand.
+is, says so, and keeps the session. So it does if a merge would alter other settings or lines, or part a
+YAML alias from its anchor. Accept more of its items together, or copy them by hand.
 
 **This isn't a sandbox.** It sets HOME, the XDG folders, and variables such as ZDOTDIR that would lead
 past them. A program can still reach your files by their full paths, through the working folder, or
@@ -66,26 +67,63 @@ through a service that's already running, such as dconf or another copy of itsel
 
 ## What's proved, and what isn't
 
-Proved:
-- An item is only accepted if you asked for it. Churn has to be named by its number, and so does a
-  conflict, along with the choice to overwrite. Reading your answers is only tested.
-- The code that replaces or removes an original is only called for accepted items of that file, with
-  the result of merging just those. When it has nobody to ask, `run` merges nothing. Telling whether
-  there's a terminal is only tested.
-- A setting is a conflict when the original's value is neither the seeded one nor the session's. It's
-  churn if the idle runs disagree on it or reached the session's value, and it isn't on their account
-  if they left it alone. Reading those values from the files is only tested.
-- Editing a text keeps every byte outside the edited parts. Choosing those parts is only tested.
-- A review only removes a session with changes once it has run to its end, and no merge has failed.
-  That quitting doesn't count as its end is only tested.
+The rules are those in NOTES.md. The proofs take the standard library's calls on trust, such as that a
+save is all or nothing. They start from what our readers find in a file, which is only tested.
 
-Checked on every merge: each accepted setting still has the value in the original that you were
-shown, or that `merge` found. A file that's compared by name is also read back before it's saved, and
-must have the accepted values and no other change. An original that was valid JSON or TOML must still
-be valid. It's proved that no merge skips that check, but telling what's valid is only tested, against
-std's JSON reader and Python's TOML reader.
+**1 and 4. Only what you accept is merged, and churn is listed.**
+- Proved: an item is only accepted if you asked for it. Churn has to be named by its number, and so does
+  a conflict, along with the choice to overwrite. An original is only replaced or removed for accepted
+  items of that file, with the result of merging just those. With nobody to ask, `run` merges nothing.
+- Proved: a setting is churn if the idle runs disagree on it or reached the session's value, and it
+  isn't on their account if they left it alone. A changed file that's compared has at least one item.
+- Only tested: reading your answers, telling whether there's a terminal, finding the changed files,
+  numbering and printing the items, and churn that's told by a file's name.
 
-Only tested: that untouched lines keep their text, against a model of each format; that a TOML setting
-is the same in every form, and that spellings are told from changes of meaning, against models too;
-that an original is whole after a kill, a power cut or a failing disk; two merges at once; churn that's
-told by a file's name; seeding, variables, signals and background processes.
+**2. Other lines keep their text.**
+- Checked on every merge into an original, unless you accept the file whole: each line that's out of
+  the accepted changes' reach is still there, exactly and in its order. The result is read back too. By
+  name, it must have the accepted values and no other change. By lines, it must be the original with
+  just the accepted lines changed.
+- Proved: no such merge succeeds without keeping those lines, or by lines, with any other result. In
+  YAML, INI and plain lines, the reach is only what you accepted, and a header that goes with it.
+- Only tested: the reach in JSON and TOML, where it takes in a line whose comma goes or whose braces
+  gain a setting; and that ordinary merges pass these checks, against a model of each format.
+
+**3. Your own edits aren't overwritten.**
+- Checked on every merge: each accepted setting still has the value in the original that it had when
+  you were asked, or that `merge` found.
+- Proved: no merge succeeds otherwise. A setting is a conflict when the original's value is neither the
+  seeded one nor the session's, and any other change only replaces a value that's still as seeded. A
+  review only adds a conflict's number once you've agreed to overwrite it. The file is saved or removed
+  by a call that first compares it with what the merge read.
+- Only tested: two merges at once. An editor that saves just after that last comparison can still lose.
+
+**5. The home has copies, and the variables point at it.**
+- Proved: tryhome calls nothing that makes a link, and writes each copy as a new file. Every program
+  that it starts is given HOME as the session's home, and the four XDG folders as paths that begin so.
+- Only tested: which files are seeded, which other variables move, that no such path climbs out again,
+  and that the program sees them; signals and background processes.
+
+**6. A failure loses nothing.**
+- Proved: an original is only written by the library's all-or-nothing save. Apart from `discard`, a
+  session is only removed if its real run never started, or by a review that found no change, or had
+  all its questions answered and every accepted item saved and synced. A review keeps it while a file
+  in it can't be read, or a change that isn't churn can't be offered.
+- Only tested: kills, power cuts and full or failing disks, in a simulation; and read-only or
+  unreadable files and folders, for real.
+
+**7. JSON and TOML stay valid.**
+- Checked on every merge, and proved never to be skipped. So it's proved that a .json file that's strict
+  JSON, by the standard library's specification, stays so, and that no strict JSON is refused as invalid
+  JSON. A .toml file that our reader finds valid stays so to that reader.
+- Only tested: that our reader is right about TOML, and JSON under other names, both against Python's
+  readers; JSON with comments, trailing commas or NaN.
+
+**8. A change of meaning isn't passed off as spelling.**
+- Proved: each value that differs between the seeded file and the session's is an item, unless it's part
+  of a larger value, which is compared instead. A file is only called layout if no setting differs. Two
+  strings or words only compare equal if they're of one kind and have the same bytes, and two lists of
+  those, or of such lists, only if their items do.
+- Only tested: undoing quotes and escapes, mappings inside a value, repeated names, and TOML's forms of
+  a table. Models judge those, and so do Python's JSON and TOML readers and PyYAML, which also reads
+  YAML's merges back. A script is skipped if its reader isn't installed.
