@@ -90,12 +90,16 @@ pub fn text_block(text: [u8], opening: Size, outer: Int) -> (List<u8>, Size)? {
   var margin: Int? =
     marks.first_where(mark => mark.is_digit()).map(digit => outer + Int(digit - '0'))
   var lines = List<List<u8>>(), at = start, end = start, size: Size = 0
+
+  // A blank line at the start can't be indented further than the text, so it sets a least margin.
+  var least = outer + 1
   while at < text.size {
     next = text_lines.next_line(text, at)
     line = text[at..next].trim_chars(line_ending)
     spaces = line.skip(0, " ")
+    least = max(least, spaces)
     if spaces < line.size {
-      margin = margin else max(spaces, outer + 1)
+      margin = margin else least
       if spaces < (margin else 0) { break }
     }
 

@@ -66,6 +66,7 @@ test "other differences of meaning are seen" {
     ("\n- a\n- b", "\n- a\n  - b"),
     ("\n- a:\n  b: 1", "\n- a:\n    b: 1"),
     ("|\n  a", "|-\n  a"),
+    (">\n  \n  # b", ">\n  \n # b"),
   )
   expect meaning(before) is not none and meaning(after) is not none
   expect meaning(before) != meaning(after)
