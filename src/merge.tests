@@ -87,3 +87,12 @@ test "a merge by lines is only read back if it has the accepted lines and no oth
     each("a\nb\nc\nmine\n", "A\nb\nC\nmine\n", "A\nb\nc\n", "b\nA\nc\nmine\n", "A\nb\nc\nmine\n\n"),
   )
 }
+
+fn table_for(name: Str, is_on: Bool) -> Text { "[[k]]\non = {is_on}\nname = \"{name}\"\n\n" }
+
+test "a changed line isn't merged into another table that begins the same way" {
+  (a, b, off) = (table_for("a", true), table_for("b", true), table_for("a", false))
+  (seeded, session, original) = each((a + b, off + b, b), (a, off, b + a), (a, b + a, off))
+  items = changes.find("a.toml", versions_of(seeded, session, original), 1)
+  expect items.size == 1 and items[0].standing is :blocked(_)
+}
