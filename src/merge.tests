@@ -1,4 +1,4 @@
-import ./helpers { merge_text, versions_of }
+import ./helpers { merge_text, offered, versions_of }
 
 test "only the accepted values change, however the program laid the file out" {
   seeded = "# mine\n[ui]\n  theme   = light  # easy\n\n  size = 1\n"
@@ -92,7 +92,14 @@ fn table_for(name: Str, is_on: Bool) -> Text { "[[k]]\non = {is_on}\nname = \"{n
 
 test "a changed line isn't merged into another table that begins the same way" {
   (a, b, off) = (table_for("a", true), table_for("b", true), table_for("a", false))
-  (seeded, session, original) = each((a + b, off + b, b), (a, off, b + a), (a, b + a, off))
-  items = changes.find("a.toml", versions_of(seeded, session, original), 1)
-  expect items.size == 1 and items[0].standing is :blocked(_)
+  expect offered("a.toml", a + b, off + b, b)
+    == ["line 2: on = true -> on = false, but the original has (nothing)"]
+  expect merge_text("a.toml", a, off, original: b + a) == b + off
+  expect merge_text("a.toml", a, b + a, original: off) == b + off
+}
+
+test "where there's no telling which table a line is in, it has no single place" {
+  (a, b, off) = (table_for("a", true), table_for("b", true), table_for("a", false))
+  expect offered("a.toml", a, a.replace("true", "1"), b + off)
+    == ["line 2: on = true -> on = 1, but the original has no single place for it"]
 }
