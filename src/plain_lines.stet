@@ -2,6 +2,7 @@
 // as a setting, and so does each gap between two of them, which holds the lines that were added
 // there.
 import diff
+import ./blocks { Outline }
 import ./document { Document, Entry, key_below, top }
 import ./splice { Span }
 import ./text_lines
@@ -20,8 +21,12 @@ type Bounds = List<Size>
 // For an original, pass the `session` too, since some of its changes may have been merged already.
 pub fn parse(text: [u8], seeded: [u8], session: [u8]? = none) -> Document {
   (before, after) = (contents(seeded), contents(text))
-  mixed = if session is some(other) { bounds_of_mix(before, contents(other), after) } else { none }
-  bounds = mixed else bounds_by_diff(before, after)
+  (bounds, doubtful) = if session is some(other) {
+    read_original(before, contents(other), after)
+  } else {
+    (bounds_of(before, after, hunks(before, after)), Set<Size>())
+  }
+
   starts = text_lines.split(text).map(line => line.whole.from) + [text.size]
   cells = List.filled_by(bounds.size - 1, at => Span {
     from: starts[bounds[at]],
@@ -32,7 +37,8 @@ pub fn parse(text: [u8], seeded: [u8], session: [u8]? = none) -> Document {
   for at, cell in cells {
     // Lines that were added inside a block would mean something else once the block is gone.
     is_inner_gap = at % 2 == 0 and 0 < at < cells.size - 1
-    is_ambiguous = is_inner_gap and cells[at - 1].is_empty() and cells[at + 1].is_empty()
+    is_ambiguous =
+      doubtful.has(at) or (is_inner_gap and cells[at - 1].is_empty() and cells[at + 1].is_empty())
     parsed.add(key_below(top, cell_name(at)), Entry { ..entry_at(text, cell), is_ambiguous })
   }
 
@@ -45,9 +51,9 @@ fn cell_name(cell: Size) -> Text {
   if cell % 2 == 0 { "after line {cell / 2}" } else { "line {cell / 2 + 1}" }
 }
 
-fn bounds_by_diff(before: [List<u8>], after: [List<u8>]) -> Bounds {
+fn bounds_of(before: [List<u8>], after: [List<u8>], changes: [Hunk]) -> Bounds {
   var bounds: Bounds = [0]
-  for fate in fates_of(before, after) {
+  for fate in fates_of(before, after, changes) {
     bounds.push(fate.at)
     bounds.push(if fate.is_gone { fate.at } else { fate.at + 1 })
   }
@@ -55,14 +61,71 @@ fn bounds_by_diff(before: [List<u8>], after: [List<u8>]) -> Bounds {
   bounds + [after.size]
 }
 
+// Returns an original's bounds, and the cells where a change of the session's could land in the
+// wrong block: those that we're unsure of in either version, where the user has made an edit.
+fn read_original(seeded: [List<u8>], session: [List<u8>], text: [List<u8>]) -> (Bounds, Set<Size>) {
+  edits = hunks(seeded, text)
+  ours = bounds_of(seeded, text, edits)
+  if text == seeded or text == session { return (ours, Set()) }
+
+  changes = hunks(seeded, session)
+  theirs = bounds_of(seeded, session, changes)
+  if bounds_of_mix(seeded, session, theirs, text) is some(mixed) { return (mixed, Set()) }
+
+  var doubtful = Set<Size>()
+  for part in unsure_parts(seeded, text, edits) + unsure_parts(seeded, session, changes) {
+    // The gaps at both ends are included.
+    (from, end) = (2 * part.from, 2 * part.end + 1)
+    lines = text[ours[from]..ours[end]]
+    if lines != seeded[part.from..part.end] and lines != session[theirs[from]..theirs[end]] {
+      for cell in from..end { doubtful.add(cell) }
+    }
+  }
+
+  (ours, doubtful)
+}
+
+// The blocks whose lines may belong to another block in the later text. That's so where a hunk
+// straddles two blocks, or has a line that seems to have moved, as a block's name does if the diff
+// has taken that block for its neighbor.
+fn unsure_parts(before: [List<u8>], after: [List<u8>], changes: [Hunk]) -> List<Span> {
+  (earlier, later) = (Outline(before), Outline(after))
+  landmarks = unique_lines(before).intersection(unique_lines(after))
+  parts = changes.filter_map(hunk => {
+    has_moved = before[hunk.removed.from..hunk.removed.end].any(line => landmarks.has(line))
+      or after[hunk.added.from..hunk.added.end].any(line => landmarks.has(line))
+
+    // Which of its lines became which is a guess too.
+    is_paired = not hunk.removed.is_empty() and not hunk.added.is_empty()
+    depths = [
+      earlier.straddled(hunk.removed, by_either_end: is_paired),
+      later.straddled(hunk.added, by_either_end: is_paired),
+      if has_moved { earlier.enclosing(hunk.removed) } else { none },
+    ]
+
+    (hunk.removed, try depths.filter_map(depth => depth).min())
+  })
+
+  earlier.widened(parts)
+}
+
+fn unique_lines(lines: [List<u8>]) -> Set<List<u8>> {
+  var counts = Map<List<u8>, Int>()
+  for line in lines { counts.increment(line) }
+  counts.retain((_, count) => count == 1)
+  Set.of(counts.keys())
+}
+
 // Reads a text as the seeded version with some of the session's changes, if that's what it is.
 // Among repeated lines a diff could read those as other changes, and they'd be offered a second
 // time.
-fn bounds_of_mix(seeded: [List<u8>], session: [List<u8>], text: [List<u8>]) -> Bounds? {
-  if text == seeded or text == session { return none }
-
+fn bounds_of_mix(
+  seeded: [List<u8>],
+  session: [List<u8>],
+  theirs: Bounds,
+  text: [List<u8>],
+) -> Bounds? {
   // For each bound, the lines at which it could be, each with where the bound before it is then.
-  theirs = bounds_by_diff(seeded, session)
   var reached: List<Map<Size, Size>> = [Map.of_pairs([(0, 0)])]
   for cell in 0..theirs.size - 1 {
     versions = [seeded[cell / 2..(cell + 1) / 2], session[theirs[cell]..theirs[cell + 1]]]
@@ -94,9 +157,9 @@ fn contents(text: [u8]) -> List<List<u8>> {
   text_lines.split(text).map(line => content_of(line.whole.of(text)))
 }
 
-fn fates_of(before: [List<u8>], after: [List<u8>]) -> List<Fate> {
+fn fates_of(before: [List<u8>], after: [List<u8>], changes: [Hunk]) -> List<Fate> {
   var fates = List<Fate>(), next: Size = 0
-  for hunk in hunks(before, after) {
+  for hunk in changes {
     while fates.size < hunk.removed.from {
       fates.push(Fate { at: next })
       next += 1
@@ -135,23 +198,44 @@ fn hunks(before: [List<u8>], after: [List<u8>]) -> List<Hunk> {
   }
 
   // A block among repeated lines, such as blank ones, can be found in several places. Taking the
-  // last each time gives it the same key in every version.
+  // last of the best each time gives it the same key in every version.
   var limit = before.size
   for edit hunk in reverse found {
-    while hunk.removed.end < limit and hunk.can_slide(before, after) {
-      hunk = Hunk { removed: one_later(hunk.removed), added: one_later(hunk.added) }
+    while hunk.removed.end < limit and hunk.can_slide(before, after) { hunk = hunk.moved(1) }
+    limit = hunk.removed.from
+  }
+
+  outlines = (Outline(before), Outline(after))
+  var floor: Size = 0
+  for edit hunk in found {
+    var earlier = hunk
+    while earlier.removed.from > floor and earlier.moved(-1).can_slide(before, after) {
+      earlier = earlier.moved(-1)
+      if earlier.raggedness(outlines.0, outlines.1) < hunk.raggedness(outlines.0, outlines.1) {
+        hunk = earlier
+      }
     }
 
-    limit = hunk.removed.from
+    floor = hunk.removed.end
   }
 
   found
 }
 
+// Whether it's the same change a line further on.
 fn Hunk.can_slide(self, before: [List<u8>], after: [List<u8>]) -> Bool {
   if @removed.is_empty() { return after[@added.from] == after[@added.end] }
 
   @added.is_empty() and before[@removed.from] == before[@removed.end]
 }
 
-fn one_later(span: Span) -> Span { Span { from: span.from + 1, end: span.end + 1 } }
+fn Hunk.moved(self, lines: Int) -> Hunk {
+  Hunk {
+    removed: Span { from: @removed.from + lines, end: @removed.end + lines },
+    added: Span { from: @added.from + lines, end: @added.end + lines },
+  }
+}
+
+fn Hunk.raggedness(self, before: Outline, after: Outline) -> Int {
+  if @removed.is_empty() { after.raggedness(@added) } else { before.raggedness(@removed) }
+}
