@@ -80,3 +80,10 @@ for options in ([], ["--no-wait"]):
     run.answer("Merge it?", "y\n")
     assert run.exit_code() == 0
     assert rc.read_text() == "a = 2\n"
+
+# What was typed for the program and left unread answers nothing, even if it has no Enter yet.
+run = Run("ahead", "echo ready; read line; echo a=2 > ~/.rc")
+run.answer("ready", "y\ny\ny")
+run.answer("Merge it?", "\nn\n")
+assert run.exit_code() == 0
+assert rc.read_text() == "a = 1\n"
