@@ -230,6 +230,27 @@ test "input that was meant for the program accepts nothing" with scenarios {
   })
 }
 
+type Keystroke = y | a | n | q | two | enter
+
+test "nor does anything that was typed before the first question" (keys: [Keystroke; 5])
+    with scenarios {
+  with_machine(() => {
+    process = start_command("run -s .config --session /s paint dark", has_terminal: true)
+    for key in keys {
+      process.type_text(match key {
+        :two => "2"
+        :enter => "\n"
+        else => key.name
+      })
+    }
+
+    expect becomes_true(1m, () => process.terminal_output().contains("Merge it?"))
+    process.type_text("\nn\n\n")
+    expect process.wait_for_exit(1m) == 0
+    expect original() == mine and not has_session()
+  })
+}
+
 test "an edit made while the question is open isn't overwritten" with scenarios {
   with_machine(() => {
     process = start_command("run -s .config --session /s paint dark", has_terminal: true)
