@@ -2,7 +2,8 @@
 // program that was tried.
 import io
 import system
-import unix { Stderr }
+import tasks
+import unix { Stderr, Terminal }
 import ./report
 import ./rules { Item, Request }
 
@@ -20,12 +21,23 @@ pub fn ask(items: [Item]) -> Decision {
   // It isn't complete if the user quit, or the input ended.
   claim if succeeds and result.is_complete { read_answer never failed }
 
+  drop_typed_input()
   var request = Request { overwrites: true }
   ask_all(items, edit request.numbers) catch Quit(_) {
     return Decision { request, is_complete: false }
   }
 
   Decision { request, is_complete: true }
+}
+
+// What's waiting in the terminal was typed before there was a question. It takes raw mode to get at
+// a line that has no Enter yet.
+fn drop_typed_input() {
+  if not Terminal.is_terminal(:input) { return }
+
+  switched = Terminal.set_input_mode(:raw)
+  while tasks.limit_waits(10ms, () => Stdin.read(4096)) is :ok(_) {}
+  if switched is :done(before) { _ = Terminal.set_input_mode(before) }
 }
 
 spec fn is_allowed(items: [Item], number: Int) -> Bool {
