@@ -49,6 +49,12 @@ XDG_CONFIG_HOME="$HOME/../repo" XDG_DATA_HOME="$HOME/data" XDG_STATE_HOME=relati
 printf "$here/v/home%s\n" '' /.config /data /.local/state /.cache > expected
 for run in idle-1 idle-2 home; do diff expected v/$run/seen; done
 
+# So has a list of paths.
+KUBECONFIG="$HOME/.rc:/etc/kube" expect_exit 0 "$PROGRAM" run -s .rc --session k --idle-args '-c :' sh -c '
+  echo "a = 5" > "${KUBECONFIG%:*}"; echo "$KUBECONFIG"'
+expect_text repo/rc 'a = 1'
+expect_text out "$here/k/home/.rc:/etc/kube"
+
 # Nothing but a session is discarded, and an existing folder doesn't become one.
 expect_exit 2 "$PROGRAM" discard repo
 expect_exit 2 "$PROGRAM" run --session repo true
