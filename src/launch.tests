@@ -1,0 +1,34 @@
+import system { FakeEnv }
+
+with Env = FakeEnv.new()
+
+// The value that a program gets, if we inherited this one.
+fn given(variable: Str, value: Str) -> Text {
+  Env.vars[variable] = value
+  homes = Homes { throwaway: "/t", real: ["/ann"], seeded: Set.of([".tool"]) }
+  program = Program(system.any_setting("tool"), homes)
+  program.variables.first_where(each => each.name == system.any_setting(variable))?.value else value
+}
+
+table Place | path: Str {
+  seeded    | "/ann/.tool"
+  unseeded  | "/ann/other"
+  elsewhere | "/etc/tool"
+  empty     | ""
+}
+
+test "each path of a list is moved as it would be alone, so none leads to a seeded original" (
+  places: List<Place>,
+) {
+  variable = each("KUBECONFIG", "TOOL_PATH")
+  paths = given(variable, places.map(place => place.path).join(":"))
+  expect not paths.contains("/ann/.tool")
+  expect paths == places.map(place => given(variable, place.path)).join(":")
+}
+
+test "some variables stay, even if their paths were seeded" {
+  variable = each("PATH", "PKG_CONFIG_PATH", "XDG_RUNTIME_DIR")
+  value = each("/ann/.tool", "/ann/.tool:/usr")
+  expect given(variable, value) == value
+  expect given("BACKUP", "host:/ann/.tool") == "host:/ann/.tool"
+}
