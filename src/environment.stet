@@ -12,7 +12,7 @@ const usual: List<(Text, Text)> = [
 // `real` has the folders that the throwaway home stands in for, with the first to try first.
 pub data Homes { throwaway: Text, real: List<Text>, seeded: Set<Text> }
 
-// Returns the variables to set, given those that we inherited.
+// Returns the variables to set to a single path, given those that we inherited.
 pub fn redirections(inherited: Map<Text, Text>, homes: Homes) -> Map<Text, Text> {
   // HOME and the XDG folders are always set, whatever was inherited.
   claim result.get("HOME") == homes.throwaway
@@ -26,12 +26,7 @@ pub fn redirections(inherited: Map<Text, Text>, homes: Homes) -> Map<Text, Text>
 
   var moved = Map<Text, Text>.of_pairs(usual)
   for variable, value in inherited {
-    if not value.starts_with("/") or value.has(':') or variable is "PWD" | "OLDPWD" | "PATH" {
-      continue
-    }
-
-    name = homes.real.filter_map(folder => names.below(folder, value)).first() else continue
-    if moved.has(variable) or names_settings(variable) or homes.seeded.has(name) {
+    if not value.has(':') and name_to_move(variable, value, homes) is some(name) {
       moved[variable] = name
     }
   }
@@ -44,10 +39,42 @@ spec fn is_in(folder: [u8], path: [u8]) -> Bool {
   folder.is_empty() or path == folder or (folder + "/").is_prefix_of(path)
 }
 
+// Returns the variables that hold a list of paths, as KUBECONFIG can, with each path moved as it
+// would be alone.
+pub fn moved_lists(inherited: Map<Text, Text>, homes: Homes) -> Map<Text, Text> {
+  var moved = Map<Text, Text>()
+  for variable, value in inherited {
+    paths = value.split(':').list()
+    if paths.size < 2 or not paths.all(path => path.is_empty() or path.starts_with("/")) {
+      continue
+    }
+
+    moved[variable] = paths
+      .map(path => match name_to_move(variable, path, homes) {
+        some(name) => names.join(homes.throwaway, name)
+        none => Text(path)
+      })
+      .join(":")
+  }
+
+  moved
+}
+
+// Returns a path's name below the real home, unless the variable is to keep that path.
+fn name_to_move(variable: Str, path: Str, homes: Homes) -> Text? {
+  stays =
+    variable is "PWD" | "OLDPWD" | "PATH" | "XDG_RUNTIME_DIR" or variable.starts_with("PKG_CONFIG")
+  if stays or not path.starts_with("/") { return none }
+
+  name = try homes.real.filter_map(folder => names.below(folder, path)).first()
+  is_usual = usual.any(each => each.0 == variable)
+  if is_usual or names_settings(variable) or homes.seeded.has(name) { name } else { none }
+}
+
 // Whether a variable tells some program where its settings are, which would lead it past HOME.
 // Other paths in the real home, such as a toolchain's, have to go on working.
 fn names_settings(variable: Str) -> Bool {
-  (variable.contains("CONFIG") and not variable.starts_with("PKG_CONFIG"))
+  variable.contains("CONFIG")
     or (variable.ends_with("RC") and not variable.ends_with("SRC"))
     or variable.ends_with("HISTFILE")
     or variable is "ZDOTDIR" | "GNUPGHOME"

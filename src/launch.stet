@@ -21,6 +21,9 @@ pub fn Program.new(name: Setting, homes: Homes) -> Program {
     Map.of_pairs(Env.names().filter_map(variable => { (variable, "{try Env.get_any(variable)}") }))
 
   var values = environment.redirections(inherited, homes)
+  for variable, paths in environment.moved_lists(inherited, homes) {
+    if not values.has(variable) { values[variable] = paths }
+  }
 
   // Without this, a program with a window would look for its key to the display in the wrong home.
   if inherited.has("DISPLAY")
