@@ -128,3 +128,11 @@ test "it matters which of two groups with one name a setting is in" {
 test "other formats are still compared as they're written" {
   expect offered("a.ini", "a = 'x'\n", "a = \"x\"\n") == [`a: 'x' -> "x"`]
 }
+
+test "git's names are the same in any case, apart from a subsection's" {
+  (seeded, mine) = ("[user]\nname = A\n", "[user]\nname = A\n[init]\ndefaultBranch = trunk\n")
+  expect offered(".gitconfig", seeded, seeded + "[init]\ndefaultbranch = main\n", mine)
+    == ["[init] defaultbranch: (nothing) -> main, but the original has trunk"]
+  expect not is_only_layout(".gitconfig", "[remote \"a\"]\nurl = u\n", "[remote \"A\"]\nurl = u\n")
+  expect not is_only_layout("a.ini", "a = 1\n", "A = 1\n")
+}
