@@ -136,3 +136,30 @@ test "git's names are the same in any case, apart from a subsection's" {
   expect not is_only_layout(".gitconfig", "[remote \"a\"]\nurl = u\n", "[remote \"A\"]\nurl = u\n")
   expect not is_only_layout("a.ini", "a = 1\n", "A = 1\n")
 }
+
+data GitSetting { section: [Bool; 4], name: [Bool; 6] }
+
+fn in_case(word: Str, capitals: [Bool]) -> Text {
+  List
+    .filled_by(word.size, at => {
+      if capitals[at] { word[at..=at].upper_ascii() } else { word[at..=at].lower_ascii() }
+    })
+    .join("")
+}
+
+fn GitSetting.text(self, value: Str) -> Text {
+  "[{in_case("core", @section)}]\n\t{in_case("editor", @name)} = {value}\n"
+}
+
+test "however each version of git's config names a setting, it's one setting" (
+  seeded: GitSetting,
+  session: GitSetting,
+  mine: GitSetting,
+) {
+  path = each(".gitconfig", ".config/git/config", ".gitconfig.local", "work.gitconfig")
+  (before, after) = (seeded.text("ed"), session.text("vi"))
+  expect is_only_layout(path, before, session.text("ed") + "\n")
+  expect merge_text(path, before, after, original: mine.text("ed")) == mine.text("vi")
+  expect offered(path, before, after, mine.text("nano")) is [item]
+    and item.ends_with("ed -> vi, but the original has nano")
+}
