@@ -23,12 +23,20 @@ pub fn extension(path: Str) -> Text {
   name.cut_last('.').1 else name[..]
 }
 
+fn is_gits(path: Str) -> Bool {
+  name = names.file_name(path)
+  name.starts_with(".gitconfig")
+    or name.ends_with("gitconfig")
+    or ["/git/config", "/.git/config"].any(ending => "/{path}".ends_with(ending))
+}
+
 fn candidates(path: Str) -> List<Format> {
   match extension(path)[..] {
     "json" | "jsonc" => [:json, :json_list]
     "yaml" | "yml" => [:yaml]
     "toml" => [:toml]
     "ini" => [:json, :ini(:plain)]
+    _ if is_gits(path) => [:ini(:git)]
     "conf" | "cfg" | "config" => [:json, :json_list, :ini(:plain), :ini(:spaced)]
     else => [:json, :json_list, :ini(:plain)]
   }

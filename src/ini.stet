@@ -5,6 +5,7 @@ import ./text_lines { Line, blank }
 
 pub type Dialect =
   | plain   // name = value, in [sections]
+  | git     // the same, but case makes no difference to a name
   | spaced  // name value, with no sections
 
 // Returns none unless every line is a setting, a section's header, a comment or blank.
@@ -16,12 +17,12 @@ pub fn parse(text: [u8], dialect: Dialect) -> Document? {
 
     if content[0] == '[' and dialect is not :spaced {
       header = try read_header(text, line)
-      section = key_below(top, header.body.of(text))
+      section = key_below(top, dialect.meaning_of(header.body.of(text)))
       parsed.add(section, header)
     } else {
       (name, setting) = try read_setting(text, line, dialect)
       unread = setting.lines.end
-      parsed.add(key_below(section, name.of(text)), setting)
+      parsed.add(key_below(section, dialect.meaning_of(name.of(text))), setting)
     }
   }
 
@@ -31,11 +32,19 @@ pub fn parse(text: [u8], dialect: Dialect) -> Document? {
   parsed
 }
 
+// The case of a subsection, which is in quotes, counts even to git.
+fn Dialect.meaning_of(self, name: [u8]) -> List<u8> {
+  if self is not :git { return copy name }
+
+  quote = name.find_or_end('"')
+  name[..quote].lower_ascii() + name[quote..]
+}
+
 fn read_header(text: [u8], line: Line) -> Entry? {
   body = text_lines.without_comment(text, line.content, needs_space: false)
   if not body.of(text).ends_with("]") or body.of(text).size < 3 { return none }
 
-  Entry { value: none, lines: line.whole, body, written: body }
+  Entry { value: none, lines: line.whole, body, written: body, name: body }
 }
 
 // What a name can't have outside quotes, since a line with one of these is more likely code.
@@ -45,7 +54,7 @@ const code_marks = ascii_set(`(){};&|<>`)
 fn read_setting(text: [u8], line: Line, dialect: Dialect) -> (Span, Entry)? {
   content = line.content.of(text)
   separator = line.content.from + try match dialect {
-    :plain => content.find('=')
+    :plain | :git => content.find('=')
     :spaced => if line.indent() == 0 { content.find_in(blank) } else { none }
   }
 
@@ -64,6 +73,7 @@ fn read_setting(text: [u8], line: Line, dialect: Dialect) -> (Span, Entry)? {
     lines: Span { from: line.whole.from, end: text_lines.next_line(text, end) },
     body: Span { from: name.from, end },
     written,
+    name,
   }
 
   (name, entry)
