@@ -163,3 +163,14 @@ test "however each version of git's config names a setting, it's one setting" (
   expect offered(path, before, after, mine.text("nano")) is [item]
     and item.ends_with("ed -> vi, but the original has nano")
 }
+
+test "what looks like a comment after an INI value can be part of it" {
+  (seeded, session) = ("[D]\nName=Issue # 1\nX=1\n", "[D]\nName=Issue # 2\nX=2\n")
+  expect offered("a.desktop", seeded, session)
+    == ["[D] Name: Issue # 1 -> Issue # 2", "[D] X: 1 -> 2"]
+  expect merge_text("a.desktop", seeded, session) == session
+
+  // To git it never is, and a comment that's only kept or dropped isn't offered in any file.
+  expect is_only_layout(".gitconfig", "[a]\nb = 1 # c\n", "[a]\nb = 1 # d\n")
+  expect offered("a.ini", "a = 1 # c\nb = 1 # d\n", "a = 2 # c\nb = 1\n") == ["a: 1 -> 2"]
+}
