@@ -174,3 +174,30 @@ test "what looks like a comment after an INI value can be part of it" {
   expect is_only_layout(".gitconfig", "[a]\nb = 1 # c\n", "[a]\nb = 1 # d\n")
   expect offered("a.ini", "a = 1 # c\nb = 1 # d\n", "a = 2 # c\nb = 1\n") == ["a: 1 -> 2"]
 }
+
+table Word | text: Str {
+  letter   | "a"
+  digit    | "1"
+  hash     | "#"
+  color    | "#fff"
+  quoted   | `"b # c"`
+}
+
+data Phrase { first: Word, rest: [Word?; 3] }
+
+fn Phrase.text(self) -> Text {
+  @first.text + @rest.filter_map(word => " {(try word).text}").join("")
+}
+
+test "a value with a # is merged whole, for a reader that knows no such comments" (
+  before: Phrase,
+  after: Phrase,
+) {
+  // Without one, the session may only have dropped a comment, which stays.
+  if after.first is not :hash and not after.rest.has(:hash) { return }
+
+  (path, separator) = each(("a.ini", " = "), ("a.conf", " "))
+  seeded = "k{separator}{before.text()}\nn{separator}1\n"
+  session = "k{separator}{after.text()}\nn{separator}2\n"
+  expect merge_text(path, seeded, session) == session
+}
