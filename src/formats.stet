@@ -10,7 +10,7 @@ import ./yaml
 // A file's bytes, or none if there's no such file.
 pub type Contents = List<u8>?
 
-pub type Format = json | json_list | yaml | toml | ini(ini.Dialect) | lines
+pub type Format = json | json_list | yaml | toml | ini(ini.Dialect, ini.Hash) | lines
 
 pub fn is_text(contents: Contents) -> Bool { not (contents else []).has(0) }
 
@@ -35,10 +35,15 @@ fn candidates(path: Str) -> List<Format> {
     "json" | "jsonc" => [:json, :json_list]
     "yaml" | "yml" => [:yaml]
     "toml" => [:toml]
-    "ini" => [:json, :ini(:plain)]
-    _ if is_gits(path) => [:ini(:git)]
-    "conf" | "cfg" | "config" => [:json, :json_list, :ini(:plain), :ini(:spaced)]
-    else => [:json, :json_list, :ini(:plain)]
+    "ini" => [:json, :ini(:plain, :comment)]
+    _ if is_gits(path) => [:ini(:git, :comment)]
+    "conf" | "cfg" | "config" => [
+      :json,
+      :json_list,
+      :ini(:plain, :comment),
+      :ini(:spaced, :comment),
+    ]
+    else => [:json, :json_list, :ini(:plain, :comment)]
   }
 }
 
@@ -49,7 +54,13 @@ pub fn is_yaml(path: Str) -> Bool { candidates(path) is [:yaml] }
 pub fn choose(path: Str, seeded: Contents, session: Contents) -> Format? {
   if session is none or not is_text(seeded) or not is_text(session) { return none }
 
-  for format in candidates(path) {
+  for candidate in candidates(path) {
+    format: Format = match candidate {
+      :ini(dialect, _) if ini.has_new_remark(seeded else [], session else [], dialect) =>
+        :ini(dialect, :value)
+      else => candidate
+    }
+
     before = format.parse(seeded, seeded) else continue
     after = format.parse(session, seeded) else continue
     changed = document.differences(before, after)
@@ -80,7 +91,7 @@ pub fn Format.parse(
     :json_list => jsonc.parse_list(text)
     :yaml => yaml.parse(text, added: text.size - (contents else []).size)
     :toml => toml.parse(text)
-    :ini(dialect) => ini.parse(text, dialect)
+    :ini(dialect, hash) => ini.parse(text, dialect, hash)
     :lines => plain_lines.parse(text, with_last_line_ended(seeded else []), session)
   }
 }

@@ -8,9 +8,42 @@ pub type Dialect =
   | git     // the same, but case makes no difference to a name
   | spaced  // name value, with no sections
 
+// What a # after a value begins. To some readers it's a comment, and to others more of the value.
+pub type Hash = comment | value
+
 // Returns none unless every line is a setting, a section's header, a comment or blank.
-pub fn parse(text: [u8], dialect: Dialect) -> Document? {
-  var parsed = Document.new(copy text), section = top, unread: Size = 0
+pub fn parse(text: [u8], dialect: Dialect, hash: Hash = :comment) -> Document? {
+  var parsed = Document.new(copy text)
+  for (key, entry) in try read_entries(text, dialect, hash) { parsed.add(key, entry) }
+
+  // Without an =, a repeated word is a command or begins a block, as in `Host example`.
+  if dialect is :spaced and parsed.entries.any((_, entry) => entry.is_ambiguous) { return none }
+
+  parsed
+}
+
+// Programs keep or drop comments, but don't write them on a setting that was there. So one that's
+// new in the session may well be part of the value. Only to git is it sure not to be.
+pub fn has_new_remark(seeded: [u8], session: [u8], dialect: Dialect) -> Bool {
+  if dialect is :git or not session.has('#') { return false }
+
+  before = Set.of(remarks(seeded, dialect))
+  known = Set.of(before.map(each => copy each.0))
+  remarks(session, dialect).any(each => {
+    not each.1.is_empty() and known.has(each.0) and not before.has(each)
+  })
+}
+
+// Each setting, with the comment after its value. That's empty if it has none.
+fn remarks(text: [u8], dialect: Dialect) -> List<(Key, List<u8>)> {
+  entries = read_entries(text, dialect, :comment) else return []
+  entries
+    .filter(each => not each.1.is_group())
+    .map(((key, entry)) => (copy key, copy text[entry.written.end..entry.lines.end].trim()))
+}
+
+fn read_entries(text: [u8], dialect: Dialect, hash: Hash) -> List<(Key, Entry)>? {
+  var entries = List<(Key, Entry)>(), section = top, unread: Size = 0
   for line in text_lines.split(text) {
     content = line.content.of(text)
     if line.whole.from < unread or content.is_empty() or content[0] is '#' | ';' { continue }
@@ -18,18 +51,15 @@ pub fn parse(text: [u8], dialect: Dialect) -> Document? {
     if content[0] == '[' and dialect is not :spaced {
       header = try read_header(text, line)
       section = key_below(top, dialect.meaning_of(header.body.of(text)))
-      parsed.add(section, header)
+      entries.push((section, header))
     } else {
-      (name, setting) = try read_setting(text, line, dialect)
+      (name, setting) = try read_setting(text, line, dialect, hash)
       unread = setting.lines.end
-      parsed.add(key_below(section, dialect.meaning_of(name.of(text))), setting)
+      entries.push((key_below(section, dialect.meaning_of(name.of(text))), setting))
     }
   }
 
-  // Without an =, a repeated word is a command or begins a block, as in `Host example`.
-  if dialect is :spaced and parsed.entries.any((_, entry) => entry.is_ambiguous) { return none }
-
-  parsed
+  entries
 }
 
 // The case of a subsection, which is in quotes, counts even to git.
@@ -51,7 +81,7 @@ fn read_header(text: [u8], line: Line) -> Entry? {
 const code_marks = ascii_set(`(){};&|<>`)
 
 // Returns where the setting's name is, and its entry.
-fn read_setting(text: [u8], line: Line, dialect: Dialect) -> (Span, Entry)? {
+fn read_setting(text: [u8], line: Line, dialect: Dialect, hash: Hash) -> (Span, Entry)? {
   content = line.content.of(text)
   separator = line.content.from + try match dialect {
     :plain | :git => content.find('=')
@@ -64,7 +94,7 @@ fn read_setting(text: [u8], line: Line, dialect: Dialect) -> (Span, Entry)? {
   }
 
   from = text.skip(separator + 1, blank)
-  end = try end_of_value(text, from)
+  end = try end_of_value(text, from, hash)
   written = Span { from, end }
   if written.of(text).ends_with("\{") { return none }
 
@@ -80,12 +110,14 @@ fn read_setting(text: [u8], line: Line, dialect: Dialect) -> (Span, Entry)? {
 }
 
 // A backslash at the end of a line continues the value on the next.
-fn end_of_value(text: [u8], from: Size) -> Size? {
+fn end_of_value(text: [u8], from: Size, hash: Hash) -> Size? {
   var at = from
   loop {
     next = text_lines.next_line(text, at)
     rest = text_lines.trimmed(text, Span { from: at, end: next })
     if not rest.of(text).ends_with("\\") {
+      if hash is :value { return rest.end }
+
       return text_lines.without_comment(text, rest, needs_space: true).end
     }
 

@@ -175,7 +175,7 @@ fn edits(format: Format, selection: Selection) -> List<Splice> {
     :json_list => json_edits.for_list(selection)
     :yaml => line_edits.for_group(selection, :indentation)
     :toml => toml_edits.for_file(selection)
-    :ini(_) => line_edits.for_group(selection, :sections)
+    :ini(_, _) => line_edits.for_group(selection, :sections)
     :lines => line_edits.for_plain_lines(selection)
   }
 }

@@ -21,7 +21,7 @@ pub fn broken_by(path: Str, versions: Versions, merged: [u8]) -> Language? {
     "yaml" | "yml" | "jsonl" | "ndjson" => false
     else => jsonc.begins_with_bracket(original)
       and jsonc.is_loosely_json(original)
-      and formats.choose(path, versions.seeded, versions.session) is not some(:ini(_))
+      and formats.choose(path, versions.seeded, versions.session) is not some(:ini(_, _))
   }
 
   session = versions.session else []
