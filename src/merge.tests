@@ -103,3 +103,12 @@ test "where there's no telling which table a line is in, it has no single place"
   expect offered("a.toml", a, a.replace("true", "1"), b + off)
     == ["line 2: on = true -> on = 1, but the original has no single place for it"]
 }
+
+test "a comment that I added meanwhile makes a conflict, if it would go with its setting" {
+  (seeded, mine) = ("a = 1\nb = [1]\nc = 1\n", "a = 1 # keep\nb = [\n1, # why\n]\nc = 1 # stays\n")
+  expect offered("a.toml", seeded, "b = [2]\nc = 2\n", mine) == [
+    "b: [1] -> [2], but the original has # why",
+    "c: 1 -> 2",
+    "a: 1 -> (nothing), but the original has # keep",
+  ]
+}
