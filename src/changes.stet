@@ -1,6 +1,7 @@
 // Works out what a session changed in one file.
 import codec
 import sha256
+import ./comments
 import ./document { Document, Key, top }
 import ./formats { Contents, Format }
 import ./rules { History, Item, Standing, Value }
@@ -83,6 +84,7 @@ fn by_setting(path: Str, versions: Versions, format: Format, first_number: Size)
   first_idle = first else second else seeded
   second_idle = second else first_idle
 
+  new_comments = original.map(parsed => comments.added(format, seeded, parsed)) else []
   var items = List<Item>()
   keys = document.differences(seeded, session)
   for at, key in keys {
@@ -107,6 +109,15 @@ fn by_setting(path: Str, versions: Versions, format: Format, first_number: Size)
       original_meaning,
       churn: history.churn(),
       standing: rules.standing(history.seeded, history.session, original_meaning),
+    }
+
+    // A comment is an edit too, and the conflict shows it in the place of a value.
+    if item.standing is :clean and original is some(parsed) {
+      lost = new_comments.filter(comment => comment.goes_with(key, format, parsed, session))
+      if not lost.is_empty() {
+        item.standing = :conflict
+        item.original = lost.map(comment => copy comment.text).join("\n".bytes)
+      }
     }
 
     // A line that we can't place may only seem to be there already.
