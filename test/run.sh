@@ -121,3 +121,12 @@ expect_exit 0 "$PROGRAM" merge s --all
 (sleep 60 & echo $! > bystander; exec "$PROGRAM" run true 2> err)
 expect_text err 'Nothing changed'
 kill "$(cat bystander)"
+
+# Removing one copy of a folder that was seeded under two names leaves the original of the other.
+mkdir -p twice/.vim
+echo 'set x' > twice/.vim/rc
+ln -s .vim twice/.nvim
+expect_exit 0 "$PROGRAM" run -f twice -s . --session twice.s --idle-args '-c :' sh -c 'rm -r ~/.nvim'
+expect_exit 1 "$PROGRAM" merge twice.s --all
+expect_text out '.nvim/rc: file removed, but .vim/rc is the same file'
+expect_text twice/.vim/rc 'set x'
