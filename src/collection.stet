@@ -85,6 +85,23 @@ pub fn Collection.read(self, name: Str) -> List<u8>? {
   file.read_all()
 }
 
+// Where a name leads, once every link has been followed. Returns none if that's nowhere that we can
+// reach.
+pub fn Collection.target_of(self, name: Str) -> Text? {
+  io.real_path(@path_of(name)) catch io.Error {
+    reason: :missing | :not_folder | :denied | :invalid,
+    ..,
+  } {
+    none
+  }
+}
+
+// What would go if the name were removed, which for a link is only the link.
+pub fn Collection.place_of(self, name: Str) -> Text? {
+  folder = try @target_of(names.folders_above(name).last() else "")
+  names.join(folder, names.file_name(name))
+}
+
 // Saves a file whole, unless it no longer has what was `seen`. `new_mode` is for a file that's new.
 pub fn Collection.replace(self, name: Str, seen: List<u8>?, contents: [u8], new_mode: Mode) {
   claim never uses files except [Snapshot.replace_if_unchanged]

@@ -104,7 +104,7 @@ fn objection(item: Item, conflict: Str) -> Text {
   match item.standing {
     :clean | :present => ""
     :conflict => ", but {conflict}"
-    :blocked(reason) => ", but {reason}"
+    :blocked(reason) => ", but {safe(reason)}"
   }
 }
 

@@ -44,7 +44,28 @@ pub fn of(opened: Session) -> Survey {
     found.items += items_in(originals, name, versions, churn, found.items.size + 1)
   }
 
+  protect_kept_files(edit found.items, originals, home.files)
   found
+}
+
+// Links can give an original several names, and each is seeded as a copy of its own. Removing one
+// of those mustn't take away a file that the session has `kept`.
+fn protect_kept_files(edit items: [Item], originals: Collection, kept: Set<Text>) {
+  if items.all(item => kept.has(item.path)) { return }
+
+  var kept_names = Map<Text, Text>()
+  for name in kept {
+    if originals.place_of(name) is some(place) { kept_names[place] = name }
+    if originals.target_of(name) is some(target) { kept_names[target] = name }
+  }
+
+  for edit item in items {
+    if kept.has(item.path) or item.standing is not (:clean | :conflict) { continue }
+
+    if originals.place_of(item.path) is some(place) and kept_names.get(place) is some(other) {
+      item.standing = :blocked("{other} is the same file, and the session kept that")
+    }
+  }
 }
 
 // A file that's churn by its name is one item, whatever is in it.

@@ -20,6 +20,7 @@ for links in \
   'ln -s a b' \
   'mkdir b && ln -s ../a/rc b/rc' \
   'mv a ../repo && ln -s ../repo/a a && ln -s ../repo/a b' \
+  'mv a/rc ../repo && ln -s ../../repo/rc a && ln -s a b' \
   'mkdir b && ln a/rc b/rc'
 do
   for session in '. rm a/rc' '. rm -r b' '. mv b c' 'a mv a b'; do
