@@ -112,3 +112,8 @@ test "a comment that I added meanwhile makes a conflict, if it would go with its
     "a: 1 -> (nothing), but the original has # keep",
   ]
 }
+
+test "a last line that's replaced gains no ending that neither version has" {
+  (seeded, session) = each(("abc", "def"), ("YWI=", "Y2Q="))
+  expect merge_text("token", seeded, session) == session
+}
