@@ -161,6 +161,16 @@ test "accepting everything in any script gives the session's" (
   expect helpers.merge_text("script", seeded, session) == session
 }
 
+test "so it does if neither ends its last line, and the session has replaced that" (
+  before: List<Word>,
+  after: List<Word>,
+) {
+  ending = each("\n", "\r\n")
+  seeded = "top{ending}" + before.map(word => "{word}{ending}").join("") + "old"
+  session = "top{ending}" + after.map(word => "{word}{ending}").join("") + "new"
+  expect helpers.merge_text("script", seeded, session) == session
+}
+
 // Merges the items that `picks` marks, and then all that are still offered.
 fn merged_in_two_goes(seeded: Str, session: Str, picks: [Bool]) -> Text {
   versions = versions_of(seeded, session, seeded)
