@@ -134,13 +134,10 @@ fn with_changes(path: Str, versions: Versions, accepted: [Item]) -> Contents fai
   (format, selection) =
     selected(path, versions, accepted) else panic("it has settings, and none of these is blocked")
   file = versions.original else []
-  var text = spliced(file, selection.original, edits(format, selection))
-
-  // A block of text that ends the session's file without a line break has to end this one so too.
-  if format is :yaml
-      and versions.session?.last() != '\n'
-      and not reads_back(format, selection, text) {
-    text.truncate((text.strip_suffix(formats.line_ending(text)) else text[..]).size)
+  splices = edits(format, selection)
+  var text = spliced(file, selection.original, splices)
+  if versions.session?.last() != '\n' and drops_ending(format, selection, file, splices, text) {
+    text.truncate(without_last_ending(text).size)
   }
 
   if not reads_back(format, selection, text) { fail Refusal.unfaithful }
@@ -148,6 +145,28 @@ fn with_changes(path: Str, versions: Versions, accepted: [Item]) -> Contents fai
   if formats.is_yaml(path) and strands_alias(versions, text) { fail Refusal.loose_alias }
 
   text
+}
+
+// Whether the merged `text` is to end without a line break, given that the session's file does.
+fn drops_ending(
+  format: Format,
+  selection: Selection,
+  file: [u8],
+  splices: [Splice],
+  text: [u8],
+) -> Bool {
+  // A break would be part of a block of text.
+  if format is :yaml and not reads_back(format, selection, text) { return true }
+
+  // A last line that had none isn't given one for being replaced.
+  shorter = without_last_ending(text)
+  splices.any(each => each.span.from < file.size < each.span.end)
+    and reads_back(format, selection, shorter)
+    and kept_lines.are_kept(file, reach.of(format, selection), shorter)
+}
+
+fn without_last_ending(text: [u8]) -> [u8] {
+  text.strip_suffix(formats.line_ending(text)) else text
 }
 
 // Returns none if the file can only be taken whole, or the original isn't in its format.
