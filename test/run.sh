@@ -130,3 +130,12 @@ expect_exit 0 "$PROGRAM" run -f twice -s . --session twice.s --idle-args '-c :' 
 expect_exit 1 "$PROGRAM" merge twice.s --all
 expect_text out '.nvim/rc: file removed, but .vim/rc is the same file'
 expect_text twice/.vim/rc 'set x'
+
+# A path into the throwaway home is merged as one into the real home, even with its slashes escaped.
+cat > escaping <<'END'
+printf '{"folder": "%s"}\n' "$HOME/x" | sed 's,/,\\/,g' > ~/a.json
+END
+expect_exit 0 "$PROGRAM" run --session escaped sh escaping
+expect_exit 0 "$PROGRAM" merge escaped --all
+tr -d '\\' < home/a.json > plain
+expect_text plain "\"$here/home/x\""
