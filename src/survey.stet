@@ -1,10 +1,10 @@
 // Compares a session's home with what was seeded, a file at a time.
 import io
-import system
 import ./caches { Classifier }
 import ./changes { Versions }
 import ./collection { Collection }
 import ./formats { Contents }
+import ./home_paths
 import ./names
 import ./rules { Churn, Item }
 import ./session { Session, Skip, Stage }
@@ -110,11 +110,10 @@ pub fn session_versions(opened: Session, name: Str) -> Versions {
   }
 }
 
-// A path into the throwaway home would soon lead nowhere, so it's read as a path into the real one.
 fn as_left(opened: Session, stage: Stage, name: Str, seeded: Contents) -> Contents {
   contents = opened.read(stage, name)
-  throwaway = system.raw_name_bytes(opened.record.throwaway_home)
-  if not formats.is_text(contents) or (seeded else []).contains(throwaway) { return contents }
+  if not formats.is_text(contents) { return contents }
 
-  (try contents).replace(throwaway, system.raw_name_bytes(opened.record.real_home))
+  record = opened.record
+  home_paths.translated(try contents, seeded else [], record.throwaway_home, record.real_home)
 }
