@@ -12,3 +12,11 @@ try() {
 }
 
 seq 300000 | sed 's/.*/time=& level=info msg="a line of a log, which looks like a setting"/' | try log.txt
+
+value='"a value that is long enough for copying all of them again and again to take some time"'
+seq 200000 | sed "s/.*/k $value/" | try a.conf
+seq 200000 | sed "s/.*/k = $value/" | try a.toml
+seq 200000 | sed "s/.*/k: $value/" | try a.yml
+{ echo '{'; seq 200000 | sed "s/.*/\"k\": $value,/"; echo '}'; } | try a.json
+{ printf 'k = '; seq 300000 | sed 's/.*/\\"&\\",/' | tr -d '\n'; } | try quotes.ini
+{ printf 'k: a'; seq 300000 | sed 's/.*/\\"&\\",/' | tr -d '\n'; } | try quotes.yml
