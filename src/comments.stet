@@ -61,15 +61,15 @@ fn is_swappable(format: Format, parsed: Document, key: Key) -> Bool {
 const before_comment = ascii_set(" \t,")
 
 fn comments_of(format: Format, text: [u8], entry: Entry) -> List<Span> {
-  var spans = List<Span>(), at = entry.body.from
+  var spans = List<Span>(), at = entry.body.from, quotes = text_lines.Quotes {}
   while at < entry.body.end {
     if comment_at(format, text, at) is some(span) {
       spans.push(span)
       at = span.end
-    } else if text[at] is '"' | '\'' and (at == 0 or not text[at - 1].is_letter()) {
-      at = text_lines.end_of_quotes(text, at) else (at + 1)
+    } else if at > 0 and text[at - 1].is_letter() {
+      at += 1  // This may be an apostrophe.
     } else {
-      at += 1
+      at = quotes.end_of(text, at) else (at + 1)
     }
   }
 

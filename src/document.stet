@@ -87,8 +87,9 @@ pub fn Document.add(edit self, key: Key, take entry: Entry) {
     @repeats.get_or_insert(key, []).push([])
     first.is_ambiguous = true
     if first.value is not none or entry.value is not none {
-      first.meaning = concat([first.own_meaning() else [], "\n", entry.own_meaning() else []])
-      first.value = concat([first.value else [], "\n", entry.value else []])
+      if first.meaning is none { first.meaning = first.value }
+      add_line(edit first.meaning, entry.own_meaning() else [])
+      add_line(edit first.value, entry.value else [])
     }
 
     return
@@ -97,6 +98,14 @@ pub fn Document.add(edit self, key: Key, take entry: Entry) {
   edit parent = @entries.get(parent_of(key)) else panic("a group is added before its members")
   parent.members.push(key)
   @entries[key] = entry
+}
+
+// This is done in place, since a name can be repeated on every line of a large file.
+fn add_line(edit joined: Value, line: [u8]) {
+  var lines = joined.take() else []
+  lines.push('\n')
+  lines.extend(line)
+  joined = lines
 }
 
 // For a format in which a group's end is only known once its members have been read.

@@ -51,9 +51,9 @@ pub fn trimmed(text: [u8], span: Span) -> Span {
 // Returns a value without the comment after it, if it has one. That's a # outside quotes with a
 // space before it. Where #ff0000 may be a color, it also needs a space after it.
 pub fn without_comment(text: [u8], value: Span, needs_space: Bool) -> Span {
-  var at = value.from
+  var at = value.from, quotes = Quotes {}
   while at < value.end {
-    if text[at] is '"' | '\'' and end_of_quotes(text[..value.end], at) is some(end) {
+    if quotes.end_of(text[..value.end], at) is some(end) {
       at = end
       continue
     }
@@ -67,6 +67,20 @@ pub fn without_comment(text: [u8], value: Span, needs_space: Bool) -> Span {
   }
 
   value
+}
+
+// Finds the strings in a text, from left to right. Once a " is left open, each later one on its
+// line is escaped, and would be searched from in vain.
+pub data Quotes { open_until: Size = 0 }
+
+// Returns the end of the string that begins at `position`, if one does.
+pub fn Quotes.end_of(edit self, text: [u8], position: Size) -> Size? {
+  quote = text[position]
+  if quote is not ('"' | '\'') or (quote == '"' and position < @open_until) { return none }
+
+  end = end_of_quotes(text, position)
+  if end is none and quote == '"' { @open_until = next_line(text, position) }
+  end
 }
 
 // Returns the position after the quote that closes the one at `opening`, if its line has one.
