@@ -87,3 +87,11 @@ set_modes({"hidden": 0o644, "shut": 0o555})
 assert "access is denied" in tryhome(2, "run", "--session", str(home / "shut/s"), "true")
 set_modes({"shut": 0o755})
 assert originals() == after and not session.exists()
+
+# A folder needn't be readable for a merge below it to be saved, and reported so.
+for name, mode, path in [("dark", 0o300, "dark/a"), ("shut", 0o100, "shut/sub/new")]:
+    run(0, f"echo k=4 > {path}")
+    set_modes({name: mode})
+    report = tryhome(0, "review", "s", answers="y\n")
+    set_modes({name: 0o755})
+    assert "Merged 1 change." in report and "4" in originals()[path] and not session.exists()
