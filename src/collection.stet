@@ -144,9 +144,9 @@ pub fn Collection.sync(self, name: Str) {
 
   for step in names.folders_above(name) + [Text(name)] {
     path = @path_of(step)
-    if io.stat(path) is none { return io.sync_parent(path) }
-
-    io.sync(path)
+    io.sync_parent(path)  // Unlike `sync`, this passes over a folder that we can't read.
+    stat = io.stat(path) else return
+    if stat.kind is :file { io.sync(path) }
     io.sync_parent(system.any_path(io.real_path(path)))
   }
 }
