@@ -21,9 +21,6 @@ pub fn Program.new(name: Setting, homes: Homes) -> Program {
     Map.of_pairs(Env.names().filter_map(variable => { (variable, "{try Env.get_any(variable)}") }))
 
   var values = environment.redirections(inherited, homes)
-  for variable, paths in environment.moved_lists(inherited, homes) {
-    if not values.has(variable) { values[variable] = paths }
-  }
 
   // Without this, a program with a window would look for its key to the display in the wrong home.
   if inherited.has("DISPLAY")
@@ -32,9 +29,13 @@ pub fn Program.new(name: Setting, homes: Homes) -> Program {
     values["XAUTHORITY"] = "{home}/.Xauthority"
   }
 
-  variables =
-    values.map((variable, value) => exec.Variable { name: system.any_setting(variable), value })
-  Program { name, variables }
+  var lists = environment.moved_lists(inherited, homes)
+  lists.retain((variable, _) => not values.has(variable))
+  Program { name, variables: for_child(values) + for_child(lists) }
+}
+
+fn for_child(values: Map<Text, Text>) -> List<exec.Variable> {
+  values.map((variable, value) => exec.Variable { name: system.any_setting(variable), value })
 }
 
 spec fn Program.sets(self, variable: Str, path: Str) -> Bool {

@@ -7,7 +7,9 @@ fn given(variable: Str, value: Str) -> Text {
   Env.vars[variable] = value
   homes = Homes { throwaway: "/t", real: ["/ann"], seeded: Set.of([".tool"]) }
   program = Program(system.any_setting("tool"), homes)
-  program.variables.first_where(each => each.name == system.any_setting(variable))?.value else value
+  set = program.variables.filter(each => each.name == system.any_setting(variable))
+  expect set.size <= 1
+  set.first()?.value else value
 }
 
 table Place | path: Str {
@@ -31,4 +33,8 @@ test "some variables stay, even if their paths were seeded" {
   value = each("/ann/.tool", "/ann/.tool:/usr")
   expect given(variable, value) == value
   expect given("BACKUP", "host:/ann/.tool") == "host:/ann/.tool"
+}
+
+test "a home variable is never taken for a list" {
+  expect given(each("HOME", "XDG_CONFIG_HOME"), "/ann/.tool:/etc") is "/t" | "/t/.config"
 }
