@@ -4,12 +4,24 @@
 - **Is JSON with comments or trailing commas valid?** We can't tell what reads the file, so it's only
   taken for valid if the original has them already (see Merging). A session that puts a comment inside
   a list is therefore refused for an original that's strict JSON.
-- **Is a comment that I add to an original meanwhile an edit, for rule 3?** Only values make conflicts.
-  So a comment inside a list that the session changed, or on a line that it removed, goes with that
-  setting if I accept it, even if it's new. Comments anywhere else stay.
 - **Is a line's ending part of its meaning, for rule 8?** We take it not to be. A file that only differs
   in those is listed as layout, and merged lines end as the original's first line does. So a vim mapping
   that ends in a literal ^M loses it.
+- **Should a change of comments or order be listed when a setting changed too?** It isn't, so it goes
+  with the session. In a file that only looks like INI it can matter: an `#include` line, the order of
+  a .profile's exports, or the indentation of a value's later lines. Listing it would add an item of
+  churn for every file that a program rewrites.
+- **Is a `#` after an INI value a comment?** We take it for one unless the session wrote it (see
+  Comparing). So `Name=Issue # 1` changed to `Name=Other` is merged as `Name=Other # 1`.
+- **Should more variables be moved?** One that points outside the real home and the collection stays,
+  even GIT_CONFIG_GLOBAL. So does one with an unknown name for a file that a seeded folder doesn't have
+  yet. The program then writes there directly. If they were moved, it couldn't read what's there.
+- **Should a merge make an original private, if the program did?** Modes aren't offered, so a token that
+  it added to a file and hid with chmod is merged into one that others may read.
+- **Should all of XDG_CACHE_HOME and XDG_STATE_HOME be churn?** They're only known by the usual names,
+  so the files in one that's called ~/.state are offered as changes.
+- **Should a file that's compared by lines have conflicts by name?** If the session and I add one setting
+  in different places, the merge has both, unless that makes TOML invalid.
 
 ## Rules that must always hold
 1. My originals change only for the items that I accepted.
@@ -30,7 +42,8 @@
   chosen path that's missing is an error. Copies keep their modes, but are always writable.
 - A variable that holds a path in the real home or the collection is moved if that path was seeded,
   or if its name has CONFIG in it, ends in RC or HISTFILE, or is ZDOTDIR or GNUPGHOME. PKG_CONFIG
-  variables, PATH and XDG_RUNTIME_DIR stay, and XAUTHORITY is set to the real one if it's needed.
+  variables, PATH and XDG_RUNTIME_DIR stay, and XAUTHORITY is set to the real one if it's needed. In a
+  list of full paths with colons between them, each is moved as it would be alone.
 - An idle run is the program with no arguments, unless `--idle-args` gives it some. Repeating
   `git config user.name Ann` would make the change itself look like churn.
 - Each idle run starts from a fresh copy, in the user's working folder, on a hidden terminal. It gets
@@ -48,9 +61,17 @@
 - A setting is named as the seeded file writes it, or else as the session does. In JSON, YAML and TOML,
   a name's quotes and escapes make no difference, like a value's. Nor does the order of a mapping's
   members, YAML's `|` or `>` for the same string, or `[[table]]` for a list of inline tables.
+- In git's config, known by a name such as .gitconfig or git/config, case makes no difference to a name,
+  apart from a subsection's.
 - A list inside a JSON object is shown on one line.
 - Changes to comments and layout aren't offered in a file that's compared by name. If they're all that
   changed, the whole file is one item of churn. Changes of mode and empty folders aren't offered.
+- If the session adds or changes a `#` comment after an INI or `name value` setting that was seeded, each
+  such comment in that file counts as part of its value. That isn't so for git's config.
+- A comment that I add to the original makes a conflict of any change that would take it away, unless
+  the seeded file has the same comment on some setting.
+- By lines, we guess at blocks from headers, indentation and blank lines. Where we can't tell which block
+  a line went to, and I've edited those blocks, a change there has no single place.
 - If both idle runs write one value and the session writes another, it's offered if they only added
   a default or dropped the setting. If they overwrote a value that the user had, it's churn, as a
   date would be. New quotes, case, spacing or `12.0` for `12` don't count as overwriting, but `true`
@@ -64,10 +85,11 @@
 - A file or a folder that the program left unreadable is listed, and the session is kept for it.
 - In YAML, a block of text at the end of a file has no last line break if the file has none. If that
   file would be compared by lines, it's taken whole.
-- In text, the throwaway home's path is offered as the real home's.
+- In text, the throwaway home's path is offered as the real home's, even with JSON's escapes or in a URL.
 - An original that wasn't seeded is compared too, so a different value there is a conflict.
 - If the original has been removed, can't be read, or has no single place for a setting, that
-  conflict can't be overwritten. The session is then kept, to copy from by hand.
+  conflict can't be overwritten. The session is then kept, to copy from by hand. But a file that's taken
+  whole can be put back. An original isn't removed while a link makes it a file that the session kept.
 
 ### Merging
 - A file takes all of its accepted changes or none. It's replaced, so it keeps its mode but not its
@@ -85,12 +107,14 @@
   member goes first.
 - Rule 2 gives way only to punctuation. A removed member takes one comma with it, which may be on its
   neighbor's line, as it is for an object's last member. A new one may join a line on which its braces
-  have several parts. A last line with no ending gets one if a line is added below it.
+  have several parts. A last line with no ending gets one if a line is added below it. One that's
+  replaced has one if the session's has.
 - A new TOML setting takes the form that the original has for its table. A table that's only implied
   there, as `a` is by `[a.b]`, gets a header. A new table has the session's form, but inside an inline
   table it has no header. In an inline table with a pair to a line, a new one goes above its neighbor.
 - A section or an object that the session removed goes with its last setting. Its comments stay,
   except in JSON.
 - A new file comes with its comments if all of it is accepted, and otherwise with just those settings.
+- What was typed at the terminal before the first question is dropped.
 - Quitting a review, or the end of its input, merges what has been accepted so far. Ctrl-C merges
   nothing. Both keep the session, and so does `merge`.

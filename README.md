@@ -76,8 +76,9 @@ save is all or nothing. They start from what our readers find in a file, which i
   items of that file, with the result of merging just those. With nobody to ask, `run` merges nothing.
 - Proved: a setting is churn if the idle runs disagree on it or reached the session's value, and it
   isn't on their account if they left it alone. A changed file that's compared has at least one item.
-- Only tested: reading your answers, telling whether there's a terminal, finding the changed files,
-  numbering and printing the items, and churn that's told by a file's name.
+- Only tested: reading your answers and dropping what was typed ahead, telling whether there's a
+  terminal, finding the changed files, numbering and printing the items, and churn that's told by a
+  file's name.
 
 **2. Other lines keep their text.**
 - Checked on every merge into an original, unless you accept the file whole: each line that's out of
@@ -96,21 +97,25 @@ save is all or nothing. They start from what our readers find in a file, which i
   seeded one nor the session's, and any other change only replaces a value that's still as seeded. A
   review only adds a conflict's number once you've agreed to overwrite it. The file is saved or removed
   by a call that first compares it with what the merge read.
-- Only tested: two merges at once. An editor that saves just after that last comparison can still lose.
+- Only tested: two merges at once; that a comment you added makes a conflict; and that a removal spares
+  a file which the session kept under a linked name. An editor that saves just after that last
+  comparison can still lose.
+- By lines, which line of your original a change belongs to is a guess, and only tested. Among blocks
+  that look alike, removing one and editing its neighbor can pass for renaming it.
 
 **5. The home has copies, and the variables point at it.**
 - Proved: tryhome calls nothing that makes a link, and writes each copy as a new file. Every program
   that it starts is given HOME as the session's home, and the four XDG folders as paths that begin so.
 - Only tested: which files are seeded, which other variables move, that no such path climbs out again,
-  and that the program sees them; signals and background processes.
+  that none is set twice, and that the program sees them; signals and background processes.
 
 **6. A failure loses nothing.**
 - Proved: an original is only written by the library's all-or-nothing save. Apart from `discard`, a
   session is only removed if its real run never started, or by a review that found no change, or had
-  all its questions answered and every accepted item saved and synced. A review keeps it while a file
-  in it can't be read, or a change that isn't churn can't be offered.
-- Only tested: kills, power cuts and full or failing disks, in a simulation; and read-only or
-  unreadable files and folders, for real.
+  all its questions answered and every accepted item saved. A review keeps it while a file in it can't
+  be read, or a change that isn't churn can't be offered. It isn't kept for a link that the program made.
+- Only tested: that a merge is on the disk by then; kills, power cuts and full or failing disks, in a
+  simulation; and read-only or unreadable files and folders, for real.
 
 **7. JSON and TOML stay valid.**
 - Checked on every merge, and proved never to be skipped. So it's proved that a .json file that's strict
@@ -124,6 +129,6 @@ save is all or nothing. They start from what our readers find in a file, which i
   of a larger value, which is compared instead. A file is only called layout if no setting differs. Two
   strings or words only compare equal if they're of one kind and have the same bytes, and two lists of
   those, or of such lists, only if their items do.
-- Only tested: undoing quotes and escapes, mappings inside a value, repeated names, and TOML's forms of
-  a table. Models judge those, and so do Python's JSON and TOML readers and PyYAML, which also reads
-  YAML's merges back. A script is skipped if its reader isn't installed.
+- Only tested: undoing quotes and escapes, mappings inside a value, repeated names, what's a comment,
+  and TOML's forms of a table. Models judge those, and so do Python's JSON and TOML readers and PyYAML,
+  which also reads YAML's merges back. A script is skipped if its reader isn't installed.
