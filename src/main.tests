@@ -38,6 +38,10 @@ fn paint(_name: Str) -> u8 {
       for number in 0..5 { io.save("{home}/.cache/paint/{number}.ini", "a=1\nb=2\n") }
     }
 
+    if steps.has("export") {
+      io.save("{Env.get("PAINT_FILE") else panic("PAINT_FILE is set")}", "a=1\n")
+    }
+
     if steps.has("link") {
       io.remove_tree("{home}/.config")
       file_details.make_symlink("/ann/.config", "{home}/.config")
@@ -49,7 +53,7 @@ fn paint(_name: Str) -> u8 {
   0
 }
 
-fn with_machine(scene: fn()) {
+fn with_machine(variables: [Str] = [], scene: fn()) {
   files: List<(Str, [u8])> = [
     ("/ann/.config/paint/paint.ini", mine),
     ("/ann/.paintrc", "load pens\n"),
@@ -59,7 +63,7 @@ fn with_machine(scene: fn()) {
   scenarios.run(
     main,
     autostart: false,
-    settings: ["HOME=/ann"],
+    settings: variables + ["HOME=/ann"],
     files: files,
     other_programs: paint,
     scene: scene,
@@ -328,5 +332,13 @@ test "a merge that would break an original says so, and keeps the session" with 
     expect result.exit_code == 1
     expect result.stderr.contains("into .brushes.json: it would no longer be valid JSON.")
     expect scenarios.read_file("/ann/.brushes.json") == "[]" and has_session()
+  })
+}
+
+test "a variable for a file that a seeded folder doesn't have yet is moved" with scenarios {
+  with_machine(["PAINT_FILE=/ann/.config/paint/new.ini"], () => {
+    try_paint("export")
+    expect scenarios.read_file("/ann/.config/paint/new.ini") is none
+    expect listed()[1] == "   1  .config/paint/new.ini: a: (nothing) -> 1"
   })
 }
