@@ -342,3 +342,51 @@ test "a variable for a file that a seeded folder doesn't have yet is moved" with
     expect listed()[1] == "   1  .config/paint/new.ini: a: (nothing) -> 1"
   })
 }
+
+fn print_variable(_name: Str) -> u8 {
+  Console.print("{Env.get("TOOL_PATH") else panic("TOOL_PATH is set")}")
+  0
+}
+
+// What's seeded, the paths that have to move, each with its place in the throwaway home, and those
+// that have to go on working where they are.
+const choices: List<(Text, List<(Text, Text)>, List<Text>)> = [
+  (
+    "-s .config/a",
+    [("/ann/.config/a/new", "/.config/a/new"), ("/ann/.config/a/b/new/x", "/.config/a/b/new/x")],
+    ["/ann", "/ann/new", "/ann/.config/new", "/ann/.config/ab", "/etc/.config/a/new"],
+  ),
+  ("-s .config/a/b/rc", [("/ann/.config/a/b/rc", "/.config/a/b/rc")], ["/ann/.config/a/b/new"]),
+  ("-s .", [("/ann", ""), ("/ann/new", "/new"), ("/ann/.config/new", "/.config/new")], ["/anna/x"]),
+  (
+    "-f /ann/dots -s /ann/dots/.vim/",
+    [("/ann/dots/.vim/new", "/.vim/new"), ("/ann/.vim/new", "/.vim/new")],
+    ["/ann/dots/new", "/ann/.rustup"],
+  ),
+  (
+    "-f /ann/dots -s .",
+    [("/ann/dots", ""), ("/ann/dots/new", "/new"), ("/ann/.vim/new", "/.vim/new")],
+    ["/ann", "/ann/.rustup", "/ann/.Xauthority"],
+  ),
+]
+
+test "no variable leads into a folder that was seeded, and paths beside one stay" with scenarios {
+  (options, moved, kept) = each(choices)
+  paths = moved.map(((path, name)) => (copy path, "/s/home{name}"))
+    + kept.map(path => (copy path, copy path))
+  at = each(0..paths.size)
+  given = each(paths[at..=at], paths[at..])
+  variable = "TOOL_PATH={given.map(path => copy path.0).join(":")}"
+  files: List<(Str, [u8])> = [("/ann/.config/a/b/rc", ""), ("/ann/dots/.vim/rc", "")]
+  scenarios.run(
+    main,
+    autostart: false,
+    settings: ["HOME=/ann", variable],
+    files: files,
+    other_programs: print_variable,
+    scene: () => {
+      expect run_command("run {options} --session /s tool").stdout
+        == "{given.map(path => copy path.1).join(":")}\n"
+    },
+  )
+}
