@@ -13,9 +13,6 @@
   churn for every file that a program rewrites.
 - **Is a `#` after an INI value a comment?** We take it for one unless the session wrote it (see
   Comparing). So `Name=Issue # 1` changed to `Name=Other` is merged as `Name=Other # 1`.
-- **Should more variables be moved?** One that points outside the real home and the collection stays,
-  even GIT_CONFIG_GLOBAL. So does one with an unknown name for a file that a seeded folder doesn't have
-  yet. The program then writes there directly. If they were moved, it couldn't read what's there.
 - **Should a merge make an original private, if the program did?** Modes aren't offered, so a token that
   it added to a file and hid with chmod is merged into one that others may read.
 - **Should all of XDG_CACHE_HOME and XDG_STATE_HOME be churn?** They're only known by the usual names,
@@ -40,10 +37,15 @@
 ### Running
 - Seeding follows links, and leaves out sockets, pipes, circles and the collection's own .git. A
   chosen path that's missing is an error. Copies keep their modes, but are always writable.
-- A variable that holds a path in the real home or the collection is moved if that path was seeded,
-  or if its name has CONFIG in it, ends in RC or HISTFILE, or is ZDOTDIR or GNUPGHOME. PKG_CONFIG
-  variables, PATH and XDG_RUNTIME_DIR stay, and XAUTHORITY is set to the real one if it's needed. In a
-  list of full paths with colons between them, each is moved as it would be alone.
+- A variable that holds a path in the real home or the collection is moved if that path was seeded or
+  is inside a seeded folder, whether or not it exists. So it is if its name has CONFIG in it, ends in
+  RC or HISTFILE, or is ZDOTDIR or GNUPGHOME. PKG_CONFIG variables, PATH, PWD, OLDPWD and
+  XDG_RUNTIME_DIR stay, and XAUTHORITY is set to the real one if it's needed. In a list of full paths
+  with colons between them, each is moved as it would be alone.
+- Seeding .config/foo doesn't make .config a seeded folder. Seeding all of a `--from` collection makes
+  each of its folders one in the real home too, but not the real home itself.
+- A variable that points outside the home and the collection isn't moved, even GIT_CONFIG_GLOBAL. That
+  goes by spelling, so no link is followed, and a path with `..` in it counts as outside.
 - An idle run is the program with no arguments, unless `--idle-args` gives it some. Repeating
   `git config user.name Ann` would make the change itself look like churn.
 - Each idle run starts from a fresh copy, in the user's working folder, on a hidden terminal. It gets

@@ -26,14 +26,19 @@ pub data Seed { name: Text, is_folder: Bool, mode: Mode }
 
 pub type Mode = Int where 0 <= it <= 0o777
 
+// The name of what the user chose, however that's spelled. It's empty for the whole collection.
+pub fn Collection.name_of(self, choice: Str) -> Text {
+  names.below("", choice)
+    else names.below(@real_path, choice)
+    else names.below(@folder.display(), choice)
+    else fail error.other("{choice} isn't inside {@real_path}")
+}
+
 // Lists what the user chose, with each folder before its contents.
 pub fn Collection.seeds(self, chosen: [Text]) -> List<Seed> {
   var seeds = Map<Text, Seed>()
   for choice in chosen {
-    name = names.below("", choice)
-      else names.below(@real_path, choice)
-      else names.below(@folder.display(), choice)
-      else fail error.other("{choice} isn't inside {@real_path}")
+    name = @name_of(choice)
     if io.stat(@path_of(name)) is none { fail io.error(@path_of(name), :missing) }
 
     for folder in names.folders_above(name) { _ = @add_seed(edit seeds, folder) }

@@ -9,8 +9,34 @@ const usual: List<(Text, Text)> = [
   ("XDG_CACHE_HOME", ".cache"),
 ]
 
-// `real` has the folders that the throwaway home stands in for, with the first to try first.
-pub data Homes { throwaway: Text, real: List<Text>, seeded: Set<Text> }
+// The folders that the throwaway home stands in for. The collection's path can have several
+// spellings.
+pub data RealHomes { collection: List<Text>, home: Text }
+
+fn RealHomes.name_in_collection(self, path: Str) -> Text? {
+  @collection.filter_map(folder => names.below(folder, path)).first()
+}
+
+// Returns none unless it's a full path in one of them.
+fn RealHomes.name_of(self, path: Str) -> Text? {
+  if not path.starts_with("/") { return none }
+
+  @name_in_collection(path) else names.below(@home, path)
+}
+
+// `chosen` has the names that were seeded with all that's in them. `seeded` has every name that was
+// copied, which includes the folders on the way to those.
+pub data Homes { throwaway: Text, real: RealHomes, chosen: Set<Text>, seeded: Set<Text> }
+
+// Whether a path with this name was seeded, or is inside a folder that was. It needn't exist.
+fn Homes.covers(self, path: Str, name: Str) -> Bool {
+  folders = names.folders_above(name)
+  if @seeded.has(name) or folders.any(folder => @chosen.has(folder)) { return true }
+
+  // Seeding all of a collection doesn't seed the rest of a home that's elsewhere.
+  @chosen.has("")
+    and (@real.name_in_collection(path) is not none or folders.any(folder => @seeded.has(folder)))
+}
 
 // Returns the variables to set to a single path, given those that we inherited.
 pub fn redirections(inherited: Map<Text, Text>, homes: Homes) -> Map<Text, Text> {
@@ -64,11 +90,11 @@ pub fn moved_lists(inherited: Map<Text, Text>, homes: Homes) -> Map<Text, Text> 
 fn name_to_move(variable: Str, path: Str, homes: Homes) -> Text? {
   stays =
     variable is "PWD" | "OLDPWD" | "PATH" | "XDG_RUNTIME_DIR" or variable.starts_with("PKG_CONFIG")
-  if stays or not path.starts_with("/") { return none }
+  if stays { return none }
 
-  name = try homes.real.filter_map(folder => names.below(folder, path)).first()
+  name = try homes.real.name_of(path)
   is_usual = usual.any(each => each.0 == variable)
-  if is_usual or names_settings(variable) or homes.seeded.has(name) { name } else { none }
+  if is_usual or names_settings(variable) or homes.covers(path, name) { name } else { none }
 }
 
 // Whether a variable tells some program where its settings are, which would lead it past HOME.

@@ -1,5 +1,6 @@
 fn redirected(variable: Str, value: Str) -> Text? {
-  homes = Homes { throwaway: "/t", real: ["/ann/dots", "/ann"], seeded: Set.of([".tool"]) }
+  real = RealHomes { collection: ["/ann/dots"], home: "/ann" }
+  homes = Homes { throwaway: "/t", real, chosen: Set.of([".tool"]), seeded: Set.of([".tool"]) }
   redirections(Map.of_pairs([(Text(variable), Text(value))]), homes).get(variable)
 }
 

@@ -5,7 +5,8 @@ with Env = FakeEnv.new()
 // The value that a program gets, if we inherited this one.
 fn given(variable: Str, value: Str) -> Text {
   Env.vars[variable] = value
-  homes = Homes { throwaway: "/t", real: ["/ann"], seeded: Set.of([".tool"]) }
+  real = environment.RealHomes { collection: ["/ann"], home: "/ann" }
+  homes = Homes { throwaway: "/t", real, chosen: Set.of([".tool"]), seeded: Set.of([".tool"]) }
   program = Program(system.any_setting("tool"), homes)
   set = program.variables.filter(each => each.name == system.any_setting(variable))
   expect set.size <= 1
@@ -14,6 +15,7 @@ fn given(variable: Str, value: Str) -> Text {
 
 table Place | path: Str {
   seeded    | "/ann/.tool"
+  inside    | "/ann/.tool/new"
   unseeded  | "/ann/other"
   elsewhere | "/etc/tool"
   empty     | ""
@@ -30,7 +32,7 @@ test "each path of a list is moved as it would be alone, so none leads to a seed
 
 test "some variables stay, even if their paths were seeded" {
   variable = each("PATH", "PKG_CONFIG_PATH", "XDG_RUNTIME_DIR")
-  value = each("/ann/.tool", "/ann/.tool:/usr")
+  value = each("/ann/.tool", "/ann/.tool:/usr", "/ann/.tool/new")
   expect given(variable, value) == value
   expect given("BACKUP", "host:/ann/.tool") == "host:/ann/.tool"
 }

@@ -6,7 +6,7 @@ import sockets
 import system
 import tasks
 import ./collection { Collection, Seed }
-import ./environment { Homes }
+import ./environment { Homes, RealHomes }
 import ./launch { Ending, Program }
 import ./session { Session }
 
@@ -48,12 +48,18 @@ pub fn run(name: Setting, arguments: [Text], options: Options) -> (Session, Endi
     options.from?.path() else real_home else fail error.other("HOME isn't set, so pass --from")
   originals = Collection.open(folder)
   seeds = originals.seeds(options.seeds)
+  chosen = Set.of(options.seeds.map(choice => originals.name_of(choice)))
+  real = RealHomes {
+    collection: [originals.real_path, folder.display()],
+    home: real_home?.display() else originals.real_path,
+  }
 
   path = options.session?.path() else session.unused_path()
-  opened = Session.create(path, originals, real_home?.display() else originals.real_path)
+  opened = Session.create(path, originals, real.home)
   program = Program(name, Homes {
     throwaway: opened.record.throwaway_home,
-    real: [originals.real_path, folder.display(), opened.record.real_home],
+    real,
+    chosen,
     seeded: Set.of(seeds.map(seed => seed.name)),
   })
 
