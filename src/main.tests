@@ -18,6 +18,8 @@ const mine = """
 
   """
 
+const with_token = "load pens\ntoken secret\n"
+
 // Like many programs, it rewrites its settings on every run. Its arguments are what the user does.
 fn paint(_name: Str) -> u8 {
   home = Env.get("HOME") else panic("HOME is set")
@@ -33,6 +35,11 @@ fn paint(_name: Str) -> u8 {
 
     if steps.has("clean") { io.remove("{home}/.paintrc") }
     if steps.has("hide") { file_details.chmod("{home}/.paintrc", 0) }
+    if steps.has("login") {
+      io.save("{home}/.paintrc", with_token)
+      file_details.chmod("{home}/.paintrc", 0o600)
+    }
+
     if steps.has("browse") {
       io.make_folders("{home}/.cache/paint")
       for number in 0..5 { io.save("{home}/.cache/paint/{number}.ini", "a=1\nb=2\n") }
@@ -389,4 +396,16 @@ test "no variable leads into a folder that was seeded, and paths beside one stay
         == "{given.map(path => copy path.1).join(":")}\n"
     },
   )
+}
+
+fn paintrc_mode() -> Int? { file_details.metadata("/ann/.paintrc", follow: true)?.mode }
+
+test "a token that the program hid is hidden in the original too" with scenarios {
+  with_machine(() => {
+    try_paint("login")
+    expect paintrc_mode() == 0o644
+    expect run_command("merge /s --all")
+      == CommandResult { stdout: "Restricted .paintrc to mode 600.\nMerged 1 change.\n" }
+    expect scenarios.read_file("/ann/.paintrc") == with_token and paintrc_mode() == 0o600
+  })
 }
