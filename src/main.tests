@@ -409,3 +409,31 @@ test "a token that the program hid is hidden in the original too" with scenarios
     expect scenarios.read_file("/ann/.paintrc") == with_token and paintrc_mode() == 0o600
   })
 }
+
+test "whatever fails, others can never read that token" with scenarios {
+  with_machine(() => {
+    try_paint("login")
+    simulate(() => _ = run_command("merge /s --all"))
+    expect paintrc_mode() is some(0o600 | 0o644)
+    for entry in io.list("/ann") {
+      path = "/ann/{entry.name}"
+      if entry.stat.kind is :file and scenarios.read_file(path)?.contains("secret") == true {
+        expect file_details.metadata("/ann/{entry.name}", follow: true)?.mode == 0o600
+      }
+    }
+
+    expect run_command("merge /s --all").exit_code == 0
+    expect scenarios.read_file("/ann/.paintrc") == with_token and paintrc_mode() == 0o600
+  })
+}
+
+test "a file that couldn't be saved keeps its mode" with scenarios {
+  with_machine(() => {
+    try_paint("login")
+    (path, locked, mode) = each(("/ann", 0o555, 0o644), ("/ann/.paintrc", 0o444, 0o444))
+    file_details.chmod(system.any_path(path), locked)
+    result = run_command("merge /s --all")
+    expect result.exit_code == 1 and not result.stdout.contains("Restricted")
+    expect scenarios.read_file("/ann/.paintrc") == "load pens\n" and paintrc_mode() == mode
+  })
+}
