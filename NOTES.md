@@ -13,8 +13,6 @@
   churn for every file that a program rewrites.
 - **Is a `#` after an INI value a comment?** We take it for one unless the session wrote it (see
   Comparing). So `Name=Issue # 1` changed to `Name=Other` is merged as `Name=Other # 1`.
-- **Should a merge make an original private, if the program did?** Modes aren't offered, so a token that
-  it added to a file and hid with chmod is merged into one that others may read.
 - **Should all of XDG_CACHE_HOME and XDG_STATE_HOME be churn?** They're only known by the usual names,
   so the files in one that's called ~/.state are offered as changes.
 - **Should a file that's compared by lines have conflicts by name?** If the session and I add one setting
@@ -31,12 +29,14 @@
    changes I haven't decided on.
 7. A merge never turns a valid JSON or TOML original into an invalid one. It refuses the file instead.
 8. A change of meaning is never hidden as a change of spelling.
+9. A merge never gives an existing original a permission that it lacked.
 
 ## Other rules
 
 ### Running
 - Seeding follows links, and leaves out sockets, pipes, circles and the collection's own .git. A
-  chosen path that's missing is an error. Copies keep their modes, but are always writable.
+  chosen path that's missing is an error. Copies keep their modes, less the umask, but are always
+  writable.
 - A variable that holds a path in the real home or the collection is moved if that path was seeded or
   is inside a seeded folder, whether or not it exists. So it is if its name has CONFIG in it, ends in
   RC or HISTFILE, or is ZDOTDIR or GNUPGHOME. PKG_CONFIG variables, PATH, PWD, OLDPWD and
@@ -67,7 +67,8 @@
   apart from a subsection's.
 - A list inside a JSON object is shown on one line.
 - Changes to comments and layout aren't offered in a file that's compared by name. If they're all that
-  changed, the whole file is one item of churn. Changes of mode and empty folders aren't offered.
+  changed, the whole file is one item of churn. A change of mode alone is no item, nor is an empty
+  folder.
 - If the session adds or changes a `#` comment after an INI or `name value` setting that was seeded, each
   such comment in that file counts as part of its value. That isn't so for git's config.
 - A comment that I add to the original makes a conflict of any change that would take it away, unless
@@ -94,8 +95,14 @@
   whole can be put back. An original isn't removed while a link makes it a file that the session kept.
 
 ### Merging
-- A file takes all of its accepted changes or none. It's replaced, so it keeps its mode but not its
-  other hard links. A linked original is changed through its link, but removing it removes the link.
+- A file takes all of its accepted changes or none. It's replaced, so its other hard links keep the old
+  text and mode. A linked original is changed through its link, but removing it removes the link.
+- An original that's saved keeps its mode, but loses each permission for group and others that the
+  session's file lacks, unless the seeded copy lacked it too. One that wasn't seeded has no such
+  exception. If it loses any, `Restricted .npmrc to mode 600.` comes before the count of changes.
+  Folders keep their modes.
+- The old file is restricted before the new one is written, so a crash can leave it private with its
+  old text. If it's another user's, and so can't be restricted, nothing is merged into it.
 - A read-only original isn't replaced, and nothing in a read-only folder is changed. A read-only file
   in another folder can be removed, as by rm.
 - Rule 7 goes for a file that's compared by lines or taken whole too, but not for removing one. An

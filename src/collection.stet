@@ -6,6 +6,7 @@ import file_details
 import io
 import system
 import ./names
+import ./permissions { Mode }
 
 pub type Collection { folder: Path, pub readonly real_path: Text }
 
@@ -23,8 +24,6 @@ fn Collection.path_of(self, name: Str) -> Path {
 
 // A file or a folder to copy into the throwaway home.
 pub data Seed { name: Text, is_folder: Bool, mode: Mode }
-
-pub type Mode = Int where 0 <= it <= 0o777
 
 // The name of what the user chose, however that's spelled. It's empty for the whole collection.
 pub fn Collection.name_of(self, choice: Str) -> Text {
@@ -108,15 +107,39 @@ pub fn Collection.place_of(self, name: Str) -> Text? {
 }
 
 // Saves a file whole, unless it no longer has what was `seen`. `new_mode` is for a file that's new.
-pub fn Collection.replace(self, name: Str, seen: List<u8>?, contents: [u8], new_mode: Mode) {
-  claim never uses files except [Snapshot.replace_if_unchanged]
+// One that exists loses the `withdrawn` permissions. Returns its mode if it had any of those.
+pub fn Collection.replace(
+  self,
+  name: Str,
+  seen: List<u8>?,
+  contents: [u8],
+  new_mode: Mode,
+  withdrawn: Mode,
+) -> Int? {
+  claim never uses files except [
+    Snapshot.replace_if_unchanged,
+    permissions.restrict,
+    permissions.Restriction.undo,
+  ]
+
   claim before Snapshot.replace_if_unchanged(snapshot, _, bytes, _) {
     snapshot.bytes == seen and bytes == contents
   }
 
   claim if succeeds { Snapshot.replace_if_unchanged returned _ }
 
-  Snapshot { bytes: seen }.replace_if_unchanged(@path_of(name), contents, new_mode | 0o600)
+  // A save takes its mode from the old file, so restricting that first never exposes the contents.
+  // The old file outlives this if the save fails, or if it has other hard links.
+  path = @path_of(name)
+  restriction = if seen is none { none } else { permissions.restrict(path, withdrawn) }
+  Snapshot { bytes: seen }.replace_if_unchanged(path, contents, new_mode | 0o600) catch e {
+    if restriction is some(made) { made.undo() }
+    fail e
+  }
+
+  made = try restriction
+  made.undo()
+  made.mode
 }
 
 // Removes a file, unless it no longer has what was `seen`. If it's a link, only the link goes.

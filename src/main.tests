@@ -437,3 +437,21 @@ test "a file that couldn't be saved keeps its mode" with scenarios {
     expect scenarios.read_file("/ann/.paintrc") == "load pens\n" and paintrc_mode() == mode
   })
 }
+
+test "a merge from another session at the same time doesn't expose the token" with scenarios {
+  with_machine(() => {
+    try_paint("login")
+    expect run_command("run -s .config -s .paintrc --session /t paint").exit_code == 0
+    scenarios.write_file("/t/home/.paintrc", "load inks\n")
+    simulate(() => {
+      merges = [start_command("merge /s --all"), start_command("merge /t --all")]
+      for process in merges { _ = process.wait_for_exit(1m) }
+    })
+
+    expect scenarios.read_file("/ann/.paintrc")?.contains("secret") == false
+      or paintrc_mode() == 0o600
+    for session in ["/s", "/t"] { expect run_command("merge {session} --all").exit_code == 0 }
+    expect scenarios.read_file("/ann/.paintrc") == with_token.replace("pens", "inks")
+    expect paintrc_mode() == 0o600
+  })
+}

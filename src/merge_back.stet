@@ -4,6 +4,7 @@ import ./changes { Versions }
 import ./collection { Collection }
 import ./merge { Refusal }
 import ./names
+import ./permissions
 import ./rules { Item, Request }
 import ./session { Session }
 import ./survey
@@ -11,7 +12,12 @@ import ./survey
 // A file that couldn't take its accepted changes.
 pub data Setback { name: Text, reason: Text }
 
-pub data Outcome { merged: Int = 0, setbacks: List<Setback> = [] }
+// `restricted` has each original that lost a permission, with its new mode.
+pub data Outcome {
+  merged: Int = 0,
+  setbacks: List<Setback> = [],
+  restricted: List<(Text, Int)> = [],
+}
 
 // Each file takes all of its accepted changes or none, whatever happens to the others. One that has
 // a change already is only synced.
@@ -43,7 +49,10 @@ pub fn save(opened: Session, offered: [Item], request: Request) -> Outcome {
     if items.is_empty() and not file_items.any(item => item.standing is :present) { continue }
 
     {
-      if not items.is_empty() { save_file(opened, originals, name, items) }
+      if not items.is_empty() and save_file(opened, originals, name, items) is some(mode) {
+        outcome.restricted.push((name, mode))
+      }
+
       originals.sync(name)
       outcome.merged += items.size
     } catch e {
@@ -64,10 +73,11 @@ spec fn is_saved(item: Item) -> Bool {
     and any Collection.sync(_, name) returned _ { name == item.path }
 }
 
-// The original is read afresh, since it may have been edited while the user was deciding.
-fn save_file(opened: Session, originals: Collection, name: Str, accepted: [Item]) {
+// The original is read afresh, since it may have been edited while the user was deciding. Returns
+// its new mode if it lost a permission.
+fn save_file(opened: Session, originals: Collection, name: Str, accepted: [Item]) -> Int? {
   // What's written is the merge of those items into what the original was last seen to hold.
-  claim before Collection.replace(_, path, seen, contents, _) {
+  claim before Collection.replace(_, path, seen, contents, _, _) {
     path == name and any merge.merged(of, versions, items) returned some(merged) {
       of == name and items == accepted and versions.original == seen and merged == contents
     }
@@ -85,14 +95,19 @@ fn save_file(opened: Session, originals: Collection, name: Str, accepted: [Item]
 
   original = originals.read(name)
   versions = Versions { ..survey.session_versions(opened, name), original }
-  contents = merge.merged(name, versions, accepted) else return originals.remove(name, original)
+  contents = merge.merged(name, versions, accepted) else {
+    originals.remove(name, original)
+    return none
+  }
 
   // What's new is as private as the program made it.
   if original is none {
     for folder in names.folders_above(name) {
-      originals.make_folder(folder, opened.mode_of(folder))
+      originals.make_folder(folder, opened.mode_of(:home, folder))
     }
   }
 
-  originals.replace(name, original, contents, opened.mode_of(name))
+  mode = opened.mode_of(:home, name)
+  seeded_mode = if versions.seeded is none { none } else { opened.mode_of(:seeded, name) }
+  originals.replace(name, original, contents, mode, permissions.withdrawn(seeded_mode, mode))
 }

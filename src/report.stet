@@ -74,7 +74,11 @@ fn briefly(item: Item) -> Text {
 
 pub fn summary(outcome: Outcome) -> Text {
   setbacks = outcome.setbacks.map(each => "Couldn't merge into {safe(each.name)}: {each.reason}.\n")
-  "{setbacks.join("")}Merged {outcome.merged.with_noun("change", "changes")}.\n"
+  restricted = outcome.restricted.map(((name, mode)) => {
+    "Restricted {safe(name)} to mode {mode.to_radix(8, 3)}.\n"
+  })
+
+  "{(setbacks + restricted).join("")}Merged {outcome.merged.with_noun("change", "changes")}.\n"
 }
 
 // Values that are short enough go on the item's own line.

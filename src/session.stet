@@ -6,8 +6,9 @@ import io
 import json { Json }
 import system
 import tasks
-import ./collection { Collection, Mode, Seed }
+import ./collection { Collection, Seed }
 import ./names
+import ./permissions { Mode }
 
 // The copies of the home folder that a session keeps.
 pub table Stage | folder: Str {
@@ -185,9 +186,9 @@ pub fn Session.read(self, stage: Stage, name: Str) -> List<u8>? {
   if stat?.kind is :file { @folder.read(path) } else { none }
 }
 
-// The permissions of a file or a folder in the home.
-pub fn Session.mode_of(self, name: Str) -> Mode {
-  path = names.join(Stage.home.folder, name)
+// The permissions of a file or a folder.
+pub fn Session.mode_of(self, stage: Stage, name: Str) -> Mode {
+  path = names.join(stage.folder, name)
   details = file_details.metadata_in(@folder, path) else fail @folder.error(path, :missing)
   details.mode & 0o777
 }
