@@ -117,3 +117,19 @@ test "a last line that's replaced gains no ending that neither version has" {
   (seeded, session) = each(("abc", "def"), ("YWI=", "Y2Q="))
   expect merge_text("token", seeded, session) == session
 }
+
+test "a profile that the session reordered sets each variable before it's used" {
+  session = "export EDITOR=vi\nexport GOPATH=/go\nexport PATH=$GOPATH/bin:/bin\n"
+  expect merge_text(".profile", "export PATH=/bin\nexport EDITOR=vi\n", session) == session
+
+  // HOME isn't one of this file's settings.
+  expect merge_text("b.ini", "dir=$HOME/x\nsize=1\n", "size=2\ndir=$HOME/x\n")
+    == "dir=$HOME/x\nsize=2\n"
+}
+
+test "a new #include line is offered beside a changed setting" {
+  (seeded, session) = ("size = 1\nwrap = no\n", "size = 2\nwrap = no\n#include \"colors\"\n")
+  expect offered("app.conf", seeded, session)
+    == ["line 1: size = 1 -> size = 2", `after line 2: (nothing) -> #include "colors"`]
+  expect merge_text("app.conf", seeded, session) == session
+}
