@@ -7,10 +7,6 @@
 - **Is a line's ending part of its meaning, for rule 8?** We take it not to be. A file that only differs
   in those is listed as layout, and merged lines end as the original's first line does. So a vim mapping
   that ends in a literal ^M loses it.
-- **Should a change of comments or order be listed when a setting changed too?** It isn't, so it goes
-  with the session. In a file that only looks like INI it can matter: an `#include` line, the order of
-  a .profile's exports, or the indentation of a value's later lines. Listing it would add an item of
-  churn for every file that a program rewrites.
 - **Is a `#` after an INI value a comment?** We take it for one unless the session wrote it (see
   Comparing). So `Name=Issue # 1` changed to `Name=Other` is merged as `Name=Other # 1`.
 - **Should all of XDG_CACHE_HOME and XDG_STATE_HOME be churn?** They're only known by the usual names,
@@ -60,15 +56,20 @@
 - A list is one setting, even if it's all of a JSON file. A change to a name or a section that occurs twice, or to a TOML `[[table]]`,
   has that file compared by lines. So does moving a setting between two such sections, or joining them,
   and so does syntax that we can't read.
+- An INI or `name value` file is compared by lines in two more cases, though git's config isn't:
+  - The session reorders its seeded settings, and in either version a value uses another of that
+    version's settings, as `$NAME`, `${NAME}` or `${NAME:-default}`. `export PATH` and `$PATH` both set PATH.
+  - The session adds, removes or changes a line that begins with `#include`, indented or not. Swapping
+    two is a change, but moving one among the settings isn't.
 - A setting is named as the seeded file writes it, or else as the session does. In JSON, YAML and TOML,
   a name's quotes and escapes make no difference, like a value's. Nor does the order of a mapping's
   members, YAML's `|` or `>` for the same string, or `[[table]]` for a list of inline tables.
 - In git's config, known by a name such as .gitconfig or git/config, case makes no difference to a name,
   apart from a subsection's.
 - A list inside a JSON object is shown on one line.
-- Changes to comments and layout aren't offered in a file that's compared by name. If they're all that
-  changed, the whole file is one item of churn. A change of mode alone is no item, nor is an empty
-  folder.
+- In a file that's compared by name, changes of comments, order or indentation aren't listed beside a
+  changed setting. If they're all that changed, the whole file is one item of churn.
+- A change of mode alone is no item, nor is an empty folder.
 - If the session adds or changes a `#` comment after an INI or `name value` setting that was seeded, each
   such comment in that file counts as part of its value. That isn't so for git's config.
 - A comment that I add to the original makes a conflict of any change that would take it away, unless

@@ -1,6 +1,7 @@
 // Chooses how a file is compared, and reads its versions that way.
 import ./document { Document }
 import ./ini
+import ./ini_lookalikes
 import ./jsonc
 import ./names
 import ./plain_lines
@@ -63,6 +64,11 @@ pub fn choose(path: Str, seeded: Contents, session: Contents) -> Format? {
 
     before = format.parse(seeded, seeded) else continue
     after = format.parse(session, seeded) else continue
+    if format is :ini(dialect, hash)
+        and ini_lookalikes.needs_lines(before.text, after.text, dialect, hash) {
+      break
+    }
+
     changed = document.differences(before, after)
     if changed.all(key => before.has_place_for(key) and after.has_place_for(key)) { return format }
   }

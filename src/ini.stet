@@ -36,10 +36,15 @@ pub fn has_new_remark(seeded: [u8], session: [u8], dialect: Dialect) -> Bool {
 
 // Each setting, with the comment after its value. That's empty if it has none.
 fn remarks(text: [u8], dialect: Dialect) -> List<(Key, List<u8>)> {
-  entries = read_entries(text, dialect, :comment) else return []
-  entries
-    .filter(each => not each.1.is_group())
+  settings_in(text, dialect, :comment)
     .map(((key, entry)) => (copy key, copy text[entry.written.end..entry.lines.end].trim()))
+}
+
+// The settings in their order, with every repeat. A text that we can't read has none.
+pub fn settings_in(text: [u8], dialect: Dialect, hash: Hash) -> List<(Key, Entry)> {
+  var entries = read_entries(text, dialect, hash) else return []
+  entries.retain(each => not each.1.is_group())
+  entries
 }
 
 fn read_entries(text: [u8], dialect: Dialect, hash: Hash) -> List<(Key, Entry)>? {
