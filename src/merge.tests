@@ -133,3 +133,13 @@ test "a new #include line is offered beside a changed setting" {
     == ["line 1: size = 1 -> size = 2", `after line 2: (nothing) -> #include "colors"`]
   expect merge_text("app.conf", seeded, session) == session
 }
+
+test "a mapping that ends in a literal CR keeps it" {
+  (seeded, session) = ("set nu\nset ts=4\n", "set nu\nset ts=4\nnnoremap W :w\r\n")
+  expect merge_text(".vimrc", seeded, session) == session
+  expect offered(".vimrc", "set nu\nnnoremap W :w\n", "set nu\nnnoremap W :w\r\n")
+    == ["line 2: nnoremap W :w -> nnoremap W :w^M"]
+
+  // Changing every ending is only layout.
+  expect merge_text("dos.vim", seeded, "set nu\r\nset ts=8\r\n") == "set nu\nset ts=8\n"
+}
