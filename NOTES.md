@@ -4,9 +4,6 @@
 - **Is JSON with comments or trailing commas valid?** We can't tell what reads the file, so it's only
   taken for valid if the original has them already (see Merging). A session that puts a comment inside
   a list is therefore refused for an original that's strict JSON.
-- **Is a line's ending part of its meaning, for rule 8?** We take it not to be. A file that only differs
-  in those is listed as layout, and merged lines end as the original's first line does. So a vim mapping
-  that ends in a literal ^M loses it.
 - **Is a `#` after an INI value a comment?** We take it for one unless the session wrote it (see
   Comparing). So `Name=Issue # 1` changed to `Name=Other` is merged as `Name=Other # 1`.
 - **Should all of XDG_CACHE_HOME and XDG_STATE_HOME be churn?** They're only known by the usual names,
@@ -16,7 +13,7 @@
 
 ## Rules that must always hold
 1. My originals change only for the items that I accepted.
-2. A line that I accepted no change to keeps its exact text.
+2. A line that I accepted no change to keeps its exact text, ending included.
 3. An edit that I made to an original meanwhile is never overwritten, unless I choose that for that
    conflict.
 4. Churn is always listed, and is merged only if I ask for that item.
@@ -61,6 +58,11 @@
     version's settings, as `$NAME`, `${NAME}` or `${NAME:-default}`. `export PATH` and `$PATH` both set PATH.
   - The session adds, removes or changes a line that begins with `#include`, indented or not. Swapping
     two is a change, but moving one among the settings isn't.
+- In a file that's compared by lines, if the seeded version or the session's has both kinds of ending, a
+  CR before a line break is part of that line. Adding or removing one is then a change, shown as `^M`,
+  and merged as the session has it. A CR at the very end of a file of LF lines counts as the other kind.
+- In every other file, endings are layout, so turning all LF to all CRLF, or back, is too. Merged lines
+  end as the original's first line does.
 - A setting is named as the seeded file writes it, or else as the session does. In JSON, YAML and TOML,
   a name's quotes and escapes make no difference, like a value's. Nor does the order of a mapping's
   members, YAML's `|` or `>` for the same string, or `[[table]]` for a list of inline tables.

@@ -121,7 +121,7 @@ fn by_setting(path: Str, versions: Versions, format: Format, first_number: Size)
     }
 
     // A line that we can't place may only seem to be there already.
-    is_located = original is some(parsed) and (format is not :lines or parsed.has_place_for(key))
+    is_located = original is some(parsed) and (format is not :lines(_) or parsed.has_place_for(key))
     if item.standing is not :present or not is_located {
       if obstacle(versions, original, key) is some(reason) { item.standing = :blocked(reason) }
     }

@@ -5,13 +5,18 @@ import ./ini_lookalikes
 import ./jsonc
 import ./names
 import ./plain_lines
+import ./text_lines { Cr }
 import ./toml
 import ./yaml
 
 // A file's bytes, or none if there's no such file.
 pub type Contents = List<u8>?
 
-pub type Format = json | json_list | yaml | toml | ini(ini.Dialect, ini.Hash) | lines
+pub type Format = json | json_list | yaml | toml | ini(ini.Dialect, ini.Hash) | lines(Cr)
+
+pub fn Format.cr(self) -> Cr {
+  if self is :lines(cr) { cr } else { :ending }
+}
 
 pub fn is_text(contents: Contents) -> Bool { not (contents else []).has(0) }
 
@@ -78,7 +83,12 @@ pub fn choose(path: Str, seeded: Contents, session: Contents) -> Format? {
     return none
   }
 
-  :lines
+  // A CR at the very end of a file of LF lines is no ending either.
+  is_mixed = [seeded, session].any(text => {
+    text_lines.has_both_endings(with_last_line_ended(text else [], :ending))
+  })
+
+  :lines(if is_mixed { :content } else { :ending })
 }
 
 // Reads one version of a file. A missing file has no settings. Returns none if the contents aren't
@@ -91,26 +101,26 @@ pub fn Format.parse(
 ) -> Document? {
   if not is_text(contents) { return none }
 
-  text = with_last_line_ended(contents else [])
+  text = with_last_line_ended(contents else [], @cr())
   match self {
     :json => jsonc.parse(text)
     :json_list => jsonc.parse_list(text)
     :yaml => yaml.parse(text, added: text.size - (contents else []).size)
     :toml => toml.parse(text)
     :ini(dialect, hash) => ini.parse(text, dialect, hash)
-    :lines => plain_lines.parse(text, with_last_line_ended(seeded else []), session)
+    :lines(cr) => plain_lines.parse(text, with_last_line_ended(seeded else [], cr), cr, session)
   }
 }
 
 // How the text's first line ends, which is how we end the lines that we add to it.
-pub fn line_ending(text: [u8]) -> Str {
-  if text.cut('\n').0.ends_with("\r") { "\r\n" } else { "\n" }
+pub fn line_ending(text: [u8], cr: Cr) -> Str {
+  if cr is :ending and text.cut('\n').0.ends_with("\r") { "\r\n" } else { "\n" }
 }
 
-pub fn with_last_line_ended(text: [u8]) -> List<u8> {
+pub fn with_last_line_ended(text: [u8], cr: Cr) -> List<u8> {
   if text.is_empty() or text.ends_with("\n") {
     copy text
   } else {
-    concat([text, line_ending(text)])
+    concat([text, line_ending(text, cr)])
   }
 }

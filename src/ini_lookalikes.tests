@@ -2,7 +2,7 @@ import ./formats
 import ./helpers { contents }
 
 fn is_by_lines(path: Str, seeded: Str?, session: Str) -> Bool {
-  formats.choose(path, contents(seeded), contents(session)) is some(:lines)
+  formats.choose(path, contents(seeded), contents(session)) is some(:lines(_))
 }
 
 fn swap_needs_lines(path: Str, first: Str, second: Str) -> Bool {

@@ -10,7 +10,7 @@ import ./reach
 import ./rules { Item, Standing, Value }
 import ./selection { Selection }
 import ./splice { Splice }
-import ./text_lines
+import ./text_lines { Cr }
 import ./toml
 import ./toml_edits
 import ./validity
@@ -57,11 +57,14 @@ pub fn merged(path: Str, versions: Versions, accepted: [Item]) -> Contents fails
       )
   }
 
-  // A merge by lines gives the original with just the accepted lines changed, endings apart.
+  // A merge by lines gives the original with just the accepted lines changed. Where a CR is part
+  // of its line, that goes for each CR too.
   claim if succeeds and is_in_parts(versions, accepted) {
     result is some(text)
       and selected(path, versions, accepted) is some((format, selection))
-      and if format is :lines { plain_text(text) == plain_text(chosen_lines(selection)) }
+      and if format is :lines(cr) {
+        plain_text(text, cr) == plain_text(chosen_lines(selection), cr)
+      }
   }
 
   // No way of merging gets past the test that the original still loads.
@@ -135,9 +138,9 @@ fn with_changes(path: Str, versions: Versions, accepted: [Item]) -> Contents fai
     selected(path, versions, accepted) else panic("it has settings, and none of these is blocked")
   file = versions.original else []
   splices = edits(format, selection)
-  var text = spliced(file, selection.original, splices)
+  var text = spliced(file, selection.original, splices, format.cr())
   if versions.session?.last() != '\n' and drops_ending(format, selection, file, splices, text) {
-    text.truncate(without_last_ending(text).size)
+    text.truncate(without_last_ending(text, format.cr()).size)
   }
 
   if not reads_back(format, selection, text) { fail Refusal.unfaithful }
@@ -159,14 +162,14 @@ fn drops_ending(
   if format is :yaml and not reads_back(format, selection, text) { return true }
 
   // A last line that had none isn't given one for being replaced.
-  shorter = without_last_ending(text)
+  shorter = without_last_ending(text, format.cr())
   splices.any(each => each.span.from < file.size < each.span.end)
     and reads_back(format, selection, shorter)
     and kept_lines.are_kept(file, reach.of(format, selection), shorter)
 }
 
-fn without_last_ending(text: [u8]) -> [u8] {
-  text.strip_suffix(formats.line_ending(text)) else text
+fn without_last_ending(text: [u8], cr: Cr) -> [u8] {
+  text.strip_suffix(formats.line_ending(text, cr)) else text
 }
 
 // Returns none if the file can only be taken whole, or the original isn't in its format.
@@ -195,17 +198,15 @@ fn edits(format: Format, selection: Selection) -> List<Splice> {
     :yaml => line_edits.for_group(selection, :indentation)
     :toml => toml_edits.for_file(selection)
     :ini(_, _) => line_edits.for_group(selection, :sections)
-    :lines => line_edits.for_plain_lines(selection)
+    :lines(_) => line_edits.for_plain_lines(selection)
   }
 }
 
 // The parsed text is the file's, with its last line ended if it wasn't.
-fn spliced(file: [u8], parsed: Document, take splices: List<Splice>) -> List<u8> {
+fn spliced(file: [u8], parsed: Document, take splices: List<Splice>, cr: Cr) -> List<u8> {
   splices.sort_by(each => (each.span.from, each.span.end))
-  ending = formats.line_ending(file)
-  for edit each in splices {
-    each.text = text_lines.with_plain_endings(each.text).replace("\n", ending)
-  }
+  ending = formats.line_ending(file, cr)
+  for edit each in splices { each.text = cr.plain(each.text).replace("\n", ending) }
 
   reaches_end = splices.any(each => each.span.end == parsed.text.size)
   splice.apply(if reaches_end { parsed.text[..] } else { file }, splices)
@@ -214,8 +215,8 @@ fn spliced(file: [u8], parsed: Document, take splices: List<Splice>) -> List<u8>
 // Whether each accepted setting has the session's value, and every other has the original's.
 fn reads_back(format: Format, selection: Selection, text: [u8]) -> Bool {
   // A second diff needn't pair the lines as the first did, so they're compared in order.
-  if format is :lines {
-    return plain_text(text) == plain_text(chosen_lines(selection))
+  if format is :lines(cr) {
+    return plain_text(text, cr) == plain_text(chosen_lines(selection), cr)
   }
 
   reread = format.parse(copy text, none) else return false
@@ -232,6 +233,6 @@ fn chosen_lines(selection: Selection) -> List<u8> {
 }
 
 // Without a byte-order mark, and with every line ended alike.
-fn plain_text(text: [u8]) -> List<u8> {
-  text_lines.with_plain_endings(formats.with_last_line_ended(text[text_lines.start_of(text)..]))
+fn plain_text(text: [u8], cr: Cr) -> List<u8> {
+  cr.plain(formats.with_last_line_ended(text[text_lines.start_of(text)..], cr))
 }

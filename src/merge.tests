@@ -72,8 +72,12 @@ test "a value that wouldn't read back as it was is refused" {
 
 test "so is a line that wouldn't" {
   // The carriage return that the line has of its own would become part of its ending.
-  expect merge_text("rc", "map a\n", "map a\nmap b\r\r\n") fails :unfaithful
-  expect merge_text("rc", "map a\r\n", "map a\nmap b\r\r\n") == "map a\r\nmap b\r\r\n"
+  expect merge_text("rc", "map a\n", "map a\r\nmap b\r\r\n") fails :unfaithful
+  expect merge_text("rc", "map a\r\n", "map a\r\nmap b\r\r\n") == "map a\r\nmap b\r\r\n"
+
+  // It wouldn't where the session has both kinds of ending.
+  expect merge_text("rc", each("map a\n", "map a\r\n"), "map a\nmap b\r\r\n")
+    == "map a\nmap b\r\r\n"
 }
 
 test "a merge by lines is only read back if it has the accepted lines and no other change" {
@@ -142,4 +146,26 @@ test "a mapping that ends in a literal CR keeps it" {
 
   // Changing every ending is only layout.
   expect merge_text("dos.vim", seeded, "set nu\r\nset ts=8\r\n") == "set nu\nset ts=8\n"
+}
+
+test "a last line with no ending neither gains nor loses a CR" {
+  (seeded, session, result) = each(
+    ("a\r\nb\nc", "a\r\nb\nc\nd\n", "a\r\nb\nc\nd\n"),
+    ("a\r\nb\nc", "a\r\nb\nd", "a\r\nb\nd"),
+    ("a\r\nb\nc", "a\r\nb\nd\r", "a\r\nb\nd\r"),
+    ("a\r\nb\nc", "A\r\nb\nc\n", "A\r\nb\nc"),
+    ("set nu\n", "set nu\nmap W :w\r", "set nu\nmap W :w\r\n"),
+  )
+  expect merge_text("rc", seeded, session) == result
+}
+
+test "a CR that I added meanwhile is an edit like any other, where it's part of its line" {
+  (seeded, session, mine) = ("a\r\ngo 1\nb\n", "a\r\ngo 2\nb\n", "a\r\ngo 1\r\nb\n")
+  expect offered("rc", seeded, session, mine)
+    == ["line 2: go 1 -> go 2, but the original has go 1^M"]
+  expect merge_text("rc", seeded, session, original: "a\ngo 1\nb\r\n") == "a\ngo 2\nb\r\n"
+}
+
+test "an idle run that only drops a line's CR doesn't make churn of a change to it" {
+  expect offered("rc", "a\ngo 1\r\n", "a\ngo 2\n", idle: "a\ngo 1\n") == ["line 2: go 1^M -> go 2"]
 }

@@ -5,7 +5,7 @@ import diff
 import ./blocks { Outline }
 import ./document { Document, Entry, key_below, top }
 import ./splice { Span }
-import ./text_lines
+import ./text_lines { Cr }
 
 // The lines at `removed` in the seeded version gave way to those at `added`.
 data Hunk { removed: Span, added: Span }
@@ -19,10 +19,10 @@ data Fate { at: Size, is_gone: Bool = false }
 type Bounds = List<Size>
 
 // For an original, pass the `session` too, since some of its changes may have been merged already.
-pub fn parse(text: [u8], seeded: [u8], session: [u8]? = none) -> Document {
-  (before, after) = (contents(seeded), contents(text))
+pub fn parse(text: [u8], seeded: [u8], cr: Cr, session: [u8]? = none) -> Document {
+  (before, after) = (contents(seeded, cr), contents(text, cr))
   (bounds, doubtful) = if session is some(other) {
-    read_original(before, contents(other), after)
+    read_original(before, contents(other, cr), after)
   } else {
     (bounds_of(before, after, hunks(before, after)), Set<Size>())
   }
@@ -39,7 +39,7 @@ pub fn parse(text: [u8], seeded: [u8], session: [u8]? = none) -> Document {
     is_inner_gap = at % 2 == 0 and 0 < at < cells.size - 1
     is_ambiguous =
       doubtful.has(at) or (is_inner_gap and cells[at - 1].is_empty() and cells[at + 1].is_empty())
-    parsed.add(key_below(top, cell_name(at)), Entry { ..entry_at(text, cell), is_ambiguous })
+    parsed.add(key_below(top, cell_name(at)), Entry { ..entry_at(text, cell, cr), is_ambiguous })
   }
 
   parsed
@@ -144,17 +144,17 @@ fn bounds_of_mix(
   bounds.reversed()
 }
 
-fn entry_at(text: [u8], span: Span) -> Entry {
-  Entry { value: content_of(span.of(text)), lines: span, body: span, written: span }
+fn entry_at(text: [u8], span: Span, cr: Cr) -> Entry {
+  Entry { value: content_of(span.of(text), cr), lines: span, body: span, written: span }
 }
 
-fn content_of(lines: [u8]) -> List<u8> {
-  plain = text_lines.with_plain_endings(lines)
+fn content_of(lines: [u8], cr: Cr) -> List<u8> {
+  plain = cr.plain(lines)
   copy (plain.strip_suffix("\n") else plain)
 }
 
-fn contents(text: [u8]) -> List<List<u8>> {
-  text_lines.split(text).map(line => content_of(line.whole.of(text)))
+fn contents(text: [u8], cr: Cr) -> List<List<u8>> {
+  text_lines.split(text).map(line => content_of(line.whole.of(text), cr))
 }
 
 fn fates_of(before: [List<u8>], after: [List<u8>], changes: [Hunk]) -> List<Fate> {

@@ -130,13 +130,19 @@ fn is_inline(value: Value) -> Bool {
 
 fn inline(value: Value) -> Text {
   text = value else return "(nothing)"
-  if text.is_empty() { "(blank)" } else { safe(text.utf8_lossy()) }
+  if text.is_empty() { "(blank)" } else { shown(text) }
 }
 
 fn block(label: Str, value: Value) -> Text {
   margin = "{label.pad_start(11)} | "
   text = value else return "{margin}(nothing)\n"
-  text.split('\n').map(line => "{margin}{safe(line.utf8_lossy())}\n").join("")
+  text.split('\n').map(line => "{margin}{shown(line)}\n").join("")
+}
+
+// One line of a value. A CR at its end is written as vim writes it.
+fn shown(line: [u8]) -> Text {
+  end = if line.find_last_where(byte => byte != '\r') is some(last) { last + 1 } else { 0 }
+  safe(line[..end].utf8_lossy()) + "^M".repeat(line.size - end)
 }
 
 pub fn safe(text: Str) -> Text { printf.replace_control_chars(text.replace("\t", "    ")) }

@@ -32,3 +32,8 @@ test "only churn is cut short" {
   expect listing(churn, is_verbose: true).count("| line") == 50
   expect listing(Survey { items: [item] }).count("| line") == 50
 }
+
+test "a CR at the end of a block's line is shown too" {
+  expect described("rc", "go\n", "go\nmap\r\n\r\n", "go\n")
+    .ends_with("now | map^M\n        now | ^M\n")
+}

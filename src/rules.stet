@@ -49,7 +49,7 @@ fn is_respelled(before: [u8], after: [u8]) -> Bool {
     or (before.to_float() is some(number) and after.to_float() == number)
 }
 
-const style_marks = ascii_set("\"', \t\n")
+const style_marks = ascii_set("\"', \t\r\n")
 
 fn without_style(value: [u8]) -> List<u8> {
   value.lower_ascii().filter(byte => not style_marks.has(byte))

@@ -97,6 +97,21 @@ pub fn end_of_quotes(text: [u8], opening: Size) -> Size? {
 
 pub fn with_plain_endings(text: [u8]) -> List<u8> { text.replace("\r\n", "\n") }
 
+// What a CR before a line break is: part of the ending, which is only layout, or part of the line.
+pub type Cr = ending | content
+
+// The text with every line ended by LF alone.
+pub fn Cr.plain(self, text: [u8]) -> List<u8> {
+  claim if self is :content { result == text }
+
+  if self is :ending { with_plain_endings(text) } else { copy text }
+}
+
+pub fn has_both_endings(text: [u8]) -> Bool {
+  text.contains("\r\n")
+    and any at, byte in text { byte == '\n' and (at == 0 or text[at - 1] != '\r') }
+}
+
 // The indentation of the line that `position` is on.
 pub fn indent_at(text: [u8], position: Size) -> [u8] {
   from = if text[..position].find_last('\n') is some(ending) { ending + 1 } else { start_of(text) }
