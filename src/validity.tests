@@ -94,3 +94,32 @@ test "whichever items are accepted, JSON stays JSON" (
   options = json.Options { allow_duplicates: true }
   expect json.parse_with(text else panic("it stays"), options) succeeds
 }
+
+test "strict JSON takes a value without its comments and trailing commas" {
+  expect merge_text("settings.json", `{"x": 1}`, `{"x": 2, "y": [1, 2,]}`)
+    == `{"y": [1, 2], "x": 2}`
+
+  seeded = "\{\n  \"r\": [1],\n  \"u\": [\"a\"],\n  \"x\": 1\n}\n"
+  session = """
+    \{
+      "r": [
+        1, // one
+        2,
+      ],
+      "u": ["a", /* new */ "http://b/*c*/,]",],
+      "x": 2,
+    }
+
+    """
+  expect merge_text("settings.json", seeded, session) == """
+    \{
+      "r": [
+        1,
+        2
+      ],
+      "u": ["a", "http://b/*c*/,]"],
+      "x": 2
+    }
+
+    """
+}
