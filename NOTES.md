@@ -1,9 +1,6 @@
 # Notes
 
 ## Open questions
-- **Is JSON with comments or trailing commas valid?** We can't tell what reads the file, so it's only
-  taken for valid if the original has them already (see Merging). A session that puts a comment inside
-  a list is therefore refused for an original that's strict JSON.
 - **Is a `#` after an INI value a comment?** We take it for one unless the session wrote it (see
   Comparing). So `Name=Issue # 1` changed to `Name=Other` is merged as `Name=Other # 1`.
 - **Should all of XDG_CACHE_HOME and XDG_STATE_HOME be churn?** They're only known by the usual names,
@@ -21,6 +18,7 @@
 6. A crash or a full disk never leaves an original half written, and never loses a session whose
    changes I haven't decided on.
 7. A merge never turns a valid JSON or TOML original into an invalid one. It refuses the file instead.
+   Each merged JSON value means what it did in the session.
 8. A change of meaning is never hidden as a change of spelling.
 9. A merge never gives an existing original a permission that it lacked.
 
@@ -112,7 +110,11 @@
   original is JSON if it's named .json or .jsonc, or if it's a JSON object or list that isn't named as
   YAML, TOML, .jsonl or .ndjson and isn't compared as INI.
 - JSON can't gain comments, trailing commas or NaN unless the original has them. A .jsonc file counts
-  as having comments, and one with comments can gain the session's trailing commas.
+  as having comments, and so does one with trailing commas or NaN. One with comments can gain the
+  session's trailing commas, unless the session's file needs a still looser reader.
+- A JSON value is merged without the comments and trailing commas that the original can't gain. A
+  comment goes with the spaces and tabs before it, and its line break stays. The rest is as the session
+  spells it. NaN is refused, and so is an invalid merge by lines or of a whole file.
 - An original is TOML if it's named .toml. One that's valid as TOML 1.0 can't gain 1.1's syntax. One
   that's nested more than 100 deep can't be checked, so it's refused unless the merge ends that.
 - A new setting follows the one before it in the session, a new section goes last, and a new JSON

@@ -3,7 +3,7 @@
 import json
 import ./document { Document, Entry, Key, key_below, top }
 import ./meanings
-import ./splice { Span }
+import ./splice { Span, Splice }
 import ./text_lines
 
 type Malformed {}
@@ -71,20 +71,56 @@ pub fn begins_with_bracket(text: [u8]) -> Bool {
   reader.is_at('{') or reader.is_at('[')
 }
 
-pub fn has_trailing_comma(text: [u8]) -> Bool {
-  var reader = Reader { text, at: 0 }
-  while reader.skip_space() < text.size {
-    byte = text[reader.at]
-    reader.at = if byte == '"' {
-      text_lines.end_of_quotes(text, reader.at) else text.size
-    } else {
-      reader.at + 1
-    }
+pub fn has_trailing_comma(text: [u8]) -> Bool { not trailing_commas(text).is_empty() }
 
-    if byte == ',' and (reader.is_at(']') or reader.is_at('}')) { return true }
+pub fn without_trailing_commas(text: [u8]) -> List<u8> {
+  splice.apply(text, trailing_commas(text).map(span => Splice { span }))
+}
+
+fn trailing_commas(text: [u8]) -> List<Span> {
+  var commas = List<Span>(), reader = Reader { text, at: 0 }
+  while reader.skip_space() < text.size {
+    from = reader.at
+    reader.at = after_byte_or_string(text, from)
+    if text[from] == ',' and (reader.is_at(']') or reader.is_at('}')) {
+      commas.push(Span { from, end: from + 1 })
+    }
   }
 
-  false
+  commas
+}
+
+// A comment goes with the spaces before it. The line break after one stays.
+pub fn without_comments(text: [u8]) -> List<u8> {
+  var removals = List<Splice>(), from: Size = 0
+  while from < text.size {
+    at = text.skip(from, text_lines.blank)
+    if at == text.size { break }
+
+    if end_of_comment(text, at) is some(end) {
+      removals.push(Splice { span: Span { from, end } })
+      from = end
+    } else {
+      from = after_byte_or_string(text, at)
+    }
+  }
+
+  splice.apply(text, removals)
+}
+
+fn after_byte_or_string(text: [u8], position: Size) -> Size {
+  if text[position] != '"' { return position + 1 }
+
+  text_lines.end_of_quotes(text, position) else text.size
+}
+
+// Returns none unless a comment begins at `position`.
+fn end_of_comment(text: [u8], position: Size) -> Size? {
+  rest = text[position..]
+  if rest.starts_with("//") { return position + rest.find_or_end('\n') }
+  if not rest.starts_with("/*") { return none }
+
+  position + 4 + try rest[2..].find_bytes("*/")
 }
 
 // Where the comma after a member's value is, if it has one.
@@ -96,13 +132,10 @@ pub fn comma_after(text: [u8], value_end: Size) -> Size? {
 // Skips white space and comments, and returns the new position.
 fn Reader.skip_space(edit self) -> Size {
   loop {
-    rest = @text[@at..]
-    if rest.first() is some(byte) and byte.is_space() {
+    if @text.get(@at) is some(byte) and byte.is_space() {
       @at += 1
-    } else if rest.starts_with("//") {
-      @at = text_lines.next_line(@text, @at)
-    } else if rest.starts_with("/*") and rest[2..].find_bytes("*/") is some(length) {
-      @at += length + 4
+    } else if end_of_comment(@text, @at) is some(end) {
+      @at = end
     } else {
       return @at
     }

@@ -67,6 +67,17 @@ pub fn merged(path: Str, versions: Versions, accepted: [Item]) -> Contents fails
       }
   }
 
+  // After a merge by name, each accepted value means what it did in the session.
+  claim if succeeds and is_in_parts(versions, accepted) {
+    result is some(text)
+      and selected(path, versions, accepted) is some((format, selection))
+      and if format is not :lines(_) {
+        format.parse(text, none) is some(reread) and every key in selection.accepted {
+          reread.meaning(key) == selection.session.meaning(key)
+        }
+      }
+  }
+
   // No way of merging gets past the test that the original still loads.
   claim if not accepted.is_empty() and succeeds and result is some(text) {
     validity.broken_by(path, versions, text) is none
@@ -137,7 +148,12 @@ fn with_changes(path: Str, versions: Versions, accepted: [Item]) -> Contents fai
   (format, selection) =
     selected(path, versions, accepted) else panic("it has settings, and none of these is blocked")
   file = versions.original else []
-  splices = edits(format, selection)
+  var splices = edits(format, selection)
+  if format is :json | :json_list {
+    leniency = validity.json_leniency(path, versions)
+    for edit each in splices { each.text = leniency.fitted(each.text) }
+  }
+
   var text = spliced(file, selection.original, splices, format.cr())
   if versions.session?.last() != '\n' and drops_ending(format, selection, file, splices, text) {
     text.truncate(without_last_ending(text, format.cr()).size)

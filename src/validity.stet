@@ -1,5 +1,5 @@
 // Tells whether a merge would leave an original that no longer loads. It reads the finished text,
-// so it holds however that was made.
+// so it holds however that was made. It also says what a JSON original can gain.
 import ./changes { Versions }
 import ./formats
 import ./jsonc
@@ -14,21 +14,23 @@ pub fn broken_by(path: Str, versions: Versions, merged: [u8]) -> Language? {
   claim if toml.standard_of(merged) is some(:v1_0) { result is not some(:toml) }
 
   original = try versions.original
-  extension = formats.extension(path)
-  is_json = match extension[..] {
-    "toml" => return if stays_toml(original, merged) { none } else { :toml }
+  if formats.extension(path) == "toml" {
+    return if stays_toml(original, merged) { none } else { :toml }
+  }
+
+  if not is_json(path, versions, original) { return none }
+
+  needed = leniency_for(merged)
+  if needed is :strict or Int(needed) <= Int(json_leniency(path, versions)) { none } else { :json }
+}
+
+fn is_json(path: Str, versions: Versions, original: [u8]) -> Bool {
+  match formats.extension(path)[..] {
     "json" | "jsonc" => true
-    "yaml" | "yml" | "jsonl" | "ndjson" => false
+    "toml" | "yaml" | "yml" | "jsonl" | "ndjson" => false
     else => jsonc.begins_with_bracket(original)
       and jsonc.is_loosely_json(original)
       and formats.choose(path, versions.seeded, versions.session) is not some(:ini(_, _))
-  }
-
-  session = versions.session else []
-  if is_json and not stays_json(original, session, merged, extension == "jsonc") {
-    :json
-  } else {
-    none
   }
 }
 
@@ -39,7 +41,7 @@ fn stays_toml(original: [u8], merged: [u8]) -> Bool {
 }
 
 // The least that a reader has to put up with, to load a text as JSON. Each includes the last.
-type Leniency = strict | comments | trailing_commas | loose | not_json
+pub type Leniency = strict | comments | trailing_commas | loose | not_json
 
 fn leniency_for(text: [u8]) -> Leniency {
   if jsonc.is_json(text) { return :strict }
@@ -52,19 +54,24 @@ fn leniency_for(text: [u8]) -> Leniency {
 
 // We don't know what reads the file, so the merge may need no more leniency than the original did.
 // One that has comments can also take trailing commas, if the session has them.
-fn stays_json(original: [u8], session: [u8], merged: [u8], has_comments: Bool) -> Bool {
-  needed = leniency_for(merged)
-  if needed is :strict { return true }
-
-  allowed = match leniency_for(original) {
-    :strict if not has_comments => Leniency.strict
-    :strict | :comments => if leniency_for(session) is :trailing_commas {
+pub fn json_leniency(path: Str, versions: Versions) -> Leniency {
+  original = versions.original else return :not_json
+  match leniency_for(original) {
+    :strict if formats.extension(path) != "jsonc" => :strict
+    :strict | :comments => if leniency_for(versions.session else []) is :trailing_commas {
       :trailing_commas
     } else {
       :comments
     }
     other => other
   }
+}
 
-  Int(needed) <= Int(allowed)
+// A piece of the session's JSON, without the comments and trailing commas that this doesn't allow.
+pub fn Leniency.fitted(self, text: [u8]) -> List<u8> {
+  match self {
+    :strict => jsonc.without_trailing_commas(jsonc.without_comments(text))
+    :comments => jsonc.without_trailing_commas(text)
+    :trailing_commas | :loose | :not_json => copy text
+  }
 }

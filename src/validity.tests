@@ -45,7 +45,8 @@ test "nor is JSON replaced by what the program broke" {
 }
 
 test "JSON only gains comments, trailing commas or NaN if its reader takes them" {
-  expect merge_text("a.json", "[1]", each("[2 /**/]", "[2,]", "[NaN]")) fails :invalid_json
+  expect merge_text("a.json", "[1]", each("[2 /**/]", "[2,]")) == "[2]"
+  expect merge_text("a.json", "[1]", each("[NaN]", "[NaN /**/,]")) fails :invalid_json
   expect merge_text("a.jsonc", "[1]", each("[2 /**/]", "[2,]")) succeeds
   expect merge_text("a.json", "[1] // mine", each("[2 /**/]", "[2,]")) succeeds
   expect merge_text("a.json", "[NaN]", "[2, NaN]") succeeds
@@ -122,4 +123,19 @@ test "strict JSON takes a value without its comments and trailing commas" {
     }
 
     """
+}
+
+test "a merge by lines, or of a whole file, is refused and not tidied" {
+  repeated = "\{\n\"a\": 1,\n\"a\": 2\n}\n"
+  expect merge_text(
+    "a.json",
+    repeated,
+    repeated.replace("2", each("3,", "3 // c")),
+  ) fails :invalid_json
+  expect merge_text("a.json", "[1]", each("[1,]", "[1 /**/]")) fails :invalid_json
+}
+
+test "a comment leaves its line break behind" {
+  expect merge_text("a.json", "[1]\r\n", "[\r\n  // two\r\n  2, // c\r\n]")
+    == "[\r\n\r\n  2\r\n]\r\n"
 }
