@@ -49,6 +49,12 @@ fn paint(_name: Str) -> u8 {
       io.save("{Env.get("PAINT_FILE") else panic("PAINT_FILE is set")}", "a=1\n")
     }
 
+    if steps.has("resize") {
+      folder: Path = "{Env.get("XDG_STATE_HOME") else panic("XDG_STATE_HOME is set")}/paint"
+      io.make_folders(folder)
+      io.save("{folder}/w", "width=800\n")
+    }
+
     if steps.has("link") {
       io.remove_tree("{home}/.config")
       file_details.make_symlink("/ann/.config", "{home}/.config")
@@ -453,5 +459,14 @@ test "a merge from another session at the same time doesn't expose the token" wi
     for session in ["/s", "/t"] { expect run_command("merge {session} --all").exit_code == 0 }
     expect scenarios.read_file("/ann/.paintrc") == with_token.replace("pens", "inks")
     expect paintrc_mode() == 0o600
+  })
+}
+
+test "state is churn, whatever its folder is called" with scenarios {
+  with_machine(["XDG_STATE_HOME=/ann/.state"], () => {
+    try_paint("resize")
+    expect run_command("merge /s --all") == CommandResult { stdout: "Merged 0 changes.\n" }
+    expect scenarios.read_file("/ann/.state/paint/w") is none
+    expect listed().has("   3  .state/paint/w: new file of 10 bytes (a cache, a log or a history)")
   })
 }
