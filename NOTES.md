@@ -3,8 +3,6 @@
 ## Open questions
 - **Is a `#` after an INI value a comment?** We take it for one unless the session wrote it (see
   Comparing). So `Name=Issue # 1` changed to `Name=Other` is merged as `Name=Other # 1`.
-- **Should all of XDG_CACHE_HOME and XDG_STATE_HOME be churn?** They're only known by the usual names,
-  so the files in one that's called ~/.state are offered as changes.
 - **Should a file that's compared by lines have conflicts by name?** If the session and I add one setting
   in different places, the merge has both, unless that makes TOML invalid.
 
@@ -85,6 +83,9 @@
 - Whatever the idle runs do, a file is churn if it's in .cache, .local/state or another folder that's
   named as a cache or logs, or if it's named as a log, a history or a temporary file
   (src/caches.stet). So is a new file with a name like those that both idle runs made up.
+- So is everything in the folders that the program was given as XDG_STATE_HOME and XDG_CACHE_HOME,
+  whatever their names, unless that folder is the home, or is or holds XDG_CONFIG_HOME. The session
+  records them, so later commands agree. One from before that was recorded goes by names alone.
 - Links and special files in the throwaway home are listed, and never followed or merged.
 - A file or a folder that the program left unreadable is listed, and the session is kept for it.
 - In YAML, a block of text at the end of a file has no last line break if the file has none. If that

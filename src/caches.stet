@@ -3,11 +3,13 @@
 import ./names
 import ./rules { Churn }
 
-// Returns the folder of caches, logs or state that a file is in, if it's in one.
-pub fn folder_of(name: Str) -> Text? {
+// Returns the folder of caches, logs or state that a file is in, if it's in one. The
+// `state_folders` count whatever they're called.
+pub fn folder_of(name: Str, state_folders: [Text]) -> Text? {
   names.folders_above(name).first_where(folder => {
     last = names.file_name(folder)
-    folder == ".local/state"
+    state_folders.has(folder)
+      or folder == ".local/state"
       or last is "cache" | "logs" | "__pycache__"
       or [".cache", "-cache", "_cache", "Cache"].any(ending => last.ends_with(ending))
   })
@@ -20,17 +22,23 @@ const file_endings: List<Text> = [
 // A part of a name that a program makes up afresh for each run.
 type Part = exactly(Text) | digits | any_word(size: Size)
 
-pub type Classifier { made_up_names: Set<List<Part>> }
+pub type Classifier { made_up_names: Set<List<Part>>, state_folders: List<Text> }
 
 // Takes the files that each idle run left. A pattern counts if both made up a name that fits it.
-pub fn Classifier.new(first_idle: Set<Text>, second_idle: Set<Text>) -> Classifier {
+pub fn Classifier.new(
+  first_idle: Set<Text>,
+  second_idle: Set<Text>,
+  state_folders: [Text] = [],
+) -> Classifier {
   first = patterns(first_idle, other_run: second_idle)
-  Classifier { made_up_names: first.intersection(patterns(second_idle, other_run: first_idle)) }
+  second = patterns(second_idle, other_run: first_idle)
+  Classifier { made_up_names: first.intersection(second), state_folders }
 }
 
 // Returns none if the file has to be judged by its contents.
 pub fn Classifier.churn(self, name: Str, is_seeded: Bool) -> Churn? {
-  if folder_of(name) is not none or file_endings.any(ending => name.ends_with(ending)) {
+  if folder_of(name, @state_folders) is not none
+      or file_endings.any(ending => name.ends_with(ending)) {
     return :cache
   }
 

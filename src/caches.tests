@@ -6,7 +6,8 @@ test "caches, logs and histories are known by name" {
   expect churn_of(
     each(".cache/a/b", ".local/state/a", ".config/a/GPUCache/0", "a.log", ".sh_history")
   ) == :cache
-  expect folder_of(".cache/a/cache/b") == ".cache"
+  expect folder_of(".cache/a/cache/b", []) == ".cache"
+  expect folder_of(".state/a/cache/b", [".state"]) == ".state"
 }
 
 test "settings with similar names aren't" {

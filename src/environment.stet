@@ -65,6 +65,17 @@ spec fn is_in(folder: [u8], path: [u8]) -> Bool {
   folder.is_empty() or path == folder or (folder + "/").is_prefix_of(path)
 }
 
+// The names of the folders that the program is given for state and caches. One that is or holds its
+// folder of settings is left out, as the home always does.
+pub fn state_folders(inherited: Map<Text, Text>, real: RealHomes) -> List<Text> {
+  // The usual variables move whatever is seeded, and with no home's path they're left as names.
+  given = redirections(inherited, Homes { throwaway: "", real, chosen: Set(), seeded: Set() })
+  config = given.get("XDG_CONFIG_HOME") else panic("it's always set")
+  ["XDG_STATE_HOME", "XDG_CACHE_HOME"]
+    .map(variable => copy (given.get(variable) else panic("it's always set")))
+    .filter(folder => names.below(folder, config) is none)
+}
+
 // Returns the variables that hold a list of paths, as KUBECONFIG can, with each path moved as it
 // would be alone.
 pub fn moved_lists(inherited: Map<Text, Text>, homes: Homes) -> Map<Text, Text> {

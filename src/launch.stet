@@ -17,9 +17,7 @@ pub fn Program.new(name: Setting, homes: Homes) -> Program {
       and every variable, path in moved { variable == "XAUTHORITY" or result.sets(variable, path) }
   }
 
-  inherited =
-    Map.of_pairs(Env.names().filter_map(variable => { (variable, "{try Env.get_any(variable)}") }))
-
+  inherited = inherited_variables()
   var values = environment.redirections(inherited, homes)
 
   // Without this, a program with a window would look for its key to the display in the wrong home.
@@ -32,6 +30,10 @@ pub fn Program.new(name: Setting, homes: Homes) -> Program {
   var lists = environment.moved_lists(inherited, homes)
   lists.retain((variable, _) => not values.has(variable))
   Program { name, variables: for_child(values) + for_child(lists) }
+}
+
+pub fn inherited_variables() -> Map<Text, Text> {
+  Map.of_pairs(Env.names().filter_map(variable => { (variable, "{try Env.get_any(variable)}") }))
 }
 
 fn for_child(values: Map<Text, Text>) -> List<exec.Variable> {

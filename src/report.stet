@@ -32,8 +32,9 @@ pub fn listing(found: Survey, is_verbose: Bool = false) -> Text {
     items = found.items.filter(item => section_of(item) == section)
     if items.is_empty() { continue }
 
-    lines =
-      items.chunks_by(item => caches.folder_of(item.path)).map(run => describe_run(run, is_verbose))
+    lines = items
+      .chunks_by(item => caches.folder_of(item.path, found.state_folders))
+      .map(run => describe_run(run, found.state_folders, is_verbose))
     parts.push("{section.heading}:\n{lines.join("")}")
   }
 
@@ -47,10 +48,10 @@ pub fn listing(found: Survey, is_verbose: Bool = false) -> Text {
 
 const longest_unfolded = 3
 
-fn describe_run(items: [Item], is_verbose: Bool) -> Text {
+fn describe_run(items: [Item], state_folders: [Text], is_verbose: Bool) -> Text {
   if not is_verbose
       and items.size > longest_unfolded
-      and caches.folder_of(items[0].path) is some(folder) {
+      and caches.folder_of(items[0].path, state_folders) is some(folder) {
     numbers = "{items[0].number}-{items[items.size - 1].number}"
     return "{numbers.pad_start(4)}  {safe(folder)}/: {items.size} files (list --verbose names them)\n"
   }

@@ -37,3 +37,13 @@ test "a CR at the end of a block's line is shown too" {
   expect described("rc", "go\n", "go\nmap\r\n\r\n", "go\n")
     .ends_with("now | map^M\n        now | ^M\n")
 }
+
+test "a folder of state with many files gets one line, as a cache does" {
+  items = [1, 2, 3, 4].map(number => Item {
+    ..changes.whole_file(".state/{number}", versions_of(none, "x", none), number),
+    churn: :cache,
+  })
+
+  expect listing(Survey { items, state_folders: [".state"] })
+    .ends_with(" 1-4  .state/: 4 files (list --verbose names them)\n")
+}

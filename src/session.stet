@@ -21,8 +21,14 @@ pub table Stage | folder: Str {
 const record_name = "tryhome-session.json"
 
 // `real_home` is the folder that the throwaway one stood in for. `throwaway_home` is where the
-// program saw that, even if the session has been moved since.
-pub data Record { collection: Text, real_home: Text, throwaway_home: Text }
+// program saw that, even if the session has been moved since. All that's in its `state_folders` is
+// churn.
+pub data Record {
+  collection: Text,
+  real_home: Text,
+  throwaway_home: Text,
+  state_folders: List<Text> = [],
+}
 
 Record is Json { is_saved = true }
 
@@ -37,7 +43,12 @@ pub type Session {
 pub fn unused_path() -> Path { "{io.temp_folder()}/tryhome-{codec.hex(Random.bytes(6))}" }
 
 // Fails if there's anything at `path` already. The folder is private, as settings can be secret.
-pub fn Session.create(path: Path, originals: Collection, real_home: Str) -> Session {
+pub fn Session.create(
+  path: Path,
+  originals: Collection,
+  real_home: Str,
+  state_folders: [Text],
+) -> Session {
   claim never uses files except [
     files.read,
     file_details.make_folder,
@@ -53,7 +64,7 @@ pub fn Session.create(path: Path, originals: Collection, real_home: Str) -> Sess
 
   file_details.make_folder(path, 0o700)
   throwaway_home = "{io.real_path(path)}/{Stage.home.folder}"
-  record = Record { collection: originals.real_path, real_home, throwaway_home }
+  record = Record { collection: originals.real_path, real_home, throwaway_home, state_folders }
   io.save("{path}/{record_name}", json.encode(record)) catch e {
     io.remove(path)
     fail e

@@ -14,7 +14,7 @@ with Fs, Disk, FileInfo, FileControl = disk_with_originals()
 fn seeded_session(chosen: [Text]) -> Session {
   originals = Collection.open("/mine")
   seeds = originals.seeds(chosen)
-  session = Session.create("/trial", originals, "/mine")
+  session = Session.create("/trial", originals, "/mine", [])
   session.seed(originals, seeds)
   session.make_home(seeds)
   session
@@ -66,4 +66,13 @@ test "a folder that the program made read-only is discarded too" {
   file_details.chmod("/trial/home/.config/tool", 0o500)
   session.discard()
   expect not io.exists("/trial")
+}
+
+test "a session that an earlier version made still opens" {
+  io.make_folders("/old")
+  io.save(
+    "/old/tryhome-session.json",
+    `{"collection":"/mine","real_home":"/mine","throwaway_home":"/old/home"}`,
+  )
+  expect Session.open("/old").record.state_folders.is_empty()
 }

@@ -10,7 +10,11 @@ import ./rules { Churn, Item }
 import ./session { Session, Skip, Stage }
 
 // `skipped` says why each name in it wasn't compared.
-pub data Survey { items: List<Item> = [], skipped: Map<Text, Skip> = Map() }
+pub data Survey {
+  items: List<Item> = [],
+  skipped: Map<Text, Skip> = Map(),
+  state_folders: List<Text> = [],
+}
 
 pub fn Survey.is_empty(self) -> Bool { @items.is_empty() and @skipped.is_empty() }
 
@@ -27,8 +31,10 @@ pub fn of(opened: Session) -> Survey {
   home = opened.list(:home)
   if seeded.skipped.entry_list().first() is some(entry) { fail opened.damaged(entry.key) }
 
-  classifier = Classifier(opened.list(:first_idle).files, opened.list(:second_idle).files)
-  var found = Survey { skipped: home.skipped }
+  state_folders = opened.record.state_folders
+  classifier =
+    Classifier(opened.list(:first_idle).files, opened.list(:second_idle).files, state_folders)
+  var found = Survey { skipped: home.skipped, state_folders }
   for name in seeded.files.union(home.files).keys().sorted() {
     // What we can't see hasn't been removed.
     if (names.folders_above(name) + [name]).any(path => home.skipped.has(path)) { continue }

@@ -38,7 +38,7 @@ pub fn run(name: Setting, arguments: [Text], options: Options) -> (Session, Endi
 
   // The home that the program is given is this session's.
   claim before Program.new(_, homes) {
-    any Session.create(_, _, _) returned made { homes.throwaway == made.record.throwaway_home }
+    any Session.create(_, _, _, _) returned made { homes.throwaway == made.record.throwaway_home }
   }
 
   idle_arguments = shlex.split(options.idle_args?.text() else "")
@@ -55,7 +55,8 @@ pub fn run(name: Setting, arguments: [Text], options: Options) -> (Session, Endi
   }
 
   path = options.session?.path() else session.unused_path()
-  opened = Session.create(path, originals, real.home)
+  state_folders = environment.state_folders(launch.inherited_variables(), real)
+  opened = Session.create(path, originals, real.home, state_folders)
   program = Program(name, Homes {
     throwaway: opened.record.throwaway_home,
     real,
