@@ -128,6 +128,11 @@ pub fn Collection.replace(
 
   claim if succeeds { Snapshot.replace_if_unchanged returned _ }
 
+  // Nothing is saved over a file that couldn't be restricted first.
+  claim before Snapshot.replace_if_unchanged(_, _, _, _) {
+    seen is none or permissions.restrict(_, withdrawn) returned _
+  }
+
   // A save takes its mode from the old file, so restricting that first never exposes the contents.
   // The old file outlives this if the save fails, or if it has other hard links.
   path = @path_of(name)
