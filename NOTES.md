@@ -1,10 +1,11 @@
 # Notes
 
 ## Open questions
-- **Is a `#` after an INI value a comment?** We take it for one unless the session wrote it (see
-  Comparing). So `Name=Issue # 1` changed to `Name=Other` is merged as `Name=Other # 1`.
-- **Should a file that's compared by lines have conflicts by name?** If the session and I add one setting
-  in different places, the merge has both, unless that makes TOML invalid.
+- **Is a CR that I add to the original an edit, if neither the seeded file nor the session's has both
+  kinds of ending?** We take it for layout, since only those two decide. It stays unless I accept a
+  change to that very line, which isn't a conflict.
+- **Should a strict umask stop a merge from restricting a file?** Under umask 077 the seeded copy of a
+  644 original is 600 already. So the program's chmod takes nothing away, and the original stays 644.
 
 ## Rules that must always hold
 1. My originals change only for the items that I accepted.
@@ -69,11 +70,14 @@
   changed setting. If they're all that changed, the whole file is one item of churn.
 - A change of mode alone is no item, nor is an empty folder.
 - If the session adds or changes a `#` comment after an INI or `name value` setting that was seeded, each
-  such comment in that file counts as part of its value. That isn't so for git's config.
+  such comment in that file counts as part of its value. That isn't so for git's config. Otherwise it's
+  a comment, so `Name=Issue # 1` changed to `Name=Other` is merged as `Name=Other # 1`.
 - A comment that I add to the original makes a conflict of any change that would take it away, unless
   the seeded file has the same comment on some setting.
 - By lines, we guess at blocks from headers, indentation and blank lines. Where we can't tell which block
   a line went to, and I've edited those blocks, a change there has no single place.
+- By lines, there are no conflicts by name. If the session and I add one setting in different places,
+  the merge has both, unless that makes TOML invalid.
 - If both idle runs write one value and the session writes another, it's offered if they only added
   a default or dropped the setting. If they overwrote a value that the user had, it's churn, as a
   date would be. New quotes, case, spacing or `12.0` for `12` don't count as overwriting, but `true`

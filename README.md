@@ -45,6 +45,10 @@ doesn't matter if the program reorders them or spaces them differently. A list i
 it's all of a JSON file. In other text, a setting is a line, or a block of added lines. A binary file
 is taken whole. NOTES.md has the details.
 
+An INI or `name value` file is compared by lines if the session changes its `#include` lines, or
+reorders it while one setting uses another, as in a .profile. By lines, in a file that has both kinds
+of line ending, a CR is part of its line, and is shown as `^M`.
+
 In JSON, YAML and TOML, quotes, escapes and the layout of a list make no difference either, and nor
 does whether a TOML table has a header, dotted names or braces. Values are shown and merged as the
 file spells them. Where two spellings may not mean the same, the change is offered:
@@ -57,13 +61,27 @@ file spells them. Where two spellings may not mean the same, the change is offer
 - Every spelling counts in a file that's compared by lines. That's one whose syntax we can't read, or
   in which a repeated name or a TOML `[[table]]` has changed.
 
+A JSON value is merged without the comments and trailing commas that the original can't gain. If the
+program made a file more private, so does a merge into it, and says `Restricted .npmrc to mode 600.`
+
 If a merge would turn a valid JSON or TOML original into an invalid one, tryhome leaves that file as it
 is, says so, and keeps the session. So it does if a merge would alter other settings or lines, or part a
 YAML alias from its anchor. Accept more of its items together, or copy them by hand.
 
-**This isn't a sandbox.** It sets HOME, the XDG folders, and variables such as ZDOTDIR that would lead
-past them. A program can still reach your files by their full paths, through the working folder, or
-through a service that's already running, such as dconf or another copy of itself.
+## Limits
+
+- In a file that's compared by name, other changes of comments, order or indentation aren't listed
+  beside a changed setting.
+- A `#` after an INI value is usually taken for a comment, so `Name=Issue # 1` can keep its `# 1` when
+  the session changes it to `Name=Other`.
+- A variable that points outside the home and the collection isn't moved, even GIT_CONFIG_GLOBAL, so
+  the program writes there directly.
+- By lines, you and the session can add one setting in different places, and the merge then has both.
+
+**This isn't a sandbox.** It sets HOME, the XDG folders, variables such as ZDOTDIR that would lead
+past them, and those that point into what you seeded. A program can still reach your files by their
+full paths, through the working folder, or through a service that's already running, such as dconf or
+another copy of itself.
 
 ## What's proved, and what isn't
 
@@ -78,13 +96,13 @@ save is all or nothing. They start from what our readers find in a file, which i
   isn't on their account if they left it alone. A changed file that's compared has at least one item.
 - Only tested: reading your answers and dropping what was typed ahead, telling whether there's a
   terminal, finding the changed files, numbering and printing the items, and churn that's told by a
-  file's name.
+  file's name or by the state and cache folders that the program was given.
 
 **2. Other lines keep their text.**
 - Checked on every merge into an original, unless you accept the file whole: each line that's out of
-  the accepted changes' reach is still there, exactly and in its order. The result is read back too. By
-  name, it must have the accepted values and no other change. By lines, it must be the original with
-  just the accepted lines changed.
+  the accepted changes' reach is still there, exactly, with its ending and in its order. The result is
+  read back too. By name, it must have the accepted values and no other change. By lines, it must be
+  the original with just the accepted lines changed, down to each CR where that's part of its line.
 - Proved: no such merge succeeds without keeping those lines, or by lines, with any other result. In
   YAML, INI and plain lines, the reach is only what you accepted, and a header that goes with it.
 - Only tested: the reach in JSON and TOML, where it takes in a line whose comma goes or whose braces
@@ -121,8 +139,10 @@ save is all or nothing. They start from what our readers find in a file, which i
 - Checked on every merge, and proved never to be skipped. So it's proved that a .json file that's strict
   JSON, by the standard library's specification, stays so, and that no strict JSON is refused as invalid
   JSON. A .toml file that our reader finds valid stays so to that reader.
+- Checked on every merge by name into an original, and proved never to be skipped: to our reader, each
+  accepted value means what it did in the session.
 - Only tested: that our reader is right about TOML, and JSON under other names, both against Python's
-  readers; JSON with comments, trailing commas or NaN.
+  readers; JSON with comments, trailing commas or NaN, and that dropping those keeps the rest's spelling.
 
 **8. A change of meaning isn't passed off as spelling.**
 - Proved: each value that differs between the seeded file and the session's is an item, unless it's part
@@ -132,3 +152,12 @@ save is all or nothing. They start from what our readers find in a file, which i
 - Only tested: undoing quotes and escapes, mappings inside a value, repeated names, what's a comment,
   and TOML's forms of a table. Models judge those, and so do Python's JSON and TOML readers and PyYAML,
   which also reads YAML's merges back. A script is skipped if its reader isn't installed.
+- Only tested, against models: when order, an `#include` line or a CR counts.
+
+**9. A merge gives an original no new permission.**
+- Proved: given the seeded copy's mode and the session's, the permissions to take away are just those
+  that NOTES.md names. Restricting a file sets its mode to what it was, less those, and nothing is
+  saved over a file that couldn't be restricted.
+- Only tested: that the right modes are read, that the saved file takes the restricted one, and the
+  message; that other hard links and a file that wasn't saved get their mode back; and, in a
+  simulation, that no failure or second merge leaves the new text readable.
