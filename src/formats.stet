@@ -78,7 +78,7 @@ pub fn choose(path: Str, seeded: Contents, session: Contents) -> Format? {
     if changed.all(key => before.has_place_for(key) and after.has_place_for(key)) { return format }
   }
 
-  // Lines are compared and merged without their endings, and here the last one's is in a value.
+  // Lines are compared and merged without their breaks, and here the last one's is in a value.
   if is_yaml(path) and [seeded, session].any(text => yaml.ends_in_block(text else [])) {
     return none
   }
@@ -112,7 +112,8 @@ pub fn Format.parse(
   }
 }
 
-// How the text's first line ends, which is how we end the lines that we add to it.
+// How the text's first line ends, which is how we end the lines that we add to it. A CR that's part
+// of its line is no ending.
 pub fn line_ending(text: [u8], cr: Cr) -> Str {
   if cr is :ending and text.cut('\n').0.ends_with("\r") { "\r\n" } else { "\n" }
 }
