@@ -1,11 +1,11 @@
 # Notes
 
 ## Open questions
-- **Is a CR that I add to the original an edit, if neither the seeded file nor the session's has both
-  kinds of ending?** We take it for layout, since only those two decide. It stays unless I accept a
-  change to that very line, which isn't a conflict.
-- **Should a strict umask stop a merge from restricting a file?** Under umask 077 the seeded copy of a
-  644 original is 600 already. So the program's chmod takes nothing away, and the original stays 644.
+- **Are two names that `list` shows alike one name to a rule?** We take it so, since a pattern matches
+  a name as it's shown. So marking JSON's `"a.b"` also covers `b` inside `a`, and marking a name with
+  four spaces covers one with a tab in their place.
+- **Can what I mark in a review still be merged in that review?** We let it be named at the last
+  question, like other churn. That question is asked if any churn has had no question of its own.
 
 ## Rules that must always hold
 1. My originals change only for the items that I accepted.
@@ -20,6 +20,9 @@
    Each merged JSON value means what it did in the session.
 8. A change of meaning is never hidden as a change of spelling.
 9. A merge never gives an existing original a permission that it lacked.
+10. My rules only decide whether an item is churn. They never hide, split or renumber items, merge one
+    unasked, or overwrite my own edit.
+11. A rule that marking adds matches its item's names and no others, whatever characters they have.
 
 ## Other rules
 
@@ -32,6 +35,8 @@
   RC or HISTFILE, or is ZDOTDIR or GNUPGHOME. PKG_CONFIG variables, PATH, PWD, OLDPWD and
   XDG_RUNTIME_DIR stay, and XAUTHORITY is set to the real one if it's needed. In a list of full paths
   with colons between them, each is moved as it would be alone.
+- A path that leads to an existing socket or pipe stays, even by a link or in a list. That's looked at
+  once, before the idle runs. HOME and the four XDG folders move even so, by rule 5.
 - Seeding .config/foo doesn't make .config a seeded folder. Seeding all of a `--from` collection makes
   each of its folders one in the real home too, but not the real home itself.
 - A variable that points outside the home and the collection isn't moved, even GIT_CONFIG_GLOBAL. That
@@ -60,6 +65,8 @@
   and merged as the session has it. A CR at the very end of a file of LF lines counts as the other kind.
 - In every other file, endings are layout, so turning all LF to all CRLF, or back, is too. Merged lines
   end as the original's first line does.
+- A CR that only the original has gained is layout too. It stays unless I accept a change to that very
+  line, which isn't a conflict.
 - A setting is named as the seeded file writes it, or else as the session does. In JSON, YAML and TOML,
   a name's quotes and escapes make no difference, like a value's. Nor does the order of a mapping's
   members, YAML's `|` or `>` for the same string, or `[[table]]` for a list of inline tables.
@@ -84,9 +91,9 @@
   for `yes` does.
 - A block of added lines is one item, so it's churn as a whole if the idle runs disagree about it.
   That includes a new file that's compared by lines.
-- Whatever the idle runs do, a file is churn if it's in .cache, .local/state or another folder that's
-  named as a cache or logs, or if it's named as a log, a history or a temporary file
-  (src/caches.stet). So is a new file with a name like those that both idle runs made up.
+- Whatever the idle runs do, a file that no rule offers is churn if it's in .cache, .local/state or
+  another folder that's named as a cache or logs, or if it's named as a log, a history or a temporary
+  file (src/caches.stet). So is a new file with a name like those that both idle runs made up.
 - So is everything in the folders that the program was given as XDG_STATE_HOME and XDG_CACHE_HOME,
   whatever their names, unless that folder is the home, or is or holds XDG_CONFIG_HOME. The session
   records them, so later commands agree. One from before that was recorded goes by names alone.
@@ -100,13 +107,32 @@
   conflict can't be overwritten. The session is then kept, to copy from by hand. But a file that's taken
   whole can be put back. An original isn't removed while a link makes it a file that the session kept.
 
+### My rules, in .tryhome-rules
+- The last rule that matches an item decides whether it's churn. One that's only comments or layout
+  stays churn, even in a file that's named as a cache. Any other such file is offered whole.
+- A line is bad if it has another first word, no pattern for files, or a `\` with nothing after it. So
+  is an indented rule or comment. Lines may end in CRLF, and added ones end as the first does.
+- Spaces count in a pattern, even at its end. An empty pattern for settings matches an empty name. No
+  file's name begins with `./` or `/`, or ends in `/`, so a pattern that does matches nothing.
+- By lines, a pattern is matched against the lines as they're shown, `^M` included, and not against
+  `line 3`. Its own indentation is ignored too. A line of only white space is blank.
+- `run` reads the rules before it starts anything, and again when the program has ended.
+- Marking only adds to the end of the rules, as they are when it saves. It skips a rule if that same
+  rule is the last to match the item, but not if a wider one is.
+- A name can't be marked if `list` can't show it as it is: if it has a control character, such as a
+  tab, a direction mark, or a byte that isn't UTF-8. With `--file`, only the file's name counts.
+- `mark` exits with 2 if it's given no number, or if the rules can't be saved.
+- A review saves its marks after its merges, in the order that I made them, and prints `Added: ` for
+  each. The merges stand if the marks can't be saved, as when the rules have gained a bad line meanwhile.
+- A conflict that can't be overwritten keeps the session, even if a mark from that review covers it.
+
 ### Merging
 - A file takes all of its accepted changes or none. It's replaced, so its other hard links keep the old
   text and mode. A linked original is changed through its link, but removing it removes the link.
 - An original that's saved keeps its mode, but loses each permission for group and others that the
   session's file lacks, unless the seeded copy lacked it too. One that wasn't seeded has no such
   exception. If it loses any, `Restricted .npmrc to mode 600.` comes before the count of changes.
-  Folders keep their modes.
+  Folders keep their modes. Under umask 077 the seeded copy is 600 already, so a 644 original stays 644.
 - The old file is restricted before the new one is written, so a crash can leave it private with its
   old text. If it's another user's, and so can't be restricted, nothing is merged into it.
 - A read-only original isn't replaced, and nothing in a read-only folder is changed. A read-only file
