@@ -24,9 +24,23 @@ fn RealHomes.name_of(self, path: Str) -> Text? {
   @name_in_collection(path) else names.below(@home, path)
 }
 
+// The paths in them that these variables hold, alone or in a list.
+pub fn RealHomes.paths_in(self, variables: Map<Text, Text>) -> List<Text> {
+  variables.values()
+    .flat_map(value => value.split(':').map(path => Text(path)) + [value])
+    .filter(path => @name_of(path) is not none)
+}
+
 // `chosen` has the names that were seeded with all that's in them. `seeded` has every name that was
-// copied, which includes the folders on the way to those.
-pub data Homes { throwaway: Text, real: RealHomes, chosen: Set<Text>, seeded: Set<Text> }
+// copied, which includes the folders on the way to those. `channels` has the full paths that lead
+// to a socket or a pipe, which can't be copied and so only work where they are.
+pub data Homes {
+  throwaway: Text,
+  real: RealHomes,
+  chosen: Set<Text>,
+  seeded: Set<Text>,
+  channels: Set<Text> = Set(),
+}
 
 // Whether a path with this name was seeded, or is inside a folder that was. It needn't exist.
 fn Homes.covers(self, path: Str, name: Str) -> Bool {
@@ -81,6 +95,8 @@ pub fn state_folders(inherited: Map<Text, Text>, real: RealHomes) -> List<Text> 
 pub fn moved_lists(inherited: Map<Text, Text>, homes: Homes) -> Map<Text, Text> {
   var moved = Map<Text, Text>()
   for variable, value in inherited {
+    if homes.channels.has(value) { continue }
+
     paths = value.split(':').list()
     if paths.size < 2 or not paths.all(path => path.is_empty() or path.starts_with("/")) {
       continue
@@ -104,8 +120,10 @@ fn name_to_move(variable: Str, path: Str, homes: Homes) -> Text? {
   if stays { return none }
 
   name = try homes.real.name_of(path)
-  is_usual = usual.any(each => each.0 == variable)
-  if is_usual or names_settings(variable) or homes.covers(path, name) { name } else { none }
+  if usual.any(each => each.0 == variable) { return name }
+  if homes.channels.has(path) { return none }
+
+  if names_settings(variable) or homes.covers(path, name) { name } else { none }
 }
 
 // Whether a variable tells some program where its settings are, which would lead it past HOME.

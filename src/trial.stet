@@ -1,6 +1,7 @@
 // The `run` command, up to the end of the real session.
 import cli
 import error
+import io
 import shlex
 import sockets
 import system
@@ -55,13 +56,15 @@ pub fn run(name: Setting, arguments: [Text], options: Options) -> (Session, Endi
   }
 
   path = options.session?.path() else session.unused_path()
-  state_folders = environment.state_folders(launch.inherited_variables(), real)
+  inherited = launch.inherited_variables()
+  state_folders = environment.state_folders(inherited, real)
   opened = Session.create(path, originals, real.home, state_folders)
   program = Program(name, Homes {
     throwaway: opened.record.throwaway_home,
     real,
     chosen,
     seeded: Set.of(seeds.map(seed => seed.name)),
+    channels: Set.of(real.paths_in(inherited).filter(held => is_channel(held))),
   })
 
   ending = {
@@ -91,6 +94,13 @@ pub fn run(name: Setting, arguments: [Text], options: Options) -> (Session, Endi
 fn home_folder() -> Path? {
   home = try Env.get("HOME")
   if home.is_empty() { none } else { "{home}" }
+}
+
+// Whether a path leads to a socket or a pipe. One that we can't look at may be an original, so it's
+// safer moved.
+fn is_channel(path: Str) -> Bool {
+  stat = io.stat(system.any_path(path)) catch _ { return false }
+  stat?.kind is some(:socket | :pipe)
 }
 
 // Each run starts from the same files, so an id that the program makes up differs between them.
