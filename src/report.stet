@@ -1,7 +1,7 @@
 // Words a survey for the user. Names and values come from the program, so they're made safe to
 // show.
-import printf
 import ./caches
+import ./display { safe, setting_name, shown }
 import ./merge_back { Outcome }
 import ./rules { Item, Value }
 import ./survey { Survey }
@@ -119,12 +119,6 @@ fn file_change(item: Item) -> Text {
   if item.seeded is none { "new file of {size}" } else { "file changed, now {size}" }
 }
 
-// As in `[user] name` or `editor.font.size`.
-fn setting_name(key: [List<u8>]) -> Text {
-  separator = if key[0].starts_with("[") { " " } else { "." }
-  safe(key.join(separator.bytes).utf8_lossy())
-}
-
 fn is_inline(value: Value) -> Bool {
   value is not some(text) or (text.size <= longest_inline and not text.has('\n'))
 }
@@ -139,11 +133,3 @@ fn block(label: Str, value: Value) -> Text {
   text = value else return "{margin}(nothing)\n"
   text.split('\n').map(line => "{margin}{shown(line)}\n").join("")
 }
-
-// One line of a value. A CR at its end is written as vim writes it.
-fn shown(line: [u8]) -> Text {
-  end = if line.find_last_where(byte => byte != '\r') is some(last) { last + 1 } else { 0 }
-  safe(line[..end].utf8_lossy()) + "^M".repeat(line.size - end)
-}
-
-pub fn safe(text: Str) -> Text { printf.replace_control_chars(text.replace("\t", "    ")) }
