@@ -102,6 +102,7 @@ fn by_setting(path: Str, versions: Versions, format: Format, first_number: Size)
       number: first_number + items.size,
       path,
       key,
+      is_by_lines: format is :lines(_),
       name: if seeded.entries.has(key) { seeded.spelling(key) } else { session.spelling(key) },
       seeded: seeded.value(key),
       session: session.value(key),

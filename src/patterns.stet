@@ -5,7 +5,7 @@ import ./display
 // One character of a pattern, and whether it came after a backslash.
 pub type Symbol = bare(Char) | escaped(Char)
 
-fn Symbol.char(self) -> Char {
+pub fn Symbol.char(self) -> Char {
   match self {
     :bare(char) | :escaped(char) => char
   }

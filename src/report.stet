@@ -87,7 +87,7 @@ const longest_inline = 60
 
 pub fn describe(item: Item) -> Text {
   title = "{"{item.number}".pad_start(4)}  {safe(item.path)}"
-  churn = if item.churn is some(cause) { " ({cause.explanation})" } else { "" }
+  churn = if item.churn is some(cause) { " ({cause.explanation()})" } else { "" }
   if item.key.is_empty() {
     return "{title}: {file_change(item)}{objection(item, "the original differs")}{churn}\n"
   }

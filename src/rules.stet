@@ -4,13 +4,18 @@
 pub type Value = List<u8>?
 
 // Why a change is taken for something that the program did by itself.
-pub table Churn | explanation: Str {
-  unstable      | "differs between the idle runs"
-  automatic     | "the idle runs did the same"
-  overwritten   | "the idle runs overwrite it"
-  layout        | "only comments or layout changed"
-  cache         | "a cache, a log or a history"
-  made_up       | "the idle runs made up names like it"
+pub type Churn = unstable | automatic | overwritten | layout | cache | made_up | rule(line: Size)
+
+pub fn Churn.explanation(self) -> Text {
+  match self {
+    :unstable => "differs between the idle runs"
+    :automatic => "the idle runs did the same"
+    :overwritten => "the idle runs overwrite it"
+    :layout => "only comments or layout changed"
+    :cache => "a cache, a log or a history"
+    :made_up => "the idle runs made up names like it"
+    :rule(line) => "your rule on line {line}"
+  }
 }
 
 // The meanings of what the user had, what each idle run left, and what the real session left.
@@ -74,6 +79,7 @@ pub data Item {
   number: Size,
   path: Text,
   key: List<List<u8>>,  // empty for a whole file
+  is_by_lines: Bool = false,
 
   // The key and the values, as the files spell them.
   name: List<List<u8>>,

@@ -1,0 +1,113 @@
+// The user's own rules for what's churn, which are kept in a file at the top of the collection.
+import error
+import system
+import ./display
+import ./patterns { Pattern, Symbol }
+import ./rules { Item }
+
+pub const file_name = ".tryhome-rules"
+
+pub type Verdict = churn | offer
+
+// `files` has a pattern for each name in a path, so no star matches a slash.
+pub data Rule { verdict: Verdict, files: List<Pattern>, settings: Pattern? }
+
+// Returns none if the line isn't a rule.
+pub fn Rule.parse(line: Str) -> Rule? {
+  (word, rest) = line.cut(' ')
+  verdict = try Verdict.from_name(word)
+  symbols = try patterns.symbols_of(try rest)
+  separator = find_separator(symbols)
+  files = symbols[..separator else symbols.size]
+  if files.is_empty() { return none }
+
+  Rule {
+    verdict,
+    files: files.split_where(symbol => symbol.char() == '/').map(name => Pattern(name)),
+    settings: separator.map(at => Pattern(symbols[at + 2..])),
+  }
+}
+
+fn find_separator(symbols: [Symbol]) -> Size? {
+  for at in 1..symbols.size {
+    if symbols[at - 1] is :bare(':') and symbols[at] is :bare(' ') { return at - 1 }
+  }
+
+  none
+}
+
+// What rules see of an item, which is as `list` shows it.
+pub data Subject { path: List<Text>, part: Part }
+
+pub type Part =
+  | whole
+  | setting(name: Text)
+  | lines(List<Text>)  // those that it removes or adds, less indentation and blank ones
+
+pub fn Subject.new(item: Item) -> Subject {
+  Subject { path: display.safe(item.path).split('/').map(name => Text(name)), part: part_of(item) }
+}
+
+fn part_of(item: Item) -> Part {
+  if item.key.is_empty() { return :whole }
+  if not item.is_by_lines { return :setting(display.setting_name(item.name)) }
+
+  text = concat([item.seeded else [], "\n", item.session else []])
+  lines = text.split('\n').filter(line => not line.trim().is_empty())
+  :lines(lines.map(line => Text(display.shown(line).trim_start())))
+}
+
+pub fn Rule.matches(self, subject: Subject) -> Bool {
+  // A pattern for settings never matches a file that's taken whole.
+  claim if @settings is not none and subject.part is :whole { not result }
+
+  // Matching a folder covers everything in it.
+  covers_file = @files.size <= subject.path.size
+    and every at, pattern in @files { pattern.matches(subject.path[at]) }
+  if not covers_file { return false }
+
+  settings = @settings else return true
+  match subject.part {
+    :whole => false
+    :setting(name) => settings.matches(name)
+    :lines(lines) => {
+      unindented = Pattern { ..settings, start: settings.start.trim_start() }
+      not lines.is_empty() and lines.all(line => unindented.matches(line))
+    }
+  }
+}
+
+// The rule on each line of the file. A blank line or a comment has none.
+pub data Rulebook { lines: List<Rule?> = [] }
+
+pub fn Rulebook.parse(text: [u8]) -> Rulebook {
+  var book = Rulebook {}
+  for at, line in text.utf8_lossy().lines() {
+    rule = Rule.parse(line)
+    if rule is none and not line.is_blank() and not line.starts_with("#") {
+      place = system.unquoted_line("{file_name}:{at + 1}")
+      fail error.other("{place}: a rule is churn or offer, a space, and FILES or FILES: SETTINGS")
+    }
+
+    book.lines.push(rule)
+  }
+
+  book
+}
+
+// The rule that decides, and the number of its line.
+pub fn Rulebook.last_match(self, item: Item) -> (Rule, Size)? {
+  if @lines.is_empty() { return none }
+
+  subject = Subject(item)
+  at = try @lines.find_last_where(line => line is some(rule) and rule.matches(subject))
+  (try @lines[at], at + 1)
+}
+
+pub fn Rulebook.judged(self, take item: Item) -> Item {
+  match @last_match(item) {
+    some((rule, line)) if rule.verdict is :churn => Item { ..item, churn: :rule(line) }
+    some(_) if item.churn is not :layout => Item { ..item, churn: none }
+    else => item
+  }
+}
