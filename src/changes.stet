@@ -36,6 +36,11 @@ fn Versions.changed_settings(self, path: Str) -> List<Key>? {
   document.differences(try format.parse(@seeded, @seeded), try format.parse(@session, @seeded))
 }
 
+// Whether only the comments or the layout of a seeded file differ.
+pub fn Versions.has_same_settings(self, path: Str) -> Bool {
+  @seeded is not none and @changed_settings(path) is some(keys) and keys.is_empty()
+}
+
 // The items are numbered from `first_number`.
 pub fn find(path: Str, versions: Versions, first_number: Size) -> List<Item> {
   // A setting that has been edited in the original is never offered as an ordinary change.

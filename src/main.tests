@@ -55,6 +55,8 @@ fn paint(_name: Str) -> u8 {
       io.save("{folder}/w", "width=800\n")
     }
 
+    if steps.has("meddle") { io.save("{home}/.tryhome-rules", "churn *\nnonsense\n") }
+    if steps.has("spoil") { io.save("/ann/.tryhome-rules", "nonsense\n") }
     if steps.has("link") {
       io.remove_tree("{home}/.config")
       file_details.make_symlink("/ann/.config", "{home}/.config")
@@ -468,5 +470,91 @@ test "state is churn, whatever its folder is called" with scenarios {
     expect run_command("merge /s --all") == CommandResult { stdout: "Merged 0 changes.\n" }
     expect scenarios.read_file("/ann/.state/paint/w") is none
     expect listed().has("   3  .state/paint/w: new file of 10 bytes (a cache, a log or a history)")
+  })
+}
+
+const rules_path = "/ann/.tryhome-rules"
+
+test "each command goes by the rules as they are now" with scenarios {
+  with_machine(() => {
+    scenarios.write_file(rules_path, "churn .config: [ui] theme\n")
+    result = run_command("run -s .config --session /s paint dark big")
+    expect result.stderr.contains("theme: light -> dark (your rule on line 1)")
+
+    scenarios.write_file(rules_path, "offer .config: * runs\nchurn .config/*/*.ini: [ui] size\n")
+    expect listed() == [
+      "Changes:",
+      "   2  {settings_name}: [state] runs: 4 -> 5",
+      "   4  {settings_name}: [ui] theme: light -> dark",
+      "",
+      "Churn, which is only merged if you ask for it by number:",
+      "   3  {settings_name}: [ui] size: 10 -> 12 (your rule on line 2)",
+    ]
+    expect run_command("merge /s --all").stdout == "Merged 2 changes.\n"
+    expect original() == mine.replace("light", "dark").replace("= 4", "= 5")
+    expect run_command("merge /s 3").stdout == "Merged 1 change.\n"
+  })
+}
+
+test "the throwaway home's rules have no say" with scenarios {
+  with_machine(() => {
+    try_paint("dark meddle")
+    expect listed().has("   3  {settings_name}: [ui] theme: light -> dark")
+  })
+}
+
+test "a cache that's offered is listed in full, and each file is still one item" with scenarios {
+  with_machine(() => {
+    try_paint("browse")
+    scenarios.write_file(rules_path, "offer .cache\n")
+    scenarios.write_file("/ann/.cache/paint/4.ini", "a=7\n")
+    expect listed()[..8] == [
+      "Changes:",
+      "   1  .cache/paint/0.ini: new file of 8 bytes",
+      "   2  .cache/paint/1.ini: new file of 8 bytes",
+      "   3  .cache/paint/2.ini: new file of 8 bytes",
+      "   4  .cache/paint/3.ini: new file of 8 bytes",
+      "",
+      "Conflicts:",
+      "   5  .cache/paint/4.ini: new file of 8 bytes, but the original differs",
+    ]
+    expect run_command("merge /s --all").exit_code == 1
+    expect scenarios.read_file("/ann/.cache/paint/3.ini") == "a=1\nb=2\n"
+    expect scenarios.read_file("/ann/.cache/paint/4.ini") == "a=7\n"
+  })
+}
+
+test "a cache that only lost its comments stays churn, though it's offered" with scenarios {
+  with_machine(() => {
+    scenarios.write_file(rules_path, "offer .cache\n")
+    scenarios.write_file("/ann/.cache/paint/0.ini", "# keep\na = 1\nb = 2\n")
+    result = run_command("run -s . --session /s paint browse")
+    expect result.stderr.contains("0.ini: file changed, now 8 bytes (only comments or layout")
+    expect run_command("merge /s --all").stdout == "Merged 4 changes.\n"
+  })
+}
+
+test "with bad rules, nothing is started or merged" with scenarios {
+  with_machine(() => {
+    try_paint("dark")
+    scenarios.write_file(rules_path, "churn a\nignore b\n")
+    (mode, message) = each((0o644, ".tryhome-rules:2"), (0, ".tryhome-rules: access is denied"))
+    file_details.chmod("/ann/.tryhome-rules", mode)
+    for command in ["run --session /t paint", "review /s", "list /s", "merge /s --all"] {
+      result = run_command(command, input: "y\n\n")
+      expect result.exit_code == 2 and result.stdout == "" and result.stderr.contains(message)
+      expect not result.stderr.contains("idle runs")
+    }
+
+    expect original() == mine and has_session() and not io.exists("/t")
+    expect run_command("discard /s").exit_code == 0
+  })
+}
+
+test "a session is kept if the rules go bad while it runs" with scenarios {
+  with_machine(() => {
+    result = run_command("run -s .config --session /s paint dark spoil")
+    expect result.exit_code == 2 and result.stderr.contains(".tryhome-rules:1")
+    expect result.stderr.contains("the session is kept") and has_session()
   })
 }

@@ -33,7 +33,7 @@ pub fn listing(found: Survey, is_verbose: Bool = false) -> Text {
     if items.is_empty() { continue }
 
     lines = items
-      .chunks_by(item => caches.folder_of(item.path, found.state_folders))
+      .chunks_by(item => folded_into(item, found.state_folders))
       .map(run => describe_run(run, found.state_folders, is_verbose))
     parts.push("{section.heading}:\n{lines.join("")}")
   }
@@ -46,12 +46,17 @@ pub fn listing(found: Survey, is_verbose: Bool = false) -> Text {
   parts.join("\n")
 }
 
+// The folder whose one line can stand for this item. What a rule offers is always listed in full.
+fn folded_into(item: Item, state_folders: [Text]) -> Text? {
+  if item.churn is none { none } else { caches.folder_of(item.path, state_folders) }
+}
+
 const longest_unfolded = 3
 
 fn describe_run(items: [Item], state_folders: [Text], is_verbose: Bool) -> Text {
   if not is_verbose
       and items.size > longest_unfolded
-      and caches.folder_of(items[0].path, state_folders) is some(folder) {
+      and folded_into(items[0], state_folders) is some(folder) {
     numbers = "{items[0].number}-{items[items.size - 1].number}"
     return "{numbers.pad_start(4)}  {safe(folder)}/: {items.size} files (list --verbose names them)\n"
   }

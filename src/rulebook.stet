@@ -1,6 +1,7 @@
 // The user's own rules for what's churn, which are kept in a file at the top of the collection.
 import error
 import system
+import ./collection { Collection }
 import ./display
 import ./patterns { Pattern, Symbol }
 import ./rules { Item }
@@ -44,9 +45,11 @@ pub type Part =
   | setting(name: Text)
   | lines(List<Text>)  // those that it removes or adds, less indentation and blank ones
 
-pub fn Subject.new(item: Item) -> Subject {
-  Subject { path: display.safe(item.path).split('/').map(name => Text(name)), part: part_of(item) }
+fn Subject.new(path: Str, take part: Part) -> Subject {
+  Subject { path: display.safe(path).split('/').map(name => Text(name)), part }
 }
+
+pub fn Subject.of(item: Item) -> Subject { Subject(item.path, part_of(item)) }
 
 fn part_of(item: Item) -> Part {
   if item.key.is_empty() { return :whole }
@@ -80,6 +83,11 @@ pub fn Rule.matches(self, subject: Subject) -> Bool {
 // The rule on each line of the file. A blank line or a comment has none.
 pub data Rulebook { lines: List<Rule?> = [] }
 
+// A missing file means no rules.
+pub fn Rulebook.load(originals: Collection) -> Rulebook {
+  Rulebook.parse(originals.read(file_name) else [])
+}
+
 pub fn Rulebook.parse(text: [u8]) -> Rulebook {
   var book = Rulebook {}
   for at, line in text.utf8_lossy().lines() {
@@ -96,16 +104,19 @@ pub fn Rulebook.parse(text: [u8]) -> Rulebook {
 }
 
 // The rule that decides, and the number of its line.
-pub fn Rulebook.last_match(self, item: Item) -> (Rule, Size)? {
-  if @lines.is_empty() { return none }
-
-  subject = Subject(item)
+pub fn Rulebook.last_match(self, subject: Subject) -> (Rule, Size)? {
   at = try @lines.find_last_where(line => line is some(rule) and rule.matches(subject))
   (try @lines[at], at + 1)
 }
 
+pub fn Rulebook.offers_whole(self, path: Str) -> Bool {
+  @last_match(Subject(path, :whole)) is some((rule, _)) and rule.verdict is :offer
+}
+
 pub fn Rulebook.judged(self, take item: Item) -> Item {
-  match @last_match(item) {
+  if @lines.is_empty() { return item }
+
+  match @last_match(Subject.of(item)) {
     some((rule, line)) if rule.verdict is :churn => Item { ..item, churn: :rule(line) }
     some(_) if item.churn is not :layout => Item { ..item, churn: none }
     else => item

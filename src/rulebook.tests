@@ -7,7 +7,7 @@ fn item_of(path: Str, seeded: Str?, session: Str?) -> Item {
 }
 
 fn is_match(pattern: Str, item: Item) -> Bool {
-  Rulebook.parse("churn {pattern}").last_match(item) is not none
+  Rulebook.parse("churn {pattern}").last_match(Subject.of(item)) is not none
 }
 
 test "a pattern for files matches a whole name, or a folder above it" {

@@ -6,6 +6,7 @@ import ./collection { Collection }
 import ./formats { Contents }
 import ./home_paths
 import ./names
+import ./rulebook { Rulebook }
 import ./rules { Churn, Item }
 import ./session { Session, Skip, Stage }
 
@@ -27,6 +28,7 @@ pub fn Survey.has_obstacle(self) -> Bool {
 // The items are numbered by the session's files alone, so a number means the same in every command.
 pub fn of(opened: Session) -> Survey {
   originals = opened.collection()
+  book = Rulebook.load(originals)
   seeded = opened.list(:seeded)
   home = opened.list(:home)
   if seeded.skipped.entry_list().first() is some(entry) { fail opened.damaged(entry.key) }
@@ -46,8 +48,14 @@ pub fn of(opened: Session) -> Survey {
 
     if versions.session == versions.seeded { continue }
 
-    churn = classifier.churn(name, is_seeded: seeded.files.has(name))
-    found.items += items_in(originals, name, versions, churn, found.items.size + 1)
+    // A file that's churn by its name is only looked into if a rule would offer it.
+    var churn = classifier.churn(name, is_seeded: seeded.files.has(name))
+    if churn is not none and book.offers_whole(name) and versions.has_same_settings(name) {
+      churn = :layout
+    }
+
+    items = items_in(originals, name, versions, churn, found.items.size + 1)
+    for item in take items { found.items.push(book.judged(item)) }
   }
 
   protect_kept_files(edit found.items, originals, home.files)

@@ -9,6 +9,7 @@ import tasks
 import ./collection { Collection, Seed }
 import ./environment { Homes, RealHomes }
 import ./launch { Ending, Program }
+import ./rulebook { Rulebook }
 import ./session { Session }
 
 pub data Options {
@@ -48,6 +49,7 @@ pub fn run(name: Setting, arguments: [Text], options: Options) -> (Session, Endi
   folder =
     options.from?.path() else real_home else fail error.other("HOME isn't set, so pass --from")
   originals = Collection.open(folder)
+  _ = Rulebook.load(originals)  // A mistake in them is better found before the session than after.
   seeds = originals.seeds(options.seeds)
   chosen = Set.of(options.seeds.map(choice => originals.name_of(choice)))
   real = RealHomes {
