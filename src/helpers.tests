@@ -61,3 +61,10 @@ pub fn offered(
     Text((report.describe(item).cut_text(": ").1 else panic("it names its file")).trim_end())
   })
 }
+
+// Every text of at most this many parts.
+pub fn texts_of(parts: [Text], most: Size) -> List<Text> {
+  if most == 0 { return [""] }
+
+  [Text("")] + texts_of(parts, most - 1).flat_map(text => parts.map(part => text + part))
+}

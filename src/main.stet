@@ -7,10 +7,12 @@ import system
 import unix { Terminal }
 import ./collection { Collection }
 import ./launch { NotStarted }
+import ./marks { Mark, Scope }
 import ./merge_back
 import ./report
 import ./review
-import ./rules { Request }
+import ./rulebook { Verdict }
+import ./rules { Item, Request }
 import ./session { Session }
 import ./survey
 import ./trial
@@ -25,6 +27,8 @@ type Action =
   | list(session: cli.File, ListOptions)
   // merge some of them, with no questions
   | merge(session: cli.File, numbers: List<Int>, MergeOptions)
+  // add rules to .tryhome-rules, so that some of them are always churn, or always offered
+  | mark(session: cli.File, verdict: Verdict, numbers: List<Int>, MarkOptions)
   // remove a session
   | discard(session: cli.File)
 
@@ -41,11 +45,15 @@ data MergeOptions {
   overwrite: Bool,  // let the conflicts that are named by number replace your own edits
 }
 
+data MarkOptions {
+  file: Bool,  // name each item's file, and not just its setting
+}
+
 Action is cli.Cli
 
-// Every write to an original is part of a merge of accepted items.
+// Every write to an original is part of a merge of accepted items, or adds marks to the rules.
 claim never uses merge_back.save_file except [merge_back.save]
-claim never uses Collection.replace except [merge_back.save_file]
+claim never uses Collection.replace except [merge_back.save_file, marks.save]
 claim never uses Collection.remove except [merge_back.save_file]
 claim never uses Collection.make_folder except [merge_back.save_file]
 
@@ -152,10 +160,7 @@ fn merge(opened: Session, request: Request) -> u8 {
   }
 
   items = survey.of(opened).items
-  for number in request.numbers {
-    if not (1 <= number <= items.size) { fail error.other("there's no item {number}") }
-  }
-
+  check_numbers(request.numbers, items)
   outcome = merge_back.save(opened, items, request)
   refused = items.filter(item => {
     request.asks_for(item) and not request.accepts(item) and item.standing is not :present
@@ -165,6 +170,30 @@ fn merge(opened: Session, request: Request) -> u8 {
   print(heading + refused.map(item => report.describe(item)).join("") + report.summary(outcome))
 
   if refused.is_empty() and outcome.setbacks.is_empty() { 0 } else { not_merged }
+}
+
+fn mark(opened: Session, verdict: Verdict, numbers: Set<Int>, scope: Scope) {
+  claim merge_back.save never called
+
+  if numbers.is_empty() { fail error.other("name the items to mark by their numbers") }
+
+  items = survey.of(opened).items
+  check_numbers(numbers, items)
+  wanted = items.filter(item => numbers.has(item.number)).map(item => {
+    if marks.obstacle(item, scope) is some(reason) {
+      fail error.other("item {item.number} can't be marked: {system.unquoted_line(reason)}")
+    }
+
+    Mark(verdict, item, scope)
+  })
+
+  print(report.added_rules(marks.save(opened.collection(), wanted)))
+}
+
+fn check_numbers(numbers: Set<Int>, items: [Item]) {
+  for number in numbers {
+    if not (1 <= number <= items.size) { fail error.other("there's no item {number}") }
+  }
 }
 
 fn discard(path: Path) { Session.open(path).discard() }
@@ -193,6 +222,11 @@ fn perform(action: Action) -> u8 {
       }
 
       merge(Session.open(path.path()), request)
+    }
+    :mark(path, verdict, numbers, options) => {
+      scope: Scope = if options.file { :file } else { :item }
+      mark(Session.open(path.path()), verdict, Set.of(numbers), scope)
+      0
     }
     :discard(path) => {
       discard(path.path())

@@ -534,13 +534,20 @@ test "a cache that only lost its comments stays churn, though it's offered" with
   })
 }
 
-test "with bad rules, nothing is started or merged" with scenarios {
+test "with bad rules, nothing is started, merged or marked" with scenarios {
   with_machine(() => {
     try_paint("dark")
     scenarios.write_file(rules_path, "churn a\nignore b\n")
     (mode, message) = each((0o644, ".tryhome-rules:2"), (0, ".tryhome-rules: access is denied"))
     file_details.chmod("/ann/.tryhome-rules", mode)
-    for command in ["run --session /t paint", "review /s", "list /s", "merge /s --all"] {
+    commands = [
+      "run --session /t paint",
+      "review /s",
+      "list /s",
+      "merge /s --all",
+      "mark /s churn 3",
+    ]
+    for command in commands {
       result = run_command(command, input: "y\n\n")
       expect result.exit_code == 2 and result.stdout == "" and result.stderr.contains(message)
       expect not result.stderr.contains("idle runs")
@@ -548,6 +555,7 @@ test "with bad rules, nothing is started or merged" with scenarios {
 
     expect original() == mine and has_session() and not io.exists("/t")
     expect run_command("discard /s").exit_code == 0
+    expect scenarios.read_file(rules_path) == "churn a\nignore b\n"
   })
 }
 
@@ -556,5 +564,55 @@ test "a session is kept if the rules go bad while it runs" with scenarios {
     result = run_command("run -s .config --session /s paint dark spoil")
     expect result.exit_code == 2 and result.stderr.contains(".tryhome-rules:1")
     expect result.stderr.contains("the session is kept") and has_session()
+  })
+}
+
+test "marking makes the rules, merges nothing, and holds for the next session" with scenarios {
+  with_machine(() => {
+    try_paint("dark big clean")
+    added = "churn {settings_name}: [ui] size\nchurn .paintrc\n"
+    expect run_command("mark /s churn 5 3 5")
+      == CommandResult { stdout: added.replace("churn", "Added: churn") }
+    expect run_command("mark /s churn 3 5") == CommandResult {}
+    expect scenarios.read_file(rules_path) == added and original() == mine
+
+    expect run_command("run -s .config --session /t paint big").stderr
+      .contains("size: 10 -> 12 (your rule on line 1)")
+    expect run_command("mark /t offer --file 1 2").stdout == "Added: offer {settings_name}\n"
+    expect run_command("merge /s --all").stdout == "Merged 4 changes.\n"
+  })
+}
+
+test "if one item can't be marked, none is" with scenarios {
+  with_machine(() => {
+    try_paint("login")
+    scenarios.write_file("/s/home/a\nchurn *", "a=1\n")
+    for request in [
+      "churn", "ignore 1", "churn 1 0", "churn 1 5", "churn 1 3", "churn --file 1 4",
+    ] {
+      result = run_command("mark /s {request}")
+      expect result.exit_code == 2 and result.stdout == ""
+    }
+
+    expect scenarios.read_file(rules_path) is none
+    expect run_command("mark /s churn --file 3").stdout == "Added: churn .paintrc\n"
+  })
+}
+
+test "the rules are never half saved, whatever fails" with scenarios {
+  set_time_limit(120s)
+  with_machine(() => {
+    if each(true, false) { scenarios.write_file(rules_path, "# mine") }
+    try_paint("dark big")
+    check_all_or_nothing("mark /s churn 3 4")
+  })
+}
+
+test "two sessions that mark at once lose no rule" with scenarios {
+  with_machine(() => {
+    if each(true, false) { scenarios.write_file(rules_path, "# mine") }
+    try_paint("dark")
+    expect run_command("run -s .config --session /t paint big").exit_code == 0
+    check_concurrent("mark /s churn 3", "mark /t churn 3", busy: ["changed"])
   })
 }

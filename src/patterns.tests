@@ -1,3 +1,5 @@
+import ./helpers { texts_of }
+
 fn is_match(pattern: Str, name: Str) -> Bool? { Pattern(try symbols_of(pattern)).matches(name) }
 
 test is_match {
@@ -25,13 +27,6 @@ fn model(pattern: [u8], name: [u8]) -> Bool {
 
   at = if pattern[0] == '\\' { 1 } else { 0 }
   name.first() == pattern[at] and model(pattern[at + 1..], name[1..])
-}
-
-// Every text of at most this many parts.
-fn texts_of(parts: [Text], most: Size) -> List<Text> {
-  if most == 0 { return [""] }
-
-  [Text("")] + texts_of(parts, most - 1).flat_map(text => parts.map(part => text + part))
 }
 
 test "every short pattern matches the names that a plain search finds" {

@@ -87,6 +87,8 @@ pub fn summary(outcome: Outcome) -> Text {
   "{(setbacks + restricted).join("")}Merged {outcome.merged.with_noun("change", "changes")}.\n"
 }
 
+pub fn added_rules(lines: [Text]) -> Text { lines.map(line => "Added: {line}\n").join("") }
+
 // Values that are short enough go on the item's own line.
 const longest_inline = 60
 

@@ -1,0 +1,85 @@
+// Makes a rule for an item, and adds it to the user's rules.
+import ./collection { Collection }
+import ./display
+import ./formats
+import ./patterns { Pattern }
+import ./rulebook { Rule, Rulebook, Subject, Verdict }
+import ./rules { Item }
+
+// What a mark's rule names: the item's file and any setting that it has, or the file alone.
+pub type Scope = item | file
+
+// Why no rule can name just this, if that's so.
+pub fn obstacle(item: Item, scope: Scope) -> Str? {
+  if not is_shown_as_it_is(item.path) { return "its file's name has a control character" }
+  if scope is :file { return none }
+  if item.is_by_lines { return "its file is compared by lines, so it needs --file" }
+  if not item.name.all(name => is_shown_as_it_is(name)) {
+    return "its name has a control character"
+  }
+
+  none
+}
+
+// Rules match names as they're shown, so one for any other name would match its lookalikes too.
+fn is_shown_as_it_is(name: [u8]) -> Bool { display.safe(name.utf8_lossy()).bytes == name }
+
+// A rule as it's to be written and as it's read, and the item that it's for.
+pub type Mark { line: Text, rule: Rule, subject: Subject }
+
+pub fn Mark.new(verdict: Verdict, item: Item, scope: Scope) -> Mark {
+  require obstacle(item, scope) is none
+
+  subject = Subject.of(item)
+  var rule = Rule {
+    verdict,
+    files: subject.path.map(name => Pattern { start: name }),
+    settings: none,
+  }
+
+  var line = "{verdict.name} {patterns.escaped(item.path).replace(": ", `\: `)}"
+  if scope is :item and subject.part is :setting(name) {
+    rule.settings = Pattern { start: name }
+    line.add(": {patterns.escaped(name)}")
+  }
+
+  if Rule.parse(line) != rule { panic("an escaped name reads back as itself") }
+
+  Mark { line, rule, subject }
+}
+
+// Adds the marks to the rules as they are now, which may have been edited while the user was
+// deciding. Returns the lines that it added.
+pub fn save(originals: Collection, marks: [Mark]) -> List<Text> {
+  // It only writes the rules, and all that they were last seen to hold stays at their start.
+  claim before Collection.replace(_, name, had, contents, _, _) {
+    name == ".tryhome-rules" and (had else []).is_prefix_of(contents)
+  }
+
+  if marks.is_empty() { return [] }
+
+  seen = originals.read(rulebook.file_name)
+  (text, added) = extended(seen else [], marks)
+  if not added.is_empty() {
+    _ = originals.replace(rulebook.file_name, seen, text, new_mode: 0o666, withdrawn: 0)
+  }
+
+  originals.sync(rulebook.file_name)
+  added
+}
+
+// Returns the new text of the rules, and the lines that it has gained.
+fn extended(written: [u8], marks: [Mark]) -> (List<u8>, List<Text>) {
+  var text = formats.with_last_line_ended(written, :ending)
+  var book = Rulebook.parse(text), added = List<Text>()
+  ending = formats.line_ending(written, :ending)
+  for mark in marks {
+    if book.last_match(mark.subject) is some((rule, _)) and rule == mark.rule { continue }
+
+    book.lines.push(mark.rule)
+    text.extend("{mark.line}{ending}")
+    added.push(mark.line)
+  }
+
+  (text, added)
+}
