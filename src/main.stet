@@ -148,7 +148,20 @@ fn settle(opened: Session, can_ask: Bool) -> (Bool, u8) {
 
   decision = review.ask(found.items)
   outcome = merge_back.save(opened, found.items, decision.request)
-  review.show(report.summary(outcome))
+
+  // The rules can be one of the files that are merged into, so marking first would be an edit.
+  added = marks.save(opened, decision.marked) catch e {
+    reason = match e {
+      io.Error(problem) => problem.unquoted()
+      error.Error(problem) => "{problem}"
+    }
+
+    say("the marks couldn't be saved: {reason}")
+    review.show(report.summary(outcome))
+    return (false, not_merged)
+  }
+
+  review.show(report.added_rules(added) + report.summary(outcome))
   if not outcome.setbacks.is_empty() { return (false, not_merged) }
 
   (decision.is_complete and not found.has_obstacle(), 0)
@@ -187,7 +200,7 @@ fn mark(opened: Session, verdict: Verdict, numbers: Set<Int>, scope: Scope) {
     Mark(verdict, item, scope)
   })
 
-  print(report.added_rules(marks.save(opened.collection(), wanted)))
+  print(report.added_rules(marks.save(opened, wanted)))
 }
 
 fn check_numbers(numbers: Set<Int>, items: [Item]) {

@@ -5,6 +5,7 @@ import ./formats
 import ./patterns { Pattern }
 import ./rulebook { Rule, Rulebook, Subject, Verdict }
 import ./rules { Item }
+import ./session { Session }
 
 // What a mark's rule names: the item's file and any setting that it has, or the file alone.
 pub type Scope = item | file
@@ -48,9 +49,16 @@ pub fn Mark.new(verdict: Verdict, item: Item, scope: Scope) -> Mark {
   Mark { line, rule, subject }
 }
 
+pub fn cover(marks: [Mark], item: Item) -> Bool {
+  if marks.is_empty() { return false }
+
+  subject = Subject.of(item)
+  marks.any(mark => mark.rule.matches(subject))
+}
+
 // Adds the marks to the rules as they are now, which may have been edited while the user was
 // deciding. Returns the lines that it added.
-pub fn save(originals: Collection, marks: [Mark]) -> List<Text> {
+pub fn save(opened: Session, marks: [Mark]) -> List<Text> {
   // It only writes the rules, and all that they were last seen to hold stays at their start.
   claim before Collection.replace(_, name, had, contents, _, _) {
     name == ".tryhome-rules" and (had else []).is_prefix_of(contents)
@@ -58,6 +66,7 @@ pub fn save(originals: Collection, marks: [Mark]) -> List<Text> {
 
   if marks.is_empty() { return [] }
 
+  originals = opened.collection()
   seen = originals.read(rulebook.file_name)
   (text, added) = extended(seen else [], marks)
   if not added.is_empty() {

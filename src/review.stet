@@ -4,11 +4,12 @@ import io
 import system
 import tasks
 import unix { Stderr, Terminal }
+import ./marks { Mark, Scope }
 import ./report
 import ./rules { Item, Request }
 
 // `is_complete` is false if the user quit, or the input ended, with questions left.
-pub data Decision { request: Request, is_complete: Bool }
+pub data Decision { request: Request, marked: List<Mark>, is_complete: Bool }
 
 type Quit {}
 
@@ -22,12 +23,12 @@ pub fn ask(items: [Item]) -> Decision {
   claim if succeeds and result.is_complete { read_answer never failed }
 
   drop_typed_input()
-  var request = Request { overwrites: true }
-  ask_all(items, edit request.numbers) catch Quit(_) {
-    return Decision { request, is_complete: false }
+  var request = Request { overwrites: true }, marked = List<Mark>()
+  ask_all(items, edit request.numbers, edit marked) catch Quit(_) {
+    return Decision { request, marked, is_complete: false }
   }
 
-  Decision { request, is_complete: true }
+  Decision { request, marked, is_complete: true }
 }
 
 // What's waiting in the terminal was typed before there was a question. It takes raw mode to get at
@@ -42,51 +43,84 @@ fn drop_typed_input() {
 
 spec fn is_allowed(items: [Item], number: Int) -> Bool {
   any item in items {
-    item.number == number and (item.standing is :clean or agrees_to_overwrite(item) returned true)
+    item.number == number
+      and (item.standing is :clean or agrees_to_overwrite(item, _) returned true)
   }
 }
 
-fn ask_all(items: [Item], edit accepted: Set<Int>) {
+fn ask_all(items: [Item], edit accepted: Set<Int>, edit marked: List<Mark>) {
   claim if (old accepted).is_empty() {
     every number in accepted { is_allowed(items, number) }
   }
 
-  var takes_rest = false
+  var takes_rest = false, decided = Set<Int>()
   for item in items.filter(each => report.section_of(each) is :changes) {
-    answer = if takes_rest { :yes } else { ask_about(item, "Merge it?", [:yes, :no, :all]) }
+    if marks.cover(marked, item) { continue }
+
+    answer = if takes_rest {
+      :yes
+    } else {
+      ask_about(item, "Merge it?", [:yes, :no, :all], edit marked)
+    }
+
     if answer is :all { takes_rest = true }
-    if answer is not :no { accepted.add(item.number) }
+    if answer is :yes | :all { accepted.add(item.number) }
+    decided.add(item.number)
   }
 
   conflicts = items.filter(item => item.standing is :conflict and item.churn is none)
   for item in conflicts {
-    if agrees_to_overwrite(item) { accepted.add(item.number) }
+    if marks.cover(marked, item) { continue }
+
+    if agrees_to_overwrite(item, edit marked) { accepted.add(item.number) }
+    decided.add(item.number)
   }
 
-  churn = items.filter(item => item.churn is not none and item.standing is :clean | :conflict)
+  // What has just been marked is churn too, and this is the last chance to merge it.
+  churn = items.filter(item => {
+    (item.churn is not none or marks.cover(marked, item))
+      and item.standing is :clean | :conflict
+      and not accepted.has(item.number)
+  })
+
+  if churn.all(item => decided.has(item.number)) { return }
+
+  // Naming an item outweighs the marks that came before, but not a later one.
+  earlier = marked.size
   for item in choose_churn(churn) {
-    if item.standing is :clean or agrees_to_overwrite(item) { accepted.add(item.number) }
+    if item.standing is :clean
+        or (not marks.cover(marked[earlier..], item) and agrees_to_overwrite(item, edit marked)) {
+      accepted.add(item.number)
+    }
   }
 }
 
-fn agrees_to_overwrite(item: Item) -> Bool {
-  ask_about(item, "Overwrite what the original has?", [:yes, :no]) is :yes
+fn agrees_to_overwrite(item: Item, edit marked: List<Mark>) -> Bool {
+  ask_about(item, "Overwrite what the original has?", [:yes, :no], edit marked) is :yes
 }
 
-table Answer | hint: Str {
-  yes        | "[y]es"
-  no         | "[n]o"
-  all        | "yes to [a]ll the changes left"
+table Answer | hint: Str                       | scope: Scope? {
+  yes        | "[y]es"                         | none
+  no         | "[n]o"                          | none
+  all        | "yes to [a]ll the changes left" | none
+  churn      | "mark as [c]hurn"               | :item
+  file       | "mark its [f]ile"               | :file
 }
 
-// There's no default, so a stray Enter that was meant for the program decides nothing.
-fn ask_about(item: Item, question: Str, answers: [Answer]) -> Answer {
+// It also takes the answers that mark the item, where that can be done. There's no default, so a
+// stray Enter that was meant for the program decides nothing.
+fn ask_about(item: Item, question: Str, usual: [Answer], edit marked: List<Mark>) -> Answer {
+  answers = usual + [Answer.churn, :file].filter(answer => {
+    answer.scope is some(scope) and marks.obstacle(item, scope) is none
+  })
+
   show("\n{report.describe(item)}")
   loop {
     typed = read_answer("{question} {answers.map(answer => answer.hint).join(", ")}, [q]uit: ")
-    for answer in answers {
-      if typed == answer.name or typed == answer.name[..1] { return answer }
-    }
+    chosen =
+      answers.first_where(answer => typed == answer.name or typed == answer.name[..1]) else continue
+    if chosen.scope is some(scope) { marked.push(Mark(:churn, item, scope)) }
+    return chosen
   }
 }
 

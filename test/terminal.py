@@ -87,3 +87,10 @@ run.answer("ready", "y\ny\ny")
 run.answer("Merge it?", "\nn\n")
 assert run.exit_code() == 0
 assert rc.read_text() == "a = 1\n"
+
+# Ctrl-C saves no marks.
+run = Run("marked", "printf 'a=2\\nb=2\\n' > ~/.rc")
+run.answer("Merge it?", "c\n")
+run.answer("Merge it?", "\x03")
+assert run.exit_code() == -signal.SIGINT
+assert not (home / ".tryhome-rules").exists() and os.path.exists("marked")
