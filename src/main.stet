@@ -27,7 +27,7 @@ type Action =
   | list(session: cli.File, ListOptions)
   // merge some of them, with no questions
   | merge(session: cli.File, numbers: List<Int>, MergeOptions)
-  // add rules to .tryhome-rules, so that some of them are always churn, or always offered
+  // add a rule for each of those items. VERDICT is churn or offer
   | mark(session: cli.File, verdict: Verdict, numbers: List<Int>, MarkOptions)
   // remove a session
   | discard(session: cli.File)
