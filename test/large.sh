@@ -30,3 +30,7 @@ grep -qF '.cache/: 5000 files' err
 [ "$("$PROGRAM" merge s --all)" = 'Merged 140,002 changes.' ]
 diff -r home/big s/home/big
 [ ! -e home/.cache ]
+
+# A thousand marks, each of which covers just its own item.
+[ "$("$PROGRAM" mark s offer $(seq 1000) | grep -c '^Added: offer .cache/')" = 1000 ]
+[ "$("$PROGRAM" merge s --all)" = 'Merged 1,000 changes.' ]
