@@ -131,6 +131,13 @@ fn settle(opened: Session, can_ask: Bool) -> (Bool, u8) {
         and any merge_back.save(_, _, _) returned saved { saved.setbacks.is_empty() })
   }
 
+  // Nor until the marks from its review are saved.
+  claim if succeeds and result.0 {
+    review.ask never called or any review.ask(_) returned decided {
+      any marks.save(_, marked) returned _ { marked == decided.marked }
+    }
+  }
+
   // Nor while it has a file that can't be read, or a change that the original can't take.
   claim if succeeds and result.0 {
     any survey.of(_) returned surveyed {

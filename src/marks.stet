@@ -31,6 +31,19 @@ pub type Mark { line: Text, rule: Rule, subject: Subject }
 pub fn Mark.new(verdict: Verdict, item: Item, scope: Scope) -> Mark {
   require obstacle(item, scope) is none
 
+  // Its line reads back as its rule, which matches the item's names and no others.
+  claim Rule.parse(result.line) == result.rule and result.rule.verdict == verdict
+  claim every other: Subject {
+    if other.part is not :lines(_) or scope is :file or item.key.is_empty() {
+      result.rule.matches(other) == has_names_of(other, Subject.of(item), scope)
+    }
+  }
+
+  // A setting's name also matches lines that spell it, but only in that file.
+  claim every other: Subject {
+    if result.rule.matches(other) { has_names_of(other, Subject.of(item), :file) }
+  }
+
   subject = Subject.of(item)
   var rule = Rule {
     verdict,
@@ -47,6 +60,13 @@ pub fn Mark.new(verdict: Verdict, item: Item, scope: Scope) -> Mark {
   if Rule.parse(line) != rule { panic("an escaped name reads back as itself") }
 
   Mark { line, rule, subject }
+}
+
+// Whether `other` has the marked item's file, and its setting unless the file alone is named. A
+// file's name also covers a folder that takes its place.
+spec fn has_names_of(other: Subject, marked: Subject, scope: Scope) -> Bool {
+  marked.path.is_prefix_of(other.path)
+    and (scope is :file or marked.part is :whole or other.part == marked.part)
 }
 
 pub fn cover(marks: [Mark], item: Item) -> Bool {

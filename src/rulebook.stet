@@ -114,6 +114,27 @@ pub fn Rulebook.offers_whole(self, path: Str) -> Bool {
 }
 
 pub fn Rulebook.judged(self, take item: Item) -> Item {
+  // Rules only decide whether an item is churn, and can't offer one that's only layout.
+  claim result == Item { ..old item, churn: result.churn }
+  claim if (old item).churn is :layout { result.churn is not none }
+
+  // The last one that matches decides, and an item that none matches stays as it is.
+  claim every at, line in @lines {
+    if line is some(rule)
+        and rule.matches(Subject.of(old item))
+        and (every later in at + 1..@lines.size {
+          @lines[later] is not some(other) or not other.matches(Subject.of(old item))
+        }) {
+      match rule.verdict {
+        :churn => result.churn is some(:rule(number)) and number == at + 1
+        :offer => result.churn is none or (old item).churn is :layout
+      }
+    }
+  }
+
+  claim result == old item
+    or any line in @lines { line is some(rule) and rule.matches(Subject.of(old item)) }
+
   if @lines.is_empty() { return item }
 
   match @last_match(Subject.of(item)) {

@@ -38,6 +38,9 @@ pub fn run(name: Setting, arguments: [Text], options: Options) -> (Session, Endi
   claim before Session.discard(_) { Program.run never returned _ }
   claim after Program.run(_, _, _) returned _ { Session.sync called }
 
+  // Nothing is started unless the user's rules can be read.
+  claim before Program.new(_, _) { Rulebook.load returned _ }
+
   // The home that the program is given is this session's.
   claim before Program.new(_, homes) {
     any Session.create(_, _, _, _) returned made { homes.throwaway == made.record.throwaway_home }
