@@ -725,3 +725,34 @@ test "whatever fails in a review, a mark is either saved or its session kept" wi
     }
   })
 }
+
+// Patterns, and the numbers of the items that each matches in the next test.
+table Sample | pattern: Str        | numbers: Str {
+  everything | "*"                 | "1 2 3 4 5 6 7 8 9 10"
+  settings   | "*: *"              | "6 7 8 9 10"
+  caches     | ".cache/*/*.ini"    | "1 2 3 4 5"
+  one_cache  | "*/*/3*"            | "4"
+  section    | ".config: [ui] *"   | "8 9"
+  line       | ".paintrc: token *" | "10"
+}
+
+test "no rules hide, split or renumber an item, or settle a conflict" (
+  drawn: List<(Verdict, Sample)>,
+) with scenarios {
+  with_machine(() => {
+    try_paint("dark big browse login")
+    scenarios.write_file("/ann/{settings_name}", mine.replace("light", "sepia"))
+    var expected = survey.of(Session.open("/s")).items, text = ""
+    for at, (verdict, sample) in drawn {
+      text.add("{verdict.name} {sample.pattern}\n")
+      for edit item in expected {
+        if sample.numbers.words().has("{item.number}") {
+          item.churn = if verdict is :churn { :rule(at + 1) } else { none }
+        }
+      }
+    }
+
+    scenarios.write_file(rules_path, text)
+    expect expected.size == 10 and survey.of(Session.open("/s")).items == expected
+  })
+}
