@@ -3,12 +3,13 @@
 ## Open questions
 - **Are two names that `list` shows alike one name to a rule?** We take it so, since a pattern matches
   a name as it's shown. So marking JSON's `"a.b"` also covers `b` inside `a`, and marking a name with
-  four spaces covers one with a tab in their place.
+  four spaces covers one with a tab in their place. If that file is later compared by lines, a line
+  that's just the setting's name is covered too.
 - **Can what I mark in a review still be merged in that review?** We let it be named at the last
   question, like other churn. That question is asked if any churn has had no question of its own.
 
 ## Rules that must always hold
-1. My originals change only for the items that I accepted.
+1. My originals change only for the items that I accepted, and .tryhome-rules also for my marks.
 2. A line that I accepted no change to keeps its exact text, ending included.
 3. An edit that I made to an original meanwhile is never overwritten, unless I choose that for that
    conflict.

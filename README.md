@@ -34,9 +34,37 @@ If you quit the questions, or there's no terminal to ask on, the session is kept
 | `merge SESSION --all` | Merges every change, apart from churn and conflicts |
 | `merge SESSION 2 5` | Merges those items, even if they're churn |
 | `merge SESSION 3 --overwrite` | Settles a conflict, where you also edited the original, in the session's favor |
+| `mark SESSION churn 2 5` | Adds a rule that those items are churn, or with `offer`, that they aren't |
 
 It exits with 1 if something that you asked for wasn't merged, and with 2 for any other trouble. `run`
 passes on the program's own code if that isn't 0, or 126 or 127 if it can't be started.
+
+## Saying what's churn
+
+Idle runs miss what a program only writes in use. Put your own rules in `.tryhome-rules`, at the top of
+the collection. Blank lines and lines that begin with `#` are skipped.
+
+    churn .vim/undo
+    churn .config/*/edrc: [Window] *
+    offer .config/ed/edrc: [Window] font
+
+A rule has a pattern for files and, after `: `, may have one for settings. The last rule that matches
+an item decides. `offer` outweighs the idle runs and a file's name, but a change of only comments or
+layout stays churn. A bad line, or rules that can't be read, stop every command but `discard` with exit 2.
+
+- A pattern matches a whole name as `list` shows it, and case and spaces count. `*` matches any run of
+  characters, but no `/` in a file's name. `\` makes the next character plain.
+- A folder covers everything in it. Write it with no `/` at the end.
+- A pattern for settings never matches a file that's taken whole, such as a cache. By lines, it has to
+  match every line that the item removes or adds, and at least one. Blank lines and indentation don't count.
+
+`mark` writes rules for you. Each names its item's file and setting, or with `--file` just the file,
+which is the only way for an item that's compared by lines. A name with a control character, or that
+isn't UTF-8, can't be marked.
+
+In a review, `c` marks an item as churn, and `f` marks its file. Both mean no. What the new rule covers
+isn't asked about, but you can name it at the last question, like other churn. Quitting saves the marks,
+and Ctrl-C doesn't. If they can't be saved, the session is kept and the exit code is 1.
 
 ## What counts as a setting
 
@@ -77,11 +105,18 @@ YAML alias from its anchor. Accept more of its items together, or copy them by h
 - A variable that points outside the home and the collection isn't moved, even GIT_CONFIG_GLOBAL, so
   the program writes there directly.
 - By lines, you and the session can add one setting in different places, and the merge then has both.
+- A CR that you add to the original is layout, unless the seeded file or the session's has both kinds of
+  ending. Accepting a change to that very line drops it, with no conflict.
+- Under umask 077 the seeded copy of a 644 original is 600 already. So the program's chmod takes nothing
+  away, and the original stays 644.
+- A rule can't tell apart names that `list` shows alike, such as JSON's `"a.b"` and `b` inside `a`, or a
+  setting's name from a line of that file that spells it.
+- Each item is tried against each rule. With 145,000 items, that adds about a second for 1,000 rules.
 
 **This isn't a sandbox.** It sets HOME, the XDG folders, variables such as ZDOTDIR that would lead
-past them, and those that point into what you seeded. A program can still reach your files by their
-full paths, through the working folder, or through a service that's already running, such as dconf or
-another copy of itself.
+past them, and those that point into what you seeded, unless that's to a socket or a pipe. A program
+can still reach your files by their full paths, through the working folder, or through a service that's
+already running, such as dconf or another copy of itself.
 
 ## What's proved, and what isn't
 
@@ -92,8 +127,10 @@ save is all or nothing. They start from what our readers find in a file, which i
 - Proved: an item is only accepted if you asked for it. Churn has to be named by its number, and so does
   a conflict, along with the choice to overwrite. An original is only replaced or removed for accepted
   items of that file, with the result of merging just those. With nobody to ask, `run` merges nothing.
-- Proved: a setting is churn if the idle runs disagree on it or reached the session's value, and it
-  isn't on their account if they left it alone. A changed file that's compared has at least one item.
+  The one other write is marking, which only adds to the end of .tryhome-rules.
+- Proved: before your rules have their say, a setting is churn if the idle runs disagree on it or
+  reached the session's value, and it isn't on their account if they left it alone. A changed file
+  that's compared has at least one item.
 - Only tested: reading your answers and dropping what was typed ahead, telling whether there's a
   terminal, finding the changed files, numbering and printing the items, and churn that's told by a
   file's name or by the state and cache folders that the program was given.
@@ -130,8 +167,9 @@ save is all or nothing. They start from what our readers find in a file, which i
 **6. A failure loses nothing.**
 - Proved: an original is only written by the library's all-or-nothing save. Apart from `discard`, a
   session is only removed if its real run never started, or by a review that found no change, or had
-  all its questions answered and every accepted item saved. A review keeps it while a file in it can't
-  be read, or a change that isn't churn can't be offered. It isn't kept for a link that the program made.
+  all its questions answered and every accepted item and mark saved. A review keeps it while a file in
+  it can't be read, or a change that isn't churn can't be offered. It isn't kept for a link that the
+  program made.
 - Only tested: that a merge is on the disk by then; kills, power cuts and full or failing disks, in a
   simulation; and read-only or unreadable files and folders, for real.
 
@@ -161,3 +199,17 @@ save is all or nothing. They start from what our readers find in a file, which i
 - Only tested: that the right modes are read, that the saved file takes the restricted one, and the
   message; that other hard links and a file that wasn't saved get their mode back; and, in a
   simulation, that no failure or second merge leaves the new text readable.
+
+**10. Your rules only decide what's churn.**
+- Proved: judging an item changes nothing else in it, so a conflict stays one. The last rule that matches
+  decides, and an item that was found to be only layout stays churn. `run` starts nothing until it has
+  read the rules.
+- Only tested: reading the rules, what their patterns match, finding that a cache's change is only layout,
+  and that every judged item is listed.
+
+**11. A mark names just its item.**
+- Checked on every mark: its line reads back as the rule that was meant.
+- Proved: that rule matches its item. It matches no other file, unless that's in a folder of the same
+  name, and if it names a setting, no setting of another name. `mark` merges nothing.
+- Only tested: that these are the names that `list` shows, which items can be marked, that each line is
+  added unless it's to be skipped, which questions a mark spares, and two commands that mark at once.
