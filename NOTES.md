@@ -1,12 +1,9 @@
 # Notes
 
 ## Open questions
-- **Are two names that `list` shows alike one name to a rule?** We take it so, since a pattern matches
-  a name as it's shown. So marking JSON's `"a.b"` also covers `b` inside `a`, and marking a name with
-  four spaces covers one with a tab in their place. If that file is later compared by lines, a line
-  that's just the setting's name is covered too.
-- **Can what I mark in a review still be merged in that review?** We let it be named at the last
-  question, like other churn. That question is asked if any churn has had no question of its own.
+- **What should `--backup` do when `.vimrc.orig` is there already?** We can't tell an earlier copy from
+  a file of your own, so by rule 1 it's never replaced, and `.vimrc` isn't merged. A second merge into a
+  file with `--backup` is therefore refused until you move or remove the first copy.
 
 ## Rules that must always hold
 1. My originals change only for the items that I accepted, and .tryhome-rules also for my marks.
@@ -24,6 +21,9 @@
 10. My rules only decide whether an item is churn. They never hide, split or renumber items, merge one
     unasked, or overwrite my own edit.
 11. A rule that marking adds matches its item's names and no others, whatever characters they have.
+    Names that `list` shows alike are one name to a rule.
+12. With `--backup`, no merge changes or removes an original until a whole copy of it, byte for byte, is
+    on the disk.
 
 ## Other rules
 
@@ -125,6 +125,8 @@
 - `mark` exits with 2 if it's given no number, or if the rules can't be saved.
 - A review saves its marks after its merges, in the order that I made them, and prints `Added: ` for
   each. The merges stand if the marks can't be saved, as when the rules have gained a bad line meanwhile.
+- What I mark in a review can still be named at its last question. That's asked if any churn has had no
+  question of its own.
 - A conflict that can't be overwritten keeps the session, even if a mark from that review covers it.
 
 ### Merging
@@ -164,3 +166,18 @@
 - What was typed at the terminal before the first question is dropped.
 - Quitting a review, or the end of its input, merges what has been accepted so far. Ctrl-C merges
   nothing. Both keep the session, and so does `merge`.
+
+### Copies, with `--backup`
+- Each original that a merge changes or removes first gets one copy beside it, or beside its link, with
+  `.orig` added to its name. A file that can't be given one isn't merged. Marking makes none, and a
+  session doesn't remember the option.
+- A copy is a plain file with the original's group, ACL and permissions, whatever the umask, less those
+  that the merge takes away. It has no set-ID or sticky bit.
+- `Saved .vimrc.orig.` comes after any `Restricted` lines, in the order that the files are numbered.
+- Whatever has the copy's name already stays as it is. It counts as the copy if it's a separate plain file
+  with just the right bytes and mode, so a merge that was cut short can be run again.
+- If the original then can't be changed, as when it's read-only, the copy that was just made is removed.
+  It stays, and is reported, if the original may have changed after all.
+- A merge doesn't change a copy that it has saved. If I accept changes to both `a` and `a.orig`, and `a`
+  gets its copy, `a.orig` isn't merged. To later commands, a copy is an original like any other.
+- No copy is made in a folder that can't be read, since its name couldn't be synced there.
