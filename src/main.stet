@@ -33,7 +33,8 @@ type Action =
   | discard(session: cli.File)
 
 data ReviewOptions {
-  keep: Bool,  // keep the session, even if nothing is left to decide
+  keep: Bool,    // keep the session, even if nothing is left to decide
+  backup: Bool,  // save each original as NAME.orig before changing or removing it
 }
 
 data ListOptions {
@@ -43,6 +44,7 @@ data ListOptions {
 data MergeOptions {
   all: Bool,        // merge every change that's neither churn nor a conflict
   overwrite: Bool,  // let the conflicts that are named by number replace your own edits
+  backup: Bool,     // save each original as NAME.orig before changing or removing it
 }
 
 data MarkOptions {
@@ -56,6 +58,7 @@ claim never uses merge_back.save_file except [merge_back.save]
 claim never uses Collection.replace except [merge_back.save_file, marks.save]
 claim never uses Collection.remove except [merge_back.save_file]
 claim never uses Collection.make_folder except [merge_back.save_file]
+claim never uses Collection.back_up except [merge_back.save_file]
 
 // Apart from the program that's tried, only these change files. Each lists the calls that it makes,
 // and none of those makes a link.
@@ -65,6 +68,7 @@ claim never uses files except [
   Collection.replace,
   Collection.remove,
   Collection.make_folder,
+  Collection.back_up,
   Collection.sync,
   Session.create,
   Session.open,
@@ -89,15 +93,15 @@ fn run(program: Setting, arguments: [Text], options: trial.Options) -> u8 {
   // Input that isn't a terminal was meant for the program, and mustn't be taken for answers.
   has_terminal = Terminal.is_terminal(:input) and Terminal.is_terminal(:error)
   can_ask = has_terminal and not ending.is_terminated
-  review_code = conclude(opened, can_ask, options.keep)
+  review_code = conclude(opened, can_ask, keeps: options.keep, backs_up: options.backup)
   if ending.exit_code != 0 { ending.exit_code } else { review_code }
 }
 
 // Reviews a session, and removes it if nothing is left to decide.
-fn conclude(take opened: Session, can_ask: Bool, keeps: Bool) -> u8 {
+fn conclude(take opened: Session, can_ask: Bool, keeps: Bool, backs_up: Bool) -> u8 {
   claim before Session.discard(_) { not keeps and settle returned (true, _) }
 
-  (is_settled, exit_code) = settle(opened, can_ask) catch e {
+  (is_settled, exit_code) = settle(opened, can_ask, backs_up) catch e {
     say("the session is kept in {opened.path}")
     fail e
   }
@@ -112,7 +116,7 @@ fn conclude(take opened: Session, can_ask: Bool, keeps: Bool) -> u8 {
 }
 
 // Returns whether every change has been dealt with, and the exit code.
-fn settle(opened: Session, can_ask: Bool) -> (Bool, u8) {
+fn settle(opened: Session, can_ask: Bool, backs_up: Bool) -> (Bool, u8) {
   // With nobody to ask, nothing is merged.
   claim if not can_ask { merge_back.save never called }
 
@@ -154,7 +158,7 @@ fn settle(opened: Session, can_ask: Bool) -> (Bool, u8) {
   if not can_ask { return (false, 0) }
 
   decision = review.ask(found.items)
-  outcome = merge_back.save(opened, found.items, decision.request)
+  outcome = merge_back.save(opened, found.items, decision.request, backs_up)
 
   // The rules can be one of the files that are merged into, so marking first would be an edit.
   added = marks.save(opened, decision.marked) catch e {
@@ -174,14 +178,14 @@ fn settle(opened: Session, can_ask: Bool) -> (Bool, u8) {
   (decision.is_complete and not found.has_obstacle(), 0)
 }
 
-fn merge(opened: Session, request: Request) -> u8 {
+fn merge(opened: Session, request: Request, backs_up: Bool) -> u8 {
   if not request.all and request.numbers.is_empty() {
     fail error.other("name the items to merge by their numbers, or pass --all")
   }
 
   items = survey.of(opened).items
   check_numbers(request.numbers, items)
-  outcome = merge_back.save(opened, items, request)
+  outcome = merge_back.save(opened, items, request, backs_up)
   refused = items.filter(item => {
     request.asks_for(item) and not request.accepts(item) and item.standing is not :present
   })
@@ -228,8 +232,12 @@ fn perform(action: Action) -> u8 {
 
   match action {
     :run(program, arguments, options) => run(program.setting(), arguments.texts(), options)
-    :review(path, options) =>
-      conclude(Session.open(path.path()), can_ask: true, keeps: options.keep)
+    :review(path, options) => conclude(
+      Session.open(path.path()),
+      can_ask: true,
+      keeps: options.keep,
+      backs_up: options.backup,
+    )
     :list(path, options) => {
       print(report.listing(survey.of(Session.open(path.path())), options.verbose))
       0
@@ -241,7 +249,7 @@ fn perform(action: Action) -> u8 {
         overwrites: options.overwrite,
       }
 
-      merge(Session.open(path.path()), request)
+      merge(Session.open(path.path()), request, backs_up: options.backup)
     }
     :mark(path, verdict, numbers, options) => {
       scope: Scope = if options.file { :file } else { :item }

@@ -756,3 +756,82 @@ test "no rules hide, split or renumber an item, or settle a conflict" (
     expect expected.size == 10 and survey.of(Session.open("/s")).items == expected
   })
 }
+
+const copy_path = "/ann/.paintrc.orig"
+
+fn copy_mode() -> Int? {
+  file_details.metadata("/ann/.paintrc.orig", follow: false)?.mode
+}
+
+fn copies() -> List<Text> {
+  io.walk("/ann", _ => true).map(entry => entry.name).filter(name => name.ends_with(".orig"))
+}
+
+test "each original that's changed or removed gets one copy, and a new file none" with scenarios {
+  with_machine(() => {
+    try_paint("dark big brushes clean")
+    result = run_command(each("merge /s --all --backup", "review /s --backup"), input: "a\n\n")
+    expect result.exit_code == 0
+    expect (result.stdout + result.stderr).ends_with(
+      "Saved {settings_name}.orig.\nSaved .paintrc.orig.\nMerged 4 changes.\n"
+    )
+    expect copies() == ["{settings_name}.orig", ".paintrc.orig"]
+    expect scenarios.read_file("/ann/{settings_name}.orig") == mine
+    expect scenarios.read_file(copy_path) == "load pens\n"
+  })
+}
+
+test "a run saves copies for its own questions" with scenarios {
+  with_machine(() => {
+    process = start_command("run --backup -s .config paint dark", has_terminal: true)
+    expect becomes_true(1m, () => process.terminal_output().contains("Merge it?"))
+    process.type_text("y\n\n")
+    expect process.wait_for_exit(1m) == 0
+    expect scenarios.read_file("/ann/{settings_name}.orig") == mine
+  })
+}
+
+test "a session doesn't remember --backup, and marking makes no copy" with scenarios {
+  with_machine(() => {
+    scenarios.write_file(rules_path, "# mine\n")
+    expect run_command("run --backup -s .config --session /s paint dark big").exit_code == 0
+    expect run_command("review /s --backup", input: "c\nq\n").stderr.contains("Added: ")
+    expect run_command("merge /s --all").stdout == "Merged 1 change.\n"
+    expect run_command("merge /s --all --backup").stdout == "Merged 0 changes.\n"
+    expect copies().is_empty()
+  })
+}
+
+test "a copy loses the permissions that its original does" with scenarios {
+  with_machine(() => {
+    try_paint("login")
+    file_details.chmod("/ann/.paintrc", 0o764)
+    expect run_command("merge /s --all --backup").stdout
+      == "Restricted .paintrc to mode 720.\nSaved .paintrc.orig.\nMerged 1 change.\n"
+    expect copy_mode() == 0o720
+  })
+}
+
+test "a file isn't merged if its copy's name is taken, but the others are" with scenarios {
+  with_machine(() => {
+    try_paint("dark clean")
+    taken: Path = "/ann/.config/paint/paint.ini.orig"
+    match each(0..4) {
+      0 => io.save(taken, "my own\n")
+      1 => io.make_folders(taken)
+      2 => file_details.make_symlink("/ann/.config/paint/paint.ini", taken)
+      else => file_details.make_symlink("/ann/nowhere", taken)
+    }
+
+    before = io.stat_no_follow(taken)
+    result = run_command(each("merge /s --all --backup", "review /s --backup"), input: "a\n\n")
+    expect result.exit_code == 1 and has_session()
+    expect (result.stdout + result.stderr).contains("""
+      Couldn't merge into {settings_name}: {settings_name}.orig can't be saved: it already exists.
+      Saved .paintrc.orig.
+      Merged 1 change.
+      """)
+    expect original() == mine and io.stat_no_follow(taken) == before
+    expect not io.exists("/ann/nowhere")
+  })
+}

@@ -1,10 +1,11 @@
 // Saves accepted changes in the originals. Nothing else writes to them.
 import io
+import ./backups
 import ./changes { Versions }
 import ./collection { Collection }
 import ./merge { Refusal }
 import ./names
-import ./permissions
+import ./permissions { Mode }
 import ./rules { Item, Request }
 import ./session { Session }
 import ./survey
@@ -12,16 +13,20 @@ import ./survey
 // A file that couldn't take its accepted changes.
 pub data Setback { name: Text, reason: Text }
 
-// `restricted` has each original that lost a permission, with its new mode.
+// `restricted` has each original that lost a permission, with its new mode. `copies` has the names
+// of the copies that were saved.
 pub data Outcome {
   merged: Int = 0,
   setbacks: List<Setback> = [],
   restricted: List<(Text, Int)> = [],
+  copies: List<Text> = [],
 }
+
+type NotCopied { cause: io.Error }
 
 // Each file takes all of its accepted changes or none, whatever happens to the others. One that has
 // a change already is only synced.
-pub fn save(opened: Session, offered: [Item], request: Request) -> Outcome {
+pub fn save(opened: Session, offered: [Item], request: Request, backs_up: Bool) -> Outcome {
   // A file is only saved for items that were offered and accepted, and that belong to it.
   claim before save_file(_, _, name, items) {
     not items.is_empty() and every item in items {
@@ -49,7 +54,9 @@ pub fn save(opened: Session, offered: [Item], request: Request) -> Outcome {
     if items.is_empty() and not file_items.any(item => item.standing is :present) { continue }
 
     {
-      if not items.is_empty() and save_file(opened, originals, name, items) is some(mode) {
+      if not items.is_empty()
+          and save_file(opened, originals, name, items, backs_up, edit outcome.copies)
+            is some(mode) {
         outcome.restricted.push((name, mode))
       }
 
@@ -58,6 +65,7 @@ pub fn save(opened: Session, offered: [Item], request: Request) -> Outcome {
     } catch e {
       reason = match e {
         Refusal(refusal) => Text(refusal.explanation)
+        NotCopied(problem) => "{backups.name_for(name)} can't be saved: {problem.cause.reason}"
         io.Error(problem) => "{problem.reason}"
       }
 
@@ -75,7 +83,14 @@ spec fn is_saved(item: Item) -> Bool {
 
 // The original is read afresh, since it may have been edited while the user was deciding. Returns
 // its new mode if it lost a permission.
-fn save_file(opened: Session, originals: Collection, name: Str, accepted: [Item]) -> Int? {
+fn save_file(
+  opened: Session,
+  originals: Collection,
+  name: Str,
+  accepted: [Item],
+  backs_up: Bool,
+  edit copies: List<Text>,
+) -> Int? {
   // What's written is the merge of those items into what the original was last seen to hold.
   claim before Collection.replace(_, path, seen, contents, _, _) {
     path == name and any merge.merged(of, versions, items) returned some(merged) {
@@ -95,7 +110,14 @@ fn save_file(opened: Session, originals: Collection, name: Str, accepted: [Item]
 
   original = originals.read(name)
   versions = Versions { ..survey.session_versions(opened, name), original }
-  contents = merge.merged(name, versions, accepted) else {
+  merged = merge.merged(name, versions, accepted)
+  withdrawn = if merged is none { 0 } else { withdrawn_from(opened, name, versions) }
+  if backs_up and original is some(seen) {
+    originals.back_up(name, seen, withdrawn) catch cause { fail NotCopied { cause } }
+    copies.push(backups.name_for(name))
+  }
+
+  contents = merged else {
     originals.remove(name, original)
     return none
   }
@@ -107,7 +129,11 @@ fn save_file(opened: Session, originals: Collection, name: Str, accepted: [Item]
     }
   }
 
-  mode = opened.mode_of(:home, name)
+  originals.replace(name, original, contents, opened.mode_of(:home, name), withdrawn)
+}
+
+// The permissions that the program took away from a file that the session has.
+fn withdrawn_from(opened: Session, name: Str, versions: Versions) -> Mode {
   seeded_mode = if versions.seeded is none { none } else { opened.mode_of(:seeded, name) }
-  originals.replace(name, original, contents, mode, permissions.withdrawn(seeded_mode, mode))
+  permissions.withdrawn(seeded_mode, opened.mode_of(:home, name))
 }

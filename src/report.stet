@@ -79,12 +79,14 @@ fn briefly(item: Item) -> Text {
 }
 
 pub fn summary(outcome: Outcome) -> Text {
-  setbacks = outcome.setbacks.map(each => "Couldn't merge into {safe(each.name)}: {each.reason}.\n")
+  setbacks =
+    outcome.setbacks.map(each => "Couldn't merge into {safe(each.name)}: {safe(each.reason)}.\n")
   restricted = outcome.restricted.map(((name, mode)) => {
     "Restricted {safe(name)} to mode {mode.to_radix(8, 3)}.\n"
   })
 
-  "{(setbacks + restricted).join("")}Merged {outcome.merged.with_noun("change", "changes")}.\n"
+  copies = outcome.copies.map(name => "Saved {safe(name)}.\n")
+  "{(setbacks + restricted + copies).join("")}Merged {outcome.merged.with_noun("change", "changes")}.\n"
 }
 
 pub fn added_rules(lines: [Text]) -> Text { lines.map(line => "Added: {line}\n").join("") }

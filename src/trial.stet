@@ -20,6 +20,7 @@ pub data Options {
   session: cli.File?,  // make the session here, and not in the temporary folder
   no_wait: Bool,  // stop what the program leaves in the background, and don't wait for it
   keep: Bool,  // keep the session, even if nothing is left to decide
+  backup: Bool,  // save each original as NAME.orig before changing or removing it
 }
 
 type IdleTime = Duration where it > 0s, "has to be more than 0s"
