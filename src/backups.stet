@@ -7,21 +7,59 @@ import ./permissions { Mode }
 
 pub fn name_for(original: Str) -> Text { "{original}.orig" }
 
+// A copy that's on the disk. It `is_new` unless it was there already. While it's held, no other
+// merge can come to rely on it, or remove it.
+pub type Backup { folder: io.Folder, name: Text, is_new: Bool, _lock: io.Lock }
+
 // Saves `contents` as `name` in `folder`, with the permissions of `original`, less those
 // `withdrawn`. Whatever has that name may be the user's own, so it's never replaced.
-pub fn save(folder: io.Folder, name: Str, original: io.File, contents: [u8], withdrawn: Mode) {
-  options = SaveOptions { mode: 0o600, overwrite: :nothing }
-  file_changes.with_uncommitted_file_in(folder, name, options, draft => {
-    fill(draft.file, original, contents, withdrawn)
-    draft.commit()
-  })
+pub fn Backup.save(
+  take folder: io.Folder,
+  name: Str,
+  original: io.File,
+  contents: [u8],
+  withdrawn: Mode,
+) -> Backup {
+  lock = folder.lock()
+  mask = 0o777 & ~withdrawn
+  is_new = not has_copy(folder, name, original, contents, mask)
+  if is_new {
+    options = SaveOptions { mode: 0o600, overwrite: :nothing }
+    file_changes.with_uncommitted_file_in(folder, name, options, draft => {
+      fill(draft.file, original, contents, mask)
+      draft.commit()
+    })
+  } else {
+    folder.sync(name)
+    folder.sync()
+  }
+
+  Backup { folder, name, is_new, _lock: lock }
 }
 
-fn fill(draft: OpenFile, original: io.File, contents: [u8], withdrawn: Mode) {
+// Whether just the file that's wanted is there, as after a merge that was cut short. It's no copy
+// if the original is a link to it.
+fn has_copy(folder: io.Folder, name: Str, original: io.File, contents: [u8], mask: Mode) -> Bool {
+  found = file_details.metadata_in(folder, name) else return false
+  source = file_details.metadata_of(original)
+  found.kind is :file
+    and not found.is_same_file(source)
+    and found.mode == source.mode & mask
+    and folder.read(name) == contents
+}
+
+fn fill(draft: OpenFile, original: io.File, contents: [u8], mask: Mode) {
   draft.write_at(0, contents) catch reason { fail original.error(reason) }
 
   // Under another group, the same mode would let other people in.
-  if not file_details.copy_permissions(original, draft, mask: 0o777 & ~withdrawn) {
-    fail original.error(:denied)
+  if not file_details.copy_permissions(original, draft, mask) { fail original.error(:denied) }
+}
+
+// Leaves the folder as it was, for an original that wasn't changed after all.
+pub fn Backup.undo(self) {
+  if not @is_new { return }
+
+  @folder.remove(@name) catch e {
+    Log.line("tryhome: a copy that isn't needed couldn't be removed: {e}")
   }
 }

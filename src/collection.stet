@@ -5,7 +5,7 @@ import file_changes { Snapshot }
 import file_details
 import io
 import system
-import ./backups
+import ./backups { Backup }
 import ./names
 import ./permissions { Mode }
 
@@ -108,10 +108,10 @@ pub fn Collection.place_of(self, name: Str) -> Text? {
 }
 
 // Saves what a file was `seen` to hold beside it, or beside the link that it is.
-pub fn Collection.back_up(self, name: Str, seen: [u8], withdrawn: Mode) {
+pub fn Collection.back_up(self, name: Str, seen: [u8], withdrawn: Mode) -> Backup {
   folder = io.Folder.open_to_edit(@path_of(names.folders_above(name).last() else ""))
   original = file_details.open_regular_file(@path_of(name))
-  backups.save(folder, backups.name_for(names.file_name(name)), original, seen, withdrawn)
+  Backup.save(folder, backups.name_for(names.file_name(name)), original, seen, withdrawn)
 }
 
 // Saves a file whole, unless it no longer has what was `seen`. `new_mode` is for a file that's new.

@@ -5,6 +5,7 @@ import exec
 import io
 import system
 import unix { Terminal }
+import ./backups { Backup }
 import ./collection { Collection }
 import ./launch { NotStarted }
 import ./marks { Mark, Scope }
@@ -59,6 +60,7 @@ claim never uses Collection.replace except [merge_back.save_file, marks.save]
 claim never uses Collection.remove except [merge_back.save_file]
 claim never uses Collection.make_folder except [merge_back.save_file]
 claim never uses Collection.back_up except [merge_back.save_file]
+claim never uses Backup.undo except [merge_back.save_file]
 
 // Apart from the program that's tried, only these change files. Each lists the calls that it makes,
 // and none of those makes a link.
@@ -70,6 +72,7 @@ claim never uses files except [
   Collection.make_folder,
   Collection.back_up,
   Collection.sync,
+  Backup.undo,
   Session.create,
   Session.open,
   Session.copy_in,

@@ -835,3 +835,87 @@ test "a file isn't merged if its copy's name is taken, but the others are" with 
     expect not io.exists("/ann/nowhere")
   })
 }
+
+test "a file whose changes are refused gets no copy" with scenarios {
+  with_machine(() => {
+    scenarios.write_file("/ann/a.json", "[]")
+    expect run_command("run -s . --session /s paint login").exit_code == 0
+    scenarios.write_file("/s/home/a.json", "[")
+    file_details.chmod("/ann/.paintrc", 0o444)
+    result = run_command("merge /s --all --backup")
+    expect result.exit_code == 1 and result.stdout == """
+      Couldn't merge into .paintrc: access is denied.
+      Couldn't merge into a.json: it would no longer be valid JSON.
+      Merged 0 changes.
+
+      """
+    expect copies().is_empty()
+  })
+}
+
+test "a file that's there already is the copy only if its bytes and mode are right" with scenarios {
+  with_machine(() => {
+    try_paint("login")
+    (text, mode, code) =
+      each(("load pens\n", 0o600, 0), ("load pens\n", 0o644, 1), ("load pens", 0o600, 1))
+    scenarios.write_file(copy_path, text)
+    file_details.chmod("/ann/.paintrc.orig", mode)
+    result = run_command("merge /s --all --backup")
+    expect result.exit_code == code and result.stdout.contains("Saved") == (code == 0)
+    expect scenarios.read_file(copy_path) == text and copy_mode() == mode
+  })
+}
+
+test "such a file stays if the merge then fails" with scenarios {
+  with_machine(() => {
+    try_paint("login")
+    scenarios.write_file(copy_path, "load pens\n")
+    for name in [".paintrc", ".paintrc.orig"] { file_details.chmod("/ann/{name}", 0o400) }
+    expect run_command("merge /s --all --backup").stdout
+      == "Couldn't merge into .paintrc: access is denied.\nMerged 0 changes.\n"
+    expect scenarios.read_file(copy_path) == "load pens\n"
+  })
+}
+
+test "the file that an original is a link to isn't its copy" with scenarios {
+  with_machine(() => {
+    try_paint("login")
+    file_details.chmod("/ann/.paintrc", 0o600)
+    io.rename("/ann/.paintrc", "/ann/.paintrc.orig")
+    file_details.make_symlink("/ann/.paintrc.orig", "/ann/.paintrc")
+    expect run_command("merge /s --all --backup").exit_code == 1
+    expect scenarios.read_file(copy_path) == "load pens\n"
+  })
+}
+
+test "whatever fails, the old text is in the original or its copy, and merging again finishes"
+    with scenarios {
+  set_time_limit(120s)
+  with_machine(() => {
+    (step, merged, mode): (Str, Str?, Int) =
+      each(("login", with_token, 0o600), ("clean", none, 0o644))
+    try_paint(step)
+    simulate(() => _ = run_command("merge /s --all --backup"))
+    if each(true, false) { scenarios.power_loss() }
+
+    text = scenarios.read_file("/ann/.paintrc")
+    if scenarios.read_file(copy_path) is some(saved) {
+      expect saved == "load pens\n" and copy_mode() == mode and (text == saved or text == merged)
+    } else {
+      expect text == "load pens\n"
+    }
+
+    expect run_command("merge /s --all --backup").exit_code == 0
+    scenarios.power_loss()
+    expect scenarios.read_file("/ann/.paintrc") == merged
+    expect scenarios.read_file(copy_path) == "load pens\n" and copy_mode() == mode
+  })
+}
+
+test "two merges at once don't take away each other's copy" with scenarios {
+  with_machine(() => {
+    try_paint("dark")
+    expect run_command("run -s .config --session /t paint big").exit_code == 0
+    check_concurrent("merge /s --all --backup", "merge /t --all --backup", busy: ["changed"])
+  })
+}

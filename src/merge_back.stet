@@ -1,8 +1,9 @@
 // Saves accepted changes in the originals. Nothing else writes to them.
 import io
-import ./backups
+import ./backups { Backup }
 import ./changes { Versions }
 import ./collection { Collection }
+import ./formats { Contents }
 import ./merge { Refusal }
 import ./names
 import ./permissions { Mode }
@@ -112,24 +113,42 @@ fn save_file(
   versions = Versions { ..survey.session_versions(opened, name), original }
   merged = merge.merged(name, versions, accepted)
   withdrawn = if merged is none { 0 } else { withdrawn_from(opened, name, versions) }
+  var backup: Backup? = none
   if backs_up and original is some(seen) {
-    originals.back_up(name, seen, withdrawn) catch cause { fail NotCopied { cause } }
+    backup = originals.back_up(name, seen, withdrawn) catch cause { fail NotCopied { cause } }
     copies.push(backups.name_for(name))
   }
 
-  contents = merged else {
-    originals.remove(name, original)
-    return none
-  }
-
-  // What's new is as private as the program made it.
-  if original is none {
-    for folder in names.folders_above(name) {
-      originals.make_folder(folder, opened.mode_of(:home, folder))
+  {
+    contents = merged else {
+      originals.remove(name, original)
+      return none
     }
-  }
 
-  originals.replace(name, original, contents, opened.mode_of(:home, name), withdrawn)
+    // What's new is as private as the program made it.
+    if original is none {
+      for folder in names.folders_above(name) {
+        originals.make_folder(folder, opened.mode_of(:home, folder))
+      }
+    }
+
+    originals.replace(name, original, contents, opened.mode_of(:home, name), withdrawn)
+  } catch e {
+    if backup is some(made) and had_no_effect(e, originals, name, original) {
+      made.undo()
+      _ = copies.pop()
+    }
+
+    fail e
+  }
+}
+
+// Whether a save or a removal that failed is known to have left alone an original that was `seen`.
+// A failing disk can report an error for a change that it has made.
+fn had_no_effect(failure: io.Error, originals: Collection, name: Str, seen: Contents) -> Bool {
+  if failure.reason is :changed { return true }
+
+  (originals.read(name) == seen) catch _ { false }
 }
 
 // The permissions that the program took away from a file that the session has.
