@@ -3,23 +3,32 @@ import file_changes { SaveOptions }
 import file_details
 import io
 import system { OpenFile }
+import ./names
 import ./permissions { Mode }
 
 pub fn name_for(original: Str) -> Text { "{original}.orig" }
 
 // A copy that's on the disk. It `is_new` unless it was there already. While it's held, no other
 // merge can come to rely on it, or remove it.
-pub type Backup { folder: io.Folder, name: Text, is_new: Bool, _lock: io.Lock }
+pub type Backup {
+  pub readonly real_path: Text,
+  folder: io.Folder,
+  name: Text,
+  is_new: Bool,
+  _lock: io.Lock,
+}
 
-// Saves `contents` as `name` in `folder`, with the permissions of `original`, less those
-// `withdrawn`. Whatever has that name may be the user's own, so it's never replaced.
+// Saves `contents` as `name` in the folder at `place`, with the permissions of `original`, less
+// those `withdrawn`. Whatever has that name may be the user's own, so it's never replaced.
 pub fn Backup.save(
-  take folder: io.Folder,
+  place: Path,
   name: Str,
   original: io.File,
   contents: [u8],
   withdrawn: Mode,
 ) -> Backup {
+  real_path = names.join(io.real_path(place), name)
+  folder = io.Folder.open_to_edit(place)
   lock = folder.lock()
   mask = 0o777 & ~withdrawn
   is_new = not has_copy(folder, name, original, contents, mask)
@@ -34,7 +43,7 @@ pub fn Backup.save(
     folder.sync()
   }
 
-  Backup { folder, name, is_new, _lock: lock }
+  Backup { real_path, folder, name, is_new, _lock: lock }
 }
 
 // Whether just the file that's wanted is there, as after a merge that was cut short. It's no copy

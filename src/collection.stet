@@ -109,7 +109,7 @@ pub fn Collection.place_of(self, name: Str) -> Text? {
 
 // Saves what a file was `seen` to hold beside it, or beside the link that it is.
 pub fn Collection.back_up(self, name: Str, seen: [u8], withdrawn: Mode) -> Backup {
-  folder = io.Folder.open_to_edit(@path_of(names.folders_above(name).last() else ""))
+  folder = @path_of(names.folders_above(name).last() else "")
   original = file_details.open_regular_file(@path_of(name))
   Backup.save(folder, backups.name_for(names.file_name(name)), original, seen, withdrawn)
 }

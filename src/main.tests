@@ -919,3 +919,32 @@ test "two merges at once don't take away each other's copy" with scenarios {
     check_concurrent("merge /s --all --backup", "merge /t --all --backup", busy: ["changed"])
   })
 }
+
+test "a merge doesn't change a copy that it has saved, under any name" with scenarios {
+  with_machine(() => {
+    scenarios.write_file("/ann/c/a", "x = 1\n")
+    file_details.make_symlink("/ann/c", "/ann/d")
+    (is_seeded, text): (Bool, Str?) = each((false, "y = 1\n"), (true, "x = 3\n"), (true, none))
+    if is_seeded { scenarios.write_file("/ann/c/a.orig", "x = 1\n") }
+    expect run_command("run -s .config -s c --session /s paint").exit_code == 0
+
+    name = if is_seeded { "c/a.orig" } else { each("c/a.orig", "d/a.orig") }
+    scenarios.write_file("/s/home/c/a", "x = 2\n")
+    match text {
+      some(written) => scenarios.write_file("/s/home/{name}", written)
+      none => io.remove("/s/home/c/a.orig")
+    }
+
+    expect run_command("merge /s --all --backup") == CommandResult {
+      exit_code: 1,
+      stdout: """
+        Couldn't merge into {name}: it's the copy of a file that has just been merged.
+        Saved c/a.orig.
+        Merged 1 change.
+
+        """,
+    }
+
+    expect copies() == ["c/a.orig"] and scenarios.read_file("/ann/c/a.orig") == "x = 1\n"
+  })
+}

@@ -14,16 +14,18 @@ import ./survey
 // A file that couldn't take its accepted changes.
 pub data Setback { name: Text, reason: Text }
 
-// `restricted` has each original that lost a permission, with its new mode. `copies` has the names
-// of the copies that were saved.
+// The name of each copy that has been saved, by its real path.
+pub type Copies = Map<Text, Text>
+
+// `restricted` has each original that lost a permission, with its new mode.
 pub data Outcome {
   merged: Int = 0,
   setbacks: List<Setback> = [],
   restricted: List<(Text, Int)> = [],
-  copies: List<Text> = [],
+  copies: Copies = Map(),
 }
 
-type NotCopied { cause: io.Error }
+type CopyProblem = not_saved(io.Error) | would_be_lost
 
 // Each file takes all of its accepted changes or none, whatever happens to the others. One that has
 // a change already is only synced.
@@ -66,7 +68,8 @@ pub fn save(opened: Session, offered: [Item], request: Request, backs_up: Bool) 
     } catch e {
       reason = match e {
         Refusal(refusal) => Text(refusal.explanation)
-        NotCopied(problem) => "{backups.name_for(name)} can't be saved: {problem.cause.reason}"
+        CopyProblem(:not_saved(cause)) => "{backups.name_for(name)} can't be saved: {cause.reason}"
+        CopyProblem(:would_be_lost) => "it's the copy of a file that has just been merged"
         io.Error(problem) => "{problem.reason}"
       }
 
@@ -90,7 +93,7 @@ fn save_file(
   name: Str,
   accepted: [Item],
   backs_up: Bool,
-  edit copies: List<Text>,
+  edit copies: Copies,
 ) -> Int? {
   // What's written is the merge of those items into what the original was last seen to hold.
   claim before Collection.replace(_, path, seen, contents, _, _) {
@@ -109,14 +112,19 @@ fn save_file(
     Collection.replace returned _ or Collection.remove returned _
   }
 
+  if not copies.is_empty() and originals.target_of(name) is some(target) and copies.has(target) {
+    fail CopyProblem.would_be_lost
+  }
+
   original = originals.read(name)
   versions = Versions { ..survey.session_versions(opened, name), original }
   merged = merge.merged(name, versions, accepted)
   withdrawn = if merged is none { 0 } else { withdrawn_from(opened, name, versions) }
   var backup: Backup? = none
   if backs_up and original is some(seen) {
-    backup = originals.back_up(name, seen, withdrawn) catch cause { fail NotCopied { cause } }
-    copies.push(backups.name_for(name))
+    made = originals.back_up(name, seen, withdrawn) catch e { fail CopyProblem.not_saved(e) }
+    copies[made.real_path] = backups.name_for(name)
+    backup = made
   }
 
   {
@@ -136,7 +144,7 @@ fn save_file(
   } catch e {
     if backup is some(made) and had_no_effect(e, originals, name, original) {
       made.undo()
-      _ = copies.pop()
+      _ = copies.swap_remove(made.real_path)
     }
 
     fail e

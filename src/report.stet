@@ -85,7 +85,7 @@ pub fn summary(outcome: Outcome) -> Text {
     "Restricted {safe(name)} to mode {mode.to_radix(8, 3)}.\n"
   })
 
-  copies = outcome.copies.map(name => "Saved {safe(name)}.\n")
+  copies = outcome.copies.map((_, name) => "Saved {safe(name)}.\n")
   "{(setbacks + restricted + copies).join("")}Merged {outcome.merged.with_noun("change", "changes")}.\n"
 }
 
