@@ -34,3 +34,12 @@ diff -r home/big s/home/big
 # A thousand marks, each of which covers just its own item.
 [ "$("$PROGRAM" mark s offer $(seq 1000) | grep -c '^Added: offer .cache/')" = 1000 ]
 [ "$("$PROGRAM" merge s --all)" = 'Merged 1,000 changes.' ]
+
+# The same merge again, with a copy of each file.
+cp s/seeded/big/* home/big
+[ "$("$PROGRAM" merge s --all --backup | grep -ac '^Saved big/')" = 8 ]
+for seeded in s/seeded/big/*; do
+  name=${seeded#s/seeded/}
+  cmp "$seeded" "home/$name.orig"
+  cmp "s/home/$name" "home/$name"
+done

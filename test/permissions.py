@@ -95,3 +95,15 @@ for name, mode, path in [("dark", 0o300, "dark/a"), ("shut", 0o100, "shut/sub/ne
     report = tryhome(0, "review", "s", answers="y\n")
     set_modes({name: 0o755})
     assert "Merged 1 change." in report and "4" in originals()[path] and not session.exists()
+
+# A file has a copy only if it's merged. A link may lead out of a read-only folder, or into one.
+(home / "shut/out").symlink_to("../free")
+(home / "in").symlink_to("shut/a")
+before = originals()
+run(0, "rm hidden; for name in dark/a fixed in shut/out; do echo k=5 > $name; done")
+set_modes({"dark": 0o300, "fixed": 0o444, "hidden": 0o444, "shut": 0o555})
+report = tryhome(1, "review", "s", "--backup", answers="a\n")
+set_modes({"dark": 0o755, "shut": 0o755})
+assert report.count("Couldn't merge into") == 4 and report.count("Saved") == 1, report
+before["hidden.orig"] = before.pop("hidden")
+assert originals() == before and (home / "hidden.orig").stat().st_mode & 0o777 == 0o444
