@@ -109,6 +109,13 @@ pub fn Collection.place_of(self, name: Str) -> Text? {
 
 // Saves what a file was `seen` to hold beside it, or beside the link that it is.
 pub fn Collection.back_up(self, name: Str, seen: [u8], withdrawn: Mode) -> Backup {
+  claim never uses files except [files.read, Backup.save]
+  claim if succeeds {
+    any Backup.save(_, saved_as, _, contents, lost) returned _ {
+      saved_as == "{names.file_name(name)}.orig" and contents == seen and lost == withdrawn
+    }
+  }
+
   folder = @path_of(names.folders_above(name).last() else "")
   original = file_details.open_regular_file(@path_of(name))
   Backup.save(folder, backups.name_for(names.file_name(name)), original, seen, withdrawn)

@@ -233,6 +233,16 @@ fn say(message: Str) { io.print_error("tryhome: {message}") }
 fn perform(action: Action) -> u8 {
   claim before discard(_) { action is :discard(_) }
 
+  // A merge makes copies just when this command was given --backup.
+  claim before merge_back.save(backs_up: backs_up) {
+    match action {
+      :run(_, _, options) => backs_up == options.backup
+      :review(_, options) => backs_up == options.backup
+      :merge(_, _, options) => backs_up == options.backup
+      else => false
+    }
+  }
+
   match action {
     :run(program, arguments, options) => run(program.setting(), arguments.texts(), options)
     :review(path, options) => conclude(

@@ -37,6 +37,8 @@ pub fn save(opened: Session, offered: [Item], request: Request, backs_up: Bool) 
     }
   }
 
+  claim before save_file(backs_up: passed) { passed == backs_up }
+
   // Unless there's a setback, every accepted item has been saved, and its file synced.
   claim if succeeds and result.setbacks.is_empty() {
     every item in offered { not request.accepts(item) or is_saved(item) }
@@ -112,6 +114,25 @@ fn save_file(
     Collection.replace returned _ or Collection.remove returned _
   }
 
+  // With --backup, all that's replaced or removed has been copied first, and the copy is still
+  // there.
+  claim before Collection.replace(_, path, seen, _, _, _) { not backs_up or is_copied(path, seen) }
+  claim before Collection.remove(_, path, seen) { not backs_up or is_copied(path, seen) }
+
+  // A copy is only taken back after a failure that left the original alone.
+  claim before Backup.undo(_) {
+    Collection.replace never returned _
+      and Collection.remove never returned _
+      and had_no_effect returned true
+  }
+
+  // There's none without --backup, for a new file, or for changes that were refused.
+  claim before Collection.back_up(_, path, seen, _) {
+    backs_up
+      and path == name
+      and any merge.merged(_, versions, _) returned _ { versions.original == seen }
+  }
+
   if not copies.is_empty() and originals.target_of(name) is some(target) and copies.has(target) {
     fail CopyProblem.would_be_lost
   }
@@ -149,6 +170,12 @@ fn save_file(
 
     fail e
   }
+}
+
+spec fn is_copied(name: Str, seen: Contents) -> Bool {
+  seen is none
+    or (Backup.undo never called
+      and any Collection.back_up(_, of, contents, _) returned _ { of == name and seen == contents })
 }
 
 // Whether a save or a removal that failed is known to have left alone an original that was `seen`.
