@@ -180,4 +180,6 @@
   It stays, and is reported, if the original may have changed after all.
 - A merge doesn't change a copy that it has saved. If I accept changes to both `a` and `a.orig`, and `a`
   gets its copy, `a.orig` isn't merged. To later commands, a copy is an original like any other.
+- If a linked folder gives a file two names, and I accept changes under both, the second finds its copy's
+  name taken, and isn't merged.
 - No copy is made in a folder that can't be read, since its name couldn't be synced there.

@@ -39,6 +39,19 @@ If you quit the questions, or there's no terminal to ask on, the session is kept
 It exits with 1 if something that you asked for wasn't merged, and with 2 for any other trouble. `run`
 passes on the program's own code if that isn't 0, or 126 or 127 if it can't be started.
 
+## Keeping a copy
+
+With `--backup`, `run`, `review` and `merge` save each original beside itself, or beside its link, before
+they change or remove it. A kept session doesn't remember the option.
+
+    $ tryhome merge trial 1 --backup
+    Saved .gitconfig.orig.
+    Merged 1 change.
+
+The copy is a plain file with the original's permissions, less any that the merge takes away. A file that
+can't be given its copy isn't merged, the session is kept, and the exit code is 1. That includes when
+something else has the copy's name, even an earlier copy: move or remove that, and merge again.
+
 ## Saying what's churn
 
 Idle runs miss what a program only writes in use. Put your own rules in `.tryhome-rules`, at the top of
@@ -111,6 +124,8 @@ YAML alias from its anchor. Accept more of its items together, or copy them by h
   away, and the original stays 644.
 - A rule can't tell apart names that `list` shows alike, such as JSON's `"a.b"` and `b` inside `a`, or a
   setting's name from a line of that file that spells it.
+- A link's copy is guarded by the link's folder. If only a private folder kept others from the file that
+  it leads to, they may be able to read the copy.
 - Each item is tried against each rule. With 145,000 items, that adds about a second for 1,000 rules.
 
 **This isn't a sandbox.** It sets HOME, the XDG folders, variables such as ZDOTDIR that would lead
@@ -127,7 +142,7 @@ save is all or nothing. They start from what our readers find in a file, which i
 - Proved: an item is only accepted if you asked for it. Churn has to be named by its number, and so does
   a conflict, along with the choice to overwrite. An original is only replaced or removed for accepted
   items of that file, with the result of merging just those. With nobody to ask, `run` merges nothing.
-  The one other write is marking, which only adds to the end of .tryhome-rules.
+  The other writes are marking, which only adds to the end of .tryhome-rules, and the copies of rule 12.
 - Proved: before your rules have their say, a setting is churn if the idle runs disagree on it or
   reached the session's value, and it isn't on their account if they left it alone. A changed file
   that's compared has at least one item.
@@ -213,3 +228,13 @@ save is all or nothing. They start from what our readers find in a file, which i
   name, and if it names a setting, no setting of another name. `mark` merges nothing.
 - Only tested: that these are the names that `list` shows, which items can be marked, that each line is
   added unless it's to be skipped, which questions a mark spares, and two commands that mark at once.
+
+**12. With `--backup`, an original is copied first.**
+- Proved: no merge replaces or removes an original until all the bytes that it read there have been saved
+  and synced under that file's name with `.orig`, or found under it and synced. Saving a copy replaces
+  nothing. None is made without the option, for a new file, by marking, or for changes that fail the
+  checks of rules 2, 3 and 7. A merge only removes a copy that it has just made, and never once its save
+  or removal of the original has succeeded.
+- Only tested: the copy's folder and mode, and the messages; telling whether a save that failed left the
+  original alone; that the rest of the merge spares the copy; two merges at once; and kills, power cuts
+  and failing disks, in a simulation. The copy's group and ACL are left to the standard library.
