@@ -136,19 +136,24 @@ already running, such as dconf or another copy of itself.
 ## What's proved, and what isn't
 
 The rules are those in NOTES.md. The proofs take the standard library's calls on trust, such as that a
-save is all or nothing. They start from what our readers find in a file, which is only tested.
+save is all or nothing. "Checked" means that tryhome tests its own result each time, and stops short of
+saving one that fails. The rules share two gaps, and REVIEWS.md has known bugs in both:
+- The proofs start from the settings, comments and lines that our readers find in a file. Finding those
+  is only tested.
+- They go by a file's name. What a merge does to the same file under another name, through a link, is
+  only tested.
 
 **1 and 4. Only what you accept is merged, and churn is listed.**
-- Proved: an item is only accepted if you asked for it. Churn has to be named by its number, and so does
-  a conflict, along with the choice to overwrite. An original is only replaced or removed for accepted
-  items of that file, with the result of merging just those. With nobody to ask, `run` merges nothing.
-  The other writes are marking, which only adds to the end of .tryhome-rules, and the copies of rule 12.
-- Proved: before your rules have their say, a setting is churn if the idle runs disagree on it or
-  reached the session's value, and it isn't on their account if they left it alone. A changed file
-  that's compared has at least one item.
-- Only tested: reading your answers and dropping what was typed ahead, telling whether there's a
-  terminal, finding the changed files, numbering and printing the items, and churn that's told by a
-  file's name or by the state and cache folders that the program was given.
+- Proved: a merge only accepts the items that it's asked for. Churn has to be named by its number, and so
+  does a conflict, along with the choice to overwrite. An original is only replaced or removed if an item
+  of that file was accepted. With nobody to ask, `run` merges nothing. The only other writes are marks,
+  which go at the end of .tryhome-rules, and the copies of rule 12.
+- Proved: the idle runs make a setting churn if they disagree on its value, or reach the session's. They
+  don't if they leave it alone. A changed file that's compared has at least one item.
+- Only tested: that what a merge is asked for is what you typed, so that "yes to all" leaves out churn,
+  and keys typed ahead count for nothing; and what's saved for a new file, or one that's taken whole.
+- Only tested: telling whether there's a terminal, finding the changed files, looking up a setting in what
+  the idle runs left, numbering and printing the items, and churn that's told by a file's name or folder.
 
 **2. Other lines keep their text.**
 - Checked on every merge into an original, unless you accept the file whole: each line that's out of
@@ -163,15 +168,13 @@ save is all or nothing. They start from what our readers find in a file, which i
 **3. Your own edits aren't overwritten.**
 - Checked on every merge: each accepted setting still has the value in the original that it had when
   you were asked, or that `merge` found.
-- Proved: no merge succeeds otherwise. A setting is a conflict when the original's value is neither the
-  seeded one nor the session's, and any other change only replaces a value that's still as seeded. A
-  review only adds a conflict's number once you've agreed to overwrite it. The file is saved or removed
-  by a call that first compares it with what the merge read.
-- Only tested: two merges at once; that a comment you added makes a conflict; and that a removal spares
-  a file which the session kept under a linked name. An editor that saves just after that last
-  comparison can still lose.
+- Proved: no merge succeeds otherwise. A change that isn't a conflict only replaces a value that's still
+  as seeded. A review only merges a conflict once you've agreed to overwrite it. The file is compared once
+  more as it's saved or removed, though an editor that saves just after that can still lose its edit.
+- Only tested: two merges at once, and that a comment you added makes a conflict.
 - By lines, which line of your original a change belongs to is a guess, and only tested. Among blocks
-  that look alike, removing one and editing its neighbor can pass for renaming it.
+  that look alike, removing one and editing its neighbor can pass for renaming it. If you or the session
+  remove a block, a line that the other added to it can end up in the block above, with no conflict.
 
 **5. The home has copies, and the variables point at it.**
 - Proved: tryhome calls nothing that makes a link, and writes each copy as a new file. Every program
@@ -180,13 +183,15 @@ save is all or nothing. They start from what our readers find in a file, which i
   that none is set twice, and that the program sees them; signals and background processes.
 
 **6. A failure loses nothing.**
-- Proved: an original is only written by the library's all-or-nothing save. Apart from `discard`, a
-  session is only removed if its real run never started, or by a review that found no change, or had
-  all its questions answered and every accepted item and mark saved. A review keeps it while a file in
-  it can't be read, or a change that isn't churn can't be offered. It isn't kept for a link that the
-  program made.
-- Only tested: that a merge is on the disk by then; kills, power cuts and full or failing disks, in a
-  simulation; and read-only or unreadable files and folders, for real.
+- Proved: an original is only written by the library's all-or-nothing save.
+- Proved: a session is only removed by `discard`, by a `run` that never got to the real session, or by a
+  finished review. That's one that found no change, or in which you answered all that it asked, and every
+  accepted item and mark was saved. A review keeps the session while a file in it can't be read, or a
+  change that isn't churn can't be offered. It doesn't keep it for a link that the program made.
+- Only tested: that a review asks about every change, and that one which it skips as "Already in the
+  originals" really is there.
+- Only tested: that a merge is on the disk before its session goes; kills, power cuts and full or failing
+  disks, in a simulation; and read-only or unreadable files and folders, for real.
 
 **7. JSON and TOML stay valid.**
 - Checked on every merge, and proved never to be skipped. So it's proved that a .json file that's strict
@@ -202,6 +207,8 @@ save is all or nothing. They start from what our readers find in a file, which i
   of a larger value, which is compared instead. A file is only called layout if no setting differs. Two
   strings or words only compare equal if they're of one kind and have the same bytes, and two lists of
   those, or of such lists, only if their items do.
+- That says nothing of a line that's taken for a comment. A file of only `#define` lines passes for INI
+  with no settings, so any change to it is called layout.
 - Only tested: undoing quotes and escapes, mappings inside a value, repeated names, what's a comment,
   and TOML's forms of a table. Models judge those, and so do Python's JSON and TOML readers and PyYAML,
   which also reads YAML's merges back. A script is skipped if its reader isn't installed.
@@ -209,11 +216,11 @@ save is all or nothing. They start from what our readers find in a file, which i
 
 **9. A merge gives an original no new permission.**
 - Proved: given the seeded copy's mode and the session's, the permissions to take away are just those
-  that NOTES.md names. Restricting a file sets its mode to what it was, less those, and nothing is
-  saved over a file that couldn't be restricted.
-- Only tested: that the right modes are read, that the saved file takes the restricted one, and the
-  message; that other hard links and a file that wasn't saved get their mode back; and, in a
-  simulation, that no failure or second merge leaves the new text readable.
+  that NOTES.md names. Restricting a file only takes permissions away, and if it fails, nothing is saved
+  over that file.
+- Only tested: the mode that the saved file ends up with, so both that it gains no permission and that it
+  loses the right ones; the message; that other hard links and a file that wasn't saved get their mode
+  back; and, in a simulation, that no failure or second merge leaves the new text readable.
 
 **10. Your rules only decide what's churn.**
 - Proved: judging an item changes nothing else in it, so a conflict stays one. The last rule that matches
@@ -230,11 +237,12 @@ save is all or nothing. They start from what our readers find in a file, which i
   added unless it's to be skipped, which questions a mark spares, and two commands that mark at once.
 
 **12. With `--backup`, an original is copied first.**
-- Proved: no merge replaces or removes an original until all the bytes that it read there have been saved
-  and synced under that file's name with `.orig`, or found under it and synced. Saving a copy replaces
-  nothing. None is made without the option, for a new file, by marking, or for changes that fail the
-  checks of rules 2, 3 and 7. A merge only removes a copy that it has just made, and never once its save
-  or removal of the original has succeeded.
+- Proved: a merge doesn't replace or remove an original until the bytes that it has just read there are on
+  the disk, under that name with `.orig` added. If it changes one file under two names, the second copy
+  already has the changes made under the first.
+- Proved: saving a copy replaces nothing. None is made without the option, for a new file, by marking, or
+  for changes that fail the checks of rules 2, 3 and 7. A merge only takes back a copy that it has just
+  made, and never once it has succeeded in changing or removing the original.
 - Only tested: the copy's folder and mode, and the messages; telling whether a save that failed left the
   original alone; that the rest of the merge spares the copy; two merges at once; and kills, power cuts
   and failing disks, in a simulation. The copy's group and ACL are left to the standard library.
