@@ -101,3 +101,102 @@ README.md or NOTES.md names each of these. I tried them, and they can hurt.
   session put `set sw=2` last. The merge has both, so mine silently loses.
 - **Should a second `--backup` merge into a file be refused?** That's NOTES.md's open question. It also
   stops `merge s 1 --backup` followed by `merge s 2 --backup`, within one session. Nothing is lost.
+
+## 2027-01-07, second review, of b7162c6
+
+The code is the same as above, so those bugs stand. Tried, through the built program:
+- Idle runs that sort, respell, copy or lock files, or go into the background, with a real change on top.
+- Linked folders, a git repository inside the collection, originals that weren't seeded, files cut short,
+  tryhome inside tryhome, and marks on odd names.
+- On a terminal: Ctrl-Z, `&`, a shell as the program, and a program that's killed.
+- ACLs, default ACLs, owners and extended attributes, which a merge all kept. Unreadable and read-only
+  files, as root without its power to ignore modes.
+- 20,000 files moved (13 s to merge), 40,000 to 60,000 changes in one YAML, TOML or XML file (5 s at most),
+  and values nested 50,000 deep. None caused a panic.
+
+Not tried: running as another user, and a real program with a window.
+
+### Bugs, worst first
+
+They're numbered on from those above. Each begins with
+`tryhome run --seed . --session s --idle-args IDLE sh SCRIPT`, unless it names its own seeds. Both scripts
+work in the throwaway home, and IDLE does nothing unless the bug says what the idle runs do.
+
+**9. Removing a folder deletes the files behind a link in it.** `.app` holds `rc`, and `docs`, which is a
+link to `../Documents`. That has `thesis.txt`. Seed just `.app`. The session runs `rm -r .app`. Then
+`merge s --all`, or answer `a` in a review.
+- Right: the link goes, or the removal is refused, and `Documents` stays as it is. The same `rm -r` in the
+  real home would spare it, and NOTES.md says of a linked original that "removing it removes the link".
+- Got: `.app/docs/thesis.txt: file removed` is a plain change, with no word of the link or of `Documents`.
+  `Documents/thesis.txt` is deleted, with exit 0. A review then removes the session, and so the last copy.
+- With `.config/nvim` linked to a git repository, `rm -r .config/nvim` likewise wiped that, history and all.
+
+**10. In .ssh/config, a setting for one host is merged into another.** The file is `Compression yes⏎`. The
+session appends `Host lab⏎StrictHostKeyChecking no⏎`, and I append `Host work⏎User ann⏎` to the original.
+Nothing is indented. Then `merge s --all`.
+- Right: the session's two lines are merged or refused together. We both added lines at the end.
+- Got: `Host` is refused as a conflict, with exit 1, but the other line is merged under `Host work`.
+  `ssh -G work` now says `stricthostkeychecking false`, which neither version did.
+- Unlike bug 1, this file is compared by name, and nothing was removed. It needs no edit of mine either, if
+  the original has `Host work` already and isn't seeded.
+
+**11. By lines, `--all` removes a block but leaves its timestamp line.** `a.toml` is
+`[[host]]⏎name = "a"⏎⏎[[host]]⏎name = "b"⏎seen = 1⏎`. The idle runs set `seen` to the time. The session
+removes lines 3 to 6, which are all of `b`. Then `merge s --all`. I edit nothing.
+- Right: host `b` goes whole, or the file is refused. Host `a` stays as it is.
+- Got: removing line 6 is churn. It says `Merged 3 changes.`, with exit 0, and host `a` has gained `seen = 1`.
+- In XML, the same leaves `<account name="a" seen="1">` without its `</account>`, so the file is broken.
+
+**12. By lines, a setting that the program moves is merged beside its old value.** `p.js` is
+`pref("b", 1);⏎pref("c", 1);⏎pref("a", 1);⏎`. The idle runs sort it. The session sorts it too, and sets `a`
+to 2. Then `merge s --all`.
+- Right: the file has one line for `a`, with 2.
+- Got: adding the new line is a change, but removing the old one is churn. With exit 0, the file begins
+  with `pref("a", 2);` and still ends with `pref("a", 1);`, so the old value is set last.
+
+**13. A new variable is put above the one that it uses.** `.profile` is `export GOPATH=/go⏎`. Seed nothing.
+The session runs `echo 'export GOBIN=$GOPATH/bin' >> .profile`, as an installer would. Then `merge s --all`.
+- Right: the new line comes after GOPATH's, or it's a conflict. By README.md, order counts in such a file.
+- Got: it's put first, with exit 0. A shell that reads the file has `GOBIN=/bin`.
+- The same happens if `export GOPATH=/go⏎export EDITOR=vi⏎` is seeded, and I swap those two lines.
+
+**14. The idle runs miss a program that goes into the background.** `rc` is `last=0`. The idle runs and the
+session all run `(sleep 0.5; echo "last=$(date +%s%N)" > rc) &`, with `--idle-time 5s`.
+- Right: `last` is churn, as it is without the `&`. The real session does wait for that process.
+- Got: each idle run ends at once, with no warning. `last` is a plain change, and `--all` merges it.
+
+**15. A space at the end of a value is lost.** `a.properties` is `prompt=$⏎`. The session writes
+`prompt=> ⏎`. In that format, the space is part of the value.
+- Right: the merged line has the space. By README.md, values are merged as the file spells them.
+- Got: `prompt=>⏎`, with exit 0. A change from `>` to `> `, beside another change, isn't listed (rule 8).
+- In a .vimrc of `set x=y` lines, the escaped space in `set showbreak=>\ ⏎` swallows the next line, as in
+  bug 5.
+
+**16. The review can't be answered after a program dies in raw mode.** On a terminal, the session changes
+a setting, and then runs `stty raw -echo; kill -9 $$`, as if a full-screen program had crashed.
+- Right: `y` and Enter merges it, `q` and Enter quits, and Ctrl-C ends the review.
+- Got: the question appears, and then nothing echoes. Enter, Ctrl-C, Ctrl-D and Ctrl-Z do nothing. Only
+  Ctrl-J ends an answer.
+
+**17. Inside a list, `1.0` for `1` counts as overwriting.** `a.json` is `{"margins":[1,2]}`. The idle runs
+write `[1.0,2.0]`, and the session writes `[1.0,3.0]`.
+- Right: a change, as it is for a single number. By NOTES.md, `12.0` for `12` doesn't count as overwriting.
+- Got: churn, as `the idle runs overwrite it`, so `--all` merges nothing. It's the same in TOML.
+
+### Known gaps, for the owner to decide
+
+Each follows from a rule in README.md or NOTES.md. I tried them, and they can hurt.
+- **Should a folder that the program made private be so after a merge?** It ran `chmod 700 .app`, and wrote
+  a token there. The merge put a 644 `.app/token` in the 755 original folder, with no warning.
+- **Should a file's removal be merged when its new copy is churn?** Every run copied `.apprc` to `.app/rc`,
+  and the session also removed `.apprc`. After `y` and Enter in a review, neither file nor the session was
+  left. A move into `.local/state` is split the same way.
+- **Should a new section always go last?** The session put an `[include]` at the top of `.gitconfig`, so my
+  own `user.email` still won. The merge put it last, and git then gave the included address.
+- **Should order be layout in an unindented .ssh/config?** Moving `ForwardAgent yes` from the top to under
+  `Host work` was "only comments or layout", so `--all` left it on for every host.
+- **Should the usual umask leave a secret file writable?** Under umask 022, the program made a 664 file 600.
+  The merge said `Restricted n to mode 620.`, so the group can still write to it.
+- **Should there be a warning for the throwaway path in a binary file?** A new SQLite database was merged
+  with a path into the session's folder in it.
+- **Should YAML that's cut short be refused, as JSON is?** `--all` merged `b: [1,` over `b: [1, 2]`.
