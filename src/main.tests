@@ -948,3 +948,35 @@ test "a merge doesn't change a copy that it has saved, under any name" with scen
     expect copies() == ["c/a.orig"] and scenarios.read_file("/ann/c/a.orig") == "x = 1\n"
   })
 }
+
+const thesis = "/ann/Documents/thesis.txt"
+
+// Leaves a session in /s that has removed .app, in which `docs` is a link to Documents.
+fn remove_app() {
+  scenarios.write_file("/ann/.app/rc", "a=1\n")
+  scenarios.write_file(thesis, "words\n")
+  file_details.make_symlink("/ann/Documents", "/ann/.app/docs")
+  expect run_command("run -s .config -s .app --session /s paint").exit_code == 0
+  io.remove_tree("/s/home/.app")
+}
+
+test "removing a file behind a link to a folder is a conflict" with scenarios {
+  with_machine(() => {
+    remove_app()
+    if each(false, true) { scenarios.write_file(thesis, "more words\n") }
+    expect run_command("merge /s --all") == CommandResult {
+      exit_code: 1,
+      stdout: """
+        Not merged:
+           1  .app/docs/thesis.txt: file removed, but it's behind the link .app/docs
+        Merged 1 change.
+
+        """,
+    }
+
+    expect scenarios.read_file(thesis) is not none
+    expect run_command("merge /s 1 --overwrite") == CommandResult { stdout: "Merged 1 change.\n" }
+    expect scenarios.read_file(thesis) is none
+    expect run_command("merge /s --all") == CommandResult { stdout: "Merged 0 changes.\n" }
+  })
+}
