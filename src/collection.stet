@@ -107,6 +107,19 @@ pub fn Collection.place_of(self, name: Str) -> Text? {
   names.join(folder, names.file_name(name))
 }
 
+// The first folder on the way to a name that's a link.
+pub fn Collection.link_above(self, name: Str) -> Text? {
+  for folder in names.folders_above(name) {
+    match (try io.stat_no_follow(@path_of(folder))).kind {
+      :link => return folder
+      :folder => {}
+      else => return none
+    }
+  }
+
+  none
+}
+
 // Saves what a file was `seen` to hold beside it, or beside the link that it is.
 pub fn Collection.back_up(self, name: Str, seen: [u8], withdrawn: Mode) -> Backup {
   claim never uses files except [files.read, Backup.save]

@@ -110,6 +110,14 @@ fn save_file(
     }
   }
 
+  // A file that's found to be behind a linked folder is only removed as a conflict.
+  claim before Collection.remove(_, _, seen) {
+    seen is none
+      or any Collection.link_above(_, of) returned link {
+        of == name and (link is none or every item in accepted { item.standing is :conflict })
+      }
+  }
+
   claim if succeeds {
     Collection.replace returned _ or Collection.remove returned _
   }
