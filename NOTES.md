@@ -24,6 +24,7 @@
     Names that `list` shows alike are one name to a rule.
 12. With `--backup`, no merge changes or removes an original until a whole copy of it, byte for byte, is
     on the disk.
+13. No file behind a linked folder is removed unless I choose that for its conflict.
 
 ## Other rules
 
@@ -107,6 +108,9 @@
 - If the original has been removed, can't be read, or has no single place for a setting, that
   conflict can't be overwritten. The session is then kept, to copy from by hand. But a file that's taken
   whole can be put back. An original isn't removed while a link makes it a file that the session kept.
+- Removing a file that's reached through a link to a folder is a conflict, which names the first such
+  link below the top of the collection. It does so even if I've also edited the file. The links are
+  looked at again as it's removed, and overwriting the conflict leaves them as they are.
 
 ### My rules, in .tryhome-rules
 - The last rule that matches an item decides whether it's churn. One that's only comments or layout

@@ -12,6 +12,7 @@ pub data Versions {
   second_idle: Contents,
   session: Contents,
   original: Contents,
+  link: Text? = none,  // the first linked folder that the original is reached through
 }
 
 // What the original has for a setting, or for `top`, as a whole. This and the next two are for
@@ -157,6 +158,10 @@ pub fn whole_file(path: Str, versions: Versions, number: Size) -> Item {
   }
 
   original = fingerprint(versions.original)
+  standing = rules.standing(history.seeded, history.session, original)
+
+  // The session had a copy of the linked folder. At home, rm -r would have removed only the link.
+  link = if versions.session is none { versions.link } else { none }
   Item {
     number,
     path,
@@ -167,7 +172,8 @@ pub fn whole_file(path: Str, versions: Versions, number: Size) -> Item {
     original,
     original_meaning: original,
     churn: history.churn(),
-    standing: rules.standing(history.seeded, history.session, original),
+    standing: if standing is :clean and link is not none { :conflict } else { standing },
+    link,
   }
 }
 

@@ -47,6 +47,11 @@ pub fn merged(path: Str, versions: Versions, accepted: [Item]) -> Contents fails
     }
   }
 
+  // An original that's behind a linked folder is only removed as a conflict.
+  claim if succeeds and result is none and versions.original is not none {
+    versions.link is none or every item in accepted { item.standing is :conflict }
+  }
+
   // Each line that's out of the accepted changes' reach is still there, exactly and in its order.
   claim if succeeds and is_in_parts(versions, accepted) {
     result is some(text)
@@ -203,8 +208,8 @@ fn strands_alias(versions: Versions, text: [u8]) -> Bool {
 }
 
 // What the user agreed to, which has to be so still.
-fn terms(item: Item) -> (Key, Value, Value, Value, Standing) {
-  (item.key, item.session, item.original, item.original_meaning, item.standing)
+fn terms(item: Item) -> (Key, Value, Value, Value, Standing, Text?) {
+  (item.key, item.session, item.original, item.original_meaning, item.standing, item.link)
 }
 
 fn edits(format: Format, selection: Selection) -> List<Splice> {

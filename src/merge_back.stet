@@ -113,8 +113,8 @@ fn save_file(
   // A file that's found to be behind a linked folder is only removed as a conflict.
   claim before Collection.remove(_, _, seen) {
     seen is none
-      or any Collection.link_above(_, of) returned link {
-        of == name and (link is none or every item in accepted { item.standing is :conflict })
+      or any Collection.link_above(_, of) returned found {
+        of == name and (found is none or every item in accepted { item.standing is :conflict })
       }
   }
 
@@ -146,7 +146,8 @@ fn save_file(
   }
 
   original = originals.read(name)
-  versions = Versions { ..survey.session_versions(opened, name), original }
+  link = originals.link_above(name)
+  versions = Versions { ..survey.session_versions(opened, name), original, link }
   merged = merge.merged(name, versions, accepted)
   withdrawn = if merged is none { 0 } else { withdrawn_from(opened, name, versions) }
   var backup: Backup? = none

@@ -98,7 +98,9 @@ pub fn describe(item: Item) -> Text {
   title = "{"{item.number}".pad_start(4)}  {safe(item.path)}"
   churn = if item.churn is some(cause) { " ({cause.explanation()})" } else { "" }
   if item.key.is_empty() {
-    return "{title}: {file_change(item)}{objection(item, "the original differs")}{churn}\n"
+    conflict =
+      item.link.map(link => "it's behind the link {safe(link)}") else "the original differs"
+    return "{title}: {file_change(item)}{objection(item, conflict)}{churn}\n"
   }
 
   setting = "{title}: {setting_name(item.name)}"

@@ -92,6 +92,7 @@ pub data Item {
 
   churn: Churn?,
   standing: Standing,
+  link: Text? = none,  // for a file that's removed, the first linked folder that it's behind
 }
 
 // What the user has asked to merge.

@@ -97,9 +97,11 @@ fn items_in(
   }
 
   var obstacle: Text? = none
-  versions.original = originals.read(name) catch e {
+  {
+    versions.original = originals.read(name)
+    versions.link = originals.link_above(name)
+  } catch e {
     obstacle = "the original can't be read: {e.reason}"
-    none
   }
 
   items: List<Item> = if churn is none {
@@ -112,7 +114,7 @@ fn items_in(
   items.map(item => Item { ..item, standing: :blocked(reason) })
 }
 
-// The versions of a file that the session has. The caller adds the original.
+// The versions of a file that the session has. The caller adds the original and its link.
 pub fn session_versions(opened: Session, name: Str) -> Versions {
   seeded = opened.read(:seeded, name)
   Versions {
