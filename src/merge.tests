@@ -169,3 +169,14 @@ test "a CR that I added meanwhile is an edit like any other, where it's part of 
 test "an idle run that only drops a line's CR doesn't make churn of a change to it" {
   expect offered("rc", "a\ngo 1\r\n", "a\ngo 2\n", idle: "a\ngo 1\n") == ["line 2: go 1^M -> go 2"]
 }
+
+test "a color or an interpreter isn't taken for a comment" {
+  expect offered(
+    ".Xresources",
+    "#define BG #000000\n#define FG #ffffff\n",
+    "#define BG #222222\n#define FG #ffffff\n",
+  ) == ["line 1: #define BG #000000 -> #define BG #222222"]
+  expect offered("color", "#ff0000\n", "#00ff00\n") == ["line 1: #ff0000 -> #00ff00"]
+  expect offered("start", "#!/bin/sh\nA=1\n", "#!/bin/bash\nA=2\n")
+    == ["line 1: #!/bin/sh -> #!/bin/bash", "line 2: A=1 -> A=2"]
+}
