@@ -38,3 +38,16 @@ test "git's config has neither" {
   expect not swap_needs_lines(".gitconfig", "[a]\nx=1", "[b]\ny=$x")
   expect not is_by_lines(".gitconfig", "[a]\nx=1\n", "[a]\nx=2\n#include y\n")
 }
+
+test "no change is lost from a file with no setting, whatever its lines begin with" {
+  texts = helpers.texts_of(["#f00\n", "; x\n", "[s]\n", "\n"], 2)
+  (path, seeded, session) = (each("color", "a.ini", "a.conf"), each(texts), each(texts))
+  expect is_by_lines(path, seeded, session)
+  expect helpers.merge_text(path, seeded, session) == session
+}
+
+test "JSON, YAML, TOML and git's config need no setting" {
+  expect not is_by_lines(each("a.yml", "a.toml", ".gitconfig"), "#!a\n", "#define b\n")
+  expect not is_by_lines("a.json", "", "\n")
+  expect not is_by_lines("rc", "\{}\n", each("\{ }\n", ""))
+}

@@ -1,5 +1,5 @@
-// Draws files that pass for INI or `name value`, but whose order and #include lines can matter. The
-// model runs each as a shell would, to see what it sets.
+// Draws files that pass for INI or `name value`, but whose order and # lines can matter. The model
+// runs each as a shell would, to see what it sets.
 import ./changes
 import ./helpers { merge_text, versions_of }
 
@@ -18,7 +18,16 @@ type Variable = Int where 0 <= it < 4
 
 data Setting { rank: u8, word: Bool, uses: Variable?, has_braces: Bool }
 
-data Version { settings: [Setting?; 3], include: Bool?, comment: Bool? }
+// The lines that begin as a comment does, but aren't one.
+table Word | text: Str {
+  include  | "#include"
+  define   | "#define"
+  undef    | "#undef"
+}
+
+data Directives { interpreter: Bool?, last: (Word, Bool)? }
+
+data Version { settings: [Setting?; 3], directives: Directives, comment: Bool? }
 
 fn Version.in_order(self) -> List<(Int, Setting)> {
   [0, 1, 2].filter_map(at => { (at, try @settings[at]) }).sorted_by(each => each.1.rank)
@@ -35,9 +44,10 @@ fn Version.text(self, style: Style) -> Text {
     "{style.prefix}{variables[at]}{style.separator}{used}{setting.word}\n"
   })
 
-  (@comment.map(name => "# include {name}\n") else "")
+  (@directives.interpreter.map(name => "#!/bin/{name}\n") else "")
+    + (@comment.map(name => "# include {name}\n#!{name}\n") else "")
     + lines.join("")
-    + (@include.map(name => "#include {name}\n") else "")
+    + (@directives.last.map(((word, name)) => "{word.text} {name}\n") else "")
 }
 
 fn Version.uses_another(self) -> Bool {
@@ -50,7 +60,7 @@ fn Version.order_shared_with(self, other: Version) -> List<Int> {
   @in_order().map(each => each.0).filter(at => other.settings[at] is not none)
 }
 
-// The variables that the text sets, and the files that it includes.
+// The variables that the text sets, and its directives.
 fn effect(text: Str, style: Style) -> (Map<Text, Text>, List<Text>) {
   var values = Map<Text, Text>()
   for line in text.lines() {
@@ -67,14 +77,23 @@ fn effect(text: Str, style: Style) -> (Map<Text, Text>, List<Text>) {
     values[name] = value
   }
 
-  (values, text.lines().filter(line => line.starts_with("#include")).map(line => Text(line)))
+  directives = text.lines().filter(line => {
+    line.starts_with("#!/") or Word.all.any(word => line.starts_with(word.text))
+  })
+
+  (values, directives.map(line => Text(line)))
 }
 
-data Trial { style: Style, seeded: Version, session: Version, keeps_include: Bool }
+data Trial { style: Style, seeded: Version, session: Version, keeps_directives: Bool }
 
 fn Trial.check(self) {
   (style, seeded) = (@style, @seeded)
-  session = if @keeps_include { Version { ..@session, include: seeded.include } } else { @session }
+  session = if @keeps_directives {
+    Version { ..@session, directives: seeded.directives }
+  } else {
+    @session
+  }
+
   (before, after) = (seeded.text(style), session.text(style))
   items = changes.find(style.path, versions_of(before, after, before), 1)
 
@@ -87,10 +106,15 @@ fn Trial.check(self) {
 
   expect effect(merged, style) == effect(after, style)
 
+  // With no setting, there's nothing to say that a # begins a comment.
+  has_settings = not seeded.in_order().is_empty() or not session.in_order().is_empty()
+  expect has_settings or merged == after
+
   // Every other such file is still compared by name.
   is_reordered = seeded.order_shared_with(session) != session.order_shared_with(seeded)
   expect items.any(item => item.key is [name] and not name.contains("V"))
-    == (session.include != seeded.include
+    == (session.directives != seeded.directives
+      or (not has_settings and before != after)
       or (is_reordered and (seeded.uses_another() or session.uses_another())))
 }
 
