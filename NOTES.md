@@ -57,11 +57,13 @@
 - A list is one setting, even if it's all of a JSON file. A change to a name or a section that occurs twice, or to a TOML `[[table]]`,
   has that file compared by lines. So does moving a setting between two such sections, or joining them,
   and so does syntax that we can't read.
-- An INI or `name value` file is compared by lines in two more cases, though git's config isn't:
+- An INI or `name value` file is compared by lines in three more cases, though git's config isn't:
   - The session reorders its seeded settings, and in either version a value uses another of that
     version's settings, as `$NAME`, `${NAME}` or `${NAME:-default}`. `export PATH` and `$PATH` both set PATH.
-  - The session adds, removes or changes a line that begins with `#include`, indented or not. Swapping
-    two is a change, but moving one among the settings isn't.
+  - The session adds, removes or changes a line that begins with `#include`, `#define` or `#undef`,
+    indented or not, or a first line that begins with `#!`. Swapping two is a change, but moving one
+    among the settings isn't.
+  - Neither version has a setting. A section's header isn't one, and a new file's seeded version has none.
 - In a file that's compared by lines, if the seeded version or the session's has both kinds of ending, a
   CR before a line break is part of that line. Adding or removing one is then a change, shown as `^M`,
   and merged as the session has it. A CR at the very end of a file of LF lines counts as the other kind.

@@ -69,6 +69,7 @@ pub fn choose(path: Str, seeded: Contents, session: Contents) -> Format? {
 
     before = format.parse(seeded, seeded) else continue
     after = format.parse(session, seeded) else continue
+    if is_only_guessed(path, format, before) and is_only_guessed(path, format, after) { break }
     if format is :ini(dialect, hash)
         and ini_lookalikes.needs_lines(before.text, after.text, dialect, hash) {
       break
@@ -89,6 +90,17 @@ pub fn choose(path: Str, seeded: Contents, session: Contents) -> Format? {
   })
 
   :lines(if is_mixed { :content } else { :ending })
+}
+
+// Whether neither a file's name nor this version of it shows that it's in a format that can read
+// it. What INI takes for a comment may then be a color.
+fn is_only_guessed(path: Str, format: Format, parsed: Document) -> Bool {
+  match format {
+    :json | :json_list =>
+      parsed.text.trim().is_empty() and extension(path)[..] is not ("json" | "jsonc")
+    :ini(dialect, _) => dialect is not :git and parsed.entries.all((_, entry) => entry.is_group())
+    :yaml | :toml | :lines(_) => false
+  }
 }
 
 // Reads one version of a file. A missing file has no settings. Returns none if the contents aren't

@@ -2,11 +2,12 @@
 // settings by name.
 import ./document { Entry, Key }
 import ./ini { Dialect, Hash }
+import ./text_lines
 
 pub fn needs_lines(seeded: [u8], session: [u8], dialect: Dialect, hash: Hash) -> Bool {
   // To git, #include is a comment, and $NAME is never one of its settings.
   if dialect is :git { return false }
-  if includes(seeded) != includes(session) { return true }
+  if directives(seeded) != directives(session) { return true }
   if not seeded.has('$') and not session.has('$') { return false }
 
   (before, after) =
@@ -15,8 +16,13 @@ pub fn needs_lines(seeded: [u8], session: [u8], dialect: Dialect, hash: Hash) ->
     and (has_reference(seeded, before) or has_reference(session, after))
 }
 
-fn includes(text: [u8]) -> List<[u8]> {
-  text.split('\n').map(line => line.trim()).filter(line => line.starts_with("#include"))
+// The lines that begin as a comment does, but have an effect.
+fn directives(text: [u8]) -> List<[u8]> {
+  start = text_lines.start_of(text)
+  lines = text[start..].split('\n').map(line => line.trim())
+  found =
+    lines.filter(line => ["#include", "#define", "#undef"].any(word => line.starts_with(word)))
+  if text[start..].starts_with("#!") { [lines[0]] + found } else { found }
 }
 
 // The keys that both versions have. One that's repeated is there each time.

@@ -75,7 +75,8 @@ test "a list in a file has one value, whatever its layout" {
 }
 
 test "a section's header isn't a list" {
-  expect offered("rc", "[user]\n", "[core]\n")
+  expect offered("rc", "[user]\n", "[core]\n") == ["line 1: [user] -> [core]"]
+  expect offered("rc", "a=1\n[user]\n", "a=1\n[core]\n")
     == ["[core]: (nothing) -> \{}", "[user]: \{} -> (nothing)"]
-  expect offered("a.ini", "[1]\n", "[2]\n").size == 2
+  expect offered("a.ini", "[1]\n", "[2]\n") == ["line 1: [1] -> [2]"]
 }
