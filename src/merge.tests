@@ -180,3 +180,15 @@ test "a color or an interpreter isn't taken for a comment" {
   expect offered("start", "#!/bin/sh\nA=1\n", "#!/bin/bash\nA=2\n")
     == ["line 1: #!/bin/sh -> #!/bin/bash", "line 2: A=1 -> A=2"]
 }
+
+test "hosts that we both append are one conflict, with no indentation too" {
+  seeded = "Compression yes\n"
+  versions = versions_of(
+    seeded,
+    seeded + "Host lab\nStrictHostKeyChecking no\n",
+    seeded + "Host work\nUser ann\n",
+  )
+  expect changes.find(each(".ssh/config", ".ssh/config.d/a.conf"), versions, 1)
+      .map(item => (helpers.key_text(item.key), item.standing))
+    == [("after line 1", :conflict)]
+}
