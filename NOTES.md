@@ -64,6 +64,9 @@
     indented or not, or a first line that begins with `#!`. Swapping two is a change, but moving one
     among the settings isn't.
   - Neither version has a setting. A section's header isn't one, and a new file's seeded version has none.
+- A file anywhere below a folder named .ssh is compared by lines if the seeded version or the session's
+  has a `Host` or `Match` line, in any case, and even as `Host=lab`. Each such line begins a block, and
+  indentation says nothing there.
 - In a file that's compared by lines, if the seeded version or the session's has both kinds of ending, a
   CR before a line break is part of that line. Adding or removing one is then a change, shown as `^M`,
   and merged as the session has it. A CR at the very end of a file of LF lines counts as the other kind.

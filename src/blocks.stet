@@ -3,6 +3,27 @@
 import ./splice { Span }
 import ./text_lines { blank }
 
+// What shows where a file's blocks begin.
+pub type Layout =
+  | guessed  // headers in brackets, and indentation
+  | ssh      // Host and Match lines, whatever is indented
+
+const after_keyword = ascii_set(" \t=")
+
+pub fn is_ssh_header(line: [u8]) -> Bool {
+  content = line.trim()
+  keyword = content[..content.find_in(after_keyword) else content.size]
+  keyword.equals_no_case_ascii("host") or keyword.equals_no_case_ascii("match")
+}
+
+// An ssh file is read as if just its hosts' lines were indented.
+fn Layout.indent_of(self, line: [u8]) -> Size {
+  match self {
+    :guessed => line.skip(0, blank)
+    :ssh => if is_ssh_header(line) or line.starts_with("#") { 0 } else { 1 }
+  }
+}
+
 // The place above a line, or the end of the text. The larger the part that begins there, the lower
 // its `depth`.
 data Cut { depth: Size, is_spaced: Bool }
@@ -10,14 +31,15 @@ data Cut { depth: Size, is_spaced: Bool }
 // Has a cut for each line, and one for the end. A blank line has that of the line after it.
 pub type Outline { cuts: List<Cut> }
 
-pub fn Outline.new(lines: [List<u8>]) -> Outline {
-  outermost = lines.filter(line => not is_blank(line)).map(line => depth_of(line)).min() else 0
+pub fn Outline.new(lines: [List<u8>], layout: Layout) -> Outline {
+  outermost =
+    lines.filter(line => not is_blank(line)).map(line => layout.depth_of(line)).min() else 0
   var cuts = List.filled(lines.size + 1, Cut { depth: outermost, is_spaced: true })
   for at in reverse 1..lines.size {
     cuts[at] = if is_blank(lines[at]) {
       cuts[at + 1]
     } else {
-      Cut { depth: depth_of(lines[at]), is_spaced: is_blank(lines[at - 1]) }
+      Cut { depth: layout.depth_of(lines[at]), is_spaced: is_blank(lines[at - 1]) }
     }
   }
 
@@ -27,8 +49,7 @@ pub fn Outline.new(lines: [List<u8>]) -> Outline {
 fn is_blank(line: [u8]) -> Bool { line.trim().is_empty() }
 
 // Among lines with one indentation, a document or a [[table]] comes first, and then a [section].
-fn depth_of(line: [u8]) -> Size {
-  indent = line.skip(0, blank)
+fn Layout.depth_of(self, line: [u8]) -> Size {
   content = line.trim()
   is_header = content.starts_with("[") and not content.contains("[ ")
   rank = if content == "---".bytes or (is_header and content.starts_with("[[")) {
@@ -39,7 +60,7 @@ fn depth_of(line: [u8]) -> Size {
     2
   }
 
-  3 * indent + rank
+  3 * @indent_of(line) + rank
 }
 
 // The lower this is, the more these lines look like whole blocks.

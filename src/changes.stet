@@ -108,7 +108,7 @@ fn by_setting(path: Str, versions: Versions, format: Format, first_number: Size)
       number: first_number + items.size,
       path,
       key,
-      is_by_lines: format is :lines(_),
+      is_by_lines: format is :lines(_, _),
       name: if seeded.entries.has(key) { seeded.spelling(key) } else { session.spelling(key) },
       seeded: seeded.value(key),
       session: session.value(key),
@@ -128,7 +128,8 @@ fn by_setting(path: Str, versions: Versions, format: Format, first_number: Size)
     }
 
     // A line that we can't place may only seem to be there already.
-    is_located = original is some(parsed) and (format is not :lines(_) or parsed.has_place_for(key))
+    is_located =
+      original is some(parsed) and (format is not :lines(_, _) or parsed.has_place_for(key))
     if item.standing is not :present or not is_located {
       if obstacle(versions, original, key) is some(reason) { item.standing = :blocked(reason) }
     }

@@ -9,7 +9,7 @@ pub data Comment { key: Key, text: List<u8>, is_inside: Bool }
 
 // A comment that has only moved from another setting isn't new.
 pub fn added(format: Format, seeded: Document, original: Document) -> List<Comment> {
-  if format is :lines(_) or original.text == seeded.text { return [] }
+  if format is :lines(_, _) or original.text == seeded.text { return [] }
 
   known = Set.of(all_in(format, seeded).map(comment => copy comment.text))
   all_in(format, original).filter(comment => {

@@ -1,4 +1,5 @@
 // Chooses how a file is compared, and reads its versions that way.
+import ./blocks { Layout }
 import ./document { Document }
 import ./ini
 import ./ini_lookalikes
@@ -12,10 +13,10 @@ import ./yaml
 // A file's bytes, or none if there's no such file.
 pub type Contents = List<u8>?
 
-pub type Format = json | json_list | yaml | toml | ini(ini.Dialect, ini.Hash) | lines(Cr)
+pub type Format = json | json_list | yaml | toml | ini(ini.Dialect, ini.Hash) | lines(Cr, Layout)
 
 pub fn Format.cr(self) -> Cr {
-  if self is :lines(cr) { cr } else { :ending }
+  if self is :lines(cr, _) { cr } else { :ending }
 }
 
 pub fn is_text(contents: Contents) -> Bool { not (contents else []).has(0) }
@@ -60,6 +61,11 @@ pub fn is_yaml(path: Str) -> Bool { candidates(path) is [:yaml] }
 pub fn choose(path: Str, seeded: Contents, session: Contents) -> Format? {
   if session is none or not is_text(seeded) or not is_text(session) { return none }
 
+  if names.folders_above(path).any(folder => names.file_name(folder) == ".ssh")
+      and [seeded, session].any(text => has_ssh_header(text else [])) {
+    return :lines(cr_in(seeded, session), :ssh)
+  }
+
   for candidate in candidates(path) {
     format: Format = match candidate {
       :ini(dialect, _) if ini.has_new_remark(seeded else [], session else [], dialect) =>
@@ -84,12 +90,20 @@ pub fn choose(path: Str, seeded: Contents, session: Contents) -> Format? {
     return none
   }
 
+  :lines(cr_in(seeded, session), :guessed)
+}
+
+fn has_ssh_header(text: [u8]) -> Bool {
+  text_lines.split(text).any(line => blocks.is_ssh_header(line.whole.of(text)))
+}
+
+fn cr_in(seeded: Contents, session: Contents) -> Cr {
   // A CR at the very end of a file of LF lines is no ending either.
   is_mixed = [seeded, session].any(text => {
     text_lines.has_both_endings(with_last_line_ended(text else [], :ending))
   })
 
-  :lines(if is_mixed { :content } else { :ending })
+  if is_mixed { :content } else { :ending }
 }
 
 // Whether neither a file's name nor this version of it shows that it's in a format that can read
@@ -99,7 +113,7 @@ fn is_only_guessed(path: Str, format: Format, parsed: Document) -> Bool {
     :json | :json_list =>
       parsed.text.trim().is_empty() and extension(path)[..] is not ("json" | "jsonc")
     :ini(dialect, _) => dialect is not :git and parsed.entries.all((_, entry) => entry.is_group())
-    :yaml | :toml | :lines(_) => false
+    :yaml | :toml | :lines(_, _) => false
   }
 }
 
@@ -120,7 +134,8 @@ pub fn Format.parse(
     :yaml => yaml.parse(text, added: text.size - (contents else []).size)
     :toml => toml.parse(text)
     :ini(dialect, hash) => ini.parse(text, dialect, hash)
-    :lines(cr) => plain_lines.parse(text, with_last_line_ended(seeded else [], cr), cr, session)
+    :lines(cr, layout) =>
+      plain_lines.parse(text, with_last_line_ended(seeded else [], cr), cr, layout, session)
   }
 }
 

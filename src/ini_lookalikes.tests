@@ -2,7 +2,7 @@ import ./formats
 import ./helpers { contents }
 
 fn is_by_lines(path: Str, seeded: Str?, session: Str) -> Bool {
-  formats.choose(path, contents(seeded), contents(session)) is some(:lines(_))
+  formats.choose(path, contents(seeded), contents(session)) is some(:lines(_, _))
 }
 
 fn swap_needs_lines(path: Str, first: Str, second: Str) -> Bool {
@@ -50,4 +50,12 @@ test "JSON, YAML, TOML and git's config need no setting" {
   expect not is_by_lines(each("a.yml", "a.toml", ".gitconfig"), "#!a\n", "#define b\n")
   expect not is_by_lines("a.json", "", "\n")
   expect not is_by_lines("rc", "\{}\n", each("\{ }\n", ""))
+}
+
+test "a Host or Match line only counts in .ssh, and in either version" {
+  header = each("Host=a\n", "\tMATCH = all\r\n", "\u{feff}host = a")
+  expect is_by_lines(each(".ssh/a", ".ssh/b/a.ini", "laptop/.ssh/a"), header, "User=b\n")
+  expect is_by_lines(".ssh/a", none, header)
+  expect not is_by_lines(each("ssh/a", "a.ssh/a", ".ssh"), header, "User=b\n")
+  expect not is_by_lines(".ssh/config", "HostName a\n", "# Host a\nHostName b\n")
 }

@@ -67,7 +67,7 @@ pub fn merged(path: Str, versions: Versions, accepted: [Item]) -> Contents fails
   claim if succeeds and is_in_parts(versions, accepted) {
     result is some(text)
       and selected(path, versions, accepted) is some((format, selection))
-      and if format is :lines(cr) {
+      and if format is :lines(cr, _) {
         plain_text(text, cr) == plain_text(chosen_lines(selection), cr)
       }
   }
@@ -76,7 +76,7 @@ pub fn merged(path: Str, versions: Versions, accepted: [Item]) -> Contents fails
   claim if succeeds and is_in_parts(versions, accepted) {
     result is some(text)
       and selected(path, versions, accepted) is some((format, selection))
-      and if format is not :lines(_) {
+      and if format is not :lines(_, _) {
         format.parse(text, none) is some(reread) and every key in selection.accepted {
           reread.meaning(key) == selection.session.meaning(key)
         }
@@ -219,7 +219,7 @@ fn edits(format: Format, selection: Selection) -> List<Splice> {
     :yaml => line_edits.for_group(selection, :indentation)
     :toml => toml_edits.for_file(selection)
     :ini(_, _) => line_edits.for_group(selection, :sections)
-    :lines(_) => line_edits.for_plain_lines(selection)
+    :lines(_, _) => line_edits.for_plain_lines(selection)
   }
 }
 
@@ -236,7 +236,7 @@ fn spliced(file: [u8], parsed: Document, take splices: List<Splice>, cr: Cr) -> 
 // Whether each accepted setting has the session's value, and every other has the original's.
 fn reads_back(format: Format, selection: Selection, text: [u8]) -> Bool {
   // A second diff needn't pair the lines as the first did, so they're compared in order.
-  if format is :lines(cr) {
+  if format is :lines(cr, _) {
     return plain_text(text, cr) == plain_text(chosen_lines(selection), cr)
   }
 

@@ -2,7 +2,7 @@
 // as a setting, and so does each gap between two of them, which holds the lines that were added
 // there.
 import diff
-import ./blocks { Outline }
+import ./blocks { Layout, Outline }
 import ./document { Document, Entry, key_below, top }
 import ./splice { Span }
 import ./text_lines { Cr }
@@ -19,12 +19,12 @@ data Fate { at: Size, is_gone: Bool = false }
 type Bounds = List<Size>
 
 // For an original, pass the `session` too, since some of its changes may have been merged already.
-pub fn parse(text: [u8], seeded: [u8], cr: Cr, session: [u8]? = none) -> Document {
+pub fn parse(text: [u8], seeded: [u8], cr: Cr, layout: Layout, session: [u8]? = none) -> Document {
   (before, after) = (contents(seeded, cr), contents(text, cr))
   (bounds, doubtful) = if session is some(other) {
-    read_original(before, contents(other, cr), after)
+    read_original(before, contents(other, cr), after, layout)
   } else {
-    (bounds_of(before, after, hunks(before, after)), Set<Size>())
+    (bounds_of(before, after, hunks(before, after, layout)), Set<Size>())
   }
 
   starts = text_lines.split(text).map(line => line.whole.from) + [text.size]
@@ -63,17 +63,23 @@ fn bounds_of(before: [List<u8>], after: [List<u8>], changes: [Hunk]) -> Bounds {
 
 // Returns an original's bounds, and the cells where a change of the session's could land in the
 // wrong block: those that we're unsure of in either version, where the user has made an edit.
-fn read_original(seeded: [List<u8>], session: [List<u8>], text: [List<u8>]) -> (Bounds, Set<Size>) {
-  edits = hunks(seeded, text)
+fn read_original(
+  seeded: [List<u8>],
+  session: [List<u8>],
+  text: [List<u8>],
+  layout: Layout,
+) -> (Bounds, Set<Size>) {
+  edits = hunks(seeded, text, layout)
   ours = bounds_of(seeded, text, edits)
   if text == seeded or text == session { return (ours, Set()) }
 
-  changes = hunks(seeded, session)
+  changes = hunks(seeded, session, layout)
   theirs = bounds_of(seeded, session, changes)
   if bounds_of_mix(seeded, session, theirs, text) is some(mixed) { return (mixed, Set()) }
 
   var doubtful = Set<Size>()
-  for part in unsure_parts(seeded, text, edits) + unsure_parts(seeded, session, changes) {
+  for part in unsure_parts(seeded, text, edits, layout)
+      + unsure_parts(seeded, session, changes, layout) {
     // The gaps at both ends are included.
     (from, end) = (2 * part.from, 2 * part.end + 1)
     lines = text[ours[from]..ours[end]]
@@ -88,8 +94,13 @@ fn read_original(seeded: [List<u8>], session: [List<u8>], text: [List<u8>]) -> (
 // The blocks whose lines may belong to another block in the later text. That's so where a hunk
 // straddles two blocks, or has a line that seems to have moved, as a block's name does if the diff
 // has taken that block for its neighbor.
-fn unsure_parts(before: [List<u8>], after: [List<u8>], changes: [Hunk]) -> List<Span> {
-  (earlier, later) = (Outline(before), Outline(after))
+fn unsure_parts(
+  before: [List<u8>],
+  after: [List<u8>],
+  changes: [Hunk],
+  layout: Layout,
+) -> List<Span> {
+  (earlier, later) = (Outline(before, layout), Outline(after, layout))
   landmarks = unique_lines(before).intersection(unique_lines(after))
   parts = changes.filter_map(hunk => {
     has_moved = before[hunk.removed.from..hunk.removed.end].any(line => landmarks.has(line))
@@ -180,7 +191,7 @@ fn fates_of(before: [List<u8>], after: [List<u8>], changes: [Hunk]) -> List<Fate
   fates + List.filled_by(before.size - fates.size, offset => Fate { at: next + offset })
 }
 
-fn hunks(before: [List<u8>], after: [List<u8>]) -> List<Hunk> {
+fn hunks(before: [List<u8>], after: [List<u8>], layout: Layout) -> List<Hunk> {
   var found = List<Hunk>(), from = (0, 0)
   kept = diff.items(before, after).filter_map(change => {
     if change is :same(i, j) { (i, j) } else { none }
@@ -205,7 +216,7 @@ fn hunks(before: [List<u8>], after: [List<u8>]) -> List<Hunk> {
     limit = hunk.removed.from
   }
 
-  outlines = (Outline(before), Outline(after))
+  outlines = (Outline(before, layout), Outline(after, layout))
   var floor: Size = 0
   for edit hunk in found {
     var earlier = hunk

@@ -1,8 +1,8 @@
 import ./helpers { key_text }
 
 fn changes(seeded: Str, text: Str) -> List<Text> {
-  after = parse(text, seeded, :ending)
-  document.differences(parse(seeded, seeded, :ending), after).map(key => {
+  after = parse(text, seeded, :ending, :guessed)
+  document.differences(parse(seeded, seeded, :ending, :guessed), after).map(key => {
     "{key_text(key)}: {after.value(key)?.utf8_lossy() else "gone"}"
   })
 }
@@ -26,7 +26,7 @@ test "a block among blank lines has one key, whatever else changed" {
 test "line endings aren't changes" { expect changes("a\r\nb\r\n", "a\nb\n").is_empty() }
 
 test "there's no place inside a block that's gone" {
-  parsed = parse("a\nd\n", "a\nb\nc\nd\n", :ending)
+  parsed = parse("a\nd\n", "a\nb\nc\nd\n", :ending, :guessed)
   expect not parsed.has_place_for(key_below(top, "after line 2"))
   expect parsed.has_place_for(key_below(top, "after line 1"))
 }
@@ -36,7 +36,7 @@ type Word = Int where 0 <= it < 4
 fn text_of(words: [Word]) -> Text { words.map(word => "{word}\n").join("") }
 
 test "the entries cover the text, in order" (seeded: List<Word>, edited: List<Word>) {
-  parsed = parse(text_of(edited), text_of(seeded), each(Cr.all))
+  parsed = parse(text_of(edited), text_of(seeded), each(Cr.all), :guessed)
   pieces = parsed.entry(top).members.map(key => copy parsed.entry(key).lines.of(parsed.text))
   expect pieces.size == 2 * seeded.size + 1
   expect pieces.join([]) == text_of(edited).bytes

@@ -25,7 +25,7 @@ pub fn of(format: Format, selection: Selection, group: Key = top) -> List<Span> 
   match format {
     :json => inner + json_punctuation(selection, group)
     :toml => inner + toml_punctuation(selection, group)
-    :json_list | :yaml | :ini(_, _) | :lines(_) => inner
+    :json_list | :yaml | :ini(_, _) | :lines(_, _) => inner
   }
 }
 
