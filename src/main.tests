@@ -1059,3 +1059,27 @@ test "a file behind a linked folder is changed or added like any other" with sce
     expect scenarios.read_file("/ann/moved0/new") == "a=1\n"
   })
 }
+
+test "a removed block doesn't leave its timestamp behind" with scenarios {
+  with_machine(() => {
+    (name, kept, removed, missing) = each(
+      ("a.toml", "[[host]]\nname = 'a'\n", "\n[[host]]\nname = 'b'\nseen = 1\n", 6),
+      ("a.xml", "<a/>\n", "\n<account seen='1'>\n  <user>x</user>\n</account>\n", 4),
+    )
+    scenarios.write_file("/ann/{name}", kept + removed)
+    expect run_command("run -s .config -s {name} --session /s paint").exit_code == 0
+    scenarios.write_file("/s/idle-2/{name}", kept + removed.replace("1", "2"))
+    scenarios.write_file("/s/home/{name}", kept)
+
+    refusal = "Couldn't merge into {name}: part of a removed block would stay. Also name"
+    expect run_command("merge /s --all")
+      == CommandResult { exit_code: 1, stdout: "{refusal} {missing}.\nMerged 0 changes.\n" }
+    expect run_command("merge /s 5").stdout.starts_with("{refusal} 4 6.\n")
+    expect run_command("review /s", input: "a\n\n").exit_code == 1 and has_session()
+    expect scenarios.read_file("/ann/{name}") == kept + removed
+
+    // The blank line needn't go too.
+    expect run_command("merge /s 4 5 6").exit_code == 0
+    expect scenarios.read_file("/ann/{name}") == kept + "\n"
+  })
+}
