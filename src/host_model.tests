@@ -1,70 +1,111 @@
 // Draws files of hosts, which the user and the session both edit. Each value has its host's letter
 // after an underscore, so a merge is judged by its text alone: no host may have another's line.
-import ./changes
+import ./changes { Versions }
 import ./helpers { versions_of }
 import ./merge
+import ./rules { Item }
 
-table Syntax | path: Str            | header: Str    | line: Str {
-  ssh        | ".ssh/config"        | "Host VALUE"   | "  NAME VALUE"
-  flat_ssh   | ".ssh/config"        | "host VALUE"   | "NAME VALUE"
-  odd_ssh    | ".ssh/hosts/default" | " MATCH=VALUE" | "NAME=VALUE"
+// A host is named in its header, or else on a line of its own.
+table Syntax | path: Str            | header: Str      | line: Str           | closer: Str {
+  ssh        | ".ssh/config"        | "Host VALUE"     | "  NAME VALUE"      | ""
+  flat_ssh   | ".ssh/config"        | "host VALUE"     | "NAME VALUE"        | ""
+  odd_ssh    | ".ssh/hosts/default" | " MATCH=VALUE"   | "NAME=VALUE"        | ""
+  toml       | "a.toml"             | "[[host]]"       | "NAME = 'VALUE'"    | ""
+  xml        | "a.xml"              | "<host id=VALUE" | "  <NAME v=VALUE/>" | "</host>\n"
+  braces     | "rc"                 | "host \{"        | "\tNAME VALUE;"     | "}\n"
 }
 
-data Style { syntax: Syntax, is_spaced: Bool }
+// With `has_port`, each host has one line that's just like the others'.
+data Style { syntax: Syntax, is_spaced: Bool, has_port: Bool, is_seen_first: Bool }
 
 fn Style.line(self, name: Str, value: Str) -> Text {
   @syntax.line.replace("NAME", name).replace("VALUE", value) + "\n"
 }
 
-fn Style.host(self, letter: Str, lines: [Text]) -> Text {
-  space = if @is_spaced { "\n" } else { "" }
-  "{space}{@syntax.header.replace("VALUE", "_{letter}")}\n{lines.join("")}"
+fn Style.lines(self, letter: Str, seen: Int) -> List<Text> {
+  port: List<Text> = if @has_port { [@line("port", "22")] } else { [] }
+  lines = [@line("name", "_{letter}0")] + port + [@line("seen", "_{letter}{seen}")]
+  if @is_seen_first { lines.reversed() } else { lines }
 }
 
-fn Style.has_mixed_hosts(self, text: Str) -> Bool {
-  text.split_text(@syntax.header.cut_text("VALUE").0).any(host => {
-    Set.of(host.split('_').list()[1..].map(value => value[0])).size > 1
+fn Style.host(self, letter: Str, lines: [Text]) -> Text {
+  space = if @is_spaced { "\n" } else { "" }
+  "{space}{@syntax.header.replace("VALUE", "_{letter}")}\n{lines.join("")}{@syntax.closer}"
+}
+
+// Whether each host has just its own lines, its name and any closer, and none is outside a host.
+fn Style.has_whole_hosts(self, text: Str) -> Bool {
+  parts = text.split_text(@syntax.header.cut_text("VALUE").0).list()
+  not parts[0].has('_') and parts[1..].all(host => {
+    Set.of(host.split('_').list()[1..].map(value => value[0])).size == 1
+      and host.count("name") == 1
+      and (@syntax.closer.is_empty() or host.count(@syntax.closer) == 1)
   })
 }
 
-// What one side does to a host. A new host goes after it.
-type Step = leave | add_inside | add_at_end | add_host
+// What one side does to a host. A side that `adds` puts a new host after one that it's to `resize`,
+// and the other kind removes it. One that did both could as well have renamed a host.
+type Step = leave | add_inside | add_at_end | resize
+
+data Side { adds: Bool = false, steps: [Step; 3] = [:leave; 3], touches: [Bool; 3] = [false; 3] }
 
 type Count = Int where 0 <= it <= 3
 
-data Hosts { style: Style, count: Count, session: [Step; 3], user: [Step; 3] }
+data Hosts { style: Style, count: Count, session: Side, user: Side }
 
-// One side's version. Its new hosts take these `letters`.
-fn Hosts.text(self, steps: [Step], side: Str, letters: Str) -> Text {
-  var text = @style.line("top", "1")
+// One side's version. What it adds has its `mark`, and its new hosts take these `letters`.
+fn Hosts.text(self, side: Side, mark: Int, letters: Str) -> Text {
+  var text = Text(@style.line("top", "1").trim_start())
   for at in 0..@count {
-    letter = "abc"[at..=at]
-    var lines = ["user", "seen"].map(name => @style.line(name, "_{letter}0"))
-    added = @style.line(side, "_{letter}1")
-    if steps[at] is :add_inside { lines.insert(1, added) }
-    if steps[at] is :add_at_end { lines.push(added) }
+    (letter, step) = ("abc"[at..=at], side.steps[at])
+    if step is :resize and not side.adds { continue }
+
+    var lines = @style.lines(letter, if side.touches[at] { mark } else { 0 })
+    added = @style.line("option{mark}", "_{letter}{mark}")
+    if step is :add_inside { lines.insert(1, added) }
+    if step is :add_at_end { lines.push(added) }
     text += @style.host(letter, lines)
-    if steps[at] is :add_host {
-      text += @style.host(letters[at..=at], [@style.line(side, "_{letters[at..=at]}0")])
+    if step is :resize {
+      text += @style.host(letters[at..=at], @style.lines(letters[at..=at], 0))
     }
   }
 
   text
 }
 
-fn Hosts.check(self) {
-  path = @style.syntax.path
-  versions = versions_of(
-    @text([:leave; 3], "", ""),
-    @text(@session, "theirs", "pqr"),
-    @text(@user, "mine", "xyz"),
-  )
-
-  accepted = changes.find(path, versions, 1).filter(item => item.standing is :clean)
-  text = (merge.merged(path, versions, accepted) else panic("it stays")).utf8_lossy()
-  expect not @style.has_mixed_hosts(text)
+fn Hosts.versions(self) -> Versions {
+  versions_of(@text(Side {}, 0, ""), @text(@session, 1, "pqr"), @text(@user, 2, "xyz"))
 }
 
-test "no merge gives one host another's line" (files: [Hosts; 8]) {
-  for hosts in files { hosts.check() }
+// Returns false if the merge is refused.
+fn Hosts.merges(self, accepted: [Item]) -> Bool {
+  merged = merge.merged(@style.syntax.path, @versions(), accepted) catch _ { return false }
+  expect @style.has_whole_hosts((merged else panic("it stays")).utf8_lossy())
+  true
+}
+
+fn Hosts.items(self) -> List<Item> { changes.find(@style.syntax.path, @versions(), 1) }
+
+test "no merge of our additions gives one host another's line" (files: [Hosts; 8]) {
+  for hosts in files {
+    added = Hosts {
+      ..hosts,
+      session: Side { adds: true, steps: hosts.session.steps },
+      user: Side { adds: true, steps: hosts.user.steps },
+    }
+
+    expect added.merges(added.items().filter(item => item.standing is :clean))
+  }
+}
+
+test "nor does a merge of only some of the session's changes" (files: [Hosts; 4]) {
+  for drawn in files {
+    hosts = Hosts { ..drawn, user: Side {} }
+    items = hosts.items()
+    expect hosts.merges(items)
+    for item in items {
+      _ = hosts.merges([item])
+      _ = hosts.merges(items.filter(other => other != item))
+    }
+  }
 }
