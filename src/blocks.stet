@@ -17,7 +17,7 @@ pub fn is_ssh_header(line: [u8]) -> Bool {
 }
 
 // An ssh file is read as if just its hosts' lines were indented.
-fn Layout.indent_of(self, line: [u8]) -> Size {
+pub fn Layout.indent_of(self, line: [u8]) -> Size {
   match self {
     :guessed => line.skip(0, blank)
     :ssh => if is_ssh_header(line) or line.starts_with("#") { 0 } else { 1 }
