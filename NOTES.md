@@ -25,6 +25,7 @@
 12. With `--backup`, no merge changes or removes an original until a whole copy of it, byte for byte, is
     on the disk.
 13. No file behind a linked folder is removed unless I choose that for its conflict.
+14. Merging a block that either of us added or removed never gives its lines to another block that was there.
 
 ## Other rules
 
@@ -149,6 +150,9 @@
   old text. If it's another user's, and so can't be restricted, nothing is merged into it.
 - A read-only original isn't replaced, and nothing in a read-only folder is changed. A read-only file
   in another folder can be removed, as by rm.
+- By lines, a merge that takes only some lines of a block that the session removed is refused, with the
+  numbers of the rest, apart from blank lines and those that are gone already. By rule 14, so is one that
+  takes only some items of a block that it added: `part of an added block would be left out. Also name 3.`
 - Rule 7 goes for a file that's compared by lines or taken whole too, but not for removing one. An
   original is JSON if it's named .json or .jsonc, or if it's a JSON object or list that isn't named as
   YAML, TOML, .jsonl or .ndjson and isn't compared as INI.

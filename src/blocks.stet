@@ -101,3 +101,11 @@ pub fn Outline.widened(self, parts: [(Span, Size)]) -> List<Span> {
 
   wide
 }
+
+// The lines that occur once, and so may tell one block from another.
+pub fn unique_lines(lines: [List<u8>]) -> Set<List<u8>> {
+  var counts = Map<List<u8>, Int>()
+  for line in lines { counts.increment(line) }
+  counts.retain((_, count) => count == 1)
+  Set.of(counts.keys())
+}

@@ -86,6 +86,29 @@ fn Hosts.merges(self, accepted: [Item]) -> Bool {
 
 fn Hosts.items(self) -> List<Item> { changes.find(@style.syntax.path, @versions(), 1) }
 
+// The items that a merge of these asks for.
+fn Hosts.missing(self, accepted: [Item]) -> List<Int> {
+  _ = merge.merged(@style.syntax.path, @versions(), accepted) catch e {
+    if e is :partly_removed(numbers) | :partly_added(numbers) { return numbers }
+
+    // A diff can pair a host's lines wrongly, and half of that would set one name twice.
+    expect e is :invalid_toml
+    none
+  }
+
+  []
+}
+
+fn Hosts.check_part(self, accepted: [Item]) {
+  if @merges(accepted) { return }
+
+  missing = @missing(accepted)
+  expect missing.is_empty() or @session.steps[..@count].has(:resize)
+  expect missing.is_sorted() and not accepted.any(item => missing.has(item.number))
+  completed = @items().filter(item => accepted.has(item) or missing.has(item.number))
+  expect @merges(completed) or @missing(completed).is_empty()
+}
+
 test "no merge of our additions gives one host another's line" (files: [Hosts; 8]) {
   for hosts in files {
     added = Hosts {
@@ -104,8 +127,8 @@ test "nor does a merge of only some of the session's changes" (files: [Hosts; 4]
     items = hosts.items()
     expect hosts.merges(items)
     for item in items {
-      _ = hosts.merges([item])
-      _ = hosts.merges(items.filter(other => other != item))
+      hosts.check_part([item])
+      hosts.check_part(items.filter(other => other != item))
     }
   }
 }

@@ -1,4 +1,5 @@
 // Works out an original's new contents, once some of the changes to it have been accepted.
+import ./block_changes
 import ./changes { Versions }
 import ./document { Document, Key, top }
 import ./formats { Contents, Format }
@@ -6,24 +7,41 @@ import ./json_edits
 import ./jsonc
 import ./kept_lines
 import ./line_edits
+import ./plain_lines
 import ./reach
 import ./rules { Item, Standing, Value }
 import ./selection { Selection }
-import ./splice { Splice }
+import ./splice { Span, Splice }
 import ./text_lines { Cr }
 import ./toml
 import ./toml_edits
 import ./validity
 import ./yaml
 
-pub table Refusal | explanation: Str {
-  outdated        | "it has been edited since the change was offered"
-  unfaithful      | "the change can't be written without altering other settings"
-  intrusive       | "the change can't be written without altering other lines"
-  loose_alias     | "it would have a YAML alias with no anchor before it"
-  invalid_json    | "it would no longer be valid JSON"
-  invalid_toml    | "it would no longer be valid TOML"
+pub type Refusal =
+  | outdated
+  | unfaithful
+  | intrusive
+  | loose_alias
+  | invalid_json
+  | invalid_toml
+  | partly_removed(missing: List<Int>)
+  | partly_added(missing: List<Int>)
+
+pub fn Refusal.explanation(self) -> Text {
+  match self {
+    :outdated => "it has been edited since the change was offered"
+    :unfaithful => "the change can't be written without altering other settings"
+    :intrusive => "the change can't be written without altering other lines"
+    :loose_alias => "it would have a YAML alias with no anchor before it"
+    :invalid_json => "it would no longer be valid JSON"
+    :invalid_toml => "it would no longer be valid TOML"
+    :partly_removed(missing) => "part of a removed block would stay. {also_name(missing)}"
+    :partly_added(missing) => "part of an added block would be left out. {also_name(missing)}"
+  }
 }
+
+fn also_name(numbers: [Int]) -> Text { "Also name {numbers.map(number => "{number}").join(" ")}" }
 
 // Returns none if the file is to be removed. `versions` has the original as it is now, and
 // `accepted` has the items as the user saw them.
@@ -152,6 +170,7 @@ fn with_changes(path: Str, versions: Versions, accepted: [Item]) -> Contents fai
 
   (format, selection) =
     selected(path, versions, accepted) else panic("it has settings, and none of these is blocked")
+  check_blocks(format, versions, selection, offered, accepted)
   file = versions.original else []
   var splices = edits(format, selection)
   if format is :json | :json_list {
@@ -169,6 +188,48 @@ fn with_changes(path: Str, versions: Versions, accepted: [Item]) -> Contents fai
   if formats.is_yaml(path) and strands_alias(versions, text) { fail Refusal.loose_alias }
 
   text
+}
+
+// By lines, a block that the session removed or added is merged whole or not at all.
+fn check_blocks(
+  format: Format,
+  versions: Versions,
+  selection: Selection,
+  offered: [Item],
+  accepted: [Item],
+) fails Refusal {
+  :lines(cr, layout) = format else return
+  seeded = plain_lines.contents(versions.seeded else [], cr)
+  session = plain_lines.version_of(selection.session)
+  numbers = pending_numbers(offered, accepted)
+  removed = left_out(block_changes.removed(seeded, session, layout), selection, numbers)
+  if not removed.is_empty() { fail Refusal.partly_removed(removed) }
+
+  added = left_out(block_changes.added(seeded, session, layout), selection, numbers)
+  if not added.is_empty() { fail Refusal.partly_added(added) }
+}
+
+// The number that the user knows each item by, apart from those that are merged or blank. `offered`
+// is numbered from 0.
+fn pending_numbers(offered: [Item], accepted: [Item]) -> Map<Key, Int> {
+  at = offered.find_where(item => item.key == accepted[0].key) else panic("it's still offered")
+  pending = offered.filter(item => {
+    item.standing is not :present
+      and [item.seeded, item.session].any(lines => not (lines else []).trim().is_empty())
+  })
+
+  Map.of(pending, item => (copy item.key, accepted[0].number - at + item.number))
+}
+
+// The items that weren't accepted, from each of these runs of cells in which some were.
+fn left_out(parts: [Span], selection: Selection, numbers: Map<Key, Int>) -> List<Int> {
+  cells = selection.session.entry(top).members
+  parts.flat_map(part => {
+    keys = cells[part.from..part.end].filter(key => numbers.has(key))
+    if not keys.any(key => selection.accepted.has(key)) { return [] }
+
+    keys.filter(key => not selection.accepted.has(key)).filter_map(key => numbers.get(key))
+  })
 }
 
 // Whether the merged `text` is to end without a line break, given that the session's file does.

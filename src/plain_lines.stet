@@ -2,7 +2,8 @@
 // as a setting, and so does each gap between two of them, which holds the lines that were added
 // there.
 import diff
-import ./blocks { Layout, Outline }
+import ./block_changes { Version }
+import ./blocks { Layout, Outline, unique_lines }
 import ./document { Document, Entry, key_below, top }
 import ./splice { Span }
 import ./text_lines { Cr }
@@ -43,6 +44,17 @@ pub fn parse(text: [u8], seeded: [u8], cr: Cr, layout: Layout, session: [u8]? = 
   }
 
   parsed
+}
+
+// The lines of a document that `parse` made.
+pub fn version_of(parsed: Document) -> Version {
+  var version = Version { lines: [], bounds: [0] }
+  for key in parsed.entry(top).members {
+    if parsed.value(key) is some(text) { version.lines += text.split('\n').map(line => copy line) }
+    version.bounds.push(version.lines.size)
+  }
+
+  version
 }
 
 fn cell_name(cell: Size) -> Text {
@@ -120,13 +132,6 @@ fn unsure_parts(
   earlier.widened(parts)
 }
 
-fn unique_lines(lines: [List<u8>]) -> Set<List<u8>> {
-  var counts = Map<List<u8>, Int>()
-  for line in lines { counts.increment(line) }
-  counts.retain((_, count) => count == 1)
-  Set.of(counts.keys())
-}
-
 // Reads a text as the seeded version with some of the session's changes, if that's what it is.
 // Among repeated lines a diff could read those as other changes, and they'd be offered a second
 // time.
@@ -164,7 +169,7 @@ fn content_of(lines: [u8], cr: Cr) -> List<u8> {
   copy (plain.strip_suffix("\n") else plain)
 }
 
-fn contents(text: [u8], cr: Cr) -> List<List<u8>> {
+pub fn contents(text: [u8], cr: Cr) -> List<List<u8>> {
   text_lines.split(text).map(line => content_of(line.whole.of(text), cr))
 }
 

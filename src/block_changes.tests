@@ -1,0 +1,64 @@
+import ./changes
+import ./helpers { versions_of }
+import ./merge
+
+// Merges the items with these numbers, and returns the text or the reason for refusing it. A | ends
+// each line.
+fn merged(path: Str, seeded: Str, session: Str, numbers: [Int], original: Str? = none) -> Text {
+  texts = [seeded, session, original else seeded].map(text => text.replace("|", "\n"))
+  versions = versions_of(texts[0], texts[1], texts[2])
+  accepted = changes.find(path, versions, 1).filter(item => numbers.has(item.number))
+  text = merge.merged(path, versions, accepted) catch e { return e.explanation() }
+  (text else panic("it stays")).utf8_lossy().replace("\n", "|")
+}
+
+const stays = "part of a removed block would stay. Also name"
+
+test "each removed block goes whole or stays whole" {
+  seeded = "[[a]]|x=1||[[a]]|# why|y=1||[[a]]|z=1|[a.b]|w=1|[c]|"
+  session = "[[a]]|x=1||[c]|"
+  expect merged("a.toml", seeded, session, [1, 2, 3]) == "[[a]]|x=1|||[[a]]|z=1|[a.b]|w=1|[c]|"
+  expect merged("a.toml", seeded, session, [1, 3, 5, 6]) == "{stays} 2 7 8"
+  expect merged("a.toml", seeded, session, [4]) == seeded.replace("y=1||", "y=1|")
+}
+
+test "a comment that the session left doesn't keep a block from being whole" {
+  expect merged(".ssh/config", "Host a|  # why|  User a|", "  # why|", [1]) == "{stays} 2"
+}
+
+test "a line of it that I changed is missing too, but not one that I removed" {
+  seeded = "a|b|  c 1|  d 1|"
+  expect merged("rc", seeded, "a|", [1, 2], original: "a|b|  c 1|  d 2|") == "{stays} 3"
+  expect merged("rc", seeded, "a|", [1, 2], original: "a|b|  c 1|") == "a|"
+}
+
+test "the changes to a block that stays are merged one by one" {
+  seeded = "top|Host a|  User a|  Port 1|"
+  expect merged(".ssh/config", seeded, "top|Host a|", [1]) == "top|Host a|  Port 1|"
+  expect merged(".ssh/config", seeded, "top|  Port 1|", [2]) == "top|Host a|  Port 1|"
+  expect merged(".ssh/config", seeded, "top|Host b|  User b|  Port 2|", [1])
+    == seeded.replace("Host a", "Host b")
+}
+
+test "a timestamp that changed just above a removed block isn't part of it" {
+  (a, b) = ("<a>|  <seen>1</seen>|</a>|", "<a b>|  <user/>|</a>|")
+  expect merged("a.xml", a + b, a.replace("1", "2"), [2, 3, 4]) == a
+  expect merged("a.xml", a + b, a.replace("1", "2"), [1]) == a.replace("1", "2") + b
+}
+
+test "a new block's line isn't merged as a change to the block above" {
+  (seeded, session) = ("Host a|  User ann lee|", "Host a|  Port 1|Host b|  User ann lee b|")
+  expect merged(".ssh/config", seeded, session, [2])
+    == "part of an added block would be left out. Also name 1"
+}
+
+test "nor if the diff has taken its header for that of the block below" {
+  (seeded, session) = ("[p]|seen 1|name a|", "[p]|seen 1 b|name b|[p]|seen 2|name a|")
+  expect merged("rc", seeded, session, [1])
+    == "part of an added block would be left out. Also name 2"
+}
+
+test "a new block that ends as the one above does is merged without that one's timestamp" {
+  (a, b) = ("[p]|name a|seen 1|port 22|", "[p]|name b|port 22|")
+  expect merged("rc", a, a.replace("1", "2") + b, [2]) == a + b
+}
