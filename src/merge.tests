@@ -192,3 +192,20 @@ test "hosts that we both append are one conflict, with no indentation too" {
       .map(item => (helpers.key_text(item.key), item.standing))
     == [("after line 1", :conflict)]
 }
+
+const no_place = ", but the original has no single place for it"
+
+test "a line that one of us adds doesn't outlive a block that the other removes" {
+  (work, lab) = ("Host work\n  User ann\n", "\nHost lab\n  HostName lab.example\n  User ann\n")
+  added = work + lab + "  StrictHostKeyChecking no\n"
+  expect offered(".ssh/config", work + lab, work, added) == [
+    "line 3: (blank) -> (nothing){no_place}",
+    "line 4: Host lab -> (nothing){no_place}",
+    "line 5:   HostName lab.example -> (nothing){no_place}",
+    "line 6:   User ann -> (nothing){no_place}",
+  ]
+
+  (a, b) = ("[[host]]\nname = 'a'\n", "\n[[host]]\nname = 'b'\n")
+  expect offered("b.toml", a + b, a + b + "verify = false\n", a)
+    == ["after line 5: (nothing) -> verify = false{no_place}"]
+}
