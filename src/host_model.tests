@@ -1,5 +1,6 @@
 // Draws files of hosts, which the user and the session both edit. Each value has its host's letter
 // after an underscore, so a merge is judged by its text alone: no host may have another's line.
+import arrays
 import ./changes { Versions }
 import ./helpers { versions_of }
 import ./merge
@@ -129,6 +130,33 @@ test "nor does a merge of only some of the session's changes" (files: [Hosts; 4]
     for item in items {
       hosts.check_part([item])
       hosts.check_part(items.filter(other => other != item))
+    }
+  }
+}
+
+test "nor does any merge once we've both made changes, even if I overwrite" (files: [Hosts; 4]) {
+  for hosts in files {
+    items = hosts.items().filter(item => item.standing is :clean | :conflict)
+    _ = hosts.merges(items)
+    _ = hosts.merges(items.filter(item => item.standing is :clean))
+    for item in items { _ = hosts.merges([item]) }
+  }
+}
+
+fn only(step: Step, at: Int, adds: Bool) -> Side {
+  Side { adds, steps: arrays.map([0, 1, 2], each => if each == at { step } else { :leave }) }
+}
+
+test "removing a host only clashes with a line that the other adds to that host" (style: Style) {
+  (gone, at, step) = (each(0..3), each(0..3), each(Step.all))
+  sides = [only(:resize, gone, adds: false), only(step, at, adds: true)]
+  for first in 0..2 {
+    hosts = Hosts { style, count: 3, session: sides[first], user: sides[1 - first] }
+    items = hosts.items()
+    if at == gone and step is :add_inside | :add_at_end {
+      expect items.all(item => item.standing == :blocked("the original has no single place for it"))
+    } else {
+      expect items.all(item => item.standing is :clean) and hosts.merges(items)
     }
   }
 }
