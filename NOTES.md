@@ -91,6 +91,9 @@
   the seeded file has the same comment on some setting.
 - By lines, we guess at blocks from headers, indentation and blank lines. Where we can't tell which block
   a line went to, and I've edited those blocks, a change there has no single place.
+- Where one of us removed a block, and the other added a line inside it or at its end, the session's changes
+  there have no single place. That takes in the blank lines removed with it, and the comments above it. An
+  added comment counts if it's in the block, but a blank line doesn't, and nor does a new block after it.
 - By lines, there are no conflicts by name. If the session and I add one setting in different places,
   the merge has both, unless that makes TOML invalid.
 - If both idle runs write one value and the session writes another, it's offered if they only added
@@ -153,6 +156,8 @@
 - By lines, a merge that takes only some lines of a block that the session removed is refused, with the
   numbers of the rest, apart from blank lines and those that are gone already. By rule 14, so is one that
   takes only some items of a block that it added: `part of an added block would be left out. Also name 3.`
+- By rule 14 too, overwriting can't put back only some lines of a block that I removed:
+  `part of a block that you removed would come back.`
 - Rule 7 goes for a file that's compared by lines or taken whole too, but not for removing one. An
   original is JSON if it's named .json or .jsonc, or if it's a JSON object or list that isn't named as
   YAML, TOML, .jsonl or .ndjson and isn't compared as INI.

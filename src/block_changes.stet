@@ -1,7 +1,7 @@
 // Finds the blocks that a version of a file has removed or added. A diff goes line by line, but the
 // lines of such a block would join another if they were merged apart.
-import ./block_ends
-import ./blocks { Layout }
+import ./block_ends { is_comment, shape_of }
+import ./blocks { Layout, is_blank }
 import ./splice { Span }
 
 // A version's lines, lined up with the seeded ones. Those and the gaps around them take turns, as
@@ -13,28 +13,30 @@ fn Version.cell(self, cell: Size) -> [List<u8>] { @lines[@bounds[cell]..@bounds[
 
 fn Version.cell_of(self, line: Size) -> Size { @bounds.partition_point(bound => bound <= line) - 1 }
 
+fn seeded_cell(seeded: [List<u8>], cell: Size) -> [List<u8>] { seeded[cell / 2..(cell + 1) / 2] }
+
+fn are_blank(lines: [List<u8>]) -> Bool { lines.all(line => is_blank(line)) }
+
 // What another version has made of a line. A diff pairs lines that have nothing in common, so one
 // is also `lost` if it's paired with a line of another shape.
 type Fate = ignored | kept | rewritten | lost
 
 fn fate_of(line: [u8], paired: [List<u8>], layout: Layout) -> Fate {
-  if line.trim().is_empty() { return :ignored }
+  if is_blank(line) { return :ignored }
 
   other = paired.first() else return :lost
   if other.trim() == line.trim() {
-    return if block_ends.is_comment(line) { :ignored } else { :kept }
+    return if is_comment(line) { :ignored } else { :kept }
   }
 
-  if block_ends.shape_of(other, layout) == block_ends.shape_of(line, layout) {
-    :rewritten
-  } else {
-    :lost
-  }
+  if shape_of(other, layout) == shape_of(line, layout) { :rewritten } else { :lost }
 }
 
 // A block that another version doesn't have. `lines` also has those above it that the diff has
 // mixed up with its own. If each line was only rewritten, it may just have been renamed and edited.
 data Loss { block: Span, lines: Span, is_rewritten: Bool }
+
+fn Loss.is_one_line(self) -> Bool { @block.end == @block.from + 1 }
 
 // The outermost blocks that have no line left as it was. Where the block above has changed at its
 // end, a diff can take the last lines of one for the other's, so there it goes by the first line.
@@ -43,9 +45,7 @@ fn losses(lines: [List<u8>], fates: [Fate], layout: Layout) -> List<Loss> {
   unique = blocks.unique_lines(lines)
   var found = List<Loss>(), open = List<Size>(), done: Size = 0
   for at, fate in fates {
-    if at < done or fate is :ignored or block_ends.shape_of(lines[at], layout).role is :aside {
-      continue
-    }
+    if at < done or fate is :ignored or shape_of(lines[at], layout).role is :aside { continue }
 
     block = Span { from: at, end: ends[at] }
     own = fates[at..block.end]
@@ -81,9 +81,10 @@ fn removals(seeded: [List<u8>], version: Version, layout: Layout) -> List<Loss> 
 // The cells of these seeded lines, and the gaps between them.
 fn cells_of(lines: Span) -> Span { Span { from: 2 * lines.from + 1, end: 2 * lines.end } }
 
-// The cells of each block that the session removed.
-pub fn removed(seeded: [List<u8>], session: Version, layout: Layout) -> List<Span> {
-  found = removals(seeded, session, layout).filter(loss => not loss.is_rewritten)
+// The cells of each block of several lines that a version has removed.
+pub fn removed(seeded: [List<u8>], version: Version, layout: Layout) -> List<Span> {
+  found = removals(seeded, version, layout)
+    .filter(loss => not loss.is_rewritten and not loss.is_one_line())
   joined(found.map(loss => cells_of(loss.lines)))
 }
 
@@ -91,8 +92,7 @@ pub fn removed(seeded: [List<u8>], session: Version, layout: Layout) -> List<Spa
 // line of it with one that was there.
 pub fn added(seeded: [List<u8>], session: Version, layout: Layout) -> List<Span> {
   fates = List.filled_by(session.lines.size, at => {
-    cell = session.cell_of(at)
-    fate_of(session.lines[at], seeded[cell / 2..(cell + 1) / 2], layout)
+    fate_of(session.lines[at], seeded_cell(seeded, session.cell_of(at)), layout)
   })
 
   found = losses(session.lines, fates, layout).filter(loss => not loss.is_rewritten)
@@ -100,6 +100,94 @@ pub fn added(seeded: [List<u8>], session: Version, layout: Layout) -> List<Span>
     from: session.cell_of(loss.lines.from),
     end: session.cell_of(loss.lines.end - 1) + 1,
   }))
+}
+
+// The cells of each block that one side removed, if the other added a line inside it or at its end.
+// The blank lines and the comments that went with it are among them.
+pub fn contested(
+  seeded: [List<u8>],
+  remover: Version,
+  adder: Version,
+  layout: Layout,
+) -> List<Span> {
+  ends = block_ends.of(adder.lines, layout)
+  removals(seeded, remover, layout).filter_map(loss => {
+    own = cells_of(loss.block)
+    if adder.cell(own.from) == remover.cell(own.from)
+        or (loss.is_one_line() and loss.is_rewritten) {
+      return none
+    }
+
+    // The block goes on for as long as it does in the version that has it.
+    var watched = copy own
+    if not adder.cell(own.from).is_empty() {
+      watched.end = max(own.end, adder.cell_of(ends[adder.bounds[own.from]] - 1) + 1)
+    }
+
+    // What stands in its place may belong to the block above, so nothing may come between those.
+    var cells = cells_of(with_margins(seeded, remover, loss.lines))
+    if not remover.cell(cells.end).is_empty() { cells.end += 1 }
+    replacement = remover.lines[remover.bounds[cells.from]..remover.bounds[cells.end]]
+    if not loss.is_one_line()
+        and first_line(replacement, layout) is some(at)
+        and shape_of(replacement[at], layout) != shape_of(seeded[loss.block.from], layout) {
+      watched.from = cells.from - 1
+    }
+
+    has_new_line = any cell in watched.from..watched.end {
+      (cell >= own.end or are_blank(seeded_cell(seeded, cell)))
+        and not are_blank(adder.cell(cell))
+        and adder.cell(cell) != seeded_cell(seeded, cell)
+        and adder.cell(cell) != remover.cell(cell)
+    }
+
+    if not has_new_line { return none }
+
+    Span { from: min(cells.from, watched.from), end: max(cells.end, watched.end) }
+  })
+}
+
+fn first_line(lines: [List<u8>], layout: Layout) -> Size? {
+  lines.find_where(line => shape_of(line, layout).role is not :aside)
+}
+
+// Widens some seeded lines by the blank ones that were removed around them, and the comments above.
+fn with_margins(seeded: [List<u8>], remover: Version, lines: Span) -> Span {
+  var from = lines.from, end = lines.end
+  while from > 0
+      and remover.cell(2 * from - 1).is_empty()
+      and (is_blank(seeded[from - 1]) or is_comment(seeded[from - 1])) {
+    from -= 1
+  }
+
+  while end < seeded.size and remover.cell(2 * end + 1).is_empty() and is_blank(seeded[end]) {
+    end += 1
+  }
+
+  Span { from, end }
+}
+
+// The gaps after each block that the original has lost, in which the session begins a new block.
+pub fn successors(
+  seeded: [List<u8>],
+  original: Version,
+  session: Version,
+  layout: Layout,
+) -> Set<Size> {
+  ends = block_ends.of(session.lines, layout)
+  var gaps = Set<Size>()
+  for loss in removals(seeded, original, layout) {
+    if loss.is_one_line() { continue }
+
+    for line in loss.block.end..=with_margins(seeded, original, loss.block).end {
+      first = session.bounds[2 * line] + (first_line(session.cell(2 * line), layout) else continue)
+      if ends[first] > first + 1 or shape_of(session.lines[first], layout).role.is_header() {
+        gaps.add(2 * line)
+      }
+    }
+  }
+
+  gaps
 }
 
 // Joins the spans that overlap, given in the order of their ends.

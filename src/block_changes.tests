@@ -62,3 +62,22 @@ test "a new block that ends as the one above does is merged without that one's t
   (a, b) = ("[p]|name a|seen 1|port 22|", "[p]|name b|port 22|")
   expect merged("rc", a, a.replace("1", "2") + b, [2]) == a + b
 }
+
+test "blocks that end alike can be removed one merge at a time" {
+  (a, b, c) = ("<a>| <x/>|</a>|", "<a>| <y/>|</a>|", "<a>| <z/>|</a>|")
+  expect merged("a.xml", "top|" + a + b + c, "top|", [4, 5, 6], original: "top|" + a + b)
+    == "top|" + a
+  expect merged("a.xml", "top|" + a + b + c, "top|", [1, 2, 3], original: "top|" + a + c)
+    == "top|" + c
+}
+
+test "overwriting doesn't bring back one line of a block that I removed" {
+  (a, b) = ("Host a|  User a|", "Host b|  User b|")
+  expect merged(".ssh/config", a + b, a + b.replace("User b", "User c"), [1], original: a)
+    == "part of a block that you removed would come back"
+}
+
+test "a new block has a place after one that I removed with its blank line" {
+  (a, b, c) = ("Host a|  User a|", each("Host b|", "Host b|  User b|"), "Host c|  User c|")
+  expect merged(".ssh/config", "{a}|{c}", "{a}{b}|{c}", [1], original: c) == b + c
+}

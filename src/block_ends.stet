@@ -10,6 +10,8 @@ pub type Role =
   | listed    // [[name]], which also holds [name.part]
   | document  // ---
 
+pub fn Role.is_header(self) -> Bool { self is :section | :listed | :document }
+
 // What a line looks like, whatever its words are.
 pub data Shape { indent: Size, role: Role }
 
@@ -85,7 +87,7 @@ pub fn of(lines: [List<u8>], layout: Layout) -> List<Size> {
       if is_closed and ends[next] == next + 1 { break }
     }
 
-    if first.role is not (:plain | :closer) { ends[at] = past_last_comments(lines, ends[at]) }
+    if first.role.is_header() { ends[at] = past_last_comments(lines, ends[at]) }
   }
 
   ends

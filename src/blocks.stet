@@ -46,7 +46,7 @@ pub fn Outline.new(lines: [List<u8>], layout: Layout) -> Outline {
   Outline { cuts }
 }
 
-fn is_blank(line: [u8]) -> Bool { line.trim().is_empty() }
+pub fn is_blank(line: [u8]) -> Bool { line.trim().is_empty() }
 
 // Among lines with one indentation, a document or a [[table]] comes first, and then a [section].
 fn Layout.depth_of(self, line: [u8]) -> Size {

@@ -1,6 +1,5 @@
 // Draws files of hosts, which the user and the session both edit. Each value has its host's letter
 // after an underscore, so a merge is judged by its text alone: no host may have another's line.
-import arrays
 import ./changes { Versions }
 import ./helpers { versions_of }
 import ./merge
@@ -144,7 +143,9 @@ test "nor does any merge once we've both made changes, even if I overwrite" (fil
 }
 
 fn only(step: Step, at: Int, adds: Bool) -> Side {
-  Side { adds, steps: arrays.map([0, 1, 2], each => if each == at { step } else { :leave }) }
+  var side = Side { adds }
+  side.steps[at] = step
+  side
 }
 
 test "removing a host only clashes with a line that the other adds to that host" (style: Style) {
@@ -155,6 +156,9 @@ test "removing a host only clashes with a line that the other adds to that host"
     items = hosts.items()
     if at == gone and step is :add_inside | :add_at_end {
       expect items.all(item => item.standing == :blocked("the original has no single place for it"))
+    } else if at + 1 == gone and step is :resize and hosts.session.adds and style.is_spaced {
+      // A new host just above the one that I removed can seem to be among its lines.
+      expect hosts.merges(items.filter(item => item.standing is :clean))
     } else {
       expect items.all(item => item.standing is :clean) and hosts.merges(items)
     }

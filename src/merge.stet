@@ -1,5 +1,6 @@
 // Works out an original's new contents, once some of the changes to it have been accepted.
 import ./block_changes
+import ./blocks { is_blank }
 import ./changes { Versions }
 import ./document { Document, Key, top }
 import ./formats { Contents, Format }
@@ -27,6 +28,7 @@ pub type Refusal =
   | invalid_toml
   | partly_removed(missing: List<Int>)
   | partly_added(missing: List<Int>)
+  | partly_restored
 
 pub fn Refusal.explanation(self) -> Text {
   match self {
@@ -38,6 +40,7 @@ pub fn Refusal.explanation(self) -> Text {
     :invalid_toml => "it would no longer be valid TOML"
     :partly_removed(missing) => "part of a removed block would stay. {also_name(missing)}"
     :partly_added(missing) => "part of an added block would be left out. {also_name(missing)}"
+    :partly_restored => "part of a block that you removed would come back"
   }
 }
 
@@ -190,7 +193,7 @@ fn with_changes(path: Str, versions: Versions, accepted: [Item]) -> Contents fai
   text
 }
 
-// By lines, a block that the session removed or added is merged whole or not at all.
+// By lines, a block that either side removed, or the session added, is merged whole or not at all.
 fn check_blocks(
   format: Format,
   versions: Versions,
@@ -207,6 +210,19 @@ fn check_blocks(
 
   added = left_out(block_changes.added(seeded, session, layout), selection, numbers)
   if not added.is_empty() { fail Refusal.partly_added(added) }
+
+  lost = block_changes.removed(seeded, plain_lines.version_of(selection.original), layout)
+  if lost.any(part => is_partly_restored(part, selection)) { fail Refusal.partly_restored }
+}
+
+// Whether a block that the user removed would get some of the session's lines, but not all.
+fn is_partly_restored(part: Span, selection: Selection) -> Bool {
+  keys = selection.session.entry(top).members[part.from..part.end].filter(key => {
+    not is_blank(selection.session.value(key) else [])
+      and selection.original.value(key) != selection.session.value(key)
+  })
+
+  0 < keys.count(key => selection.accepted.has(key)) < keys.size
 }
 
 // The number that the user knows each item by, apart from those that are merged or blank. `offered`
@@ -215,7 +231,7 @@ fn pending_numbers(offered: [Item], accepted: [Item]) -> Map<Key, Int> {
   at = offered.find_where(item => item.key == accepted[0].key) else panic("it's still offered")
   pending = offered.filter(item => {
     item.standing is not :present
-      and [item.seeded, item.session].any(lines => not (lines else []).trim().is_empty())
+      and [item.seeded, item.session].any(lines => not is_blank(lines else []))
   })
 
   Map.of(pending, item => (copy item.key, accepted[0].number - at + item.number))

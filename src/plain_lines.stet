@@ -19,13 +19,17 @@ data Fate { at: Size, is_gone: Bool = false }
 // begins in some version, and then the number of lines.
 type Bounds = List<Size>
 
+// In the `doubtful` cells of an original, a change of the session's could land in the wrong block.
+// In the gaps `between_blocks` it can't, even if the lines on both sides are gone.
+data Reading { bounds: Bounds, doubtful: Set<Size> = Set(), between_blocks: Set<Size> = Set() }
+
 // For an original, pass the `session` too, since some of its changes may have been merged already.
 pub fn parse(text: [u8], seeded: [u8], cr: Cr, layout: Layout, session: [u8]? = none) -> Document {
   (before, after) = (contents(seeded, cr), contents(text, cr))
-  (bounds, doubtful) = if session is some(other) {
+  Reading { bounds, doubtful, between_blocks } = if session is some(other) {
     read_original(before, contents(other, cr), after, layout)
   } else {
-    (bounds_of(before, after, hunks(before, after, layout)), Set<Size>())
+    Reading { bounds: bounds_of(before, after, hunks(before, after, layout)) }
   }
 
   starts = text_lines.split(text).map(line => line.whole.from) + [text.size]
@@ -37,7 +41,7 @@ pub fn parse(text: [u8], seeded: [u8], cr: Cr, layout: Layout, session: [u8]? = 
   var parsed = Document.new(copy text)
   for at, cell in cells {
     // Lines that were added inside a block would mean something else once the block is gone.
-    is_inner_gap = at % 2 == 0 and 0 < at < cells.size - 1
+    is_inner_gap = at % 2 == 0 and 0 < at < cells.size - 1 and not between_blocks.has(at)
     is_ambiguous =
       doubtful.has(at) or (is_inner_gap and cells[at - 1].is_empty() and cells[at + 1].is_empty())
     parsed.add(key_below(top, cell_name(at)), Entry { ..entry_at(text, cell, cr), is_ambiguous })
@@ -73,21 +77,30 @@ fn bounds_of(before: [List<u8>], after: [List<u8>], changes: [Hunk]) -> Bounds {
   bounds + [after.size]
 }
 
-// Returns an original's bounds, and the cells where a change of the session's could land in the
-// wrong block: those that we're unsure of in either version, where the user has made an edit.
+// A cell is doubtful if we're unsure of it in either version and the user has made an edit there,
+// or if it's in a block that one side removed and the other added to.
 fn read_original(
   seeded: [List<u8>],
   session: [List<u8>],
   text: [List<u8>],
   layout: Layout,
-) -> (Bounds, Set<Size>) {
+) -> Reading {
   edits = hunks(seeded, text, layout)
   ours = bounds_of(seeded, text, edits)
-  if text == seeded or text == session { return (ours, Set()) }
+  if text == seeded or text == session { return Reading { bounds: ours } }
 
   changes = hunks(seeded, session, layout)
   theirs = bounds_of(seeded, session, changes)
-  if bounds_of_mix(seeded, session, theirs, text) is some(mixed) { return (mixed, Set()) }
+  changed = Version { lines: session, bounds: theirs }
+
+  // Blocks end alike, so one that's gone could also be read as parts of two.
+  removed = block_changes.removed(seeded, changed, layout)
+  var mixed = bounds_of_mix(seeded, changed, text, whole_parts: removed)
+  if mixed is none and not removed.is_empty() {
+    mixed = bounds_of_mix(seeded, changed, text, whole_parts: [])
+  }
+
+  if mixed is some(bounds) { return Reading { bounds } }
 
   var doubtful = Set<Size>()
   for part in unsure_parts(seeded, text, edits, layout)
@@ -100,7 +113,14 @@ fn read_original(
     }
   }
 
-  (ours, doubtful)
+  edited = Version { lines: text, bounds: ours }
+  for cells in block_changes.contested(seeded, edited, changed, layout)
+      + block_changes.contested(seeded, changed, edited, layout) {
+    for cell in cells.from..cells.end { doubtful.add(cell) }
+  }
+
+  between_blocks = block_changes.successors(seeded, edited, changed, layout)
+  Reading { bounds: ours, doubtful, between_blocks }
 }
 
 // The blocks whose lines may belong to another block in the later text. That's so where a hunk
@@ -134,19 +154,25 @@ fn unsure_parts(
 
 // Reads a text as the seeded version with some of the session's changes, if that's what it is.
 // Among repeated lines a diff could read those as other changes, and they'd be offered a second
-// time.
+// time. It has all or none of the changes in each of the `whole_parts`.
 fn bounds_of_mix(
   seeded: [List<u8>],
-  session: [List<u8>],
-  theirs: Bounds,
+  session: Version,
   text: [List<u8>],
+  whole_parts: [Span],
 ) -> Bounds? {
-  // For each bound, the lines at which it could be, each with where the bound before it is then.
+  theirs = session.bounds
+  steps = steps_of(theirs.size - 1, whole_parts)
+
+  // For each step, the lines at which it could end, each with where it begins then.
   var reached: List<Map<Size, Size>> = [Map.of_pairs([(0, 0)])]
-  for cell in 0..theirs.size - 1 {
-    versions = [seeded[cell / 2..(cell + 1) / 2], session[theirs[cell]..theirs[cell + 1]]]
+  for at, cells in steps {
+    versions = [
+      seeded[cells.from / 2..cells.end / 2],
+      session.lines[theirs[cells.from]..theirs[cells.end]],
+    ]
     var ends = Map<Size, Size>()
-    for from, _ in reached[cell] {
+    for from, _ in reached[at] {
       for lines in versions {
         if text[from..].first_items(lines.size) == lines { ends[from + lines.size] = from }
       }
@@ -156,8 +182,31 @@ fn bounds_of_mix(
   }
 
   var bounds: Bounds = [text.size]
-  for ends in reverse reached[1..] { bounds.push(try ends.get(bounds[bounds.size - 1])) }
+  for at, cells in reverse steps {
+    end = bounds[bounds.size - 1]
+    from = try reached[at + 1].get(end)
+    is_seeded = text[from..end] == seeded[cells.from / 2..cells.end / 2]
+    for cell in reverse cells.from..cells.end {
+      bounds.push(
+        from + if is_seeded { cell / 2 - cells.from / 2 } else { theirs[cell] - theirs[cells.from] }
+      )
+    }
+  }
+
   bounds.reversed()
+}
+
+// Each of the parts, and each other cell by itself.
+fn steps_of(cell_count: Size, parts: [Span]) -> List<Span> {
+  ends = Map.of(parts, part => (part.from, part.end))
+  var steps = List<Span>(), from: Size = 0
+  while from < cell_count {
+    end = ends.get(from) else (from + 1)
+    steps.push(Span { from, end })
+    from = end
+  }
+
+  steps
 }
 
 fn entry_at(text: [u8], span: Span, cr: Cr) -> Entry {

@@ -94,5 +94,12 @@ test "no mix of definitions makes a merge panic" (picks: [List<u8>; 3]) {
   )
   versions = versions_of(texts[0], texts[1], texts[2])
   accepted = changes.find("a.toml", versions, 1).filter(item => item.standing is :clean | :conflict)
-  _ = merge.merged("a.toml", versions, accepted) catch :unfaithful | :invalid_toml { none }
+  _ = merge.merged("a.toml", versions, accepted) catch e {
+    expect e is :unfaithful
+      | :invalid_toml
+      | :partly_removed(_)
+      | :partly_added(_)
+      | :partly_restored
+    none
+  }
 }
