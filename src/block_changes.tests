@@ -2,11 +2,15 @@ import ./changes
 import ./helpers { versions_of }
 import ./merge
 
-// Merges the items with these numbers, and returns the text or the reason for refusing it. A | ends
-// each line.
+// A | ends each line.
+fn versions_from(seeded: Str, session: Str, original: Str) -> changes.Versions {
+  texts = [seeded, session, original].map(text => text.replace("|", "\n"))
+  versions_of(texts[0], texts[1], texts[2])
+}
+
+// Merges the items with these numbers, and returns the text or the reason for refusing it.
 fn merged(path: Str, seeded: Str, session: Str, numbers: [Int], original: Str? = none) -> Text {
-  texts = [seeded, session, original else seeded].map(text => text.replace("|", "\n"))
-  versions = versions_of(texts[0], texts[1], texts[2])
+  versions = versions_from(seeded, session, original else seeded)
   accepted = changes.find(path, versions, 1).filter(item => numbers.has(item.number))
   text = merge.merged(path, versions, accepted) catch e { return e.explanation() }
   (text else panic("it stays")).utf8_lossy().replace("\n", "|")
@@ -80,4 +84,23 @@ test "overwriting doesn't bring back one line of a block that I removed" {
 test "a new block has a place after one that I removed with its blank line" {
   (a, b, c) = ("Host a|  User a|", each("Host b|", "Host b|  User b|"), "Host c|  User c|")
   expect merged(".ssh/config", "{a}|{c}", "{a}{b}|{c}", [1], original: c) == b + c
+}
+
+// Merges every change that's no conflict.
+fn all_merged(path: Str, seeded: Str, session: Str, original: Str) -> Text {
+  items = changes.find(path, versions_from(seeded, session, original), 1)
+  numbers = items.filter(item => item.standing is :clean).map(item => Int(item.number))
+  merged(path, seeded, session, numbers, original)
+}
+
+test "a block isn't cut in two where the diff takes the one above it for its beginning" {
+  (a, b) = ("h \{| name a| port 22|}|", "h \{| port 22| name b| seen 1|}|")
+  mine = b.replace("\{|", "\{| verify no|")
+  expect all_merged("rc", a + b, a, original: mine) == mine
+}
+
+test "nor is it given the lines of the one that we each removed" {
+  (a, b) = ("[[h]]|name='a'|port=22||", "[[h]]|port=22|name='b'||")
+  (session, mine) = (a.replace("'|", "'|tls=1|"), b.replace("'|", "'|verify=0|"))
+  expect all_merged("a.toml", a + b, session, original: mine) == mine
 }
