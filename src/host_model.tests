@@ -15,16 +15,18 @@ table Syntax | path: Str            | header: Str      | line: Str           | c
   braces     | "rc"                 | "host \{"        | "\tNAME VALUE;"     | "}\n"
 }
 
-// With `has_port`, each host has one line that's just like the others'.
-data Style { syntax: Syntax, is_spaced: Bool, has_port: Bool, is_seen_first: Bool }
+// With `has_port`, each host has one line that's just like the others'. If it `is_uneven`, every
+// other host has that line first, and the rest have it last.
+data Style { syntax: Syntax, is_spaced: Bool, has_port: Bool, is_seen_first: Bool, is_uneven: Bool }
 
 fn Style.line(self, name: Str, value: Str) -> Text {
   @syntax.line.replace("NAME", name).replace("VALUE", value) + "\n"
 }
 
 fn Style.lines(self, letter: Str, seen: Int) -> List<Text> {
-  port: List<Text> = if @has_port { [@line("port", "22")] } else { [] }
-  lines = [@line("name", "_{letter}0")] + port + [@line("seen", "_{letter}{seen}")]
+  var lines: List<Text> = [@line("name", "_{letter}0"), @line("seen", "_{letter}{seen}")]
+  port_at = if @is_uneven { 2 * Int(letter[0] % 2) } else { 1 }
+  if @has_port { lines.insert(port_at, @line("port", "22")) }
   if @is_seen_first { lines.reversed() } else { lines }
 }
 
