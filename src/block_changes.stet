@@ -33,16 +33,18 @@ fn fate_of(line: [u8], paired: [List<u8>], layout: Layout) -> Fate {
 }
 
 // A block that another version doesn't have. `lines` also has those above it that the diff has
-// mixed up with its own. If each line was only rewritten, it may just have been renamed and edited.
-data Loss { block: Span, lines: Span, is_rewritten: Bool }
+// mixed up with its own, and all of the block above if it `is_joined` to that. If each line was
+// only rewritten, it may just have been renamed and edited.
+data Loss { block: Span, lines: Span, is_rewritten: Bool = false, is_joined: Bool = false }
 
 fn Loss.is_one_line(self) -> Bool { @block.end == @block.from + 1 }
 
-// The outermost blocks that have no line left as it was. Where the block above has changed at its
-// end, a diff can take the last lines of one for the other's, so there it goes by the first line.
+// The outermost blocks that have no line left as it was. Where the block above has lost its end or
+// its name, a diff can take the lines of one for the other's, so there it goes by the first line.
 fn losses(lines: [List<u8>], fates: [Fate], layout: Layout) -> List<Loss> {
   ends = block_ends.of(lines, layout)
   unique = blocks.unique_lines(lines)
+  is_name_left = List.filled_by(lines.size, at => fates[at] is :kept and unique.has(lines[at]))
   var found = List<Loss>(), open = List<Size>(), done: Size = 0
   for at, fate in fates {
     if at < done or fate is :ignored or shape_of(lines[at], layout).role is :aside { continue }
@@ -58,14 +60,15 @@ fn losses(lines: [List<u8>], fates: [Fate], layout: Layout) -> List<Loss> {
     var above: Size? = none
     while open.last() is some(first) and ends[first] <= at { above = open.pop() }
     open.push(at)
-    if fate is :lost
-        and above is some(first)
-        and fates[first..ends[first]].last_where(each => each is not :ignored) is not some(:kept) {
-      // If a line that names it is left, it's the block above that has gone.
-      is_joined = any line in at..block.end { fates[line] is :kept and unique.has(lines[line]) }
+    (:lost, some(first)) = (fate, above) else continue
+
+    // If a line that names it is left, it's the block above that has gone.
+    is_joined = is_name_left[at..block.end].has(true)
+    if fates[first..ends[first]].last_where(each => each is not :ignored) is not some(:kept)
+        or (is_joined and lines[first] == lines[at] and not is_name_left[first..at].has(true)) {
       var from = at
       while from > first and (is_joined or fates[from - 1] is :lost | :ignored) { from -= 1 }
-      found.push(Loss { block, lines: Span { from, end: block.end }, is_rewritten: false })
+      found.push(Loss { block, lines: Span { from, end: block.end }, is_joined })
       done = block.end
     }
   }
@@ -86,6 +89,11 @@ pub fn removed(seeded: [List<u8>], version: Version, layout: Layout) -> List<Spa
   found = removals(seeded, version, layout)
     .filter(loss => not loss.is_rewritten and not loss.is_one_line())
   joined(found.map(loss => cells_of(loss.lines)))
+}
+
+// The seeded lines of each two blocks that a version seems to have made into one.
+pub fn mixed_up(seeded: [List<u8>], version: Version, layout: Layout) -> List<Span> {
+  removals(seeded, version, layout).filter(loss => loss.is_joined).map(loss => loss.lines)
 }
 
 // The cells of each block that the session added. That's usually one gap, but a diff can pair a

@@ -104,3 +104,15 @@ test "nor is it given the lines of the one that we each removed" {
   (session, mine) = (a.replace("'|", "'|tls=1|"), b.replace("'|", "'|verify=0|"))
   expect all_merged("a.toml", a + b, session, original: mine) == mine
 }
+
+test "a removed block is listed as its own lines, though the next has one of them too" {
+  (a, b) = ("h \{| name a| port 22|}|", "h \{| port 22| name b|}|")
+  items = changes.find("rc", versions_from(a + b, b, a + b), 1)
+  expect items.map(item => helpers.key_text(item.key)) == ["line 1", "line 2", "line 3", "line 4"]
+}
+
+test "a block that we both removed doesn't take the closer of the one above" {
+  (a, b, c) = ("h \{| name a|}||", "h \{| name b| seen 1|}|", "|h \{| name c|}|")
+  mine = b.replace(" seen 1|", "")
+  expect all_merged("rc", a.repeat(each(0..3)) + b + c, b, original: mine) == mine
+}

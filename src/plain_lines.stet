@@ -102,9 +102,10 @@ fn read_original(
 
   if mixed is some(bounds) { return Reading { bounds } }
 
+  edited = Version { lines: text, bounds: ours }
   var doubtful = Set<Size>()
-  for part in unsure_parts(seeded, text, edits, layout)
-      + unsure_parts(seeded, session, changes, layout) {
+  for part in unsure_parts(seeded, edited, edits, layout)
+      + unsure_parts(seeded, changed, changes, layout) {
     // The gaps at both ends are included.
     (from, end) = (2 * part.from, 2 * part.end + 1)
     lines = text[ours[from]..ours[end]]
@@ -113,7 +114,6 @@ fn read_original(
     }
   }
 
-  edited = Version { lines: text, bounds: ours }
   for cells in block_changes.contested(seeded, edited, changed, layout)
       + block_changes.contested(seeded, changed, edited, layout) {
     for cell in cells.from..cells.end { doubtful.add(cell) }
@@ -128,10 +128,11 @@ fn read_original(
 // has taken that block for its neighbor.
 fn unsure_parts(
   before: [List<u8>],
-  after: [List<u8>],
+  version: Version,
   changes: [Hunk],
   layout: Layout,
 ) -> List<Span> {
+  after = version.lines
   (earlier, later) = (Outline(before, layout), Outline(after, layout))
   landmarks = unique_lines(before).intersection(unique_lines(after))
   parts = changes.filter_map(hunk => {
@@ -149,7 +150,7 @@ fn unsure_parts(
     (hunk.removed, try depths.filter_map(depth => depth).min())
   })
 
-  earlier.widened(parts)
+  earlier.widened(parts) + block_changes.mixed_up(before, version, layout)
 }
 
 // Reads a text as the seeded version with some of the session's changes, if that's what it is.
@@ -266,25 +267,77 @@ fn hunks(before: [List<u8>], after: [List<u8>], layout: Layout) -> List<Hunk> {
   // last of the best each time gives it the same key in every version.
   var limit = before.size
   for edit hunk in reverse found {
-    while hunk.removed.end < limit and hunk.can_slide(before, after) { hunk = hunk.moved(1) }
+    hunk = hunk.slid_down(limit, before, after)
     limit = hunk.removed.from
   }
 
   outlines = (Outline(before, layout), Outline(after, layout))
-  var floor: Size = 0
-  for edit hunk in found {
-    var earlier = hunk
-    while earlier.removed.from > floor and earlier.moved(-1).can_slide(before, after) {
-      earlier = earlier.moved(-1)
-      if earlier.raggedness(outlines.0, outlines.1) < hunk.raggedness(outlines.0, outlines.1) {
-        hunk = earlier
+  var placed = List<Hunk>()
+  for at, lowest in found {
+    hunk = lowest.tidiest(end_of(placed), before, after, outlines)
+
+    // A diff can split one removed or added block in two, at a line that its neighbor has too.
+    if placed.last() is some(above) and above.joined(hunk, before, after) is some(both) {
+      whole = both.slid_down(found.get(at + 1)?.removed.from else before.size, before, after)
+        .tidiest(end_of(placed[..placed.size - 1]), before, after, outlines)
+      if whole.raggedness(outlines) < min(above.raggedness(outlines), hunk.raggedness(outlines)) {
+        placed[placed.size - 1] = whole
+        continue
       }
     }
 
-    floor = hunk.removed.end
+    placed.push(hunk)
   }
 
-  found
+  placed
+}
+
+fn end_of(changes: [Hunk]) -> Size { changes.last()?.removed.end else 0 }
+
+fn Hunk.slid_down(self, limit: Size, before: [List<u8>], after: [List<u8>]) -> Hunk {
+  var later = self
+  while later.removed.end < limit and later.can_slide(before, after) { later = later.moved(1) }
+  later
+}
+
+// The same change, here or as far up as `floor`, where it looks most like whole blocks.
+fn Hunk.tidiest(
+  self,
+  floor: Size,
+  before: [List<u8>],
+  after: [List<u8>],
+  outlines: (Outline, Outline),
+) -> Hunk {
+  var best = self, earlier = self
+  while earlier.removed.from > floor and earlier.moved(-1).can_slide(before, after) {
+    earlier = earlier.moved(-1)
+    if earlier.raggedness(outlines) < best.raggedness(outlines) { best = earlier }
+  }
+
+  best
+}
+
+// Makes one hunk of two that only remove lines, or only add them, if they can slide together.
+fn Hunk.joined(self, next: Hunk, before: [List<u8>], after: [List<u8>]) -> Hunk? {
+  if not ((@added.is_empty() and next.added.is_empty())
+      or (@removed.is_empty() and next.removed.is_empty())) {
+    return none
+  }
+
+  var first = copy self, second = copy next
+  while first.removed.end < second.removed.from {
+    if first.can_slide(before, after) {
+      first = first.moved(1)
+    } else {
+      second = second.moved(-1)
+      if not second.can_slide(before, after) { return none }
+    }
+  }
+
+  Hunk {
+    removed: Span { from: first.removed.from, end: second.removed.end },
+    added: Span { from: first.added.from, end: second.added.end },
+  }
 }
 
 // Whether it's the same change a line further on.
@@ -301,6 +354,7 @@ fn Hunk.moved(self, lines: Int) -> Hunk {
   }
 }
 
-fn Hunk.raggedness(self, before: Outline, after: Outline) -> Int {
+fn Hunk.raggedness(self, outlines: (Outline, Outline)) -> Int {
+  (before, after) = outlines
   if @removed.is_empty() { after.raggedness(@added) } else { before.raggedness(@removed) }
 }
