@@ -116,3 +116,11 @@ test "a block that we both removed doesn't take the closer of the one above" {
   mine = b.replace(" seen 1|", "")
   expect all_merged("rc", a.repeat(each(0..3)) + b + c, b, original: mine) == mine
 }
+
+test "a line that had no place doesn't get one in the next block once the rest is merged" {
+  (b, c) = ("[[h]]|port=22|user=1|seen=1|name='b'|", "[[h]]|name='c'|user=1|")
+  added = "[[h]]|name='q'|port=22|user=1|"
+  session = added + b + c.replace("'|", "'|verify=0|")
+  expect all_merged("a.toml", b + c, session, original: b) == added + b
+  expect all_merged("a.toml", b + c, session, original: added + b) == added + b
+}
