@@ -35,14 +35,21 @@ fn Style.host(self, letter: Str, lines: [Text]) -> Text {
   "{space}{@syntax.header.replace("VALUE", "_{letter}")}\n{lines.join("")}{@syntax.closer}"
 }
 
-// Whether each host has just its own lines, its name and any closer, and none is outside a host.
+// What's above the first host, and then each host.
+fn Style.parts_of(self, text: Str) -> List<Text> {
+  text.split_text(@syntax.header.cut_text("VALUE").0).map(part => Text(part))
+}
+
+// Whether a host has just its own lines, its name and any closer.
+fn Style.is_whole(self, host: Str) -> Bool {
+  Set.of(host.split('_').list()[1..].map(value => value[0])).size == 1
+    and host.count("name") == 1
+    and (@syntax.closer.is_empty() or host.count(@syntax.closer) == 1)
+}
+
 fn Style.has_whole_hosts(self, text: Str) -> Bool {
-  parts = text.split_text(@syntax.header.cut_text("VALUE").0).list()
-  not parts[0].has('_') and parts[1..].all(host => {
-    Set.of(host.split('_').list()[1..].map(value => value[0])).size == 1
-      and host.count("name") == 1
-      and (@syntax.closer.is_empty() or host.count(@syntax.closer) == 1)
-  })
+  parts = @parts_of(text)
+  not parts[0].has('_') and parts[1..].all(host => @is_whole(host))
 }
 
 // What one side does to a host. A side that `adds` puts a new host after one that it's to `resize`,
@@ -141,6 +148,23 @@ test "nor does any merge once we've both made changes, even if I overwrite" (fil
     _ = hosts.merges(items)
     _ = hosts.merges(items.filter(item => item.standing is :clean))
     for item in items { _ = hosts.merges([item]) }
+  }
+}
+
+// A new host that was merged in the place of one that I removed then looks like that one renamed,
+// so only the other hosts are judged.
+test "nor does a second merge give another's line to a host that was there" (files: [Hosts; 8]) {
+  for hosts in files {
+    path = hosts.style.syntax.path
+    var versions = hosts.versions()
+    for _ in 0..2 {
+      items = changes.find(path, versions, 1).filter(item => item.standing is :clean)
+      versions.original = merge.merged(path, versions, items) catch _ { break }
+    }
+
+    for host in hosts.style.parts_of((versions.original else panic("it stays")).utf8_lossy())[1..] {
+      expect hosts.style.is_whole(host) or ["_p", "_q", "_r"].any(letter => host.contains(letter))
+    }
   }
 }
 
