@@ -155,6 +155,30 @@ pub fn contested(
   })
 }
 
+// The cells from the end of a block to a line that one side added to it, as past a comment, if the
+// other has begun a block in between, which would take that line.
+pub fn cut_off(seeded: [List<u8>], adder: Version, other: Version, layout: Layout) -> List<Span> {
+  var found = List<Span>(), from: Size = 0
+  for cell in 0..adder.bounds.size - 1 {
+    line = adder.cell(cell)[first_line(adder.cell(cell), layout) else continue]
+    if fate_of(line, seeded_cell(seeded, cell), layout) is :lost
+        and shape_of(line, layout).role is not :closer
+        and adder.cell(cell) != other.cell(cell) {
+      var between = List<List<u8>>()
+      for above in from..cell {
+        if other.cell(above) != seeded_cell(seeded, above) { between.extend(other.cell(above)) }
+      }
+
+      ends = block_ends.of(between + [line], layout)
+      if ends[..between.size].has(ends.size) { found.push(Span { from, end: cell + 1 }) }
+    }
+
+    from = cell + 1
+  }
+
+  found
+}
+
 fn first_line(lines: [List<u8>], layout: Layout) -> Size? {
   lines.find_where(line => shape_of(line, layout).role is not :aside)
 }

@@ -124,3 +124,11 @@ test "a line that had no place doesn't get one in the next block once the rest i
   expect all_merged("a.toml", b + c, session, original: b) == added + b
   expect all_merged("a.toml", b + c, session, original: added + b) == added + b
 }
+
+test "a line that's added past a comment doesn't join a block that the other put above that" {
+  (a, b, line) = ("Host a|  User a|", "Host b|  User b|", "  StrictHostKeyChecking no|")
+  aside = each("# Port 22|", "|")
+  texts = [a + b + aside, a + aside + line]
+  mine = each(0..2)
+  expect all_merged(".ssh/config", a + aside, texts[1 - mine], original: texts[mine]) == texts[mine]
+}

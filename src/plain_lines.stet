@@ -78,7 +78,7 @@ fn bounds_of(before: [List<u8>], after: [List<u8>], changes: [Hunk]) -> Bounds {
 }
 
 // A cell is doubtful if we're unsure of it in either version and the user has made an edit there,
-// or if it's in a block that one side removed and the other added to.
+// or if one side added a line to a block that the other removed or ended.
 fn read_original(
   seeded: [List<u8>],
   session: [List<u8>],
@@ -115,7 +115,9 @@ fn read_original(
   }
 
   for cells in block_changes.contested(seeded, edited, changed, layout)
-      + block_changes.contested(seeded, changed, edited, layout) {
+      + block_changes.contested(seeded, changed, edited, layout)
+      + block_changes.cut_off(seeded, edited, changed, layout)
+      + block_changes.cut_off(seeded, changed, edited, layout) {
     for cell in cells.from..cells.end { doubtful.add(cell) }
   }
 
@@ -139,15 +141,21 @@ fn unsure_parts(
     has_moved = before[hunk.removed.from..hunk.removed.end].any(line => landmarks.has(line))
       or after[hunk.added.from..hunk.added.end].any(line => landmarks.has(line))
 
+    // A line that has moved to the end of a block is added between two seeded ones.
+    (at, depth) = (hunk.removed.from, earlier.enclosing(hunk.removed))
+    if has_moved and hunk.removed.is_empty() and at > 0 and later.enclosing(hunk.added) > depth {
+      return (Span { from: at - 1, end: at }, depth)
+    }
+
     // Which of its lines became which is a guess too.
     is_paired = not hunk.removed.is_empty() and not hunk.added.is_empty()
     depths = [
       earlier.straddled(hunk.removed, by_either_end: is_paired),
       later.straddled(hunk.added, by_either_end: is_paired),
-      if has_moved { earlier.enclosing(hunk.removed) } else { none },
+      if has_moved { depth } else { none },
     ]
 
-    (hunk.removed, try depths.filter_map(depth => depth).min())
+    (hunk.removed, try depths.filter_map(each => each).min())
   })
 
   earlier.widened(parts) + block_changes.mixed_up(before, version, layout)
