@@ -132,3 +132,9 @@ test "a line that's added past a comment doesn't join a block that the other put
   mine = each(0..2)
   expect all_merged(".ssh/config", a + aside, texts[1 - mine], original: texts[mine]) == texts[mine]
 }
+
+test "overwriting a line that I removed doesn't take the header of a block that I added" {
+  (a, b) = ("Host a|  User a|", "Host b|  StrictHostKeyChecking no|")
+  expect merged(".ssh/config", a + "  Port 1|", a + "  Port 2|", [1], original: a + b)
+    == "part of a block that you added would be overwritten"
+}
