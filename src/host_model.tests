@@ -56,7 +56,13 @@ fn Style.has_whole_hosts(self, text: Str) -> Bool {
 // and the other kind removes it. One that did both could as well have renamed a host.
 type Step = leave | add_inside | add_at_end | resize
 
-data Side { adds: Bool = false, steps: [Step; 3] = [:leave; 3], touches: [Bool; 3] = [false; 3] }
+// It changes the `seen` line of each host that it `touches`, or removes that line if it `forgets`.
+data Side {
+  adds: Bool = false,
+  steps: [Step; 3] = [:leave; 3],
+  touches: [Bool; 3] = [false; 3],
+  forgets: Bool = false,
+}
 
 type Count = Int where 0 <= it <= 3
 
@@ -73,6 +79,7 @@ fn Hosts.text(self, side: Side, mark: Int, letters: Str) -> Text {
     added = @style.line("option{mark}", "_{letter}{mark}")
     if step is :add_inside { lines.insert(1, added) }
     if step is :add_at_end { lines.push(added) }
+    if side.touches[at] and side.forgets { lines.retain(line => not line.contains("seen")) }
     text += @style.host(letter, lines)
     if step is :resize {
       text += @style.host(letters[at..=at], @style.lines(letters[at..=at], 0))
