@@ -94,8 +94,8 @@
 - Where one of us removed a block, and the other added a line inside it or at its end, the session's changes
   there have no single place. That takes in the blank lines removed with it, and the comments above it. An
   added comment counts if it's in the block, but a blank line doesn't, and nor does a new block after it.
-- Nor is there a place where one of us adds a line to a block, past a comment or a blank line, and the other
-  begins a new block in between.
+- Nor is there a place where one of us adds or changes a line of a block, and the other begins a new block
+  just above it, comments and blank lines aside. Nor where one replaced some lines with a block, and the other edited there.
 - By lines, there are no conflicts by name. If the session and I add one setting in different places,
   the merge has both, unless that makes TOML invalid.
 - If both idle runs write one value and the session writes another, it's offered if they only added

@@ -39,6 +39,8 @@ data Loss { block: Span, lines: Span, is_rewritten: Bool = false, is_joined: Boo
 
 fn Loss.is_one_line(self) -> Bool { @block.end == @block.from + 1 }
 
+fn Loss.goes_whole(self) -> Bool { not @is_rewritten and not @is_one_line() }
+
 // The outermost blocks that have no line left as it was. Where the block above has lost its end or
 // its name, a diff can take the lines of one for the other's, so there it goes by the first line.
 fn losses(lines: [List<u8>], fates: [Fate], layout: Layout) -> List<Loss> {
@@ -86,27 +88,30 @@ fn cells_of(lines: Span) -> Span { Span { from: 2 * lines.from + 1, end: 2 * lin
 
 // The cells of each block of several lines that a version has removed.
 pub fn removed(seeded: [List<u8>], version: Version, layout: Layout) -> List<Span> {
-  found = removals(seeded, version, layout)
-    .filter(loss => not loss.is_rewritten and not loss.is_one_line())
+  found = removals(seeded, version, layout).filter(loss => loss.goes_whole())
   joined(found.map(loss => cells_of(loss.lines)))
 }
 
-// The seeded lines of each two blocks that a version seems to have made into one.
+// The seeded lines that a diff has paired with another block's: those of two blocks that a version
+// seems to have made into one, and those that it has replaced with a new block.
 pub fn mixed_up(seeded: [List<u8>], version: Version, layout: Layout) -> List<Span> {
+  replaced =
+    added(seeded, version, layout).map(cells => Span { from: cells.from / 2, end: cells.end / 2 })
   removals(seeded, version, layout).filter(loss => loss.is_joined).map(loss => loss.lines)
+    + replaced.filter(lines => not lines.is_empty())
 }
 
-// The cells of each block that the session added. That's usually one gap, but a diff can pair a
+// The cells of each block that a version has added. That's usually one gap, but a diff can pair a
 // line of it with one that was there.
-pub fn added(seeded: [List<u8>], session: Version, layout: Layout) -> List<Span> {
-  fates = List.filled_by(session.lines.size, at => {
-    fate_of(session.lines[at], seeded_cell(seeded, session.cell_of(at)), layout)
+pub fn added(seeded: [List<u8>], version: Version, layout: Layout) -> List<Span> {
+  fates = List.filled_by(version.lines.size, at => {
+    fate_of(version.lines[at], seeded_cell(seeded, version.cell_of(at)), layout)
   })
 
-  found = losses(session.lines, fates, layout).filter(loss => not loss.is_rewritten)
+  found = losses(version.lines, fates, layout).filter(loss => loss.goes_whole())
   joined(found.map(loss => Span {
-    from: session.cell_of(loss.lines.from),
-    end: session.cell_of(loss.lines.end - 1) + 1,
+    from: version.cell_of(loss.lines.from),
+    end: version.cell_of(loss.lines.end - 1) + 1,
   }))
 }
 
@@ -135,10 +140,7 @@ pub fn contested(
     // What stands in its place may belong to the block above, so nothing may come between those.
     var cells = cells_of(with_margins(seeded, remover, loss.lines))
     if not remover.cell(cells.end).is_empty() { cells.end += 1 }
-    replacement = remover.lines[remover.bounds[cells.from]..remover.bounds[cells.end]]
-    if not loss.is_one_line()
-        and first_line(replacement, layout) is some(at)
-        and shape_of(replacement[at], layout) != shape_of(seeded[loss.block.from], layout) {
+    if not loss.is_one_line() and remover.is_headless(cells, seeded, layout) {
       watched.from = cells.from - 1
     }
 
@@ -155,15 +157,22 @@ pub fn contested(
   })
 }
 
-// The cells from the end of a block to a line that one side added to it, as past a comment, if the
-// other has begun a block in between, which would take that line.
+// The cells from the end of a block to a line of it that one side added or changed, as past a
+// comment, if the other has begun a block in between, which would take that line.
 pub fn cut_off(seeded: [List<u8>], adder: Version, other: Version, layout: Layout) -> List<Span> {
+  new_blocks = added(seeded, other, layout)
   var found = List<Span>(), from: Size = 0
   for cell in 0..adder.bounds.size - 1 {
     line = adder.cell(cell)[first_line(adder.cell(cell), layout) else continue]
-    if fate_of(line, seeded_cell(seeded, cell), layout) is :lost
+    if adder.cell(cell) != seeded_cell(seeded, cell)
         and shape_of(line, layout).role is not :closer
         and adder.cell(cell) != other.cell(cell) {
+      // A new block that ends here may begin further up, in the place of other lines.
+      if new_blocks.get(new_blocks.partition_point(block => block.end < from)) is some(nearest)
+          and nearest.end <= cell {
+        from = min(from, nearest.from)
+      }
+
       var between = List<List<u8>>()
       for above in from..cell {
         if other.cell(above) != seeded_cell(seeded, above) { between.extend(other.cell(above)) }
@@ -177,6 +186,16 @@ pub fn cut_off(seeded: [List<u8>], adder: Version, other: Version, layout: Layou
   }
 
   found
+}
+
+// Whether the lines in these cells begin unlike the seeded ones, and so may be no block of their
+// own.
+pub fn Version.is_headless(self, cells: Span, seeded: [List<u8>], layout: Layout) -> Bool {
+  (before, after) =
+    (seeded[cells.from / 2..cells.end / 2], @lines[@bounds[cells.from]..@bounds[cells.end]])
+  first_line(before, layout) is some(head)
+    and first_line(after, layout) is some(at)
+    and shape_of(after[at], layout) != shape_of(before[head], layout)
 }
 
 fn first_line(lines: [List<u8>], layout: Layout) -> Size? {

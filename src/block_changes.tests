@@ -135,6 +135,34 @@ test "a line that's added past a comment doesn't join a block that the other put
 
 test "overwriting a line that I removed doesn't take the header of a block that I added" {
   (a, b) = ("Host a|  User a|", "Host b|  StrictHostKeyChecking no|")
-  expect merged(".ssh/config", a + "  Port 1|", a + "  Port 2|", [1], original: a + b)
-    == "part of a block that you added would be overwritten"
+  items = changes.find(".ssh/config", versions_from(a + "  Port 1|", a + "  Port 2|", a + b), 1)
+  expect items.map(item => item.standing) == [:blocked("the original has no single place for it")]
+}
+
+test "a block's closer isn't offered as the last line of the next, which I removed" {
+  (a, b) = ("h \{| name a| seen 1|}|", "h \{| name b| seen 2|}|")
+  mine = "top|" + a.replace(" seen 1|", "")
+  items = changes.find("rc", versions_from("top|" + a + b, "top|", mine), 1)
+  expect not items.any(item => item.standing is :clean and helpers.key_text(item.key) == "line 9")
+}
+
+test "my line doesn't join a new block that a diff has paired with the line above it" {
+  (a, b) = ("Host a|User a|", "Host b|User b|")
+  mine = a + "Seen a 1|Verify no|"
+  session = a + "Host p|User p|Seen p 1|" + b
+  expect all_merged(".ssh/config", a + "Seen a 1|" + b, session, original: mine) == mine
+}
+
+test "overwriting doesn't put another block's line in the place of one that we both removed" {
+  hosts = ["a", "b", "c"].map(name => "[[h]]|seen = '{name}'|name = '{name}'|")
+  session = "[[h]]|seen = 'now'|name = 'b'|tls = 'no'|"
+  mine = "[[h]]|seen = 'a'|user = 'me'|name = 'a'|"
+  expect merged("a.toml", hosts.join(""), session, [6], original: mine)
+    == "part of a block that you removed would come back"
+}
+
+test "one line that's commented out or indented is no new block" {
+  line = each("# go 1|", "  go 2|")
+  expect merged("rc", "top|go 1|", "top|" + line, [1], original: "top|go 3|") == "top|" + line
+  expect all_merged("rc", "top|go 1|", "top|" + line, original: "top|go 1|a|") == "top|{line}a|"
 }

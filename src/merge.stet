@@ -173,7 +173,6 @@ fn with_changes(path: Str, versions: Versions, accepted: [Item]) -> Contents fai
 
   (format, selection) =
     selected(path, versions, accepted) else panic("it has settings, and none of these is blocked")
-  check_blocks(format, versions, selection, offered, accepted)
   file = versions.original else []
   var splices = edits(format, selection)
   if format is :json | :json_list {
@@ -190,39 +189,51 @@ fn with_changes(path: Str, versions: Versions, accepted: [Item]) -> Contents fai
   if not kept_lines.are_kept(file, reach.of(format, selection), text) { fail Refusal.intrusive }
   if formats.is_yaml(path) and strands_alias(versions, text) { fail Refusal.loose_alias }
 
+  // Unless a removed block is the cause, a file that wouldn't load is refused for that.
+  if split_block(format, versions, selection, offered, accepted) is some(refusal)
+      and (refusal is :partly_removed(_) or validity.broken_by(path, versions, text) is none) {
+    fail refusal
+  }
+
   text
 }
 
 // By lines, a block that either side removed, or the session added, is merged whole or not at all.
-fn check_blocks(
+fn split_block(
   format: Format,
   versions: Versions,
   selection: Selection,
   offered: [Item],
   accepted: [Item],
-) fails Refusal {
-  :lines(cr, layout) = format else return
+) -> Refusal? {
+  :lines(cr, layout) = format else return none
   seeded = plain_lines.contents(versions.seeded else [], cr)
   session = plain_lines.version_of(selection.session)
   numbers = pending_numbers(offered, accepted)
   removed = left_out(block_changes.removed(seeded, session, layout), selection, numbers)
-  if not removed.is_empty() { fail Refusal.partly_removed(removed) }
+  if not removed.is_empty() { return :partly_removed(removed) }
 
   added = left_out(block_changes.added(seeded, session, layout), selection, numbers)
-  if not added.is_empty() { fail Refusal.partly_added(added) }
+  if not added.is_empty() { return :partly_added(added) }
 
   lost = block_changes.removed(seeded, plain_lines.version_of(selection.original), layout)
-  if lost.any(part => is_partly_restored(part, selection)) { fail Refusal.partly_restored }
+  for part in lost {
+    keys = restorable(part, selection)
+    count = keys.count(key => selection.accepted.has(key))
+    if count > 0 and (count < keys.size or session.is_headless(part, seeded, layout)) {
+      return :partly_restored
+    }
+  }
+
+  none
 }
 
-// Whether a block that the user removed would get some of the session's lines, but not all.
-fn is_partly_restored(part: Span, selection: Selection) -> Bool {
-  keys = selection.session.entry(top).members[part.from..part.end].filter(key => {
+// The cells of a block that the user removed, in which the session has lines to put back.
+fn restorable(part: Span, selection: Selection) -> List<Key> {
+  selection.session.entry(top).members[part.from..part.end].filter(key => {
     not is_blank(selection.session.value(key) else [])
       and selection.original.value(key) != selection.session.value(key)
   })
-
-  0 < keys.count(key => selection.accepted.has(key)) < keys.size
 }
 
 // The number that the user knows each item by, apart from those that are merged or blank. `offered`

@@ -91,18 +91,15 @@ fn read_original(
 
   changes = hunks(seeded, session, layout)
   theirs = bounds_of(seeded, session, changes)
+  edited = Version { lines: text, bounds: ours }
   changed = Version { lines: session, bounds: theirs }
 
-  // Blocks end alike, so one that's gone could also be read as parts of two.
+  // No merge takes part of a removed block. They end alike, so one could be read as parts of two.
   removed = block_changes.removed(seeded, changed, layout)
-  var mixed = bounds_of_mix(seeded, changed, text, whole_parts: removed)
-  if mixed is none and not removed.is_empty() {
-    mixed = bounds_of_mix(seeded, changed, text, whole_parts: [])
+  if bounds_of_mix(seeded, changed, text, whole_parts: removed) is some(bounds) {
+    return Reading { bounds }
   }
 
-  if mixed is some(bounds) { return Reading { bounds } }
-
-  edited = Version { lines: text, bounds: ours }
   var doubtful = Set<Size>()
   for part in unsure_parts(seeded, edited, edits, layout)
       + unsure_parts(seeded, changed, changes, layout) {

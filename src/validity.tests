@@ -86,7 +86,9 @@ test "whichever items are accepted, JSON stays JSON" (
     item.standing is :clean | :conflict and picks.get(item.number) != false
   })
 
-  text = merge.merged("a.json", versions, accepted) catch :invalid_json {
+  text = merge.merged("a.json", versions, accepted) catch e {
+    expect e is :invalid_json | :partly_removed(_) | :partly_added(_) | :partly_restored
+
     // A refusal has to have a cause.
     expect edited is not none or accepted.size < items.size
     return
