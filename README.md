@@ -39,6 +39,9 @@ If you quit the questions, or there's no terminal to ask on, the session is kept
 It exits with 1 if something that you asked for wasn't merged, and with 2 for any other trouble. `run`
 passes on the program's own code if that isn't 0, or 126 or 127 if it can't be started.
 
+Removing a file that's reached through a link to a folder is a conflict too, since `rm -r` would have
+spared it. Its line ends `, but it's behind the link .app/docs`.
+
 ## Keeping a copy
 
 With `--backup`, `run`, `review` and `merge` save each original beside itself, or beside its link, before
@@ -86,9 +89,10 @@ doesn't matter if the program reorders them or spaces them differently. A list i
 it's all of a JSON file. In other text, a setting is a line, or a block of added lines. A binary file
 is taken whole. NOTES.md has the details.
 
-An INI or `name value` file is compared by lines if the session changes its `#include` lines, or
-reorders it while one setting uses another, as in a .profile. By lines, in a file that has both kinds
-of line ending, a CR is part of its line, and is shown as `^M`.
+An INI or `name value` file is compared by lines if the session changes its `#include`, `#define`,
+`#undef` or opening `#!` lines, or reorders it while one setting uses another, as in a .profile. So is
+one with no setting in either version, and any file in .ssh that has a `Host` or `Match` line. By lines,
+in a file that has both kinds of line ending, a CR is part of its line, and is shown as `^M`.
 
 In JSON, YAML and TOML, quotes, escapes and the layout of a list make no difference either, and nor
 does whether a TOML table has a header, dotted names or braces. Values are shown and merged as the
@@ -108,6 +112,23 @@ program made a file more private, so does a merge into it, and says `Restricted 
 If a merge would turn a valid JSON or TOML original into an invalid one, tryhome leaves that file as it
 is, says so, and keeps the session. So it does if a merge would alter other settings or lines, or part a
 YAML alias from its anchor. Accept more of its items together, or copy them by hand.
+
+## Blocks
+
+By lines, a block is a header with its lines, or a line with those indented under it and any that closes it.
+- If you or the session removed a block, and the other added a line inside it or at its end, the session's
+  changes there have no single place. Copy them by hand. A new block after it is no conflict.
+- A block that the session removed or added is merged whole or not at all. If you accept only part of it,
+  the file is refused: `part of a removed block would stay. Also name 4 6.`
+- Overwriting can't put back just part of a block that you removed.
+
+Blocks are a guess, with these limits:
+- A header is `[name]`, `[[name]]` or `---`, and in .ssh only `Host` or `Match`. A closing line is indented as
+  the first is, and begins with `}`, `]`, `)` or `</`, or is a word such as `fi`, `done` or `endif`. Any other
+  block is only seen if its lines are indented, so unindented XML has none.
+- A block that's replaced by one like it can pass for that one renamed, and so gets a line that the other
+  added. A second merge can do that too, if the first put a new block where you had removed one.
+- If several neighbors share most of their lines, and you both change them, one can still be taken for another.
 
 ## Limits
 
@@ -173,8 +194,7 @@ saving one that fails. The rules share two gaps, and REVIEWS.md has known bugs i
   more as it's saved or removed, though an editor that saves just after that can still lose its edit.
 - Only tested: two merges at once, and that a comment you added makes a conflict.
 - By lines, which line of your original a change belongs to is a guess, and only tested. Among blocks
-  that look alike, removing one and editing its neighbor can pass for renaming it. If you or the session
-  remove a block, a line that the other added to it can end up in the block above, with no conflict.
+  that look alike, removing one and editing its neighbor can pass for renaming it.
 
 **5. The home has copies, and the variables point at it.**
 - Proved: tryhome calls nothing that makes a link, and writes each copy as a new file. Every program
@@ -207,12 +227,13 @@ saving one that fails. The rules share two gaps, and REVIEWS.md has known bugs i
   of a larger value, which is compared instead. A file is only called layout if no setting differs. Two
   strings or words only compare equal if they're of one kind and have the same bytes, and two lists of
   those, or of such lists, only if their items do.
-- That says nothing of a line that's taken for a comment. A file of only `#define` lines passes for INI
-  with no settings, so any change to it is called layout.
+- That says nothing of a line that's taken for a comment. In a file that has a setting, a change to just
+  an `#ifdef` or an `#ff0000` line is called layout.
 - Only tested: undoing quotes and escapes, mappings inside a value, repeated names, what's a comment,
   and TOML's forms of a table. Models judge those, and so do Python's JSON and TOML readers and PyYAML,
   which also reads YAML's merges back. A script is skipped if its reader isn't installed.
-- Only tested, against models: when order, an `#include` line or a CR counts.
+- Only tested, against models: when order, a line such as `#define` or a CR counts, and that a file with
+  no setting is compared by lines.
 
 **9. A merge gives an original no new permission.**
 - Proved: given the seeded copy's mode and the session's, the permissions to take away are just those
@@ -246,3 +267,11 @@ saving one that fails. The rules share two gaps, and REVIEWS.md has known bugs i
 - Only tested: the copy's folder and mode, and the messages; telling whether a save that failed left the
   original alone; that the rest of the merge spares the copy; two merges at once; and kills, power cuts
   and failing disks, in a simulation. The copy's group and ACL are left to the standard library.
+
+**13. A file behind a linked folder is only removed if you choose that.**
+- Proved: if a merge finds a linked folder above a file, it only removes that file as a conflict, which you
+  have to name and overwrite.
+- Only tested: finding the link, even one that's made while a question is open, and the message.
+
+**14. An added or removed block's lines don't join another block.**
+- Only tested, against a model of hosts in ssh's config, TOML, XML and braces, within the limits under Blocks.
