@@ -1,9 +1,9 @@
 # Notes
 
 ## Open questions
-- **What should `--backup` do when `.vimrc.orig` is there already?** We can't tell an earlier copy from
-  a file of your own, so by rule 1 it's never replaced, and `.vimrc` isn't merged. A second merge into a
-  file with `--backup` is therefore refused until you move or remove the first copy.
+- **Should a renamed block count as removed?** If one of us changes `Host lab` to `Host new`, and leaves any
+  of its lines, we take it for the same block, so it gets a line that the other added to `lab`. We can't tell
+  that from replacing `lab` with a host that shares a line. Counting it would make such renames conflicts.
 
 ## Rules that must always hold
 1. My originals change only for the items that I accepted, and .tryhome-rules also for my marks.
@@ -95,7 +95,8 @@
   there have no single place. That takes in the blank lines removed with it, and the comments above it. An
   added comment counts if it's in the block, but a blank line doesn't, and nor does a new block after it.
 - Nor is there a place where one of us adds or changes a line of a block, and the other begins a new block
-  just above it, comments and blank lines aside. Nor where one replaced some lines with a block, and the other edited there.
+  just above it, comments and blank lines aside. Nor where one replaced some lines with a block, and the
+  other edited there.
 - By lines, there are no conflicts by name. If the session and I add one setting in different places,
   the merge has both, unless that makes TOML invalid.
 - If both idle runs write one value and the session writes another, it's offered if they only added
@@ -195,7 +196,8 @@
   that the merge takes away. It has no set-ID or sticky bit.
 - `Saved .vimrc.orig.` comes after any `Restricted` lines, in the order that the files are numbered.
 - Whatever has the copy's name already stays as it is. It counts as the copy if it's a separate plain file
-  with just the right bytes and mode, so a merge that was cut short can be run again.
+  with just the right bytes and mode, so a merge that was cut short can be run again. Otherwise the file isn't
+  merged, even if that's the copy from an earlier merge.
 - If the original then can't be changed, as when it's read-only, the copy that was just made is removed.
   It stays, and is reported, if the original may have changed after all.
 - A merge doesn't change a copy that it has saved. If I accept changes to both `a` and `a.orig`, and `a`
