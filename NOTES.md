@@ -1,10 +1,5 @@
 # Notes
 
-## Open questions
-- **Should a renamed block count as removed?** If one of us changes `Host lab` to `Host new`, and leaves any
-  of its lines, we take it for the same block, so it gets a line that the other added to `lab`. We can't tell
-  that from replacing `lab` with a host that shares a line. Counting it would make such renames conflicts.
-
 ## Rules that must always hold
 1. My originals change only for the items that I accepted, and .tryhome-rules also for my marks.
 2. A line that I accepted no change to keeps its exact text, ending included.
@@ -91,6 +86,7 @@
   the seeded file has the same comment on some setting.
 - By lines, we guess at blocks from headers, indentation and blank lines. Where we can't tell which block
   a line went to, and I've edited those blocks, a change there has no single place.
+- A renamed block is the same block, if any of its lines is left. So it gets a line that the other added.
 - Where one of us removed a block, and the other added a line inside it or at its end, the session's changes
   there have no single place. That takes in the blank lines removed with it, and the comments above it. An
   added comment counts if it's in the block, but a blank line doesn't, and nor does a new block after it.
