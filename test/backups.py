@@ -1,12 +1,8 @@
 #!/usr/bin/env python3
 # Has the built program, $PROGRAM, save copies of what it merges into.
-import os, random, shutil, subprocess
+import os, random, shutil
 from pathlib import Path
-
-def tryhome(command, answers="", exit_code=0):
-    done = subprocess.run([os.environ["PROGRAM"], *command.split()], input=answers, capture_output=True, text=True)
-    assert done.returncode == exit_code, done
-    return done
+from program import tryhome
 
 def write(path, contents):
     path.parent.mkdir(parents=True, exist_ok=True)
@@ -40,11 +36,11 @@ run("s")
 assert tryhome("merge s 4").stdout == "Merged 1 change.\n"
 assert tryhome("merge s 6 5 2 1 --backup").stdout == "Saved c/a.ini.orig.\nSaved c/gone.orig.\nMerged 4 changes.\n"
 assert tryhome("merge s 4 --backup").stdout == "Merged 0 changes.\n"
-review = tryhome("review s --backup", "c\ny\nq\n")
+review = tryhome("review s --backup", answers="c\ny\nq\n")
 assert review.stdout == "" and "Saved c/r.ini.orig." in review.stderr
 
 # A later merge doesn't replace an earlier one's copy.
-assert "c/r.ini.orig can't be saved" in tryhome("merge s --all --backup", exit_code=1).stdout
+assert "c/r.ini.orig can't be saved" in tryhome("merge s --all --backup", exit_codes=[1]).stdout
 assert files_in("mine") == {
     ".tryhome-rules": b"churn c/a.ini: z\n",
     "c/a.ini": b"# mine\nx = 2\ny = 2\nz = 1\n",
@@ -82,7 +78,7 @@ write(Path("real", long_name), b"n=2\n")
 
 run("t")
 os.umask(0o077)
-refusal, *report = tryhome("merge t --all --backup", exit_code=1).stdout.splitlines()
+refusal, *report = tryhome("merge t --all --backup", exit_codes=[1]).stdout.splitlines()
 assert refusal.startswith(f"Couldn't merge into c/{long_name}: ")
 assert report[-201:] == [f"Saved {name}." for name in expected] + ["Merged 200 changes."]
 after = files_in("mine")

@@ -3,6 +3,7 @@
 import os
 from pathlib import Path
 import merging
+from program import tryhome
 
 os.umask(0o022)
 
@@ -24,7 +25,7 @@ FILES = {
 }
 
 merging.offered({f"c/{name}": (texts[0], texts[1], texts[0]) for name, texts in FILES.items()})
-assert merging.tryhome("merge", "s", "--all") == "Merged 10 changes.\n"
+assert tryhome("merge", "s", "--all").stdout == "Merged 10 changes.\n"
 for name, texts in FILES.items():
     assert merging.original(f"c/{name}") == texts[-1], name
 
@@ -34,15 +35,15 @@ for name, text in SEEDED.items():
     Path("other", name).write_text(text)
 Path("other/key.ini").chmod(0o600)
 
-merging.tryhome("run", "-f", "other", "-s", ".", "--session", "t", "--idle-args", "-c :", "sh", "-c", r"""cd
+tryhome("run", "-f", "other", "-s", ".", "--session", "t", "--idle-args", "-c :", "sh", "-c", r"""cd
     echo _authToken=secret >> .npmrc; chmod 600 .npmrc only.ini
     echo k=2 > key.ini; chmod 644 key.ini
     printf 'set nu\nnnoremap W :w\r\n' > .vimrc""")
-assert merging.tryhome("list", "t") == """Changes:
+assert tryhome("list", "t").stdout == """Changes:
    1  .npmrc: _authToken: (nothing) -> secret
    2  .vimrc: line 2: nnoremap W :w -> nnoremap W :w^M
    3  key.ini: k: 1 -> 2
 """
-assert merging.tryhome("merge", "t", "--all") == "Restricted .npmrc to mode 600.\nMerged 3 changes.\n"
+assert tryhome("merge", "t", "--all").stdout == "Restricted .npmrc to mode 600.\nMerged 3 changes.\n"
 details = [Path("other", name).stat() for name in SEEDED]
 assert [(each.st_mode & 0o777, each.st_size) for each in details] == [(0o600, 29), (0o644, 22), (0o600, 4), (0o644, 4)]

@@ -3,7 +3,7 @@
 # of names. What the built program, $PROGRAM, merges has to be what it would save in the real home.
 import os, subprocess, sys
 from pathlib import Path
-import merging
+from program import tryhome
 
 Path("tool.py").write_text(r"""
 import json, os, pathlib, urllib.parse
@@ -20,8 +20,8 @@ for name in ["plain", "two words", "café", "ü 😀"]:
     home, session = folder / "ann", str(folder / "s")
     home.mkdir(parents=True)
     os.environ["HOME"] = str(home)
-    merging.tryhome("run", "--session", session, "--idle-args=-V", sys.executable, "tool.py")
-    merging.tryhome("merge", session, "--all")
+    tryhome("run", "--session", session, "--idle-args=-V", sys.executable, "tool.py")
+    tryhome("merge", session, "--all")
     merged = (home / "paths").read_bytes()
     subprocess.run([sys.executable, "tool.py"], check=True)
     assert merged == (home / "paths").read_bytes(), merged

@@ -1,18 +1,8 @@
 # Takes many files through one session of the built program, $PROGRAM, for the scripts that have
 # another reader judge the results.
-import os, re, subprocess, sys
+import re
 from pathlib import Path
-
-def skip(reason):
-    Path(os.environ["SKIP_FILE"]).write_text(reason)
-    sys.exit()
-
-def tryhome(*arguments):
-    done = subprocess.run(
-        [os.environ["PROGRAM"], *arguments], stdin=subprocess.DEVNULL, capture_output=True, text=True
-    )
-    assert done.returncode in (0, 1), done.stderr
-    return done.stdout
+from program import tryhome
 
 def offered(files):
     """Takes each file's seeded text, the session's and the original's. Returns each item's number,
@@ -27,11 +17,11 @@ def offered(files):
     Path("tool").write_text('cp -r theirs/. "$HOME"\n')
     tryhome("run", "--from", "mine", "-s", ".", "--session", "s", "sh", "tool")
     write("mine", 2)
-    return re.findall(r"^ *(\d+)  (\S+): (.*)", tryhome("list", "s", "--verbose"), re.M)
+    return re.findall(r"^ *(\d+)  (\S+): (.*)", tryhome("list", "s", "--verbose").stdout, re.M)
 
 def merge(numbers):
     """Returns the reason for each file that was refused."""
-    report = tryhome("merge", "s", "--overwrite", *numbers)
+    report = tryhome("merge", "s", "--overwrite", *numbers, exit_codes=[0, 1]).stdout
     return dict(re.findall(r"^Couldn't merge into (\S+): (.*)\.$", report, re.M))
 
 def original(name):

@@ -3,6 +3,7 @@
 import os, random, stat
 from pathlib import Path
 import merging
+from program import tryhome
 
 rng = random.Random(1)
 os.umask(0o022)
@@ -29,7 +30,7 @@ for name, kind in names.items():
 
 Path("theirs/d").chmod(0o700)
 Path("tool").write_text('cp -rp theirs/d "$HOME"\n')
-merging.tryhome("run", "-f", "mine", "-s", "d", "--session", "s", "--idle-args", "-c :", "sh", "tool")
+tryhome("run", "-f", "mine", "-s", "d", "--session", "s", "--idle-args", "-c :", "sh", "tool")
 
 # The user can change a mode meanwhile too.
 for name, kind in names.items():
@@ -37,9 +38,10 @@ for name, kind in names.items():
         write(Path("mine", name), "[\0]" if kind == "whole" else "{}")
 
 before = {name: mode("mine", name) for name in names}
-items = [line.split() for line in merging.tryhome("list", "s").splitlines()[1:]]
+items = [line.split() for line in tryhome("list", "s").stdout.splitlines()[1:]]
 assert len(items) == 7 * 30 and not any("mode-alone" in item[1] for item in items)
-report = merging.tryhome("merge", "s", *(item[0] for item in items if "unaccepted" not in item[1]))
+accepted = [item[0] for item in items if "unaccepted" not in item[1]]
+report = tryhome("merge", "s", *accepted, exit_codes=[1]).stdout
 
 restricted = []
 for name, kind in sorted(names.items()):

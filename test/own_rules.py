@@ -1,12 +1,7 @@
 #!/usr/bin/env python3
 # Takes a collection with rules of its own through the built program, $PROGRAM.
-import os, subprocess
 from pathlib import Path
-
-def tryhome(command, answers="", exit_code=0):
-    done = subprocess.run([os.environ["PROGRAM"], *command.split()], input=answers, capture_output=True, text=True)
-    assert done.returncode == exit_code, done.stderr
-    return done
+from program import tryhome
 
 RULES = """# mine
 churn c/edrc: [Window] *
@@ -66,7 +61,7 @@ Churn, which is only merged if you ask for it by number:
   12  c/t.ini: file changed, now 6 bytes (only comments or layout changed)
   13  c/undo/deep/a: n: (nothing) -> 1 (your rule on line 5)
 """
-assert "the session is kept" in tryhome("review s", "n\nc\nn\nn\nn\nn\nf\nq\n").stderr
+assert "the session is kept" in tryhome("review s", answers="n\nc\nn\nn\nn\nn\nf\nq\n").stderr
 assert tryhome("mark s churn 9 3").stdout == "Added: churn c/s.json: \\*.md\n"
 assert tryhome("mark s offer 6 2 5").stdout == "Added: offer c/edrc: [General] day\nAdded: offer c/history\n"
 assert tryhome("merge s --all").stdout == "Merged 7 changes.\n"
@@ -90,5 +85,5 @@ assert rules.is_symlink() and linked.stat().st_mode & 0o777 == 0o600
 assert linked.read_text().endswith("offer c/history\nchurn c/undone\n")
 
 rules.write_text("churn a\nignore b\n")
-refused = tryhome("run --from mine --session s echo started", exit_code=2)
+refused = tryhome("run --from mine --session s echo started", exit_codes=[2])
 assert refused.stdout == "" and ".tryhome-rules:2" in refused.stderr

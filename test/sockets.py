@@ -1,7 +1,8 @@
 #!/usr/bin/env python3
 # The built program, $PROGRAM, has to leave a variable's path alone if it leads to a socket or a pipe.
-import os, socket, subprocess
+import os, socket
 from pathlib import Path
+from program import tryhome
 
 real, moved = Path("home/.ssh").resolve(), Path("s/home/.ssh").resolve()
 (real / "odd:").mkdir(parents=True)
@@ -30,8 +31,5 @@ VARIABLES = {
 
 environment = {"HOME": str(real.parent), "PATH": os.environ["PATH"]}
 environment |= {name: values[0] for name, values in VARIABLES.items()}
-printed = subprocess.run(
-    [os.environ["PROGRAM"], "run", "-s", ".ssh", "--session", "s", "printenv", *VARIABLES],
-    env=environment, stdin=subprocess.DEVNULL, capture_output=True, text=True, check=True,
-).stdout
+printed = tryhome("run", "-s", ".ssh", "--session", "s", "printenv", *VARIABLES, environment=environment).stdout
 assert printed.splitlines() == [values[-1] for values in VARIABLES.values()], printed

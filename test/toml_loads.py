@@ -3,6 +3,7 @@
 # of files, to search further by hand.
 import random, sys
 import merging
+from program import skip
 
 def load(text):
     try:
@@ -17,7 +18,7 @@ try:
     import tomllib
     assert not loads("a = {b = 1,}")
 except (ImportError, AssertionError):
-    merging.skip("this Python has no reader for TOML 1.0")
+    skip("this Python has no reader for TOML 1.0")
 
 seed, count = map(int, sys.argv[1:] or (1, 600))
 rng = random.Random(seed)

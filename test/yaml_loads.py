@@ -4,11 +4,12 @@
 import copy, random, re, sys
 import merging
 from merging import meaning
+from program import skip
 
 try:
     import yaml
 except ImportError:
-    merging.skip("this Python has no PyYAML")
+    skip("this Python has no PyYAML")
 
 seed, count = map(int, sys.argv[1:] or (1, 500))
 rng = random.Random(seed)
