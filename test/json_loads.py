@@ -51,21 +51,5 @@ for number in range(count):
     files[f"c/{number}"] = (f'{{"t": {value()}}}', damaged(f'{{"t": {value()}}}'), f'{{"t": {value()}}}')
     files[f"slips/{number}.json"] = (seeded, merging.slipped(rng, seeded, DAMAGE, load), seeded)
 
-items = merging.offered(files)
-assert len(items) > count
-accepted = [number for number, name, _ in items if name.startswith(".cache")]
-accepted += [number for number, name, _ in items if name.startswith("c/") and rng.random() < 0.7]
-accepted += [number for number, name, _ in merging.without_layout(items) if name.startswith("slips/")]
-refusals = merging.merge(accepted)
-for name, reason in refusals.items():
-    assert "other lines" not in reason, (name, files[name])
-
-    # Only the first of two members with one name can be made to lose its comma.
-    assert not name.startswith("slips/") or repeats_name(files[name][0]), (name, files[name], reason)
-merging.check_slips(files, refusals, load)
-
-for name, (seeded, session, original) in files.items():
-    merged = merging.original(name)
-    assert load(merged) is not None, (name, seeded, session, original, merged)
-    if name.startswith(".cache"):
-        assert merged == (original if load(session) is None else session), (name, session)
+# Only the first of two members with one name can be made to lose its comma.
+merging.check_loading(rng, files, load, may_refuse_slip=repeats_name)

@@ -51,3 +51,23 @@ def check_slips(files, refusals, load):
             assert original(name) == before, name
         elif name.startswith("slips/"):
             assert load(original(name)) == load(session), (name, before, session, original(name))
+
+def check_loading(rng, files, load, may_refuse_slip=lambda seeded: False):
+    """Merges every file in .cache/, some of the changes in c/, and all but layout in slips/. Each
+    result has to load. `load` returns what a text means, or None if it isn't valid."""
+    items = offered(files)
+    assert len(items) > sum(name.startswith("slips/") for name in files)
+    accepted = [number for number, name, _ in items if name.startswith(".cache/")]
+    accepted += [number for number, name, _ in items if name.startswith("c/") and rng.random() < 0.7]
+    accepted += [number for number, name, _ in without_layout(items) if name.startswith("slips/")]
+    refusals = merge(accepted)
+    for name, reason in refusals.items():
+        assert "other lines" not in reason, (name, files[name], reason)
+        assert not name.startswith("slips/") or may_refuse_slip(files[name][0]), (name, files[name], reason)
+    check_slips(files, refusals, load)
+
+    for name, (seeded, session, before) in files.items():
+        merged = original(name)
+        assert load(merged) is not None, (name, seeded, session, before, merged)
+        if name.startswith(".cache/"):
+            assert merged == (before if load(session) is None else session), (name, session)

@@ -58,18 +58,4 @@ for number in range(count):
     files[f"c/{number}.toml"] = (seeded, edited(seeded, 6), edited(seeded, rng.choice([0, 3])))
     files[f"slips/{number}.toml"] = (seeded, merging.slipped(rng, seeded, DAMAGE, load), seeded)
 
-items = merging.offered(files)
-assert len(items) > count
-accepted = [number for number, name, _ in items if name.startswith(".cache")]
-accepted += [number for number, name, _ in items if name.startswith("c/") and rng.random() < 0.7]
-accepted += [number for number, name, _ in merging.without_layout(items) if name.startswith("slips/")]
-refusals = merging.merge(accepted)
-for name, reason in refusals.items():
-    assert "other lines" not in reason and not name.startswith("slips/"), (name, files[name], reason)
-merging.check_slips(files, refusals, load)
-
-for name, (seeded, session, original) in files.items():
-    merged = merging.original(name)
-    assert loads(merged), (name, seeded, session, original, merged)
-    if name.startswith(".cache"):
-        assert merged == (session if loads(session) else original), (name, session)
+merging.check_loading(rng, files, load)
