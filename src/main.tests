@@ -1,12 +1,14 @@
-// These tests run the real main on a simulated machine, with a program to try that's called paint.
+// A simulated machine on which the real main runs, with a program to try that's called paint. The
+// tests in commands/ use it, a topic to a file.
 import file_details
 import server/scenarios {
-  becomes_true, start_command, CommandResult, check_all_or_nothing, check_concurrent, run_command,
+  CommandResult, becomes_true, check_all_or_nothing, check_concurrent, run_command, start_command,
 }
 
-const settings_name = ".config/paint/paint.ini"
+pub const settings_name = ".config/paint/paint.ini"
+pub const rules_path = "/ann/.tryhome-rules"
 
-const mine = """
+pub const mine = """
   # My colors.
   [ui]
   theme = light  # for daytime
@@ -18,7 +20,7 @@ const mine = """
 
   """
 
-const with_token = "load pens\ntoken secret\n"
+pub const with_token = "load pens\ntoken secret\n"
 
 // Like many programs, it rewrites its settings on every run. Its arguments are what the user does.
 fn paint(_name: Str) -> u8 {
@@ -68,7 +70,7 @@ fn paint(_name: Str) -> u8 {
   0
 }
 
-fn with_machine(variables: [Str] = [], scene: fn()) {
+pub fn with_machine(variables: [Str] = [], scene: fn()) {
   files: List<(Str, [u8])> = [
     ("/ann/.config/paint/paint.ini", mine),
     ("/ann/.paintrc", "load pens\n"),
@@ -86,20 +88,22 @@ fn with_machine(variables: [Str] = [], scene: fn()) {
 }
 
 // Leaves a session in /s.
-fn try_paint(steps: Str) {
+pub fn try_paint(steps: Str) {
   result = run_command("run -s .config/paint -s .paintrc --keep --session /s paint {steps}")
   expect result.exit_code == 0
 }
 
-fn original() -> Text? { scenarios.read_file("/ann/{settings_name}") }
+pub fn original() -> Text? { scenarios.read_file("/ann/{settings_name}") }
 
 // The listing's lines, apart from the one for the id, which has the time in it.
-fn listed() -> List<Text> {
+pub fn listed() -> List<Text> {
   run_command("list /s").stdout
     .lines()
     .filter(line => not line.contains("] id"))
     .map(line => Text(line))
 }
+
+pub fn has_session() -> Bool { scenarios.read_file("/s/tryhome-session.json") is not none }
 
 test "choices are listed apart from churn, and the originals stay as they are" with scenarios {
   with_machine(() => {
@@ -203,8 +207,6 @@ test "two sessions that merge into one file at once lose nothing" with scenarios
     ])
   })
 }
-
-fn has_session() -> Bool { scenarios.read_file("/s/tryhome-session.json") is not none }
 
 test "a review merges what's accepted, and then throws the home away" with scenarios {
   with_machine(() => {
@@ -472,8 +474,6 @@ test "state is churn, whatever its folder is called" with scenarios {
     expect listed().has("   3  .state/paint/w: new file of 10 bytes (a cache, a log or a history)")
   })
 }
-
-const rules_path = "/ann/.tryhome-rules"
 
 test "each command goes by the rules as they are now" with scenarios {
   with_machine(() => {
@@ -754,309 +754,6 @@ test "no rules hide, split or renumber an item, or settle a conflict" (
 
     scenarios.write_file(rules_path, text)
     expect expected.size == 10 and survey.of(Session.open("/s")).items == expected
-  })
-}
-
-const copy_path = "/ann/.paintrc.orig"
-
-fn copy_mode() -> Int? {
-  file_details.metadata("/ann/.paintrc.orig", follow: false)?.mode
-}
-
-fn copies() -> List<Text> {
-  io.walk("/ann", _ => true).map(entry => entry.name).filter(name => name.ends_with(".orig"))
-}
-
-test "each original that's changed or removed gets one copy, and a new file none" with scenarios {
-  with_machine(() => {
-    try_paint("dark big brushes clean")
-    result = run_command(each("merge /s --all --backup", "review /s --backup"), input: "a\n\n")
-    expect result.exit_code == 0
-    expect (result.stdout + result.stderr).ends_with(
-      "Saved {settings_name}.orig.\nSaved .paintrc.orig.\nMerged 4 changes.\n"
-    )
-    expect copies() == ["{settings_name}.orig", ".paintrc.orig"]
-    expect scenarios.read_file("/ann/{settings_name}.orig") == mine
-    expect scenarios.read_file(copy_path) == "load pens\n"
-  })
-}
-
-test "a run saves copies for its own questions" with scenarios {
-  with_machine(() => {
-    process = start_command("run --backup -s .config paint dark", has_terminal: true)
-    expect becomes_true(1m, () => process.terminal_output().contains("Merge it?"))
-    process.type_text("y\n\n")
-    expect process.wait_for_exit(1m) == 0
-    expect scenarios.read_file("/ann/{settings_name}.orig") == mine
-  })
-}
-
-test "a session doesn't remember --backup, and marking makes no copy" with scenarios {
-  with_machine(() => {
-    scenarios.write_file(rules_path, "# mine\n")
-    expect run_command("run --backup -s .config --session /s paint dark big").exit_code == 0
-    expect run_command("review /s --backup", input: "c\nq\n").stderr.contains("Added: ")
-    expect run_command("merge /s --all").stdout == "Merged 1 change.\n"
-    expect run_command("merge /s --all --backup").stdout == "Merged 0 changes.\n"
-    expect copies().is_empty()
-  })
-}
-
-test "a copy loses the permissions that its original does" with scenarios {
-  with_machine(() => {
-    try_paint("login")
-    file_details.chmod("/ann/.paintrc", 0o764)
-    expect run_command("merge /s --all --backup").stdout
-      == "Restricted .paintrc to mode 720.\nSaved .paintrc.orig.\nMerged 1 change.\n"
-    expect copy_mode() == 0o720
-  })
-}
-
-test "a file isn't merged if its copy's name is taken, but the others are" with scenarios {
-  with_machine(() => {
-    try_paint("dark clean")
-    taken: Path = "/ann/.config/paint/paint.ini.orig"
-    match each(0..4) {
-      0 => io.save(taken, "my own\n")
-      1 => io.make_folders(taken)
-      2 => file_details.make_symlink("/ann/.config/paint/paint.ini", taken)
-      else => file_details.make_symlink("/ann/nowhere", taken)
-    }
-
-    before = io.stat_no_follow(taken)
-    result = run_command(each("merge /s --all --backup", "review /s --backup"), input: "a\n\n")
-    expect result.exit_code == 1 and has_session()
-    expect (result.stdout + result.stderr).contains("""
-      Couldn't merge into {settings_name}: {settings_name}.orig can't be saved: it already exists.
-      Saved .paintrc.orig.
-      Merged 1 change.
-      """)
-    expect original() == mine and io.stat_no_follow(taken) == before
-    expect not io.exists("/ann/nowhere")
-  })
-}
-
-test "a file whose changes are refused gets no copy" with scenarios {
-  with_machine(() => {
-    scenarios.write_file("/ann/a.json", "[]")
-    expect run_command("run -s . --session /s paint login").exit_code == 0
-    scenarios.write_file("/s/home/a.json", "[")
-    file_details.chmod("/ann/.paintrc", 0o444)
-    result = run_command("merge /s --all --backup")
-    expect result.exit_code == 1 and result.stdout == """
-      Couldn't merge into .paintrc: access is denied.
-      Couldn't merge into a.json: it would no longer be valid JSON.
-      Merged 0 changes.
-
-      """
-    expect copies().is_empty()
-  })
-}
-
-test "a file that's there already is the copy only if its bytes and mode are right" with scenarios {
-  with_machine(() => {
-    try_paint("login")
-    (text, mode, code) =
-      each(("load pens\n", 0o600, 0), ("load pens\n", 0o644, 1), ("load pens", 0o600, 1))
-    scenarios.write_file(copy_path, text)
-    file_details.chmod("/ann/.paintrc.orig", mode)
-    result = run_command("merge /s --all --backup")
-    expect result.exit_code == code and result.stdout.contains("Saved") == (code == 0)
-    expect scenarios.read_file(copy_path) == text and copy_mode() == mode
-  })
-}
-
-test "such a file stays if the merge then fails" with scenarios {
-  with_machine(() => {
-    try_paint("login")
-    scenarios.write_file(copy_path, "load pens\n")
-    for name in [".paintrc", ".paintrc.orig"] { file_details.chmod("/ann/{name}", 0o400) }
-    expect run_command("merge /s --all --backup").stdout
-      == "Couldn't merge into .paintrc: access is denied.\nMerged 0 changes.\n"
-    expect scenarios.read_file(copy_path) == "load pens\n"
-  })
-}
-
-test "the file that an original is a link to isn't its copy" with scenarios {
-  with_machine(() => {
-    try_paint("login")
-    file_details.chmod("/ann/.paintrc", 0o600)
-    io.rename("/ann/.paintrc", "/ann/.paintrc.orig")
-    file_details.make_symlink("/ann/.paintrc.orig", "/ann/.paintrc")
-    expect run_command("merge /s --all --backup").exit_code == 1
-    expect scenarios.read_file(copy_path) == "load pens\n"
-  })
-}
-
-test "whatever fails, the old text is in the original or its copy, and merging again finishes"
-    with scenarios {
-  set_time_limit(120s)
-  with_machine(() => {
-    (step, merged, mode): (Str, Str?, Int) =
-      each(("login", with_token, 0o600), ("clean", none, 0o644))
-    try_paint(step)
-    simulate(() => _ = run_command("merge /s --all --backup"))
-    if each(true, false) { scenarios.power_loss() }
-
-    text = scenarios.read_file("/ann/.paintrc")
-    if scenarios.read_file(copy_path) is some(saved) {
-      expect saved == "load pens\n" and copy_mode() == mode and (text == saved or text == merged)
-    } else {
-      expect text == "load pens\n"
-    }
-
-    expect run_command("merge /s --all --backup").exit_code == 0
-    scenarios.power_loss()
-    expect scenarios.read_file("/ann/.paintrc") == merged
-    expect scenarios.read_file(copy_path) == "load pens\n" and copy_mode() == mode
-  })
-}
-
-test "two merges at once don't take away each other's copy" with scenarios {
-  with_machine(() => {
-    try_paint("dark")
-    expect run_command("run -s .config --session /t paint big").exit_code == 0
-    check_concurrent("merge /s --all --backup", "merge /t --all --backup", busy: ["changed"])
-  })
-}
-
-test "a merge doesn't change a copy that it has saved, under any name" with scenarios {
-  with_machine(() => {
-    scenarios.write_file("/ann/c/a", "x = 1\n")
-    file_details.make_symlink("/ann/c", "/ann/d")
-    (is_seeded, text): (Bool, Str?) = each((false, "y = 1\n"), (true, "x = 3\n"), (true, none))
-    if is_seeded { scenarios.write_file("/ann/c/a.orig", "x = 1\n") }
-    expect run_command("run -s .config -s c --session /s paint").exit_code == 0
-
-    name = if is_seeded { "c/a.orig" } else { each("c/a.orig", "d/a.orig") }
-    scenarios.write_file("/s/home/c/a", "x = 2\n")
-    match text {
-      some(written) => scenarios.write_file("/s/home/{name}", written)
-      none => io.remove("/s/home/c/a.orig")
-    }
-
-    expect run_command("merge /s --all --backup") == CommandResult {
-      exit_code: 1,
-      stdout: """
-        Couldn't merge into {name}: it's the copy of a file that has just been merged.
-        Saved c/a.orig.
-        Merged 1 change.
-
-        """,
-    }
-
-    expect copies() == ["c/a.orig"] and scenarios.read_file("/ann/c/a.orig") == "x = 1\n"
-  })
-}
-
-const thesis = "/ann/Documents/thesis.txt"
-
-// Leaves a session in /s that has removed .app, in which `docs` is a link to Documents.
-fn remove_app() {
-  scenarios.write_file("/ann/.app/rc", "a=1\n")
-  scenarios.write_file(thesis, "words\n")
-  file_details.make_symlink("/ann/Documents", "/ann/.app/docs")
-  expect run_command("run -s .config -s .app --session /s paint").exit_code == 0
-  io.remove_tree("/s/home/.app")
-}
-
-test "removing a file behind a link to a folder is a conflict" with scenarios {
-  with_machine(() => {
-    remove_app()
-    if each(false, true) { scenarios.write_file(thesis, "more words\n") }
-    expect run_command("merge /s --all") == CommandResult {
-      exit_code: 1,
-      stdout: """
-        Not merged:
-           1  .app/docs/thesis.txt: file removed, but it's behind the link .app/docs
-        Merged 1 change.
-
-        """,
-    }
-
-    expect scenarios.read_file(thesis) is not none
-    expect run_command("merge /s 1 --overwrite") == CommandResult { stdout: "Merged 1 change.\n" }
-    expect scenarios.read_file(thesis) is none
-    expect run_command("merge /s --all") == CommandResult { stdout: "Merged 0 changes.\n" }
-  })
-}
-
-const nested = "a/b/c/rc"
-
-// Moves each of these folders elsewhere, and leaves a link to it.
-fn link_folders(folders: [Text]) {
-  for at, folder in folders {
-    (link, target) = (system.any_path("/ann/{folder}"), system.any_path("/ann/moved{at}"))
-    io.rename(link, target)
-    file_details.make_symlink(target, link)
-  }
-}
-
-type Removal = file | tree | renamed | to_folder
-
-fn Removal.make(self) {
-  match self {
-    :file => io.remove("/s/home/a/b/c/rc")
-    :tree => io.remove_tree("/s/home/a")
-    :renamed => io.rename("/s/home/a/b", "/s/home/a/z")
-    :to_folder => {
-      io.remove("/s/home/a/b/c/rc")
-      scenarios.write_file("/s/home/{nested}/inner", "")
-    }
-  }
-}
-
-test "a file behind any linked folder is only removed by overwriting its conflict" (
-  is_link: [Bool; 3],
-  is_linked_later: Bool,
-  removal: Removal,
-) with scenarios {
-  with_machine(() => {
-    links = [0, 1, 2].filter(at => is_link[at]).map(at => Text(nested[..2 * at + 1]))
-    scenarios.write_file("/ann/{nested}", "words\n")
-    if not is_linked_later { link_folders(links) }
-    expect run_command("run -s .config -s a --session /s paint").exit_code == 0
-    if is_linked_later { link_folders(links) }
-    removal.make()
-
-    line = listed().first_where(each => each.contains("{nested}: ")) else panic("it's listed")
-    number = line.words().first() else panic("it has a number")
-    objection = links.first().map(link => ", but it's behind the link {link}") else ""
-    expect line.ends_with("file removed{objection}")
-
-    _ = run_command("review /s --keep", input: "a\nn\n\n")
-    for request in [number, "--all", "--all --overwrite"] { _ = run_command("merge /s {request}") }
-    if links.is_empty() { return }
-
-    expect io.read_text("/ann/a/b/c/rc") == "words\n"
-    expect run_command("merge /s {number} --overwrite").exit_code == 0
-    expect not io.exists("/ann/a/b/c/rc")
-  })
-}
-
-test "nor is it removed if the link is made while the question is open" with scenarios {
-  with_machine(() => {
-    scenarios.write_file("/ann/{nested}", "words\n")
-    expect run_command("run -s .config -s a --session /s paint").exit_code == 0
-    Removal.tree.make()
-    if each(false, true) { scenarios.write_file("/ann/{nested}", "more words\n") }
-    process = start_command("review /s", has_terminal: true)
-    expect becomes_true(1m, () => process.terminal_output().contains("[y]es"))
-    link_folders([each("a", "a/b/c")])
-    process.type_text("y\n\n")
-    expect process.wait_for_exit(1m) == 1
-    expect io.exists("/ann/a/b/c/rc") and has_session()
-  })
-}
-
-test "a file behind a linked folder is changed or added like any other" with scenarios {
-  with_machine(() => {
-    link_folders([".config"])
-    try_paint("dark")
-    scenarios.write_file("/s/home/.config/new", "a=1\n")
-    expect run_command("merge /s --all") == CommandResult { stdout: "Merged 2 changes.\n" }
-    expect scenarios.read_file("/ann/moved0/paint/paint.ini") == mine.replace("light", "dark")
-    expect scenarios.read_file("/ann/moved0/new") == "a=1\n"
   })
 }
 
