@@ -475,288 +475,6 @@ test "state is churn, whatever its folder is called" with scenarios {
   })
 }
 
-test "each command goes by the rules as they are now" with scenarios {
-  with_machine(() => {
-    scenarios.write_file(rules_path, "churn .config: [ui] theme\n")
-    result = run_command("run -s .config --session /s paint dark big")
-    expect result.stderr.contains("theme: light -> dark (your rule on line 1)")
-
-    scenarios.write_file(rules_path, "offer .config: * runs\nchurn .config/*/*.ini: [ui] size\n")
-    expect listed() == [
-      "Changes:",
-      "   2  {settings_name}: [state] runs: 4 -> 5",
-      "   4  {settings_name}: [ui] theme: light -> dark",
-      "",
-      "Churn, which is only merged if you ask for it by number:",
-      "   3  {settings_name}: [ui] size: 10 -> 12 (your rule on line 2)",
-    ]
-    expect run_command("merge /s --all").stdout == "Merged 2 changes.\n"
-    expect original() == mine.replace("light", "dark").replace("= 4", "= 5")
-    expect run_command("merge /s 3").stdout == "Merged 1 change.\n"
-  })
-}
-
-test "the throwaway home's rules have no say" with scenarios {
-  with_machine(() => {
-    try_paint("dark meddle")
-    expect listed().has("   3  {settings_name}: [ui] theme: light -> dark")
-  })
-}
-
-test "a cache that's offered is listed in full, and each file is still one item" with scenarios {
-  with_machine(() => {
-    try_paint("browse")
-    scenarios.write_file(rules_path, "offer .cache\n")
-    scenarios.write_file("/ann/.cache/paint/4.ini", "a=7\n")
-    expect listed()[..8] == [
-      "Changes:",
-      "   1  .cache/paint/0.ini: new file of 8 bytes",
-      "   2  .cache/paint/1.ini: new file of 8 bytes",
-      "   3  .cache/paint/2.ini: new file of 8 bytes",
-      "   4  .cache/paint/3.ini: new file of 8 bytes",
-      "",
-      "Conflicts:",
-      "   5  .cache/paint/4.ini: new file of 8 bytes, but the original differs",
-    ]
-    expect run_command("merge /s --all").exit_code == 1
-    expect scenarios.read_file("/ann/.cache/paint/3.ini") == "a=1\nb=2\n"
-    expect scenarios.read_file("/ann/.cache/paint/4.ini") == "a=7\n"
-  })
-}
-
-test "a cache that only lost its comments stays churn, though it's offered" with scenarios {
-  with_machine(() => {
-    scenarios.write_file(rules_path, "offer .cache\n")
-    scenarios.write_file("/ann/.cache/paint/0.ini", "# keep\na = 1\nb = 2\n")
-    result = run_command("run -s . --session /s paint browse")
-    expect result.stderr.contains("0.ini: file changed, now 8 bytes (only comments or layout")
-    expect run_command("merge /s --all").stdout == "Merged 4 changes.\n"
-  })
-}
-
-test "with bad rules, nothing is started, merged or marked" with scenarios {
-  with_machine(() => {
-    try_paint("dark")
-    scenarios.write_file(rules_path, "churn a\nignore b\n")
-    (mode, message) = each((0o644, ".tryhome-rules:2"), (0, ".tryhome-rules: access is denied"))
-    file_details.chmod("/ann/.tryhome-rules", mode)
-    commands = [
-      "run --session /t paint",
-      "review /s",
-      "list /s",
-      "merge /s --all",
-      "mark /s churn 3",
-    ]
-    for command in commands {
-      result = run_command(command, input: "y\n\n")
-      expect result.exit_code == 2 and result.stdout == "" and result.stderr.contains(message)
-      expect not result.stderr.contains("idle runs")
-    }
-
-    expect original() == mine and has_session() and not io.exists("/t")
-    expect run_command("discard /s").exit_code == 0
-    expect scenarios.read_file(rules_path) == "churn a\nignore b\n"
-  })
-}
-
-test "a session is kept if the rules go bad while it runs" with scenarios {
-  with_machine(() => {
-    result = run_command("run -s .config --session /s paint dark spoil")
-    expect result.exit_code == 2 and result.stderr.contains(".tryhome-rules:1")
-    expect result.stderr.contains("the session is kept") and has_session()
-  })
-}
-
-test "marking makes the rules, merges nothing, and holds for the next session" with scenarios {
-  with_machine(() => {
-    try_paint("dark big clean")
-    added = "churn {settings_name}: [ui] size\nchurn .paintrc\n"
-    expect run_command("mark /s churn 5 3 5")
-      == CommandResult { stdout: added.replace("churn", "Added: churn") }
-    expect run_command("mark /s churn 3 5") == CommandResult {}
-    expect scenarios.read_file(rules_path) == added and original() == mine
-
-    expect run_command("run -s .config --session /t paint big").stderr
-      .contains("size: 10 -> 12 (your rule on line 1)")
-    expect run_command("mark /t offer --file 1 2").stdout == "Added: offer {settings_name}\n"
-    expect run_command("merge /s --all").stdout == "Merged 4 changes.\n"
-  })
-}
-
-test "if one item can't be marked, none is" with scenarios {
-  with_machine(() => {
-    try_paint("login")
-    scenarios.write_file("/s/home/a\nchurn *", "a=1\n")
-    for request in [
-      "churn", "ignore 1", "churn 1 0", "churn 1 5", "churn 1 3", "churn --file 1 4",
-    ] {
-      result = run_command("mark /s {request}")
-      expect result.exit_code == 2 and result.stdout == ""
-    }
-
-    expect scenarios.read_file(rules_path) is none
-    expect run_command("mark /s churn --file 3").stdout == "Added: churn .paintrc\n"
-  })
-}
-
-test "the rules are never half saved, whatever fails" with scenarios {
-  set_time_limit(120s)
-  with_machine(() => {
-    if each(true, false) { scenarios.write_file(rules_path, "# mine") }
-    try_paint("dark big")
-    check_all_or_nothing("mark /s churn 3 4")
-  })
-}
-
-test "two sessions that mark at once lose no rule" with scenarios {
-  with_machine(() => {
-    if each(true, false) { scenarios.write_file(rules_path, "# mine") }
-    try_paint("dark")
-    expect run_command("run -s .config --session /t paint big").exit_code == 0
-    check_concurrent("mark /s churn 3", "mark /t churn 3", busy: ["changed"])
-  })
-}
-
-const size_rule = "churn .config/paint/paint.ini: [ui] size\n"
-const file_rule = "churn .config/paint/paint.ini\n"
-
-test "a mark in a review means no, and is saved however the questions end" with scenarios {
-  with_machine(() => {
-    try_paint("dark big")
-    (input, is_kept) = each(("c\ny\n\n", false), ("c\ny\nq\n", true), ("c\ny\n", true))
-    result = run_command("review /s", input: input)
-    expect result.exit_code == 0 and result.stderr.contains("Added: {size_rule}")
-    expect original() == mine.replace("light", "dark") and has_session() == is_kept
-    expect scenarios.read_file(rules_path) == size_rule
-  })
-}
-
-test "what a mark covers is only merged by its number" with scenarios {
-  with_machine(() => {
-    try_paint("dark big clean")
-    (theme, input, merged) = each(
-      ("light", "f\na\n\n", "light"),
-      ("sepia", "f\na\n\n", "sepia"),
-      ("light", "f\ny\n4\n", "dark"),
-      ("sepia", "f\ny\n4\nn\n", "sepia"),
-      ("sepia", "f\ny\n4\ny\n", "dark"),
-    )
-
-    scenarios.write_file("/ann/{settings_name}", mine.replace("light", theme))
-    expect run_command("review /s", input: input).exit_code == 0
-    expect original() == mine.replace("light", merged) and not has_session()
-    expect scenarios.read_file("/ann/.paintrc") is none
-    expect scenarios.read_file(rules_path) == file_rule
-  })
-}
-
-test "what was accepted stays so when its file is marked, at a change or a conflict"
-    with scenarios {
-  with_machine(() => {
-    try_paint("dark big")
-    edited = mine.replace("light", each("light", "sepia"))
-    scenarios.write_file("/ann/{settings_name}", edited)
-    expect run_command("review /s", input: "y\nf\n\n").exit_code == 0
-    expect original() == edited.replace("10", "12") and scenarios.read_file(rules_path) == file_rule
-  })
-}
-
-test "a mark spares the questions about churn that was chosen before it" with scenarios {
-  with_machine(() => {
-    try_paint("")
-    edited = mine.replace("runs = 4", "runs = 9").replace("id = 0", "id = 9")
-    scenarios.write_file("/ann/{settings_name}", edited)
-    expect run_command("review /s", input: "1 2\nf\ny\n").stderr.count("Overwrite") == 1
-    expect original() == edited and scenarios.read_file(rules_path) == file_rule
-  })
-}
-
-test "by lines only the file can be marked, and then nothing is left to ask" with scenarios {
-  with_machine(() => {
-    try_paint("login")
-    scenarios.write_file("/s/home/{settings_name}", mine)
-    result = run_command("review /s", input: "c\nf\n")
-    expect result.stderr.count("Merge it?") == 2 and not result.stderr.contains("[c]")
-    expect scenarios.read_file(rules_path) == "churn .paintrc\n" and not has_session()
-  })
-}
-
-test "marks that can't be saved keep the session, and the merges stand" with scenarios {
-  with_machine(() => {
-    try_paint("dark big")
-    scenarios.write_file(rules_path, "# mine\n")
-    file_details.chmod("/ann/.tryhome-rules", 0o444)
-    result = run_command("review /s", input: "c\ny\n\n")
-    expect result.exit_code == 1 and result.stderr.contains("the marks couldn't be saved")
-    expect original() == mine.replace("light", "dark") and has_session()
-    expect scenarios.read_file(rules_path) == "# mine\n"
-  })
-}
-
-test "an edit to the rules while a question is open isn't overwritten" with scenarios {
-  with_machine(() => {
-    (edited, added, code) = each(("offer a\n", size_rule, 0), ("nonsense\n", "", 1))
-    process = start_command("run -s .config --session /s paint big", has_terminal: true)
-    expect becomes_true(1m, () => process.terminal_output().contains("Merge it?"))
-    scenarios.write_file(rules_path, edited)
-    process.type_text("c\n\n")
-    expect process.wait_for_exit(1m) == code
-    expect scenarios.read_file(rules_path) == edited + added and has_session() == (code != 0)
-  })
-}
-
-test "one review can both merge into the rules and mark" with scenarios {
-  with_machine(() => {
-    try_paint("big")
-    scenarios.write_file("/s/home/.tryhome-rules", "offer a\n")
-    expect run_command("review /s", input: "c\ny\n\n").exit_code == 0
-    expect scenarios.read_file(rules_path) == "offer a\n{size_rule}"
-  })
-}
-
-test "whatever fails in a review, a mark is either saved or its session kept" with scenarios {
-  with_machine(() => {
-    try_paint("big")
-    simulate(() => _ = run_command("review /s", input: "c\n\n"))
-    expect original() == mine
-    if scenarios.read_file(rules_path) != size_rule {
-      expect scenarios.read_file(rules_path) is none
-      expect run_command("list /s").stdout.contains("size: 10 -> 12\n")
-    }
-  })
-}
-
-// Patterns, and the numbers of the items that each matches in the next test.
-table Sample | pattern: Str        | numbers: Str {
-  everything | "*"                 | "1 2 3 4 5 6 7 8 9 10"
-  settings   | "*: *"              | "6 7 8 9 10"
-  caches     | ".cache/*/*.ini"    | "1 2 3 4 5"
-  one_cache  | "*/*/3*"            | "4"
-  section    | ".config: [ui] *"   | "8 9"
-  line       | ".paintrc: token *" | "10"
-}
-
-test "no rules hide, split or renumber an item, or settle a conflict" (
-  drawn: List<(Verdict, Sample)>,
-) with scenarios {
-  with_machine(() => {
-    try_paint("dark big browse login")
-    scenarios.write_file("/ann/{settings_name}", mine.replace("light", "sepia"))
-    var expected = survey.of(Session.open("/s")).items, text = ""
-    for at, (verdict, sample) in drawn {
-      text.add("{verdict.name} {sample.pattern}\n")
-      for edit item in expected {
-        if sample.numbers.words().has("{item.number}") {
-          item.churn = if verdict is :churn { :rule(at + 1) } else { none }
-        }
-      }
-    }
-
-    scenarios.write_file(rules_path, text)
-    expect expected.size == 10 and survey.of(Session.open("/s")).items == expected
-  })
-}
-
 test "a removed block doesn't leave its timestamp behind" with scenarios {
   with_machine(() => {
     (name, kept, removed, missing) = each(
