@@ -30,7 +30,7 @@ test "a comment that the session left doesn't keep a block from being whole" {
   expect merged(".ssh/config", "Host a|  # why|  User a|", "  # why|", [1]) == "{stays} 2"
 }
 
-test "a line of it that I changed is missing too, but not one that I removed" {
+test "a removed block needs the line that I changed, but not one that I removed" {
   seeded = "a|b|  c 1|  d 1|"
   expect merged("rc", seeded, "a|", [1, 2], original: "a|b|  c 1|  d 2|") == "{stays} 3"
   expect merged("rc", seeded, "a|", [1, 2], original: "a|b|  c 1|") == "a|"
@@ -56,7 +56,7 @@ test "a new block's line isn't merged as a change to the block above" {
     == "part of an added block would be left out. Also name 1"
 }
 
-test "nor if the diff has taken its header for that of the block below" {
+test "a new block is merged whole though the diff takes its header for the next block's" {
   (seeded, session) = ("[p]|seen 1|name a|", "[p]|seen 1 b|name b|[p]|seen 2|name a|")
   expect merged("rc", seeded, session, [1])
     == "part of an added block would be left out. Also name 2"
@@ -99,7 +99,7 @@ test "a block isn't cut in two where the diff takes the one above it for its beg
   expect all_merged("rc", a + b, a, original: mine) == mine
 }
 
-test "nor is it given the lines of the one that we each removed" {
+test "when we each remove one of two blocks, neither is given the other's lines" {
   (a, b) = ("[[h]]|name='a'|port=22||", "[[h]]|port=22|name='b'||")
   (session, mine) = (a.replace("'|", "'|tls=1|"), b.replace("'|", "'|verify=0|"))
   expect all_merged("a.toml", a + b, session, original: mine) == mine

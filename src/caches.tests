@@ -10,7 +10,7 @@ test "caches, logs and histories are known by name" {
   expect folder_of(".state/a/cache/b", [".state"]) == ".state"
 }
 
-test "settings with similar names aren't" {
+test "a file of settings isn't churn for having a name like a cache's" {
   expect churn_of(each(".config/ccache/ccache.conf", ".config/a/cache.toml", ".login")) is none
 }
 

@@ -21,7 +21,7 @@ test "a program's own variable follows its settings" {
   expect redirected("TOOL_DIR", "/ann/.tool") == "/t/.tool"
 }
 
-test "other variables stay" {
+test "a variable stays unless it leads to settings in the home" {
   expect redirected(each("RUSTUP_HOME", "PKG_CONFIG_PATH"), "/ann/x") is none
   expect redirected("PWD", "/ann/.tool") is none
   expect redirected("INPUTRC", "/etc/inputrc") is none

@@ -137,7 +137,7 @@ test "no merge of our additions gives one host another's line" (files: [Hosts; 8
   }
 }
 
-test "nor does a merge of only some of the session's changes" (files: [Hosts; 4]) {
+test "no merge of only some changes gives one host another's line" (files: [Hosts; 4]) {
   for drawn in files {
     hosts = Hosts { ..drawn, user: Side {} }
     items = hosts.items()
@@ -149,7 +149,7 @@ test "nor does a merge of only some of the session's changes" (files: [Hosts; 4]
   }
 }
 
-test "nor does any merge once we've both made changes, even if I overwrite" (files: [Hosts; 4]) {
+test "no merge after we've both made changes mixes hosts, even if I overwrite" (files: [Hosts; 4]) {
   for hosts in files {
     items = hosts.items().filter(item => item.standing is :clean | :conflict)
     _ = hosts.merges(items)
@@ -160,7 +160,7 @@ test "nor does any merge once we've both made changes, even if I overwrite" (fil
 
 // A new host that was merged in the place of one that I removed then looks like that one renamed,
 // so only the other hosts are judged.
-test "nor does a second merge give another's line to a host that was there" (files: [Hosts; 8]) {
+test "no second merge gives another's line to a host that was there" (files: [Hosts; 8]) {
   for hosts in files {
     path = hosts.style.syntax.path
     var versions = hosts.versions()

@@ -21,7 +21,7 @@ test "order matters if a value uses another setting, however that's set" {
   expect swap_needs_lines("rc", first, second)
 }
 
-test "it doesn't for other uses of a $" {
+test "order doesn't matter if a $ names no other setting" {
   expect not swap_needs_lines("rc", "A=1", each("B=$B", "B=$a", "B=$AB $ $\{}", "B=1 # $A"))
 }
 
@@ -34,7 +34,7 @@ test "an #include line counts in a new file, and when it's indented" {
   expect not is_by_lines("a.ini", "#include x\na=1\n", "#include x \r\na=2\r\n")
 }
 
-test "git's config has neither" {
+test "in git's config, neither order nor an #include line counts" {
   expect not swap_needs_lines(".gitconfig", "[a]\nx=1", "[b]\ny=$x")
   expect not is_by_lines(".gitconfig", "[a]\nx=1\n", "[a]\nx=2\n#include y\n")
 }

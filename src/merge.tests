@@ -51,7 +51,7 @@ test "an edit made after the offer is kept, or else stops the merge" {
   ) fails :outdated
 }
 
-test "so does an edit to a conflict, even one that would be shown the same" {
+test "a later edit to a conflict stops the merge, even one that would be shown the same" {
   (path, seeded, session, shown, edited) = each(
     ("a.yml", "a: x\n", "a: y\n", "a: |\n  z\n", "a: |\n  z \n"),
     ("a.yml", "a: x\n", "a: y\n", "a: |1\n  z\n", "a: |1\n    z\n"),
@@ -70,7 +70,7 @@ test "a value that wouldn't read back as it was is refused" {
   expect merge_text("a.ini", "a = 1 # Ann's\n", "a = 'x\n") fails :unfaithful
 }
 
-test "so is a line that wouldn't" {
+test "a line that wouldn't read back as it was is refused" {
   // The carriage return that the line has of its own would become part of its ending.
   expect merge_text("rc", "map a\n", "map a\r\nmap b\r\r\n") fails :unfaithful
   expect merge_text("rc", "map a\r\n", "map a\r\nmap b\r\r\n") == "map a\r\nmap b\r\r\n"

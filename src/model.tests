@@ -120,7 +120,7 @@ data ScriptLine { action: Action, is_accepted: Bool, is_edited: Bool }
 
 type Action = leave | change | remove | add_below
 
-test "a merge by lines does the same" (lines: List<ScriptLine>) {
+test "a merge by lines takes the accepted lines, and leaves every other" (lines: List<ScriptLine>) {
   var seeded = "", session = "", original = "", expected = "", accepted_keys = Set<List<u8>>()
   var conflicts = List<List<u8>>()
   for index, line in lines {
@@ -161,7 +161,7 @@ test "accepting everything in any script gives the session's" (
   expect helpers.merge_text("script", seeded, session) == session
 }
 
-test "so it does if neither ends its last line, and the session has replaced that" (
+test "accepting everything gives the session's script when it replaced an unended last line" (
   before: List<Word>,
   after: List<Word>,
 ) {
@@ -180,7 +180,7 @@ fn merged_in_two_goes(seeded: Str, session: Str, picks: [Bool]) -> Text {
   (merge.merged("script", partly, rest) else panic("it stays")).utf8_lossy()
 }
 
-test "merging in two goes gives the session's too, with no line twice" (
+test "merging a script in two goes gives the session's, with no line twice" (
   before: List<Word>,
   after: List<Word>,
   picks: List<Bool>,

@@ -27,7 +27,7 @@ test "a pattern for settings matches the name that's listed" {
   expect not is_match(each("c/rc: [Window]", "c/rc: a/b: c", "c/rc: ", "d: *"), item)
 }
 
-test "it never matches a file that's taken whole" {
+test "a pattern for settings never matches a file that's taken whole" {
   expect not is_match("rc: *", item_of("rc", "k=1\n", each(none, "\0", "k = 1\n")))
 }
 

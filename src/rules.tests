@@ -36,7 +36,7 @@ test "what somebody chose isn't churn" {
   expect churn_of("12", "12.0", "12.0", "14.0") is none
 }
 
-test "any other edit to the original is a conflict" {
+test "an original that has neither the seeded value nor the session's is a conflict" {
   expect standing(value("a"), value("b"), value("a")) == :clean
   expect standing(value("a"), value("b"), value("b")) == :present
   expect standing(value("a"), value("b"), value("c")) == :conflict

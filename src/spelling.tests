@@ -24,7 +24,7 @@ test "in JSON, a name has spellings too, and only equal strings are the same" {
   expect not is_only_layout("a.json", "\{\"a\": {before}}", "\{\"a\": {after}}")
 }
 
-test "nor are TOML's quotes, or the layout of its lists" {
+test "TOML's quotes and the layout of its lists aren't changes" {
   (mine, session) = ("a = 'x'\nb = [1,2]\nn = 1\n", "a = \"x\"\nb = [\n  1,\n  2,\n]\nn = 2\n")
   expect offered("a.toml", mine, session) == ["n: 1 -> 2"]
   expect merge_text("a.toml", mine, session) == mine.replace("n = 1", "n = 2")
@@ -49,7 +49,7 @@ test "in TOML, long strings and listed tables are spellings too" {
   expect not is_only_layout("a.toml", "a = {before}", "a = {after}")
 }
 
-test "nor YAML's, even if the original has been edited" {
+test "YAML's quotes and the layout of its lists aren't changes, even in an edited original" {
   seeded = "theme: \"dark\"\nkeys: [a, b]\nport: \"10\"\nsize: 10\n"
   session = "keys:\n- a\n- b\nport: 10\nsize: 12\ntheme: dark\n"
   mine = seeded.replace("dark", "light")
@@ -80,7 +80,7 @@ test "what looks like YAML's layout can be part of a value" {
   expect merge_text("a.yml", seeded, session)?.replace("a:\n", "a: \n") == session
 }
 
-test "so can the line break at the end of the file" {
+test "the line break at the end of a YAML file can be part of a value" {
   (seeded, session) = each(("a: |\n  b\n", "a: |\n  b"), ("a: >\n  b", "a: >\n  b\n"))
   expect not is_only_layout("a.yml", seeded, session)
   expect merge_text("a.yml", seeded, session) == session
@@ -125,7 +125,7 @@ test "it matters which of two groups with one name a setting is in" {
   expect is_only_layout("a.ini", "[s]\na=1\n[s]\nb=2\nc=3\n", "[s]\na = 1\n\n[s]\nc=3\nb=2\n")
 }
 
-test "other formats are still compared as they're written" {
+test "outside JSON, YAML and TOML, values are compared as they're written" {
   expect offered("a.ini", "a = 'x'\n", "a = \"x\"\n") == [`a: 'x' -> "x"`]
 }
 

@@ -11,7 +11,7 @@ test "an inline table that comes back under a header has one change" {
     == [`[font] normal.family: "Hack" -> "Iosevka"`]
 }
 
-test "so has a dotted name" {
+test "a dotted name that comes back under a header has one change" {
   mine = "font.size = 10\nfont.name = \"a\"\n"
   session = "[font]\nname = \"a\"\nsize = 12\n"
   expect merge_text("a.toml", mine, session) == mine.replace("10", "12")
@@ -59,7 +59,7 @@ test "an inline table with a pair to a line keeps its other lines" {
     == "t = \{\n  c = 3,\n  a = 1,  # one\n}\n"
 }
 
-test "it keeps its braces and its comments too, whichever pairs go" {
+test "an inline table keeps its braces and its comments, whichever pairs go" {
   mine = "t = \{\n  # why\n  a = 1,\n}\n"
   expect merge_text("a.toml", mine, "[t]\n") == "t = \{\n  # why\n}\n"
   expect merge_text("a.toml", mine, "[t]\nb = 2\nc = 3\n")

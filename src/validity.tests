@@ -14,7 +14,7 @@ test "JSON that's compared by lines can't take half of a change" {
   ]) fails :invalid_json
 }
 
-test "nor can TOML" {
+test "TOML that's compared by lines can't take half of a change" {
   seeded = "[[bin]]\nargs = [1]\n"
   session = "[[bin]]\nargs = [\n2]\n"
   expect merge_text("a.toml", seeded, session) == session
@@ -34,7 +34,7 @@ test "TOML takes no value that its reader may not know" {
   expect merge_text("a.toml", deep, deep + "[") fails :invalid_toml
 }
 
-test "nor is JSON replaced by what the program broke" {
+test "JSON isn't replaced by what the program broke" {
   expect merge_text(
     "a.json",
     "[1]",

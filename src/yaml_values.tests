@@ -23,7 +23,7 @@ test "a string has many spellings" {
   expect are_alike(["12px", `"12px"`])
 }
 
-test "so has a list" {
+test "a list has many spellings" {
   expect are_alike([
     "[a, [1, ~], \{b: c, d: [*e]}]",
     "[\n  'a',  # x\n  [1,~],\n  \{\"d\":[*e], b: c},\n]",
@@ -54,7 +54,7 @@ test "quotes matter around what might not be a string" {
   expect meaning(word) is not none and meaning(word) != meaning("'{word}'")
 }
 
-test "other differences of meaning are seen" {
+test "YAML values that differ in meaning aren't taken for spellings" {
   (before, after) = each(
     ("a b", "a  b"),
     ("[a, b]", "[b, a]"),

@@ -117,7 +117,7 @@ test "a file that's there already is the copy only if its bytes and mode are rig
   })
 }
 
-test "such a file stays if the merge then fails" with scenarios {
+test "a copy that was there already stays if the merge fails" with scenarios {
   with_machine(() => {
     try_paint("login")
     scenarios.write_file(copy_path, "load pens\n")

@@ -101,7 +101,7 @@ test "a file behind any linked folder is only removed by overwriting its conflic
   })
 }
 
-test "nor is it removed if the link is made while the question is open" with scenarios {
+test "a file isn't removed if its folder becomes a link while the question is open" with scenarios {
   with_machine(() => {
     scenarios.write_file("/ann/{nested}", "words\n")
     expect run_command("run -s .config -s a --session /s paint").exit_code == 0

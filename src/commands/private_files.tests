@@ -28,7 +28,7 @@ test "a file that couldn't be saved keeps its mode" with scenarios {
   })
 }
 
-test "whatever fails, others can never read that token" with scenarios {
+test "whatever fails, others can never read a token that the program hid" with scenarios {
   with_machine(() => {
     try_paint("login")
     simulate(() => _ = run_command("merge /s --all"))

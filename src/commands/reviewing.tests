@@ -47,7 +47,7 @@ test "input that was meant for the program accepts nothing" with scenarios {
   })
 }
 
-test "nor does anything that was typed before the first question" (keys: [Keystroke; 5])
+test "what was typed before the first question accepts nothing" (keys: [Keystroke; 5])
     with scenarios {
   with_machine(() => {
     process = start_command("run -s .config --session /s paint dark", has_terminal: true)
