@@ -1,6 +1,5 @@
 import ./changes
-import ./helpers { versions_of }
-import ./merge
+import ./helpers { merged_text, versions_of }
 
 // A | ends each line.
 fn versions_from(seeded: Str, session: Str, original: Str) -> changes.Versions {
@@ -12,8 +11,8 @@ fn versions_from(seeded: Str, session: Str, original: Str) -> changes.Versions {
 fn merged(path: Str, seeded: Str, session: Str, numbers: [Int], original: Str? = none) -> Text {
   versions = versions_from(seeded, session, original else seeded)
   accepted = changes.find(path, versions, 1).filter(item => numbers.has(item.number))
-  text = merge.merged(path, versions, accepted) catch e { return e.explanation() }
-  (text else panic("it stays")).utf8_lossy().replace("\n", "|")
+  text = merged_text(path, versions, accepted) catch e { return e.explanation() }
+  text.replace("\n", "|")
 }
 
 const stays = "part of a removed block would stay. Also name"

@@ -1,8 +1,7 @@
 // Draws files of blocks that look alike, which the user and the session both add to, remove from
 // and change. They're compared by lines, but the model knows each block by its name.
 import ./changes
-import ./helpers { versions_of }
-import ./merge
+import ./helpers { merged_text, versions_of }
 
 type Syntax = header | listed | braces
 
@@ -69,7 +68,7 @@ fn Blocks.check(self) {
     return
   }
 
-  text = (merge.merged("blocks", versions, items) else panic("it stays")).utf8_lossy()
+  text = merged_text("blocks", versions, items)
   blocks = @after([session, user])
   expect blocks.all(block => text.contains(block)) and text.size == blocks.join("").size
 }

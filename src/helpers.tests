@@ -2,6 +2,7 @@ import ./changes
 import ./document { Document, Key }
 import ./merge
 import ./report
+import ./rules { Item }
 
 pub fn key_text(key: Key) -> Text { key.map(name => name.utf8_lossy()).join("/") }
 
@@ -25,6 +26,11 @@ pub fn versions_of(seeded: Str?, session: Str?, original: Str?) -> changes.Versi
     session: contents(session),
     original: contents(original),
   }
+}
+
+// The original once these items are merged into it, for a merge that doesn't remove it.
+pub fn merged_text(path: Str, versions: changes.Versions, accepted: [Item]) -> Text {
+  (merge.merged(path, versions, accepted) else panic("the file isn't removed")).utf8_lossy()
 }
 
 // Merges the items with these keys, or else all of them, into an original that's as it was seeded

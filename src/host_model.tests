@@ -1,7 +1,7 @@
 // Draws files of hosts, which the user and the session both edit. Each value has its host's letter
 // after an underscore, so a merge is judged by its text alone: no host may have another's line.
 import ./changes { Versions }
-import ./helpers { versions_of }
+import ./helpers { merged_text, versions_of }
 import ./merge
 import ./rules { Item }
 
@@ -89,14 +89,16 @@ fn Hosts.text(self, side: Side, mark: Int, letters: Str) -> Text {
   text
 }
 
+fn Hosts.mine(self) -> Text { @text(@user, 2, "xyz") }
+
 fn Hosts.versions(self) -> Versions {
-  versions_of(@text(Side {}, 0, ""), @text(@session, 1, "pqr"), @text(@user, 2, "xyz"))
+  versions_of(@text(Side {}, 0, ""), @text(@session, 1, "pqr"), @mine())
 }
 
 // Returns false if the merge is refused.
 fn Hosts.merges(self, accepted: [Item]) -> Bool {
-  merged = merge.merged(@style.syntax.path, @versions(), accepted) catch _ { return false }
-  expect @style.has_whole_hosts((merged else panic("it stays")).utf8_lossy())
+  merged = merged_text(@style.syntax.path, @versions(), accepted) catch _ { return false }
+  expect @style.has_whole_hosts(merged)
   true
 }
 
@@ -163,13 +165,14 @@ test "no merge after we've both made changes mixes hosts, even if I overwrite" (
 test "no second merge gives another's line to a host that was there" (files: [Hosts; 8]) {
   for hosts in files {
     path = hosts.style.syntax.path
-    var versions = hosts.versions()
+    var text = hosts.mine()
     for _ in 0..2 {
+      versions = Versions { ..hosts.versions(), original: helpers.contents(text) }
       items = changes.find(path, versions, 1).filter(item => item.standing is :clean)
-      versions.original = merge.merged(path, versions, items) catch _ { break }
+      text = merged_text(path, versions, items) catch _ { break }
     }
 
-    for host in hosts.style.parts_of((versions.original else panic("it stays")).utf8_lossy())[1..] {
+    for host in hosts.style.parts_of(text)[1..] {
       expect hosts.style.is_whole(host) or ["_p", "_q", "_r"].any(letter => host.contains(letter))
     }
   }

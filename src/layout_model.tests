@@ -1,8 +1,7 @@
 // Draws the layout of JSON's objects and TOML's inline tables. No layout may have a merge refused,
 // and the model says by itself which lines have to stay.
 import ./changes
-import ./helpers { versions_of }
-import ./merge
+import ./helpers { merged_text, versions_of }
 
 // What comes between two parts of a table.
 type Gap = space | line | comment | block_comment
@@ -47,7 +46,7 @@ fn Layout.check(self) {
   })
 
   expect accepted.size == taken.size
-  text = (merge.merged(path, versions, accepted) else panic("it stays")).utf8_lossy()
+  text = merged_text(path, versions, accepted)
   removes = taken.any(at => @members[at].session is none)
   adds = taken.any(at => @members[at].seeded is none)
   for line in seeded.lines() {

@@ -1,7 +1,7 @@
 // Tests whole merges against a plain model, in every format. The model has six settings, which each
 // version either lacks or gives one of three values. It writes its own text, and expects text back.
 import ./changes
-import ./helpers { versions_of }
+import ./helpers { merged_text, versions_of }
 import ./merge
 
 type Choice = Int where 0 <= it <= 2
@@ -102,7 +102,7 @@ test "a merge takes the accepted settings, and leaves every other line" (
     settings[index_of(item.name)].is_accepted and item.standing is not :present
   })
 
-  text = (merge.merged(syntax.path, versions, accepted) else panic("it stays")).utf8_lossy()
+  text = merged_text(syntax.path, versions, accepted)
   for index, setting in settings {
     expected = if setting.is_merged() { setting.session } else { setting.original() }
     expect values_in(text, index) == if expected is some(value) { [Int(value)] } else { [] }
@@ -177,7 +177,7 @@ fn merged_in_two_goes(seeded: Str, session: Str, picks: [Bool]) -> Text {
   first = changes.find("script", versions, 0).filter(item => picks.get(item.number) == true)
   partly = versions_of(seeded, session, merge.merged("script", versions, first)?.utf8_lossy())
   rest = changes.find("script", partly, 0).filter(item => item.standing is :clean)
-  (merge.merged("script", partly, rest) else panic("it stays")).utf8_lossy()
+  merged_text("script", partly, rest)
 }
 
 test "merging a script in two goes gives the session's, with no line twice" (

@@ -1,7 +1,7 @@
 // Draws files that pass for INI or `name value`, but whose order and # lines can matter. The model
 // runs each as a shell would, to see what it sets.
 import ./changes
-import ./helpers { merge_text, versions_of }
+import ./helpers { merged_text, versions_of }
 
 table Style | path: Str  | prefix: Str | separator: Str {
   profile   | ".profile" | "export "   | "="
@@ -95,11 +95,12 @@ fn Trial.check(self) {
   }
 
   (before, after) = (seeded.text(style), session.text(style))
-  items = changes.find(style.path, versions_of(before, after, before), 1)
+  versions = versions_of(before, after, before)
+  items = changes.find(style.path, versions, 1)
 
   // What `merge --all` takes has to do what the session's file did.
   merged = if items.all(item => item.churn is none) {
-    merge_text(style.path, before, after) else panic("it stays")
+    merged_text(style.path, versions, items)
   } else {
     before
   }

@@ -1,8 +1,7 @@
 // Tests TOML merges against a plain model, in which every version of the file chooses its own form
 // for each table. The model writes and reads the text by itself.
 import ./changes
-import ./helpers { versions_of }
-import ./merge
+import ./helpers { merged_text, versions_of }
 import ./report
 
 type Choice = Int where 0 <= it <= 1
@@ -120,7 +119,7 @@ test "a setting is the same in every form of its table" (
 
   taken = changed.filter(at => picks[at] and original.values[at] != session.values[at])
   accepted = items.filter(item => taken.has(index_of(report.describe(item))))
-  text = (merge.merged("a.toml", versions, accepted) else panic("it stays")).utf8_lossy()
+  text = merged_text("a.toml", versions, accepted)
   (before, after) = (read(mine), read(text))
   expect after.values == Map.of_pairs(all.filter_map(at => {
     value = try if taken.has(at) { session.values[at] } else { original.values[at] }

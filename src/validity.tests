@@ -1,7 +1,6 @@
 import json
 import ./changes
-import ./helpers { merge_text, versions_of }
-import ./merge
+import ./helpers { merge_text, merged_text, versions_of }
 
 test "JSON that's compared by lines can't take half of a change" {
   // The repeated name has it compared by lines.
@@ -86,7 +85,7 @@ test "whichever items are accepted, JSON stays JSON" (
     item.standing is :clean | :conflict and picks.get(item.number) != false
   })
 
-  text = merge.merged("a.json", versions, accepted) catch e {
+  text = merged_text("a.json", versions, accepted) catch e {
     expect e is :invalid_json | :partly_removed(_) | :partly_added(_) | :partly_restored
 
     // A refusal has to have a cause.
@@ -95,7 +94,7 @@ test "whichever items are accepted, JSON stays JSON" (
   }
 
   options = json.Options { allow_duplicates: true }
-  expect json.parse_with(text else panic("it stays"), options) succeeds
+  expect json.parse_with(text, options) succeeds
 }
 
 test "strict JSON takes a value without its comments and trailing commas" {
