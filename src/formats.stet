@@ -1,19 +1,25 @@
 // Chooses how a file is compared, and reads its versions that way.
-import ./blocks { Layout }
 import ./document { Document }
 import ./ini
 import ./ini_lookalikes
 import ./jsonc
 import ./names
-import ./plain_lines
+import ./by_lines/plain_lines
 import ./text_lines { Cr }
 import ./toml
 import ./yaml
+import ./by_lines/shapes
 
 // A file's bytes, or none if there's no such file.
 pub type Contents = List<u8>?
 
-pub type Format = json | json_list | yaml | toml | ini(ini.Dialect, ini.Hash) | lines(Cr, Layout)
+pub type Format =
+  | json
+  | json_list
+  | yaml
+  | toml
+  | ini(ini.Dialect, ini.Hash)
+  | lines(Cr, shapes.Layout)
 
 pub fn Format.cr(self) -> Cr {
   if self is :lines(cr, _) { cr } else { :ending }
@@ -94,7 +100,7 @@ pub fn choose(path: Str, seeded: Contents, session: Contents) -> Format? {
 }
 
 fn has_ssh_header(text: [u8]) -> Bool {
-  text_lines.split(text).any(line => blocks.is_ssh_header(line.whole.of(text)))
+  text_lines.split(text).any(line => shapes.is_ssh_header(line.whole.of(text)))
 }
 
 fn cr_in(seeded: Contents, session: Contents) -> Cr {

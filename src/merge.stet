@@ -1,6 +1,5 @@
 // Works out an original's new contents, once some of the changes to it have been accepted.
-import ./block_changes
-import ./blocks { is_blank }
+import ./by_lines/block_changes
 import ./changes { Versions }
 import ./document { Document, Key, top }
 import ./formats { Contents, Format }
@@ -8,7 +7,7 @@ import ./json_edits
 import ./jsonc
 import ./kept_lines
 import ./line_edits
-import ./plain_lines
+import ./by_lines/plain_lines
 import ./reach
 import ./rules { Item, Standing, Value }
 import ./selection { Selection }
@@ -18,6 +17,7 @@ import ./toml
 import ./toml_edits
 import ./validity
 import ./yaml
+import ./by_lines/shapes
 
 pub type Refusal =
   | outdated
@@ -231,7 +231,7 @@ fn split_block(
 // The cells of a block that the user removed, in which the session has lines to put back.
 fn restorable(part: Span, selection: Selection) -> List<Key> {
   selection.session.entry(top).members[part.from..part.end].filter(key => {
-    not is_blank(selection.session.value(key) else [])
+    not shapes.is_blank(selection.session.value(key) else [])
       and selection.original.value(key) != selection.session.value(key)
   })
 }
@@ -242,7 +242,7 @@ fn pending_numbers(offered: [Item], accepted: [Item]) -> Map<Key, Int> {
   at = offered.find_where(item => item.key == accepted[0].key) else panic("it's still offered")
   pending = offered.filter(item => {
     item.standing is not :present
-      and [item.seeded, item.session].any(lines => not is_blank(lines else []))
+      and [item.seeded, item.session].any(lines => not shapes.is_blank(lines else []))
   })
 
   Map.of(pending, item => (copy item.key, accepted[0].number - at + item.number))

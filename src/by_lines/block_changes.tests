@@ -1,5 +1,5 @@
-import ./changes
-import ./helpers { merged_text, versions_of }
+import ../changes
+import ../helpers { merged_text, versions_of }
 
 // A | ends each line.
 fn versions_from(seeded: Str, session: Str, original: Str) -> changes.Versions {

@@ -1,28 +1,7 @@
 // Guesses where the blocks of a text begin, when we don't know its syntax. A diff doesn't care, and
 // among blocks that look alike it takes a line of one for the same line of another.
-import ./splice { Span }
-import ./text_lines { blank }
-
-// What shows where a file's blocks begin.
-pub type Layout =
-  | guessed  // headers in brackets, and indentation
-  | ssh      // Host and Match lines, whatever is indented
-
-const after_keyword = ascii_set(" \t=")
-
-pub fn is_ssh_header(line: [u8]) -> Bool {
-  content = line.trim()
-  keyword = content[..content.find_in(after_keyword) else content.size]
-  keyword.equals_no_case_ascii("host") or keyword.equals_no_case_ascii("match")
-}
-
-// An ssh file is read as if just its hosts' lines were indented.
-pub fn Layout.indent_of(self, line: [u8]) -> Size {
-  match self {
-    :guessed => line.skip(0, blank)
-    :ssh => if is_ssh_header(line) or line.starts_with("#") { 0 } else { 1 }
-  }
-}
+import ../splice { Span }
+import ./shapes { Layout, depth_of, is_blank }
 
 // The place above a line, or the end of the text. The larger the part that begins there, the lower
 // its `depth`.
@@ -33,34 +12,17 @@ pub type Outline { cuts: List<Cut> }
 
 pub fn Outline.new(lines: [List<u8>], layout: Layout) -> Outline {
   outermost =
-    lines.filter(line => not is_blank(line)).map(line => layout.depth_of(line)).min() else 0
+    lines.filter(line => not is_blank(line)).map(line => depth_of(line, layout)).min() else 0
   var cuts = List.filled(lines.size + 1, Cut { depth: outermost, is_spaced: true })
   for at in reverse 1..lines.size {
     cuts[at] = if is_blank(lines[at]) {
       cuts[at + 1]
     } else {
-      Cut { depth: layout.depth_of(lines[at]), is_spaced: is_blank(lines[at - 1]) }
+      Cut { depth: depth_of(lines[at], layout), is_spaced: is_blank(lines[at - 1]) }
     }
   }
 
   Outline { cuts }
-}
-
-pub fn is_blank(line: [u8]) -> Bool { line.trim().is_empty() }
-
-// Among lines with one indentation, a document or a [[table]] comes first, and then a [section].
-fn Layout.depth_of(self, line: [u8]) -> Size {
-  content = line.trim()
-  is_header = content.starts_with("[") and not content.contains("[ ")
-  rank = if content == "---".bytes or (is_header and content.starts_with("[[")) {
-    0
-  } else if is_header {
-    1
-  } else {
-    2
-  }
-
-  3 * @indent_of(line) + rank
 }
 
 // The lower this is, the more these lines look like whole blocks.

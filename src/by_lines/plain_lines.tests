@@ -1,4 +1,4 @@
-import ./helpers { key_text }
+import ../helpers { key_text }
 
 fn changes(seeded: Str, text: Str) -> List<Text> {
   after = parse(text, seeded, :ending, :guessed)

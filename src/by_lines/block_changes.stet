@@ -1,8 +1,9 @@
 // Finds the blocks that a version of a file has removed or added. A diff goes line by line, but the
 // lines of such a block would join another if they were merged apart.
-import ./block_ends { is_comment, shape_of }
-import ./blocks { Layout, is_blank }
-import ./splice { Span }
+import ./block_ends
+import ./outline
+import ./shapes { Layout, are_blank, is_blank, is_comment, shape_of }
+import ../splice { Span }
 
 // A version's lines, lined up with the seeded ones. Those and the gaps around them take turns, as
 // *cells*. `bounds` has the index of the line at which each cell begins, and then the number of
@@ -14,8 +15,6 @@ fn Version.cell(self, cell: Size) -> [List<u8>] { @lines[@bounds[cell]..@bounds[
 fn Version.cell_of(self, line: Size) -> Size { @bounds.partition_point(bound => bound <= line) - 1 }
 
 fn seeded_cell(seeded: [List<u8>], cell: Size) -> [List<u8>] { seeded[cell / 2..(cell + 1) / 2] }
-
-fn are_blank(lines: [List<u8>]) -> Bool { lines.all(line => is_blank(line)) }
 
 // What another version has made of a line. A diff pairs lines that have nothing in common, so one
 // is also `lost` if it's paired with a line of another shape.
@@ -45,7 +44,7 @@ fn Loss.goes_whole(self) -> Bool { not @is_rewritten and not @is_one_line() }
 // its name, a diff can take the lines of one for the other's, so there it goes by the first line.
 fn losses(lines: [List<u8>], fates: [Fate], layout: Layout) -> List<Loss> {
   ends = block_ends.of(lines, layout)
-  unique = blocks.unique_lines(lines)
+  unique = outline.unique_lines(lines)
   is_name_left = List.filled_by(lines.size, at => fates[at] is :kept and unique.has(lines[at]))
   var found = List<Loss>(), open = List<Size>(), done: Size = 0
   for at, fate in fates {

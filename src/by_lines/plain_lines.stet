@@ -3,10 +3,11 @@
 // there.
 import diff
 import ./block_changes { Version }
-import ./blocks { Layout, Outline, unique_lines }
-import ./document { Document, Entry, key_below, top }
-import ./splice { Span }
-import ./text_lines { Cr }
+import ./outline { Outline, unique_lines }
+import ../document { Document, Entry, key_below, top }
+import ../splice { Span }
+import ../text_lines { Cr }
+import ./shapes
 
 // The lines at `removed` in the seeded version gave way to those at `added`.
 data Hunk { removed: Span, added: Span }
@@ -24,7 +25,13 @@ type Bounds = List<Size>
 data Reading { bounds: Bounds, doubtful: Set<Size> = Set(), between_blocks: Set<Size> = Set() }
 
 // For an original, pass the `session` too, since some of its changes may have been merged already.
-pub fn parse(text: [u8], seeded: [u8], cr: Cr, layout: Layout, session: [u8]? = none) -> Document {
+pub fn parse(
+  text: [u8],
+  seeded: [u8],
+  cr: Cr,
+  layout: shapes.Layout,
+  session: [u8]? = none,
+) -> Document {
   (before, after) = (contents(seeded, cr), contents(text, cr))
   Reading { bounds, doubtful, between_blocks } = if session is some(other) {
     read_original(before, contents(other, cr), after, layout)
@@ -83,7 +90,7 @@ fn read_original(
   seeded: [List<u8>],
   session: [List<u8>],
   text: [List<u8>],
-  layout: Layout,
+  layout: shapes.Layout,
 ) -> Reading {
   edits = hunks(seeded, text, layout)
   ours = bounds_of(seeded, text, edits)
@@ -129,7 +136,7 @@ fn unsure_parts(
   before: [List<u8>],
   version: Version,
   changes: [Hunk],
-  layout: Layout,
+  layout: shapes.Layout,
 ) -> List<Span> {
   after = version.lines
   (earlier, later) = (Outline(before, layout), Outline(after, layout))
@@ -251,7 +258,7 @@ fn fates_of(before: [List<u8>], after: [List<u8>], changes: [Hunk]) -> List<Fate
   fates + List.filled_by(before.size - fates.size, offset => Fate { at: next + offset })
 }
 
-fn hunks(before: [List<u8>], after: [List<u8>], layout: Layout) -> List<Hunk> {
+fn hunks(before: [List<u8>], after: [List<u8>], layout: shapes.Layout) -> List<Hunk> {
   var found = List<Hunk>(), from = (0, 0)
   kept = diff.items(before, after).filter_map(change => {
     if change is :same(i, j) { (i, j) } else { none }

@@ -1,7 +1,7 @@
 // Draws files of blocks that look alike, which the user and the session both add to, remove from
 // and change. They're compared by lines, but the model knows each block by its name.
-import ./changes
-import ./helpers { merged_text, versions_of }
+import ../changes
+import ../helpers { merged_text, versions_of }
 
 type Syntax = header | listed | braces
 

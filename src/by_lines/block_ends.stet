@@ -1,64 +1,6 @@
 // Guesses which lines make up each block of a text. A block is a header with its lines, or a line
 // with those indented under it and any that closes it. README.md has the limits of the guess.
-import ./blocks { Layout }
-
-pub type Role =
-  | aside  // a blank line or an unindented comment, which neither begins nor ends a block
-  | plain
-  | closer
-  | section   // [name], or ssh's Host
-  | listed    // [[name]], which also holds [name.part]
-  | document  // ---
-
-pub fn Role.is_header(self) -> Bool { self is :section | :listed | :document }
-
-// What a line looks like, whatever its words are.
-pub data Shape { indent: Size, role: Role }
-
-pub fn is_comment(line: [u8]) -> Bool { line.trim().first() is some('#' | ';') }
-
-pub fn shape_of(line: [u8], layout: Layout) -> Shape {
-  content = line.trim()
-  role: Role = if content.is_empty() or line[0] is '#' | ';' {
-    :aside
-  } else if layout is :ssh {
-    if blocks.is_ssh_header(line) { :section } else { :plain }
-  } else if content == "---".bytes {
-    :document
-  } else if header_name(content) is not none {
-    if content.starts_with("[[") { :listed } else { :section }
-  } else if is_closer(content) {
-    :closer
-  } else {
-    :plain
-  }
-
-  Shape { indent: layout.indent_of(line), role }
-}
-
-const around_name = ascii_set("[] \t")
-
-// A shell's test, such as `[ -f a ]`, is no header.
-fn header_name(content: [u8]) -> [u8]? {
-  if not content.starts_with("[") { return none }
-
-  (bracketed, some(rest)) = content.cut_last(']') else return none
-  name = bracketed.trim_chars(around_name)
-  is_test = bracketed.contains("[ ") and name.has(' ')
-  if name.is_empty() or is_test or not (rest.is_empty() or is_comment(rest)) { return none }
-
-  name
-}
-
-const after_word = ascii_set(",;)")
-
-fn is_closer(content: [u8]) -> Bool {
-  if content[0] is '}' | ']' | ')' or content.starts_with("</") { return true }
-
-  word = content.trim_chars(after_word).lower_ascii()
-  (word.starts_with("end") and word.all(byte => byte.is_letter()))
-    or ["fi", "done", "esac", "augroup end"].any(known => word == known.bytes)
-}
+import ./shapes { Layout, Role, header_name, shape_of }
 
 // For each line, the index of the line after the block that it begins, which may be just itself.
 pub fn of(lines: [List<u8>], layout: Layout) -> List<Size> {
