@@ -8,18 +8,12 @@ import ./by_lines/plain_lines
 import ./text_lines { Cr }
 import ./toml
 import ./yaml
-import ./by_lines/shapes
+import ./by_lines/shapes { Layout }
 
 // A file's bytes, or none if there's no such file.
 pub type Contents = List<u8>?
 
-pub type Format =
-  | json
-  | json_list
-  | yaml
-  | toml
-  | ini(ini.Dialect, ini.Hash)
-  | lines(Cr, shapes.Layout)
+pub type Format = json | json_list | yaml | toml | ini(ini.Dialect, ini.Hash) | lines(Cr, Layout)
 
 pub fn Format.cr(self) -> Cr {
   if self is :lines(cr, _) { cr } else { :ending }

@@ -1,7 +1,5 @@
-import ./shapes
-
 // The first and the last line of each block that has several, counted from 1. A | parts the lines.
-fn blocks_in(text: Str, layout: shapes.Layout = :guessed) -> Text {
+fn blocks_in(text: Str, layout: Layout = :guessed) -> Text {
   ends = of(text.split('|').map(line => copy line.bytes), layout)
   var found = List<Text>()
   for at, end in ends {
@@ -33,7 +31,7 @@ test "in ssh, only Host and Match begin a block" {
   expect blocks_in("a| b|  host x|c| d|end|Match=y|  HostName z", :ssh) == "3-6 7-8"
 }
 
-test "blocks nest" (picks: List<u8>, layout: shapes.Layout) {
+test "blocks nest" (picks: List<u8>, layout: Layout) {
   parts = ["", "# c", "a", " a", "  a", "}", " }", "[a]", " [a]", "[[a]]", "[a.b]", "---", "Host a"]
   ends = of(picks.map(pick => copy parts[Int(pick) % parts.size].bytes), layout)
   for at, end in ends { expect end > at and ends[at..end].all(inner => inner <= end) }

@@ -7,10 +7,8 @@ import ./outline { Outline, unique_lines }
 import ../document { Document, Entry, key_below, top }
 import ../splice { Span }
 import ../text_lines { Cr }
-import ./shapes
-
-// The lines at `removed` in the seeded version gave way to those at `added`.
-data Hunk { removed: Span, added: Span }
+import ./line_diff { Hunk, hunks }
+import ./shapes { Layout }
 
 // What became of one seeded line. `at` is its index in the new text, or that of the next line if
 // it's gone.
@@ -25,13 +23,7 @@ type Bounds = List<Size>
 data Reading { bounds: Bounds, doubtful: Set<Size> = Set(), between_blocks: Set<Size> = Set() }
 
 // For an original, pass the `session` too, since some of its changes may have been merged already.
-pub fn parse(
-  text: [u8],
-  seeded: [u8],
-  cr: Cr,
-  layout: shapes.Layout,
-  session: [u8]? = none,
-) -> Document {
+pub fn parse(text: [u8], seeded: [u8], cr: Cr, layout: Layout, session: [u8]? = none) -> Document {
   (before, after) = (contents(seeded, cr), contents(text, cr))
   Reading { bounds, doubtful, between_blocks } = if session is some(other) {
     read_original(before, contents(other, cr), after, layout)
@@ -90,7 +82,7 @@ fn read_original(
   seeded: [List<u8>],
   session: [List<u8>],
   text: [List<u8>],
-  layout: shapes.Layout,
+  layout: Layout,
 ) -> Reading {
   edits = hunks(seeded, text, layout)
   ours = bounds_of(seeded, text, edits)
@@ -136,7 +128,7 @@ fn unsure_parts(
   before: [List<u8>],
   version: Version,
   changes: [Hunk],
-  layout: shapes.Layout,
+  layout: Layout,
 ) -> List<Span> {
   after = version.lines
   (earlier, later) = (Outline(before, layout), Outline(after, layout))
@@ -256,117 +248,4 @@ fn fates_of(before: [List<u8>], after: [List<u8>], changes: [Hunk]) -> List<Fate
   }
 
   fates + List.filled_by(before.size - fates.size, offset => Fate { at: next + offset })
-}
-
-fn hunks(before: [List<u8>], after: [List<u8>], layout: shapes.Layout) -> List<Hunk> {
-  var found = List<Hunk>(), from = (0, 0)
-  kept = diff.items(before, after).filter_map(change => {
-    if change is :same(i, j) { (i, j) } else { none }
-  })
-
-  for (i, j) in kept + [(before.size, after.size)] {
-    if (i, j) != from {
-      found.push(Hunk {
-        removed: Span { from: from.0, end: i },
-        added: Span { from: from.1, end: j },
-      })
-    }
-
-    from = (i + 1, j + 1)
-  }
-
-  // A block among repeated lines, such as blank ones, can be found in several places. Taking the
-  // last of the best each time gives it the same key in every version.
-  var limit = before.size
-  for edit hunk in reverse found {
-    hunk = hunk.slid_down(limit, before, after)
-    limit = hunk.removed.from
-  }
-
-  outlines = (Outline(before, layout), Outline(after, layout))
-  var placed = List<Hunk>()
-  for at, lowest in found {
-    hunk = lowest.tidiest(end_of(placed), before, after, outlines)
-
-    // A diff can split one removed or added block in two, at a line that its neighbor has too.
-    if placed.last() is some(above) and above.joined(hunk, before, after) is some(both) {
-      whole = both.slid_down(found.get(at + 1)?.removed.from else before.size, before, after)
-        .tidiest(end_of(placed[..placed.size - 1]), before, after, outlines)
-      if whole.raggedness(outlines) < min(above.raggedness(outlines), hunk.raggedness(outlines)) {
-        placed[placed.size - 1] = whole
-        continue
-      }
-    }
-
-    placed.push(hunk)
-  }
-
-  placed
-}
-
-fn end_of(changes: [Hunk]) -> Size { changes.last()?.removed.end else 0 }
-
-fn Hunk.slid_down(self, limit: Size, before: [List<u8>], after: [List<u8>]) -> Hunk {
-  var later = self
-  while later.removed.end < limit and later.can_slide(before, after) { later = later.moved(1) }
-  later
-}
-
-// The same change, here or as far up as `floor`, where it looks most like whole blocks.
-fn Hunk.tidiest(
-  self,
-  floor: Size,
-  before: [List<u8>],
-  after: [List<u8>],
-  outlines: (Outline, Outline),
-) -> Hunk {
-  var best = self, earlier = self
-  while earlier.removed.from > floor and earlier.moved(-1).can_slide(before, after) {
-    earlier = earlier.moved(-1)
-    if earlier.raggedness(outlines) < best.raggedness(outlines) { best = earlier }
-  }
-
-  best
-}
-
-// Makes one hunk of two that only remove lines, or only add them, if they can slide together.
-fn Hunk.joined(self, next: Hunk, before: [List<u8>], after: [List<u8>]) -> Hunk? {
-  if not ((@added.is_empty() and next.added.is_empty())
-      or (@removed.is_empty() and next.removed.is_empty())) {
-    return none
-  }
-
-  var first = copy self, second = copy next
-  while first.removed.end < second.removed.from {
-    if first.can_slide(before, after) {
-      first = first.moved(1)
-    } else {
-      second = second.moved(-1)
-      if not second.can_slide(before, after) { return none }
-    }
-  }
-
-  Hunk {
-    removed: Span { from: first.removed.from, end: second.removed.end },
-    added: Span { from: first.added.from, end: second.added.end },
-  }
-}
-
-// Whether it's the same change a line further on.
-fn Hunk.can_slide(self, before: [List<u8>], after: [List<u8>]) -> Bool {
-  if @removed.is_empty() { return after[@added.from] == after[@added.end] }
-
-  @added.is_empty() and before[@removed.from] == before[@removed.end]
-}
-
-fn Hunk.moved(self, lines: Int) -> Hunk {
-  Hunk {
-    removed: Span { from: @removed.from + lines, end: @removed.end + lines },
-    added: Span { from: @added.from + lines, end: @added.end + lines },
-  }
-}
-
-fn Hunk.raggedness(self, outlines: (Outline, Outline)) -> Int {
-  (before, after) = outlines
-  if @removed.is_empty() { after.raggedness(@added) } else { before.raggedness(@removed) }
 }
