@@ -1,4 +1,5 @@
 // A file's settings, and where each one is written. Each format has a reader that makes one.
+import ./by_lines/cells { Version }
 import ./meanings
 import ./rules { Value }
 import ./splice { Span }
@@ -47,6 +48,9 @@ fn Entry.own_meaning(self) -> Value { @meaning else @value }
 pub type Document {
   pub readonly text: List<u8>,
   pub readonly entries: Map<Key, Entry>,
+
+  // If it was read by lines, the cells that its entries were made from.
+  pub lined_up: Version? = none,
 
   // For a name that's repeated, the names of the members that it has each time after the first.
   repeats: Map<Key, List<List<List<u8>>>> = Map(),

@@ -7,6 +7,7 @@ import ./json_edits
 import ./jsonc
 import ./kept_lines
 import ./line_edits
+import ./by_lines/cells { Cells, Version }
 import ./by_lines/plain_lines
 import ./reach
 import ./rules { Item, Standing, Value }
@@ -207,8 +208,9 @@ fn split_block(
   accepted: [Item],
 ) -> Refusal? {
   :lines(cr, layout) = format else return none
-  seeded = plain_lines.contents(versions.seeded else [], cr)
-  session = plain_lines.version_of(selection.session)
+  seeded = Version.seeded(plain_lines.lines_of(versions.seeded else [], cr))
+  session = selection.session.lined_up else panic("it was read by lines")
+  original = selection.original.lined_up else panic("it was read by lines")
   numbers = pending_numbers(offered, accepted)
   removed = left_out(block_changes.removed(seeded, session, layout), selection, numbers)
   if not removed.is_empty() { return :partly_removed(removed) }
@@ -216,11 +218,12 @@ fn split_block(
   added = left_out(block_changes.added(seeded, session, layout), selection, numbers)
   if not added.is_empty() { return :partly_added(added) }
 
-  lost = block_changes.removed(seeded, plain_lines.version_of(selection.original), layout)
+  lost = block_changes.removed(seeded, original, layout)
   for part in lost {
     keys = restorable(part, selection)
     count = keys.count(key => selection.accepted.has(key))
-    if count > 0 and (count < keys.size or session.is_headless(part, seeded, layout)) {
+    if count > 0
+        and (count < keys.size or block_changes.is_headless(seeded, session, part, layout)) {
       return :partly_restored
     }
   }
@@ -229,8 +232,8 @@ fn split_block(
 }
 
 // The cells of a block that the user removed, in which the session has lines to put back.
-fn restorable(part: Span, selection: Selection) -> List<Key> {
-  selection.session.entry(top).members[part.from..part.end].filter(key => {
+fn restorable(part: Cells, selection: Selection) -> List<Key> {
+  part.map(cell => plain_lines.key_of(cell)).filter(key => {
     not shapes.is_blank(selection.session.value(key) else [])
       and selection.original.value(key) != selection.session.value(key)
   })
@@ -249,10 +252,9 @@ fn pending_numbers(offered: [Item], accepted: [Item]) -> Map<Key, Int> {
 }
 
 // The items that weren't accepted, from each of these runs of cells in which some were.
-fn left_out(parts: [Span], selection: Selection, numbers: Map<Key, Int>) -> List<Int> {
-  cells = selection.session.entry(top).members
+fn left_out(parts: [Cells], selection: Selection, numbers: Map<Key, Int>) -> List<Int> {
   parts.flat_map(part => {
-    keys = cells[part.from..part.end].filter(key => numbers.has(key))
+    keys = part.map(cell => plain_lines.key_of(cell)).filter(key => numbers.has(key))
     if not keys.any(key => selection.accepted.has(key)) { return [] }
 
     keys.filter(key => not selection.accepted.has(key)).filter_map(key => numbers.get(key))

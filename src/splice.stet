@@ -5,6 +5,8 @@ pub data Span { from: Size, end: Size } where from <= end
 
 pub fn Span.at(position: Size) -> Span { Span { from: position, end: position } }
 
+pub fn Span.one(position: Size) -> Span { Span { from: position, end: position + 1 } }
+
 pub fn Span.of(self, text: [u8]) -> [u8] { text[@from..@end] }
 
 pub fn Span.is_empty(self) -> Bool { @from == @end }

@@ -1,20 +1,10 @@
 // Finds the blocks that a version of a file has removed or added. A diff goes line by line, but the
 // lines of such a block would join another if they were merged apart.
 import ./block_ends
+import ./cells { Cell, Cells, Version }
 import ./outline
 import ./shapes { Layout, are_blank, is_blank, is_comment, shape_of }
 import ../splice { Span }
-
-// A version's lines, lined up with the seeded ones. Those and the gaps around them take turns, as
-// *cells*. `bounds` has the index of the line at which each cell begins, and then the number of
-// lines.
-pub data Version { lines: List<List<u8>>, bounds: List<Size> }
-
-fn Version.cell(self, cell: Size) -> [List<u8>] { @lines[@bounds[cell]..@bounds[cell + 1]] }
-
-fn Version.cell_of(self, line: Size) -> Size { @bounds.partition_point(bound => bound <= line) - 1 }
-
-fn seeded_cell(seeded: [List<u8>], cell: Size) -> [List<u8>] { seeded[cell / 2..(cell + 1) / 2] }
 
 // What another version has made of a line. A diff pairs lines that have nothing in common, so one
 // is also `lost` if it's paired with a line of another shape.
@@ -77,95 +67,88 @@ fn losses(lines: [List<u8>], fates: [Fate], layout: Layout) -> List<Loss> {
   found
 }
 
-fn removals(seeded: [List<u8>], version: Version, layout: Layout) -> List<Loss> {
-  fates = List.filled_by(seeded.size, at => fate_of(seeded[at], version.cell(2 * at + 1), layout))
-  losses(seeded, fates, layout)
+fn removals(seeded: Version, version: Version, layout: Layout) -> List<Loss> {
+  fates = List.filled_by(seeded.lines.size, at => {
+    fate_of(seeded.lines[at], version.at(Cell.of_line(at)), layout)
+  })
+
+  losses(seeded.lines, fates, layout)
 }
 
-// The cells of these seeded lines, and the gaps between them.
-fn cells_of(lines: Span) -> Span { Span { from: 2 * lines.from + 1, end: 2 * lines.end } }
-
 // The cells of each block of several lines that a version has removed.
-pub fn removed(seeded: [List<u8>], version: Version, layout: Layout) -> List<Span> {
+pub fn removed(seeded: Version, version: Version, layout: Layout) -> List<Cells> {
   found = removals(seeded, version, layout).filter(loss => loss.goes_whole())
-  joined(found.map(loss => cells_of(loss.lines)))
+  joined(found.map(loss => Cells.of_lines(loss.lines)))
 }
 
 // The seeded lines that a diff has paired with another block's: those of two blocks that a version
 // seems to have made into one, and those that it has replaced with a new block.
-pub fn mixed_up(seeded: [List<u8>], version: Version, layout: Layout) -> List<Span> {
-  replaced =
-    added(seeded, version, layout).map(cells => Span { from: cells.from / 2, end: cells.end / 2 })
+pub fn mixed_up(seeded: Version, version: Version, layout: Layout) -> List<Span> {
+  replaced = added(seeded, version, layout).map(cells => seeded.span(cells))
   removals(seeded, version, layout).filter(loss => loss.is_joined).map(loss => loss.lines)
     + replaced.filter(lines => not lines.is_empty())
 }
 
 // The cells of each block that a version has added. That's usually one gap, but a diff can pair a
 // line of it with one that was there.
-pub fn added(seeded: [List<u8>], version: Version, layout: Layout) -> List<Span> {
+pub fn added(seeded: Version, version: Version, layout: Layout) -> List<Cells> {
   fates = List.filled_by(version.lines.size, at => {
-    fate_of(version.lines[at], seeded_cell(seeded, version.cell_of(at)), layout)
+    fate_of(version.lines[at], seeded.at(version.cell_of(at)), layout)
   })
 
   found = losses(version.lines, fates, layout).filter(loss => loss.goes_whole())
-  joined(found.map(loss => Span {
+  joined(found.map(loss => Cells {
     from: version.cell_of(loss.lines.from),
-    end: version.cell_of(loss.lines.end - 1) + 1,
+    end: version.cell_of(loss.lines.end - 1).next(),
   }))
 }
 
 // The cells of each block that one side removed, if the other added a line inside it or at its end.
 // The blank lines and the comments that went with it are among them.
-pub fn contested(
-  seeded: [List<u8>],
-  remover: Version,
-  adder: Version,
-  layout: Layout,
-) -> List<Span> {
+pub fn contested(seeded: Version, remover: Version, adder: Version, layout: Layout) -> List<Cells> {
   ends = block_ends.of(adder.lines, layout)
   removals(seeded, remover, layout).filter_map(loss => {
-    own = cells_of(loss.block)
-    if adder.cell(own.from) == remover.cell(own.from)
-        or (loss.is_one_line() and loss.is_rewritten) {
+    own = Cells.of_lines(loss.block)
+    if adder.at(own.from) == remover.at(own.from) or (loss.is_one_line() and loss.is_rewritten) {
       return none
     }
 
     // The block goes on for as long as it does in the version that has it.
     var watched = copy own
-    if not adder.cell(own.from).is_empty() {
-      watched.end = max(own.end, adder.cell_of(ends[adder.bounds[own.from]] - 1) + 1)
+    if not adder.at(own.from).is_empty() {
+      watched.end = max(own.end, adder.cell_of(ends[adder.start(own.from)] - 1).next())
     }
 
     // What stands in its place may belong to the block above, so nothing may come between those.
-    var cells = cells_of(with_margins(seeded, remover, loss.lines))
-    if not remover.cell(cells.end).is_empty() { cells.end += 1 }
-    if not loss.is_one_line() and remover.is_headless(cells, seeded, layout) {
-      watched.from = cells.from - 1
+    var cells = Cells.of_lines(with_margins(seeded, remover, loss.lines))
+    if not remover.at(cells.end).is_empty() { cells.end = cells.end.next() }
+    if not loss.is_one_line() and is_headless(seeded, remover, cells, layout) {
+      watched.from = cells.from.previous()
     }
 
-    has_new_line = any cell in watched.from..watched.end {
-      (cell >= own.end or are_blank(seeded_cell(seeded, cell)))
-        and not are_blank(adder.cell(cell))
-        and adder.cell(cell) != seeded_cell(seeded, cell)
-        and adder.cell(cell) != remover.cell(cell)
-    }
+    has_new_line = (copy watched).any(cell => {
+      (cell >= own.end or are_blank(seeded.at(cell)))
+        and not are_blank(adder.at(cell))
+        and adder.at(cell) != seeded.at(cell)
+        and adder.at(cell) != remover.at(cell)
+    })
 
     if not has_new_line { return none }
 
-    Span { from: min(cells.from, watched.from), end: max(cells.end, watched.end) }
+    Cells { from: min(cells.from, watched.from), end: max(cells.end, watched.end) }
   })
 }
 
 // The cells from the end of a block to a line of it that one side added or changed, as past a
 // comment, if the other has begun a block in between, which would take that line.
-pub fn cut_off(seeded: [List<u8>], adder: Version, other: Version, layout: Layout) -> List<Span> {
+pub fn cut_off(seeded: Version, adder: Version, other: Version, layout: Layout) -> List<Cells> {
   new_blocks = added(seeded, other, layout)
-  var found = List<Span>(), from: Size = 0
-  for cell in 0..adder.bounds.size - 1 {
-    line = adder.cell(cell)[first_line(adder.cell(cell), layout) else continue]
-    if adder.cell(cell) != seeded_cell(seeded, cell)
+  var found = List<Cells>(), from = adder.cells().from
+  for cell in adder.cells() {
+    line = adder.at(cell)[first_line(adder.at(cell), layout) else continue]
+    if adder.at(cell) != seeded.at(cell)
         and shape_of(line, layout).role is not :closer
-        and adder.cell(cell) != other.cell(cell) {
+        and adder.at(cell) != other.at(cell) {
       // A new block that ends here may begin further up, in the place of other lines.
       if new_blocks.get(new_blocks.partition_point(block => block.end < from)) is some(nearest)
           and nearest.end <= cell {
@@ -173,15 +156,15 @@ pub fn cut_off(seeded: [List<u8>], adder: Version, other: Version, layout: Layou
       }
 
       var between = List<List<u8>>()
-      for above in from..cell {
-        if other.cell(above) != seeded_cell(seeded, above) { between.extend(other.cell(above)) }
+      for above in (Cells { from, end: cell }) {
+        if other.at(above) != seeded.at(above) { between.extend(other.at(above)) }
       }
 
       ends = block_ends.of(between + [line], layout)
-      if ends[..between.size].has(ends.size) { found.push(Span { from, end: cell + 1 }) }
+      if ends[..between.size].has(ends.size) { found.push(Cells { from, end: cell.next() }) }
     }
 
-    from = cell + 1
+    from = cell.next()
   }
 
   found
@@ -189,9 +172,8 @@ pub fn cut_off(seeded: [List<u8>], adder: Version, other: Version, layout: Layou
 
 // Whether the lines in these cells begin unlike the seeded ones, and so may be no block of their
 // own.
-pub fn Version.is_headless(self, cells: Span, seeded: [List<u8>], layout: Layout) -> Bool {
-  (before, after) =
-    (seeded[cells.from / 2..cells.end / 2], @lines[@bounds[cells.from]..@bounds[cells.end]])
+pub fn is_headless(seeded: Version, version: Version, cells: Cells, layout: Layout) -> Bool {
+  (before, after) = (seeded.within(cells), version.within(cells))
   first_line(before, layout) is some(head)
     and first_line(after, layout) is some(at)
     and shape_of(after[at], layout) != shape_of(before[head], layout)
@@ -202,15 +184,17 @@ fn first_line(lines: [List<u8>], layout: Layout) -> Size? {
 }
 
 // Widens some seeded lines by the blank ones that were removed around them, and the comments above.
-fn with_margins(seeded: [List<u8>], remover: Version, lines: Span) -> Span {
+fn with_margins(seeded: Version, remover: Version, lines: Span) -> Span {
   var from = lines.from, end = lines.end
   while from > 0
-      and remover.cell(2 * from - 1).is_empty()
-      and (is_blank(seeded[from - 1]) or is_comment(seeded[from - 1])) {
+      and remover.at(Cell.of_line(from - 1)).is_empty()
+      and (is_blank(seeded.lines[from - 1]) or is_comment(seeded.lines[from - 1])) {
     from -= 1
   }
 
-  while end < seeded.size and remover.cell(2 * end + 1).is_empty() and is_blank(seeded[end]) {
+  while end < seeded.lines.size
+      and remover.at(Cell.of_line(end)).is_empty()
+      and is_blank(seeded.lines[end]) {
     end += 1
   }
 
@@ -219,20 +203,21 @@ fn with_margins(seeded: [List<u8>], remover: Version, lines: Span) -> Span {
 
 // The gaps after each block that the original has lost, in which the session begins a new block.
 pub fn successors(
-  seeded: [List<u8>],
+  seeded: Version,
   original: Version,
   session: Version,
   layout: Layout,
-) -> Set<Size> {
+) -> Set<Cell> {
   ends = block_ends.of(session.lines, layout)
-  var gaps = Set<Size>()
+  var gaps = Set<Cell>()
   for loss in removals(seeded, original, layout) {
     if loss.is_one_line() { continue }
 
     for line in loss.block.end..=with_margins(seeded, original, loss.block).end {
-      first = session.bounds[2 * line] + (first_line(session.cell(2 * line), layout) else continue)
+      gap = Cell.gap_above(line)
+      first = session.start(gap) + (first_line(session.at(gap), layout) else continue)
       if ends[first] > first + 1 or shape_of(session.lines[first], layout).role.is_header() {
-        gaps.add(2 * line)
+        gaps.add(gap)
       }
     }
   }
@@ -240,17 +225,17 @@ pub fn successors(
   gaps
 }
 
-// Joins the spans that overlap, given in the order of their ends.
-fn joined(spans: [Span]) -> List<Span> {
-  var apart = List<Span>()
-  for span in spans {
-    var from = span.from
+// Joins the runs that overlap, given in the order of their ends.
+fn joined(runs: [Cells]) -> List<Cells> {
+  var apart = List<Cells>()
+  for run in runs {
+    var from = run.from
     while apart.last() is some(last) and last.end > from {
       from = min(from, last.from)
       _ = apart.pop()
     }
 
-    apart.push(Span { from, end: span.end })
+    apart.push(Cells { from, end: run.end })
   }
 
   apart

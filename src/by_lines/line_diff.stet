@@ -2,13 +2,47 @@
 // places, so each is moved to where it looks most like whole blocks.
 import diff
 import ../splice { Span }
+import ./cells { Version }
 import ./outline { Outline }
 import ./shapes { Layout }
 
 // The lines at `removed` in the seeded version gave way to those at `added`.
 pub data Hunk { removed: Span, added: Span }
 
-pub fn hunks(before: [List<u8>], after: [List<u8>], layout: Layout) -> List<Hunk> {
+// A version of a text, and the hunks that lined it up with the seeded one.
+pub data Diff { version: Version, hunks: List<Hunk> }
+
+pub fn Diff.new(seeded: Version, take lines: List<List<u8>>, layout: Layout) -> Diff {
+  hunks = hunks_between(seeded.lines, lines, layout)
+  places = places_of(seeded.lines, lines, hunks)
+  Diff { version: Version(lines, places), hunks }
+}
+
+// The line that each seeded one has become, or an empty span if it's gone.
+fn places_of(before: [List<u8>], after: [List<u8>], hunks: [Hunk]) -> List<Span> {
+  var places = List<Span>(), next: Size = 0
+  for hunk in hunks {
+    while places.size < hunk.removed.from {
+      places.push(Span.one(next))
+      next += 1
+    }
+
+    removed = before[hunk.removed.from..hunk.removed.end]
+    added = after[hunk.added.from..hunk.added.end]
+    for (from, to) in diff.pair_lines(removed, added, line => line) {
+      while places.size < hunk.removed.from + from { places.push(Span.at(next)) }
+      places.push(Span.one(hunk.added.from + to))
+      next = hunk.added.from + to + 1
+    }
+
+    while places.size < hunk.removed.end { places.push(Span.at(next)) }
+    next = hunk.added.end
+  }
+
+  places + List.filled_by(before.size - places.size, offset => Span.one(next + offset))
+}
+
+fn hunks_between(before: [List<u8>], after: [List<u8>], layout: Layout) -> List<Hunk> {
   var found = List<Hunk>(), from = (0, 0)
   kept = diff.items(before, after).filter_map(change => {
     if change is :same(i, j) { (i, j) } else { none }

@@ -1,146 +1,125 @@
-// Reads text whose syntax we don't know, such as a script. Each line of the seeded version counts
-// as a setting, and so does each gap between two of them, which holds the lines that were added
-// there.
-import diff
-import ./block_changes { Version }
-import ./outline { Outline, unique_lines }
-import ../document { Document, Entry, key_below, top }
+// Reads text whose syntax we don't know, such as a script. Each of its cells counts as a setting.
+import ../document { Document, Entry, Key, key_below, top }
 import ../splice { Span }
 import ../text_lines { Cr }
-import ./line_diff { Hunk, hunks }
+import ./block_changes
+import ./cells { Cell, Cells, Version }
+import ./line_diff { Diff }
+import ./outline { Outline, unique_lines }
 import ./shapes { Layout }
-
-// What became of one seeded line. `at` is its index in the new text, or that of the next line if
-// it's gone.
-data Fate { at: Size, is_gone: Bool = false }
-
-// The gaps and the lines take turns, as *cells*. This has the index of the line at which each cell
-// begins in some version, and then the number of lines.
-type Bounds = List<Size>
-
-// In the `doubtful` cells of an original, a change of the session's could land in the wrong block.
-// In the gaps `between_blocks` it can't, even if the lines on both sides are gone.
-data Reading { bounds: Bounds, doubtful: Set<Size> = Set(), between_blocks: Set<Size> = Set() }
 
 // For an original, pass the `session` too, since some of its changes may have been merged already.
 pub fn parse(text: [u8], seeded: [u8], cr: Cr, layout: Layout, session: [u8]? = none) -> Document {
-  (before, after) = (contents(seeded, cr), contents(text, cr))
-  Reading { bounds, doubtful, between_blocks } = if session is some(other) {
-    read_original(before, contents(other, cr), after, layout)
+  before = Version.seeded(lines_of(seeded, cr))
+  edits = Diff(before, lines_of(text, cr), layout)
+  (version, unsure) = if session is some(other) {
+    read_original(before, edits, lines_of(other, cr), layout)
   } else {
-    Reading { bounds: bounds_of(before, after, hunks(before, after, layout)) }
+    (edits.version, Doubts {})
   }
 
-  starts = text_lines.split(text).map(line => line.whole.from) + [text.size]
-  cells = List.filled_by(bounds.size - 1, at => Span {
-    from: starts[bounds[at]],
-    end: starts[bounds[at + 1]],
-  })
-
+  offsets = text_lines.split(text).map(line => line.whole.from) + [text.size]
   var parsed = Document.new(copy text)
-  for at, cell in cells {
-    // Lines that were added inside a block would mean something else once the block is gone.
-    is_inner_gap = at % 2 == 0 and 0 < at < cells.size - 1 and not between_blocks.has(at)
-    is_ambiguous =
-      doubtful.has(at) or (is_inner_gap and cells[at - 1].is_empty() and cells[at + 1].is_empty())
-    parsed.add(key_below(top, cell_name(at)), Entry { ..entry_at(text, cell, cr), is_ambiguous })
+  for cell in version.cells() {
+    bytes = Span { from: offsets[version.start(cell)], end: offsets[version.start(cell.next())] }
+    parsed.add(key_of(cell), Entry {
+      value: content_of(bytes.of(text), cr),
+      lines: bytes,
+      body: bytes,
+      written: bytes,
+      is_ambiguous: unsure.cover(cell, version),
+    })
   }
 
+  parsed.lined_up = version
   parsed
 }
 
-// The lines of a document that `parse` made.
-pub fn version_of(parsed: Document) -> Version {
-  var version = Version { lines: [], bounds: [0] }
-  for key in parsed.entry(top).members {
-    if parsed.value(key) is some(text) { version.lines += text.split('\n').map(line => copy line) }
-    version.bounds.push(version.lines.size)
-  }
+pub fn key_of(cell: Cell) -> Key { key_below(top, cell.name()) }
 
-  version
-}
-
-fn cell_name(cell: Size) -> Text {
-  if cell == 0 { return "at the start" }
-
-  if cell % 2 == 0 { "after line {cell / 2}" } else { "line {cell / 2 + 1}" }
-}
-
-fn bounds_of(before: [List<u8>], after: [List<u8>], changes: [Hunk]) -> Bounds {
-  var bounds: Bounds = [0]
-  for fate in fates_of(before, after, changes) {
-    bounds.push(fate.at)
-    bounds.push(if fate.is_gone { fate.at } else { fate.at + 1 })
-  }
-
-  bounds + [after.size]
-}
-
-// A cell is doubtful if we're unsure of it in either version and the user has made an edit there,
-// or if one side added a line to a block that the other removed or ended.
 fn read_original(
-  seeded: [List<u8>],
-  session: [List<u8>],
-  text: [List<u8>],
+  seeded: Version,
+  take edits: Diff,
+  take session: List<List<u8>>,
   layout: Layout,
-) -> Reading {
-  edits = hunks(seeded, text, layout)
-  ours = bounds_of(seeded, text, edits)
-  if text == seeded or text == session { return Reading { bounds: ours } }
+) -> (Version, Doubts) {
+  original = edits.version.lines
+  if original == seeded.lines or original == session { return (edits.version, Doubts {}) }
 
-  changes = hunks(seeded, session, layout)
-  theirs = bounds_of(seeded, session, changes)
-  edited = Version { lines: text, bounds: ours }
-  changed = Version { lines: session, bounds: theirs }
-
-  // No merge takes part of a removed block. They end alike, so one could be read as parts of two.
-  removed = block_changes.removed(seeded, changed, layout)
-  if bounds_of_mix(seeded, changed, text, whole_parts: removed) is some(bounds) {
-    return Reading { bounds }
+  changes = Diff(seeded, session, layout)
+  if read_as_mix(seeded, changes.version, original, layout) is some(merged) {
+    return (merged, Doubts {})
   }
 
-  var doubtful = Set<Size>()
-  for part in unsure_parts(seeded, edited, edits, layout)
-      + unsure_parts(seeded, changed, changes, layout) {
-    // The gaps at both ends are included.
-    (from, end) = (2 * part.from, 2 * part.end + 1)
-    lines = text[ours[from]..ours[end]]
-    if lines != seeded[part.from..part.end] and lines != session[theirs[from]..theirs[end]] {
-      for cell in from..end { doubtful.add(cell) }
-    }
-  }
-
-  for cells in block_changes.contested(seeded, edited, changed, layout)
-      + block_changes.contested(seeded, changed, edited, layout)
-      + block_changes.cut_off(seeded, edited, changed, layout)
-      + block_changes.cut_off(seeded, changed, edited, layout) {
-    for cell in cells.from..cells.end { doubtful.add(cell) }
-  }
-
-  between_blocks = block_changes.successors(seeded, edited, changed, layout)
-  Reading { bounds: ours, doubtful, between_blocks }
+  unsure = Doubts(seeded, edits, changes, layout)
+  (edits.version, unsure)
 }
 
-// The blocks whose lines may belong to another block in the later text. That's so where a hunk
-// straddles two blocks, or has a line that seems to have moved, as a block's name does if the diff
-// has taken that block for its neighbor.
-fn unsure_parts(
-  before: [List<u8>],
-  version: Version,
-  changes: [Hunk],
-  layout: Layout,
-) -> List<Span> {
-  after = version.lines
+pub fn lines_of(text: [u8], cr: Cr) -> List<List<u8>> {
+  text_lines.split(text).map(line => content_of(line.whole.of(text), cr))
+}
+
+fn content_of(lines: [u8], cr: Cr) -> List<u8> {
+  plain = cr.plain(lines)
+  copy (plain.strip_suffix("\n") else plain)
+}
+
+// In these `cells` of an original, a change of the session's could land in the wrong block. In the
+// gaps `between_blocks` it can't, even if the lines on both sides are gone.
+pub data Doubts { cells: Set<Cell> = Set(), between_blocks: Set<Cell> = Set() }
+
+// The user's `edits` made the original, and the program's `changes` made the session's version.
+pub fn Doubts.new(seeded: Version, edits: Diff, changes: Diff, layout: Layout) -> Doubts {
+  (original, session) = (edits.version, changes.version)
+  unsure = (unsure_parts(seeded, edits, layout) + unsure_parts(seeded, changes, layout)).map(
+    lines => Cells.around(lines)
+  )
+  edited = unsure.filter(part => {
+    original.within(part) != seeded.within(part) and original.within(part) != session.within(part)
+  })
+
+  var cells = Set<Cell>()
+  for part in edited
+      + block_changes.contested(seeded, original, session, layout)
+      + block_changes.contested(seeded, session, original, layout)
+      + block_changes.cut_off(seeded, original, session, layout)
+      + block_changes.cut_off(seeded, session, original, layout) {
+    for cell in part { cells.add(cell) }
+  }
+
+  Doubts { cells, between_blocks: block_changes.successors(seeded, original, session, layout) }
+}
+
+// Whether a change to this cell has no single place in the version.
+pub fn Doubts.cover(self, cell: Cell, version: Version) -> Bool {
+  @cells.has(cell) or (is_between_removed_lines(cell, version) and not @between_blocks.has(cell))
+}
+
+// Lines that were added inside a block would mean something else once the block is gone.
+fn is_between_removed_lines(cell: Cell, version: Version) -> Bool {
+  all = version.cells()
+  cell.is_gap()
+    and all.from < cell
+    and cell.next() < all.end
+    and version.at(cell.previous()).is_empty()
+    and version.at(cell.next()).is_empty()
+}
+
+// The seeded blocks whose lines may belong to another block in the later text. That's so where a
+// hunk straddles two blocks, or has a line that seems to have moved, as a block's name does if the
+// diff has taken that block for its neighbor.
+fn unsure_parts(seeded: Version, changes: Diff, layout: Layout) -> List<Span> {
+  (before, after) = (seeded.lines[..], changes.version.lines[..])
   (earlier, later) = (Outline(before, layout), Outline(after, layout))
   landmarks = unique_lines(before).intersection(unique_lines(after))
-  parts = changes.filter_map(hunk => {
+  parts = changes.hunks.filter_map(hunk => {
     has_moved = before[hunk.removed.from..hunk.removed.end].any(line => landmarks.has(line))
       or after[hunk.added.from..hunk.added.end].any(line => landmarks.has(line))
 
     // A line that has moved to the end of a block is added between two seeded ones.
     (at, depth) = (hunk.removed.from, earlier.enclosing(hunk.removed))
     if has_moved and hunk.removed.is_empty() and at > 0 and later.enclosing(hunk.added) > depth {
-      return (Span { from: at - 1, end: at }, depth)
+      return (Span.one(at - 1), depth)
     }
 
     // Which of its lines became which is a guess too.
@@ -154,98 +133,54 @@ fn unsure_parts(
     (hunk.removed, try depths.filter_map(each => each).min())
   })
 
-  earlier.widened(parts) + block_changes.mixed_up(before, version, layout)
+  earlier.widened(parts) + block_changes.mixed_up(seeded, changes.version, layout)
 }
 
-// Reads a text as the seeded version with some of the session's changes, if that's what it is.
-// Among repeated lines a diff could read those as other changes, and they'd be offered a second
-// time. It has all or none of the changes in each of the `whole_parts`.
-fn bounds_of_mix(
-  seeded: [List<u8>],
-  session: Version,
-  text: [List<u8>],
-  whole_parts: [Span],
-) -> Bounds? {
-  theirs = session.bounds
-  steps = steps_of(theirs.size - 1, whole_parts)
+// Returns none unless the lines are the seeded version with some of the session's changes.
+fn read_as_mix(seeded: Version, session: Version, lines: [List<u8>], layout: Layout) -> Version? {
+  // No merge takes part of a removed block. They end alike, so one could be read as parts of two.
+  steps = steps_of(seeded.cells(), whole_parts: block_changes.removed(seeded, session, layout))
 
   // For each step, the lines at which it could end, each with where it begins then.
   var reached: List<Map<Size, Size>> = [Map.of_pairs([(0, 0)])]
-  for at, cells in steps {
-    versions = [
-      seeded[cells.from / 2..cells.end / 2],
-      session.lines[theirs[cells.from]..theirs[cells.end]],
-    ]
+  for at, step in steps {
+    choices = [seeded.within(step), session.within(step)]
     var ends = Map<Size, Size>()
     for from, _ in reached[at] {
-      for lines in versions {
-        if text[from..].first_items(lines.size) == lines { ends[from + lines.size] = from }
+      for choice in choices {
+        if lines[from..].first_items(choice.size) == choice { ends[from + choice.size] = from }
       }
     }
 
     reached.push(ends)
   }
 
-  var bounds: Bounds = [text.size]
-  for at, cells in reverse steps {
-    end = bounds[bounds.size - 1]
+  // Going back from the last line, each step's cells are as they are in the version that it took.
+  var places = List<Span>(), end = lines.size
+  for at, step in reverse steps {
     from = try reached[at + 1].get(end)
-    is_seeded = text[from..end] == seeded[cells.from / 2..cells.end / 2]
-    for cell in reverse cells.from..cells.end {
-      bounds.push(
-        from + if is_seeded { cell / 2 - cells.from / 2 } else { theirs[cell] - theirs[cells.from] }
-      )
+    source = if lines[from..end] == seeded.within(step) { seeded } else { session }
+    shift = from - source.start(step.from)
+    for line in reverse seeded.start(step.from)..seeded.start(step.end) {
+      cell = Cell.of_line(line)
+      places.push(Span { from: source.start(cell) + shift, end: source.start(cell.next()) + shift })
     }
+
+    end = from
   }
 
-  bounds.reversed()
+  Version(copy lines, places.reversed())
 }
 
-// Each of the parts, and each other cell by itself.
-fn steps_of(cell_count: Size, parts: [Span]) -> List<Span> {
-  ends = Map.of(parts, part => (part.from, part.end))
-  var steps = List<Span>(), from: Size = 0
-  while from < cell_count {
-    end = ends.get(from) else (from + 1)
-    steps.push(Span { from, end })
+// Each of the `whole_parts`, and each other cell by itself.
+fn steps_of(all: Cells, whole_parts: [Cells]) -> List<Cells> {
+  ends = Map.of(whole_parts, part => (part.from, part.end))
+  var steps = List<Cells>(), from = all.from
+  while from < all.end {
+    end = ends.get(from) else from.next()
+    steps.push(Cells { from, end })
     from = end
   }
 
   steps
-}
-
-fn entry_at(text: [u8], span: Span, cr: Cr) -> Entry {
-  Entry { value: content_of(span.of(text), cr), lines: span, body: span, written: span }
-}
-
-fn content_of(lines: [u8], cr: Cr) -> List<u8> {
-  plain = cr.plain(lines)
-  copy (plain.strip_suffix("\n") else plain)
-}
-
-pub fn contents(text: [u8], cr: Cr) -> List<List<u8>> {
-  text_lines.split(text).map(line => content_of(line.whole.of(text), cr))
-}
-
-fn fates_of(before: [List<u8>], after: [List<u8>], changes: [Hunk]) -> List<Fate> {
-  var fates = List<Fate>(), next: Size = 0
-  for hunk in changes {
-    while fates.size < hunk.removed.from {
-      fates.push(Fate { at: next })
-      next += 1
-    }
-
-    removed = before[hunk.removed.from..hunk.removed.end]
-    added = after[hunk.added.from..hunk.added.end]
-    for (from, to) in diff.pair_lines(removed, added, line => line) {
-      while fates.size < hunk.removed.from + from { fates.push(Fate { at: next, is_gone: true }) }
-      fates.push(Fate { at: hunk.added.from + to })
-      next = hunk.added.from + to + 1
-    }
-
-    while fates.size < hunk.removed.end { fates.push(Fate { at: next, is_gone: true }) }
-    next = hunk.added.end
-  }
-
-  fates + List.filled_by(before.size - fates.size, offset => Fate { at: next + offset })
 }
