@@ -3,7 +3,7 @@
 import ./block_ends
 import ./cells { Cell, Cells, Version }
 import ./outline
-import ./shapes { Layout, are_blank, is_blank, is_comment, shape_of }
+import ./shapes { Layout, first_line, is_blank, is_comment, shape_of }
 import ../splice { Span }
 
 // What another version has made of a line. A diff pairs lines that have nothing in common, so one
@@ -24,9 +24,9 @@ fn fate_of(line: [u8], paired: [List<u8>], layout: Layout) -> Fate {
 // A block that another version doesn't have. `lines` also has those above it that the diff has
 // mixed up with its own, and all of the block above if it `is_joined` to that. If each line was
 // only rewritten, it may just have been renamed and edited.
-data Loss { block: Span, lines: Span, is_rewritten: Bool = false, is_joined: Bool = false }
+pub data Loss { block: Span, lines: Span, is_rewritten: Bool = false, is_joined: Bool = false }
 
-fn Loss.is_one_line(self) -> Bool { @block.end == @block.from + 1 }
+pub fn Loss.is_one_line(self) -> Bool { @block.end == @block.from + 1 }
 
 fn Loss.goes_whole(self) -> Bool { not @is_rewritten and not @is_one_line() }
 
@@ -67,7 +67,7 @@ fn losses(lines: [List<u8>], fates: [Fate], layout: Layout) -> List<Loss> {
   found
 }
 
-fn removals(seeded: Version, version: Version, layout: Layout) -> List<Loss> {
+pub fn removals(seeded: Version, version: Version, layout: Layout) -> List<Loss> {
   fates = List.filled_by(seeded.lines.size, at => {
     fate_of(seeded.lines[at], version.at(Cell.of_line(at)), layout)
   })
@@ -103,73 +103,6 @@ pub fn added(seeded: Version, version: Version, layout: Layout) -> List<Cells> {
   }))
 }
 
-// The cells of each block that one side removed, if the other added a line inside it or at its end.
-// The blank lines and the comments that went with it are among them.
-pub fn contested(seeded: Version, remover: Version, adder: Version, layout: Layout) -> List<Cells> {
-  ends = block_ends.of(adder.lines, layout)
-  removals(seeded, remover, layout).filter_map(loss => {
-    own = Cells.of_lines(loss.block)
-    if adder.at(own.from) == remover.at(own.from) or (loss.is_one_line() and loss.is_rewritten) {
-      return none
-    }
-
-    // The block goes on for as long as it does in the version that has it.
-    var watched = copy own
-    if not adder.at(own.from).is_empty() {
-      watched.end = max(own.end, adder.cell_of(ends[adder.start(own.from)] - 1).next())
-    }
-
-    // What stands in its place may belong to the block above, so nothing may come between those.
-    var cells = Cells.of_lines(with_margins(seeded, remover, loss.lines))
-    if not remover.at(cells.end).is_empty() { cells.end = cells.end.next() }
-    if not loss.is_one_line() and is_headless(seeded, remover, cells, layout) {
-      watched.from = cells.from.previous()
-    }
-
-    has_new_line = (copy watched).any(cell => {
-      (cell >= own.end or are_blank(seeded.at(cell)))
-        and not are_blank(adder.at(cell))
-        and adder.at(cell) != seeded.at(cell)
-        and adder.at(cell) != remover.at(cell)
-    })
-
-    if not has_new_line { return none }
-
-    Cells { from: min(cells.from, watched.from), end: max(cells.end, watched.end) }
-  })
-}
-
-// The cells from the end of a block to a line of it that one side added or changed, as past a
-// comment, if the other has begun a block in between, which would take that line.
-pub fn cut_off(seeded: Version, adder: Version, other: Version, layout: Layout) -> List<Cells> {
-  new_blocks = added(seeded, other, layout)
-  var found = List<Cells>(), from = adder.cells().from
-  for cell in adder.cells() {
-    line = adder.at(cell)[first_line(adder.at(cell), layout) else continue]
-    if adder.at(cell) != seeded.at(cell)
-        and shape_of(line, layout).role is not :closer
-        and adder.at(cell) != other.at(cell) {
-      // A new block that ends here may begin further up, in the place of other lines.
-      if new_blocks.get(new_blocks.partition_point(block => block.end < from)) is some(nearest)
-          and nearest.end <= cell {
-        from = min(from, nearest.from)
-      }
-
-      var between = List<List<u8>>()
-      for above in (Cells { from, end: cell }) {
-        if other.at(above) != seeded.at(above) { between.extend(other.at(above)) }
-      }
-
-      ends = block_ends.of(between + [line], layout)
-      if ends[..between.size].has(ends.size) { found.push(Cells { from, end: cell.next() }) }
-    }
-
-    from = cell.next()
-  }
-
-  found
-}
-
 // Whether the lines in these cells begin unlike the seeded ones, and so may be no block of their
 // own.
 pub fn is_headless(seeded: Version, version: Version, cells: Cells, layout: Layout) -> Bool {
@@ -177,52 +110,6 @@ pub fn is_headless(seeded: Version, version: Version, cells: Cells, layout: Layo
   first_line(before, layout) is some(head)
     and first_line(after, layout) is some(at)
     and shape_of(after[at], layout) != shape_of(before[head], layout)
-}
-
-fn first_line(lines: [List<u8>], layout: Layout) -> Size? {
-  lines.find_where(line => shape_of(line, layout).role is not :aside)
-}
-
-// Widens some seeded lines by the blank ones that were removed around them, and the comments above.
-fn with_margins(seeded: Version, remover: Version, lines: Span) -> Span {
-  var from = lines.from, end = lines.end
-  while from > 0
-      and remover.at(Cell.of_line(from - 1)).is_empty()
-      and (is_blank(seeded.lines[from - 1]) or is_comment(seeded.lines[from - 1])) {
-    from -= 1
-  }
-
-  while end < seeded.lines.size
-      and remover.at(Cell.of_line(end)).is_empty()
-      and is_blank(seeded.lines[end]) {
-    end += 1
-  }
-
-  Span { from, end }
-}
-
-// The gaps after each block that the original has lost, in which the session begins a new block.
-pub fn successors(
-  seeded: Version,
-  original: Version,
-  session: Version,
-  layout: Layout,
-) -> Set<Cell> {
-  ends = block_ends.of(session.lines, layout)
-  var gaps = Set<Cell>()
-  for loss in removals(seeded, original, layout) {
-    if loss.is_one_line() { continue }
-
-    for line in loss.block.end..=with_margins(seeded, original, loss.block).end {
-      gap = Cell.gap_above(line)
-      first = session.start(gap) + (first_line(session.at(gap), layout) else continue)
-      if ends[first] > first + 1 or shape_of(session.lines[first], layout).role.is_header() {
-        gaps.add(gap)
-      }
-    }
-  }
-
-  gaps
 }
 
 // Joins the runs that overlap, given in the order of their ends.

@@ -68,6 +68,11 @@ pub fn shape_of(line: [u8], layout: Layout) -> Shape {
   Shape { indent: indent_of(line, layout), role }
 }
 
+// The first of these lines that's neither blank nor an unindented comment.
+pub fn first_line(lines: [List<u8>], layout: Layout) -> Size? {
+  lines.find_where(line => shape_of(line, layout).role is not :aside)
+}
+
 const around_name = ascii_set("[] \t")
 
 // A shell's test, such as `[ -f a ]`, is no header.
