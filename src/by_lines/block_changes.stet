@@ -1,5 +1,8 @@
 // Finds the blocks that a version of a file has removed or added. A diff goes line by line, but the
 // lines of such a block would join another if they were merged apart.
+//
+// An added block is one that the seeded version has lost, seen from the other side. So `losses`
+// finds both. In the examples, a - marks each line that the diff says is gone.
 import ./block_ends
 import ./cells { Cell, Cells, Version }
 import ./outline
@@ -21,50 +24,119 @@ fn fate_of(line: [u8], paired: [List<u8>], layout: Layout) -> Fate {
   if shape_of(other, layout) == shape_of(line, layout) { :rewritten } else { :lost }
 }
 
-// A block that another version doesn't have. `lines` also has those above it that the diff has
-// mixed up with its own, and all of the block above if it `is_joined` to that. If each line was
-// only rewritten, it may just have been renamed and edited.
-pub data Loss { block: Span, lines: Span, is_rewritten: Bool = false, is_joined: Bool = false }
+// A block that another version doesn't have. Its `lines` also take in those above it that the diff
+// has mixed up with its own.
+pub data Loss {
+  block: Span,
+  lines: Span,
+  is_rewritten: Bool = false,  // each line has a successor, so it may just be renamed and edited
+  is_joined: Bool = false,     // it and the block above seem to have become one
+}
 
 pub fn Loss.is_one_line(self) -> Bool { @block.end == @block.from + 1 }
 
 fn Loss.goes_whole(self) -> Bool { not @is_rewritten and not @is_one_line() }
 
-// The outermost blocks that have no line left as it was. Where the block above has lost its end or
-// its name, a diff can take the lines of one for the other's, so there it goes by the first line.
+// One version's lines, with what another has made of each. A line that occurs only once tells its
+// block from the others, so we call it a *name*.
+type Tally { lines: [List<u8>], fates: [Fate], is_kept_name: List<Bool> }
+
+fn Tally.keeps_name_in(self, lines: Span) -> Bool { @is_kept_name[lines.from..lines.end].has(true) }
+
+// The outermost blocks that are lost.
 fn losses(lines: [List<u8>], fates: [Fate], layout: Layout) -> List<Loss> {
   ends = block_ends.of(lines, layout)
-  unique = outline.unique_lines(lines)
-  is_name_left = List.filled_by(lines.size, at => fates[at] is :kept and unique.has(lines[at]))
-  var found = List<Loss>(), open = List<Size>(), done: Size = 0
+  names = outline.unique_lines(lines)
+  is_kept_name = List.filled_by(lines.size, at => fates[at] is :kept and names.has(lines[at]))
+  tally = Tally { lines, fates, is_kept_name }
+
+  var found = List<Loss>(), open = List<Span>(), done: Size = 0
   for at, fate in fates {
     if at < done or fate is :ignored or shape_of(lines[at], layout).role is :aside { continue }
 
     block = Span { from: at, end: ends[at] }
-    own = fates[at..block.end]
-    if not own.has(:kept) {
-      found.push(Loss { block, lines: block, is_rewritten: not own.has(:lost) })
+    if tally.plain_loss(block) is some(loss) {
+      found.push(loss)
       done = block.end
       continue
     }
 
-    var above: Size? = none
-    while open.last() is some(first) and ends[first] <= at { above = open.pop() }
-    open.push(at)
-    (:lost, some(first)) = (fate, above) else continue
-
-    // If a line that names it is left, it's the block above that has gone.
-    is_joined = is_name_left[at..block.end].has(true)
-    if fates[first..ends[first]].last_where(each => each is not :ignored) is not some(:kept)
-        or (is_joined and lines[first] == lines[at] and not is_name_left[first..at].has(true)) {
-      var from = at
-      while from > first and (is_joined or fates[from - 1] is :lost | :ignored) { from -= 1 }
-      found.push(Loss { block, lines: Span { from, end: block.end }, is_joined })
+    var above: Span? = none
+    while open.last() is some(last) and last.end <= at { above = open.pop() }
+    open.push(block)
+    if above is some(neighbor) and tally.mixed_loss(block, above: neighbor) is some(loss) {
+      found.push(loss)
       done = block.end
     }
   }
 
   found
+}
+
+// A block that has no line left as it was.
+//
+//     Host a
+//   - Host b
+//   -   User b
+fn Tally.plain_loss(self, block: Span) -> Loss? {
+  own = @fates[block.from..block.end]
+  if own.has(:kept) {
+    none
+  } else {
+    Loss { block, lines: block, is_rewritten: not own.has(:lost) }
+  }
+}
+
+// A block that has lost its first line, though it seems to have others left. The diff may have
+// taken those for lines of the block `above`, or the other way around.
+fn Tally.mixed_loss(self, block: Span, above: Span) -> Loss? {
+  if @fates[block.from] is not :lost { return none }
+
+  if @keeps_name_in(block) {
+    if not @has_lost_end(above) and not @has_lent_header(above, to: block) { return none }
+
+    // This block is still there, so it's the one above that has gone, and both are in question.
+    return Loss { block, lines: Span { from: above.from, end: block.end }, is_joined: true }
+  }
+
+  if not @has_lost_end(above) { return none }
+
+  // What's left is a line that any block could have. It now ends the block above, so the lines that
+  // were lost from there have to go with this one's.
+  //
+  //     Host a
+  //   -   User a
+  //   - Host b
+  //       Port 22
+  //     Host c
+  //       Port 22
+  var from = block.from
+  while from > above.from and @fates[from - 1] is :lost | :ignored { from -= 1 }
+  Loss { block, lines: Span { from, end: block.end } }
+}
+
+// Whether a block's last line is gone, as the first host's is here.
+//
+//     Host a
+//   -   User a
+//   - Host b
+//       Port 2
+fn Tally.has_lost_end(self, block: Span) -> Bool {
+  @fates[block.from..block.end].last_where(fate => fate is not :ignored) is not some(:kept)
+}
+
+// Whether a block has no name left, and the same header as the next. Here the first block was
+// removed and the second's port moved up, but the diff keeps the first's header and port.
+//
+//     [p]
+//   - name: a
+//     port: 22
+//   - [p]
+//     name: b
+//   - port: 22
+fn Tally.has_lent_header(self, block: Span, to: Span) -> Bool {
+  @lines[block.from] == @lines[to.from]
+    and not @keeps_name_in(Span { from: block.from, end: to.from })
 }
 
 pub fn removals(seeded: Version, version: Version, layout: Layout) -> List<Loss> {

@@ -49,6 +49,16 @@ test "a timestamp that changed just above a removed block isn't part of it" {
   expect merged("a.xml", a + b, a.replace("1", "2"), [1]) == a.replace("1", "2") + b
 }
 
+test "a removed header doesn't go without the last lines of the block above" {
+  rest = each(" Port 2|", " Port 22|Host c| Port 22|")
+  expect merged(".ssh/config", "Host a| User a|Host b|{rest}", "Host a|{rest}", [2]) == "{stays} 1"
+}
+
+test "a removed block goes whole though the diff takes its header for the next one's" {
+  seeded = "[p]|name: a|port: 22|[p]|name: b|port: 22|"
+  expect merged("rc", seeded, "[p]|port: 22|name: b|", [2]) == "{stays} 1 3"
+}
+
 test "a new block's line isn't merged as a change to the block above" {
   (seeded, session) = ("Host a|  User ann lee|", "Host a|  Port 1|Host b|  User ann lee b|")
   expect merged(".ssh/config", seeded, session, [2])

@@ -1,7 +1,10 @@
 // Guesses in which cells of an original a change of the session's could land in the wrong block.
 // Such a change has "no single place", and can't be merged.
+//
+// The examples show the seeded version and two others. Either of those can be the session's, and
+// the other the original.
 import ../splice { Span }
-import ./block_changes
+import ./block_changes { Loss }
 import ./block_ends
 import ./cells { Cell, Cells, Version }
 import ./line_diff { Diff }
@@ -81,73 +84,175 @@ fn unsure_parts(seeded: Version, changes: Diff, layout: Layout) -> List<Span> {
 }
 
 // The cells of each block that one side removed, if the other added a line inside it or at its end.
-// The blank lines and the comments that went with it are among them.
+// Merging the removal would give that line to the block above.
+//
+//   seeded       remover      adder
+//   Host a       Host a       Host a
+//   Host b                    Host b
+//     User b                    User b
+//                               Port 1
 fn contested(seeded: Version, remover: Version, adder: Version, layout: Layout) -> List<Cells> {
   ends = block_ends.of(adder.lines, layout)
   block_changes.removals(seeded, remover, layout).filter_map(loss => {
-    own = Cells.of_lines(loss.block)
-    if adder.at(own.from) == remover.at(own.from) or (loss.is_one_line() and loss.is_rewritten) {
-      return none
+    block = Cells.of_lines(loss.block)
+    if is_edited_line(loss) or is_ended_by_both(block, remover, adder) { return none }
+
+    removed = removed_with(loss, seeded, remover)
+    watched = Cells {
+      from: if leans_on_block_above(loss, removed, seeded, remover, layout) {
+        removed.from.previous()
+      } else {
+        block.from
+      },
+      end: end_in(adder, block, ends),
     }
 
-    // The block goes on for as long as it does in the version that has it.
-    var watched = copy own
-    if not adder.at(own.from).is_empty() {
-      watched.end = max(own.end, adder.cell_of(ends[adder.start(own.from)] - 1).next())
-    }
-
-    // What stands in its place may belong to the block above, so nothing may come between those.
-    var cells = Cells.of_lines(with_margins(seeded, remover, loss.lines))
-    if not remover.at(cells.end).is_empty() { cells.end = cells.end.next() }
-    if not loss.is_one_line() and block_changes.is_headless(seeded, remover, cells, layout) {
-      watched.from = cells.from.previous()
-    }
-
+    // If the adder only changed one of the block's lines, that's an ordinary conflict.
     has_new_line = (copy watched).any(cell => {
-      (cell >= own.end or are_blank(seeded.at(cell)))
+      (cell >= block.end or are_blank(seeded.at(cell)))
         and not are_blank(adder.at(cell))
-        and adder.at(cell) != seeded.at(cell)
-        and adder.at(cell) != remover.at(cell)
+        and has_own_lines(adder, cell, seeded, other: remover)
     })
 
     if not has_new_line { return none }
 
-    Cells { from: min(cells.from, watched.from), end: max(cells.end, watched.end) }
+    Cells { from: min(removed.from, watched.from), end: max(removed.end, watched.end) }
   })
 }
 
-// The cells from the end of a block to a line of it that one side added or changed, as past a
-// comment, if the other has begun a block in between, which would take that line.
+// A line by itself that's rewritten has been edited, and keeps what the other put below it.
+//
+//   seeded       remover      adder
+//   Host a       Host b       Host a
+//                               Port 1
+fn is_edited_line(loss: Loss) -> Bool { loss.is_one_line() and loss.is_rewritten }
+
+// If both sides did the same to a block's first line, the new line was never in that block.
+//
+//   seeded       remover      adder
+//   Host a       Host a       Host a
+//   Host b
+//     User b                    User b
+//                               Tag x
+//     Port 1                    Port 1
+fn is_ended_by_both(block: Cells, remover: Version, adder: Version) -> Bool {
+  adder.at(block.from) == remover.at(block.from)
+}
+
+// A seeded block goes on for as long as it does in the version that has it, whose blocks have these
+// `ends`. In the example of `contested`, that takes in the gap with the port.
+fn end_in(version: Version, block: Cells, ends: [Size]) -> Cell {
+  if version.at(block.from).is_empty() { return block.end }
+
+  max(block.end, version.cell_of(ends[version.start(block.from)] - 1).next())
+}
+
+// The cells that stay or go with a removed block. Those are its margins, and the gap below if the
+// remover has lines there, since a diff leaves the rest of a longer replacement in that gap.
+//
+//   seeded       remover      adder
+//   Host a       Host b       Host a
+//                               Port 1
+//     User a       User b       User a
+//                Host c
+fn removed_with(loss: Loss, seeded: Version, remover: Version) -> Cells {
+  cells = Cells.of_lines(with_margins(seeded, remover, loss.lines))
+  if remover.at(cells.end).is_empty() { cells } else { Cells { ..cells, end: cells.end.next() } }
+}
+
+// Whether what stands in a removed block's place may belong to the block above. Nothing may then
+// come between those, or here `Host c` would get the port.
+//
+//   seeded       remover      adder
+//   Host a       Host a       Host a
+//                             Host c
+//                               User c
+//   Host b         Port 1     Host b
+//     User b                    User b
+fn leans_on_block_above(
+  loss: Loss,
+  removed: Cells,
+  seeded: Version,
+  remover: Version,
+  layout: Layout,
+) -> Bool {
+  not loss.is_one_line() and block_changes.is_headless(seeded, remover, removed, layout)
+}
+
+// Whether a version has changed this cell, and not just as the other has.
+fn has_own_lines(version: Version, cell: Cell, seeded: Version, other: Version) -> Bool {
+  version.at(cell) != seeded.at(cell) and version.at(cell) != other.at(cell)
+}
+
+// The cells down to each line that one side added or changed, if the other has begun a block just
+// above it, which would take that line. Comments and blank lines in between make no difference.
+//
+//   seeded       adder        other
+//   Host a       Host a       Host a
+//                             Host c
+//     User a       User b       User a
 fn cut_off(seeded: Version, adder: Version, other: Version, layout: Layout) -> List<Cells> {
   new_blocks = block_changes.added(seeded, other, layout)
-  var found = List<Cells>(), from = adder.cells().from
+  var found = List<Cells>(), after_last_line = adder.cells().from
   for cell in adder.cells() {
     line = adder.at(cell)[first_line(adder.at(cell), layout) else continue]
-    if adder.at(cell) != seeded.at(cell)
-        and shape_of(line, layout).role is not :closer
-        and adder.at(cell) != other.at(cell) {
-      // A new block that ends here may begin further up, in the place of other lines.
-      if new_blocks.get(new_blocks.partition_point(block => block.end < from)) is some(nearest)
-          and nearest.end <= cell {
-        from = min(from, nearest.from)
+    if has_own_lines(adder, cell, seeded, other) and not is_closer(line, layout) {
+      above = reaching_back(Cells { from: after_last_line, end: cell }, new_blocks)
+      if would_take(changed_lines(other, above, seeded), line, layout) {
+        found.push(Cells { from: above.from, end: cell.next() })
       }
-
-      var between = List<List<u8>>()
-      for above in (Cells { from, end: cell }) {
-        if other.at(above) != seeded.at(above) { between.extend(other.at(above)) }
-      }
-
-      ends = block_ends.of(between + [line], layout)
-      if ends[..between.size].has(ends.size) { found.push(Cells { from, end: cell.next() }) }
     }
 
-    from = cell.next()
+    after_last_line = cell.next()
   }
 
   found
 }
 
+// A closing line is meant for whichever block is open above it, so it can't be cut off.
+//
+//   seeded       adder        other
+//   if a         if a         if a
+//     x            x            x
+//                             else
+//                               y
+//   end          endif        end
+fn is_closer(line: [u8], layout: Layout) -> Bool { shape_of(line, layout).role is :closer }
+
+// A new block that ends among these cells may begin further up, in the place of other lines.
+//
+//   seeded       adder        other
+//   Host a       Host a       Host b
+//                               User b
+//   (blank)      (blank)      (blank)
+//                  Port 1
+fn reaching_back(cells: Cells, new_blocks: [Cells]) -> Cells {
+  nearest =
+    new_blocks.get(new_blocks.partition_point(block => block.end < cells.from)) else return cells
+  if nearest.end <= cells.end {
+    Cells { ..cells, from: min(cells.from, nearest.from) }
+  } else {
+    cells
+  }
+}
+
+fn changed_lines(version: Version, cells: Cells, seeded: Version) -> List<List<u8>> {
+  var lines = List<List<u8>>()
+  for cell in cells {
+    if version.at(cell) != seeded.at(cell) { lines.extend(version.at(cell)) }
+  }
+
+  lines
+}
+
+// Whether a block that begins among the lines `above` would have this line, if it came next.
+fn would_take(above: [List<u8>], line: List<u8>, layout: Layout) -> Bool {
+  ends = block_ends.of(above + [line], layout)
+  ends[..above.size].has(ends.size)
+}
+
 // Widens some seeded lines by the blank ones that were removed around them, and the comments above.
+// Otherwise a block that has to stay could lose the `# lab` above it.
 fn with_margins(seeded: Version, remover: Version, lines: Span) -> Span {
   var from = lines.from, end = lines.end
   while from > 0
@@ -166,6 +271,7 @@ fn with_margins(seeded: Version, remover: Version, lines: Span) -> Span {
 }
 
 // The gaps after each block that the original has lost, in which the session begins a new block.
+// That needs none of the lost lines around it.
 fn successors(seeded: Version, original: Version, session: Version, layout: Layout) -> Set<Cell> {
   ends = block_ends.of(session.lines, layout)
   var gaps = Set<Cell>()
