@@ -1,5 +1,5 @@
 // Works out an original's new contents, once some of the changes to it have been accepted.
-import ./by_lines/block_changes
+import ./by_lines/whole_blocks { BlockMerge }
 import ./changes { Versions }
 import ./document { Document, Key, top }
 import ./formats { Contents, Format }
@@ -7,8 +7,6 @@ import ./json_edits
 import ./jsonc
 import ./kept_lines
 import ./line_edits
-import ./by_lines/cells { Cells, Version }
-import ./by_lines/plain_lines
 import ./reach
 import ./rules { Item, Standing, Value }
 import ./selection { Selection }
@@ -18,7 +16,6 @@ import ./toml
 import ./toml_edits
 import ./validity
 import ./yaml
-import ./by_lines/shapes
 
 pub type Refusal =
   | outdated
@@ -27,11 +24,12 @@ pub type Refusal =
   | loose_alias
   | invalid_json
   | invalid_toml
-  | partly_removed(missing: List<Int>)
-  | partly_added(missing: List<Int>)
+  | partly_removed(missing: List<Key>)
+  | partly_added(missing: List<Key>)
   | partly_restored
 
-pub fn Refusal.explanation(self) -> Text {
+// `listed` has the file's items, with the numbers that the user knows them by.
+pub fn Refusal.explanation(self, listed: [Item]) -> Text {
   match self {
     :outdated => "it has been edited since the change was offered"
     :unfaithful => "the change can't be written without altering other settings"
@@ -39,13 +37,17 @@ pub fn Refusal.explanation(self) -> Text {
     :loose_alias => "it would have a YAML alias with no anchor before it"
     :invalid_json => "it would no longer be valid JSON"
     :invalid_toml => "it would no longer be valid TOML"
-    :partly_removed(missing) => "part of a removed block would stay. {also_name(missing)}"
-    :partly_added(missing) => "part of an added block would be left out. {also_name(missing)}"
+    :partly_removed(missing) => "part of a removed block would stay. {also_name(missing, listed)}"
+    :partly_added(missing) =>
+      "part of an added block would be left out. {also_name(missing, listed)}"
     :partly_restored => "part of a block that you removed would come back"
   }
 }
 
-fn also_name(numbers: [Int]) -> Text { "Also name {numbers.map(number => "{number}").join(" ")}" }
+fn also_name(keys: [Key], listed: [Item]) -> Text {
+  missing = Set.of(keys)
+  "Also name {listed.filter(item => missing.has(item.key)).map(item => "{item.number}").join(" ")}"
+}
 
 // Returns none if the file is to be removed. `versions` has the original as it is now, and
 // `accepted` has the items as the user saw them.
@@ -132,12 +134,27 @@ pub fn merged(path: Str, versions: Versions, accepted: [Item]) -> Contents fails
 
   if accepted.is_empty() { return versions.original }
 
-  text = try with_changes(path, versions, accepted)
-  match validity.broken_by(path, versions, text) {
-    none => text
-    some(:json) => fail Refusal.invalid_json
-    some(:toml) => fail Refusal.invalid_toml
+  offered = offered_now(path, versions, accepted)
+  if not is_as_offered(accepted, offered) { fail Refusal.outdated }
+
+  // So what's true of the items that are offered now is true of the accepted ones.
+  prove every item in accepted {
+    versions.original_has(path, item.key) == item.original_meaning
+      and (item.standing is not :clean
+        or versions.seeded_has(path, item.key) == item.original_meaning)
   }
+
+  if takes_whole_file(versions, accepted, offered) {
+    text = try versions.session
+    if invalidity(path, versions, text) is some(reason) { fail reason }
+    return text
+  }
+
+  (format, selection) =
+    selected(path, versions, accepted) else panic("it has settings, and none of these is blocked")
+  text = edited_text(path, versions, format, selection)
+  if refusal(path, versions, format, selection, offered, text) is some(reason) { fail reason }
+  text
 }
 
 // Whether some settings or lines of an original were accepted, and not the file as a whole.
@@ -147,140 +164,29 @@ spec fn is_in_parts(versions: Versions, accepted: [Item]) -> Bool {
     and every item in accepted { item.key != top }
 }
 
-fn with_changes(path: Str, versions: Versions, accepted: [Item]) -> Contents fails Refusal {
-  keys = accepted.map(item => item.key)
-  is_whole = keys.has(top) and versions.session != versions.seeded
-  offered = if is_whole {
+// The file's items, given what the original has now. Their numbers mean nothing.
+fn offered_now(path: Str, versions: Versions, accepted: [Item]) -> List<Item> {
+  if accepted.any(item => item.key == top) and versions.session != versions.seeded {
     [changes.whole_file(path, versions, 0)]
   } else {
     changes.find(path, versions, 0)
   }
+}
 
-  prove every item in offered { (item.key == top) == is_whole or not keys.has(item.key) }
-
+fn is_as_offered(accepted: [Item], offered: [Item]) -> Bool {
   current = Set.of(offered.map(item => terms(item)))
-  if not accepted.all(item => current.has(terms(item))) { fail Refusal.outdated }
-
-  // So what's true of the items that are offered now is true of the accepted ones.
-  prove every item in accepted {
-    versions.original_has(path, item.key) == item.original_meaning
-      and (item.standing is not :clean
-        or versions.seeded_has(path, item.key) == item.original_meaning)
-  }
-
-  // A new file that's accepted in full comes with its comments.
-  is_all_new = versions.original is none and Set.of(keys).size == offered.size
-  if is_whole or is_all_new { return versions.session }
-
-  (format, selection) =
-    selected(path, versions, accepted) else panic("it has settings, and none of these is blocked")
-  file = versions.original else []
-  var splices = edits(format, selection)
-  if format is :json | :json_list {
-    leniency = validity.json_leniency(path, versions)
-    for edit each in splices { each.text = leniency.fitted(each.text) }
-  }
-
-  var text = spliced(file, selection.original, splices, format.cr())
-  if versions.session?.last() != '\n' and drops_ending(format, selection, file, splices, text) {
-    text.truncate(without_last_ending(text, format.cr()).size)
-  }
-
-  if not reads_back(format, selection, text) { fail Refusal.unfaithful }
-  if not kept_lines.are_kept(file, reach.of(format, selection), text) { fail Refusal.intrusive }
-  if formats.is_yaml(path) and strands_alias(versions, text) { fail Refusal.loose_alias }
-
-  // Unless a removed block is the cause, a file that wouldn't load is refused for that.
-  if split_block(format, versions, selection, offered, accepted) is some(refusal)
-      and (refusal is :partly_removed(_) or validity.broken_by(path, versions, text) is none) {
-    fail refusal
-  }
-
-  text
+  accepted.all(item => current.has(terms(item)))
 }
 
-// By lines, a block that either side removed, or the session added, is merged whole or not at all.
-fn split_block(
-  format: Format,
-  versions: Versions,
-  selection: Selection,
-  offered: [Item],
-  accepted: [Item],
-) -> Refusal? {
-  :lines(cr, layout) = format else return none
-  seeded = Version.seeded(plain_lines.lines_of(versions.seeded else [], cr))
-  session = selection.session.lined_up else panic("it was read by lines")
-  original = selection.original.lined_up else panic("it was read by lines")
-  numbers = pending_numbers(offered, accepted)
-  removed = left_out(block_changes.removed(seeded, session, layout), selection, numbers)
-  if not removed.is_empty() { return :partly_removed(removed) }
-
-  added = left_out(block_changes.added(seeded, session, layout), selection, numbers)
-  if not added.is_empty() { return :partly_added(added) }
-
-  lost = block_changes.removed(seeded, original, layout)
-  for part in lost {
-    keys = restorable(part, selection)
-    count = keys.count(key => selection.accepted.has(key))
-    if count > 0
-        and (count < keys.size or block_changes.is_headless(seeded, session, part, layout)) {
-      return :partly_restored
-    }
-  }
-
-  none
+// What the user agreed to, which has to be so still.
+fn terms(item: Item) -> (Key, Value, Value, Value, Standing, Text?) {
+  (item.key, item.session, item.original, item.original_meaning, item.standing, item.link)
 }
 
-// The cells of a block that the user removed, in which the session has lines to put back.
-fn restorable(part: Cells, selection: Selection) -> List<Key> {
-  part.map(cell => plain_lines.key_of(cell)).filter(key => {
-    not shapes.is_blank(selection.session.value(key) else [])
-      and selection.original.value(key) != selection.session.value(key)
-  })
-}
-
-// The number that the user knows each item by, apart from those that are merged or blank. `offered`
-// is numbered from 0.
-fn pending_numbers(offered: [Item], accepted: [Item]) -> Map<Key, Int> {
-  at = offered.find_where(item => item.key == accepted[0].key) else panic("it's still offered")
-  pending = offered.filter(item => {
-    item.standing is not :present
-      and [item.seeded, item.session].any(lines => not shapes.is_blank(lines else []))
-  })
-
-  Map.of(pending, item => (copy item.key, accepted[0].number - at + item.number))
-}
-
-// The items that weren't accepted, from each of these runs of cells in which some were.
-fn left_out(parts: [Cells], selection: Selection, numbers: Map<Key, Int>) -> List<Int> {
-  parts.flat_map(part => {
-    keys = part.map(cell => plain_lines.key_of(cell)).filter(key => numbers.has(key))
-    if not keys.any(key => selection.accepted.has(key)) { return [] }
-
-    keys.filter(key => not selection.accepted.has(key)).filter_map(key => numbers.get(key))
-  })
-}
-
-// Whether the merged `text` is to end without a line break, given that the session's file does.
-fn drops_ending(
-  format: Format,
-  selection: Selection,
-  file: [u8],
-  splices: [Splice],
-  text: [u8],
-) -> Bool {
-  // A break would be part of a block of text.
-  if format is :yaml and not reads_back(format, selection, text) { return true }
-
-  // A last line that had none isn't given one for being replaced.
-  shorter = without_last_ending(text, format.cr())
-  splices.any(each => each.span.from < file.size < each.span.end)
-    and reads_back(format, selection, shorter)
-    and kept_lines.are_kept(file, reach.of(format, selection), shorter)
-}
-
-fn without_last_ending(text: [u8], cr: Cr) -> [u8] {
-  text.strip_suffix(formats.line_ending(text, cr)) else text
+// A new file that's accepted in full is taken whole too, so it comes with its comments.
+fn takes_whole_file(versions: Versions, accepted: [Item], offered: [Item]) -> Bool {
+  accepted.any(item => item.key == top)
+    or (versions.original is none and Set.of(accepted.map(item => item.key)).size == offered.size)
 }
 
 // Returns none if the file can only be taken whole, or the original isn't in its format.
@@ -291,36 +197,41 @@ fn selected(path: Str, versions: Versions, accepted: [Item]) -> (Format, Selecti
   (format, Selection(original, session, accepted.map(item => item.key)))
 }
 
+// Why the edited `text` can't be saved, if that's so. The user is told the first reason that holds.
+fn refusal(
+  path: Str,
+  versions: Versions,
+  format: Format,
+  selection: Selection,
+  offered: [Item],
+  text: [u8],
+) -> Refusal? {
+  file = versions.original else []
+  if not reads_back(format, selection, text) { return :unfaithful }
+  if not kept_lines.are_kept(file, reach.of(format, selection), text) { return :intrusive }
+  if formats.is_yaml(path) and strands_alias(versions, text) { return :loose_alias }
+
+  // Part of a removed block often keeps a file from loading, and naming the rest mends both.
+  blocks = BlockMerge.of(format, versions.seeded, selection, offered)
+  if blocks?.rest_of_removed() is some(missing) { return :partly_removed(missing) }
+  if invalidity(path, versions, text) is some(reason) { return reason }
+  if blocks?.rest_of_added() is some(missing) { return :partly_added(missing) }
+  if blocks?.restores_part() == true { return :partly_restored }
+
+  none
+}
+
+fn invalidity(path: Str, versions: Versions, text: [u8]) -> Refusal? {
+  match try validity.broken_by(path, versions, text) {
+    :json => :invalid_json
+    :toml => :invalid_toml
+  }
+}
+
 // An alias and its anchor can be in different settings, and reading back doesn't look one up.
 fn strands_alias(versions: Versions, text: [u8]) -> Bool {
   before = [versions.original, versions.session].map(version => yaml.loose_aliases(version else []))
   yaml.loose_aliases(text).any(name => not before.any(names => names.has(name)))
-}
-
-// What the user agreed to, which has to be so still.
-fn terms(item: Item) -> (Key, Value, Value, Value, Standing, Text?) {
-  (item.key, item.session, item.original, item.original_meaning, item.standing, item.link)
-}
-
-fn edits(format: Format, selection: Selection) -> List<Splice> {
-  match format {
-    :json => json_edits.for_file(selection)
-    :json_list => json_edits.for_list(selection)
-    :yaml => line_edits.for_group(selection, :indentation)
-    :toml => toml_edits.for_file(selection)
-    :ini(_, _) => line_edits.for_group(selection, :sections)
-    :lines(_, _) => line_edits.for_plain_lines(selection)
-  }
-}
-
-// The parsed text is the file's, with its last line ended if it wasn't.
-fn spliced(file: [u8], parsed: Document, take splices: List<Splice>, cr: Cr) -> List<u8> {
-  splices.sort_by(each => (each.span.from, each.span.end))
-  ending = formats.line_ending(file, cr)
-  for edit each in splices { each.text = cr.plain(each.text).replace("\n", ending) }
-
-  reaches_end = splices.any(each => each.span.end == parsed.text.size)
-  splice.apply(if reaches_end { parsed.text[..] } else { file }, splices)
 }
 
 // Whether each accepted setting has the session's value, and every other has the original's.
@@ -346,4 +257,64 @@ fn chosen_lines(selection: Selection) -> List<u8> {
 // Without a byte-order mark, and with every line ended alike.
 fn plain_text(text: [u8], cr: Cr) -> List<u8> {
   cr.plain(formats.with_last_line_ended(text[text_lines.start_of(text)..], cr))
+}
+
+// The original with the accepted changes made, before any of the checks.
+fn edited_text(path: Str, versions: Versions, format: Format, selection: Selection) -> List<u8> {
+  file = versions.original else []
+  var splices = edits(format, selection)
+  if format is :json | :json_list {
+    leniency = validity.json_leniency(path, versions)
+    for edit each in splices { each.text = leniency.fitted(each.text) }
+  }
+
+  var text = spliced(file, selection.original, splices, format.cr())
+  if versions.session?.last() != '\n' and drops_ending(format, selection, file, splices, text) {
+    text.truncate(without_last_ending(text, format.cr()).size)
+  }
+
+  text
+}
+
+fn edits(format: Format, selection: Selection) -> List<Splice> {
+  match format {
+    :json => json_edits.for_file(selection)
+    :json_list => json_edits.for_list(selection)
+    :yaml => line_edits.for_group(selection, :indentation)
+    :toml => toml_edits.for_file(selection)
+    :ini(_, _) => line_edits.for_group(selection, :sections)
+    :lines(_, _) => line_edits.for_plain_lines(selection)
+  }
+}
+
+// The parsed text is the file's, with its last line ended if it wasn't.
+fn spliced(file: [u8], parsed: Document, take splices: List<Splice>, cr: Cr) -> List<u8> {
+  splices.sort_by(each => (each.span.from, each.span.end))
+  ending = formats.line_ending(file, cr)
+  for edit each in splices { each.text = cr.plain(each.text).replace("\n", ending) }
+
+  reaches_end = splices.any(each => each.span.end == parsed.text.size)
+  splice.apply(if reaches_end { parsed.text[..] } else { file }, splices)
+}
+
+// Whether the merged `text` is to end without a line break, given that the session's file does.
+fn drops_ending(
+  format: Format,
+  selection: Selection,
+  file: [u8],
+  splices: [Splice],
+  text: [u8],
+) -> Bool {
+  // A break would be part of a block of text.
+  if format is :yaml and not reads_back(format, selection, text) { return true }
+
+  // A last line that had none isn't given one for being replaced.
+  shorter = without_last_ending(text, format.cr())
+  splices.any(each => each.span.from < file.size < each.span.end)
+    and reads_back(format, selection, shorter)
+    and kept_lines.are_kept(file, reach.of(format, selection), shorter)
+}
+
+fn without_last_ending(text: [u8], cr: Cr) -> [u8] {
+  text.strip_suffix(formats.line_ending(text, cr)) else text
 }

@@ -69,7 +69,7 @@ pub fn save(opened: Session, offered: [Item], request: Request, backs_up: Bool) 
       outcome.merged += items.size
     } catch e {
       reason = match e {
-        Refusal(refusal) => refusal.explanation()
+        Refusal(refusal) => refusal.explanation(file_items)
         CopyProblem(:not_saved(cause)) => "{backups.name_for(name)} can't be saved: {cause.reason}"
         CopyProblem(:would_be_lost) => "it's the copy of a file that has just been merged"
         io.Error(problem) => "{problem.reason}"

@@ -10,8 +10,9 @@ fn versions_from(seeded: Str, session: Str, original: Str) -> changes.Versions {
 // Merges the items with these numbers, and returns the text or the reason for refusing it.
 fn merged(path: Str, seeded: Str, session: Str, numbers: [Int], original: Str? = none) -> Text {
   versions = versions_from(seeded, session, original else seeded)
-  accepted = changes.find(path, versions, 1).filter(item => numbers.has(item.number))
-  text = merged_text(path, versions, accepted) catch e { return e.explanation() }
+  items = changes.find(path, versions, 1)
+  accepted = items.filter(item => numbers.has(item.number))
+  text = merged_text(path, versions, accepted) catch e { return e.explanation(items) }
   text.replace("\n", "|")
 }
 

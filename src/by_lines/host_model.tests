@@ -107,7 +107,10 @@ fn Hosts.items(self) -> List<Item> { changes.find(@style.syntax.path, @versions(
 // The items that a merge of these asks for.
 fn Hosts.missing(self, accepted: [Item]) -> List<Int> {
   _ = merge.merged(@style.syntax.path, @versions(), accepted) catch e {
-    if e is :partly_removed(numbers) | :partly_added(numbers) { return numbers }
+    if e is :partly_removed(keys) | :partly_added(keys) {
+      numbers = Map.of(@items(), item => (copy item.key, Int(item.number)))
+      return keys.map(key => numbers[key])
+    }
 
     // A diff can pair a host's lines wrongly, and half of that would set one name twice.
     expect e is :invalid_toml
