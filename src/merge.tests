@@ -25,6 +25,10 @@ test "the original keeps its line endings, its byte-order mark and its unended l
   expect merge_text("a.ini", "\u{feff}a=1\nb=2\n", "b=2\n") == "\u{feff}b=2\n"
 }
 
+test "a block can be added to a file that's only a byte-order mark" {
+  expect merge_text("rc", "\u{feff}", "go on\nif a\n b\n") == "\u{feff}go on\nif a\n b\n"
+}
+
 test "a new file comes whole only if all of it is accepted" {
   expect merge_text("a.ini", none, "# hello\n[a]\nx=1\ny=2") == "# hello\n[a]\nx=1\ny=2"
   expect merge_text("a.ini", none, "# hello\n[a]\nx=1\ny=2", only: ["[a]/y"]) == "[a]\ny=2\n"

@@ -33,7 +33,9 @@ pub fn BlockMerge.of(
 
   BlockMerge {
     layout,
-    seeded: Version.seeded(plain_lines.lines_of(seeded else [], cr)),
+    seeded: Version.seeded(
+      plain_lines.lines_of(formats.with_last_line_ended(seeded else [], cr), cr)
+    ),
     session: selection.session.lined_up else panic("it was read by lines"),
     original: selection.original.lined_up else panic("it was read by lines"),
     accepted: selection.accepted,
