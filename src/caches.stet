@@ -1,7 +1,7 @@
 // Tells churn by a file's name. A real session fills caches that no idle run touches, and gives its
 // temporary files names that neither idle run used.
+import ./churn { Churn }
 import ./names
-import ./rules { Churn }
 
 // Returns the folder of caches, logs or state that a file is in, if it's in one. The
 // `state_folders` count whatever they're called.

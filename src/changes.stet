@@ -1,10 +1,11 @@
 // Works out what a session changed in one file.
 import codec
 import sha256
+import ./churn { History }
 import ./comments
-import ./document { Document, Key, top }
+import ./document { Document, Key, Value, top }
 import ./formats { Contents, Format }
-import ./rules { History, Item, Standing, Value }
+import ./items { Item, Standing }
 
 pub data Versions {
   seeded: Contents,
@@ -115,7 +116,7 @@ fn by_setting(path: Str, versions: Versions, format: Format, first_number: Size)
       original: original?.value(key),
       original_meaning,
       churn: history.churn(),
-      standing: rules.standing(history.seeded, history.session, original_meaning),
+      standing: Standing.of(history.seeded, history.session, original_meaning),
     }
 
     // A comment is an edit too, and the conflict shows it in the place of a value.
@@ -159,7 +160,7 @@ pub fn whole_file(path: Str, versions: Versions, number: Size) -> Item {
   }
 
   original = fingerprint(versions.original)
-  standing = rules.standing(history.seeded, history.session, original)
+  standing = Standing.of(history.seeded, history.session, original)
 
   // The session had a copy of the linked folder. At home, rm -r would have removed only the link.
   link = if versions.session is none { versions.link } else { none }

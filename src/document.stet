@@ -1,7 +1,6 @@
 // A file's settings, and where each one is written. Each format has a reader that makes one.
 import ./by_lines/cells { Version }
 import ./meanings
-import ./rules { Value }
 import ./splice { Span }
 import ./text_lines
 
@@ -10,6 +9,9 @@ import ./text_lines
 pub type Key = List<List<u8>>
 
 pub const top: Key = []
+
+// A setting's value in one version of a file, or none if that version doesn't have the setting.
+pub type Value = List<u8>?
 
 // How TOML writes a table. Every other entry is `plain`.
 pub type Form =

@@ -1,8 +1,8 @@
 import ./changes
 import ./document { Document, Key }
+import ./items { Item }
 import ./merge
 import ./report
-import ./rules { Item }
 
 pub fn key_text(key: Key) -> Text { key.map(name => name.utf8_lossy()).join("/") }
 

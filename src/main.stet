@@ -7,13 +7,13 @@ import system
 import unix { Terminal }
 import ./backups { Backup }
 import ./collection { Collection }
+import ./items { Item, Request }
 import ./launch { NotStarted }
 import ./marks { Mark, Scope }
 import ./merge_back
 import ./report
 import ./review
 import ./rulebook { Verdict }
-import ./rules { Item, Request }
 import ./session { Session }
 import ./survey
 import ./trial

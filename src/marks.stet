@@ -2,9 +2,9 @@
 import ./collection { Collection }
 import ./display
 import ./formats
+import ./items { Item }
 import ./patterns { Pattern }
 import ./rulebook { Rule, Rulebook, Subject, Verdict }
-import ./rules { Item }
 import ./session { Session }
 
 // What a mark's rule names: the item's file and any setting that it has, or the file alone.

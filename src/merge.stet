@@ -1,14 +1,14 @@
 // Works out an original's new contents, once some of the changes to it have been accepted.
 import ./by_lines/whole_blocks { BlockMerge }
 import ./changes { Versions }
-import ./document { Document, Key, top }
+import ./document { Document, Key, Value, top }
 import ./formats { Contents, Format }
+import ./items { Item, Standing }
 import ./json_edits
 import ./jsonc
 import ./kept_lines
 import ./line_edits
 import ./reach
-import ./rules { Item, Standing, Value }
 import ./selection { Selection }
 import ./splice { Span, Splice }
 import ./text_lines { Cr }

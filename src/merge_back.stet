@@ -4,10 +4,10 @@ import ./backups { Backup }
 import ./changes { Versions }
 import ./collection { Collection }
 import ./formats { Contents }
+import ./items { Item, Request }
 import ./merge { Refusal }
 import ./names
 import ./permissions { Mode }
-import ./rules { Item, Request }
 import ./session { Session }
 import ./survey
 

@@ -2,8 +2,9 @@
 // show.
 import ./caches
 import ./display { safe, setting_name, shown }
+import ./document { Value }
+import ./items { Item }
 import ./merge_back { Outcome }
-import ./rules { Item, Value }
 import ./survey { Survey }
 
 pub table Section | heading: Str {

@@ -4,9 +4,9 @@ import io
 import system
 import tasks
 import unix { Stderr, Terminal }
+import ./items { Item, Request }
 import ./marks { Mark, Scope }
 import ./report
-import ./rules { Item, Request }
 
 // `is_complete` is false if the user quit, or the input ended, with questions left.
 pub data Decision { request: Request, marked: List<Mark>, is_complete: Bool }

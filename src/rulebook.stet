@@ -3,8 +3,8 @@ import error
 import system
 import ./collection { Collection }
 import ./display
+import ./items { Item }
 import ./patterns { Pattern, Symbol }
-import ./rules { Item }
 
 pub const file_name = ".tryhome-rules"
 

@@ -2,12 +2,13 @@
 import io
 import ./caches { Classifier }
 import ./changes { Versions }
+import ./churn { Churn }
 import ./collection { Collection }
 import ./formats { Contents }
 import ./home_paths
+import ./items { Item }
 import ./names
 import ./rulebook { Rulebook }
-import ./rules { Churn, Item }
 import ./session { Session, Skip, Stage }
 
 // `skipped` says why each name in it wasn't compared.

@@ -2,8 +2,8 @@
 // after an underscore, so a merge is judged by its text alone: no host may have another's line.
 import ../changes { Versions }
 import ../helpers { merged_text, versions_of }
+import ../items { Item }
 import ../merge
-import ../rules { Item }
 
 // A host is named in its header, or else on a line of its own.
 table Syntax | path: Str            | header: Str      | line: Str           | closer: Str {

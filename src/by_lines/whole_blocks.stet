@@ -2,7 +2,7 @@
 // session added. The lines of that part would join another block.
 import ../document { Key }
 import ../formats { Contents, Format }
-import ../rules { Item }
+import ../items { Item }
 import ../selection { Selection }
 import ./block_changes
 import ./cells { Cells, Version }

@@ -35,17 +35,3 @@ test "what somebody chose isn't churn" {
   expect churn_of("'Light'", "light", "light", "dark") is none
   expect churn_of("12", "12.0", "12.0", "14.0") is none
 }
-
-test "an original that has neither the seeded value nor the session's is a conflict" {
-  expect standing(value("a"), value("b"), value("a")) == :clean
-  expect standing(value("a"), value("b"), value("b")) == :present
-  expect standing(value("a"), value("b"), value("c")) == :conflict
-  expect standing(value("a"), value("b"), none) == :conflict
-  expect standing(value("a"), none, value("c")) == :conflict
-  expect standing(none, value("b"), value("c")) == :conflict
-}
-
-test "asking for everything takes neither churn nor conflicts" (item: Item, overwrites: Bool) {
-  expect Request { all: true, overwrites }.accepts(item)
-    == (item.churn is none and item.standing is :clean)
-}
