@@ -5,7 +5,7 @@ import ./churn { History }
 import ./comments
 import ./document { Document, Key, Value, top }
 import ./formats { Contents, Format }
-import ./items { Item, Standing }
+import ./items { FileChange, InOriginal, Item, Part, Standing, Summary }
 
 pub data Versions {
   seeded: Contents,
@@ -47,10 +47,10 @@ pub fn Versions.has_same_settings(self, path: Str) -> Bool {
 pub fn find(path: Str, versions: Versions, first_number: Size) -> List<Item> {
   // A setting that has been edited in the original is never offered as an ordinary change.
   claim every item in result {
-    item.key == top
-      or (item.original_meaning == versions.original_has(path, item.key)
+    item.key() == top
+      or (item.original_meaning == versions.original_has(path, item.key())
         and if item.standing is :clean {
-          item.original_meaning == versions.seeded_has(path, item.key)
+          item.original_meaning == versions.seeded_has(path, item.key())
         })
   }
 
@@ -61,7 +61,7 @@ pub fn find(path: Str, versions: Versions, first_number: Size) -> List<Item> {
   claim if versions.session != versions.seeded
       and versions.changed_settings(path) is some(keys)
       and not keys.is_empty() {
-    result.map(item => item.key) == keys
+    result.map(item => item.key()) == keys
   }
 
   claim every item in result {
@@ -95,7 +95,7 @@ fn by_setting(path: Str, versions: Versions, format: Format, first_number: Size)
   var items = List<Item>()
   keys = document.differences(seeded, session)
   for at, key in keys {
-    invariant items.map(item => item.key) == keys[..at]
+    invariant items.map(item => item.key()) == keys[..at]
 
     history = History {
       seeded: seeded.meaning(key),
@@ -105,37 +105,41 @@ fn by_setting(path: Str, versions: Versions, format: Format, first_number: Size)
     }
 
     original_meaning = original?.meaning(key)
-    var item = Item {
-      number: first_number + items.size,
-      path,
-      key,
-      is_by_lines: format is :lines(_, _),
-      name: if seeded.entries.has(key) { seeded.spelling(key) } else { session.spelling(key) },
-      seeded: seeded.value(key),
-      session: session.value(key),
-      original: original?.value(key),
-      original_meaning,
-      churn: history.churn(),
-      standing: Standing.of(history.seeded, history.session, original_meaning),
-    }
+    var standing = Standing.of(history.seeded, history.session, original_meaning)
+    var in_original: InOriginal = :value(original?.value(key))
 
-    // A comment is an edit too, and the conflict shows it in the place of a value.
-    if item.standing is :clean and original is some(parsed) {
+    // A comment is an edit too.
+    if standing is :clean and original is some(parsed) {
       lost = new_comments.filter(comment => comment.goes_with(key, format, parsed, session))
       if not lost.is_empty() {
-        item.standing = :conflict
-        item.original = lost.map(comment => copy comment.text).join("\n".bytes)
+        standing = :conflict
+        in_original = :comments(lost.map(comment => copy comment.text).join("\n".bytes))
       }
     }
 
     // A line that we can't place may only seem to be there already.
     is_located =
       original is some(parsed) and (format is not :lines(_, _) or parsed.has_place_for(key))
-    if item.standing is not :present or not is_located {
-      if obstacle(versions, original, key) is some(reason) { item.standing = :blocked(reason) }
+    if standing is not :present or not is_located {
+      if obstacle(versions, original, key) is some(reason) { standing = :blocked(reason) }
     }
 
-    items.push(item)
+    part = Part {
+      key,
+      name: if seeded.entries.has(key) { seeded.spelling(key) } else { session.spelling(key) },
+      seeded: seeded.value(key),
+      session: session.value(key),
+      original: in_original,
+    }
+
+    items.push(Item {
+      number: first_number + items.size,
+      path,
+      change: if format is :lines(_, _) { :lines(part) } else { :setting(part) },
+      original_meaning,
+      churn: history.churn(),
+      standing,
+    })
   }
 
   items
@@ -162,25 +166,27 @@ pub fn whole_file(path: Str, versions: Versions, number: Size) -> Item {
   original = fingerprint(versions.original)
   standing = Standing.of(history.seeded, history.session, original)
 
+  change: FileChange = match versions.session {
+    none => :removed(versions.link)
+    some(contents) => {
+      summary = Summary { size: contents.size, fingerprint: history.session }
+      if versions.seeded is none { :added(summary) } else { :changed(summary) }
+    }
+  }
+
   // The session had a copy of the linked folder. At home, rm -r would have removed only the link.
-  link = if versions.session is none { versions.link } else { none }
+  is_behind_link = change is :removed(some(_))
   Item {
     number,
     path,
-    key: top,
-    name: top,
-    seeded: history.seeded,
-    session: history.session,
-    original,
+    change: :file(change),
     original_meaning: original,
     churn: history.churn(),
-    standing: if standing is :clean and link is not none { :conflict } else { standing },
-    link,
+    standing: if standing is :clean and is_behind_link { :conflict } else { standing },
   }
 }
 
-// The value of a file that's taken whole, so that an item needn't hold all of it.
+// What's compared for a file that's taken whole.
 pub fn fingerprint(contents: Contents) -> Value {
-  bytes = try contents
-  concat(["{bytes.size.with_noun("byte", "bytes")}, SHA-256 ", codec.hex(sha256.sha256(bytes))])
+  concat(["SHA-256 ", codec.hex(sha256.sha256(try contents))])
 }

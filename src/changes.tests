@@ -19,7 +19,7 @@ fn outline(
 
   find("tool.ini", versions, 1).map(item => {
     standing = if item.standing is :blocked(reason) { reason } else { "{item.standing}" }
-    "{key_text(item.key)} {standing} {item.churn.map(cause => "{cause}") else ""}".trim()
+    "{key_text(item.key())} {standing} {item.churn.map(cause => "{cause}") else ""}".trim()
   })
 }
 

@@ -49,7 +49,7 @@ fn Script.check(self) {
   if is_exact and parts[0].2 != parts[0].3 { return }
 
   accepted = items.filter(item => {
-    number = item.key[0].words().last()?.to_int() else panic("it names a line")
+    number = item.key()[0].words().last()?.to_int() else panic("it names a line")
     @lines[number / 2].is_accepted
   })
 

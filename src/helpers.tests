@@ -6,6 +6,9 @@ import ./report
 
 pub fn key_text(key: Key) -> Text { key.map(name => name.utf8_lossy()).join("/") }
 
+// The item's key as its file spells it, which is empty for a whole file.
+pub fn name_of(item: Item) -> Key { item.part()?.name else [] }
+
 // Each setting as name=value, with a ? after one that's ambiguous.
 pub fn settings_of(parsed: Document?) -> List<Text> {
   found = parsed else return ["unreadable"]
@@ -44,7 +47,7 @@ pub fn merge_text(
 ) -> Text? {
   versions = versions_of(seeded, session, original else seeded)
   items = changes.find(path, versions, 1)
-  accepted = items.filter(item => only.is_empty() or only.has(key_text(item.name)))
+  accepted = items.filter(item => only.is_empty() or only.has(key_text(name_of(item))))
   merge.merged(path, versions, accepted)?.utf8_lossy()
 }
 

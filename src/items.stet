@@ -1,7 +1,7 @@
 // What the user decides about: an item for each change, how it stands against the original, and
 // which items a request accepts.
 import ./churn { Churn }
-import ./document { Value }
+import ./document { Key, Value, top }
 
 // How a change stands against the original as it is now. It's `blocked` if the original can't take
 // it at all, for the reason given.
@@ -21,22 +21,47 @@ pub fn Standing.of(seeded: Value, session: Value, original: Value) -> Standing {
 pub data Item {
   number: Size,
   path: Text,
-  key: List<List<u8>>,  // empty for a whole file
-  is_by_lines: Bool = false,
+  change: Change,
 
-  // The key and the values, as the files spell them.
-  name: List<List<u8>>,
-  seeded: Value,
-  session: Value,
-  original: Value,
-
-  // What the original's value means. Two values that differ can be shown alike.
+  // What the original had here when the item was made: a value's meaning, or a file's fingerprint.
+  // Two values that differ can be shown alike.
   original_meaning: Value,
 
   churn: Churn?,
   standing: Standing,
-  link: Text? = none,  // for a file that's removed, the first linked folder that it's behind
 }
+
+pub type Change =
+  | setting(Part)     // in a file that's compared by name
+  | lines(Part)       // a line, or the lines that were added in one place
+  | file(FileChange)  // all of a file
+
+// A change inside a file. Apart from the key, it's all as the files spell it.
+pub data Part { key: Key, name: Key, seeded: Value, session: Value, original: InOriginal }
+  where not key.is_empty()
+
+// What the user is shown of the original: its value, or else the comments that they've added to it
+// and that the change would take away.
+pub type InOriginal = value(Value) | comments(List<u8>)
+
+pub type FileChange =
+  | added(Summary)
+  | changed(Summary)
+  | removed(link: Text?)  // with the first linked folder that the original is behind
+
+// Stands for the session's file, so that an item needn't hold all of it.
+pub data Summary { size: Size, fingerprint: Value }
+
+// Returns none for a whole file.
+pub fn Item.part(self) -> read Part? {
+  match @change {
+    :setting(part) | :lines(part) => part
+    :file(_) => none
+  }
+}
+
+// Where it is in its file, which is `top` for all of it.
+pub fn Item.key(self) -> Key { @part()?.key else top }
 
 // What the user has asked to merge.
 pub data Request { all: Bool = false, numbers: Set<Int> = Set(), overwrites: Bool = false }

@@ -1,7 +1,7 @@
 // Draws the layout of JSON's objects and TOML's inline tables. No layout may have a merge refused,
 // and the model says by itself which lines have to stay.
 import ./changes
-import ./helpers { merged_text, versions_of }
+import ./helpers { merged_text, name_of, versions_of }
 
 // What comes between two parts of a table.
 type Gap = space | line | comment | block_comment
@@ -42,7 +42,7 @@ fn Layout.check(self) {
     at => @members[at].is_accepted and @members[at].seeded != @members[at].session
   )
   accepted = changes.find(path, versions, 1).filter(item => {
-    item.name.last() is some(name) and taken.any(at => name.contains("k{at}"))
+    name_of(item).last() is some(name) and taken.any(at => name.contains("k{at}"))
   })
 
   expect accepted.size == taken.size

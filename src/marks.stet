@@ -14,12 +14,13 @@ pub type Scope = item | file
 pub fn obstacle(item: Item, scope: Scope) -> Str? {
   if not is_shown_as_it_is(item.path) { return "its file's name has a control character" }
   if scope is :file { return none }
-  if item.is_by_lines { return "its file is compared by lines, so it needs --file" }
-  if not item.name.all(name => is_shown_as_it_is(name)) {
-    return "its name has a control character"
-  }
 
-  none
+  match item.change {
+    :lines(_) => "its file is compared by lines, so it needs --file"
+    :setting(part) if not part.name.all(name => is_shown_as_it_is(name)) =>
+      "its name has a control character"
+    :setting(_) | :file(_) => none
+  }
 }
 
 // Rules match names as they're shown, so one for any other name would match its lookalikes too.
@@ -34,7 +35,7 @@ pub fn Mark.new(verdict: Verdict, item: Item, scope: Scope) -> Mark {
   // Its line reads back as its rule, which matches the item's names and no others.
   claim Rule.parse(result.line) == result.rule and result.rule.verdict == verdict
   claim every other: Subject {
-    if other.part is not :lines(_) or scope is :file or item.key.is_empty() {
+    if other.part is not :lines(_) or scope is :file or item.change is :file(_) {
       result.rule.matches(other) == has_names_of(other, Subject.of(item), scope)
     }
   }

@@ -1,11 +1,22 @@
 import ./changes
 import ./helpers { texts_of, versions_of }
+import ./items { Part }
 
 // A change to a setting with this name, or else to the whole file.
 fn named(path: Str, setting: [u8]?) -> Item {
   whole = changes.whole_file(path, versions_of(none, "x", none), 1)
   name = setting else return whole
-  Item { ..whole, key: [copy name], name: [copy name] }
+  Item { ..whole, change: :setting(part_named(name)) }
+}
+
+fn part_named(name: [u8]) -> Part {
+  Part {
+    key: [copy name],
+    name: [copy name],
+    seeded: none,
+    session: copy "x".bytes,
+    original: :value(none),
+  }
 }
 
 fn marked(written: Str, verdict: Verdict, items: [Item], scope: Scope = :item) -> Text {
@@ -36,7 +47,7 @@ test "a saved mark matches its own names and no others, among all short and awkw
     book = Rulebook.parse(marked("", :churn, [item], scope))
     for other in items {
       is_named =
-        other.path == item.path and (scope is :file or item.key.is_empty() or other == item)
+        other.path == item.path and (scope is :file or item.change is :file(_) or other == item)
       expect (book.judged(other).churn is not none) == is_named
     }
   }
@@ -57,7 +68,7 @@ test "any name is either refused for a control character, or matched" (path: Tex
 
 test "a setting that can't be named still lets its file be marked" {
   name: List<u8> = each([0xe9], ['\t'], ['a', '\n', 'b'])
-  item = each(named("rc", name), Item { ..named("rc", "line 1".bytes), is_by_lines: true })
+  item = each(named("rc", name), Item { ..named("rc", none), change: :lines(part_named("line 1")) })
   expect obstacle(item, :item) is not none and obstacle(item, :file) is none
   expect obstacle(named(each("a\r", "a\nchurn *"), none), each(Scope.all)) is not none
 }

@@ -1,9 +1,9 @@
 // Works out an original's new contents, once some of the changes to it have been accepted.
 import ./by_lines/whole_blocks { BlockMerge }
 import ./changes { Versions }
-import ./document { Document, Key, Value, top }
+import ./document { Document, Key, top }
 import ./formats { Contents, Format }
-import ./items { Item, Standing }
+import ./items { Item }
 import ./json_edits
 import ./jsonc
 import ./kept_lines
@@ -46,7 +46,7 @@ pub fn Refusal.explanation(self, listed: [Item]) -> Text {
 
 fn also_name(keys: [Key], listed: [Item]) -> Text {
   missing = Set.of(keys)
-  "Also name {listed.filter(item => missing.has(item.key)).map(item => "{item.number}").join(" ")}"
+  "Also name {listed.filter(item => missing.has(item.key())).map(item => "{item.number}").join(" ")}"
 }
 
 // Returns none if the file is to be removed. `versions` has the original as it is now, and
@@ -58,7 +58,7 @@ pub fn merged(path: Str, versions: Versions, accepted: [Item]) -> Contents fails
   // It's refused if the original no longer has what it had when an accepted item was offered.
   claim if succeeds {
     every item in accepted {
-      versions.original_has(path, item.key) == item.original_meaning
+      versions.original_has(path, item.key()) == item.original_meaning
     }
   }
 
@@ -66,7 +66,7 @@ pub fn merged(path: Str, versions: Versions, accepted: [Item]) -> Contents fails
   claim if succeeds {
     every item in accepted {
       if item.standing is :clean {
-        versions.original_has(path, item.key) == versions.seeded_has(path, item.key)
+        versions.original_has(path, item.key()) == versions.seeded_has(path, item.key())
       }
     }
   }
@@ -139,9 +139,9 @@ pub fn merged(path: Str, versions: Versions, accepted: [Item]) -> Contents fails
 
   // So what's true of the items that are offered now is true of the accepted ones.
   prove every item in accepted {
-    versions.original_has(path, item.key) == item.original_meaning
+    versions.original_has(path, item.key()) == item.original_meaning
       and (item.standing is not :clean
-        or versions.seeded_has(path, item.key) == item.original_meaning)
+        or versions.seeded_has(path, item.key()) == item.original_meaning)
   }
 
   if takes_whole_file(versions, accepted, offered) {
@@ -161,12 +161,12 @@ pub fn merged(path: Str, versions: Versions, accepted: [Item]) -> Contents fails
 spec fn is_in_parts(versions: Versions, accepted: [Item]) -> Bool {
   versions.original is not none
     and not accepted.is_empty()
-    and every item in accepted { item.key != top }
+    and every item in accepted { item.change is not :file(_) }
 }
 
 // The file's items, given what the original has now. Their numbers mean nothing.
 fn offered_now(path: Str, versions: Versions, accepted: [Item]) -> List<Item> {
-  if accepted.any(item => item.key == top) and versions.session != versions.seeded {
+  if accepted.any(item => item.change is :file(_)) and versions.session != versions.seeded {
     [changes.whole_file(path, versions, 0)]
   } else {
     changes.find(path, versions, 0)
@@ -174,19 +174,28 @@ fn offered_now(path: Str, versions: Versions, accepted: [Item]) -> List<Item> {
 }
 
 fn is_as_offered(accepted: [Item], offered: [Item]) -> Bool {
-  current = Set.of(offered.map(item => terms(item)))
-  accepted.all(item => current.has(terms(item)))
+  positions = Map.of_pairs(List.filled_by(offered.size, at => (offered[at].key(), at)))
+  accepted.all(item => positions.get(item.key()) is some(at) and has_same_terms(item, offered[at]))
 }
 
-// What the user agreed to, which has to be so still.
-fn terms(item: Item) -> (Key, Value, Value, Value, Standing, Text?) {
-  (item.key, item.session, item.original, item.original_meaning, item.standing, item.link)
+// Whether what the user agreed to is so still.
+fn has_same_terms(shown: Item, now: Item) -> Bool {
+  is_same_change = match (shown.part(), now.part()) {
+    (some(before), some(after)) => before.key == after.key
+      and before.session == after.session
+      and before.original == after.original
+    else => shown.change == now.change
+  }
+
+  is_same_change
+    and shown.original_meaning == now.original_meaning
+    and shown.standing == now.standing
 }
 
 // A new file that's accepted in full is taken whole too, so it comes with its comments.
 fn takes_whole_file(versions: Versions, accepted: [Item], offered: [Item]) -> Bool {
-  accepted.any(item => item.key == top)
-    or (versions.original is none and Set.of(accepted.map(item => item.key)).size == offered.size)
+  accepted.any(item => item.change is :file(_))
+    or (versions.original is none and Set.of(accepted.map(item => item.key())).size == offered.size)
 }
 
 // Returns none if the file can only be taken whole, or the original isn't in its format.
@@ -194,7 +203,7 @@ fn selected(path: Str, versions: Versions, accepted: [Item]) -> (Format, Selecti
   format = try formats.choose(path, versions.seeded, versions.session)
   original = try format.parse(versions.original, versions.seeded, versions.session)
   session = try format.parse(versions.session, versions.seeded)
-  (format, Selection(original, session, accepted.map(item => item.key)))
+  (format, Selection(original, session, accepted.map(item => item.key())))
 }
 
 // Why the edited `text` can't be saved, if that's so. The user is told the first reason that holds.

@@ -193,7 +193,7 @@ test "hosts that we both append are one conflict, with no indentation too" {
     seeded + "Host work\nUser ann\n",
   )
   expect changes.find(each(".ssh/config", ".ssh/config.d/a.conf"), versions, 1)
-      .map(item => (helpers.key_text(item.key), item.standing))
+      .map(item => (helpers.key_text(item.key()), item.standing))
     == [("after line 1", :conflict)]
 }
 

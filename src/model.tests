@@ -1,7 +1,7 @@
 // Tests whole merges against a plain model, in every format. The model has six settings, which each
 // version either lacks or gives one of three values. It writes its own text, and expects text back.
 import ./changes
-import ./helpers { merged_text, versions_of }
+import ./helpers { merged_text, name_of, versions_of }
 import ./merge
 
 type Choice = Int where 0 <= it <= 2
@@ -83,10 +83,10 @@ test "a merge takes the accepted settings, and leaves every other line" (
   versions = versions_of(seeded, session, original)
   items = changes.find(syntax.path, versions, 1).filter(item => item.churn is not :layout)
 
-  expect items.map(item => index_of(item.name)).sorted()
+  expect items.map(item => index_of(name_of(item))).sorted()
     == [0, 1, 2, 3, 4, 5].filter(index => settings[index].is_changed())
   for item in items {
-    setting = settings[index_of(item.name)]
+    setting = settings[index_of(name_of(item))]
     expect item.standing
       == if setting.original() == setting.seeded {
         :clean
@@ -99,7 +99,7 @@ test "a merge takes the accepted settings, and leaves every other line" (
 
   // Conflicts are among these, as when the user chooses to overwrite one.
   accepted = items.filter(item => {
-    settings[index_of(item.name)].is_accepted and item.standing is not :present
+    settings[index_of(name_of(item))].is_accepted and item.standing is not :present
   })
 
   text = merged_text(syntax.path, versions, accepted)
@@ -145,8 +145,8 @@ test "a merge by lines takes the accepted lines, and leaves every other" (lines:
 
   versions = versions_of(seeded, session, original)
   items = changes.find("script", versions, 1)
-  expect items.filter(item => item.standing is not :clean).map(item => item.key[0]) == conflicts
-  expect merge.merged("script", versions, items.filter(item => accepted_keys.has(item.key[0])))
+  expect items.filter(item => item.standing is not :clean).map(item => item.key()[0]) == conflicts
+  expect merge.merged("script", versions, items.filter(item => accepted_keys.has(item.key()[0])))
     == expected.bytes
 }
 

@@ -113,7 +113,7 @@ fn Trial.check(self) {
 
   // Every other such file is still compared by name.
   is_reordered = seeded.order_shared_with(session) != session.order_shared_with(seeded)
-  expect items.any(item => item.key is [name] and not name.contains("V"))
+  expect items.any(item => item.key() is [name] and not name.contains("V"))
     == (session.directives != seeded.directives
       or (not has_settings and before != after)
       or (is_reordered and (seeded.uses_another() or session.uses_another())))

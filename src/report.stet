@@ -3,7 +3,7 @@
 import ./caches
 import ./display { safe, setting_name, shown }
 import ./document { Value }
-import ./items { Item }
+import ./items { FileChange, Item, Part, Standing }
 import ./merge_back { Outcome }
 import ./survey { Survey }
 
@@ -98,37 +98,58 @@ const longest_inline = 60
 pub fn describe(item: Item) -> Text {
   title = "{"{item.number}".pad_start(4)}  {safe(item.path)}"
   churn = if item.churn is some(cause) { " ({cause.explanation()})" } else { "" }
-  if item.key.is_empty() {
-    conflict =
-      item.link.map(link => "it's behind the link {safe(link)}") else "the original differs"
-    return "{title}: {file_change(item)}{objection(item, conflict)}{churn}\n"
+  (headline, below) = match item.change {
+    :file(change) => (describe_file(change, item.standing), "")
+    :setting(part) | :lines(part) => describe_part(part, item.standing)
   }
 
-  setting = "{title}: {setting_name(item.name)}"
-  if [item.seeded, item.session, item.original].all(value => is_inline(value)) {
-    yours = "the original has {inline(item.original)}"
-    return "{setting}: {inline(item.seeded)} -> {inline(item.session)}{objection(item, yours)}{churn}\n"
-  }
-
-  yours = if item.standing is :conflict { block("yours", item.original) } else { "" }
-  "{setting}{objection(item, "the original differs")}{churn}\n"
-    + block("was", item.seeded)
-    + block("now", item.session)
-    + yours
+  "{title}: {headline}{churn}\n{below}"
 }
 
-fn objection(item: Item, conflict: Str) -> Text {
-  match item.standing {
+const differs = "the original differs"
+
+fn describe_file(change: FileChange, standing: Standing) -> Text {
+  what = match change {
+    :added(file) => "new file of {file.size.with_noun("byte", "bytes")}"
+    :changed(file) => "file changed, now {file.size.with_noun("byte", "bytes")}"
+    :removed(_) => "file removed"
+  }
+
+  conflict = if change is :removed(some(link)) {
+    "it's behind the link {safe(link)}"
+  } else {
+    differs
+  }
+
+  what + objection(standing, conflict)
+}
+
+// Returns what goes on the item's own line, and any lines below that.
+fn describe_part(part: Part, standing: Standing) -> (Text, Text) {
+  name = setting_name(part.name)
+  original: Value = match part.original {
+    :value(value) => value
+    :comments(text) => text
+  }
+
+  if is_inline(part.seeded) and is_inline(part.session) and is_inline(original) {
+    conflict = objection(standing, "the original has {inline(original)}")
+    return ("{name}: {inline(part.seeded)} -> {inline(part.session)}{conflict}", "")
+  }
+
+  yours = if standing is :conflict { block("yours", original) } else { "" }
+  (
+    name + objection(standing, differs),
+    block("was", part.seeded) + block("now", part.session) + yours,
+  )
+}
+
+fn objection(standing: Standing, conflict: Str) -> Text {
+  match standing {
     :clean | :present => ""
     :conflict => ", but {conflict}"
     :blocked(reason) => ", but {safe(reason)}"
   }
-}
-
-fn file_change(item: Item) -> Text {
-  fingerprint = item.session else return "file removed"
-  size = fingerprint.cut_last(',').0.utf8_lossy()
-  if item.seeded is none { "new file of {size}" } else { "file changed, now {size}" }
 }
 
 fn is_inline(value: Value) -> Bool {

@@ -52,12 +52,15 @@ fn Subject.new(path: Str, take part: Part) -> Subject {
 pub fn Subject.of(item: Item) -> Subject { Subject(item.path, part_of(item)) }
 
 fn part_of(item: Item) -> Part {
-  if item.key.is_empty() { return :whole }
-  if not item.is_by_lines { return :setting(display.setting_name(item.name)) }
-
-  text = concat([item.seeded else [], "\n", item.session else []])
-  lines = text.split('\n').filter(line => not line.trim().is_empty())
-  :lines(lines.map(line => Text(display.shown(line).trim_start())))
+  match item.change {
+    :file(_) => :whole
+    :setting(changed) => :setting(display.setting_name(changed.name))
+    :lines(changed) => {
+      text = concat([changed.seeded else [], "\n", changed.session else []])
+      lines = text.split('\n').filter(line => not line.trim().is_empty())
+      :lines(lines.map(line => Text(display.shown(line).trim_start())))
+    }
+  }
 }
 
 pub fn Rule.matches(self, subject: Subject) -> Bool {

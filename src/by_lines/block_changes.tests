@@ -118,7 +118,7 @@ test "when we each remove one of two blocks, neither is given the other's lines"
 test "a removed block is listed as its own lines, though the next has one of them too" {
   (a, b) = ("h \{| name a| port 22|}|", "h \{| port 22| name b|}|")
   items = changes.find("rc", versions_from(a + b, b, a + b), 1)
-  expect items.map(item => helpers.key_text(item.key)) == ["line 1", "line 2", "line 3", "line 4"]
+  expect items.map(item => helpers.key_text(item.key())) == ["line 1", "line 2", "line 3", "line 4"]
 }
 
 test "a block that we both removed doesn't take the closer of the one above" {
@@ -153,7 +153,7 @@ test "a block's closer isn't offered as the last line of the next, which I remov
   (a, b) = ("h \{| name a| seen 1|}|", "h \{| name b| seen 2|}|")
   mine = "top|" + a.replace(" seen 1|", "")
   items = changes.find("rc", versions_from("top|" + a + b, "top|", mine), 1)
-  expect not items.any(item => item.standing is :clean and helpers.key_text(item.key) == "line 9")
+  expect not items.any(item => item.standing is :clean and helpers.key_text(item.key()) == "line 9")
 }
 
 test "my line doesn't join a new block that a diff has paired with the line above it" {

@@ -58,7 +58,7 @@ fn Blocks.check(self) {
 
   // A diff can read a switch as a block's removal, with its neighbor renamed or split. If the other
   // side did remove that block, it looks just like a merge that's partly done.
-  shares_removal = offered.any(item => item.standing is :present and item.session is none)
+  shares_removal = offered.any(item => item.standing is :present and item.part()?.session is none)
   if shares_removal and (@session.steps.has(:switch) or @user.steps.has(:switch)) { return }
 
   if items.any(item => item.standing is not :clean) {

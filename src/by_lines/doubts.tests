@@ -7,7 +7,7 @@ fn unplaced(seeded: Str, session: Str, original: Str) -> Text {
   path = if seeded.starts_with("Host") { ".ssh/config" } else { "script" }
   changes.find(path, versions_of(texts[0], texts[1], texts[2]), 1)
     .filter(item => item.standing is :blocked(_))
-    .map(item => key_text(item.key))
+    .map(item => key_text(item.key()))
     .join(", ")
 }
 

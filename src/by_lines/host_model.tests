@@ -108,7 +108,7 @@ fn Hosts.items(self) -> List<Item> { changes.find(@style.syntax.path, @versions(
 fn Hosts.missing(self, accepted: [Item]) -> List<Int> {
   _ = merge.merged(@style.syntax.path, @versions(), accepted) catch e {
     if e is :partly_removed(keys) | :partly_added(keys) {
-      numbers = Map.of(@items(), item => (copy item.key, Int(item.number)))
+      numbers = Map.of(@items(), item => (item.key(), Int(item.number)))
       return keys.map(key => numbers[key])
     }
 

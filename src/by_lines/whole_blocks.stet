@@ -26,9 +26,10 @@ pub fn BlockMerge.of(
   offered: [Item],
 ) -> BlockMerge? {
   :lines(cr, layout) = format else return none
-  pending = offered.filter(item => {
-    item.standing is not :present
-      and [item.seeded, item.session].any(lines => not is_blank(lines else []))
+  pending = offered.filter_map(item => {
+    :lines(part) = item.change else return none
+    is_blank_line = is_blank(part.seeded else []) and is_blank(part.session else [])
+    if item.standing is :present or is_blank_line { none } else { copy part.key }
   })
 
   BlockMerge {
@@ -39,7 +40,7 @@ pub fn BlockMerge.of(
     session: selection.session.lined_up else panic("it was read by lines"),
     original: selection.original.lined_up else panic("it was read by lines"),
     accepted: selection.accepted,
-    pending: Set.of(pending.map(item => copy item.key)),
+    pending: Set.of(pending),
   }
 }
 
