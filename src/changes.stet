@@ -2,11 +2,21 @@
 import codec
 import sha256
 import ./churn { History }
+import ./collection { Original }
 import ./comments
 import ./document { Document, Key, Value, top }
 import ./formats { Contents, Format }
 import ./items { FileChange, InOriginal, Item, Part, Standing, Summary }
 
+// The versions of a file that a session holds.
+pub data SessionVersions {
+  seeded: Contents,
+  first_idle: Contents,
+  second_idle: Contents,
+  session: Contents,
+}
+
+// Those, and the original as it was when we last looked.
 pub data Versions {
   seeded: Contents,
   first_idle: Contents,
@@ -14,6 +24,12 @@ pub data Versions {
   session: Contents,
   original: Contents,
   link: Text? = none,  // the first linked folder that the original is reached through
+}
+
+pub fn Versions.new(take held: SessionVersions, take original: Original) -> Versions {
+  SessionVersions { seeded, first_idle, second_idle, session } = take held
+  Original { contents, link } = take original
+  Versions { seeded, first_idle, second_idle, session, original: contents, link }
 }
 
 // What the original has for a setting, or for `top`, as a whole. This and the next two are for

@@ -90,6 +90,13 @@ pub fn Collection.read(self, name: Str) -> List<u8>? {
   file.read_all()
 }
 
+// What the collection has under a name, and the first linked folder that it's reached through.
+pub data Original { contents: List<u8>?, link: Text? }
+
+pub fn Collection.original(self, name: Str) -> Original {
+  Original { contents: @read(name), link: @link_above(name) }
+}
+
 // Where a name leads, once every link has been followed. Returns none if that's nowhere that we can
 // reach.
 pub fn Collection.target_of(self, name: Str) -> Text? {

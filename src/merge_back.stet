@@ -145,9 +145,9 @@ fn save_file(
     fail CopyProblem.would_be_lost
   }
 
-  original = originals.read(name)
-  link = originals.link_above(name)
-  versions = Versions { ..survey.session_versions(opened, name), original, link }
+  found = originals.original(name)
+  versions = Versions(survey.session_versions(opened, name), found)
+  original = versions.original
   merged = merge.merged(name, versions, accepted)
   withdrawn = if merged is none { 0 } else { withdrawn_from(opened, name, versions) }
   var backup: Backup? = none

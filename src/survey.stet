@@ -1,9 +1,9 @@
 // Compares a session's home with what was seeded, a file at a time.
 import io
 import ./caches { Classifier }
-import ./changes { Versions }
+import ./changes { SessionVersions, Versions }
 import ./churn { Churn }
-import ./collection { Collection }
+import ./collection { Collection, Original }
 import ./formats { Contents }
 import ./home_paths
 import ./items { Item }
@@ -42,12 +42,15 @@ pub fn of(opened: Session) -> Survey {
     // What we can't see hasn't been removed.
     if (names.folders_above(name) + [name]).any(path => home.skipped.has(path)) { continue }
 
-    versions = session_versions(opened, name) catch io.Error { reason: :denied, .. } {
+    held = session_versions(opened, name) catch io.Error { reason: :denied, .. } {
       found.skipped[name] = :unreadable
       continue
     }
 
-    if versions.session == versions.seeded { continue }
+    if held.session == held.seeded { continue }
+
+    (original, obstacle) = look_up(originals, name)
+    versions = Versions(held, original)
 
     // A file that's churn by its name is only looked into if a rule would offer it.
     var churn = classifier.churn(name, is_seeded: seeded.files.has(name))
@@ -55,7 +58,7 @@ pub fn of(opened: Session) -> Survey {
       churn = :layout
     }
 
-    items = items_in(originals, name, versions, churn, found.items.size + 1)
+    items = items_in(name, versions, churn, obstacle, found.items.size + 1)
     for item in take items { found.items.push(book.judged(item)) }
   }
 
@@ -83,26 +86,26 @@ fn protect_kept_files(edit items: [Item], originals: Collection, kept: Set<Text>
   }
 }
 
+// An original that can't be read is compared as if it were missing, and comes with the obstacle
+// that keeps its items from being merged.
+fn look_up(originals: Collection, name: Str) -> (Original, Text?) {
+  (originals.original(name), none) catch e {
+    (Original { contents: none, link: none }, "the original can't be read: {e.reason}")
+  }
+}
+
 // A file that's churn by its name is one item, whatever is in it.
 fn items_in(
-  originals: Collection,
   name: Str,
-  take versions: Versions,
+  versions: Versions,
   churn: Churn?,
+  obstacle: Text?,
   first_number: Size,
 ) -> List<Item> {
   // A file that has changed is listed, even if it's churn or its original can't be read.
-  claim if (old versions).session != (old versions).seeded { not result.is_empty() }
+  claim if versions.session != versions.seeded { not result.is_empty() }
   claim if churn is not none {
     every item in result { item.churn == churn }
-  }
-
-  var obstacle: Text? = none
-  {
-    versions.original = originals.read(name)
-    versions.link = originals.link_above(name)
-  } catch e {
-    obstacle = "the original can't be read: {e.reason}"
   }
 
   items: List<Item> = if churn is none {
@@ -115,15 +118,13 @@ fn items_in(
   items.map(item => Item { ..item, standing: :blocked(reason) })
 }
 
-// The versions of a file that the session has. The caller adds the original and its link.
-pub fn session_versions(opened: Session, name: Str) -> Versions {
+pub fn session_versions(opened: Session, name: Str) -> SessionVersions {
   seeded = opened.read(:seeded, name)
-  Versions {
+  SessionVersions {
     first_idle: as_left(opened, :first_idle, name, seeded),
     second_idle: as_left(opened, :second_idle, name, seeded),
     session: as_left(opened, :home, name, seeded),
     seeded,
-    original: none,
   }
 }
 
