@@ -5,6 +5,7 @@ import ./churn { History }
 import ./collection { Original }
 import ./comments
 import ./document { Document, Key, Value, top }
+import ./format_choice
 import ./formats { Contents, Format }
 import ./items { FileChange, InOriginal, Item, Part, Standing, Summary }
 
@@ -37,20 +38,20 @@ pub fn Versions.new(take held: SessionVersions, take original: Original) -> Vers
 pub fn Versions.original_has(self, path: Str, key: Key) -> Value {
   if key == top { return fingerprint(@original) }
 
-  format = try formats.choose(path, @seeded, @session)
+  format = try format_choice.choose(path, @seeded, @session)
   format.parse(@original, @seeded, @session)?.meaning(key)
 }
 
 pub fn Versions.seeded_has(self, path: Str, key: Key) -> Value {
   if key == top { return fingerprint(@seeded) }
 
-  format = try formats.choose(path, @seeded, @session)
+  format = try format_choice.choose(path, @seeded, @session)
   format.parse(@seeded, @seeded)?.meaning(key)
 }
 
 // Returns none for a file that's taken whole.
 fn Versions.changed_settings(self, path: Str) -> List<Key>? {
-  format = try formats.choose(path, @seeded, @session)
+  format = try format_choice.choose(path, @seeded, @session)
   document.differences(try format.parse(@seeded, @seeded), try format.parse(@session, @seeded))
 }
 
@@ -86,7 +87,7 @@ pub fn find(path: Str, versions: Versions, first_number: Size) -> List<Item> {
 
   if versions.session == versions.seeded { return [] }
 
-  format = formats.choose(path, versions.seeded, versions.session)
+  format = format_choice.choose(path, versions.seeded, versions.session)
     else return [whole_file(path, versions, first_number)]
   items = by_setting(path, versions, format, first_number)
   if not items.is_empty() { return items }

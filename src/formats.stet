@@ -1,7 +1,6 @@
-// Chooses how a file is compared, and reads its versions that way.
+// The ways to read a file, and those that its name allows. format_choice.stet picks one.
 import ./document { Document }
 import ./ini
-import ./ini_lookalikes
 import ./jsonc
 import ./names
 import ./by_lines/plain_lines
@@ -37,7 +36,8 @@ fn is_gits(path: Str) -> Bool {
     or ["/git/config", "/.git/config"].any(ending => "/{path}".ends_with(ending))
 }
 
-fn candidates(path: Str) -> List<Format> {
+// The formats that a file of this name may be in, in the order that they're tried.
+pub fn candidates(path: Str) -> List<Format> {
   match extension(path)[..] {
     "json" | "jsonc" => [:json, :json_list]
     "yaml" | "yml" => [:yaml]
@@ -55,67 +55,6 @@ fn candidates(path: Str) -> List<Format> {
 }
 
 pub fn is_yaml(path: Str) -> Bool { candidates(path) is [:yaml] }
-
-// Returns none for a file that can only be taken whole, as it's binary or was removed. The original
-// has no say, so editing it doesn't change how the items are numbered.
-pub fn choose(path: Str, seeded: Contents, session: Contents) -> Format? {
-  if session is none or not is_text(seeded) or not is_text(session) { return none }
-
-  if names.folders_above(path).any(folder => names.file_name(folder) == ".ssh")
-      and [seeded, session].any(text => has_ssh_header(text else [])) {
-    return :lines(cr_in(seeded, session), :ssh)
-  }
-
-  for candidate in candidates(path) {
-    format: Format = match candidate {
-      :ini(dialect, _) if ini.has_new_remark(seeded else [], session else [], dialect) =>
-        :ini(dialect, :value)
-      else => candidate
-    }
-
-    before = format.parse(seeded, seeded) else continue
-    after = format.parse(session, seeded) else continue
-    if is_only_guessed(path, format, before) and is_only_guessed(path, format, after) { break }
-    if format is :ini(dialect, hash)
-        and ini_lookalikes.needs_lines(before.text, after.text, dialect, hash) {
-      break
-    }
-
-    changed = document.differences(before, after)
-    if changed.all(key => before.has_place_for(key) and after.has_place_for(key)) { return format }
-  }
-
-  // Lines are compared and merged without their breaks, and here the last one's is in a value.
-  if is_yaml(path) and [seeded, session].any(text => yaml.ends_in_block(text else [])) {
-    return none
-  }
-
-  :lines(cr_in(seeded, session), :guessed)
-}
-
-fn has_ssh_header(text: [u8]) -> Bool {
-  text_lines.split(text).any(line => shapes.is_ssh_header(line.whole.of(text)))
-}
-
-fn cr_in(seeded: Contents, session: Contents) -> Cr {
-  // A CR at the very end of a file of LF lines is no ending either.
-  is_mixed = [seeded, session].any(text => {
-    text_lines.has_both_endings(with_last_line_ended(text else [], :ending))
-  })
-
-  if is_mixed { :content } else { :ending }
-}
-
-// Whether neither a file's name nor this version of it shows that it's in a format that can read
-// it. What INI takes for a comment may then be a color.
-fn is_only_guessed(path: Str, format: Format, parsed: Document) -> Bool {
-  match format {
-    :json | :json_list =>
-      parsed.text.trim().is_empty() and extension(path)[..] is not ("json" | "jsonc")
-    :ini(dialect, _) => dialect is not :git and parsed.entries.all((_, entry) => entry.is_group())
-    :yaml | :toml | :lines(_, _) => false
-  }
-}
 
 // Reads one version of a file. A missing file has no settings. Returns none if the contents aren't
 // in this format. `session` is for reading the original.

@@ -1,19 +1,26 @@
 // Tells when a file that passes for INI, as a .profile can, has a change that's in none of its
 // settings by name.
-import ./document { Entry, Key }
-import ./ini { Dialect, Hash }
+import ./document { Document, Entry, Key }
+import ./formats { Format }
+import ./ini
 import ./text_lines
 
-pub fn needs_lines(seeded: [u8], session: [u8], dialect: Dialect, hash: Hash) -> Bool {
-  // To git, #include is a comment, and $NAME is never one of its settings.
-  if dialect is :git { return false }
-  if directives(seeded) != directives(session) { return true }
-  if not seeded.has('$') and not session.has('$') { return false }
+// Whether the session added, removed, changed or swapped a line such as #include. To git, that's a
+// comment.
+pub fn changes_directive(format: Format, seeded: Document, session: Document) -> Bool {
+  format is :ini(:plain | :spaced, _) and directives(seeded.text) != directives(session.text)
+}
 
-  (before, after) =
-    (ini.settings_in(seeded, dialect, hash), ini.settings_in(session, dialect, hash))
+// Whether the session reordered the settings, while in either version one uses another. To git,
+// $NAME is never one of its settings.
+pub fn reorders_uses(format: Format, seeded: Document, session: Document) -> Bool {
+  :ini(dialect, hash) = format else return false
+  if dialect is :git or not (seeded.text.has('$') or session.text.has('$')) { return false }
+
+  before = ini.settings_in(seeded.text, dialect, hash)
+  after = ini.settings_in(session.text, dialect, hash)
   order_of(before, among: after) != order_of(after, among: before)
-    and (has_reference(seeded, before) or has_reference(session, after))
+    and (has_reference(seeded.text, before) or has_reference(session.text, after))
 }
 
 // The lines that begin as a comment does, but have an effect.

@@ -2,6 +2,7 @@
 import ./by_lines/whole_blocks { BlockMerge }
 import ./changes { Versions }
 import ./document { Document, Key, top }
+import ./format_choice
 import ./formats { Contents, Format }
 import ./items { Item }
 import ./json_edits
@@ -200,7 +201,7 @@ fn takes_whole_file(versions: Versions, accepted: [Item], offered: [Item]) -> Bo
 
 // Returns none if the file can only be taken whole, or the original isn't in its format.
 fn selected(path: Str, versions: Versions, accepted: [Item]) -> (Format, Selection)? {
-  format = try formats.choose(path, versions.seeded, versions.session)
+  format = try format_choice.choose(path, versions.seeded, versions.session)
   original = try format.parse(versions.original, versions.seeded, versions.session)
   session = try format.parse(versions.session, versions.seeded)
   (format, Selection(original, session, accepted.map(item => item.key())))

@@ -1,4 +1,5 @@
 import ./changes
+import ./format_choice
 import ./helpers { key_text, name_of, versions_of }
 import ./kept_lines
 
@@ -7,7 +8,7 @@ fn lines_reached(path: Str, seeded: Str, session: Str, name: Str) -> List<Text> 
   versions = versions_of(seeded, session, seeded)
   [item] = changes.find(path, versions, 1).filter(item => key_text(name_of(item)) == name)
     else panic("it's offered")
-  format = formats.choose(path, versions.seeded, versions.session) else panic("it's text")
+  format = format_choice.choose(path, versions.seeded, versions.session) else panic("it's text")
   original = format.parse(versions.seeded, versions.seeded) else panic("it suits")
   changed = format.parse(versions.session, versions.seeded) else panic("it suits")
   kept = kept_lines.untouched(seeded, of(format, Selection(original, changed, [item.key()])))

@@ -1,6 +1,7 @@
 // Tells whether a merge would leave an original that no longer loads. It reads the finished text,
 // so it holds however that was made. It also says what a JSON original can gain.
 import ./changes { Versions }
+import ./format_choice
 import ./formats
 import ./jsonc
 import ./toml
@@ -30,7 +31,7 @@ fn is_json(path: Str, versions: Versions, original: [u8]) -> Bool {
     "toml" | "yaml" | "yml" | "jsonl" | "ndjson" => false
     else => jsonc.begins_with_bracket(original)
       and jsonc.is_loosely_json(original)
-      and formats.choose(path, versions.seeded, versions.session) is not some(:ini(_, _))
+      and format_choice.choose(path, versions.seeded, versions.session) is not some(:ini(_, _))
   }
 }
 
