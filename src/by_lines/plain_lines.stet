@@ -1,4 +1,12 @@
 // Reads text whose syntax we don't know, such as a script. Each of its cells counts as a setting.
+//
+// Start here, and at cells.stet. Each other module in this folder has one job:
+// - line_diff lines a version up with the seeded one, and partial_merges does that for an original
+//   that has had some changes merged.
+// - doubts finds the cells where a change has no single place, and whole_blocks the merges that
+//   take part of a block. Both go by the blocks that block_changes finds removed or added.
+// - shapes says what one line looks like. From that, outline guesses where a text is best cut, and
+//   block_ends which lines make up each block.
 import ../document { Document, Entry, Key, key_below, top }
 import ../splice { Span }
 import ../text_lines { Cr }
