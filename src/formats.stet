@@ -1,13 +1,13 @@
 // The ways to read a file, and those that its name allows. format_choice.stet picks one.
+import ./by_lines/plain_lines
+import ./by_lines/shapes { Layout }
 import ./document { Document }
 import ./ini
 import ./jsonc
 import ./names
-import ./by_lines/plain_lines
 import ./text_lines { Cr }
 import ./toml
 import ./yaml
-import ./by_lines/shapes { Layout }
 
 // A file's bytes, or none if there's no such file.
 pub type Contents = List<u8>?

@@ -49,7 +49,8 @@ pub type FileChange =
   | changed(Summary)
   | removed(link: Text?)  // with the first linked folder that the original is behind
 
-// Stands for the session's file, so that an item needn't hold all of it.
+// Stands for the session's file, so that an item needn't hold all of it. With the fingerprint, two
+// items are only equal if their files are.
 pub data Summary { size: Size, fingerprint: Value }
 
 // Returns none for a whole file.

@@ -3,11 +3,11 @@
 //
 // An added block is one that the seeded version has lost, seen from the other side. So `losses`
 // finds both. In the examples, a - marks each line that the diff says is gone.
+import ../splice { Span }
 import ./block_ends
 import ./cells { Cell, Cells, Version }
 import ./outline
 import ./shapes { Layout, first_line, is_blank, is_comment, shape_of }
-import ../splice { Span }
 
 // What another version has made of a line. A diff pairs lines that have nothing in common, so one
 // is also `lost` if it's paired with a line of another shape.
