@@ -132,33 +132,77 @@ Blocks are a guess, with these limits:
 
 ## Limits
 
-- In a file that's compared by name, other changes of comments, order or indentation aren't listed
-  beside a changed setting.
-- A `#` after an INI value is usually taken for a comment, so `Name=Issue # 1` can keep its `# 1` when
-  the session changes it to `Name=Other`.
-- A variable that points outside the home and the collection isn't moved, even GIT_CONFIG_GLOBAL, so
-  the program writes there directly.
-- By lines, you and the session can add one setting in different places, and the merge then has both.
+These are the known bugs and gaps. They're exceptions to anything else that this page says.
+
+**These can lose a file or a setting, or expose a secret.**
+- tryhome isn't a sandbox. It sets HOME, the XDG folders, variables such as ZDOTDIR that would lead past
+  them, and those that point into what you seeded, unless that's to a socket or a pipe. A program can
+  still reach your files by their full paths, through the working folder, or through a service that's
+  already running, such as dconf or another copy of itself.
+- A variable that points outside the home and the collection isn't moved, even GIT_CONFIG_GLOBAL. The
+  program then changes the real file with no warning, and tryhome may say `Nothing changed.`
+- If the session moves a file and the new one is churn, as it is in .local/state or if the idle runs make
+  it too, the removal is still an ordinary change. Accepting just that in a review leaves you neither file.
+- Removing a link in the middle of a chain breaks a file that the session kept. If `.vimrc` leads to
+  `.vim/vimrc`, which is a link too, merging the removal of `.vim` leaves `.vimrc` leading nowhere.
+- With `--backup`, if one merge changes a file both through a link and under its own name, the second copy
+  already has the first name's changes. Only the first copy has the old text.
+- A link that the program made is listed without its target and can't be merged, and a finished review
+  removes it with the session. Pass `--keep` if you may want to copy one by hand.
+- Under umask 077 the seeded copy of a 644 original is 600 already. So the program's chmod takes nothing
+  away, and a token that it wrote is merged into a file that stays 644.
+- Under umask 022 the seeded copy of a 664 original is 644. If the program makes that 600, the merge leaves
+  the original at 620, which its group can still write to.
+- An existing folder keeps its mode, even if the program made its copy private. So a 644 token that was
+  safe in there is merged into a folder that others can read.
+- A link's `--backup` copy is guarded by the link's folder. If only a private folder kept others from the
+  file that it leads to, they may be able to read the copy.
+- An INI or `name value` setting that ends in an escaped backslash or space, as git's `c:\\` and vim's
+  `showbreak=>\ ` do, swallows the next line. Merging it can then drop that line, even a `[user]` header.
+- By lines, if the idle runs move a line and the session also changes it, adding the new line is a change
+  but removing the old one is churn. `--all` then leaves both, and the old value may win.
+- By lines, you and the session can add one setting in different places. The merge then has both, with no
+  conflict, so yours may lose.
+- In a file such as .profile, a new variable can be merged above one that it uses, if you didn't seed the
+  original or have reordered it since.
+- A new section always goes last. So an `[include]` that the session put at the top of .gitconfig
+  overrides your own settings once it's merged.
+- YAML isn't checked for validity as JSON and TOML are, so a value that the program cut short, such as
+  `b: [1,`, can be merged over a good one.
+- In a file that's compared by name, changes of comments, order or indentation aren't listed beside a
+  changed setting, even where they matter, as indentation does in AWS's config.
+- A `#` after an INI value is usually taken for a comment. So `Name=Issue # 1` can keep its `# 1` when the
+  session changes it to `Name=Other`, and a change to `Name=Issue` can go unlisted.
+- A space at the end of an INI value is dropped, even in a .properties file, where it's part of the value.
+  Adding just that space isn't listed beside another change.
 - A CR that you add to the original is layout, unless the seeded file or the session's has both kinds of
   ending. Accepting a change to that very line drops it, with no conflict.
-- Under umask 077 the seeded copy of a 644 original is 600 already. So the program's chmod takes nothing
-  away, and the original stays 644.
+
+**These give a wrong answer that does less harm, or get in your way.**
+- By lines, a line that has been merged can be offered and merged a second time, if you've also changed
+  or removed the line above it.
+- If the session removes both a file and a link to it, the merge can remove the file and then refuse the
+  link as edited. The link is left leading nowhere, and is listed as "Already in the originals".
+- The throwaway home's path is only replaced by the real home's in text. A binary file, such as a database,
+  is merged with that path still in it, and with no warning.
+- In a `file://` URL, the real home's path may not be escaped, so a space in it breaks the URL.
+- An idle run doesn't wait for a program that goes into the background, so what that writes by itself is
+  offered as a change and not as churn.
+- If the idle runs write `1.0` for `1` inside a list, that counts as overwriting the list, so your own
+  change to it is listed as churn.
+- If the program dies with the terminal in raw mode, the questions echo nothing, Ctrl-C does nothing, and
+  only Ctrl-J ends an answer.
+- A second merge into a file with `--backup` is refused while the first one's copy is there, even within
+  one session.
 - A rule can't tell apart names that `list` shows alike, such as JSON's `"a.b"` and `b` inside `a`, or a
   setting's name from a line of that file that spells it.
-- A link's copy is guarded by the link's folder. If only a private folder kept others from the file that
-  it leads to, they may be able to read the copy.
 - Each item is tried against each rule. With 145,000 items, that adds about a second for 1,000 rules.
-
-**This isn't a sandbox.** It sets HOME, the XDG folders, variables such as ZDOTDIR that would lead
-past them, and those that point into what you seeded, unless that's to a socket or a pipe. A program
-can still reach your files by their full paths, through the working folder, or through a service that's
-already running, such as dconf or another copy of itself.
 
 ## What's proved, and what isn't
 
 The rules are those in NOTES.md. The proofs take the standard library's calls on trust, such as that a
 save is all or nothing. "Checked" means that tryhome tests its own result each time, and stops short of
-saving one that fails. The rules share two gaps, and REVIEWS.md has known bugs in both:
+saving one that fails. The rules share two gaps, and Limits has known bugs in both:
 - The proofs start from the settings, comments and lines that our readers find in a file. Finding those
   is only tested.
 - They go by a file's name. What a merge does to the same file under another name, through a link, is
