@@ -1,55 +1,82 @@
 # tryhome
 
-Try a program without letting it scribble over your configuration files. tryhome runs it in a
-throwaway home folder with copies of the files that you choose. Afterward it offers what you changed,
-setting by setting, and keeps that apart from caches, timestamps and other churn. It's for Linux.
+tryhome lets you try a program without letting it scribble over your configuration files. It runs the
+program in a throwaway home folder, with copies of the files that you choose. Afterward it offers each
+setting that changed, and merges the ones that you accept into your own files, which it calls the
+*originals*. It keeps those changes apart from *churn*: the caches, counters and timestamps that a program
+writes by itself.
 
-Build it with `stet release -o out/tryhome`.
+It's for Linux, and it isn't a sandbox. Read [Limits](#limits) before you trust it with a file that you
+have no other copy of.
 
-    tryhome run --seed .vimrc vim
+## Trying a program
 
-That runs vim idle twice, for 2 seconds each, to see what it changes by itself. Then it's yours. When
-it exits, tryhome asks about each change, merges the ones that you accept, and removes the home.
+Build tryhome with `stet release -o out/tryhome`, and put `out` on your PATH. Then name the files to copy,
+or *seed*, and the program to try, as in `tryhome run --seed .vimrc vim`.
 
-`--seed` takes a file or a folder, and can be repeated. The originals are in your home folder, or in
-any folder laid out like one that you name with `--from`. The idle runs get no arguments unless you
-pass `--idle-args`. `tryhome run --help` has the rest.
+That first runs vim idle twice, for 2 seconds each, to see what it changes by itself. Then it starts vim for
+you to use, which is the *session*. When vim exits, tryhome asks about each change, merges the ones that
+you accept, and removes the throwaway home.
+
+`--seed` takes a file or a folder, and can be repeated. The originals are in your home folder, unless you
+name another *collection* with `--from`, which is any folder that's laid out like a home. The idle runs get
+no arguments unless you pass `--idle-args`. `tryhome run --help` describes the other options.
+
+## An example
+
+You can type this as it is, and it changes nothing outside /tmp/demo. The program to try is a small script,
+which counts its launches and sets a theme if it's given one.
+
+    $ mkdir -p /tmp/demo/mine && cd /tmp/demo
+    $ printf 'theme = light  # my choice\nlaunches = 4\n' > mine/.paintrc
+    $ echo '#!/bin/sh' > paint && chmod +x paint
+    $ echo 'printf "launches=5\ntheme=${1:-light}\n" > ~/.paintrc' >> paint
+    $ tryhome run --from mine --seed .paintrc --session trial ./paint dark < /dev/null
+    tryhome: two idle runs, to see what changes by itself
+    tryhome: starting ./paint in /tmp/demo/trial/home
+    Changes:
+       2  .paintrc: theme: light -> dark
+
+    Churn, which is only merged if you ask for it by number:
+       1  .paintrc: launches: 4 -> 5 (the idle runs did the same)
+    tryhome: the session is kept in /tmp/demo/trial, to review, list, merge or discard
+    $ tryhome merge trial --all --backup
+    Saved .paintrc.orig.
+    Merged 1 change.
+    $ cat mine/.paintrc
+    theme = dark  # my choice
+    launches = 4
+    $ tryhome discard trial
+
+Only the theme was merged. The count, the comment and the layout are as they were, though the program
+rewrote the whole file. Without `< /dev/null`, `run` would have asked you about the theme straight away.
 
 ## Deciding later
 
-If you quit the questions, or there's no terminal to ask on, the session is kept.
-
-    $ printf '[user]\n\tname = Ann  # me\n' > ~/.gitconfig
-    $ tryhome run -s .gitconfig --session trial git config --global user.name Bo < /dev/null
-    $ tryhome list trial
-    Changes:
-       1  .gitconfig: [user] name: Ann -> Bo
-    $ tryhome merge trial 1
-    Merged 1 change.
-    $ tryhome discard trial
+If you quit the questions, or there's no terminal to ask on, the session is kept for these commands.
 
 | Command | What it does |
 |-|-|
-| `review SESSION` | Asks the questions again |
-| `merge SESSION --all` | Merges every change, apart from churn and conflicts |
-| `merge SESSION 2 5` | Merges those items, even if they're churn |
-| `merge SESSION 3 --overwrite` | Settles a conflict, where you also edited the original, in the session's favor |
-| `mark SESSION churn 2 5` | Adds a rule that those items are churn, or with `offer`, that they aren't |
+| `list SESSION` | It shows the changes and the churn, as numbered items. |
+| `review SESSION` | It asks the questions again. |
+| `merge SESSION --all` | It merges every change, apart from churn and conflicts. |
+| `merge SESSION 2 5` | It merges those items, even if they're churn. |
+| `merge SESSION 3 --overwrite` | It settles that conflict in the session's favor. |
+| `mark SESSION churn 2 5` | It adds a rule that those items are churn, or with `offer`, that they aren't. |
+| `discard SESSION` | It removes the session. |
 
-It exits with 1 if something that you asked for wasn't merged, and with 2 for any other trouble. `run`
+A change is a *conflict* if you've also edited that setting in the original. Removing a file that's reached
+through a link to a folder is a conflict too, since `rm -r` would have spared it. Its line ends
+`, but it's behind the link .app/docs`.
+
+tryhome exits with 1 if something that you asked for wasn't merged, and with 2 for any other trouble. `run`
 passes on the program's own code if that isn't 0, or 126 or 127 if it can't be started.
-
-Removing a file that's reached through a link to a folder is a conflict too, since `rm -r` would have
-spared it. Its line ends `, but it's behind the link .app/docs`.
 
 ## Keeping a copy
 
-With `--backup`, `run`, `review` and `merge` save each original beside itself, or beside its link, before
-they change or remove it. A kept session doesn't remember the option.
-
-    $ tryhome merge trial 1 --backup
-    Saved .gitconfig.orig.
-    Merged 1 change.
+With `--backup`, `run`, `review` and `merge` save each original before they change or remove it. The copy
+has `.orig` added to its name, and goes beside the original, or beside its link. A kept session doesn't
+remember the option. Limits has one case in which a copy isn't the old text.
 
 The copy is a plain file with the original's permissions, less any that the merge takes away. A file that
 can't be given its copy isn't merged, the session is kept, and the exit code is 1. That includes when
@@ -71,8 +98,9 @@ layout stays churn. A bad line, or rules that can't be read, stop every command 
 - A pattern matches a whole name as `list` shows it, and case and spaces count. `*` matches any run of
   characters, but no `/` in a file's name. `\` makes the next character plain.
 - A folder covers everything in it. Write it with no `/` at the end.
-- A pattern for settings never matches a file that's taken whole, such as a cache. By lines, it has to
-  match every line that the item removes or adds, and at least one. Blank lines and indentation don't count.
+- A pattern for settings never matches a file that's taken whole, such as a cache. In a file that's
+  compared by lines, it has to match every line that the item removes or adds, and at least one. Blank
+  lines and indentation don't count.
 
 `mark` writes rules for you. Each names its item's file and setting, or with `--file` just the file,
 which is the only way for an item that's compared by lines. A name with a control character, or that
@@ -86,8 +114,8 @@ and Ctrl-C doesn't. If they can't be saved, the session is kept and the exit cod
 
 JSON (with comments), YAML, TOML, INI, git's config and `name value` files are compared by name, so it
 doesn't matter if the program reorders them or spaces them differently. A list is one setting, even if
-it's all of a JSON file. In other text, a setting is a line, or a block of added lines. A binary file
-is taken whole. NOTES.md has the details.
+it's all of a JSON file. Other text is compared by lines, so that a setting is one line, or the lines
+that were added in one place. A binary file is taken whole.
 
 An INI or `name value` file is compared by lines if the session changes its `#include`, `#define`,
 `#undef` or opening `#!` lines, or reorders it while one setting uses another, as in a .profile. So is
@@ -95,8 +123,8 @@ one with no setting in either version, and any file in .ssh that has a `Host` or
 in a file that has both kinds of line ending, a CR is part of its line, and is shown as `^M`.
 
 In JSON, YAML and TOML, quotes, escapes and the layout of a list make no difference either, and nor
-does whether a TOML table has a header, dotted names or braces. Values are shown and merged as the
-file spells them. Where two spellings may not mean the same, the change is offered:
+does whether a TOML table has a header, dotted names or braces. Their values are shown and merged as
+the file spells them. Where two spellings may not mean the same, the change is offered:
 - Numbers, booleans, dates and nulls are compared as written, so `1.0` to `1` is a change.
 - In YAML, so are the quotes around a word that some reader takes for other than a string, such as
   `10`, `true`, `no`, `y`, `~`, `1:30`, `2027-01-07` or `:name`.
@@ -115,7 +143,8 @@ YAML alias from its anchor. Accept more of its items together, or copy them by h
 
 ## Blocks
 
-By lines, a block is a header with its lines, or a line with those indented under it and any that closes it.
+In a file that's compared by lines, a block is a header with its lines, or a line with those indented under
+it and any that closes it.
 - If you or the session removed a block, and the other added a line inside it or at its end, the session's
   changes there have no single place. Copy them by hand. A new block after it is no conflict.
 - A block that the session removed or added is merged whole or not at all. If you accept only part of it,
@@ -126,8 +155,9 @@ Blocks are a guess, with these limits:
 - A header is `[name]`, `[[name]]` or `---`, and in .ssh only `Host` or `Match`. A closing line is indented as
   the first is, and begins with `}`, `]`, `)` or `</`, or is a word such as `fi`, `done` or `endif`. Any other
   block is only seen if its lines are indented, so unindented XML has none.
-- A block that's replaced by one like it can pass for that one renamed, and so gets a line that the other
-  added. A second merge can do that too, if the first put a new block where you had removed one.
+- A renamed block is the same block, so it gets a line that the other side added to it. A block that's
+  replaced by one like it can pass for that one renamed. A second merge can make that mistake too, if the
+  first put a new block where you had removed one.
 - If several neighbors share most of their lines, and you both change them, one can still be taken for another.
 
 ## Limits
