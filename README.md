@@ -228,124 +228,137 @@ These are the known bugs and gaps. They're exceptions to anything else that this
   setting's name from a line of that file that spells it.
 - Each item is tried against each rule. With 145,000 items, that adds about a second for 1,000 rules.
 
-## What's proved, and what isn't
+## What's proved, and what's only tested
 
-The rules are those in NOTES.md. The proofs take the standard library's calls on trust, such as that a
-save is all or nothing. "Checked" means that tryhome tests its own result each time, and stops short of
-saving one that fails. The rules share two gaps, and Limits has known bugs in both:
-- The proofs start from the settings, comments and lines that our readers find in a file. Finding those
-  is only tested.
-- They go by a file's name. What a merge does to the same file under another name, through a link, is
+*Proved* means that Stet's prover has shown it for every input. *Checked* means that tryhome tests its own
+result each time, and won't save one that fails. *Only tested* means that we've tried it on examples, or on
+random inputs against a simpler model.
+
+The proofs take the standard library on trust, such as that a save is all or nothing. They also share two
+gaps, and Limits has known bugs in both:
+- They start from the settings, comments and lines that tryhome's readers find in a file. Finding those is
   only tested.
+- They go by a file's name. What a merge does to the same file under another name, through a link, is only
+  tested.
 
-**1 and 4. Only what you accept is merged, and churn is listed.**
-- Proved: a merge only accepts the items that it's asked for. Churn has to be named by its number, and so
-  does a conflict, along with the choice to overwrite. An original is only replaced or removed if an item
-  of that file was accepted. With nobody to ask, `run` merges nothing. The only other writes are marks,
-  which go at the end of .tryhome-rules, and the copies of rule 12.
-- Proved: the idle runs make a setting churn if they disagree on its value, or reach the session's. They
-  don't if they leave it alone. A changed file that's compared has at least one item.
-- Only tested: that what a merge is asked for is what you typed, so that "yes to all" leaves out churn,
-  and keys typed ahead count for nothing; and what's saved for a new file, or one that's taken whole.
-- Only tested: telling whether there's a terminal, finding the changed files, looking up a setting in what
-  the idle runs left, numbering and printing the items, and churn that's told by a file's name or folder.
+**Only what you accept is merged.** It's proved that a merge only takes the items that it's asked for. Churn
+has to be named by its number, and so does a conflict, along with the choice to overwrite. An original is only
+replaced or removed if an item of that file was accepted, and with nobody to ask, `run` merges nothing. The
+only other writes to the collection are marks, at the end of .tryhome-rules, and `--backup`'s copies.
 
-**2. Other lines keep their text.**
-- Checked on every merge into an original, unless you accept the file whole: each line that's out of
-  the accepted changes' reach is still there, exactly, with its ending and in its order. The result is
-  read back too. By name, it must have the accepted values and no other change. By lines, it must be
-  the original with just the accepted lines changed, down to each CR where that's part of its line.
-- Proved: no such merge succeeds without keeping those lines, or by lines, with any other result. In
-  YAML, INI and plain lines, the reach is only what you accepted, and a header that goes with it.
-- Only tested: the reach in JSON and TOML, where it takes in a line whose comma goes or whose braces
-  gain a setting; and that ordinary merges pass these checks, against a model of each format.
+It's only tested that what a merge is asked for is what you typed, so that "yes to all" leaves out churn and
+keys typed ahead count for nothing. So is telling whether there's a terminal, and what's saved for a new file
+or one that's taken whole.
 
-**3. Your own edits aren't overwritten.**
-- Checked on every merge: each accepted setting still has the value in the original that it had when
-  you were asked, or that `merge` found.
-- Proved: no merge succeeds otherwise. A change that isn't a conflict only replaces a value that's still
-  as seeded. A review only merges a conflict once you've agreed to overwrite it. The file is compared once
-  more as it's saved or removed, though an editor that saves just after that can still lose its edit.
-- Only tested: two merges at once, and that a comment you added makes a conflict.
-- By lines, which line of your original a change belongs to is a guess, and only tested. Among blocks
-  that look alike, removing one and editing its neighbor can pass for renaming it.
+**Churn is told apart, and listed.** It's proved that the idle runs make a setting churn if they disagree on
+its value or reach the session's, and that they don't if they leave it alone. It's also proved that a changed
+file that's compared has at least one item.
 
-**5. The home has copies, and the variables point at it.**
-- Proved: tryhome calls nothing that makes a link, and writes each copy as a new file. Every program
-  that it starts is given HOME as the session's home, and the four XDG folders as paths that begin so.
-- Only tested: which files are seeded, which other variables move, that no such path climbs out again,
-  that none is set twice, and that the program sees them; signals and background processes.
+Finding the changed files, looking up a setting in what the idle runs left, and numbering and printing the
+items are only tested. So is churn that's told by a file's name or folder.
 
-**6. A failure loses nothing.**
-- Proved: an original is only written by the library's all-or-nothing save.
-- Proved: a session is only removed by `discard`, by a `run` that never got to the real session, or by a
-  finished review. That's one that found no change, or in which you answered all that it asked, and every
-  accepted item and mark was saved. A review keeps the session while a file in it can't be read, or a
-  change that isn't churn can't be offered. It doesn't keep it for a link that the program made.
-- Only tested: that a review asks about every change, and that one which it skips as "Already in the
-  originals" really is there.
-- Only tested: that a merge is on the disk before its session goes; kills, power cuts and full or failing
-  disks, in a simulation; and read-only or unreadable files and folders, for real.
+**Other lines keep their text.** Unless you accept a file whole, every merge into an original is checked in
+two ways. First, each line that's out of the accepted changes' reach must still be there, exactly, with its
+ending and in its order. Second, the result is read back. By name, it must have the accepted values and no
+other change. By lines, it must be the original with just the accepted lines changed, down to each CR where
+that's part of its line.
 
-**7. JSON and TOML stay valid.**
-- Checked on every merge, and proved never to be skipped. So it's proved that a .json file that's strict
-  JSON, by the standard library's specification, stays so, and that no strict JSON is refused as invalid
-  JSON. A .toml file that our reader finds valid stays so to that reader.
-- Checked on every merge by name into an original, and proved never to be skipped: to our reader, each
-  accepted value means what it did in the session.
-- Only tested: that our reader is right about TOML, and JSON under other names, both against Python's
-  readers; JSON with comments, trailing commas or NaN, and that dropping those keeps the rest's spelling.
+It's proved that no such merge succeeds without keeping those lines, or by lines, with any other result. In
+YAML, INI and plain lines, it's proved that the reach is only what you accepted, and a header that goes with it.
 
-**8. A change of meaning isn't passed off as spelling.**
-- Proved: each value that differs between the seeded file and the session's is an item, unless it's part
-  of a larger value, which is compared instead. A file is only called layout if no setting differs. Two
-  strings or words only compare equal if they're of one kind and have the same bytes, and two lists of
-  those, or of such lists, only if their items do.
-- That says nothing of a line that's taken for a comment. In a file that has a setting, a change to just
-  an `#ifdef` or an `#ff0000` line is called layout.
-- Only tested: undoing quotes and escapes, mappings inside a value, repeated names, what's a comment,
-  and TOML's forms of a table. Models judge those, and so do Python's JSON and TOML readers and PyYAML,
-  which also reads YAML's merges back. A script is skipped if its reader isn't installed.
-- Only tested, against models: when order, a line such as `#define` or a CR counts, and that a file with
-  no setting is compared by lines.
+In JSON and TOML the reach also takes in a line whose comma goes or whose braces gain a setting, and that's
+only tested. It's also only tested that ordinary merges pass the checks.
 
-**9. A merge gives an original no new permission.**
-- Proved: given the seeded copy's mode and the session's, the permissions to take away are just those
-  that NOTES.md names. Restricting a file only takes permissions away, and if it fails, nothing is saved
-  over that file.
-- Only tested: the mode that the saved file ends up with, so both that it gains no permission and that it
-  loses the right ones; the message; that other hard links and a file that wasn't saved get their mode
-  back; and, in a simulation, that no failure or second merge leaves the new text readable.
+**Your own edits aren't overwritten.** Every merge checks that each accepted setting still has the value in
+the original that it had when you were asked, or that `merge` found. It's proved that no merge succeeds
+otherwise, that a change that isn't a conflict only replaces a value that's still as seeded, and that a review
+only merges a conflict once you've agreed to overwrite it. The file is compared once more as it's saved or
+removed, though an editor that saves just after that can still lose its edit.
 
-**10. Your rules only decide what's churn.**
-- Proved: judging an item changes nothing else in it, so a conflict stays one. The last rule that matches
-  decides, and an item that was found to be only layout stays churn. `run` starts nothing until it has
-  read the rules.
-- Only tested: reading the rules, what their patterns match, finding that a cache's change is only layout,
-  and that every judged item is listed.
+Two merges at once are only tested, and so is the conflict that a comment of yours makes. By lines, which
+line of your original a change belongs to is a guess, and only tested. Among blocks that look alike, removing
+one and editing its neighbor can pass for renaming it.
 
-**11. A mark names just its item.**
-- Checked on every mark: its line reads back as the rule that was meant.
-- Proved: that rule matches its item. It matches no other file, unless that's in a folder of the same
-  name, and if it names a setting, no setting of another name. `mark` merges nothing.
-- Only tested: that these are the names that `list` shows, which items can be marked, that each line is
-  added unless it's to be skipped, which questions a mark spares, and two commands that mark at once.
+**The throwaway home has copies, and the variables point at it.** It's proved that tryhome calls nothing that
+makes a link, and writes each copy as a new file. It's also proved that every program that it starts is given
+the session's home as HOME, and the four XDG folders as paths that begin with that.
 
-**12. With `--backup`, an original is copied first.**
-- Proved: a merge doesn't replace or remove an original until the bytes that it has just read there are on
-  the disk, under that name with `.orig` added. If it changes one file under two names, the second copy
-  already has the changes made under the first.
-- Proved: saving a copy replaces nothing. None is made without the option, for a new file, by marking, or
-  for changes that fail the checks of rules 2, 3 and 7. A merge only takes back a copy that it has just
-  made, and never once it has succeeded in changing or removing the original.
-- Only tested: the copy's folder and mode, and the messages; telling whether a save that failed left the
-  original alone; that the rest of the merge spares the copy; two merges at once; and kills, power cuts
-  and failing disks, in a simulation. The copy's group and ACL are left to the standard library.
+It's only tested which files are seeded and which other variables move, that no such path climbs out again,
+that none is set twice, and that the program sees them. Signals and background processes are only tested too.
 
-**13. A file behind a linked folder is only removed if you choose that.**
-- Proved: if a merge finds a linked folder above a file, it only removes that file as a conflict, which you
-  have to name and overwrite.
-- Only tested: finding the link, even one that's made while a question is open, and the message.
+**A failure loses nothing.** It's proved that an original is only written by the library's all-or-nothing
+save, and that a session is only removed by `discard`, by a `run` that never got past the idle runs, or by a
+finished review. That's one that found no change, or in which you answered all that it asked, and every
+accepted item and mark was saved. A review keeps the session while a file in it can't be read, or a change
+that isn't churn can't be offered. It doesn't keep it for a link that the program made.
 
-**14. An added or removed block's lines don't join another block.**
-- Only tested, against a model of hosts in ssh's config, TOML, XML and braces, within the limits under Blocks.
+It's only tested that a review asks about every change, that one which it skips as "Already in the originals"
+really is there, and that a merge is on the disk before its session goes. Kills, power cuts and full or
+failing disks are tested in a simulation, and read-only or unreadable files and folders for real.
+
+**JSON and TOML stay valid.** This is checked on every merge, and it's proved that the check is never skipped.
+So it's proved that a .json file that's strict JSON, by the standard library's specification, stays so, and
+that no strict JSON is refused as invalid JSON. A .toml file that tryhome's reader finds valid stays so to
+that reader. Every merge by name into an original also checks that, to the same readers, each accepted value
+means what it did in the session, and it's proved that this is never skipped either.
+
+It's only tested, against Python's readers, that tryhome's are right about TOML, and about JSON in files with
+other names. JSON with comments, trailing commas or NaN is only tested too, and so is keeping the rest of a
+value's spelling when those are dropped.
+
+**A change of meaning isn't passed off as spelling.** It's proved that each value that differs between the
+seeded file and the session's is an item, unless it's part of a larger value, which is compared instead. A
+file is only called layout if no setting differs. Two strings or words only compare equal if they're of one
+kind and have the same bytes, and two lists of those, or of such lists, only if their items do.
+
+That says nothing of a line that's taken for a comment. In a file that has a setting, a change to just an
+`#ifdef` or an `#ff0000` line is called layout.
+
+Undoing quotes and escapes is only tested, and so are mappings inside a value, repeated names, TOML's forms of
+a table and what counts as a comment. Models judge those, and so do Python's JSON and TOML readers and PyYAML,
+where they're installed. It's also only tested when order, a line such as `#define` or a CR counts, and that a
+file with no setting is compared by lines.
+
+**A merge gives an original no new permission.** It takes away each permission for group and others that the
+session's file lacks, unless the seeded copy lacked it too. Given those two modes, it's proved that just those
+permissions are chosen. It's also proved that restricting a file only takes permissions away, and that if that
+fails, nothing is saved over the file.
+
+The mode that the saved file ends up with is only tested, both that it gains no permission and that it loses
+the right ones. So is the message, and that other hard links and a file that wasn't saved get their mode back.
+A simulation tests that no failure or second merge leaves the new text readable.
+
+**Your rules only decide what's churn.** It's proved that applying them changes nothing else in an item, so a
+conflict stays one, that the last rule that matches decides, and that an item that was found to be only layout
+stays churn. It's also proved that `run` starts nothing until it has read the rules.
+
+Reading the rules and matching their patterns are only tested. So is finding that a cache's change is only
+layout, and that every item is still listed afterward.
+
+**A mark names just its item.** Every mark is checked to read back as the rule that was meant. It's proved
+that this rule matches its item, and no other file unless that's in a folder of the same name. If it names a
+setting, it matches no setting of another name. It's also proved that `mark` merges nothing.
+
+It's only tested that these are the names that `list` shows, which items can be marked, that each line is
+added unless that rule already decides its item, and which questions a mark spares. Two commands that mark at
+once are only tested too.
+
+**With `--backup`, an original is copied first.** It's proved that a merge doesn't replace or remove an
+original until the bytes that it has just read there are on the disk, under that name with `.orig` added. If
+it changes one file under two names, the second copy already has the changes made under the first.
+
+It's also proved that saving a copy replaces nothing. None is made without the option, for a new file, by
+marking, or for changes that fail the checks above on other lines, your own edits, JSON or TOML. A merge only
+takes back a copy that it has just made, and never once it has succeeded in changing or removing the original.
+
+The copy's folder and mode and the messages are only tested, and its group and ACL are left to the standard
+library. It's also only tested that the rest of the merge spares the copy, and that tryhome can tell whether a
+save that failed left the original alone. Two merges at once, kills, power cuts and failing disks are tested
+in a simulation.
+
+**A file behind a linked folder is only removed if you choose that.** It's proved that if a merge finds a
+linked folder above a file, it only removes that file as a conflict, which you have to name and overwrite.
+Finding the link is only tested, even one that's made while a question is open, and so is the message.
+
+**An added or removed block's lines don't join another block.** This is only tested, against a model of hosts
+in ssh's config, TOML, XML and braces, and only within the limits under Blocks.
