@@ -187,7 +187,7 @@ These are the ones that neither SPEC.md nor README.md gives. README.md's limits 
 - `Saved .vimrc.orig.` comes after any `Restricted` lines, in the order that the files are numbered.
 - A separate plain file that has the copy's name, and just the right bytes and mode, counts as the copy. So
   a merge that was cut short can be run again.
-- If the original then can't be changed, as when it's read-only, the copy that was just made is removed.
+- If an original can't be changed, as when it's read-only, the copy that was just made of it is removed.
   It stays, and is reported, if the original may have changed after all.
 - A merge doesn't change a copy that it has saved. If I accept changes to both `a` and `a.orig`, and `a`
   gets its copy, `a.orig` isn't merged. To later commands, a copy is an original like any other.

@@ -287,8 +287,8 @@ It's only tested which files are seeded and which other variables move, that no 
 that none is set twice, and that the program sees them. Signals and background processes are only tested too.
 
 **A failure loses nothing.** It's proved that an original is only written by the library's all-or-nothing
-save, and that a session is only removed by `discard`, by a `run` that never got past the idle runs, or by a
-finished review. That's one that found no change, or in which you answered all that it asked, and every
+save, and that a session is only removed by `discard`, by a `run` that never got to the real session, or by
+a finished review. That's one that found no change, or in which you answered all that it asked, and every
 accepted item and mark was saved. A review keeps the session while a file in it can't be read, or a change
 that isn't churn can't be offered. It doesn't keep it for a link that the program made.
 
